@@ -1,0 +1,44 @@
+# Notes
+
+## Open questions about the spec
+- **Is the month of a move an overlap?** The brief says to ask about every overlap, so it is. One
+  press answers it: "That's the month I moved".
+- **Does an unexplained overlap stop a submission, as a gap does?** Yes. A month is *unexplained* if
+  it has no home or several, and the adult hasn't said why.
+- **Which months are required?** Twelve for each year, ending with the month (in UTC) in which the
+  application was opened. They don't move on with the calendar, so waiting never opens a new gap.
+- **May the agent read a draft?** No. She reads only what the household has submitted.
+- **May an agent turn a household down?** The brief has only accepting and returning. She can also
+  withdraw an application, which closes it with no verdict.
+- **How long are applications kept?** For good. The brief gives no time after which to erase them.
+
+## Rules that must always hold
+Who may see and do what:
+- An **applicant** sees the applications that they're on, their own entries, and the agent's notes on
+  those. Of a housemate they see the name and whether they've finished, and never what they entered.
+- An **agent** opens applications, and sees only her own. She reads what was submitted, and accepts it
+  or returns entries. She's never an adult on an application of her own.
+- An **admin** is an agent who also manages accounts. That doesn't show them anyone's entries.
+- Anyone else can't tell that an application exists.
+
+What happens to an application:
+1. It can't be submitted while any required month is unexplained for any adult.
+2. It can't be submitted until every adult has said that they've finished.
+3. Overlapping homes never count a month twice.
+4. Nobody but me changes my entries, and I can't while I've finished or the application is closed.
+5. What was submitted is never changed. Corrections go in a new submission.
+6. Only its agent accepts an application or returns an entry, and only one that was submitted.
+7. An application that's accepted or withdrawn stays as it is.
+
+## Other rules that a user would notice
+- Nobody signs up. An admin invites agents, and an adult is invited when an agent adds them.
+- An application asks for 1 to 10 years, from 1 to 12 adults. An adult may enter up to 100 homes.
+- A home covers the month of moving in and the month of moving out. Neither may be in the future.
+- An explanation is about certain months and certain homes. If a gap grows, or a different set of
+  homes overlaps, the adult is asked again. One that's no longer needed isn't shown or submitted.
+- An adult who has finished can reopen their part until the household submits. Any adult may submit.
+- Returning an entry reopens that adult's part. They can't finish until they've changed the entry,
+  removed it or replied. The agent then sees every entry that changed, whether she returned it or not.
+- The agent can change the household and the years while the application is with the household.
+  Asking for more years reopens everyone's part. Removing an adult erases their draft.
+- Mail never has an entry or a note in it.
