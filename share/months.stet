@@ -1,0 +1,40 @@
+// Months, and runs of them. An address history has nothing finer.
+import time
+
+// Counted from January of the year 0, so that months can be compared and subtracted.
+pub type Month = Int
+
+pub table MonthName | label: Str  | short: Str {
+  january           | "January"   | "Jan"
+  february          | "February"  | "Feb"
+  march             | "March"     | "Mar"
+  april             | "April"     | "Apr"
+  may               | "May"       | "May"
+  june              | "June"      | "Jun"
+  july              | "July"      | "Jul"
+  august            | "August"    | "Aug"
+  september         | "September" | "Sep"
+  october           | "October"   | "Oct"
+  november          | "November"  | "Nov"
+  december          | "December"  | "Dec"
+}
+
+// The month that it is in UTC.
+pub fn month_at(moment: Moment) -> Month {
+  date = time.date(moment)
+  Int(date.year) * 12 + Int(date.month) - 1
+}
+
+pub fn year_of(month: Month) -> Int { month.floor_div(12) }
+pub fn name_of(month: Month) -> MonthName { MonthName.all[month.floor_mod(12)] }
+pub fn month_label(month: Month) -> Text { "{name_of(month).short} {year_of(month)}" }
+
+// It includes both ends.
+pub data Span { first: Month, last: Month } where first <= last
+
+pub fn Span.size(self) -> Int { @last - @first + 1 }
+pub fn Span.has(self, month: Month) -> Bool { @first <= month <= @last }
+
+pub fn Span.label(self) -> Text {
+  if @first == @last { month_label(@first) } else { "{month_label(@first)} – {month_label(@last)}" }
+}

@@ -1,0 +1,50 @@
+// An application as it's saved. Everyone on it may know all that's here, so it has no entries.
+import ../share/months { Month, Span }
+
+pub const max_adults = 12
+
+// A form shows the message that follows each `where`.
+pub type UserName = Text
+  where not it.is_blank() and it.char_count() <= 100, "Enter a name of up to 100 characters."
+
+pub type Property = Text
+  where not it.is_blank() and it.char_count() <= 200, "Name the property, in up to 200 characters."
+
+pub type Years = Int where 1 <= it <= 10, "Ask for 1 to 10 years."
+
+// What the agent asks for.
+pub data Terms { property: Property, years: Years }
+
+pub type Stage = open | submitted | returned | accepted | withdrawn
+
+// Whether the adults are still working on it.
+pub fn Stage.is_with_household(self) -> Bool { self is :open | :returned }
+
+// Whether the household has submitted it, and it hasn't come back.
+pub fn Stage.is_handed_in(self) -> Bool { self is :submitted | :accepted }
+
+pub fn Stage.is_closed(self) -> Bool { self is :accepted | :withdrawn }
+
+// `id` is their account's. The name is the one that the agent typed.
+pub data Adult { id: Text, name: UserName, email: Text, has_finished: Bool = false }
+
+pub data Application {
+  id: Text,
+  agent_id: Text,
+  terms: Terms,
+  opened_in: Month,
+  adults: List<Adult>,
+  stage: Stage = :open,
+  stage_since: Moment,
+}
+  // An agent reads everyone's entries, so she can't also be their housemate.
+  where adults.all(adult => adult.id != agent_id)
+
+// The months that each adult has to account for.
+pub fn Application.period(self) -> Span {
+  claim result.last == @opened_in and result.last - result.first + 1 == @terms.years * 12
+
+  Span { first: @opened_in - @terms.years * 12 + 1, last: @opened_in }
+}
+
+pub fn Application.has_adult(self, id: Str) -> Bool { @adults.any(adult => adult.id == id) }

@@ -1,0 +1,45 @@
+// What everyone on an application may know about it: its terms, its stage, and who has finished.
+import server/backend { User }
+import ../share/months { Span }
+import ./access
+import ./account
+import ./application { Application }
+import ./state { State }
+
+pub type Side = access.Side
+pub type Stage = application.Stage
+pub type Terms = application.Terms
+
+// This is all that an applicant learns about a housemate.
+pub data Progress { key id: Text, name: Text, has_finished: Bool, is_me: Bool }
+
+pub data Overview {
+  key id: Text,
+  terms: Terms,
+  period: Span,
+  agent: Text,
+  adults: List<Progress>,
+  stage: Stage,
+  stage_since: Moment,
+}
+
+pub fn overview(db: State, user: User, saved: Application) -> Overview {
+  Overview {
+    id: saved.id,
+    terms: saved.terms,
+    period: saved.period(),
+    agent: account.name_of(db, saved.agent_id),
+    adults: saved.adults.map(adult => Progress {
+      id: adult.id,
+      name: adult.name,
+      has_finished: adult.has_finished,
+      is_me: adult.id == user.id,
+    }),
+    stage: saved.stage,
+    stage_since: saved.stage_since,
+  }
+}
+
+export query list(user: User, db: State, side: Side) -> List<Overview> {
+  access.applications_of(db, user, side).map(saved => overview(db, user, saved))
+}
