@@ -38,3 +38,21 @@ pub fn Span.has(self, month: Month) -> Bool { @first <= month <= @last }
 pub fn Span.label(self) -> Text {
   if @first == @last { month_label(@first) } else { "{month_label(@first)} – {month_label(@last)}" }
 }
+
+pub fn Span.months(self) -> List<Month> {
+  claim result.size == @last - @first + 1
+  claim every i in 0..result.size { result[i] == @first + i }
+
+  List.filled_by(@size(), i => @first + i)
+}
+
+pub type Year = Int where 1900 <= it <= 9999, "Enter a year such as 2024."
+
+// A month as someone enters it.
+pub data CalendarMonth { name: MonthName, year: Year }
+
+pub fn CalendarMonth.month(self) -> Month { @year * 12 + Int(@name) }
+
+pub fn calendar_month(month: Month) -> CalendarMonth? {
+  CalendarMonth { name: name_of(month), year: try Year.of(year_of(month)) }
+}

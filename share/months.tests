@@ -12,3 +12,17 @@ test "a span includes both of its ends" {
   expect not winter.has(winter.first - 1) and not winter.has(winter.last + 1)
   expect Span { first: winter.first, last: winter.first }.label() == "Dec 2025"
 }
+
+test "a month that's entered reads back the same" (entered: CalendarMonth) {
+  expect calendar_month(entered.month()) == entered
+}
+
+// For other tests, which write a month as "2025-03".
+pub fn entered_as(text: Str) -> CalendarMonth {
+  parsed = time.YearMonth.parse(text) else panic("not a month")
+  CalendarMonth { name: MonthName.all[parsed.month - 1], year: Int(parsed.year) }
+}
+
+pub fn span_of(first: Str, last: Str) -> Span {
+  Span { first: entered_as(first).month(), last: entered_as(last).month() }
+}

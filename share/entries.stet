@@ -1,0 +1,68 @@
+// What an adult enters: their homes, and explanations of the gaps and overlaps between them.
+import ./months { CalendarMonth, Month, Span }
+
+pub type Street = Text
+  where not it.is_blank() and it.char_count() <= 200, "Enter the street, in up to 200 characters."
+
+pub type City = Text
+  where not it.is_blank() and it.char_count() <= 200, "Enter the city, in up to 200 characters."
+
+pub type Landlord = Text where it.char_count() <= 200, "Keep this to 200 characters."
+
+pub type Remark = Text
+  where not it.is_blank() and it.char_count() <= 1_000, "Write a few words, up to 1,000 characters."
+
+pub table Tenure | label: Str {
+  rented         | "Rented"
+  owned          | "Owned"
+  family         | "With family or friends"
+  provided       | "Through school or work"
+  other          | "Other"
+}
+
+// `moved_out` is none while they still live there.
+pub data Home {
+  street: Street,
+  city: City,
+  moved_in: CalendarMonth,
+  moved_out: CalendarMonth?,
+  tenure: Tenure = :rented,
+  landlord: Landlord = "",
+}
+  where moved_in.month() <= (moved_out else moved_in).month(),
+    "You can't move out before you move in."
+
+// Something to explain: a gap if it has no homes, or else an overlap of those homes.
+pub data Question { span: Span, home_ids: List<EntryId> }
+
+pub fn Question.is_gap(self) -> Bool { @home_ids.is_empty() }
+
+pub data Explanation { question: Question, text: Remark }
+
+// Each adult's are numbered apart, since a shared counter would show how much others had entered.
+pub type EntryId = Int
+pub type Content = home(Home) | explanation(Explanation)
+pub data Entry { key id: EntryId, content: Content }
+
+// Whether this is a home that they lived in for any part of the month.
+pub fn Entry.houses(self, month: Month) -> Bool {
+  :home(home) = @content else return false
+  home.moved_in.month() <= month and month <= (home.moved_out?.month() else month)
+}
+
+// Whether this says why they had exactly these homes in the month.
+pub fn Entry.explains(self, month: Month, home_ids: [EntryId]) -> Bool {
+  :explanation(explanation) = @content else return false
+  explanation.question.span.has(month) and explanation.question.home_ids == home_ids
+}
+
+pub fn Entry.title(self) -> Text {
+  match @content {
+    :home(home) => home.street
+    :explanation(Explanation { question, .. }) => question.title()
+  }
+}
+
+pub fn Question.title(self) -> Text {
+  "{if @is_gap() { "Gap" } else { "Overlap" }}, {@span.label()}"
+}
