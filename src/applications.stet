@@ -10,8 +10,9 @@ pub type Side = access.Side
 pub type Stage = application.Stage
 pub type Terms = application.Terms
 
-// This is all that an applicant learns about a housemate.
-pub data Progress { key id: Text, name: Text, has_finished: Bool, is_me: Bool }
+// This is all that an applicant learns about a housemate. Nobody is sent an account's id, since it
+// shows when the account was made, and so whether they had applied through another agent.
+pub data Progress { name: Text, has_finished: Bool, is_me: Bool }
 
 pub data Overview {
   key id: Text,
@@ -30,7 +31,6 @@ pub fn overview(db: State, user: User, saved: Application) -> Overview {
     period: saved.period(),
     agent: account.name_of(db, saved.agent_id),
     adults: saved.adults.map(adult => Progress {
-      id: adult.id,
       name: adult.name,
       has_finished: adult.has_finished,
       is_me: adult.id == user.id,

@@ -2,6 +2,7 @@ import test_tabs { open_tab }
 import server/scenarios { TestClient, anonymous, checkpoint }
 import ./account { mailed_code, signed_in }
 import ./main { play }
+import ./opening { invitee, terms_for }
 import ./people
 import ./reset
 import ./roles { Role }
@@ -14,12 +15,12 @@ pub fn invited(name: Str, role: Role = :applicant) -> (TestClient, Text) {
   (signed_in(name), id_of(admin, name))
 }
 
-fn id_of(staff: TestClient, name: Str) -> Text {
+pub fn id_of(staff: TestClient, name: Str) -> Text {
   everyone = staff.send(Server.people.list())
   copy (everyone.first_where(it => it.email == "{name}@example.com") else panic("not listed")).id
 }
 
-test "an admin invites someone as staff, demotes them, and disables them"
+test "an admin invites someone as an agent, demotes them, and disables them"
     with scenarios, test_tabs {
   play(() => {
     (office, since) = (signed_in("admin").open_tab("/account"), checkpoint())
@@ -31,22 +32,39 @@ test "an admin invites someone as staff, demotes them, and disables them"
     anonymous().send(Server.reset.set_password(mailed_code("ann", since), "a-password"))
 
     ann = signed_in("ann")
-    expect ann.send(Server.people.list()).size == 2
+    opening_one = Server.opening.open(terms_for(), [invitee("bo")])
+    _ = ann.send(opening_one)
     office.click("Make ann@example.com applicant")
-    expect ann.send(Server.people.list()) fails e and e.kind is :forbidden
+    expect ann.send(opening_one) fails e and e.kind is :forbidden
     office.click("Disable ann@example.com")
     expect ann.send(Server.people.list()) fails e and e.kind is :signed_out
   })
 }
 
-test "staff can't give a role, or change their equals or an admin" with scenarios {
+test "an agent can't see or change anyone's account" with scenarios {
   play(() => {
-    ((ann, _), _) = (invited("ann", :agent), invited("bo", :agent))
-    inviting = Server.people.invite("cy", "cy@example.com", :agent)
-    expect ann.send(inviting) fails e and e.kind is :forbidden
-    for person in ann.send(Server.people.list()) {
-      expect ann.send(Server.people.set_disabled(person.id, true)) fails e and e.kind is :forbidden
+    ((ann, _), _, _) = (invited("ann", :agent), invited("bo", :agent), invited("di"))
+    expect ann.send(Server.people.list()) fails e and e.kind is :forbidden
+    for role in Role.all {
+      expect ann.send(Server.people.invite("cy", "cy@example.com", role)) fails e
+        and e.kind is :forbidden
     }
+
+    for person in signed_in("admin").send(Server.people.list()) {
+      expect ann.send(Server.people.set_disabled(person.id, true)) fails e and e.kind is :forbidden
+      expect ann.send(Server.people.withdraw(person.id)) fails e and e.kind is :forbidden
+    }
+  })
+}
+
+test "an invitation can be withdrawn, unless they're on an application" with scenarios {
+  play(() => {
+    admin = signed_in("admin")
+    admin.send(Server.people.invite("ann", "ann@example.com", :applicant))
+    admin.send(Server.people.withdraw(id_of(admin, "ann")))
+    _ = admin.send(Server.opening.open(terms_for(), [invitee("bo")]))
+    expect admin.send(Server.people.withdraw(id_of(admin, "bo"))) fails e
+      and e.message.contains("on an application")
   })
 }
 
