@@ -1,15 +1,37 @@
-// The first screen, which lists someone's applications.
-import ../../src/applications
-import ./layout { Layout }
+// The first screen. An agent sees the applications that she manages, and anyone sees their own.
+import locale
+import ../../src/account
+import ../../src/applications { Overview }
+import ./desk { Desk }
+import ./layout { Shell }
+import ./stages { StageBadge }
 
-view HomeScreen() at "/" in Layout {
+view HomeScreen() at "/" in Shell {
+  live is_agent = await Server.account.is_staff()
+  live managed = await Server.applications.list(:agent)
   live own = await Server.applications.list(:household)
 
-  <header>
+  <title>"Applications"</title>
+  if @is_agent { <Desk managed={@managed}/> }
+  if not @is_agent or not @own.is_empty() {
     <h1>"Your applications"</h1>
-    <button on.click={Server.sign_out("/")}>"Sign out"</button>
-  </header>
-  <ul class="list">
-    for listed in @own { <li>{listed.terms.property}</li> }
-  </ul>
+    if @own.is_empty() {
+      <p class="empty">"When an agent adds you to an application, it will be here."</p>
+    }
+    for overview in @own { <OwnApplication overview={overview}/> }
+  }
+}
+
+view OwnApplication(overview: Overview) {
+  live finished = overview.adults.count(adult => adult.has_finished)
+
+  <article class="card row">
+    <hgroup>
+      <h2>{overview.terms.property}</h2>
+      <p>
+        "{locale.list(overview.adults.map(adult => adult.name))} · {@finished} of {overview.adults.size} finished"
+      </p>
+    </hgroup>
+    <span class="end"><StageBadge stage={overview.stage} side={:household}/></span>
+  </article>
 }

@@ -1,4 +1,11 @@
 // What the screens share.
+import avatar { Avatar }
+import icons { Icon }
+import router
+import widgets/dialog
+import widgets/toasts
+import widgets/tooltips
+import ../../src/account
 import ./sign_in { SignInAgain }
 
 // Goes around every screen.
@@ -6,13 +13,54 @@ pub view Layout(children: view()) {
   <title>"Without Gaps"</title>
   if Server.session_ended { <SignInAgain/> }
 
-  // Put any header in here too. An invisible screen keeps its typing and its scroll position.
-  <div class.signed-out={Server.session_ended}>
-    <main class="flow narrow">children()</main>
-  </div>
+  // An invisible screen keeps its typing and its scroll position.
+  <div class.signed-out={Server.session_ended}>children()</div>
 
   // The last title wins, and the screen's may be private.
   if Server.session_ended { <title>"Sign in again"</title> }
+}
+
+// Goes around the screens that a visitor can open.
+pub view Lobby(children: view()) in Layout {
+  <main class="flow narrow">children()</main>
+}
+
+// Goes around the screens that need an account.
+pub view Shell(children: view()) in Layout {
+  live name = await Server.account.my_name()
+  live is_admin = await Server.account.is_admin()
+  live section = Text(router.segments().first() else "")
+
+  // Shows what the housemates and the agent have done meanwhile.
+  task live { await Server.follow_changes() }
+
+  <div class="shell">
+    <header>
+      <a class="brand" href="/"><Icon name={icons.chart_no_axes_gantt}/>"Without Gaps"</a>
+      <nav>
+        <a href="/" aria-current={if @section is not "people" | "account" { "page" }}>
+          <Icon name={icons.house}/>"Applications"
+        </a>
+        if @is_admin {
+          <a href="/people" aria-current={if @section == "people" { "page" }}>
+            <Icon name={icons.users}/>"People"
+          </a>
+        }
+        <a href="/account" aria-current={if @section == "account" { "page" }}>
+          <Icon name={icons.key_round}/>"Account"
+        </a>
+      </nav>
+      <div class="row">
+        <Avatar name={@name}/>
+        <span class="wide-only">{@name}</span>
+        <button class="ghost small" on.click={Server.sign_out("/")}>"Sign out"</button>
+      </div>
+    </header>
+    <main class="flow">children()</main>
+  </div>
+  <dialog.ConfirmDialog/>
+  <toasts.ToastList/>
+  <tooltips.Tooltips/>
 }
 
 // An input and its label. If what's typed is refused, Stet puts the reason after the label, inside
