@@ -1,7 +1,10 @@
 // Who may see and do what. Queries and mutations get their rows from these functions, and don't
 // test the user themselves.
+import calls
 import server/backend { User }
+import server/private_rows { Private }
 import ./application { Application }
+import ./history { History }
 import ./roles { Role }
 import ./state { State }
 
@@ -18,4 +21,48 @@ pub fn side_of(user: User, saved: Application) -> Side? {
 pub fn applications_of(db: State, user: User, side: Side) -> List<Application> {
   involved = db.applications.all_with_key(it => it.person, user.id).reversed().values()
   involved.filter(saved => side_of(user, saved) == side)
+}
+
+// A stranger is told the same as if there were no such application.
+pub fn application_for(db: State, user: User, id: Str, side: Side) -> Application {
+  saved = db.applications.get(id) else fail no_such_application()
+  if (side_of(user, saved) else fail no_such_application()) != side {
+    fail calls.forbidden("That's only for this application's {side.name}.")
+  }
+
+  saved
+}
+
+fn no_such_application() -> calls.CallError {
+  calls.not_found("That application doesn't exist, or you aren't on it.")
+}
+
+// ## An adult's own entries
+
+// Returns none if the row is someone else's.
+pub fn own<T>(user: User, stored: Private<T>) -> read T? {
+  from stored
+
+  claim if result is not none { stored.owner == user.id }
+
+  stored.read(private_rows.read_as(user.id))
+}
+
+pub fn own_history(db: State, user: User, id: Str) -> History {
+  stored = db.histories.get((id, user.id)) else return History {}
+  own(user, stored) else panic("a history belongs to the adult in its key")
+}
+
+pub fn history_to_change(db: State, user: User, id: Str) -> History {
+  saved = application_for(db, user, id, :household)
+  saved.check_with_household()
+  if not saved.is_open_to(user.id) {
+    fail calls.invalid("You've finished your part. Reopen it to make a change.")
+  }
+
+  own_history(db, user, id)
+}
+
+pub fn save_history(edit db: State, user: User, id: Str, take changed: History) {
+  db.histories.put((id, user.id), Private(user.id, changed))
 }

@@ -1,8 +1,11 @@
+import calls { Edit, Seen }
 import server/access_test { Customer }
-import server/scenarios { anonymous }
+import server/scenarios { TestClient, anonymous }
 import server/two_worlds
+import ../share/entries { home_at, Remark, Street }
 import ./account { joined, signed_in }
 import ./main { play }
+import ./my_part { entries_of, questions_for }
 import ./opening { open_for }
 import ./people { id_of, invited }
 
@@ -40,7 +43,7 @@ test "only an admin can tell what a member's email address is" with scenarios {
 // This lists what an applicant may use, so that a route that's added later is refused too.
 const not_for_applicants = """
   /_calls/* except /_calls/account/* /_calls/reset/* /_calls/session /_calls/sign_out
-  /_calls/applications/*
+  /_calls/applications/* /_calls/my_part/*
   """
 
 // This is called for each of two agents, on one server. If the test can't make an export work, it
@@ -49,7 +52,8 @@ fn set_up_users(name: Str) -> Customer {
   ((agent, _), signed_out, admin) =
     (invited(name, :agent), joined("old-{name}"), signed_in("admin"))
   expect signed_out.post("/_calls/sign_out", "").status() == 204
-  (_, adults) = open_for(agent, ["adult-{name}", "left-{name}"], property: "Flat {name}")
+  (id, adults) = open_for(agent, ["adult-{name}", "left-{name}"], property: "Flat {name}")
+  fill_in(adults[0], id, name)
   leaver_id = id_of(admin, "left-{name}")
   Customer {
     people: [agent, copy adults[0]],
@@ -58,4 +62,17 @@ fn set_up_users(name: Str) -> Customer {
     refused: [(signed_out, "/_calls/account/my_name"), (adults[0], not_for_applicants)],
     leavers: [(adults[1], admin.new_call(Server.people.set_disabled(leaver_id, true)))],
   }
+}
+
+// Sends each of an adult's calls once, for the test to copy.
+fn fill_in(adult: TestClient, id: Str, name: Str) {
+  street = Street.of("{name} Street") else panic("that's short enough")
+  text = Remark.of("Visiting {name}") else panic("that's short enough")
+  (first, second) = (home_at(street, "2026-01"), home_at(street, "2026-02"))
+  adult.send(Server.my_part.add_home(id, first))
+  _ = adult.send(Server.my_part.change_home(id, 1, Edit.of(first, second)))
+  adult.send(Server.my_part.explain(id, questions_for(adult, id)[0], text))
+  _ = adult.send(Server.my_part.change_explanation(id, 2, Edit.of(text, text)))
+  adult.send(Server.my_part.add_home(id, first))
+  adult.send(Server.my_part.remove(id, Seen.of(entries_of(adult, id)[2])))
 }

@@ -1,4 +1,5 @@
 // An application as it's saved. Everyone on it may know all that's here, so it has no entries.
+import calls
 import ../share/months { Month, Span }
 
 pub const max_adults = 12
@@ -48,3 +49,18 @@ pub fn Application.period(self) -> Span {
 }
 
 pub fn Application.has_adult(self, id: Str) -> Bool { @adults.any(adult => adult.id == id) }
+
+// Whether this adult may change their entries now.
+pub fn Application.is_open_to(self, adult_id: Str) -> Bool {
+  @stage.is_with_household()
+    and @adults.any(adult => adult.id == adult_id and not adult.has_finished)
+}
+
+pub fn Application.check_with_household(self) {
+  match @stage {
+    :open | :returned => {}
+    :submitted => fail calls.invalid("This application has been submitted, and is with the agent.")
+    :accepted => fail calls.invalid("This application has been accepted, so it can't be changed.")
+    :withdrawn => fail calls.invalid("This application has been withdrawn.")
+  }
+}

@@ -1,9 +1,11 @@
 // What the server saves, and the rules that it follows. Rows are held in memory, and each change is
 // synced to a log on disk before the reply is sent.
 import server/members
+import server/private_rows { Private }
 import server/saved_state
 import server/store
 import ./application { Application, UserName }
+import ./history { History }
 import ./roles { Role }
 
 pub data ApplicationIndexes { person: store.Index<Text> }
@@ -19,6 +21,9 @@ pub type State {
   pub names: store.Table<Text, UserName> = store.Table(),  // by user id
   pub applications: store.Table<Text, Application, store.InMemory, ApplicationIndexes> =
     store.Table(),
+
+  // By application and adult. Each is private to its adult.
+  pub histories: store.Table<(Text, Text), Private<History>> = store.Table(),
 }
 
 pub State is store.Tables
@@ -45,7 +50,7 @@ pub State is saved_state.Stored {
   // nothing is saved. To add a rule, copy one of these, and test it in state.tests.
   fn rules(before: State, after: State, edit tx: saved_state.Tx) {
     // A new table won't compile until it's listed here. Give it a rule, or write `name: _`.
-    State { names, applications } = after
+    State { names, applications, histories } = after
 
     only_own_name = names.all_changes(before.names, (member_id, _, _) => member_id == tx.user_id)
     tx.guard_rule(
@@ -59,5 +64,14 @@ pub State is saved_state.Stored {
       id => id == tx.user_id and tx.role >= Role.agent.rank(),
     )
     tx.guard_rule("only an agent opens an application, in her own name", is_by_agent)
+
+    only_own_entries = histories.all_changes(before.histories, (key, _, stored) => {
+      (id, adult_id) = key
+      adult_id == tx.user_id
+        and stored?.owner == adult_id
+        and before.applications.get(id)?.is_open_to(adult_id) == true
+    })
+
+    tx.guard_rule("only an adult changes their entries, while their part is open", only_own_entries)
   }
 }

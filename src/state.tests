@@ -1,7 +1,7 @@
 // These tests break each rule in `State.rules` on purpose. The mutations never do, so nothing else
 // would notice if a rule were weakened or removed. The same works for a rule that you add.
 
-import ./application { Adult, Terms }
+import ./application { Adult, Stage, Terms }
 
 // Rita has asked Ann and Bo for one year, which is months 1 to 12.
 fn flat() -> Application {
@@ -35,4 +35,27 @@ test "only an agent opens an application, in her own name" {
   (user_id, agent_id) = each(("sam", "rita"), ("mal", "mal"))
   forged = Application { ..flat(), agent_id }
   expect broken_rule(State {}, user_id, db => db.applications.put("flat", forged)).contains("opens")
+}
+
+// In any stage but the first, both adults have finished.
+fn state_at(stage: Stage) -> State {
+  var db = State {}
+  adults = flat().adults.map(adult => Adult { ..adult, has_finished: stage != :open })
+  db.applications.put("flat", Application { ..flat(), adults, stage })
+  db
+}
+
+fn write_history(edit db: State, adult_id: Str, owner: Str) {
+  db.histories.put(("flat", adult_id), Private(owner, History { next_id: 9 }))
+}
+
+test "only an adult changes their entries, while their part is open" {
+  expect broken_rule(state_at(:open), "ann", db => write_history(edit db, "ann", "ann")) == ""
+  (user_id, adult_id, owner) =
+    each(("bo", "ann", "ann"), ("rita", "ann", "ann"), ("mal", "mal", "mal"), ("ann", "ann", "bo"))
+  rule = broken_rule(state_at(:open), user_id, db => write_history(edit db, adult_id, owner))
+  expect rule.contains("their entries")
+
+  finished = state_at(each(:returned, :submitted, :accepted, :withdrawn))
+  expect broken_rule(finished, "ann", db => write_history(edit db, "ann", "ann")) == rule
 }

@@ -1,0 +1,93 @@
+// An adult's own part of an application. Each export's `id` is the application's.
+import calls { Edit, Seen }
+import server/backend { Now, User }
+import ../share/entries { Entry, EntryId, Explanation, Home, Question, Remark }
+import ../share/months
+import ../share/timeline
+import ./access
+import ./applications { Overview }
+import ./state { State }
+
+pub data Part { overview: Overview, entries: List<Entry>, may_change: Bool }
+
+export query get(user: User, db: State, id: Text) -> Part {
+  saved = access.application_for(db, user, id, :household)
+  own = access.own_history(db, user, id)
+  Part {
+    overview: applications.overview(db, user, saved),
+    entries: timeline.in_use(own.entries, saved.period()),
+    may_change: saved.is_open_to(user.id),
+  }
+}
+
+export mutation add_home(user: User, now: Now, edit db: State, id: Text, home: Home) {
+  var own = access.history_to_change(db, user, id)
+  check_not_in_future(home, now)
+  own.add_home(home)
+  access.save_history(edit db, user, id, own)
+}
+
+export mutation change_home(
+  user: User,
+  now: Now,
+  edit db: State,
+  id: Text,
+  entry_id: EntryId,
+  change: Edit<Home>,
+) -> Home {
+  var own = access.history_to_change(db, user, id)
+  :home(saved) = own.entry(entry_id).content else fail calls.invalid("That entry isn't a home.")
+  home = change.over(saved)
+  check_not_in_future(home, now)
+  own.change(entry_id, :home(home))
+  access.save_history(edit db, user, id, own)
+  home
+}
+
+export mutation explain(user: User, edit db: State, id: Text, question: Question, text: Remark) {
+  var own = access.history_to_change(db, user, id)
+  own.explain(
+    Explanation { question, text },
+    access.application_for(db, user, id, :household).period(),
+  )
+  access.save_history(edit db, user, id, own)
+}
+
+export mutation change_explanation(
+  user: User,
+  edit db: State,
+  id: Text,
+  entry_id: EntryId,
+  change: Edit<Remark>,
+) -> Remark {
+  var own = access.history_to_change(db, user, id)
+  :explanation(saved) =
+    own.entry(entry_id).content else fail calls.invalid("That entry isn't an explanation.")
+  text = change.over(saved.text)
+  own.change(entry_id, :explanation(Explanation { ..saved, text }))
+  access.save_history(edit db, user, id, own)
+  text
+}
+
+export mutation remove(user: User, edit db: State, id: Text, seen: Seen<Entry>) {
+  var own = access.history_to_change(db, user, id)
+  seen.check_unchanged(own.entry(seen.value.id))
+  own.remove(seen.value.id)
+  access.save_history(edit db, user, id, own)
+}
+
+// A month has begun once it has begun anywhere, and clocks are up to this far ahead of UTC.
+const earliest_time_zone = 14h
+
+fn check_not_in_future(home: Home, now: Moment) {
+  this_month = months.month_at(now + earliest_time_zone)
+  if home.moved_in.month() > this_month {
+    fail calls.invalid("The month that you moved in is in the future.")
+  }
+
+  if home.moved_out is some(moved_out) and moved_out.month() > this_month {
+    fail calls.invalid(
+      "The month that you moved out is in the future. Say that you still live there."
+    )
+  }
+}
