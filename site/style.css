@@ -15,6 +15,12 @@
 
 main { overflow-wrap: break-word }
 
+.with-aside { display: grid; grid-template-columns: minmax(0, 1fr); align-items: start; gap: 2rem }
+
+@media screen and (width >= 58rem) {
+  .with-aside { grid-template-columns: minmax(0, 1fr) 20rem }
+}
+
 .sign-in { width: 100%; max-width: 24rem; margin-inline: auto }
 .signed-out { visibility: hidden }
 .sign-in-again { width: 26rem; border: 0; background: none; box-shadow: none }
@@ -22,3 +28,43 @@ main { overflow-wrap: break-word }
 .sign-in-again > .row { order: -1 }
 .sign-in-again::backdrop { background: var(--background) }
 fieldset[name=code] { display: contents }
+
+/* An entry, or a question that's waiting to become one. */
+.entries { display: grid; gap: .625rem; padding: 0; list-style: none }
+.entry {
+  display: grid;
+  grid-template-columns: auto minmax(0, 1fr) auto;
+  align-items: start;
+  column-gap: .875rem;
+  margin: 0;
+  padding: 1rem;
+  border: 1px solid var(--border);
+  border-radius: var(--radius);
+  background: var(--card);
+  break-inside: avoid;
+}
+.entry h3 { font: 600 1em / 1.4 var(--font-sans) }
+.entry .words > * { margin: 0 }
+.entry .buttons { --gap: .375rem }
+.entry .more { grid-column: 2 / -1; --gap: .5rem }
+.entry .more:has(> :not(dialog)) { margin-block-start: .75rem }
+.entry .mark {
+  display: grid;
+  place-items: center;
+  width: 2.25rem;
+  height: 2.25rem;
+  border-radius: 50%;
+  background: color-mix(in srgb, currentColor 14%, var(--card));
+  color: var(--home);
+}
+.entry .mark.gap { color: var(--gap-color) }
+.entry .mark.overlap { color: var(--overlap-color) }
+.remark { white-space: pre-line }
+
+@media screen and (width < 40rem) {
+  .entry .buttons:has(*) { grid-column: 2 / -1; margin-block-start: .5rem }
+}
+
+@media print {
+  main button { display: none }
+}

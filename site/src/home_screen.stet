@@ -33,5 +33,8 @@ view OwnApplication(overview: Overview) {
       </p>
     </hgroup>
     <span class="end"><StageBadge stage={overview.stage} side={:household}/></span>
+    <a class="button" href="/apply/{overview.id}" aria-label="Open {overview.terms.property}">
+      "Open"
+    </a>
   </article>
 }

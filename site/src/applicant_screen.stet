@@ -1,0 +1,45 @@
+// Where an adult fills in their part of an application.
+import icons { Icon }
+import ../../src/my_part
+import ./home_form { NewHomeDialog, Suggestion }
+import ./layout { Shell }
+import ./own_entries { OwnEntries }
+import ./stages { StageBadge }
+
+view ApplicantScreen(id: Text) at "/apply/{id}" in Shell {
+  live part = await Server.my_part.get(id)
+  live overview = @part.overview
+  live has_current_home = @part.entries.any(entry => entry.houses(@overview.period.last))
+  var new_home: Suggestion? = none
+
+  <title>{@overview.terms.property}</title>
+  <header>
+    <hgroup>
+      <h1>{@overview.terms.property}</h1>
+      <p>
+        "{@overview.agent} asks for {@overview.terms.years.with_noun("year", "years")} of addresses: {@overview.period.label()}"
+      </p>
+    </hgroup>
+    <StageBadge stage={@overview.stage} side={:household}/>
+  </header>
+  <div class="with-aside">
+    <div class="stack">
+      <div class="row">
+        <h2>"Your history"</h2>
+        if @part.may_change {
+          <button
+            class="end"
+            class.primary={@part.entries.is_empty()}
+            on.click={@new_home = Suggestion { is_current: not @has_current_home }}
+          >
+            <Icon name={icons.plus}/>"Add a home"
+          </button>
+        }
+      </div>
+      <OwnEntries part={@part}/>
+    </div>
+  </div>
+  if @new_home is some(suggestion) {
+    <NewHomeDialog id={id} suggestion={suggestion} on.close={@new_home = none}/>
+  }
+}

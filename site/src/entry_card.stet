@@ -1,0 +1,64 @@
+// One entry, as both its adult and the agent read it.
+import icons { Icon }
+import locale
+import ../../share/entries { Content, Entry, Home }
+import ../../share/months { Month, month_label }
+
+// The latest comes first, as on a paper form.
+pub fn latest_first(entered: [Entry]) -> List<Entry> {
+  entered.sorted_by(entry => -start_of(entry))
+}
+
+fn start_of(entry: Entry) -> Month {
+  match entry.content {
+    :home(home) => home.moved_in.month()
+    :explanation(explanation) => explanation.question.span.first
+  }
+}
+
+pub fn dates_of(home: Home) -> Text {
+  until = home.moved_out.map(last => month_label(last.month())) else "present"
+  "{month_label(home.moved_in.month())} – {until}"
+}
+
+pub fn streets_of(entered: [Entry], home_ids: [Int]) -> List<Text> {
+  entered.filter(entry => home_ids.has(entry.id)).map(entry => entry.title())
+}
+
+// `others` has all of the adult's entries, to name the homes in an overlap.
+pub view EntryCard(entry: Entry, others: List<Entry>, buttons: view(), children: view()) {
+  <li class="entry" tabindex="-1">
+    match entry.content {
+      :home(_) => <span class="mark"><Icon name={icons.house}/></span>
+      :explanation(explanation) => {
+        <span class="mark {if explanation.question.is_gap() { "gap" } else { "overlap" }}">
+          <Icon name={icons.message_square_text}/>
+        </span>
+      }
+    }
+    <div class="words">
+      <h3>{entry.title()}</h3>
+      <Details content={entry.content} others={others}/>
+    </div>
+    <div class="row buttons">buttons()</div>
+    <div class="stack more">children()</div>
+  </li>
+}
+
+view Details(content: Content, others: List<Entry>) {
+  match content {
+    :home(home) => {
+      <p>"{home.city} · {dates_of(home)}"</p>
+      <p class="muted">
+        {home.tenure.label}
+        if not home.landlord.is_blank() { " · {home.landlord}" }
+      </p>
+    }
+    :explanation(explanation) => {
+      <p class="remark">{explanation.text}</p>
+      if not explanation.question.is_gap() {
+        <p class="muted">{locale.list(streets_of(others, explanation.question.home_ids))}</p>
+      }
+    }
+  }
+}

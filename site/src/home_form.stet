@@ -1,0 +1,108 @@
+// The dialogs that add a home and edit one. Housemates often share a computer, so nothing that's
+// typed in them is kept on the device.
+import editing { Draft }
+import widgets/dialog { AlertDialog }
+import ../../share/entries { EntryId, Home, Tenure }
+import ../../share/months { CalendarMonth, MonthName }
+import ../../src/my_part
+import ./layout { DialogButtons, Field }
+
+// The dates that a new home's form starts with.
+pub data Suggestion {
+  moved_in: CalendarMonth? = none,
+  moved_out: CalendarMonth? = none,
+  is_current: Bool,
+}
+
+pub view NewHomeDialog(id: Text, suggestion: Suggestion, on.close) {
+  var draft = Draft<Home>.blank().preset((edit new) => {
+    if suggestion.moved_in is some(month) { new.moved_in.set(month) }
+    if suggestion.moved_out is some(month) { new.moved_out.set(month) }
+    new.moved_out.switch(not suggestion.is_current)
+  })
+
+  <AlertDialog aria-label="New home" on.close={on.close()}>
+    <form
+      edits={edit @draft}
+      key={id}
+      data-never-store=""
+      on.submit={
+        await Server.my_part.add_home(id, form)
+        on.close()
+      }
+    >
+      <h2>"Where did you live?"</h2>
+      <HomeFields home={edit @draft}/>
+      <DialogButtons accept="Save" on.cancel={on.close()}/>
+    </form>
+  </AlertDialog>
+}
+
+pub view HomeEditor(id: Text, entry_id: EntryId, home: Home, on.close) {
+  var draft = Draft.of(home)
+
+  <AlertDialog aria-label="Edit this home" on.close={on.close()}>
+    <form
+      edits={edit @draft}
+      key={entry_id}
+      data-never-store=""
+      on.submit={
+        await Server.my_part.change_home(id, entry_id, form)
+        on.close()
+      }
+    >
+      <h2>"Edit this home"</h2>
+      <HomeFields home={edit @draft}/>
+      <DialogButtons accept="Save" on.cancel={on.close()}/>
+    </form>
+  </AlertDialog>
+}
+
+view HomeFields(edit home: Draft<Home>) {
+  <Field label="Street address" value={edit @home.street} required autofocus autocomplete="off"/>
+  <Field label="City, state or country" value={edit @home.city} required autocomplete="off"/>
+  <MonthFields label="moved in" month={edit @home.moved_in.name} year={edit @home.moved_in.year}/>
+  <label>
+    <input
+      type="checkbox"
+      checked={not @home.moved_out.is_on()}
+      on.change={@home.moved_out.switch(not checked)}
+    />
+    "I still live here"
+  </label>
+  if @home.moved_out.is_on() {
+    <MonthFields
+      label="moved out"
+      month={edit @home.moved_out.name}
+      year={edit @home.moved_out.year}
+    />
+  }
+  <label>
+    "Kind of home"
+    <select value={edit @home.tenure}>
+      for tenure in Tenure.all { <option value={tenure.name}>{tenure.label}</option> }
+    </select>
+  </label>
+  <Field
+    label="Landlord or contact (optional)"
+    value={edit @home.landlord}
+    placeholder="A name, and a phone or email"
+    autocomplete="off"
+  />
+}
+
+// Firefox and Safari have no picker for <input type="month">, so this is two fields.
+view MonthFields(label: Str, edit month: Draft<MonthName>, edit year: Draft<months.Year>) {
+  <div class="pair">
+    <div>
+      <label>
+        "Month {label}"
+        <select value={edit @month} required>
+          <option value="">"Choose…"</option>
+          for choice in MonthName.all { <option value={choice.name}>{choice.label}</option> }
+        </select>
+      </label>
+    </div>
+    <Field label="Year {label}" value={edit @year} inputmode="numeric" required autocomplete="off"/>
+  </div>
+}

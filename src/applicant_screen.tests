@@ -1,0 +1,85 @@
+// Scenes of an adult filling in their part, through the page.
+import test_tabs { BrowserTab, css }
+import server/scenarios { wait }
+import ./main { play }
+import ./my_part { entries_of }
+import ./opening { Household, new_household }
+
+with scenarios, test_tabs
+
+// Months are written as "March 2025".
+fn type_home(tab: BrowserTab, street: Str, moved_in: Str, moved_out: Str? = none) {
+  tab.click("Add a home")
+  tab.type("Street address", street)
+  tab.type("City, state or country", "Salem")
+  type_month(tab, "moved in", moved_in)
+  if tab.is_checked("I still live here") != (moved_out is none) { tab.click("I still live here") }
+  if moved_out is some(month) { type_month(tab, "moved out", month) }
+}
+
+fn type_month(tab: BrowserTab, label: Str, month: Str) {
+  (name, year) = month.cut(' ')
+  tab.type("Month {label}", name)
+  tab.type("Year {label}", year else "")
+}
+
+fn add_home(tab: BrowserTab, street: Str, moved_in: Str, moved_out: Str? = none) {
+  type_home(tab, street, moved_in, moved_out)
+  tab.click("Save")
+}
+
+fn listed(tab: BrowserTab) -> List<Text> { tab.texts(css("[aria-label='Your entries'] h3")) }
+
+test "homes are entered in any order, listed latest first, edited and removed" {
+  play(() => {
+    Household { id, ann, .. } = new_household()
+    tab = ann.open_tab("/")
+    tab.click("Open Flat 4")
+    expect tab.address() == "/apply/{id}"
+    expect tab.is_visible("rita asks for 2 years of addresses: Apr 2025 – Mar 2027")
+    add_home(tab, "Oak St", "July 2025", "May 2026")
+    add_home(tab, "Pine St", "June 2026")
+    add_home(tab, "Elm St", "March 2019", "June 2025")
+    expect listed(tab) == ["Pine St", "Oak St", "Elm St"]
+    expect tab.is_visible("Salem · Jun 2026 – present")
+      and tab.is_visible("Salem · Jul 2025 – May 2026")
+
+    tab.click("Edit Oak St")
+    tab.click("I still live here")
+    tab.type("Kind of home", "Owned")
+    tab.type("Landlord or contact (optional)", "First Bank")
+    tab.click("Save")
+    expect tab.is_visible("Salem · Jul 2025 – present") and tab.is_visible("Owned · First Bank")
+    tab.click("Remove Pine St")
+    tab.click(css("dialog button", text: "Remove"))
+    expect listed(tab) == ["Oak St", "Elm St"]
+  })
+}
+
+test "a mistake in the dates is explained, and what was typed stays" {
+  play(() => {
+    Household { id, ann, .. } = new_household()
+    tab = ann.open_tab("/apply/{id}")
+    add_home(tab, "Oak St", "July 2025", "June 2025")
+    expect tab.has_text(css("dialog"), "You can't move out before you move in.")
+    for (year, message) in [("26", "Enter a year such as 2024."), ("2027", "is in the future")] {
+      tab.type("Year moved out", year)
+      tab.click("Save")
+      expect tab.has_text(css("dialog"), message)
+    }
+
+    expect tab.value("Street address") == "Oak St" and entries_of(ann, id).is_empty()
+  })
+}
+
+test "a home is added once, whatever the network does" {
+  play(() => {
+    Household { id, ann, .. } = new_household()
+    tab = ann.open_tab("/apply/{id}")
+    type_home(tab, "Oak St", "July 2025")
+    tab.set_network(each(:lost_request(1), :lost_reply(1), :repeat(5s)))
+    tab.click("Save")
+    wait(45s)
+    expect listed(tab) == ["Oak St"]
+  })
+}
