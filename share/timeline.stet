@@ -53,3 +53,14 @@ pub fn span_within(home: Entry, period: Span) -> Span? {
   housed = period.months().filter(month => home.houses(month))
   Span { first: try housed.first(), last: try housed.last() }
 }
+
+// Whether this is one month, in which one of two homes ended and the other began.
+pub fn looks_like_a_move(entered: [Entry], question: Question) -> Bool {
+  month = question.span.first
+  [a, b] = entered.filter(entry => entry.houses(month)) else return false
+  question.span.size() == 1 and (is_move(a, b, month) or is_move(b, a, month))
+}
+
+fn is_move(earlier: Entry, later: Entry, month: Month) -> Bool {
+  not earlier.houses(month + 1) and not later.houses(month - 1)
+}

@@ -35,6 +35,15 @@ expect span_within(lived(1, "2019-01"), year()) == year()
 expect span_within(lived(1, "2019-01", "2025-02"), year()) == span_of("2025-01", "2025-02")
 expect span_within(lived(1, "2019-01", "2024-12"), year()) is none
 
+fn is_taken_for_a_move(entered: [Entry]) -> Bool {
+  looks_like_a_move(entered, open_questions(entered, year())[0])
+}
+
+expect is_taken_for_a_move([lived(1, "2020-01", "2025-06"), lived(2, "2025-06")])
+expect is_taken_for_a_move([lived(1, "2025-06"), lived(2, "2020-01", "2025-06")])
+expect not is_taken_for_a_move([lived(1, "2020-01", "2025-07"), lived(2, "2025-06")])
+expect not is_taken_for_a_move([lived(1, "2020-01"), lived(2, "2025-06", "2025-06")])
+
 type MonthNumber = Int where 1 <= it <= 12
 
 fn homes_for(stays: [(MonthNumber, MonthNumber)]) -> List<Entry> {

@@ -83,3 +83,46 @@ test "a home is added once, whatever the network does" {
     expect listed(tab) == ["Oak St"]
   })
 }
+
+fn asked(tab: BrowserTab) -> List<Text> { tab.texts(css("[aria-label=Questions] h3")) }
+
+// This leaves two gaps, an overlap of one month and an overlap of three.
+fn add_untidy_homes(tab: BrowserTab) {
+  add_home(tab, "Pine St", "September 2026", "January 2027")
+  add_home(tab, "Elm St", "March 2019", "June 2025")
+  add_home(tab, "Ash St", "March 2026", "November 2026")
+  add_home(tab, "Oak St", "June 2025", "October 2025")
+}
+
+test "each gap and overlap is asked about until it's explained or filled" {
+  play(() => {
+    Household { id, ann, .. } = new_household()
+    tab = ann.open_tab("/apply/{id}")
+    add_untidy_homes(tab)
+    expect asked(tab) == [
+      "Overlap, Jun 2025",
+      "Gap, Nov 2025 – Feb 2026",
+      "Overlap, Sep 2026 – Nov 2026",
+      "Gap, Feb 2027 – Mar 2027",
+    ]
+    expect tab.is_visible("Where were you living in those 4 months?")
+    expect tab.is_visible("Pine St and Ash St share those 3 months. Why is that?")
+
+    tab.click("That's the month I moved")
+    tab.click("Explain Feb 2027 – Mar 2027")
+    tab.click("I was traveling.")
+    tab.click("Save")
+    tab.click("Add a home for Nov 2025 – Feb 2026")
+    tab.type("Street address", "Fir St")
+    tab.type("City, state or country", "Bend")
+    tab.click("Save")
+    expect tab.is_visible("Bend · Nov 2025 – Feb 2026")
+    expect asked(tab) == ["Overlap, Sep 2026 – Nov 2026"]
+
+    tab.click("Edit Gap, Feb 2027 – Mar 2027")
+    expect tab.value("Your explanation") == "I was traveling."
+    tab.type("Your explanation", "I was in Peru.")
+    tab.click("Save")
+    expect tab.texts(css(".remark")) == ["I was in Peru.", "That's the month I moved."]
+  })
+}

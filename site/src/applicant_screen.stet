@@ -1,9 +1,12 @@
 // Where an adult fills in their part of an application.
 import icons { Icon }
+import ../../share/entries { Question }
 import ../../src/my_part
+import ./explanation_form { NewExplanationDialog }
 import ./home_form { NewHomeDialog, Suggestion }
 import ./layout { Shell }
 import ./own_entries { OwnEntries }
+import ./questions { Questions }
 import ./stages { StageBadge }
 
 view ApplicantScreen(id: Text) at "/apply/{id}" in Shell {
@@ -11,6 +14,7 @@ view ApplicantScreen(id: Text) at "/apply/{id}" in Shell {
   live overview = @part.overview
   live has_current_home = @part.entries.any(entry => entry.houses(@overview.period.last))
   var new_home: Suggestion? = none
+  var explaining: Question? = none
 
   <title>{@overview.terms.property}</title>
   <header>
@@ -24,6 +28,13 @@ view ApplicantScreen(id: Text) at "/apply/{id}" in Shell {
   </header>
   <div class="with-aside">
     <div class="stack">
+      if @part.may_change {
+        <Questions
+          part={@part}
+          on.explain={@explaining = value}
+          on.fill={@new_home = Suggestion.to_fill(value, @overview.period)}
+        />
+      }
       <div class="row">
         <h2>"Your history"</h2>
         if @part.may_change {
@@ -39,6 +50,14 @@ view ApplicantScreen(id: Text) at "/apply/{id}" in Shell {
       <OwnEntries part={@part}/>
     </div>
   </div>
+  if @explaining is some(question) {
+    <NewExplanationDialog
+      id={id}
+      question={question}
+      entered={@part.entries}
+      on.close={@explaining = none}
+    />
+  }
   if @new_home is some(suggestion) {
     <NewHomeDialog id={id} suggestion={suggestion} on.close={@new_home = none}/>
   }

@@ -3,7 +3,7 @@
 import editing { Draft }
 import widgets/dialog { AlertDialog }
 import ../../share/entries { EntryId, Home, Tenure }
-import ../../share/months { CalendarMonth, MonthName }
+import ../../share/months { calendar_month, CalendarMonth, MonthName, Span }
 import ../../src/my_part
 import ./layout { DialogButtons, Field }
 
@@ -12,6 +12,15 @@ pub data Suggestion {
   moved_in: CalendarMonth? = none,
   moved_out: CalendarMonth? = none,
   is_current: Bool,
+}
+
+// The start of the period says nothing about when someone moved in, so that isn't suggested.
+pub fn Suggestion.to_fill(gap: Span, period: Span) -> Suggestion {
+  Suggestion {
+    moved_in: if gap.first > period.first { calendar_month(gap.first) } else { none },
+    moved_out: if gap.last < period.last { calendar_month(gap.last) } else { none },
+    is_current: gap.last == period.last,
+  }
 }
 
 pub view NewHomeDialog(id: Text, suggestion: Suggestion, on.close) {

@@ -4,6 +4,7 @@ import widgets/dialog
 import ../../share/entries { Entry }
 import ../../src/my_part { Part }
 import ./entry_card { EntryCard, latest_first }
+import ./explanation_form { ExplanationEditor }
 import ./home_form { HomeEditor }
 
 pub view OwnEntries(part: Part) {
@@ -43,8 +44,22 @@ view OwnEntry(part: Part, entry: Entry) {
         </button>
       }
     }
-    if @is_editing and entry.content is :home(home) {
-      <HomeEditor id={@id} entry_id={entry.id} home={home} on.close={@is_editing = false}/>
+    if @is_editing {
+      <EntryEditor id={@id} entry={entry} on.close={@is_editing = false}/>
     }
   </EntryCard>
+}
+
+view EntryEditor(id: Text, entry: Entry, on.close) {
+  match entry.content {
+    :home(home) => <HomeEditor id={id} entry_id={entry.id} home={home} on.close={on.close()}/>
+    :explanation(explanation) => {
+      <ExplanationEditor
+        id={id}
+        entry_id={entry.id}
+        explanation={explanation}
+        on.close={on.close()}
+      />
+    }
+  }
 }
