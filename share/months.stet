@@ -46,6 +46,16 @@ pub fn Span.months(self) -> List<Month> {
   List.filled_by(@size(), i => @first + i)
 }
 
+// Its part of each calendar year, in order.
+pub fn Span.by_year(self) -> List<Span> {
+  var parts = List<Span>()
+  for year in year_of(@first)..=year_of(@last) {
+    parts.push(Span { first: max(@first, year * 12), last: min(@last, year * 12 + 11) })
+  }
+
+  parts
+}
+
 pub type Year = Int where 1900 <= it <= 9999, "Enter a year such as 2024."
 
 // A month as someone enters it.

@@ -13,6 +13,8 @@ test "a span includes both of its ends" {
   expect Span { first: winter.first, last: winter.first }.label() == "Dec 2025"
 }
 
+expect span_of("2025-12", "2027-02").by_year().map(part => part.size()) == [1, 12, 2]
+
 test "a month that's entered reads back the same" (entered: CalendarMonth) {
   expect calendar_month(entered.month()) == entered
 }

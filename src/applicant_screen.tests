@@ -126,3 +126,32 @@ test "each gap and overlap is asked about until it's explained or filled" {
     expect tab.texts(css(".remark")) == ["I was in Peru.", "That's the month I moved."]
   })
 }
+
+// Whether the block with this label begins at that column of the timeline, and is that wide.
+fn is_drawn(tab: BrowserTab, label: Str, column: Int, width: Int) -> Bool {
+  style = tab.attribute(css("[role=img][aria-label='{label}']"), "style") else ""
+  style.replace(";", "") == "grid-column: {column} / span {width}"
+}
+
+test "the timeline draws each home, gap and overlap at its months" {
+  play(() => {
+    Household { id, ann, .. } = new_household()
+    tab = ann.open_tab("/apply/{id}")
+    expect tab.is_visible("0 of 24 months accounted for")
+    expect is_drawn(tab, "Gap to explain: Apr 2025 – Mar 2027", 1, 24)
+
+    add_untidy_homes(tab)
+    expect tab.is_visible("14 of 24 months accounted for") and tab.is_visible("10 months to go")
+    expect tab.texts(css(".year span")) == ["2025", "2026", "2027"]
+    expect tab.count(css(".bar")) == 4 and tab.count(css(".stretch")) == 8
+    expect is_drawn(tab, "Elm St: Apr 2025 – Jun 2025", 1, 3)
+    expect is_drawn(tab, "Pine St: Sep 2026 – Jan 2027", 18, 5)
+    expect is_drawn(tab, "At one home: Jul 2025 – Oct 2025", 4, 4)
+    expect is_drawn(tab, "Gap to explain: Nov 2025 – Feb 2026", 8, 4)
+    expect is_drawn(tab, "Overlap to explain: Sep 2026 – Nov 2026", 18, 3)
+
+    tab.click("That's the month I moved")
+    expect is_drawn(tab, "Overlap, explained: Jun 2025", 3, 1)
+    expect tab.is_visible("15 of 24 months accounted for")
+  })
+}

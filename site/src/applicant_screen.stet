@@ -1,7 +1,9 @@
 // Where an adult fills in their part of an application.
 import icons { Icon }
+import ../../share/coverage
 import ../../share/entries { Question }
-import ../../src/my_part
+import ../../src/my_part { Part }
+import ./chart { Legend, Timeline }
 import ./explanation_form { NewExplanationDialog }
 import ./home_form { NewHomeDialog, Suggestion }
 import ./layout { Shell }
@@ -26,6 +28,7 @@ view ApplicantScreen(id: Text) at "/apply/{id}" in Shell {
     </hgroup>
     <StageBadge stage={@overview.stage} side={:household}/>
   </header>
+  <Coverage part={@part}/>
   <div class="with-aside">
     <div class="stack">
       if @part.may_change {
@@ -61,4 +64,24 @@ view ApplicantScreen(id: Text) at "/apply/{id}" in Shell {
   if @new_home is some(suggestion) {
     <NewHomeDialog id={id} suggestion={suggestion} on.close={@new_home = none}/>
   }
+}
+
+view Coverage(part: Part) {
+  live period = part.overview.period
+  live tally = coverage.tally(part.entries, @period)
+
+  <div class="card stack">
+    <div class="row">
+      <h2>"{@tally.settled} of {@period.size()} months accounted for"</h2>
+      if @tally.unexplained == 0 {
+        <span class="end status success">"Nothing is missing"</span>
+      } else {
+        <span class="end status warning">
+          "{@tally.unexplained.with_noun("month", "months")} to go"
+        </span>
+      }
+    </div>
+    <Timeline entered={part.entries} period={@period}/>
+    <Legend/>
+  </div>
 }

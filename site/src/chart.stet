@@ -1,0 +1,92 @@
+// Draws timelines. Each lane is a grid with one column for each required month.
+import ../../share/coverage { Standing }
+import ../../share/entries { Entry }
+import ../../share/months { Span }
+import ../../share/timeline { Stretch }
+import ./entry_card { latest_first }
+
+// One adult's homes, above a strip that shows what those add up to.
+pub view Timeline(entered: List<Entry>, period: Span) {
+  live stretches = timeline.stretches(entered, period)
+
+  <div class="chart" role="group" aria-label="Timeline">
+    <Axis period={period}/>
+    for entry in latest_first(entered).reversed() {
+      span = timeline.span_within(entry, period) else continue
+      <Lane label={entry.title()} period={period}>
+        <Backdrop stretches={@stretches} period={period}/>
+        <Block
+          class="bar"
+          span={span}
+          period={period}
+          role="img"
+          aria-label="{entry.title()}: {span.label()}"
+          data-tip="{entry.title()}: {span.label()}"
+        />
+      </Lane>
+    }
+    <Strip label="Every month" stretches={@stretches} period={period}/>
+  </div>
+}
+
+pub view Legend() {
+  <ul class="legend" aria-hidden="true">
+    for standing in Standing.all {
+      <li><span class="swatch is-{standing.name}"></span>{standing.label}</li>
+    }
+  </ul>
+}
+
+view Axis(period: Span) {
+  <Lane label="" period={period}>
+    for year in period.by_year() key year.first {
+      <Block class="year" span={year} period={period} aria-hidden="true">
+        <span>{months.year_of(year.first)}</span>
+      </Block>
+    }
+  </Lane>
+}
+
+// Carries the years' lines and the open questions through a lane, so that they read as columns.
+view Backdrop(stretches: List<Stretch>, period: Span) {
+  for stretch in stretches if not stretch.situation.standing.is_settled key stretch.span.first {
+    <Block class="band-{stretch.situation.standing.name}" span={stretch.span} period={period}/>
+  }
+  for year in period.by_year() key year.first { <Block class="year" span={year} period={period}/> }
+}
+
+view Strip(label: Str, stretches: List<Stretch>, period: Span) {
+  <Lane label={label} period={period}>
+    for stretch in stretches key stretch.span.first {
+      standing = stretch.situation.standing
+      description = "{standing.label}: {stretch.span.label()}"
+      <Block
+        class="stretch is-{standing.name}"
+        span={stretch.span}
+        period={period}
+        role="img"
+        aria-label={description}
+        data-tip={description}
+      >
+        if not standing.is_settled {
+          <span>"?"</span>
+        } else if standing != :home {
+          <span>"✓"</span>
+        }
+      </Block>
+    }
+  </Lane>
+}
+
+view Lane(label: Str, period: Span, children: view()) {
+  <div class="lane">
+    <span class="label">{label}</span>
+    <div class="track" style.grid-template-columns="repeat({period.size()}, minmax(0, 1fr))">
+      children()
+    </div>
+  </div>
+}
+
+view Block(span: Span, period: Span, children: view(), ...div) {
+  <div style.grid-column="{span.first - period.first + 1} / span {span.size()}" ...>children()</div>
+}
