@@ -7,6 +7,7 @@ import ./application { Application }
 import ./history { History }
 import ./roles { Role }
 import ./state { State }
+import ./submission { Statement, Submission }
 
 // How someone is involved in an application. An agent may be an applicant on a colleague's.
 pub type Side = agent | household
@@ -65,4 +66,26 @@ pub fn history_to_change(db: State, user: User, id: Str) -> History {
 
 pub fn save_history(edit db: State, user: User, id: Str, take changed: History) {
   db.histories.put((id, user.id), Private(user.id, changed))
+}
+
+// ## What's submitted
+
+// Copies every adult's entries into a submission. That's private to the application itself, so the
+// adult who is submitting can't look inside.
+pub fn seal_submission(db: State, saved: Application, now: Moment) -> Private<Submission> {
+  claim if succeeds { result.owner == saved.id }
+
+  period = saved.period()
+  statements = saved.adults.filter_map(adult => {
+    stored = try db.histories.get((saved.id, adult.id))
+    draft = try stored.read(private_rows.read_as(adult.id))
+    Statement { adult, history: draft.in_use(period) }
+  })
+
+  submitted = Submission { at: now, period, statements }
+  if not submitted.accounts_for(saved.adults, period) {
+    fail calls.invalid("Some months are still unexplained, so this can't be submitted.")
+  }
+
+  Private(saved.id, submitted)
 }

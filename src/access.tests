@@ -43,7 +43,7 @@ test "only an admin can tell what a member's email address is" with scenarios {
 // This lists what an applicant may use, so that a route that's added later is refused too.
 const not_for_applicants = """
   /_calls/* except /_calls/account/* /_calls/reset/* /_calls/session /_calls/sign_out
-  /_calls/applications/* /_calls/my_part/*
+  /_calls/applications/* /_calls/my_part/* /_calls/submitting/*
   """
 
 // This is called for each of two agents, on one server. If the test can't make an export work, it

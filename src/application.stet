@@ -37,6 +37,7 @@ pub data Application {
   adults: List<Adult>,
   stage: Stage = :open,
   stage_since: Moment,
+  round: Int = 0,  // how many times it has been submitted
 }
   // An agent reads everyone's entries, so she can't also be their housemate.
   where adults.all(adult => adult.id != agent_id)
@@ -63,4 +64,14 @@ pub fn Application.check_with_household(self) {
     :accepted => fail calls.invalid("This application has been accepted, so it can't be changed.")
     :withdrawn => fail calls.invalid("This application has been withdrawn.")
   }
+}
+
+pub fn Application.set_finished(edit self, adult_id: Str, has_finished: Bool) {
+  @adults =
+    @adults.map(adult => if adult.id == adult_id { Adult { ..adult, has_finished } } else { adult })
+}
+
+pub fn Application.move_to(edit self, stage: Stage, now: Moment) {
+  @stage = stage
+  @stage_since = now
 }

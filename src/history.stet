@@ -46,3 +46,8 @@ pub fn History.change(edit self, id: EntryId, content: Content) {
 }
 
 pub fn History.remove(edit self, id: EntryId) { @entries.retain(entry => entry.id != id) }
+
+// This is what the adult is shown, and so what's submitted.
+pub fn History.in_use(self, period: Span) -> History {
+  History { ..self, entries: timeline.in_use(@entries, period) }
+}

@@ -15,10 +15,16 @@ import server/saved_state
 import ./access
 import ./people
 import ./routes
+import ./rules
 import ./state { database }
 
-// Only these can look inside a private row, and each says for whom it does.
-claim never uses private_rows.read_as except [access.own]
+// Only these can look inside a private row. Each either says whom it reads for, or returns nothing
+// that it has read.
+claim never uses private_rows.read_as except [
+  access.own,
+  access.seal_submission,
+  rules.no_month_is_unexplained,
+]
 
 fn main() {
   system.private_file_modes()  // so that this machine's other users can't read what it saves

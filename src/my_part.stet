@@ -3,7 +3,6 @@ import calls { Edit, Seen }
 import server/backend { Now, User }
 import ../share/entries { Entry, EntryId, Explanation, Home, Question, Remark }
 import ../share/months
-import ../share/timeline
 import ./access
 import ./applications { Overview }
 import ./state { State }
@@ -12,10 +11,10 @@ pub data Part { overview: Overview, entries: List<Entry>, may_change: Bool }
 
 export query get(user: User, db: State, id: Text) -> Part {
   saved = access.application_for(db, user, id, :household)
-  own = access.own_history(db, user, id)
+  own = access.own_history(db, user, id).in_use(saved.period())
   Part {
     overview: applications.overview(db, user, saved),
-    entries: timeline.in_use(own.entries, saved.period()),
+    entries: own.entries,
     may_change: saved.is_open_to(user.id),
   }
 }

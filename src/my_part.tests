@@ -1,5 +1,6 @@
 import server/scenarios { TestClient, anonymous, kill, start, wait }
 import ../share/entries { home_at }
+import ../share/timeline
 import ./account { signed_in }
 import ./main { play }
 import ./opening { Household, new_household }

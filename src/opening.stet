@@ -32,6 +32,8 @@ Opening is backend.Change {
     }
 
     for invitee in @adults {
+      invariant every adult in opened.adults { not adult.has_finished }
+
       invitations.add_adult(staff, edit db, edit tx, edit opened, invitee)
     }
 

@@ -7,6 +7,8 @@ import server/store
 import ./application { Application, UserName }
 import ./history { History }
 import ./roles { Role }
+import ./rules
+import ./submission { Submission }
 
 pub data ApplicationIndexes { person: store.Index<Text> }
 
@@ -24,6 +26,9 @@ pub type State {
 
   // By application and adult. Each is private to its adult.
   pub histories: store.Table<(Text, Text), Private<History>> = store.Table(),
+
+  // By application and round. Each is private to its application, and only the agent reads it.
+  pub submissions: store.Table<(Text, Int), Private<Submission>> = store.Table(),
 }
 
 pub State is store.Tables
@@ -50,7 +55,7 @@ pub State is saved_state.Stored {
   // nothing is saved. To add a rule, copy one of these, and test it in state.tests.
   fn rules(before: State, after: State, edit tx: saved_state.Tx) {
     // A new table won't compile until it's listed here. Give it a rule, or write `name: _`.
-    State { names, applications, histories } = after
+    State { names, applications, histories: _, submissions } = after
 
     only_own_name = names.all_changes(before.names, (member_id, _, _) => member_id == tx.user_id)
     tx.guard_rule(
@@ -65,13 +70,29 @@ pub State is saved_state.Stored {
     )
     tx.guard_rule("only an agent opens an application, in her own name", is_by_agent)
 
-    only_own_entries = histories.all_changes(before.histories, (key, _, stored) => {
-      (id, adult_id) = key
-      adult_id == tx.user_id
-        and stored?.owner == adult_id
-        and before.applications.get(id)?.is_open_to(adult_id) == true
-    })
+    kept_entries = tx.keeps_rule(
+      "only an adult changes their entries, while their part is open",
+      rules.changes_only_own_entries(before, after, tx.user_id),
+    )
+    proved require kept_entries
 
-    tx.guard_rule("only an adult changes their entries, while their part is open", only_own_entries)
+    kept_months = tx.keeps_rule(
+      "nothing is submitted with a month unexplained",
+      rules.no_month_is_unexplained(before, after),
+    )
+    proved require kept_months
+
+    kept_finishing = tx.keeps_rule(
+      "nothing is submitted until each adult has said that they've finished",
+      rules.everyone_has_finished(before, after)
+        and rules.finishes_only_for_self(before, after, tx.user_id),
+    )
+    proved require kept_finishing
+
+    kept_submissions = tx.keeps_rule(
+      "what was submitted is never changed",
+      submissions.all_old_rows(before.submissions, _ => false),
+    )
+    proved require kept_submissions
   }
 }

@@ -1,15 +1,17 @@
 // These tests break each rule in `State.rules` on purpose. The mutations never do, so nothing else
 // would notice if a rule were weakened or removed. The same works for a rule that you add.
 
+import ../share/entries { lived }
 import ./application { Adult, Stage, Terms }
+import ./submission { Statement }
 
-// Rita has asked Ann and Bo for one year, which is months 1 to 12.
+// Rita has asked Ann and Bo for one year, which is 2025.
 fn flat() -> Application {
   Application {
     id: "flat",
     agent_id: "rita",
     terms: Terms { property: "The flat", years: 1 },
-    opened_in: 12,
+    opened_in: 2025 * 12 + 11,
     adults: ["ann", "bo"].map(id => Adult { id, name: "Someone", email: "{id}@example.com" }),
     stage_since: Moment.epoch(),
   }
@@ -58,4 +60,53 @@ test "only an adult changes their entries, while their part is open" {
 
   finished = state_at(each(:returned, :submitted, :accepted, :withdrawn))
   expect broken_rule(finished, "ann", db => write_history(edit db, "ann", "ann")) == rule
+}
+
+// Submits with none of the mutation's checks. Each adult in turn has one home, from a month in
+// `moved_in`, and any other is left out.
+fn force_submit(edit db: State, moved_in: [Str]) {
+  saved = db.applications.get("flat") else never
+  statements = List.filled_by(moved_in.size, i => Statement {
+    adult: saved.adults[i],
+    history: History { entries: [lived(1, moved_in[i])] },
+  })
+
+  submitted = Submission { at: Moment.epoch(), period: saved.period(), statements }
+  db.submissions.put(("flat", 1), Private("flat", submitted))
+  db.applications.put("flat", Application { ..saved, stage: :submitted, round: 1 })
+}
+
+const all_year: [Str] = ["2025-01", "2025-01"]
+
+test "nothing is submitted with a month unexplained" {
+  ready = state_at(:returned)
+  expect broken_rule(ready, "ann", db => force_submit(edit db, all_year)) == ""
+  rule = broken_rule(ready, "ann", db => force_submit(edit db, ["2025-01", "2025-02"]))
+  expect rule.contains("a month unexplained")
+  expect broken_rule(ready, "ann", db => force_submit(edit db, ["2025-01"])) == rule
+  expect broken_rule(ready, "ann", db => set_stage(edit db, :submitted)) == rule
+}
+
+fn set_stage(edit db: State, stage: Stage) {
+  _ = db.applications.update("flat", saved => { saved.stage = stage })
+}
+
+fn mark_finished(edit db: State, adult_id: Str) {
+  _ = db.applications.update("flat", saved => saved.set_finished(adult_id, true))
+}
+
+test "nothing is submitted until each adult has said that they've finished" {
+  rule = broken_rule(state_at(:open), "ann", db => force_submit(edit db, all_year))
+  expect rule.contains("they've finished")
+  expect broken_rule(state_at(:open), "bo", db => mark_finished(edit db, "bo")) == ""
+  expect broken_rule(state_at(:open), each("ann", "rita"), db => mark_finished(edit db, "bo"))
+    == rule
+}
+
+test "what was submitted is never changed" {
+  var before = state_at(:returned)
+  force_submit(edit before, all_year)
+  rule = broken_rule(before, "ann", db => force_submit(edit db, ["2020-01", "2020-01"]))
+  expect rule.contains("never changed")
+  expect broken_rule(before, "rita", db => db.submissions.remove(("flat", 1))) == rule
 }

@@ -1,0 +1,24 @@
+// A copy of what the adults had entered when the household submitted. The agent reads these, and
+// never anyone's draft.
+import ../share/coverage
+import ../share/months { Span }
+import ./application { Adult }
+import ./history { History }
+
+pub data Statement { adult: Adult, history: History }
+pub data Submission { at: Moment, period: Span, statements: List<Statement> }
+
+// Whether it leaves no month of `period` unexplained for any of `adults`.
+pub fn Submission.accounts_for(self, adults: [Adult], period: Span) -> Bool {
+  claim result == every adult in adults {
+    any statement in @statements {
+      statement.adult.id == adult.id and every month in period.first..=period.last {
+        coverage.is_accounted_for(statement.history.entries, month)
+      }
+    }
+  }
+
+  adults.all(adult => @statements.any(statement => {
+    statement.adult.id == adult.id and coverage.is_complete(statement.history.entries, period)
+  }))
+}

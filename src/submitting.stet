@@ -1,0 +1,42 @@
+// Each adult finishes their part, and then any of them submits for the household.
+import calls
+import server/backend { Tx, User }
+import ../share/coverage
+import ./access
+import ./state { State }
+
+export mutation finish(user: User, edit db: State, id: Text) {
+  var saved = access.application_for(db, user, id, :household)
+  saved.check_with_household()
+  own = access.own_history(db, user, id)
+  unexplained = coverage.tally(own.entries, saved.period()).unexplained
+  if unexplained > 0 {
+    fail calls.invalid("You still have {unexplained.with_noun("month", "months")} to explain.")
+  }
+
+  saved.set_finished(user.id, true)
+  db.applications.put(id, saved)
+}
+
+export mutation reopen(user: User, edit db: State, id: Text) {
+  var saved = access.application_for(db, user, id, :household)
+  saved.check_with_household()
+  saved.set_finished(user.id, false)
+  db.applications.put(id, saved)
+}
+
+export mutation submit(user: User, edit db: State, edit tx: Tx, id: Text) {
+  var saved = access.application_for(db, user, id, :household)
+  saved.check_with_household()
+
+  // This comes before any entries are looked at, so that trying to submit tells nobody about them.
+  if saved.adults.first_where(adult => not adult.has_finished) is some(adult) {
+    fail calls.invalid("{adult.name} hasn't finished yet.")
+  }
+
+  sealed = access.seal_submission(db, saved, tx.now)
+  saved.round += 1
+  saved.move_to(:submitted, tx.now)
+  db.submissions.insert((saved.id, saved.round), sealed)
+  db.applications.put(id, saved)
+}
