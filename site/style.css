@@ -17,6 +17,10 @@ main { overflow-wrap: break-word }
 
 .with-aside { display: grid; grid-template-columns: minmax(0, 1fr); align-items: start; gap: 2rem }
 
+@media screen and (width < 58rem) {
+  .aside-first > aside { order: -1 }
+}
+
 @media screen and (width >= 58rem) {
   .with-aside { grid-template-columns: minmax(0, 1fr) 20rem }
 }

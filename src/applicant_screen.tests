@@ -1,9 +1,10 @@
 // Scenes of an adult filling in their part, through the page.
 import test_tabs { BrowserTab, css }
-import server/scenarios { wait }
+import server/scenarios { becomes_true, wait }
 import ./main { play }
 import ./my_part { entries_of }
 import ./opening { Household, new_household }
+import ./submitting { finish_at, finished_household, stage_for }
 
 with scenarios, test_tabs
 
@@ -153,5 +154,38 @@ test "the timeline draws each home, gap and overlap at its months" {
     tab.click("That's the month I moved")
     expect is_drawn(tab, "Overlap, explained: Jun 2025", 3, 1)
     expect tab.is_visible("15 of 24 months accounted for")
+  })
+}
+
+test "an adult finishes, sees a housemate finish, and submits" {
+  play(() => {
+    Household { id, ann, bo, .. } = new_household()
+    tab = ann.open_tab("/apply/{id}")
+    expect tab.is_disabled("I've finished")
+    add_home(tab, "Elm St", "April 2025")
+    tab.click("I've finished")
+    expect tab.texts(css("[aria-label=Household] .status")) == ["Finished", "Not finished"]
+    expect tab.is_visible("The application is waiting for Bo.")
+    expect not tab.is_visible("Submit application") and not tab.is_visible("Edit Elm St")
+
+    finish_at(bo, id, "Oak St")
+    expect becomes_true(15s, () => tab.is_visible("Everyone has finished"))
+    tab.click("Submit application")
+    tab.click("Submit")
+    expect tab.is_visible("It's with rita") and not tab.is_visible("Reopen my part")
+    expect not tab.screen().contains("Oak St")
+  })
+}
+
+test "a submission that's overtaken by a housemate reopening says why it failed" {
+  play(() => {
+    Household { id, ann, bo, .. } = finished_household()
+    (anns, bos) = (ann.open_tab("/apply/{id}"), bo.open_tab("/apply/{id}"))
+    anns.click("Submit application")
+    anns.set_network(:late_request(2s))
+    anns.click("Submit")
+    bos.click("Reopen my part")
+    expect becomes_true(10s, () => anns.screen().contains("Bo hasn't finished yet."))
+    expect stage_for(ann, id) is :open
   })
 }

@@ -7,6 +7,7 @@ import ./chart { Legend, Timeline }
 import ./explanation_form { NewExplanationDialog }
 import ./home_form { NewHomeDialog, Suggestion }
 import ./layout { Shell }
+import ./next_step { Housemates, NextStep }
 import ./own_entries { OwnEntries }
 import ./questions { Questions }
 import ./stages { StageBadge }
@@ -29,7 +30,7 @@ view ApplicantScreen(id: Text) at "/apply/{id}" in Shell {
     <StageBadge stage={@overview.stage} side={:household}/>
   </header>
   <Coverage part={@part}/>
-  <div class="with-aside">
+  <div class="with-aside" class.aside-first={not @part.may_change}>
     <div class="stack">
       if @part.may_change {
         <Questions
@@ -52,6 +53,10 @@ view ApplicantScreen(id: Text) at "/apply/{id}" in Shell {
       </div>
       <OwnEntries part={@part}/>
     </div>
+    <aside class="stack">
+      <NextStep part={@part}/>
+      <Housemates overview={@overview}/>
+    </aside>
   </div>
   if @explaining is some(question) {
     <NewExplanationDialog
