@@ -89,3 +89,16 @@ pub fn seal_submission(db: State, saved: Application, now: Moment) -> Private<Su
 
   Private(saved.id, submitted)
 }
+
+// Returns none if there's no such round, or if `user` isn't the application's agent.
+pub fn submission_for(db: State, user: User, id: Str, round: Int) -> Submission? {
+  claim if result is not none {
+    db.applications.row(id) is some(it)
+      and it.agent_id == user.id
+      and every adult in it.adults { adult.id != user.id }
+  }
+
+  if side_of(user, try db.applications.get(id)) != :agent { return none }
+  sealed = try db.submissions.get((id, round))
+  try sealed.read(private_rows.read_as(id))
+}

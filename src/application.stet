@@ -57,12 +57,16 @@ pub fn Application.is_open_to(self, adult_id: Str) -> Bool {
     and @adults.any(adult => adult.id == adult_id and not adult.has_finished)
 }
 
+pub fn Application.check_not_closed(self) {
+  if @stage.is_closed() {
+    fail calls.invalid("This application has been {@stage.name}, so it can't be changed.")
+  }
+}
+
 pub fn Application.check_with_household(self) {
-  match @stage {
-    :open | :returned => {}
-    :submitted => fail calls.invalid("This application has been submitted, and is with the agent.")
-    :accepted => fail calls.invalid("This application has been accepted, so it can't be changed.")
-    :withdrawn => fail calls.invalid("This application has been withdrawn.")
+  @check_not_closed()
+  if @stage is :submitted {
+    fail calls.invalid("This application has been submitted, and is with the agent.")
   }
 }
 

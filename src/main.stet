@@ -23,6 +23,7 @@ import ./state { database }
 claim never uses private_rows.read_as except [
   access.own,
   access.seal_submission,
+  access.submission_for,
   rules.no_month_is_unexplained,
 ]
 

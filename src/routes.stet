@@ -8,6 +8,7 @@ import ./my_part
 import ./opening
 import ./people
 import ./reset
+import ./reviewing
 import ./state { database }
 import ./submitting
 
@@ -26,6 +27,7 @@ pub fn add(edit router: backend.Router) {
   opening.add_routes(edit router)
   people.add_routes(edit router)
   reset.add_routes(edit router)
+  reviewing.add_routes(edit router)
   submitting.add_routes(edit router)
   backend.add_sign_out(edit router, database)
   router.background(() => account_mail.send_codes(database))

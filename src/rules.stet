@@ -1,5 +1,6 @@
 // The tests that `State.rules` makes of every change. They read only the rows that it touched.
 import server/private_rows
+import ./application { Application, Stage }
 import ./state { State }
 
 pub fn no_month_is_unexplained(before: State, after: State) -> Bool {
@@ -44,4 +45,28 @@ pub fn changes_only_own_entries(before: State, after: State, user_id: Str) -> Bo
       and stored?.owner == adult_id
       and before.applications.get(id)?.is_open_to(adult_id) == true
   })
+}
+
+pub fn follows_the_stages(before: State, after: State, user_id: Str) -> Bool {
+  after.applications.all_changes(before.applications, (_, earlier, later) => {
+    saved = later else return false
+    previous = earlier else return saved.stage is :open
+    may_move(
+      previous.stage,
+      saved.stage,
+      is_agent: previous.agent_id == user_id,
+      is_adult: previous.has_adult(user_id),
+    )
+  })
+}
+
+// A change that keeps the stage counts as a move too, so a closed application can't change at all.
+table may_move(from: Stage, to: Stage, is_agent: Bool, is_adult: Bool) -> Bool {
+  _                                | _                      | false | false => false
+  :open                            | :open                  | _     | _     => true
+  :returned                        | :returned              | _     | _     => true
+  :open or :returned               | :submitted             | _     | true  => true
+  :submitted                       | :accepted or :returned | true  | _     => true
+  :open or :submitted or :returned | :withdrawn             | true  | _     => true
+  _                                | _                      | _     | _     => false
 }

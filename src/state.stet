@@ -94,5 +94,11 @@ pub State is saved_state.Stored {
       submissions.all_old_rows(before.submissions, _ => false),
     )
     proved require kept_submissions
+
+    kept_stages = tx.keeps_rule(
+      "the household submits, its agent decides, and a closed application stays closed",
+      rules.follows_the_stages(before, after, tx.user_id),
+    )
+    proved require kept_stages
   }
 }

@@ -110,3 +110,30 @@ test "what was submitted is never changed" {
   expect rule.contains("never changed")
   expect broken_rule(before, "rita", db => db.submissions.remove(("flat", 1))) == rule
 }
+
+fn allowed_moves(user_id: Str) -> List<Text> {
+  var moves = List<Text>(), before = state_at(:returned)
+  force_submit(edit before, all_year)
+  for from in Stage.all {
+    set_stage(edit before, from)
+    for to in Stage.all {
+      if from != to and broken_rule(before, user_id, db => set_stage(edit db, to)) == "" {
+        moves.push("{from.name} to {to.name}")
+      }
+    }
+  }
+
+  moves
+}
+
+test "the household submits, its agent decides, and a closed application stays closed" {
+  expect allowed_moves("ann") == ["open to submitted", "returned to submitted"]
+  expect allowed_moves(each("sam", "mal")).is_empty()
+  expect allowed_moves("rita") == [
+    "open to withdrawn",
+    "submitted to returned",
+    "submitted to accepted",
+    "submitted to withdrawn",
+    "returned to withdrawn",
+  ]
+}

@@ -1,0 +1,77 @@
+import server/scenarios { TestClient }
+import ./account { signed_in }
+import ./main { play }
+import ./opening { Household, invitee, terms_for }
+import ./people { id_of, invited }
+import ./submitting { finish_at, finished_household, stage_for }
+
+pub fn submitted_household() -> Household {
+  household = finished_household()
+  household.ann.send(Server.submitting.submit(household.id))
+  household
+}
+
+pub fn seen_by(agent: TestClient, id: Str) -> Seen<Version> {
+  Seen.of(agent.send(Server.reviewing.get(id)).version)
+}
+
+pub fn parts_for(agent: TestClient, id: Str) -> List<SubmittedPart> {
+  agent.send(Server.reviewing.get(id)).submitted?.parts else []
+}
+
+test "the agent can read and accept an application only once it's submitted" with scenarios {
+  play(() => {
+    Household { id, rita, ann, .. } = finished_household()
+    expect parts_for(rita, id).is_empty()
+    expect rita.send(Server.reviewing.accept(seen_by(rita, id))) fails e
+      and e.message.contains("once they submit")
+
+    ann.send(Server.submitting.submit(id))
+    expect parts_for(rita, id).map(part => "{part.name}: {part.entries[0].title()}")
+      == ["Ann: Elm St", "Bo: Oak St"]
+    rita.send(Server.reviewing.accept(seen_by(rita, id)))
+    expect stage_for(ann, id) is :accepted
+    expect rita.send(Server.reviewing.withdraw(seen_by(rita, id))) fails e
+      and e.message.contains("has been accepted")
+  })
+}
+
+test "nobody but its agent can read or decide on an application" with scenarios {
+  play(() => {
+    Household { id, rita, ann, .. } = submitted_household()
+    seen = seen_by(rita, id)
+    admin = signed_in("admin")
+    admin.send(Server.people.set_role(id_of(admin, "rita"), :applicant))
+    others: [(TestClient, calls.CallErrorKind)] = [
+      (ann, :forbidden),
+      (invited("sam", :agent).0, :not_found),
+      (admin, :not_found),
+      (rita, :not_found),
+    ]
+    for (other, kind) in others {
+      expect other.send(Server.reviewing.get(id)) fails e and e.kind == kind
+      expect other.send(Server.reviewing.accept(seen)) fails e and e.kind == kind
+      expect other.send(Server.reviewing.withdraw(seen)) fails e and e.kind == kind
+    }
+  })
+}
+
+test "an admin who is applying is only a housemate" with scenarios {
+  play(() => {
+    ((rita, _), admin) = (invited("rita", :agent), signed_in("admin"))
+    id = rita.send(Server.opening.open(terms_for(), [invitee("admin")]))
+    finish_at(admin, id, "Elm St")
+    admin.send(Server.submitting.submit(id))
+    expect admin.send(Server.reviewing.get(id)) fails e and e.kind is :forbidden
+    expect admin.send(Server.reviewing.accept(seen_by(rita, id))) fails e and e.kind is :forbidden
+  })
+}
+
+test "withdrawing closes an application, and doesn't show its drafts" with scenarios {
+  play(() => {
+    Household { id, rita, ann, .. } = finished_household()
+    rita.send(Server.reviewing.withdraw(seen_by(rita, id)))
+    expect ann.send(Server.submitting.submit(id)) fails e and e.message.contains("withdrawn")
+    expect parts_for(rita, id).is_empty()
+  })
+}
