@@ -87,6 +87,6 @@ view Coverage(part: Part) {
       }
     </div>
     <Timeline entered={part.entries} period={@period}/>
-    <Legend/>
+    <Legend standings={coverage.Standing.all}/>
   </div>
 }

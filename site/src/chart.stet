@@ -3,6 +3,7 @@ import ../../share/coverage { Standing }
 import ../../share/entries { Entry }
 import ../../share/months { Span }
 import ../../share/timeline { Stretch }
+import ../../src/reviewing { SubmittedPart }
 import ./entry_card { latest_first }
 
 // One adult's homes, above a strip that shows what those add up to.
@@ -29,9 +30,23 @@ pub view Timeline(entered: List<Entry>, period: Span) {
   </div>
 }
 
-pub view Legend() {
+// A strip for each adult, on one axis.
+pub view HouseholdTimeline(parts: List<SubmittedPart>, period: Span) {
+  <div class="chart" role="group" aria-label="Household timeline">
+    <Axis period={period}/>
+    for part in parts {
+      <Strip
+        label={part.name}
+        stretches={timeline.stretches(part.entries, period)}
+        period={period}
+      />
+    }
+  </div>
+}
+
+pub view Legend(standings: [Standing]) {
   <ul class="legend" aria-hidden="true">
-    for standing in Standing.all {
+    for standing in standings {
       <li><span class="swatch is-{standing.name}"></span>{standing.label}</li>
     }
   </ul>

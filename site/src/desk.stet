@@ -65,6 +65,7 @@ view ApplicationTable(rows: List<Row>) {
   <DataTable table={@table} label="Applications">
     view cell(row, field) {
       match field {
+        "property" => <a class="row-link" href="/review/{row.id}">{row.property}</a>
         "status" => <StageBadge stage={row.stage} side={:agent}/>
         "since" => <RelativeTime at={row.since} is_past={true}/>
         else => "{@table.cell_text(row, field)}"

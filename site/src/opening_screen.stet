@@ -18,9 +18,9 @@ view OpeningScreen() at "/new" in Shell {
   <form
     class="card"
     on.submit={
-      _ = await Server.opening.open(form)
+      id = await Server.opening.open(form)
       toasts.show("The application is open, and each adult will get an email.", kind: :success)
-      router.push("/")
+      router.push("/review/{id}")
     }
   >
     <h1>"New application"</h1>

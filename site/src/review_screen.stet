@@ -1,0 +1,44 @@
+// Where an agent follows one application, and reads it once it's submitted.
+import icons { Icon }
+import ../../src/reviewing
+import ./combined { Combined }
+import ./decision { Decision }
+import ./household_card { HouseholdCard }
+import ./layout { Shell }
+import ./stages { StageBadge }
+
+view ReviewScreen(id: Text) at "/review/{id}" in Shell {
+  live review = await Server.reviewing.get(id)
+  live overview = @review.overview
+
+  <title>{@overview.terms.property}</title>
+  <header>
+    <hgroup>
+      <h1>{@overview.terms.property}</h1>
+      <p>
+        "{@overview.terms.years.with_noun("year", "years")} of addresses: {@overview.period.label()}"
+      </p>
+    </hgroup>
+    <div class="row">
+      <StageBadge stage={@overview.stage} side={:agent}/>
+      if @review.submitted is not none {
+        <button class="ghost" on.click={Window.print()}><Icon name={icons.printer}/>"Print"</button>
+      }
+    </div>
+  </header>
+  <div class="with-aside aside-first">
+    if @review.submitted is some(submitted) {
+      <Combined submitted={submitted}/>
+    } else {
+      <div class="empty">
+        <Icon name={icons.lock}/>
+        <h2>"Nothing has been submitted"</h2>
+        <p>"Each adult's entries are private until the household submits them."</p>
+      </div>
+    }
+    <aside class="stack">
+      <Decision review={@review}/>
+      <HouseholdCard review={@review}/>
+    </aside>
+  </div>
+}

@@ -1,0 +1,63 @@
+// Scenes of an agent reviewing an application, through the page.
+import test_tabs { css }
+import server/scenarios { becomes_true }
+import ../share/entries { home_at }
+import ./main { play }
+import ./my_part { questions_for }
+import ./opening { Household, new_household }
+import ./submitting { finish_at }
+
+with scenarios, test_tabs
+
+// Ann's homes last for 10, 8 and 6 of the 24 months, but share 3, which leaves a gap of 3.
+fn submit_untidy_history(household: Household) {
+  Household { id, ann, bo, .. } = household
+  ann.send(Server.my_part.add_home(id, home_at("Elm St", "2019-03", "2026-01")))
+  ann.send(Server.my_part.add_home(id, home_at("Pine St", "2026-10")))
+  ann.send(Server.my_part.add_home(id, home_at("Ash St", "2025-11", "2026-06")))
+  ann.send(Server.my_part.explain(id, questions_for(ann, id)[0], "I had two leases."))
+  ann.send(Server.my_part.explain(id, questions_for(ann, id)[0], "I was in Peru."))
+  ann.send(Server.submitting.finish(id))
+  finish_at(bo, id, "Oak St")
+  bo.send(Server.submitting.submit(id))
+}
+
+test "the agent reads the combined application, with no month counted twice, and accepts it" {
+  play(() => {
+    household = new_household()
+    tab = household.rita.open_tab("/")
+    tab.click("Flat 4")
+    expect tab.is_visible("Still to finish: Ann and Bo.")
+      and not tab.is_visible("Accept application")
+
+    submit_untidy_history(household)
+    expect becomes_true(15s, () => tab.is_visible("Ready for your review"))
+    expect tab.texts(css(".tally"))
+      == ["21 of 24 months at an address, 3 explained without one", "24 of 24 months at an address"]
+    expect tab.texts(css("article[aria-label=Ann] h3"))
+      == ["Pine St", "Gap, Jul 2026 – Sep 2026", "Ash St", "Overlap, Nov 2025 – Jan 2026", "Elm St"]
+    expect tab.texts(css("article[aria-label=Bo] h3")) == ["Oak St"]
+    expect tab.texts(css(".remark")) == ["I was in Peru.", "I had two leases."]
+    expect tab.texts(css("[aria-label='Household timeline'] .label")) == ["", "Ann", "Bo"]
+    expect tab.count(css("[aria-label='Household timeline'] .stretch")) == 5 + 1
+
+    tab.click("Accept application")
+    tab.click("Accept")
+    expect tab.is_visible("Accepted on Mar 1, 2027") and not tab.is_visible("Withdraw application")
+    expect household.bo.open_tab("/apply/{household.id}")
+      .is_visible("Your application was accepted")
+    tab.visit("/")
+    expect tab.texts(css(".stats dd")) == ["0", "0", "0", "1"]
+  })
+}
+
+test "the agent withdraws an application, and its adults can no longer add to it" {
+  play(() => {
+    Household { id, rita, ann, .. } = new_household()
+    (office, anns) = (rita.open_tab("/review/{id}"), ann.open_tab("/apply/{id}"))
+    office.click("Withdraw application")
+    office.click("Withdraw")
+    expect becomes_true(15s, () => anns.is_visible("This application is closed"))
+    expect not anns.is_visible("Add a home")
+  })
+}
