@@ -3,6 +3,7 @@
 import calls
 import server/backend { User }
 import server/private_rows { Private }
+import ../share/corrections { Correction }
 import ./application { Application }
 import ./history { History }
 import ./roles { Role }
@@ -101,4 +102,22 @@ pub fn submission_for(db: State, user: User, id: Str, round: Int) -> Submission?
   if side_of(user, try db.applications.get(id)) != :agent { return none }
   sealed = try db.submissions.get((id, round))
   try sealed.read(private_rows.read_as(id))
+}
+
+// ## The agent's notes
+
+// Returns none of them unless `user` is that adult or the application's agent.
+pub fn corrections_for(
+  db: State,
+  user: User,
+  id: Str,
+  round: Int,
+  adult_id: Str,
+) -> List<Correction> {
+  claim result.is_empty() or user.id == adult_id or db.applications.row(id)?.agent_id == user.id
+
+  saved = db.applications.get(id) else return []
+  if user.id != adult_id and side_of(user, saved) != :agent { return [] }
+  stored = db.corrections.get((id, round, adult_id)) else return []
+  stored.read(private_rows.read_as(adult_id)) else panic("notes belong to the adult in their key")
 }

@@ -51,6 +51,11 @@ pub fn Application.period(self) -> Span {
 
 pub fn Application.has_adult(self, id: Str) -> Bool { @adults.any(adult => adult.id == id) }
 
+pub fn Application.adult_with(self, email: Str) -> Adult {
+  @adults.first_where(adult => adult.email == email)
+    else fail calls.invalid("They're no longer on this application.")
+}
+
 // Whether this adult may change their entries now.
 pub fn Application.is_open_to(self, adult_id: Str) -> Bool {
   @stage.is_with_household()

@@ -1,12 +1,13 @@
 // One adult's draft of their part of an application, and the changes that they can make to it.
 import calls
+import ../share/corrections { Reply }
 import ../share/entries { Content, Entry, EntryId, Explanation, Home }
 import ../share/months { Span }
 import ../share/timeline
 
 const max_homes = 100
 
-pub data History { entries: List<Entry> = [], next_id: EntryId = 1 }
+pub data History { entries: List<Entry> = [], replies: List<Reply> = [], next_id: EntryId = 1 }
 
 pub fn History.entry(self, id: EntryId) -> Entry {
   @entries.first_where(entry => entry.id == id)
@@ -46,6 +47,11 @@ pub fn History.change(edit self, id: EntryId, content: Content) {
 }
 
 pub fn History.remove(edit self, id: EntryId) { @entries.retain(entry => entry.id != id) }
+
+pub fn History.set_reply(edit self, take reply: Reply) {
+  @replies.retain(other => other.entry_id != reply.entry_id)
+  @replies.push(reply)
+}
 
 // This is what the adult is shown, and so what's submitted.
 pub fn History.in_use(self, period: Span) -> History {

@@ -22,6 +22,7 @@ import ./state { database }
 // that it has read.
 claim never uses private_rows.read_as except [
   access.own,
+  access.corrections_for,
   access.seal_submission,
   access.submission_for,
   rules.no_month_is_unexplained,

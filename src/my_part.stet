@@ -1,13 +1,20 @@
 // An adult's own part of an application. Each export's `id` is the application's.
 import calls { Edit, Seen }
 import server/backend { Now, User }
+import ../share/corrections { Revision, revision_of }
 import ../share/entries { Entry, EntryId, Explanation, Home, Question, Remark }
 import ../share/months
 import ./access
+import ./application { Application }
 import ./applications { Overview }
 import ./state { State }
 
-pub data Part { overview: Overview, entries: List<Entry>, may_change: Bool }
+pub data Part {
+  overview: Overview,
+  entries: List<Entry>,
+  returned: List<Revision>,
+  may_change: Bool,
+}
 
 export query get(user: User, db: State, id: Text) -> Part {
   saved = access.application_for(db, user, id, :household)
@@ -15,8 +22,16 @@ export query get(user: User, db: State, id: Text) -> Part {
   Part {
     overview: applications.overview(db, user, saved),
     entries: own.entries,
+    returned: returned_entries(db, user, saved),
     may_change: saved.is_open_to(user.id),
   }
+}
+
+// The entries that the agent has returned since the last submission.
+pub fn returned_entries(db: State, user: User, saved: Application) -> List<Revision> {
+  own = access.own_history(db, user, saved.id).in_use(saved.period())
+  returned = access.corrections_for(db, user, saved.id, saved.round, user.id)
+  returned.map(correction => revision_of(correction, own.entries, own.replies))
 }
 
 export mutation add_home(user: User, now: Now, edit db: State, id: Text, home: Home) {

@@ -1,18 +1,29 @@
 // An agent reads what a household has submitted, and decides on it.
 import calls { Seen }
 import server/backend { Tx, User }
-import ../share/entries { Entry }
+import ../share/corrections { all_revisions, Revision, revision_of }
+import ../share/entries { Entry, EntryId }
 import ../share/months { Span }
 import ./access
 import ./application { Application }
 import ./applications { Overview, Stage }
 import ./state { State }
+import ./submission { Statement }
 
 // What a decision is about. One that was made on an earlier round or stage is refused.
 pub data Version { key id: Text, round: Int, stage: Stage }
 
-// One adult's part of the latest submission.
-pub data SubmittedPart { key email: Text, name: Text, entries: List<Entry> }
+pub data Note { entry_id: EntryId, text: Text }
+
+// One adult's part of the latest submission. `revisions` compares it with the one before, and
+// `returned` is what the agent has sent back since.
+pub data SubmittedPart {
+  key email: Text,
+  name: Text,
+  entries: List<Entry>,
+  revisions: List<Revision>,
+  returned: List<Note>,
+}
 
 pub data Submitted { at: Moment, period: Span, parts: List<SubmittedPart> }
 pub data Contact { key email: Text, name: Text, has_finished: Bool }
@@ -48,9 +59,21 @@ fn latest_submitted(db: State, user: User, saved: Application) -> Submitted? {
     email: statement.adult.email,
     name: statement.adult.name,
     entries: statement.history.entries,
+    revisions: revisions_in(db, user, saved, statement),
+    returned: access.corrections_for(db, user, saved.id, saved.round, statement.adult.id)
+      .map(correction => Note { entry_id: correction.entry.id, text: correction.note }),
   })
 
   Submitted { at: latest.at, period: latest.period, parts }
+}
+
+fn revisions_in(db: State, user: User, saved: Application, statement: Statement) -> List<Revision> {
+  Statement { adult, history: latest } = statement
+  round = saved.round - 1
+  earlier = access.submission_for(db, user, saved.id, round)?.history_of(adult.id) else return []
+  returned = access.corrections_for(db, user, saved.id, round, adult.id)
+  answered = returned.map(correction => revision_of(correction, latest.entries, latest.replies))
+  all_revisions(answered, earlier.entries, latest.entries)
 }
 
 export mutation accept(user: User, edit db: State, edit tx: Tx, seen: Seen<Version>) {

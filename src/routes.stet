@@ -4,6 +4,7 @@ import server/http
 import ./account
 import ./account_mail
 import ./applications
+import ./correcting
 import ./my_part
 import ./opening
 import ./people
@@ -23,6 +24,7 @@ pub fn config() -> http.Config {
 pub fn add(edit router: backend.Router) {
   account.add_routes(edit router)
   applications.add_routes(edit router)
+  correcting.add_routes(edit router)
   my_part.add_routes(edit router)
   opening.add_routes(edit router)
   people.add_routes(edit router)

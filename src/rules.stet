@@ -70,3 +70,10 @@ table may_move(from: Stage, to: Stage, is_agent: Bool, is_adult: Bool) -> Bool {
   :open or :submitted or :returned | :withdrawn             | true  | _     => true
   _                                | _                      | _     | _     => false
 }
+
+pub fn only_the_agent_returns(before: State, after: State, user_id: Str) -> Bool {
+  after.corrections.all_changes(before.corrections, (key, _, _) => {
+    saved = after.applications.get(key.0) else return false
+    saved.agent_id == user_id and saved.stage is :returned
+  })
+}

@@ -4,6 +4,7 @@ import server/members
 import server/private_rows { Private }
 import server/saved_state
 import server/store
+import ../share/corrections { Correction }
 import ./application { Application, UserName }
 import ./history { History }
 import ./roles { Role }
@@ -29,6 +30,9 @@ pub type State {
 
   // By application and round. Each is private to its application, and only the agent reads it.
   pub submissions: store.Table<(Text, Int), Private<Submission>> = store.Table(),
+
+  // By application, round and adult. Each is private to its adult, and the agent reads it too.
+  pub corrections: store.Table<(Text, Int, Text), Private<List<Correction>>> = store.Table(),
 }
 
 pub State is store.Tables
@@ -55,7 +59,7 @@ pub State is saved_state.Stored {
   // nothing is saved. To add a rule, copy one of these, and test it in state.tests.
   fn rules(before: State, after: State, edit tx: saved_state.Tx) {
     // A new table won't compile until it's listed here. Give it a rule, or write `name: _`.
-    State { names, applications, histories: _, submissions } = after
+    State { names, applications, histories: _, submissions, corrections: _ } = after
 
     only_own_name = names.all_changes(before.names, (member_id, _, _) => member_id == tx.user_id)
     tx.guard_rule(
@@ -100,5 +104,11 @@ pub State is saved_state.Stored {
       rules.follows_the_stages(before, after, tx.user_id),
     )
     proved require kept_stages
+
+    kept_returns = tx.keeps_rule(
+      "only its agent returns an application's entries",
+      rules.only_the_agent_returns(before, after, tx.user_id),
+    )
+    proved require kept_returns
   }
 }

@@ -137,3 +137,13 @@ test "the household submits, its agent decides, and a closed application stays c
     "returned to withdrawn",
   ]
 }
+
+fn write_notes(edit db: State) {
+  db.corrections.put(("flat", 1, "ann"), Private("ann", List<Correction>()))
+}
+
+test "only its agent returns an application's entries" {
+  expect broken_rule(state_at(:returned), "rita", write_notes) == ""
+  expect broken_rule(state_at(:returned), each("ann", "sam"), write_notes).contains("returns")
+  expect broken_rule(state_at(each(:open, :accepted)), "rita", write_notes).contains("returns")
+}

@@ -8,6 +8,10 @@ import ./history { History }
 pub data Statement { adult: Adult, history: History }
 pub data Submission { at: Moment, period: Span, statements: List<Statement> }
 
+pub fn Submission.history_of(self, adult_id: Str) -> History? {
+  @statements.first_where(statement => statement.adult.id == adult_id)?.history
+}
+
 // Whether it leaves no month of `period` unexplained for any of `adults`.
 pub fn Submission.accounts_for(self, adults: [Adult], period: Span) -> Bool {
   claim result == every adult in adults {

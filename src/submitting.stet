@@ -3,6 +3,7 @@ import calls
 import server/backend { Tx, User }
 import ../share/coverage
 import ./access
+import ./my_part
 import ./state { State }
 
 export mutation finish(user: User, edit db: State, id: Text) {
@@ -12,6 +13,10 @@ export mutation finish(user: User, edit db: State, id: Text) {
   unexplained = coverage.tally(own.entries, saved.period()).unexplained
   if unexplained > 0 {
     fail calls.invalid("You still have {unexplained.with_noun("month", "months")} to explain.")
+  }
+
+  if my_part.returned_entries(db, user, saved).first_where(it => it.needs_answer()) is some(open) {
+    fail calls.invalid("The agent returned “{open.title()}”. Change it, remove it or reply first.")
   }
 
   saved.set_finished(user.id, true)

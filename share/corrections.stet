@@ -1,0 +1,49 @@
+// Entries that an agent has returned, and what has become of them.
+import ./entries { Entry, EntryId, Remark }
+
+// `entry` is as it was submitted in that round.
+pub data Correction { round: Int, entry: Entry, note: Remark }
+
+pub data Reply { round: Int, entry_id: EntryId, text: Remark }
+
+// One entry as it was submitted and as it is now, with what each side has said about it.
+pub data Revision { key id: EntryId, before: Entry?, after: Entry?, note: Text?, reply: Text? }
+
+pub fn Revision.needs_answer(self) -> Bool {
+  @note is not none and @reply is none and @before == @after
+}
+
+pub fn Revision.title(self) -> Text { @after?.title() else @before?.title() else "" }
+
+pub fn revision_of(correction: Correction, entered: [Entry], replies: [Reply]) -> Revision {
+  id = correction.entry.id
+  reply = replies.first_where(it => it.round == correction.round and it.entry_id == id)
+  Revision {
+    id,
+    before: correction.entry,
+    after: find(entered, id),
+    note: Text(correction.note),
+    reply: reply.map(it => Text(it.text)),
+  }
+}
+
+// The entries that were returned, and then any others that were added, changed or removed.
+pub fn all_revisions(returned: [Revision], before: [Entry], after: [Entry]) -> List<Revision> {
+  var found: List<Revision> = returned
+  for entry in before + after {
+    id = entry.id
+    revision = Revision {
+      id,
+      before: find(before, id),
+      after: find(after, id),
+      note: none,
+      reply: none,
+    }
+
+    if revision.before != revision.after and found.all(it => it.id != id) { found.push(revision) }
+  }
+
+  found
+}
+
+fn find(entered: [Entry], id: EntryId) -> Entry? { entered.first_where(entry => entry.id == id) }

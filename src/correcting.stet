@@ -1,0 +1,50 @@
+// An agent returns an entry with a note, and its adult may reply.
+import calls { Seen }
+import server/backend { Tx, User }
+import server/private_rows { Private }
+import ../share/corrections { Correction, Reply }
+import ../share/entries { Entry, EntryId, Remark }
+import ./access
+import ./state { State }
+
+// The first of these sends the application back. The agent can go on returning entries after that.
+export mutation return_entry(
+  user: User,
+  edit db: State,
+  edit tx: Tx,
+  id: Text,
+  email: Text,
+  seen: Seen<Entry>,
+  note: Remark,
+) {
+  var saved = access.application_for(db, user, id, :agent)
+  saved.check_not_closed()
+  adult = saved.adult_with(email)
+  latest = access.submission_for(db, user, id, saved.round)
+  entry = latest?.history_of(adult.id)?.entry(seen.value.id)
+    else fail calls.invalid("{adult.name} hasn't submitted anything yet.")
+  seen.check_unchanged(entry)
+
+  var returned = access.corrections_for(db, user, id, saved.round, adult.id)
+  if returned.any(earlier => earlier.entry.id == entry.id) {
+    fail calls.invalid("You've already returned that entry.")
+  }
+
+  returned.push(Correction { round: saved.round, entry, note })
+  db.corrections.put((id, saved.round, adult.id), Private(adult.id, returned))
+  if saved.stage != :returned { saved.move_to(:returned, tx.now) }
+  saved.set_finished(adult.id, false)
+  db.applications.put(id, saved)
+}
+
+// A reply is part of the adult's draft, so the agent gets it with the next submission.
+export mutation reply(user: User, edit db: State, id: Text, entry_id: EntryId, text: Remark) {
+  var own = access.history_to_change(db, user, id)
+  round = access.application_for(db, user, id, :household).round
+  if access.corrections_for(db, user, id, round, user.id).all(it => it.entry.id != entry_id) {
+    fail calls.invalid("The agent hasn't asked about that entry.")
+  }
+
+  own.set_reply(Reply { round, entry_id, text })
+  access.save_history(edit db, user, id, own)
+}

@@ -1,0 +1,103 @@
+import calls { Edit, ExportCall }
+import tasks
+import server/scenarios { TestClient }
+import ../share/entries { home_at }
+import ./main { play }
+import ./my_part { entries_of }
+import ./opening { Household }
+import ./reviewing { parts_for, seen_by, submitted_household }
+import ./submitting { finish_at, finished_household, stage_for }
+
+// The call that returns the first adult's first entry.
+pub fn returning(agent: TestClient, id: Str, note: Remark = "Which number?") -> ExportCall<()> {
+  part = copy parts_for(agent, id)[0]
+  Server.correcting.return_entry(id, part.email, Seen.of(part.entries[0]), note)
+}
+
+pub fn resubmit(adult: TestClient, id: Str) {
+  adult.send(Server.submitting.finish(id))
+  adult.send(Server.submitting.submit(id))
+}
+
+test "a returned entry reopens only its adult's part, until they correct it" with scenarios {
+  play(() => {
+    Household { id, rita, ann, bo } = submitted_household()
+    first_round = seen_by(rita, id)
+    rita.send(returning(rita, id))
+    expect rita.send(returning(rita, id)) fails e and e.message.contains("already returned")
+    bos = bo.send(Server.my_part.get(id))
+    expect bos.overview.adults.map(it => it.has_finished) == [false, true]
+      and bos.returned.is_empty()
+    expect ann.send(Server.submitting.finish(id)) fails e and e.message.contains("“Elm St”")
+    expect rita.send(Server.reviewing.accept(seen_by(rita, id))) fails e
+      and e.message.contains("with the household")
+
+    correction = Edit.of(home_at("Elm St", "2024-01"), home_at("12 Elm St", "2024-01"))
+    _ = ann.send(Server.my_part.change_home(id, 1, correction))
+    expect parts_for(rita, id)[0].entries[0].title() == "Elm St"
+    late_return = returning(rita, id)
+    resubmit(ann, id)
+    expect parts_for(rita, id)[0].entries[0].title() == "12 Elm St"
+    for late in [late_return, Server.reviewing.accept(first_round)] {
+      expect rita.send(late) fails e and e.code == "changed_elsewhere"
+    }
+
+    rita.send(Server.reviewing.accept(seen_by(rita, id)))
+    expect rita.send(returning(rita, id)) fails e and e.message.contains("has been accepted")
+  })
+}
+
+test "a reply answers the note that it was written for, and not a later one" with scenarios {
+  play(() => {
+    Household { id, rita, ann, .. } = submitted_household()
+    rita.send(returning(rita, id))
+    expect ann.send(Server.correcting.reply(id, 2, "Hello")) fails e
+      and e.message.contains("hasn't asked")
+    ann.send(Server.correcting.reply(id, 1, "It has none."))
+    resubmit(ann, id)
+    expect parts_for(rita, id)[0].revisions[0].reply == "It has none."
+    rita.send(returning(rita, id, "Are you sure?"))
+    expect ann.send(Server.submitting.finish(id)) fails e and e.message.contains("“Elm St”")
+  })
+}
+
+test "a correction can't leave a gap, and the agent is shown everything that changed"
+    with scenarios {
+  play(() => {
+    Household { id, rita, ann, bo } = submitted_household()
+    rita.send(returning(rita, id))
+    bo.send(Server.submitting.reopen(id))
+    for adult in [copy ann, bo] {
+      adult.send(Server.my_part.remove(id, Seen.of(entries_of(adult, id)[0])))
+      expect adult.send(Server.submitting.finish(id)) fails e and e.message.contains("24 months")
+      finish_at(adult, id, "Fir St")
+    }
+
+    ann.send(Server.submitting.submit(id))
+    changes = parts_for(rita, id)
+      .flat_map(part => part.revisions.map(it => "{it.title()} {it.note else "-"}"))
+    expect changes == ["Elm St Which number?", "Fir St -", "Oak St -", "Fir St -"]
+  })
+}
+
+test "only the agent returns an entry, and she can't use that to guess at a draft" with scenarios {
+  play(() => {
+    Household { id, rita, ann, bo } = finished_household()
+    guess =
+      Server.correcting.return_entry(id, "ann@example.com", Seen.of(entries_of(ann, id)[0]), "Why?")
+    expect rita.send(guess) fails e and e.message == "Ann hasn't submitted anything yet."
+    ann.send(Server.submitting.submit(id))
+    expect bo.send(guess) fails e and e.kind is :forbidden
+  })
+}
+
+test "of an acceptance and a return at the same time, exactly one happens" with scenarios {
+  play(() => {
+    simulate(only: [], () => {
+      Household { id, rita, ann, .. } = submitted_household()
+      both = [Server.reviewing.accept(seen_by(rita, id)), returning(rita, id)]
+      worked = tasks.map_index(2, i => rita.post_call(both[i]).status() == 200)
+      expect worked[0] != worked[1] and (stage_for(ann, id) is :accepted) == worked[0]
+    })
+  })
+}
