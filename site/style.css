@@ -35,6 +35,8 @@ fieldset[name=code] { display: contents }
 
 /* An entry, or a question that's waiting to become one. */
 .entries { display: grid; gap: .625rem; padding: 0; list-style: none }
+.entries:not(:has(li)) { position: absolute }
+.entries:not(:last-child) { margin-block-end: 1rem }
 .entry {
   display: grid;
   grid-template-columns: auto minmax(0, 1fr) auto;
@@ -63,6 +65,11 @@ fieldset[name=code] { display: contents }
 }
 .entry .mark.gap { color: var(--gap-color) }
 .entry .mark.overlap { color: var(--overlap-color) }
+.entry.asks-gap { border: 1px dashed var(--gap-color); background: var(--gap-tint) }
+.entry.asks-overlap { border: 1px dashed var(--overlap-color); background: var(--overlap-tint) }
+.entry.returned { border-color: var(--destructive) }
+.entry.returned .mark { color: var(--destructive) }
+.entry .words > .quote { margin-block-start: .375rem; padding-inline-start: .625rem; border-inline-start: 2px solid var(--border) }
 .remark { white-space: pre-line }
 
 @media screen and (width < 40rem) {

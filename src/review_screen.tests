@@ -2,10 +2,12 @@
 import test_tabs { css }
 import server/scenarios { becomes_true }
 import ../share/entries { home_at }
+import ./correcting { resubmit, returning }
 import ./main { play }
 import ./my_part { questions_for }
 import ./opening { Household, new_household }
-import ./submitting { finish_at }
+import ./reviewing { submitted_household }
+import ./submitting { finish_at, stage_for }
 
 with scenarios, test_tabs
 
@@ -59,5 +61,61 @@ test "the agent withdraws an application, and its adults can no longer add to it
     office.click("Withdraw")
     expect becomes_true(15s, () => anns.is_visible("This application is closed"))
     expect not anns.is_visible("Add a home")
+  })
+}
+
+test "two entries are returned, one is corrected and one is answered" {
+  play(() => {
+    household = new_household()
+    submit_untidy_history(household)
+    office = household.rita.open_tab("/review/{household.id}")
+    for (title, note) in [
+      ("Ash St", "Who was the landlord?"),
+      ("Gap, Jul 2026 – Sep 2026", "Where?"),
+    ] {
+      office.click("Return {title} to Ann")
+      office.type("What needs correcting?", note)
+      office.click("Return entry")
+    }
+
+    expect office.is_visible("Still to finish: Ann.")
+      and not office.is_visible("Accept application")
+    expect office.texts(css(".quote")) == ["You: Where?", "You: Who was the landlord?"]
+
+    anns = household.ann.open_tab("/apply/{household.id}")
+    expect anns.texts(css(".quote")) == ["rita: Who was the landlord?", "rita: Where?"]
+    anns.click("Correct Ash St")
+    anns.type("Landlord or contact (optional)", "Mr. Okafor")
+    anns.click("Save")
+    expect anns.texts(css(".entry .badge")) == ["Changed", "Needs an answer"]
+    expect anns.is_disabled("I've finished")
+    anns.click("Reply about Gap, Jul 2026 – Sep 2026")
+    anns.type("Your reply", "In hostels.")
+    anns.click("Save")
+    for button in ["I've finished", "Submit application", "Submit"] { anns.click(button) }
+
+    expect becomes_true(15s, () => office.is_visible("Since you returned it"))
+    expect office.texts(css(".entry .badge")) == ["Changed", "Replied"]
+    expect office.is_visible("Ann: In hostels.")
+    expect office.has_text(css("[aria-label=Changes] ins"), "Mr. Okafor")
+  })
+}
+
+test "Accept is refused once if the application was submitted again while she wasn't looking" {
+  play(() => {
+    Household { id, rita, ann, .. } = submitted_household()
+    tab = rita.open_tab("/review/{id}")
+    tab.hide()
+    rita.send(returning(rita, id))
+    ann.send(Server.correcting.reply(id, 1, "It has none."))
+    resubmit(ann, id)
+    tab.show()
+    for _ in 0..2 {
+      expect stage_for(ann, id) is :submitted
+      tab.click("Accept application")
+      tab.click("Accept")
+    }
+
+    expect stage_for(ann, id) is :accepted
   })
 }

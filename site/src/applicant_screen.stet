@@ -10,6 +10,7 @@ import ./layout { Shell }
 import ./next_step { Housemates, NextStep }
 import ./own_entries { OwnEntries }
 import ./questions { Questions }
+import ./returned_entries { ReturnedEntries }
 import ./stages { StageBadge }
 
 view ApplicantScreen(id: Text) at "/apply/{id}" in Shell {
@@ -32,6 +33,9 @@ view ApplicantScreen(id: Text) at "/apply/{id}" in Shell {
   <Coverage part={@part}/>
   <div class="with-aside" class.aside-first={not @part.may_change}>
     <div class="stack">
+      if @overview.stage is :returned and not @part.returned.is_empty() {
+        <ReturnedEntries part={@part}/>
+      }
       if @part.may_change {
         <Questions
           part={@part}

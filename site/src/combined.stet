@@ -1,13 +1,20 @@
 // The combined application: the household at a glance, and then each adult's part.
 import avatar { Avatar }
+import calls
+import icons { Icon }
 import locale
 import ../../share/coverage
+import ../../share/entries { Entry }
 import ../../share/months { Span }
+import ../../src/applications { Overview }
+import ../../src/correcting
 import ../../src/reviewing { Submitted, SubmittedPart }
 import ./chart { HouseholdTimeline, Legend, Timeline }
 import ./entry_card { EntryCard, latest_first }
+import ./remarks { Quote, RemarkDialog }
+import ./revisions { Revisions }
 
-pub view Combined(submitted: Submitted) {
+pub view Combined(overview: Overview, submitted: Submitted) {
   <div class="stack" style.gap="2rem">
     <div class="card stack">
       <div class="row">
@@ -17,11 +24,16 @@ pub view Combined(submitted: Submitted) {
       <HouseholdTimeline parts={submitted.parts} period={submitted.period}/>
       <Legend standings={coverage.Standing.all.filter(standing => standing.is_settled)}/>
     </div>
-    for part in submitted.parts { <AdultPart part={part} period={submitted.period}/> }
+    if submitted.parts.any(part => not part.revisions.is_empty()) {
+      <Revisions parts={submitted.parts}/>
+    }
+    for part in submitted.parts {
+      <AdultPart overview={overview} part={part} period={submitted.period}/>
+    }
   </div>
 }
 
-view AdultPart(part: SubmittedPart, period: Span) {
+view AdultPart(overview: Overview, part: SubmittedPart, period: Span) {
   live tally = coverage.tally(part.entries, period)
   live away = period.size() - @tally.housed
 
@@ -36,7 +48,44 @@ view AdultPart(part: SubmittedPart, period: Span) {
     </div>
     <div class="card"><Timeline entered={part.entries} period={period}/></div>
     <ul class="entries">
-      for entry in latest_first(part.entries) { <EntryCard entry={entry} others={part.entries}/> }
+      for entry in latest_first(part.entries) {
+        <SubmittedEntry overview={overview} part={part} entry={entry}/>
+      }
     </ul>
   </article>
+}
+
+view SubmittedEntry(overview: Overview, part: SubmittedPart, entry: Entry) {
+  live note = part.returned.first_where(it => it.entry_id == entry.id)?.text
+  live decision = calls.deciding_on(entry)
+  var is_returning = false
+
+  <EntryCard entry={entry} others={part.entries}>
+    view buttons() {
+      if @note is not none {
+        <span class="badge warning">"Returned"</span>
+      } else if overview.stage is :submitted | :returned {
+        <button
+          class="ghost small"
+          aria-label="Return {entry.title()} to {part.name}"
+          on.click={@is_returning = true}
+        >
+          <Icon name={icons.undo_2}/>"Return"
+        </button>
+      }
+    }
+    <Quote author="You" text={@note}/>
+    if @is_returning {
+      <RemarkDialog
+        title="Return “{entry.title()}”"
+        hint="Only {part.name} sees your note. The household will have to submit again."
+        label="What needs correcting?"
+        accept="Return entry"
+        on.save={
+          await Server.correcting.return_entry(overview.id, part.email, @decision.seen, value)
+        }
+        on.close={@is_returning = false}
+      />
+    }
+  </EntryCard>
 }

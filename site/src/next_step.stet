@@ -35,12 +35,15 @@ pub view NextStep(part: Part) {
 }
 
 view Finishing(part: Part) {
-  live is_ready = coverage.is_complete(part.entries, part.overview.period)
+  live has_notes = part.returned.any(revision => revision.needs_answer())
+  live is_ready = not @has_notes and coverage.is_complete(part.entries, part.overview.period)
 
   <h2>"Finish your part"</h2>
   <p>
     if @is_ready {
       "Every month is accounted for. Check your entries, and then tell your household that you're done."
+    } else if @has_notes {
+      "Change, remove or reply to each entry that was returned. Then you can finish again."
     } else {
       "You can finish once every month has one home or an explanation. Each entry is saved as you go."
     }

@@ -50,7 +50,7 @@ view OwnEntry(part: Part, entry: Entry) {
   </EntryCard>
 }
 
-view EntryEditor(id: Text, entry: Entry, on.close) {
+pub view EntryEditor(id: Text, entry: Entry, on.close) {
   match entry.content {
     :home(home) => <HomeEditor id={id} entry_id={entry.id} home={home} on.close={on.close()}/>
     :explanation(explanation) => {

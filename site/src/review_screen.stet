@@ -28,7 +28,7 @@ view ReviewScreen(id: Text) at "/review/{id}" in Shell {
   </header>
   <div class="with-aside aside-first">
     if @review.submitted is some(submitted) {
-      <Combined submitted={submitted}/>
+      <Combined overview={@overview} submitted={submitted}/>
     } else {
       <div class="empty">
         <Icon name={icons.lock}/>

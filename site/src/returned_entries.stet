@@ -1,0 +1,75 @@
+// Shows an adult the entries that the agent has returned, and how to answer each.
+import icons { Icon }
+import ../../share/corrections { Revision }
+import ../../src/correcting
+import ../../src/my_part { Part }
+import ./own_entries { EntryEditor }
+import ./remarks { Quote, RemarkDialog }
+
+pub view ReturnedEntries(part: Part) {
+  <h2>"{part.overview.agent} returned {part.returned.size.with_noun("entry", "entries")}"</h2>
+  <ul class="entries" aria-label="Returned entries">
+    for revision in part.returned { <ReturnedEntry part={part} revision={revision}/> }
+  </ul>
+}
+
+view ReturnedEntry(part: Part, revision: Revision) {
+  live id = part.overview.id
+  var is_editing = false
+  var is_replying = false
+
+  <li class="entry" class.returned={revision.needs_answer()} tabindex="-1">
+    <span class="mark">
+      <Icon name={if revision.needs_answer() { icons.undo_2 } else { icons.check }}/>
+    </span>
+    <div class="words">
+      <h3>{revision.title()}</h3>
+      <Quote author={part.overview.agent} text={revision.note}/>
+      <Quote author="You" text={revision.reply}/>
+    </div>
+    <span class="badge {if revision.needs_answer() { "danger" } else { "success" }}">
+      {outcome(revision)}
+    </span>
+    <div class="row more">
+      if part.may_change {
+        if revision.after is not none {
+          <button
+            class="small"
+            aria-label="Correct {revision.title()}"
+            on.click={@is_editing = true}
+          >
+            "Correct it"
+          </button>
+        }
+        <button
+          class="small"
+          aria-label="Reply about {revision.title()}"
+          on.click={@is_replying = true}
+        >
+          "Reply"
+        </button>
+      }
+      if @is_editing and revision.after is some(entry) {
+        <EntryEditor id={@id} entry={entry} on.close={@is_editing = false}/>
+      }
+      if @is_replying {
+        <RemarkDialog
+          title="Reply about “{revision.title()}”"
+          hint="{part.overview.agent} gets this when the application is submitted again."
+          label="Your reply"
+          text={revision.reply else ""}
+          accept="Save"
+          on.save={await Server.correcting.reply(@id, revision.id, value)}
+          on.close={@is_replying = false}
+        />
+      }
+    </div>
+  </li>
+}
+
+pub fn outcome(revision: Revision) -> Literal {
+  if revision.before is none { return "Added" }
+  if revision.after is none { return "Removed" }
+  if revision.before != revision.after { return "Changed" }
+  if revision.reply is none { "Needs an answer" } else { "Replied" }
+}
