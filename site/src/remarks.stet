@@ -9,15 +9,7 @@ pub view Quote(author: Str, text: Text?) {
   }
 }
 
-pub view RemarkDialog(
-  title: Str,
-  hint: Str,
-  label: Str,
-  text: Str = "",
-  accept: Str,
-  on.save: Remark,
-  on.close,
-) {
+pub view RemarkDialog(title: Str, hint: Str, label: Str, accept: Str, on.save: Remark, on.close) {
   fn save(remark: Remark) {
     await on.save(remark)
     await on.close()
@@ -27,7 +19,7 @@ pub view RemarkDialog(
     <form data-never-store="" on.submit={await save(form)}>
       <hgroup><h2>{title}</h2><p>{hint}</p></hgroup>
       <div>
-        <label>{label} <textarea name="remark" value={text} required autofocus></textarea></label>
+        <label>{label} <textarea name="remark" required autofocus></textarea></label>
       </div>
       <DialogButtons accept={accept} on.cancel={on.close()}/>
     </form>

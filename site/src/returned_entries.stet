@@ -46,7 +46,7 @@ view ReturnedEntry(part: Part, revision: Revision) {
           aria-label="Reply about {revision.title()}"
           on.click={@is_replying = true}
         >
-          "Reply"
+          if revision.reply is none { "Reply" } else { "Replace my reply" }
         </button>
       }
       if @is_editing and revision.after is some(entry) {
@@ -57,7 +57,6 @@ view ReturnedEntry(part: Part, revision: Revision) {
           title="Reply about “{revision.title()}”"
           hint="{part.overview.agent} gets this when the application is submitted again."
           label="Your reply"
-          text={revision.reply else ""}
           accept="Save"
           on.save={await Server.correcting.reply(@id, revision.id, value)}
           on.close={@is_replying = false}
