@@ -119,3 +119,23 @@ test "Accept is refused once if the application was submitted again while she wa
     expect stage_for(ann, id) is :accepted
   })
 }
+
+test "the agent asks for another year, and replaces an adult" {
+  play(() => {
+    Household { id, rita, .. } = new_household()
+    tab = rita.open_tab("/review/{id}")
+    tab.click("Edit")
+    tab.type("Address history needed", "3 years")
+    tab.click("Save")
+    expect tab.is_visible("3 years of addresses: Apr 2024 – Mar 2027")
+
+    tab.click("Add an adult")
+    tab.type("Their name", "Cy")
+    tab.type("Their email", "cy@example.com")
+    for button in ["Invite", "Options for Bo", "Remove from application", "Remove"] {
+      tab.click(button)
+    }
+
+    expect tab.is_visible("Still to finish: Ann and Cy.")
+  })
+}

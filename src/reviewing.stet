@@ -5,7 +5,7 @@ import ../share/corrections { all_revisions, Revision, revision_of }
 import ../share/entries { Entry, EntryId }
 import ../share/months { Span }
 import ./access
-import ./application { Application }
+import ./application { Adult, Application }
 import ./applications { Overview, Stage }
 import ./state { State }
 import ./submission { Statement }
@@ -33,10 +33,15 @@ pub data Review {
   version: Version,
   contacts: List<Contact>,
   submitted: Submitted?,
+  may_change: Bool,
 }
 
 fn Version.new(saved: Application) -> Version {
   Version { id: saved.id, round: saved.round, stage: saved.stage }
+}
+
+pub fn Contact.new(adult: Adult) -> Contact {
+  Contact { email: adult.email, name: adult.name, has_finished: adult.has_finished }
 }
 
 export query get(user: User, db: State, id: Text) -> Review {
@@ -44,18 +49,16 @@ export query get(user: User, db: State, id: Text) -> Review {
   Review {
     overview: applications.overview(db, user, saved),
     version: Version(saved),
-    contacts: saved.adults.map(adult => Contact {
-      email: adult.email,
-      name: adult.name,
-      has_finished: adult.has_finished,
-    }),
+    contacts: saved.adults.map(adult => Contact(adult)),
     submitted: latest_submitted(db, user, saved),
+    may_change: saved.stage.is_with_household(),
   }
 }
 
 fn latest_submitted(db: State, user: User, saved: Application) -> Submitted? {
   latest = try access.submission_for(db, user, saved.id, saved.round)
-  parts = latest.statements.map(statement => SubmittedPart {
+  still_applying = latest.statements.filter(statement => saved.has_adult(statement.adult.id))
+  parts = still_applying.map(statement => SubmittedPart {
     email: statement.adult.email,
     name: statement.adult.name,
     entries: statement.history.entries,

@@ -5,6 +5,7 @@ import ./account
 import ./account_mail
 import ./applications
 import ./correcting
+import ./managing
 import ./my_part
 import ./opening
 import ./people
@@ -25,6 +26,7 @@ pub fn add(edit router: backend.Router) {
   account.add_routes(edit router)
   applications.add_routes(edit router)
   correcting.add_routes(edit router)
+  managing.add_routes(edit router)
   my_part.add_routes(edit router)
   opening.add_routes(edit router)
   people.add_routes(edit router)

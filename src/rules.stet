@@ -41,6 +41,13 @@ pub fn finishes_only_for_self(before: State, after: State, user_id: Str) -> Bool
 pub fn changes_only_own_entries(before: State, after: State, user_id: Str) -> Bool {
   after.histories.all_changes(before.histories, (key, _, stored) => {
     (id, adult_id) = key
+
+    // A draft is erased when the agent removes its adult.
+    if stored is none {
+      saved = after.applications.get(id) else return false
+      return saved.agent_id == user_id and not saved.has_adult(adult_id)
+    }
+
     adult_id == user_id
       and stored?.owner == adult_id
       and before.applications.get(id)?.is_open_to(adult_id) == true

@@ -147,3 +147,10 @@ test "only its agent returns an application's entries" {
   expect broken_rule(state_at(:returned), each("ann", "sam"), write_notes).contains("returns")
   expect broken_rule(state_at(each(:open, :accepted)), "rita", write_notes).contains("returns")
 }
+
+test "a draft is erased only along with its adult" {
+  var before = state_at(:open)
+  write_history(edit before, "ann", "ann")
+  rule = broken_rule(before, each("rita", "bo"), db => db.histories.remove(("flat", "ann")))
+  expect rule.contains("their entries")
+}

@@ -6,10 +6,12 @@ import ./decision { Decision }
 import ./household_card { HouseholdCard }
 import ./layout { Shell }
 import ./stages { StageBadge }
+import ./terms_form { TermsEditor }
 
 view ReviewScreen(id: Text) at "/review/{id}" in Shell {
   live review = await Server.reviewing.get(id)
   live overview = @review.overview
+  var is_editing = false
 
   <title>{@overview.terms.property}</title>
   <header>
@@ -21,6 +23,11 @@ view ReviewScreen(id: Text) at "/review/{id}" in Shell {
     </hgroup>
     <div class="row">
       <StageBadge stage={@overview.stage} side={:agent}/>
+      if @review.may_change {
+        <button class="ghost" on.click={@is_editing = true}>
+          <Icon name={icons.pencil}/>"Edit"
+        </button>
+      }
       if @review.submitted is not none {
         <button class="ghost" on.click={Window.print()}><Icon name={icons.printer}/>"Print"</button>
       }
@@ -41,4 +48,7 @@ view ReviewScreen(id: Text) at "/review/{id}" in Shell {
       <HouseholdCard review={@review}/>
     </aside>
   </div>
+  if @is_editing {
+    <TermsEditor overview={@overview} on.close={@is_editing = false}/>
+  }
 }

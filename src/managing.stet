@@ -1,0 +1,56 @@
+// An agent changes an application's terms or its adults, while it's with the household.
+import calls { Edit, Seen }
+import server/backend { After, Staff, Tx, User }
+import ./access
+import ./account_mail
+import ./application { Adult, Application, Terms }
+import ./invitations { Invitee }
+import ./reviewing { Contact }
+import ./state { State }
+
+fn application_to_change(db: State, user: User, id: Str) -> Application {
+  saved = access.application_for(db, user, id, :agent)
+  saved.check_with_household()
+  saved
+}
+
+export mutation change_terms(user: User, edit db: State, id: Text, change: Edit<Terms>) -> Terms {
+  var saved = application_to_change(db, user, id)
+  terms = change.over(saved.terms)
+  if terms.years > saved.terms.years {
+    saved.adults = saved.adults.map(adult => Adult { ..adult, has_finished: false })
+  }
+
+  saved.terms = terms
+  db.applications.put(id, saved)
+  terms
+}
+
+export mutation add_adult(_: Staff, id: Text, invitee: Invitee) -> After<Addition, ()> {
+  account_mail.check_can_send()
+  After(Addition { id, invitee })
+}
+
+data Addition { id: Text, invitee: Invitee }
+
+Addition is backend.Change {
+  fn save(self, staff: Staff, edit db: State, edit tx: Tx) {
+    var saved = application_to_change(db, User.of_staff(staff), @id)
+    invitations.add_adult(staff, edit db, edit tx, edit saved, @invitee)
+    db.applications.put(@id, saved)
+  }
+}
+
+export mutation remove_adult(user: User, edit db: State, id: Text, seen: Seen<Contact>) {
+  var saved = application_to_change(db, user, id)
+  adult = saved.adult_with(seen.value.email)
+  seen.check_unchanged(Contact(adult))
+  if saved.adults.size == 1 {
+    fail calls.invalid("An application needs an adult. Add another first, or withdraw it.")
+  }
+
+  saved.adults.retain(other => other.id != adult.id)
+  db.histories.remove((id, adult.id))
+  if saved.stage is :returned { db.corrections.remove((id, saved.round, adult.id)) }
+  db.applications.put(id, saved)
+}
