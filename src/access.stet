@@ -6,17 +6,15 @@ import server/private_rows { Private }
 import ../share/corrections { Correction }
 import ./application { Application }
 import ./history { History }
-import ./roles { Role }
 import ./state { State }
 import ./submission { Statement, Submission }
 
 // How someone is involved in an application. An agent may be an applicant on a colleague's.
 pub type Side = agent | household
 
-// An agent who has been demoted loses her applications.
 pub fn side_of(user: User, saved: Application) -> Side? {
   if saved.has_adult(user.id) { return :household }
-  if saved.agent_id == user.id and user.role >= Role.agent.rank() { :agent } else { none }
+  if saved.is_managed_by(user.id, user.role) { :agent } else { none }
 }
 
 // The newest comes first.

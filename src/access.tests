@@ -8,6 +8,7 @@ import ./main { play }
 import ./my_part { entries_of, questions_for }
 import ./opening { open_for }
 import ./people { id_of, invited }
+import ./roles { Role }
 
 // This fails if a user can see or change what's another's, or use what's only for staff. It finds
 // each export by itself, so keep it when you replace the example. If the app is meant to share

@@ -1,6 +1,7 @@
 // An application as it's saved. Everyone on it may know all that's here, so it has no entries.
 import calls
 import ../share/months { Month, Span }
+import ./roles { Role }
 
 pub const max_adults = 12
 
@@ -50,6 +51,13 @@ pub fn Application.period(self) -> Span {
 }
 
 pub fn Application.has_adult(self, id: Str) -> Bool { @adults.any(adult => adult.id == id) }
+
+// An agent who has been demoted loses her applications.
+pub fn Application.is_managed_by(self, user_id: Str, rank: Int) -> Bool {
+  @agent_id == user_id and rank >= Role.agent.rank()
+}
+
+pub fn Application.has_everyone_finished(self) -> Bool { @adults.all(adult => adult.has_finished) }
 
 pub fn Application.adult_with(self, email: Str) -> Adult {
   @adults.first_where(adult => adult.email == email)

@@ -5,6 +5,7 @@ import server/private_rows { Private }
 import ../share/corrections { Correction, Reply }
 import ../share/entries { Entry, EntryId, Remark }
 import ./access
+import ./notices
 import ./state { State }
 
 // The first of these sends the application back. The agent can go on returning entries after that.
@@ -33,6 +34,9 @@ export mutation return_entry(
   returned.push(Correction { round: saved.round, entry, note })
   db.corrections.put((id, saved.round, adult.id), Private(adult.id, returned))
   if saved.stage != :returned { saved.move_to(:returned, tx.now) }
+
+  // Several entries that are returned together make one mail.
+  if adult.has_finished or returned.size == 1 { notices.tell(edit tx, saved, adult.id, :returned) }
   saved.set_finished(adult.id, false)
   db.applications.put(id, saved)
 }

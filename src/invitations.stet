@@ -5,6 +5,7 @@ import server/backend { Staff, Tx }
 import server/members { Member }
 import server/password_reset
 import ./application { Adult, Application, max_adults, UserName }
+import ./notices
 import ./roles { Role }
 import ./state { database, State }
 
@@ -34,6 +35,7 @@ pub fn add_adult(
 
   if not db.names.has(member.id) { db.names.put(member.id, invitee.name) }
   saved.adults.push(Adult { id: member.id, name: invitee.name, email: "{invitee.email}" })
+  notices.tell(edit tx, saved, member.id, :added)
 }
 
 // An applicant who hasn't chosen a password yet is mailed a new link for that.

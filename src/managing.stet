@@ -5,6 +5,7 @@ import ./access
 import ./account_mail
 import ./application { Adult, Application, Terms }
 import ./invitations { Invitee }
+import ./notices
 import ./reviewing { Contact }
 import ./state { State }
 
@@ -14,11 +15,18 @@ fn application_to_change(db: State, user: User, id: Str) -> Application {
   saved
 }
 
-export mutation change_terms(user: User, edit db: State, id: Text, change: Edit<Terms>) -> Terms {
+export mutation change_terms(
+  user: User,
+  edit db: State,
+  edit tx: Tx,
+  id: Text,
+  change: Edit<Terms>,
+) -> Terms {
   var saved = application_to_change(db, user, id)
   terms = change.over(saved.terms)
   if terms.years > saved.terms.years {
     saved.adults = saved.adults.map(adult => Adult { ..adult, has_finished: false })
+    notices.tell_household(edit tx, saved, :more_years)
   }
 
   saved.terms = terms
@@ -41,7 +49,13 @@ Addition is backend.Change {
   }
 }
 
-export mutation remove_adult(user: User, edit db: State, id: Text, seen: Seen<Contact>) {
+export mutation remove_adult(
+  user: User,
+  edit db: State,
+  edit tx: Tx,
+  id: Text,
+  seen: Seen<Contact>,
+) {
   var saved = application_to_change(db, user, id)
   adult = saved.adult_with(seen.value.email)
   seen.check_unchanged(Contact(adult))
@@ -52,5 +66,17 @@ export mutation remove_adult(user: User, edit db: State, id: Text, seen: Seen<Co
   saved.adults.retain(other => other.id != adult.id)
   db.histories.remove((id, adult.id))
   if saved.stage is :returned { db.corrections.remove((id, saved.round, adult.id)) }
+  if not adult.has_finished and saved.has_everyone_finished() {
+    notices.tell_household(edit tx, saved, :ready)
+  }
+
   db.applications.put(id, saved)
+}
+
+// This also renews their invitation, if they haven't used it.
+export mutation remind(staff: Staff, edit db: State, edit tx: Tx, id: Text, email: Text) {
+  saved = application_to_change(db, User.of_staff(staff), id)
+  adult = saved.adult_with(email)
+  _ = invitations.account_for(staff, edit tx, adult.email)
+  notices.tell(edit tx, saved, adult.id, :reminder)
 }

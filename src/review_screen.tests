@@ -137,5 +137,7 @@ test "the agent asks for another year, and replaces an adult" {
     }
 
     expect tab.is_visible("Still to finish: Ann and Cy.")
+    for button in ["Options for Cy", "Send a reminder"] { tab.click(button) }
+    expect tab.is_visible("A reminder is on its way to Cy.")
   })
 }

@@ -7,6 +7,7 @@ import ../share/months { Span }
 import ./access
 import ./application { Adult, Application }
 import ./applications { Overview, Stage }
+import ./notices
 import ./state { State }
 import ./submission { Statement }
 
@@ -91,6 +92,7 @@ export mutation accept(user: User, edit db: State, edit tx: Tx, seen: Seen<Versi
 
   seen.check_unchanged(Version(saved))
   saved.move_to(:accepted, tx.now)
+  notices.tell_household(edit tx, saved, :accepted)
   db.applications.put(id, saved)
 }
 
@@ -100,5 +102,6 @@ export mutation withdraw(user: User, edit db: State, edit tx: Tx, seen: Seen<Ver
   saved.check_not_closed()
   seen.check_unchanged(Version(saved))
   saved.move_to(:withdrawn, tx.now)
+  notices.tell_household(edit tx, saved, :withdrawn)
   db.applications.put(id, saved)
 }

@@ -4,11 +4,14 @@ import server/backend { Tx, User }
 import ../share/coverage
 import ./access
 import ./my_part
+import ./notices
 import ./state { State }
 
-export mutation finish(user: User, edit db: State, id: Text) {
+export mutation finish(user: User, edit db: State, edit tx: Tx, id: Text) {
   var saved = access.application_for(db, user, id, :household)
   saved.check_with_household()
+  if not saved.is_open_to(user.id) { return }
+
   own = access.own_history(db, user, id)
   unexplained = coverage.tally(own.entries, saved.period()).unexplained
   if unexplained > 0 {
@@ -20,6 +23,7 @@ export mutation finish(user: User, edit db: State, id: Text) {
   }
 
   saved.set_finished(user.id, true)
+  if saved.has_everyone_finished() { notices.tell_household(edit tx, saved, :ready) }
   db.applications.put(id, saved)
 }
 
@@ -42,6 +46,7 @@ export mutation submit(user: User, edit db: State, edit tx: Tx, id: Text) {
   sealed = access.seal_submission(db, saved, tx.now)
   saved.round += 1
   saved.move_to(:submitted, tx.now)
+  notices.tell(edit tx, saved, saved.agent_id, :submitted)
   db.submissions.insert((saved.id, saved.round), sealed)
   db.applications.put(id, saved)
 }

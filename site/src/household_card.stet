@@ -3,6 +3,7 @@ import calls
 import icons { Icon }
 import widgets/dialog { AlertDialog }
 import widgets/menus { Menu, MenuItem }
+import widgets/toasts
 import ../../src/managing
 import ../../src/reviewing { Contact, Review }
 import ./layout { DialogButtons, Field }
@@ -28,6 +29,13 @@ pub view HouseholdCard(review: Review) {
 view ContactRow(review: Review, adult: Contact) {
   live decision = calls.deciding_on(adult)
 
+  action remind() {
+    skip if running
+
+    await Server.managing.remind(review.overview.id, adult.email)
+    toasts.show("A reminder is on its way to {adult.name}.", kind: :success)
+  }
+
   action remove() {
     skip if running
 
@@ -51,6 +59,7 @@ view ContactRow(review: Review, adult: Contact) {
     if review.may_change {
       <Menu class="ghost icon" aria-label="Options for {adult.name}">
         view label() { <Icon name={icons.ellipsis}/> }
+        <MenuItem on.click={remind()}>"Send a reminder"</MenuItem>
         <MenuItem on.click={remove()}>"Remove from application"</MenuItem>
       </Menu>
     }

@@ -1,0 +1,76 @@
+// Mail that tells someone that it's their turn. It's queued in the change that causes it, and has
+// only the property and a link, since housemates may share a mailbox.
+import error
+import json { Json }
+import smtp
+import server/backend { Tx }
+import server/jobs
+import server/mail
+import ./application { Application }
+import ./mail_settings { Mailer }
+import ./state { database }
+
+pub table Occasion | subject: Str {
+  added            | "Please add your address history"
+  reminder         | "Your rental application is waiting for you"
+  more_years       | "Your agent needs more of your address history"
+  ready            | "Everyone has finished, so you can submit your application"
+  submitted        | "An application is ready for your review"
+  returned         | "Your agent has asked for a correction"
+  accepted         | "Your rental application was accepted"
+  withdrawn        | "Your rental application was withdrawn"
+}
+
+data Notice { occasion: Occasion, application_id: Text, recipient_id: Text }
+Notice is Json { is_saved = true }
+
+data Notices {}
+
+Notices is jobs.Queue {
+  name = "notices"
+  Value = Notice
+}
+
+pub fn tell(edit tx: Tx, saved: Application, recipient_id: Str, occasion: Occasion) {
+  Notices {}.add(edit tx, saved.id, Notice { occasion, application_id: saved.id, recipient_id })
+}
+
+pub fn tell_household(edit tx: Tx, saved: Application, occasion: Occasion) {
+  for adult in saved.adults { tell(edit tx, saved, adult.id, occasion) }
+}
+
+// Runs until the server stops. `account_mail.send_links` logs what's wrong with the settings.
+pub fn send_queued() {
+  (mailer, site_url) = (mail_settings.mailer(), mail_settings.site_url()) catch _ { return }
+  Notices {}.run_calls(database, :one_peer, job => send(mailer, site_url, job.value))
+}
+
+fn send(mailer: Mailer, site_url: Href, notice: Notice) {
+  saved = database.state().applications.get(notice.application_id) else return
+  recipient = database.members().get(notice.recipient_id) else return
+  is_adult = saved.has_adult(recipient.id)
+  if recipient.disabled or not (is_adult or saved.is_managed_by(recipient.id, recipient.role)) {
+    return
+  }
+
+  link: Href = if is_adult { "{site_url}/apply/{saved.id}" } else { "{site_url}/review/{saved.id}" }
+  address = smtp.Address.parse_international(recipient.name)
+    else fail jobs.give_up(error.other("bad address"))
+  message = smtp.Mail {
+    sender: smtp.Mailbox { name: "Without Gaps", address: mailer.sender },
+    to: [smtp.Mailbox { name: "", address }],
+    subject: notice.occasion.subject,
+    text: body(notice.occasion, saved.terms.property, link),
+  }
+
+  with mail.Transport = mailer.relay { jobs.require_sent(mail.try_send("", message)) }
+}
+
+fn body(occasion: Occasion, property: Str, link: Href) -> Text {
+  var text = "{occasion.subject}.\n\nThe application for {property} is here:\n{link}\n"
+  if occasion is :added | :reminder {
+    text.add("\nIf you don't have a password yet, a second email lets you choose one.\n")
+  }
+
+  text
+}

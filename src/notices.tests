@@ -1,0 +1,65 @@
+import server/scenarios { Checkpoint, anonymous, checkpoint, wait }
+import ./account { mailed_code, signed_in }
+import ./correcting { returning }
+import ./main { play }
+import ./managing { asking_for, removing }
+import ./opening { Household, invitee, new_household, terms_for }
+import ./reviewing { seen_by, submitted_household }
+import ./submitting { finish_at }
+import ./reset
+
+// Returns who is mailed because of `step`. Each mail has to have `words`, and no entry or note.
+fn mailed_by(words: Str, step: fn()) -> List<Text> {
+  wait(1m)
+  since = checkpoint()
+  step()
+  wait(1m)
+  var recipients = List<Text>()
+  for name in ["ann", "bo", "rita"] {
+    for sent in since.outgoing_calls("MAIL {name}@example.com") {
+      expect sent.contains(words) and sent.contains("Flat 4")
+      expect not sent.contains("Elm St") and not sent.contains("Which number?")
+      recipients.push(name)
+    }
+  }
+
+  recipients
+}
+
+test "each step is mailed to those whose turn it is" with scenarios {
+  play(() => {
+    Household { id, rita, ann, bo } = new_household()
+    expect mailed_by("needs more", () => _ = rita.send(asking_for(id, 3))) == ["ann", "bo"]
+    expect mailed_by("", () => finish_at(ann, id, "Elm St")).is_empty()
+    expect mailed_by("/apply/{id}", () => finish_at(bo, id, "Oak St")) == ["ann", "bo"]
+    expect mailed_by("", () => bo.send(Server.submitting.finish(id))).is_empty()
+    expect mailed_by("/review/{id}", () => bo.send(Server.submitting.submit(id))) == ["rita"]
+    expect mailed_by("correction", () => rita.send(returning(rita, id))) == ["ann"]
+    expect mailed_by("you can submit", () => rita.send(removing(rita, id, 0))) == ["bo"]
+    expect mailed_by("withdrawn", () => rita.send(Server.reviewing.withdraw(seen_by(rita, id))))
+      == ["bo"]
+  })
+}
+
+test "the whole household is told of an acceptance" with scenarios {
+  play(() => {
+    Household { id, rita, .. } = submitted_household()
+    accepting = Server.reviewing.accept(seen_by(rita, id))
+    expect mailed_by("accepted", () => rita.send(accepting)) == ["ann", "bo"]
+    expect rita.send(Server.managing.remind(id, "bo@example.com")) fails e and e.kind is :invalid
+  })
+}
+
+test "a reminder renews an invitation that has expired" with scenarios {
+  play(() => {
+    (admin, at_first) = (signed_in("admin"), checkpoint())
+    id = admin.send(Server.opening.open(terms_for(), [invitee("ann")]))
+    expired = mailed_code("ann", at_first)
+    wait(24h * 8)
+    expect anonymous().send(Server.reset.set_password(expired, "a-password")) fails _
+
+    since = checkpoint()
+    admin.send(Server.managing.remind(id, "ann@example.com"))
+    anonymous().send(Server.reset.set_password(mailed_code("ann", since), "a-password"))
+  })
+}
