@@ -4,11 +4,15 @@ import server/scenarios { TestClient, anonymous }
 import server/two_worlds
 import ../share/entries { home_at, Remark, Street }
 import ./account { joined, signed_in }
+import ./correcting { resubmit, returning }
 import ./main { play }
+import ./managing { removing }
 import ./my_part { entries_of, questions_for }
-import ./opening { open_for }
+import ./opening { invitee, open_for, terms_for }
 import ./people { id_of, invited }
+import ./reviewing { seen_by }
 import ./roles { Role }
+import ./submitting { finish_at }
 
 // This fails if a user can see or change what's another's, or use what's only for staff. It finds
 // each export by itself, so keep it when you replace the example. If the app is meant to share
@@ -24,9 +28,8 @@ test "each route keeps users apart" with scenarios {
   ])
 }
 
-// The test above lets a `:shared` route send anything. This one plays a scene twice, changing only
-// a secret, and fails if any route then sends an outsider something different. Copy it for each
-// thing that your app hides, such as a private title or a bid.
+// The test above lets a `:shared` route send anything, and this one doesn't. privacy.tests has more
+// like it.
 test "only an admin can tell what a member's email address is" with scenarios {
   set_time_limit(5m)
   role = each(Role.applicant, Role.agent)
@@ -44,7 +47,7 @@ test "only an admin can tell what a member's email address is" with scenarios {
 // This lists what an applicant may use, so that a route that's added later is refused too.
 const not_for_applicants = """
   /_calls/* except /_calls/account/* /_calls/reset/* /_calls/session /_calls/sign_out
-  /_calls/applications/* /_calls/my_part/* /_calls/submitting/*
+  /_calls/applications/* /_calls/my_part/* /_calls/submitting/* /_calls/correcting/reply
   """
 
 // This is called for each of two agents, on one server. If the test can't make an export work, it
@@ -55,6 +58,9 @@ fn set_up_users(name: Str) -> Customer {
   expect signed_out.post("/_calls/sign_out", "").status() == 204
   (id, adults) = open_for(agent, ["adult-{name}", "left-{name}"], property: "Flat {name}")
   fill_in(adults[0], id, name)
+  agent.send(Server.managing.add_adult(id, invitee("extra-{name}")))
+  agent.send(removing(agent, id, 2))
+  see_one_through(agent, adults[0], name)
   leaver_id = id_of(admin, "left-{name}")
   Customer {
     people: [agent, copy adults[0]],
@@ -76,4 +82,16 @@ fn fill_in(adult: TestClient, id: Str, name: Str) {
   _ = adult.send(Server.my_part.change_explanation(id, 2, Edit.of(text, text)))
   adult.send(Server.my_part.add_home(id, first))
   adult.send(Server.my_part.remove(id, Seen.of(entries_of(adult, id)[2])))
+}
+
+// Takes a second application through a correction to its acceptance.
+fn see_one_through(agent: TestClient, adult: TestClient, name: Str) {
+  text = Remark.of("About {name}") else panic("that's short enough")
+  id = agent.send(Server.opening.open(terms_for("House {name}"), [invitee("adult-{name}")]))
+  finish_at(adult, id, Street.of("{name} Road") else panic("that's short enough"))
+  adult.send(Server.submitting.submit(id))
+  agent.send(returning(agent, id, text))
+  adult.send(Server.correcting.reply(id, 1, text))
+  resubmit(adult, id)
+  agent.send(Server.reviewing.accept(seen_by(agent, id)))
 }

@@ -20,6 +20,10 @@ export mutation return_entry(
 ) {
   var saved = access.application_for(db, user, id, :agent)
   saved.check_not_closed()
+  if saved.stage is :open {
+    fail calls.invalid("The household hasn't submitted anything yet.")
+  }
+
   adult = saved.adult_with(email)
   latest = access.submission_for(db, user, id, saved.round)
   entry = latest?.history_of(adult.id)?.entry(seen.value.id)

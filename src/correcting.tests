@@ -85,7 +85,7 @@ test "only the agent returns an entry, and she can't use that to guess at a draf
     Household { id, rita, ann, bo } = finished_household()
     guess =
       Server.correcting.return_entry(id, "ann@example.com", Seen.of(entries_of(ann, id)[0]), "Why?")
-    expect rita.send(guess) fails e and e.message == "Ann hasn't submitted anything yet."
+    expect rita.send(guess) fails e and e.message == "The household hasn't submitted anything yet."
     ann.send(Server.submitting.submit(id))
     expect bo.send(guess) fails e and e.kind is :forbidden
   })

@@ -43,7 +43,11 @@ data Addition { id: Text, invitee: Invitee }
 
 Addition is backend.Change {
   fn save(self, staff: Staff, edit db: State, edit tx: Tx) {
-    var saved = application_to_change(db, User.of_staff(staff), @id)
+    // The rules are about `tx.user_id`, and a proof doesn't know that a Staff is that user.
+    user = User.of_staff(staff)
+    if user.id != tx.user_id { panic("a change is made for its caller") }
+
+    var saved = application_to_change(db, user, @id)
     invitations.add_adult(staff, edit db, edit tx, edit saved, @invitee)
     db.applications.put(@id, saved)
   }

@@ -72,7 +72,8 @@ pub State is saved_state.Stored {
       saved => saved.agent_id,
       id => id == tx.user_id and tx.role >= Role.agent.rank(),
     )
-    tx.guard_rule("only an agent opens an application, in her own name", is_by_agent)
+    kept_agents = tx.keeps_rule("only an agent opens an application, in her own name", is_by_agent)
+    proved require kept_agents
 
     kept_entries = tx.keeps_rule(
       "only an adult changes their entries, while their part is open",

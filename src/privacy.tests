@@ -1,0 +1,71 @@
+// Each of these plays a scene twice, changing only a secret, and fails if any route then sends an
+// outsider something different.
+import calls { Edit, Seen }
+import server/scenarios { TestClient }
+import server/two_worlds
+import ../share/entries { home_at }
+import ./account { signed_in }
+import ./correcting { returning }
+import ./main { play }
+import ./my_part { entries_of, questions_for }
+import ./opening { Household, new_household }
+import ./reviewing { submitted_household }
+import ./submitting { finish_at }
+
+// The test can't make up working arguments for these calls, so an outsider sends them in the scene.
+fn use_own_part(adult: TestClient, id: Str) {
+  (first, second) = (home_at("Oak St", "2026-01"), home_at("Oak St", "2026-02"))
+  adult.send(Server.my_part.add_home(id, first))
+  _ = adult.send(Server.my_part.change_home(id, 1, Edit.of(first, second)))
+  adult.send(Server.my_part.explain(id, questions_for(adult, id)[0], "Away"))
+  _ = adult.send(Server.my_part.change_explanation(id, 2, Edit.of("Away", "Abroad")))
+  adult.send(Server.my_part.remove(id, Seen.of(entries_of(adult, id)[0])))
+  finish_at(adult, id, "Oak St")
+}
+
+test "nobody else can tell that an adult has entered anything" with scenarios {
+  set_time_limit(5m)
+  two_worlds.run(play, worlds => {
+    Household { id, rita, ann, bo } = new_household()
+    _ = worlds.secretly(owner: ann, outsiders: [copy bo, rita, signed_in("admin")], () => {
+      ann.post_call(Server.my_part.add_home(id, home_at("Elm St", "2020-01")))
+    })
+
+    use_own_part(bo, id)
+    expect bo.send(Server.submitting.submit(id)) fails _
+  })
+}
+
+test "the adult who submits can't tell what a housemate entered" with scenarios {
+  set_time_limit(5m)
+  two_worlds.run(play, worlds => {
+    Household { id, ann, bo, .. } = new_household()
+    _ = worlds.secretly_either(
+      owner: ann,
+      outsiders: [copy bo, signed_in("admin")],
+      () => ann.post_call(Server.my_part.add_home(id, home_at("Elm St", "2020-01"))),
+      () => ann.post_call(Server.my_part.explain(id, questions_for(ann, id)[0], "In a shelter")),
+    )
+
+    ann.send(Server.submitting.finish(id))
+    use_own_part(bo, id)
+    bo.send(Server.submitting.submit(id))
+  })
+}
+
+test "a housemate can't tell what the agent's note says" with scenarios {
+  set_time_limit(5m)
+  two_worlds.run(play, worlds => {
+    Household { id, rita, ann, bo } = submitted_household()
+    _ = worlds.secretly_either(
+      owner: ann,
+      outsiders: [copy bo],
+      () => rita.post_call(returning(rita, id, "Were you evicted?")),
+      () => rita.post_call(returning(rita, id, "Which number?")),
+    )
+
+    bos_entry = Seen.of(entries_of(bo, id)[0])
+    rita.send(Server.correcting.return_entry(id, "bo@example.com", bos_entry, "Which floor?"))
+    bo.send(Server.correcting.reply(id, 1, "The first."))
+  })
+}
