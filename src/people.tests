@@ -34,9 +34,11 @@ test "an admin invites someone as an agent, demotes them, and disables them"
     ann = signed_in("ann")
     opening_one = Server.opening.open(terms_for(), [invitee("bo")])
     _ = ann.send(opening_one)
-    office.click("Make ann@example.com applicant")
+    office.click("Options for ann@example.com")
+    office.click("Make applicant")
     expect ann.send(opening_one) fails e and e.kind is :forbidden
-    office.click("Disable ann@example.com")
+    office.click("Options for ann@example.com")
+    office.click("Disable")
     expect ann.send(Server.people.list()) fails e and e.kind is :signed_out
   })
 }

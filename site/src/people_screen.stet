@@ -1,19 +1,24 @@
-// The staff's list of accounts. For anyone else the query is refused, and they get the error page.
-import ../../src/account
+// The admin's list of accounts. For anyone else the query is refused, and they get the error page.
+import fields
+import icons { Icon }
+import extra/data_table { DataTable }
+import widgets/menus { Menu, MenuItem }
 import ../../src/people { Person }
 import ../../src/roles { Role }
 import ./layout { Field, Shell }
 
 view PeopleScreen() at "/people" in Shell {
   live everyone = await Server.people.list()
-  live is_admin = await Server.account.is_admin()
 
   <title>"People"</title>
   <h1>"People"</h1>
-  <ul class="list">
-    for person in @everyone { <PersonRow person={person} is_admin={@is_admin}/> }
-  </ul>
-  <h2>"Invite someone"</h2>
+  <div class="with-aside">
+    <div><PeopleTable everyone={@everyone}/></div>
+    <aside><InvitationForm/></aside>
+  </div>
+}
+
+view InvitationForm() {
   <form
     class="card"
     on.submit={
@@ -21,56 +26,66 @@ view PeopleScreen() at "/people" in Shell {
       form.reset()
     }
   >
+    <hgroup>
+      <h2>"Invite a colleague"</h2>
+      <p>"Applicants are invited when an agent adds them to an application."</p>
+    </hgroup>
     <Field label="Their name" name="name" required autocomplete="off"/>
     <Field label="Their email" name="email" type="email" required autocomplete="off"/>
     <label>
       "Their role"
       <select name="role">
-        for role in Role.all.filter(it => @is_admin or it is :applicant) key role {
+        for role in Role.all if role != :applicant key role {
           <option value={role}>{role.name}</option>
         }
       </select>
     </label>
-    if @is_admin {
-      <p class="muted">"An admin can demote or disable any other admin, including you."</p>
-    }
+    <p class="muted">"An admin can demote or disable any other admin, including you."</p>
     <button class="primary">"Invite"</button>
   </form>
 }
 
-view PersonRow(person: Person, is_admin: Bool) {
-  <li tabindex="-1">
-    <div>
-      "{person.name} ({person.email})"
-      <small>
-        {person.role.name}
-        if person.is_invited { ", invited" }
-      </small>
-    </div>
-    if person.may_change {
-      for role in Role.all.filter(it => is_admin and it != person.role) key role {
-        <button
-          aria-label="Make {person.email} {role.name}"
-          on.click={await Server.people.set_role(person.id, role)}
-        >
-          "Make {role.name}"
-        </button>
-      }
-      verb = if person.is_disabled { "Enable" } else { "Disable" }
-      <button
-        aria-label="{verb} {person.email}"
-        on.click={await Server.people.set_disabled(person.id, not person.is_disabled)}
-      >
-        {verb}
-      </button>
-      if person.is_invited {
-        <button
-          aria-label="Delete {person.email}"
-          on.click={await Server.people.withdraw(person.id)}
-        >
-          "Delete"
-        </button>
+data Row { id: Text, name: Text, email: Text, role: Text }
+
+Row is fields.Fields
+
+view PeopleTable(everyone: List<Person>) {
+  live rows =
+    everyone.map(it => Row { id: it.id, name: it.name, email: it.email, role: it.role.name })
+  live columns = [
+    data_table.column("name", "Name", cell_class: "wrap", also_shows: ["email"]),
+    data_table.column("role", "Role", filter: true),
+    data_table.actions_column("Options"),
+  ]
+  live table = data_table.table(@rows, row => row.id, @columns, default_sort: "role,name")
+
+  <DataTable table={@table} label="Accounts">
+    view cell(row, field) {
+      person = everyone.first_where(it => it.id == row.id) else return
+      match field {
+        "name" => <div>{person.name}<br/><small class="muted">{person.email}</small></div>
+        "role" => {
+          "{row.role} "
+          if person.is_invited { <span class="badge">"Invited"</span> }
+          if person.is_disabled { <span class="badge danger">"Disabled"</span> }
+        }
+        else => if person.may_change { <PersonMenu person={person}/> }
       }
     }
-  </li>
+  </DataTable>
+}
+
+view PersonMenu(person: Person) {
+  <Menu class="ghost icon" aria-label="Options for {person.email}">
+    view label() { <Icon name={icons.ellipsis}/> }
+    for role in Role.all if role != person.role key role {
+      <MenuItem on.click={Server.people.set_role(person.id, role)}>"Make {role.name}"</MenuItem>
+    }
+    <MenuItem on.click={Server.people.set_disabled(person.id, not person.is_disabled)}>
+      if person.is_disabled { "Enable" } else { "Disable" }
+    </MenuItem>
+    if person.is_invited {
+      <MenuItem on.click={Server.people.withdraw(person.id)}>"Withdraw invitation"</MenuItem>
+    }
+  </Menu>
 }
