@@ -189,3 +189,18 @@ test "a submission that's overtaken by a housemate reopening says why it failed"
     expect stage_for(ann, id) is :open
   })
 }
+
+test "an entry says so if it counts for less than its dates suggest" {
+  play(() => {
+    Household { id, ann, .. } = new_household()
+    tab = ann.open_tab("/apply/{id}")
+    for button in ["Explain Apr 2025 – Mar 2027", "I was traveling.", "Save"] { tab.click(button) }
+    expect tab.count(css(".entry .warning")) == 0
+    add_home(tab, "Elm St", "May 2025", "December 2026")
+    add_home(tab, "Old St", "May 2010", "March 2025")
+    expect tab.texts(css(".entry .warning")) == [
+      "This now applies only to Apr 2025 and Jan 2027 – Mar 2027.",
+      "This is outside the months that are needed.",
+    ]
+  })
+}

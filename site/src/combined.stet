@@ -49,18 +49,18 @@ view AdultPart(overview: Overview, part: SubmittedPart, period: Span) {
     <div class="card"><Timeline entered={part.entries} period={period}/></div>
     <ul class="entries">
       for entry in latest_first(part.entries) {
-        <SubmittedEntry overview={overview} part={part} entry={entry}/>
+        <SubmittedEntry overview={overview} part={part} period={period} entry={entry}/>
       }
     </ul>
   </article>
 }
 
-view SubmittedEntry(overview: Overview, part: SubmittedPart, entry: Entry) {
+view SubmittedEntry(overview: Overview, part: SubmittedPart, period: Span, entry: Entry) {
   live note = part.returned.first_where(it => it.entry_id == entry.id)?.text
   live decision = calls.deciding_on(entry)
   var is_returning = false
 
-  <EntryCard entry={entry} others={part.entries}>
+  <EntryCard entry={entry} others={part.entries} period={period}>
     view buttons() {
       if @note is not none {
         <span class="badge warning">"Returned"</span>

@@ -2,7 +2,8 @@
 import icons { Icon }
 import locale
 import ../../share/entries { Content, Entry, Home }
-import ../../share/months { Month, month_label }
+import ../../share/months { Month, month_label, Span }
+import ../../share/timeline
 
 // The latest comes first, as on a paper form.
 pub fn latest_first(entered: [Entry]) -> List<Entry> {
@@ -25,8 +26,28 @@ pub fn streets_of(entered: [Entry], home_ids: [Int]) -> List<Text> {
   entered.filter(entry => home_ids.has(entry.id)).map(entry => entry.title())
 }
 
+// Says so if an entry counts for less on the timeline than its dates suggest.
+fn caveat(entry: Entry, entered: [Entry], period: Span) -> Text? {
+  :explanation(explanation) = entry.content else {
+    if timeline.span_within(entry, period) is not none { return none }
+    return "This is outside the months that are needed."
+  }
+
+  spans = timeline.stretches(entered, period)
+    .filter(stretch => stretch.situation.explanation_id == entry.id)
+    .map(stretch => stretch.span)
+  if spans == [explanation.question.span] { return none }
+  "This now applies only to {locale.list(spans.map(span => span.label()))}."
+}
+
 // `others` has all of the adult's entries, to name the homes in an overlap.
-pub view EntryCard(entry: Entry, others: List<Entry>, buttons: view(), children: view()) {
+pub view EntryCard(
+  entry: Entry,
+  others: List<Entry>,
+  period: Span,
+  buttons: view(),
+  children: view(),
+) {
   <li class="entry" tabindex="-1">
     match entry.content {
       :home(_) => <span class="mark"><Icon name={icons.house}/></span>
@@ -39,6 +60,7 @@ pub view EntryCard(entry: Entry, others: List<Entry>, buttons: view(), children:
     <div class="words">
       <h3>{entry.title()}</h3>
       <Details content={entry.content} others={others}/>
+      if caveat(entry, others, period) is some(words) { <p class="warning">{words}</p> }
     </div>
     <div class="row buttons">buttons()</div>
     <div class="stack more">children()</div>

@@ -33,7 +33,7 @@ view OwnEntry(part: Part, entry: Entry) {
     }
   }
 
-  <EntryCard entry={entry} others={part.entries}>
+  <EntryCard entry={entry} others={part.entries} period={part.overview.period}>
     view buttons() {
       if part.may_change {
         <button class="small" aria-label="Edit {entry.title()}" on.click={@is_editing = true}>
