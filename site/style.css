@@ -3,6 +3,7 @@
 @palette { color: #1f5f7a; gray: warm }
 
 :root {
+  --font-size: 15px;
   --font-heading: "Iowan Old Style", Charter, "Bitstream Charter", Georgia, serif;
 
   /* A home, a gap and an overlap each have one color, wherever they're shown. */
@@ -15,7 +16,12 @@
 
 main { overflow-wrap: break-word }
 
-.with-aside { display: grid; grid-template-columns: minmax(0, 1fr); align-items: start; gap: 2rem }
+.with-aside { display: grid; grid-template-columns: minmax(0, 1fr); align-items: start; gap: 2rem; margin-block-start: 2rem }
+.with-aside > aside .card { --gap: .75rem }
+.with-aside > aside .card > button { width: 100% }
+.with-aside > aside small { overflow-wrap: anywhere; white-space: normal }
+main .empty { border: 1px dashed var(--border); border-radius: var(--radius); max-width: none }
+.stats { margin-block-end: 2rem }
 
 @media screen and (width < 58rem) {
   .aside-first > aside { order: -1 }
@@ -48,6 +54,7 @@ fieldset[name=code] { display: contents }
   border-radius: var(--radius);
   background: var(--card);
   break-inside: avoid;
+  scroll-margin-block: 5rem;
 }
 .entry h3 { font: 600 1em / 1.4 var(--font-sans) }
 .entry .words > * { margin: 0 }
@@ -67,6 +74,8 @@ fieldset[name=code] { display: contents }
 .entry .mark.overlap { color: var(--overlap-color) }
 .entry.asks-gap { border: 1px dashed var(--gap-color); background: var(--gap-tint) }
 .entry.asks-overlap { border: 1px dashed var(--overlap-color); background: var(--overlap-tint) }
+.entry:is(.asks-gap, .asks-overlap) :is(.mark, button:not(:hover)) { background: var(--card) }
+.entry:is(.asks-gap, .asks-overlap) button { border: 1px solid var(--input) }
 .entry.returned { border-color: var(--destructive) }
 .entry.returned .mark { color: var(--destructive) }
 .entry .words > .quote { margin-block-start: .375rem; padding-inline-start: .625rem; border-inline-start: 2px solid var(--border) }

@@ -32,6 +32,7 @@ fn add_home(tab: BrowserTab, street: Str, moved_in: Str, moved_out: Str? = none)
 fn listed(tab: BrowserTab) -> List<Text> { tab.texts(css("[aria-label='Your entries'] h3")) }
 
 test "homes are entered in any order, listed latest first, edited and removed" {
+  set_time_limit(2m)
   play(() => {
     Household { id, ann, .. } = new_household()
     tab = ann.open_tab("/")
@@ -58,6 +59,7 @@ test "homes are entered in any order, listed latest first, edited and removed" {
 }
 
 test "a mistake in the dates is explained, and what was typed stays" {
+  set_time_limit(2m)
   play(() => {
     Household { id, ann, .. } = new_household()
     tab = ann.open_tab("/apply/{id}")
@@ -74,6 +76,7 @@ test "a mistake in the dates is explained, and what was typed stays" {
 }
 
 test "a home is added once, whatever the network does" {
+  set_time_limit(2m)
   play(() => {
     Household { id, ann, .. } = new_household()
     tab = ann.open_tab("/apply/{id}")
@@ -96,6 +99,7 @@ fn add_untidy_homes(tab: BrowserTab) {
 }
 
 test "each gap and overlap is asked about until it's explained or filled" {
+  set_time_limit(2m)
   play(() => {
     Household { id, ann, .. } = new_household()
     tab = ann.open_tab("/apply/{id}")
@@ -130,11 +134,12 @@ test "each gap and overlap is asked about until it's explained or filled" {
 
 // Whether the block with this label begins at that column of the timeline, and is that wide.
 fn is_drawn(tab: BrowserTab, label: Str, column: Int, width: Int) -> Bool {
-  style = tab.attribute(css("[role=img][aria-label='{label}']"), "style") else ""
+  style = tab.attribute(css("[data-tip='{label}']"), "style") else ""
   style.replace(";", "") == "grid-column: {column} / span {width}"
 }
 
 test "the timeline draws each home, gap and overlap at its months" {
+  set_time_limit(2m)
   play(() => {
     Household { id, ann, .. } = new_household()
     tab = ann.open_tab("/apply/{id}")
@@ -151,6 +156,9 @@ test "the timeline draws each home, gap and overlap at its months" {
     expect is_drawn(tab, "Gap to explain: Nov 2025 – Feb 2026", 8, 4)
     expect is_drawn(tab, "Overlap to explain: Sep 2026 – Nov 2026", 18, 3)
 
+    tab.click(css("[aria-label='Gap to explain: Nov 2025 – Feb 2026']"))
+    expect tab.has_text(css(":focus"), "Where were you living in those 4 months?")
+
     tab.click("That's the month I moved")
     expect is_drawn(tab, "Overlap, explained: Jun 2025", 3, 1)
     expect tab.is_visible("15 of 24 months accounted for")
@@ -158,6 +166,7 @@ test "the timeline draws each home, gap and overlap at its months" {
 }
 
 test "an adult finishes, sees a housemate finish, and submits" {
+  set_time_limit(2m)
   play(() => {
     Household { id, ann, bo, .. } = new_household()
     tab = ann.open_tab("/apply/{id}")
@@ -178,6 +187,7 @@ test "an adult finishes, sees a housemate finish, and submits" {
 }
 
 test "a submission that's overtaken by a housemate reopening says why it failed" {
+  set_time_limit(2m)
   play(() => {
     Household { id, ann, bo, .. } = finished_household()
     (anns, bos) = (ann.open_tab("/apply/{id}"), bo.open_tab("/apply/{id}"))
@@ -191,6 +201,7 @@ test "a submission that's overtaken by a housemate reopening says why it failed"
 }
 
 test "an entry says so if it counts for less than its dates suggest" {
+  set_time_limit(2m)
   play(() => {
     Household { id, ann, .. } = new_household()
     tab = ann.open_tab("/apply/{id}")

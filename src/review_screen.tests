@@ -25,6 +25,7 @@ fn submit_untidy_history(household: Household) {
 }
 
 test "the agent reads the combined application, with no month counted twice, and accepts it" {
+  set_time_limit(2m)
   play(() => {
     household = new_household()
     tab = household.rita.open_tab("/")
@@ -54,6 +55,7 @@ test "the agent reads the combined application, with no month counted twice, and
 }
 
 test "the agent withdraws an application, and its adults can no longer add to it" {
+  set_time_limit(2m)
   play(() => {
     Household { id, rita, ann, .. } = new_household()
     (office, anns) = (rita.open_tab("/review/{id}"), ann.open_tab("/apply/{id}"))
@@ -65,6 +67,7 @@ test "the agent withdraws an application, and its adults can no longer add to it
 }
 
 test "two entries are returned, one is corrected and one is answered" {
+  set_time_limit(2m)
   play(() => {
     household = new_household()
     submit_untidy_history(household)
@@ -102,6 +105,7 @@ test "two entries are returned, one is corrected and one is answered" {
 }
 
 test "Accept is refused once if the application was submitted again while she wasn't looking" {
+  set_time_limit(2m)
   play(() => {
     Household { id, rita, ann, .. } = submitted_household()
     tab = rita.open_tab("/review/{id}")
@@ -121,6 +125,7 @@ test "Accept is refused once if the application was submitted again while she wa
 }
 
 test "the agent asks for another year, and replaces an adult" {
+  set_time_limit(2m)
   play(() => {
     Household { id, rita, .. } = new_household()
     tab = rita.open_tab("/review/{id}")

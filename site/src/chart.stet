@@ -57,6 +57,12 @@ view Axis(period: Span) {
     for year in period.by_year() key year.first {
       <Block class="year" span={year} period={period} aria-hidden="true">
         <span>{months.year_of(year.first)}</span>
+        <div class="initials">
+          for month in year.months() {
+            name = months.name_of(month).label
+            <small><abbr title={name}>{name.first_bytes(1)}</abbr></small>
+          }
+        </div>
       </Block>
     }
   </Lane>
@@ -79,14 +85,20 @@ view Strip(label: Str, stretches: List<Stretch>, period: Span) {
         class="stretch is-{standing.name}"
         span={stretch.span}
         period={period}
-        role="img"
-        aria-label={description}
         data-tip={description}
       >
-        if not standing.is_settled {
-          <span>"?"</span>
-        } else if standing != :home {
-          <span>"✓"</span>
+        if standing.is_settled {
+          <span class="sr-only">{description}</span>
+          if standing != :home { <span class="sign" aria-hidden="true">"✓"</span> }
+        } else {
+          // This leads to the question's card in questions.stet.
+          <button
+            class="plain"
+            aria-label={description}
+            on.click={Window.focus("question-{stretch.span.first}")}
+          >
+            <span class="sign">"?"</span>
+          </button>
         }
       </Block>
     }

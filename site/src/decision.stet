@@ -28,7 +28,7 @@ pub view Decision(review: Review) {
     }
   }
 
-  <div class="card stack next-step" tabindex="-1" aria-live="polite">
+  <div class="card stack" tabindex="-1" aria-live="polite">
     match @stage {
       :open | :returned => <Waiting review={review}/>
       :submitted => {

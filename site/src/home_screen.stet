@@ -24,6 +24,9 @@ view HomeScreen() at "/" in Shell {
 
 view OwnApplication(overview: Overview) {
   live finished = overview.adults.count(adult => adult.has_finished)
+  live is_my_turn = overview.stage is :open | :returned
+    and (@finished == overview.adults.size
+      or overview.adults.any(it => it.is_me and not it.has_finished))
 
   <article class="card row">
     <hgroup>
@@ -33,7 +36,12 @@ view OwnApplication(overview: Overview) {
       </p>
     </hgroup>
     <span class="end"><StageBadge stage={overview.stage} side={:household}/></span>
-    <a class="button" href="/apply/{overview.id}" aria-label="Open {overview.terms.property}">
+    <a
+      class="button"
+      class.primary={@is_my_turn}
+      href="/apply/{overview.id}"
+      aria-label="Open {overview.terms.property}"
+    >
       "Open"
     </a>
   </article>

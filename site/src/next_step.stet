@@ -11,7 +11,7 @@ pub view NextStep(part: Part) {
   live overview = part.overview
   live day = locale.moment_date(@overview.stage_since)
 
-  <div class="card stack next-step" tabindex="-1" aria-live="polite">
+  <div class="card stack" tabindex="-1" aria-live="polite">
     match @overview.stage {
       :open | :returned => if part.may_change {
         <Finishing part={part}/>
@@ -86,9 +86,10 @@ pub view Housemates(overview: Overview) {
         <li>
           <Avatar name={adult.name}/>
           <div>
-            {adult.name} if adult.is_me { " (you)" }
+            {adult.name}
+            if adult.is_me { " (you)" }
+            <small><FinishedStatus has_finished={adult.has_finished}/></small>
           </div>
-          <FinishedStatus has_finished={adult.has_finished}/>
         </li>
       }
     </ul>

@@ -45,16 +45,32 @@ view InvitationForm() {
   </form>
 }
 
-data Row { id: Text, name: Text, email: Text, role: Text }
+data Row { id: Text, name: Text, email: Text, role: Text, status: Text }
 
 Row is fields.Fields
 
+fn Row.new(person: Person) -> Row {
+  Row {
+    id: person.id,
+    name: person.name,
+    email: person.email,
+    role: person.role.name,
+    status: if person.is_disabled {
+      "Disabled"
+    } else if person.is_invited {
+      "Invited"
+    } else {
+      "Active"
+    },
+  }
+}
+
 view PeopleTable(everyone: List<Person>) {
-  live rows =
-    everyone.map(it => Row { id: it.id, name: it.name, email: it.email, role: it.role.name })
+  live rows = everyone.map(person => Row(person))
   live columns = [
     data_table.column("name", "Name", cell_class: "wrap", also_shows: ["email"]),
     data_table.column("role", "Role", filter: true),
+    data_table.column("status", "Status", filter: true),
     data_table.actions_column("Options"),
   ]
   live table = data_table.table(@rows, row => row.id, @columns, default_sort: "role,name")
@@ -64,12 +80,8 @@ view PeopleTable(everyone: List<Person>) {
       person = everyone.first_where(it => it.id == row.id) else return
       match field {
         "name" => <div>{person.name}<br/><small class="muted">{person.email}</small></div>
-        "role" => {
-          "{row.role} "
-          if person.is_invited { <span class="badge">"Invited"</span> }
-          if person.is_disabled { <span class="badge danger">"Disabled"</span> }
-        }
-        else => if person.may_change { <PersonMenu person={person}/> }
+        "actions" => if person.may_change { <PersonMenu person={person}/> }
+        else => "{@table.cell_text(row, field)}"
       }
     }
   </DataTable>

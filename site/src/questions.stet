@@ -23,7 +23,7 @@ pub view Questions(part: Part, on.explain: Question, on.fill: Span) {
   <ul class="entries" aria-label="Questions" tabindex="-1">
     for question in @questions key question.span.first {
       kind: Literal = if question.is_gap() { "gap" } else { "overlap" }
-      <li class="entry asks-{kind}">
+      <li class="entry asks-{kind}" id="question-{question.span.first}" tabindex="-1">
         <span class="mark {kind}">
           <Icon name={if question.is_gap() { icons.circle_dashed } else { icons.layers }}/>
         </span>

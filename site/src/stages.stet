@@ -19,5 +19,5 @@ table tone(stage: Stage) -> Literal {
 }
 
 pub view StageBadge(stage: Stage, side: Side) {
-  <span class="badge stage {tone(stage)}">{stage_label(stage, side)}</span>
+  <span class="badge {tone(stage)}">{stage_label(stage, side)}</span>
 }
