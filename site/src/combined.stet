@@ -6,6 +6,7 @@ import locale
 import ../../share/coverage
 import ../../share/entries { Entry }
 import ../../share/months { Span }
+import ../../share/timeline { Stretch }
 import ../../src/applications { Overview }
 import ../../src/correcting
 import ../../src/reviewing { Submitted, SubmittedPart }
@@ -35,6 +36,7 @@ pub view Combined(overview: Overview, submitted: Submitted) {
 
 view AdultPart(overview: Overview, part: SubmittedPart, period: Span) {
   live tally = coverage.tally(part.entries, period)
+  live stretches = timeline.stretches(part.entries, period)
   live away = period.size() - @tally.housed
 
   <article class="stack" aria-label={part.name}>
@@ -49,18 +51,23 @@ view AdultPart(overview: Overview, part: SubmittedPart, period: Span) {
     <div class="card"><Timeline entered={part.entries} period={period}/></div>
     <ul class="entries">
       for entry in latest_first(part.entries) {
-        <SubmittedEntry overview={overview} part={part} period={period} entry={entry}/>
+        <SubmittedEntry overview={overview} part={part} stretches={@stretches} entry={entry}/>
       }
     </ul>
   </article>
 }
 
-view SubmittedEntry(overview: Overview, part: SubmittedPart, period: Span, entry: Entry) {
+view SubmittedEntry(
+  overview: Overview,
+  part: SubmittedPart,
+  stretches: List<Stretch>,
+  entry: Entry,
+) {
   live note = part.returned.first_where(it => it.entry_id == entry.id)?.text
   live decision = calls.deciding_on(entry)
   var is_returning = false
 
-  <EntryCard entry={entry} others={part.entries} period={period}>
+  <EntryCard entry={entry} others={part.entries} stretches={stretches}>
     view buttons() {
       if @note is not none {
         <span class="badge warning">"Returned"</span>

@@ -2,8 +2,8 @@
 import icons { Icon }
 import locale
 import ../../share/entries { Content, Entry, Home }
-import ../../share/months { Month, month_label, Span }
-import ../../share/timeline
+import ../../share/months { Month, month_label }
+import ../../share/timeline { Stretch }
 
 // The latest comes first, as on a paper form.
 pub fn latest_first(entered: [Entry]) -> List<Entry> {
@@ -27,13 +27,13 @@ pub fn streets_of(entered: [Entry], home_ids: [Int]) -> List<Text> {
 }
 
 // Says so if an entry counts for less on the timeline than its dates suggest.
-fn caveat(entry: Entry, entered: [Entry], period: Span) -> Text? {
+fn caveat(entry: Entry, stretches: [Stretch]) -> Text? {
   :explanation(explanation) = entry.content else {
-    if timeline.span_within(entry, period) is not none { return none }
+    if stretches.any(stretch => stretch.situation.home_ids.has(entry.id)) { return none }
     return "This is outside the months that are needed."
   }
 
-  spans = timeline.stretches(entered, period)
+  spans = stretches
     .filter(stretch => stretch.situation.explanation_id == entry.id)
     .map(stretch => stretch.span)
   if spans == [explanation.question.span] { return none }
@@ -44,7 +44,7 @@ fn caveat(entry: Entry, entered: [Entry], period: Span) -> Text? {
 pub view EntryCard(
   entry: Entry,
   others: List<Entry>,
-  period: Span,
+  stretches: List<Stretch>,
   buttons: view(),
   children: view(),
 ) {
@@ -60,7 +60,7 @@ pub view EntryCard(
     <div class="words">
       <h3>{entry.title()}</h3>
       <Details content={entry.content} others={others}/>
-      if caveat(entry, others, period) is some(words) { <p class="warning">{words}</p> }
+      if caveat(entry, stretches) is some(words) { <p class="warning">{words}</p> }
     </div>
     <div class="row buttons">buttons()</div>
     <div class="stack more">children()</div>

@@ -2,12 +2,15 @@
 import calls
 import widgets/dialog
 import ../../share/entries { Entry }
+import ../../share/timeline { Stretch }
 import ../../src/my_part { Part }
 import ./entry_card { EntryCard, latest_first }
 import ./explanation_form { ExplanationEditor }
 import ./home_form { HomeEditor }
 
 pub view OwnEntries(part: Part) {
+  live stretches = timeline.stretches(part.entries, part.overview.period)
+
   if part.entries.is_empty() {
     <p class="empty">
       if part.may_change {
@@ -18,11 +21,13 @@ pub view OwnEntries(part: Part) {
     </p>
   }
   <ul class="entries" aria-label="Your entries" tabindex="-1">
-    for entry in latest_first(part.entries) { <OwnEntry part={part} entry={entry}/> }
+    for entry in latest_first(part.entries) {
+      <OwnEntry part={part} stretches={@stretches} entry={entry}/>
+    }
   </ul>
 }
 
-view OwnEntry(part: Part, entry: Entry) {
+view OwnEntry(part: Part, stretches: List<Stretch>, entry: Entry) {
   live id = part.overview.id
   live decision = calls.deciding_on(entry)
   var is_editing = false
@@ -33,7 +38,7 @@ view OwnEntry(part: Part, entry: Entry) {
     }
   }
 
-  <EntryCard entry={entry} others={part.entries} period={part.overview.period}>
+  <EntryCard entry={entry} others={part.entries} stretches={stretches}>
     view buttons() {
       if part.may_change {
         <button class="small" aria-label="Edit {entry.title()}" on.click={@is_editing = true}>
