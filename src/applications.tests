@@ -1,8 +1,10 @@
 import test_tabs { css }
-import server/scenarios
+import server/scenarios { wait }
 import ./main { play }
-import ./opening { new_household }
+import ./opening { Household, invitee, new_household, terms_for }
 import ./people { invited }
+import ./reviewing { submitted_household }
+import ./submitting { finish_at }
 
 test "an agent opens an application from her empty list" with scenarios, test_tabs {
   play(() => {
@@ -34,5 +36,27 @@ test "an applicant sees their applications, and none of an agent's tools"
     expect tab.is_visible("Flat 4") and tab.is_visible("Ann and Bo · 0 of 2 finished")
     expect not tab.is_visible("New application") and not tab.is_visible("People")
     expect invited("cy").0.open_tab("/").has_text(css(".empty"), "When an agent adds you")
+  })
+}
+
+test "both lists show each application's stage, and how many have finished"
+    with scenarios, test_tabs {
+  play(() => {
+    Household { rita, ann, bo, .. } = submitted_household()
+    wait(1m)
+    id = rita.send(
+      Server.opening.open(terms_for("Flat 9"), ["Ann", "Bo", "Cy"].map(it => invitee(it)))
+    )
+    finish_at(bo, id, "Oak St")
+
+    office = rita.open_tab("/")
+    expect office.texts(css(".stats dd")) == ["1", "1", "0", "0"]
+    expect office.texts(css("td"))[..4] == ["Flat 9", "Ann, Bo, Cy", "1 of 3", "With the household"]
+    expect office.texts(css("td"))[5..9] == ["Flat 4", "Ann, Bo", "2 of 2", "To review"]
+
+    anns = ann.open_tab("/")
+    expect anns.texts(css("article p"))
+      == ["Ann, Bo, and Cy · 1 of 3 finished", "Ann and Bo · 2 of 2 finished"]
+    expect anns.texts(css(".badge")) == ["In progress", "With the agent"]
   })
 }

@@ -1,7 +1,8 @@
 import server/scenarios { TestClient }
 import ./account { signed_in }
 import ./main { play }
-import ./opening { Household, invitee, terms_for }
+import ./my_part { questions_for }
+import ./opening { Household, invitee, new_household, terms_for }
 import ./people { id_of, invited }
 import ./submitting { finish_at, finished_household, stage_for }
 
@@ -73,5 +74,16 @@ test "withdrawing closes an application, and doesn't show its drafts" with scena
     rita.send(Server.reviewing.withdraw(seen_by(rita, id)))
     expect ann.send(Server.submitting.submit(id)) fails e and e.message.contains("withdrawn")
     expect parts_for(rita, id).is_empty()
+  })
+}
+
+test "an explanation that its adult no longer sees isn't sent to the agent" with scenarios {
+  play(() => {
+    Household { id, rita, ann, bo } = new_household()
+    ann.send(Server.my_part.explain(id, questions_for(ann, id)[0], "I'd rather not say."))
+    finish_at(ann, id, "Elm St")
+    finish_at(bo, id, "Oak St")
+    ann.send(Server.submitting.submit(id))
+    expect parts_for(rita, id)[0].entries.map(entry => entry.title()) == ["Elm St"]
   })
 }
