@@ -10,6 +10,8 @@
 - **May the agent read a draft?** No. She reads only what the household has submitted.
 - **May an agent turn a household down?** The brief has only accepting and returning. She can also
   withdraw an application, which closes it with no verdict.
+- **Who takes over from an agent who leaves?** Nobody can. An admin who could hand an application on
+  could use that to read it, even a housemate's. She should decide or withdraw hers before she goes.
 - **How long are applications kept?** For good. The brief gives no time after which to erase them.
 
 ## Rules that must always hold
@@ -41,4 +43,6 @@ What happens to an application:
   removed it or replied. The agent then sees every entry that changed, whether she returned it or not.
 - The agent can change the household and the years while the application is with the household.
   Asking for more years reopens everyone's part. Removing an adult erases their draft.
-- Mail never has an entry or a note in it.
+- An application shows each adult by the name that its agent typed. Only admins see all the accounts.
+- People are mailed when it's their turn, and when an application is closed. Mail never has an entry
+  or a note in it. A reminder also renews an invitation that hasn't been used, and ends the old link.
