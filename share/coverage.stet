@@ -1,6 +1,6 @@
 // Which months an adult has accounted for. Everything here goes month by month, and never adds up
 // the lengths of homes, which is why overlapping homes can't count a month twice.
-import ./entries { Entry, EntryId }
+import ./entries { Entry, EntryId, Explanation }
 import ./months { Month, Span }
 
 pub table Standing  | label: Str           | has_home: Bool | is_settled: Bool {
@@ -13,6 +13,9 @@ pub table Standing  | label: Str           | has_home: Bool | is_settled: Bool {
 
 pub fn homes_in(entered: [Entry], month: Month) -> List<EntryId> {
   claim result.size == entered.count(entry => entry.houses(month))
+  claim every id: EntryId {
+    result.has(id) == entered.any(entry => entry.id == id and entry.houses(month))
+  }
 
   entered.filter(entry => entry.houses(month)).map(entry => entry.id)
 }
@@ -41,6 +44,19 @@ table standing_with(home_count: Int, is_explained: Bool) -> Standing {
 pub spec fn is_accounted_for(entered: [Entry], month: Month) -> Bool {
   entered.count(entry => entry.houses(month)) == 1
     or entered.any(entry => entry.explains(month, homes_in(entered, month)))
+}
+
+// Words about other months or other homes never excuse a gap or an overlap.
+pub proof fn needs_its_own_explanation(entered: [Entry], month: Month) {
+  require is_accounted_for(entered, month) and entered.count(entry => entry.houses(month)) != 1
+
+  claim any answer in entered {
+    answer.content is :explanation(Explanation { question, .. })
+      and question.span.first <= month <= question.span.last
+      and every id: EntryId {
+        question.home_ids.has(id) == entered.any(entry => entry.id == id and entry.houses(month))
+      }
+  }
 }
 
 pub fn is_complete(entered: [Entry], period: Span) -> Bool {

@@ -46,12 +46,25 @@ pub data Entry { key id: EntryId, content: Content }
 
 // Whether this is a home that they lived in for any part of the month.
 pub fn Entry.houses(self, month: Month) -> Bool {
+  claim result == match @content {
+    :home(Home { moved_in, moved_out: some(moved_out), .. }) =>
+      moved_in.month() <= month <= moved_out.month()
+    :home(Home { moved_in, moved_out: none, .. }) => moved_in.month() <= month
+    :explanation(_) => false
+  }
+
   :home(home) = @content else return false
   home.moved_in.month() <= month and month <= (home.moved_out?.month() else month)
 }
 
 // Whether this says why they had exactly these homes in the month.
 pub fn Entry.explains(self, month: Month, home_ids: [EntryId]) -> Bool {
+  claim result == match @content {
+    :explanation(Explanation { question, .. }) =>
+      question.span.first <= month <= question.span.last and question.home_ids == home_ids
+    :home(_) => false
+  }
+
   :explanation(explanation) = @content else return false
   explanation.question.span.has(month) and explanation.question.home_ids == home_ids
 }

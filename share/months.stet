@@ -21,6 +21,9 @@ pub table MonthName | label: Str  | short: Str {
 
 // The month that it is in UTC.
 pub fn month_at(moment: Moment) -> Month {
+  claim year_of(result) == time.date(moment).year
+  claim Int(name_of(result)) + 1 == time.date(moment).month
+
   date = time.date(moment)
   Int(date.year) * 12 + Int(date.month) - 1
 }
@@ -61,7 +64,11 @@ pub type Year = Int where 1900 <= it <= 9999, "Enter a year such as 2024."
 // A month as someone enters it.
 pub data CalendarMonth { name: MonthName, year: Year }
 
-pub fn CalendarMonth.month(self) -> Month { @year * 12 + Int(@name) }
+pub fn CalendarMonth.month(self) -> Month {
+  claim year_of(result) == @year and name_of(result) == @name
+
+  @year * 12 + Int(@name)
+}
 
 pub fn calendar_month(month: Month) -> CalendarMonth? {
   CalendarMonth { name: name_of(month), year: try Year.of(year_of(month)) }
