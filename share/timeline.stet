@@ -21,10 +21,35 @@ fn situation_in(entered: [Entry], month: Month) -> Situation {
   }
 }
 
+// The stretches have each month from `first` to `last` once, in order, and each is as long as it
+// can be.
+spec fn cuts_up(found: [Stretch], entered: [Entry], first: Month, last: Month) -> Bool {
+  every month in first..=last { found.any(stretch => stretch.span.has(month)) }
+    and every stretch in found {
+      first <= stretch.span.first
+        and stretch.span.last <= last
+        and every month in stretch.span.first..=stretch.span.last {
+          situation_in(entered, month) == stretch.situation
+        }
+    }
+    and every j in 0..found.size {
+      every i in 0..j { found[i].span.last < found[j].span.first }
+    }
+    and every i in 1..found.size { found[i - 1].situation != found[i].situation }
+}
+
 // The earliest comes first.
 pub fn stretches(entered: [Entry], period: Span) -> List<Stretch> {
+  claim cuts_up(result, entered, period.first, period.last)
+
   var found = List<Stretch>()
   for month in period.first..=period.last {
+    invariant if month == period.first {
+      found.is_empty()
+    } else {
+      cuts_up(found, entered, period.first, month - 1)
+    }
+
     situation = situation_in(entered, month)
     if found.last()?.situation == situation {
       found[found.size - 1].span.last = month
@@ -37,15 +62,84 @@ pub fn stretches(entered: [Entry], period: Span) -> List<Stretch> {
 }
 
 pub fn open_questions(entered: [Entry], period: Span) -> List<Question> {
-  stretches(entered, period)
+  // They're asked about just the months that stop them from finishing.
+  claim every month: Month {
+    result.any(question => question.span.has(month))
+      == (period.has(month) and not coverage.is_accounted_for(entered, month))
+  }
+
+  // Nobody is stuck with nothing to answer, or asked about a month twice.
+  claim result.is_empty() == coverage.is_complete(entered, period)
+  claim every j in 0..result.size {
+    every i in 0..j { result[i].span.last < result[j].span.first }
+  }
+
+  // A question names the homes of each of its months, so an answer explains them all.
+  claim every question in result {
+    every month in question.span.first..=question.span.last {
+      question.home_ids == coverage.homes_in(entered, month)
+    }
+  }
+
+  asked = stretches(entered, period)
     .filter(stretch => not stretch.situation.standing.is_settled)
     .map(stretch => stretch.question())
+  prove if not asked.is_empty() {
+    asked[0].span.has(asked[0].span.first)
+      and period.has(asked[0].span.first)
+      and not coverage.is_accounted_for(entered, asked[0].span.first)
+  }
+
+  asked
 }
 
 // Leaves out the explanations of gaps and overlaps that have since gone.
 pub fn in_use(entered: [Entry], period: Span) -> List<Entry> {
+  claim every month in period.first..=period.last { is_alike_in(month, result, entered) }
+
+  // No home is hidden from the agent, and nothing is made up.
+  claim every entry in entered {
+    if entry.content is :home(_) { result.has(entry) }
+  }
+
+  claim every entry in result { entered.has(entry) }
+
   needed = period.months().filter_map(month => coverage.explanation_of(entered, month))
-  entered.filter(entry => entry.content is :home(_) or needed.has(entry.id))
+  kept = entered.filter(entry => entry.content is :home(_) or needed.has(entry.id))
+  prove every month in period.first..=period.last { is_alike_in(month, kept, entered) } by {
+    narrower_filter_decides(
+      entered,
+      entry => entry.content is :home(_) or needed.has(entry.id),
+      entry => entry.houses(month),
+    )
+    prove identical(coverage.homes_in(kept, month), coverage.homes_in(entered, month))
+    prove period.months()[month - period.first] == month
+    prove if coverage.explanation_of(entered, month) is some(id) { needed.has(id) }
+  }
+
+  kept
+}
+
+// The month has the same homes in both, and is as well accounted for.
+pub spec fn is_alike_in(month: Month, these: [Entry], those: [Entry]) -> Bool {
+  coverage.homes_in(these, month) == coverage.homes_in(those, month)
+    and coverage.is_accounted_for(these, month) == coverage.is_accounted_for(those, month)
+}
+
+proof fn narrower_filter_decides(
+  entered: [Entry],
+  wide: fn(Entry) -> Bool,
+  narrow: fn(Entry) -> Bool,
+) {
+  require every entry in entered {
+    if narrow(entry) { wide(entry) }
+  }
+
+  claim identical(entered.filter(wide).filter(narrow), entered.filter(narrow))
+
+  if entered.size > 0 {
+    narrower_filter_decides(entered[..entered.size - 1], wide, narrow)
+  }
 }
 
 // The required months that a home covers, if there are any.

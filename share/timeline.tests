@@ -85,3 +85,17 @@ test "a history is complete just when its last question is answered" (
 
   expect coverage.is_complete(entered, year()) and in_use(entered, year()) == entered
 }
+
+// The page asks from the entries in use, and the server takes an answer by the whole draft.
+test "the page and the server ask the same questions after the homes have changed" (
+  first_stays: [(MonthNumber, MonthNumber)],
+  stays: [(MonthNumber, MonthNumber)],
+) {
+  var entered = homes_for(stays)
+  for question in open_questions(homes_for(first_stays), year()) {
+    answer = entries.Explanation { question, text: "There's a reason." }
+    entered.push(Entry { id: entered.size, content: :explanation(answer) })
+  }
+
+  expect stretches(in_use(entered, year()), year()) == stretches(entered, year())
+}
