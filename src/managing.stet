@@ -63,11 +63,11 @@ export mutation remove_adult(
   var saved = application_to_change(db, user, id)
   adult = saved.adult_with(seen.value.email)
   seen.check_unchanged(Contact(adult))
-  if saved.adults.size == 1 {
+  saved.adults.retain(other => other.id != adult.id)
+  if saved.adults.is_empty() {
     fail calls.invalid("An application needs an adult. Add another first, or withdraw it.")
   }
 
-  saved.adults.retain(other => other.id != adult.id)
   db.histories.remove((id, adult.id))
   if saved.stage is :returned { db.corrections.remove((id, saved.round, adult.id)) }
   if not adult.has_finished and saved.has_everyone_finished() {

@@ -17,7 +17,7 @@ export mutation open(_: Staff, terms: Terms, adults: List<Invitee>) -> After<Ope
   After(Opening { terms, adults })
 }
 
-data Opening { terms: Terms, adults: List<Invitee> }
+data Opening { terms: Terms, adults: List<Invitee> } where not adults.is_empty()
 
 Opening is backend.Change {
   fn save(self, staff: Staff, edit db: State, edit tx: Tx) -> Text {
@@ -31,7 +31,8 @@ Opening is backend.Change {
       stage_since: tx.now,
     }
 
-    for invitee in @adults {
+    for added, invitee in @adults {
+      invariant opened.adults.size == added
       invariant every adult in opened.adults { not adult.has_finished }
 
       invitations.add_adult(staff, edit db, edit tx, edit opened, invitee)

@@ -1,7 +1,37 @@
 // The tests that `State.rules` makes of every change. They read only the rows that it touched.
 import server/private_rows
-import ./application { Application, Stage }
+import ../share/months
+import ./application { Adult, Application, Stage }
 import ./state { State }
+
+pub fn stays_as_opened(before: State, after: State, now: Moment) -> Bool {
+  after.applications.all_changes(before.applications, (id, earlier, later) => {
+    saved = later else return true
+    previous = earlier else return saved.id == id and saved.opened_in == months.month_at(now)
+    saved.id == previous.id and saved.agent_id == previous.agent_id and saved.opened_in == previous.opened_in
+  })
+}
+
+pub fn only_the_agent_manages(before: State, after: State, user_id: Str) -> Bool {
+  after.applications.all_changes(before.applications, (_, earlier, later) => {
+    (some(previous), some(saved)) = (earlier, later) else return true
+    if saved.terms == previous.terms and are_same_people(saved.adults, previous.adults) { return true }
+    previous.agent_id == user_id and previous.stage.is_with_household()
+  })
+}
+
+fn are_same_people(these: [Adult], those: [Adult]) -> Bool {
+  these.map(who) == those.map(who)
+}
+
+fn who(adult: Adult) -> Adult { Adult { ..adult, has_finished: false } }
+
+// With no adults, every rule about each of them would hold.
+pub fn has_a_household(before: State, after: State) -> Bool {
+  after.applications.all_changes(before.applications, (_, earlier, later) => {
+    later?.adults.is_empty() != true or earlier?.adults.is_empty() == true
+  })
+}
 
 pub fn no_month_is_unexplained(before: State, after: State) -> Bool {
   after.applications.all_new_values(
@@ -34,6 +64,15 @@ pub fn finishes_only_for_self(before: State, after: State, user_id: Str) -> Bool
     saved = later else return true
     saved.adults.all(adult => {
       not adult.has_finished or adult.id == user_id or earlier?.adults.has(adult) == true
+    })
+  })
+}
+
+pub fn reopens_only_own_part(before: State, after: State, user_id: Str) -> Bool {
+  after.applications.all_changes(before.applications, (_, earlier, later) => {
+    (some(previous), some(saved)) = (earlier, later) else return true
+    previous.agent_id == user_id or previous.adults.all(adult => {
+      not adult.has_finished or adult.id == user_id or saved.adults.has(adult)
     })
   })
 }

@@ -75,6 +75,28 @@ pub State is saved_state.Stored {
     kept_agents = tx.keeps_rule("only an agent opens an application, in her own name", is_by_agent)
     proved require kept_agents
 
+    kept_origin = tx.keeps_rule(
+      "an application keeps its id, its agent and the month in which it was opened",
+      rules.stays_as_opened(before, after, tx.now),
+    )
+    proved require kept_origin
+
+    kept_terms = tx.keeps_rule(
+      "only its agent changes the terms or the adults, while it's with the household",
+      rules.only_the_agent_manages(before, after, tx.user_id),
+    )
+    proved require kept_terms
+
+    kept_household =
+      tx.keeps_rule("an application has an adult", rules.has_a_household(before, after))
+    proved require kept_household
+
+    kept_housemates = tx.keeps_rule(
+      "nobody reopens a housemate's part",
+      rules.reopens_only_own_part(before, after, tx.user_id),
+    )
+    proved require kept_housemates
+
     kept_entries = tx.keeps_rule(
       "only an adult changes their entries, while their part is open",
       rules.changes_only_own_entries(before, after, tx.user_id),

@@ -1,6 +1,7 @@
 // These tests break each rule in `State.rules` on purpose. The mutations never do, so nothing else
 // would notice if a rule were weakened or removed. The same works for a rule that you add.
 
+import time
 import ../share/entries { lived }
 import ./application { Adult, Stage, Terms }
 import ./submission { Statement }
@@ -21,7 +22,8 @@ fn flat() -> Application {
 // Rita and Sam are agents.
 fn broken_rule(before: State, user_id: Str, make_edit: fn(edit State)) -> Text {
   role = if user_id is "rita" | "sam" { Role.agent.rank() } else { Role.applicant.rank() }
-  var after = copy before, tx = saved_state.fake_tx(user_id, Moment.epoch(), role)
+  now = time.parse("2025-12-31T23:59:59Z") else panic("not a time")
+  var after = copy before, tx = saved_state.fake_tx(user_id, now, role)
   make_edit(edit after)
   saved_state.run_rules(before, after, edit tx)
   if tx.broken_rule is some(rule) { "{rule.text()}" } else { "" }
@@ -45,6 +47,58 @@ fn state_at(stage: Stage) -> State {
   adults = flat().adults.map(adult => Adult { ..adult, has_finished: stage != :open })
   db.applications.put("flat", Application { ..flat(), adults, stage })
   db
+}
+
+fn rule_against_edit(stage: Stage, user_id: Str, make_edit: fn(edit Application)) -> Text {
+  broken_rule(state_at(stage), user_id, db => { _ = db.applications.update("flat", make_edit) })
+}
+
+test "an application keeps its id, its agent and the month in which it was opened" {
+  rule = rule_against_edit(:open, each("ann", "rita"), saved => { saved.opened_in -= 1 })
+  expect rule.contains("it was opened")
+  expect rule_against_edit(:open, "rita", saved => { saved.id = "house" }) == rule
+  expect rule_against_edit(:open, "sam", saved => { saved.agent_id = "sam" }) == rule
+  expect broken_rule(State {}, "rita", db => db.applications.put("house", flat())) == rule
+  backdated = Application { ..flat(), opened_in: flat().opened_in - 1 }
+  expect broken_rule(State {}, "rita", db => db.applications.put("flat", backdated)) == rule
+}
+
+type Management = change_years | drop_bo | add_cy | take_bos_mail
+
+fn manage(edit saved: Application, management: Management) {
+  match management {
+    :change_years => saved.terms.years = 2
+    :drop_bo => saved.adults.retain(adult => adult.id != "bo")
+    :add_cy => saved.adults.push(Adult { id: "cy", name: "Cy", email: "cy@example.com" })
+    :take_bos_mail => saved.adults[1].email = "mal@example.com"
+  }
+}
+
+test "only its agent changes the terms or the adults, while it's with the household" {
+  for management in Management.all {
+    expect rule_against_edit(:open, "rita", saved => manage(edit saved, management)) == ""
+    rule = rule_against_edit(:open, "ann", saved => manage(edit saved, management))
+    expect rule.contains("the terms or the adults")
+    expect rule_against_edit(:open, "sam", saved => manage(edit saved, management)) == rule
+    expect rule_against_edit(:submitted, "rita", saved => {
+      manage(edit saved, management)
+      saved.stage = :accepted
+    }) == rule
+  }
+}
+
+test "an application has an adult" {
+  rule = rule_against_edit(:open, "rita", saved => saved.adults.clear())
+  expect rule.contains("has an adult")
+  empty = Application { ..flat(), adults: [] }
+  expect broken_rule(State {}, "rita", db => db.applications.put("flat", empty)) == rule
+}
+
+test "nobody reopens a housemate's part" {
+  expect rule_against_edit(:returned, each("bo", "rita"), saved => saved.set_finished("bo", false))
+    == ""
+  expect rule_against_edit(:returned, "ann", saved => saved.set_finished("bo", false))
+    .contains("a housemate's part")
 }
 
 fn write_history(edit db: State, adult_id: Str, owner: Str) {
