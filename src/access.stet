@@ -30,6 +30,7 @@ pub fn application_for(db: State, user: User, id: Str, side: Side) -> Applicatio
     fail calls.forbidden("That's only for this application's {side.name}.")
   }
 
+  if saved.id != id { panic("an application is saved under its id") }
   saved
 }
 
@@ -75,9 +76,9 @@ pub fn seal_submission(db: State, saved: Application, now: Moment) -> Private<Su
   claim if succeeds { result.owner == saved.id }
 
   period = saved.period()
-  statements = saved.adults.filter_map(adult => {
-    stored = try db.histories.get((saved.id, adult.id))
-    draft = try stored.read(private_rows.read_as(adult.id))
+  statements = saved.adults.map(adult => {
+    stored = db.histories.get((saved.id, adult.id))
+    draft = stored?.read(private_rows.read_as(adult.id)) else History {}
     Statement { adult, history: draft.in_use(period) }
   })
 

@@ -55,5 +55,7 @@ pub fn History.set_reply(edit self, take reply: Reply) {
 
 // This is what the adult is shown, and so what's submitted.
 pub fn History.in_use(self, period: Span) -> History {
+  claim result.entries == timeline.in_use(@entries, period) and result.replies == @replies
+
   History { ..self, entries: timeline.in_use(@entries, period) }
 }

@@ -19,14 +19,14 @@ import ./routes
 import ./rules
 import ./state { database }
 
-// Only these can look inside a private row. Each either says whom it reads for, or returns nothing
-// that it has read.
+// Only these can look inside a private row. Each either says whom it reads for, or lets nothing
+// that it has read out of its file.
 claim never uses private_rows.read_as except [
   access.own,
   access.corrections_for,
   access.seal_submission,
   access.submission_for,
-  rules.no_month_is_unexplained,
+  rules.inside,
 ]
 
 fn main() {

@@ -1,8 +1,19 @@
 // The tests that `State.rules` makes of every change. They read only the rows that it touched.
-import server/private_rows
+import server/private_rows { Private }
 import ../share/months
 import ./application { Adult, Application, Stage }
+import ./history { History }
 import ./state { State }
+import ./submission { Statement, Submission }
+
+// Nothing that this reads may leave the file, so every public function here returns a Bool.
+fn inside<T: Copy + Owned>(stored: Private<T>?, owner: Str) -> T? {
+  try (try stored).read(private_rows.read_as(owner))
+}
+
+fn draft_of(db: State, id: Str, adult_id: Str) -> History {
+  inside(db.histories.get((id, adult_id)), adult_id) else History {}
+}
 
 pub fn stays_as_opened(before: State, after: State, now: Moment) -> Bool {
   after.applications.all_changes(before.applications, (id, earlier, later) => {
@@ -44,11 +55,43 @@ pub fn no_month_is_unexplained(before: State, after: State) -> Bool {
     ),
     ((is_handed_in, key, adults, period)) => {
       if not is_handed_in { return true }
-      sealed = after.submissions.get(key) else return false
-      submitted = sealed.read(private_rows.read_as(sealed.owner)) else return false
+      submitted = inside(after.submissions.get(key), key.0) else return false
       submitted.accounts_for(adults, period)
     },
   )
+}
+
+// So what the agent decides on is never an earlier submission.
+pub fn each_submission_is_a_round(before: State, after: State) -> Bool {
+  after.applications.all_changes(before.applications, (id, earlier, later) => {
+    saved = later else return true
+    previous = earlier else return saved.round == 0
+    if not is_submitting(previous, saved) { return saved.round == previous.round }
+    saved.round == previous.round + 1 and not before.submissions.has((id, saved.round))
+  })
+}
+
+fn is_submitting(previous: Application, saved: Application) -> Bool {
+  previous.stage.is_with_household() and saved.stage is :submitted
+}
+
+pub fn submits_just_the_drafts(before: State, after: State, user_id: Str) -> Bool {
+  after.submissions.all_changes(before.submissions, (key, _, sealed) => {
+    (id, round) = key
+    previous = before.applications.get(id) else return false
+    saved = after.applications.get(id) else return false
+    submitted = inside(sealed, id) else return false
+    previous.has_adult(user_id) and is_submitting(previous, saved) and round == saved.round
+      and copies_the_drafts(submitted, before, previous)
+  })
+}
+
+fn copies_the_drafts(submitted: Submission, db: State, saved: Application) -> Bool {
+  period = saved.period()
+  submitted.period == period and submitted.statements == saved.adults.map(adult => Statement {
+    adult,
+    history: draft_of(db, saved.id, adult.id).in_use(period),
+  })
 }
 
 pub fn everyone_has_finished(before: State, after: State) -> Bool {

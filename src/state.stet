@@ -122,6 +122,18 @@ pub State is saved_state.Stored {
     )
     proved require kept_submissions
 
+    kept_copies = tx.keeps_rule(
+      "a submission is saved only as the household submits, and is a copy of their drafts",
+      rules.submits_just_the_drafts(before, after, tx.user_id),
+    )
+    proved require kept_copies
+
+    kept_rounds = tx.keeps_rule(
+      "each submission begins the next round, and nothing else does",
+      rules.each_submission_is_a_round(before, after),
+    )
+    proved require kept_rounds
+
     kept_stages = tx.keeps_rule(
       "the household submits, its agent decides, and a closed application stays closed",
       rules.follows_the_stages(before, after, tx.user_id),

@@ -2,6 +2,7 @@
 // would notice if a rule were weakened or removed. The same works for a rule that you add.
 
 import time
+import ../share/corrections { Reply }
 import ../share/entries { lived }
 import ./application { Adult, Stage, Terms }
 import ./submission { Statement }
@@ -41,11 +42,20 @@ test "only an agent opens an application, in her own name" {
   expect broken_rule(State {}, user_id, db => db.applications.put("flat", forged)).contains("opens")
 }
 
-// In any stage but the first, both adults have finished.
+// Ann's home has the id 1, and Bo's has 2.
+fn home_since(adult_id: Str, moved_in: Str) -> History {
+  History { entries: [lived(if adult_id == "ann" { 1 } else { 2 }, moved_in)], next_id: 3 }
+}
+
+// Both adults have had one home all year. In any stage but the first, they have finished.
 fn state_at(stage: Stage) -> State {
   var db = State {}
   adults = flat().adults.map(adult => Adult { ..adult, has_finished: stage != :open })
   db.applications.put("flat", Application { ..flat(), adults, stage })
+  for adult in flat().adults {
+    db.histories.put(("flat", adult.id), Private(adult.id, home_since(adult.id, "2025-01")))
+  }
+
   db
 }
 
@@ -118,16 +128,16 @@ test "only an adult changes their entries, while their part is open" {
 
 // Submits with none of the mutation's checks. Each adult in turn has one home, from a month in
 // `moved_in`, and any other is left out.
-fn force_submit(edit db: State, moved_in: [Str]) {
+fn force_submit(edit db: State, moved_in: [Str], round: Int = 1) {
   saved = db.applications.get("flat") else never
   statements = List.filled_by(moved_in.size, i => Statement {
     adult: saved.adults[i],
-    history: History { entries: [lived(1, moved_in[i])] },
+    history: home_since(saved.adults[i].id, moved_in[i]),
   })
 
   submitted = Submission { at: Moment.epoch(), period: saved.period(), statements }
-  db.submissions.put(("flat", 1), Private("flat", submitted))
-  db.applications.put("flat", Application { ..saved, stage: :submitted, round: 1 })
+  db.submissions.put(("flat", round), Private("flat", submitted))
+  db.applications.put("flat", Application { ..saved, stage: :submitted, round })
 }
 
 const all_year: [Str] = ["2025-01", "2025-01"]
@@ -165,13 +175,75 @@ test "what was submitted is never changed" {
   expect broken_rule(before, "rita", db => db.submissions.remove(("flat", 1))) == rule
 }
 
+type Forgery = move_in_earlier | swap_homes | add_home | add_reply | add_stranger | shorten_period
+
+// Submits the drafts, and alters the copy in a way that leaves no month unexplained.
+fn forge(edit db: State, forgery: Forgery) {
+  force_submit(edit db, all_year)
+  sealed = db.submissions.get(("flat", 1)) else panic("it was just saved")
+  var forged: Submission = sealed.read(private_rows.read_as("flat")) else panic("it's the flat's")
+  (anns, bos) = (copy forged.statements[0], copy forged.statements[1])
+  match forgery {
+    :move_in_earlier => forged.statements[1].history = home_since("bo", "2020-01")
+    :swap_homes => forged.statements = [
+      Statement { ..anns, history: bos.history },
+      Statement { ..bos, history: anns.history },
+    ]
+    :add_home => forged.statements[1].history.entries.push(lived(3, "2010-01", "2010-02"))
+    :add_reply =>
+      forged.statements[1].history.set_reply(Reply { round: 0, entry_id: 2, text: "No." })
+    :add_stranger =>
+      forged.statements.push(Statement { ..bos, adult: Adult { ..bos.adult, id: "mal" } })
+    :shorten_period => forged.period.first = forged.period.last
+  }
+
+  db.submissions.put(("flat", 1), Private("flat", forged))
+}
+
+test "a submission is a copy of the drafts" {
+  for forgery in Forgery.all {
+    expect broken_rule(state_at(:returned), "ann", db => forge(edit db, forgery))
+      .contains("a copy of their drafts")
+  }
+}
+
+test "a submission is saved only as the household submits" {
+  ready = state_at(:returned)
+  rule = broken_rule(ready, each("mal", "rita"), db => force_submit(edit db, all_year))
+  expect rule.contains("only as the household submits")
+  expect rule == broken_rule(ready, each("mal", "ann"), db => {
+    force_submit(edit db, all_year)
+    db.applications.put("flat", ready.applications.get("flat") else panic("it's there"))
+  })
+}
+
+test "each submission begins the next round, and nothing else does" {
+  var before = state_at(:returned)
+  rule = broken_rule(before, "ann", db => force_submit(edit db, all_year, round: 2))
+  expect rule.contains("the next round")
+  expect rule_against_edit(:returned, each("ann", "rita"), saved => { saved.round += 1 }) == rule
+  expect broken_rule(State {}, "rita", db => db.applications.put("flat", Application {
+    ..flat(),
+    round: 1,
+  })) == rule
+
+  // The first submission can't be handed in again in place of the corrected drafts.
+  force_submit(edit before, all_year)
+  set_stage(edit before, :returned)
+  expect broken_rule(before, "ann", db => set_stage(edit db, :submitted)) == rule
+}
+
+fn move(edit db: State, to: Stage) {
+  if to is :submitted { force_submit(edit db, all_year, round: 2) } else { set_stage(edit db, to) }
+}
+
 fn allowed_moves(user_id: Str) -> List<Text> {
   var moves = List<Text>(), before = state_at(:returned)
   force_submit(edit before, all_year)
   for from in Stage.all {
     set_stage(edit before, from)
     for to in Stage.all {
-      if from != to and broken_rule(before, user_id, db => set_stage(edit db, to)) == "" {
+      if from != to and broken_rule(before, user_id, db => move(edit db, to)) == "" {
         moves.push("{from.name} to {to.name}")
       }
     }
