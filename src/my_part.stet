@@ -17,6 +17,14 @@ pub data Part {
 }
 
 export query get(user: User, db: State, id: Text) -> Part {
+  claim succeeds == (db.applications.row(id)?.has_adult(user.id) == true)
+
+  // They're shown what would be submitted for them.
+  claim if succeeds and db.applications.row(id) is some(asked) {
+    result.overview.period == asked.period()
+      and result.entries == db.draft(id, user.id).in_use(asked.period()).entries
+  }
+
   saved = access.application_for(db, user, id, :household)
   own = access.own_history(db, user, id).in_use(saved.period())
   Part {

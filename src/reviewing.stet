@@ -8,8 +8,9 @@ import ./access
 import ./application { Adult, Application }
 import ./applications { Overview, Stage }
 import ./notices
+import ./roles { Role }
 import ./state { State }
-import ./submission { Statement }
+import ./submission { Statement, Submission }
 
 // What a decision is about. One that was made on an earlier round or stage is refused.
 pub data Version { key id: Text, round: Int, stage: Stage }
@@ -46,6 +47,20 @@ pub fn Contact.new(adult: Adult) -> Contact {
 }
 
 export query get(user: User, db: State, id: Text) -> Review {
+  claim succeeds
+    == (db.applications.row(id) is some(asked)
+      and asked.agent_id == user.id
+      and user.role >= Role.agent.rank())
+
+  // She's sent the latest submission, with each adult's entries under their own name.
+  claim if succeeds and db.applications.row(id) is some(asked) {
+    match (result.submitted, db.submitted(id, asked.round)) {
+      (some(shown), some(latest)) => shows(shown, latest, asked)
+      (none, none) => true
+      else => false
+    }
+  }
+
   saved = access.application_for(db, user, id, :agent)
   Review {
     overview: applications.overview(db, user, saved),
@@ -54,6 +69,17 @@ export query get(user: User, db: State, id: Text) -> Review {
     submitted: latest_submitted(db, user, saved),
     may_change: saved.stage.is_with_household(),
   }
+}
+
+spec fn shows(shown: Submitted, latest: Submission, saved: Application) -> Bool {
+  wanted = latest.statements.filter(statement => saved.has_adult(statement.adult.id))
+  shown.period == latest.period
+    and shown.parts.size == wanted.size
+    and every i, part in shown.parts {
+      part.name == wanted[i].adult.name
+        and part.email == wanted[i].adult.email
+        and part.entries == wanted[i].history.entries
+    }
 }
 
 fn latest_submitted(db: State, user: User, saved: Application) -> Submitted? {

@@ -19,21 +19,24 @@ pub fn stays_as_opened(before: State, after: State, now: Moment) -> Bool {
   after.applications.all_changes(before.applications, (id, earlier, later) => {
     saved = later else return true
     previous = earlier else return saved.id == id and saved.opened_in == months.month_at(now)
-    saved.id == previous.id and saved.agent_id == previous.agent_id and saved.opened_in == previous.opened_in
+    saved.id == previous.id
+      and saved.agent_id == previous.agent_id
+      and saved.opened_in == previous.opened_in
   })
 }
 
 pub fn only_the_agent_manages(before: State, after: State, user_id: Str) -> Bool {
   after.applications.all_changes(before.applications, (_, earlier, later) => {
     (some(previous), some(saved)) = (earlier, later) else return true
-    if saved.terms == previous.terms and are_same_people(saved.adults, previous.adults) { return true }
+    if saved.terms == previous.terms and are_same_people(saved.adults, previous.adults) {
+      return true
+    }
+
     previous.agent_id == user_id and previous.stage.is_with_household()
   })
 }
 
-fn are_same_people(these: [Adult], those: [Adult]) -> Bool {
-  these.map(who) == those.map(who)
-}
+fn are_same_people(these: [Adult], those: [Adult]) -> Bool { these.map(who) == those.map(who) }
 
 fn who(adult: Adult) -> Adult { Adult { ..adult, has_finished: false } }
 
@@ -81,17 +84,20 @@ pub fn submits_just_the_drafts(before: State, after: State, user_id: Str) -> Boo
     previous = before.applications.get(id) else return false
     saved = after.applications.get(id) else return false
     submitted = inside(sealed, id) else return false
-    previous.has_adult(user_id) and is_submitting(previous, saved) and round == saved.round
+    previous.has_adult(user_id)
+      and is_submitting(previous, saved)
+      and round == saved.round
       and copies_the_drafts(submitted, before, previous)
   })
 }
 
 fn copies_the_drafts(submitted: Submission, db: State, saved: Application) -> Bool {
   period = saved.period()
-  submitted.period == period and submitted.statements == saved.adults.map(adult => Statement {
-    adult,
-    history: draft_of(db, saved.id, adult.id).in_use(period),
-  })
+  submitted.period == period
+    and submitted.statements == saved.adults.map(adult => Statement {
+      adult,
+      history: draft_of(db, saved.id, adult.id).in_use(period),
+    })
 }
 
 pub fn everyone_has_finished(before: State, after: State) -> Bool {

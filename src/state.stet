@@ -37,6 +37,15 @@ pub type State {
 
 pub State is store.Tables
 
+// What the private rows hold, for claims to speak of. No code that runs can call these.
+pub spec fn State.draft(self, id: Text, adult_id: Text) -> History {
+  @histories.row((id, adult_id))?.read(private_rows.read_as(adult_id)) else History {}
+}
+
+pub spec fn State.submitted(self, id: Text, round: Int) -> Submission? {
+  try @submissions.row((id, round))?.read(private_rows.read_as(id))
+}
+
 pub const database = saved_state.Database<State>.new()
 
 // Users sign in with an email address that they've shown is theirs. Their session is in a cookie.
