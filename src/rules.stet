@@ -142,6 +142,15 @@ pub fn changes_only_own_entries(before: State, after: State, user_id: Str) -> Bo
   })
 }
 
+pub fn erases_a_leavers_draft(before: State, after: State) -> Bool {
+  after.applications.all_changes(before.applications, (id, earlier, later) => {
+    (some(previous), some(saved)) = (earlier, later) else return true
+    previous.adults.all(
+      adult => saved.has_adult(adult.id) or not after.histories.has((id, adult.id))
+    )
+  })
+}
+
 pub fn follows_the_stages(before: State, after: State, user_id: Str) -> Bool {
   after.applications.all_changes(before.applications, (_, earlier, later) => {
     saved = later else return false
@@ -170,5 +179,20 @@ pub fn only_the_agent_returns(before: State, after: State, user_id: Str) -> Bool
   after.corrections.all_changes(before.corrections, (key, _, _) => {
     saved = after.applications.get(key.0) else return false
     saved.agent_id == user_id and saved.stage is :returned
+  })
+}
+
+// A note has a copy of its entry, so one that's saved for the wrong adult would show them that.
+pub fn notes_quote_their_adult(before: State, after: State) -> Bool {
+  after.corrections.all_changes(before.corrections, (key, earlier, later) => {
+    (id, round, adult_id) = key
+    if later is none { return true }
+    notes = inside(later, adult_id) else return false
+    own = inside(after.submissions.get((id, round)), id)?.history_of(adult_id) else return false
+    old_notes = inside(earlier, adult_id) else []
+    after.applications.get(id)?.round == round
+      and notes.all(
+        note => old_notes.has(note) or (note.round == round and own.entries.has(note.entry))
+      )
   })
 }

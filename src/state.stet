@@ -112,6 +112,12 @@ pub State is saved_state.Stored {
     )
     proved require kept_entries
 
+    kept_erasure = tx.keeps_rule(
+      "removing an adult erases their draft",
+      rules.erases_a_leavers_draft(before, after),
+    )
+    proved require kept_erasure
+
     kept_months = tx.keeps_rule(
       "nothing is submitted with a month unexplained",
       rules.no_month_is_unexplained(before, after),
@@ -154,5 +160,11 @@ pub State is saved_state.Stored {
       rules.only_the_agent_returns(before, after, tx.user_id),
     )
     proved require kept_returns
+
+    kept_quotes = tx.keeps_rule(
+      "a note quotes an entry of its own adult, from the latest submission",
+      rules.notes_quote_their_adult(before, after),
+    )
+    proved require kept_quotes
   }
 }

@@ -3,7 +3,7 @@
 
 import time
 import ../share/corrections { Reply }
-import ../share/entries { lived }
+import ../share/entries { Entry, lived }
 import ./application { Adult, Stage, Terms }
 import ./submission { Statement }
 
@@ -75,25 +75,26 @@ test "an application keeps its id, its agent and the month in which it was opene
 
 type Management = change_years | drop_bo | add_cy | take_bos_mail
 
-fn manage(edit saved: Application, management: Management) {
-  match management {
+fn manage(edit db: State, management: Management) {
+  if management is :drop_bo { db.histories.remove(("flat", "bo")) }
+  _ = db.applications.update("flat", saved => match management {
     :change_years => saved.terms.years = 2
     :drop_bo => saved.adults.retain(adult => adult.id != "bo")
     :add_cy => saved.adults.push(Adult { id: "cy", name: "Cy", email: "cy@example.com" })
     :take_bos_mail => saved.adults[1].email = "mal@example.com"
-  }
+  })
 }
 
 test "only its agent changes the terms or the adults, while it's with the household" {
   for management in Management.all {
-    expect rule_against_edit(:open, "rita", saved => manage(edit saved, management)) == ""
-    rule = rule_against_edit(:open, "ann", saved => manage(edit saved, management))
+    expect broken_rule(state_at(:open), "rita", db => manage(edit db, management)) == ""
+    rule = broken_rule(state_at(:open), "ann", db => manage(edit db, management))
     expect rule.contains("the terms or the adults")
-    expect rule_against_edit(:open, "sam", saved => manage(edit saved, management)) == rule
-    expect rule_against_edit(:submitted, "rita", saved => {
-      manage(edit saved, management)
-      saved.stage = :accepted
-    }) == rule
+    expect broken_rule(state_at(:open), "sam", db => manage(edit db, management)) == rule
+    expect rule == broken_rule(state_at(:submitted), "rita", db => {
+      manage(edit db, management)
+      set_stage(edit db, :accepted)
+    })
   }
 }
 
@@ -264,14 +265,45 @@ test "the household submits, its agent decides, and a closed application stays c
   ]
 }
 
-fn write_notes(edit db: State) {
-  db.corrections.put(("flat", 1, "ann"), Private("ann", List<Correction>()))
+// They have submitted once.
+fn first_round_at(stage: Stage) -> State {
+  var db = state_at(:returned)
+  force_submit(edit db, all_year)
+  set_stage(edit db, stage)
+  db
 }
 
+fn home_of(adult_id: Str) -> Entry { home_since(adult_id, "2025-01").entries[0] }
+
+fn write_note(edit db: State, entry: Entry, owner: Str = "ann", round: Int = 1) {
+  notes: List<Correction> = [Correction { round, entry, note: "Which number?" }]
+  db.corrections.put(("flat", round, "ann"), Private(owner, notes))
+}
+
+fn reopened_for_ann(stage: Stage) -> State {
+  var db = first_round_at(stage)
+  _ = db.applications.update("flat", saved => saved.set_finished("ann", false))
+  db
+}
+
+fn return_anns_home(edit db: State) { write_note(edit db, home_of("ann")) }
+
 test "only its agent returns an application's entries" {
-  expect broken_rule(state_at(:returned), "rita", write_notes) == ""
-  expect broken_rule(state_at(:returned), each("ann", "sam"), write_notes).contains("returns")
-  expect broken_rule(state_at(each(:open, :accepted)), "rita", write_notes).contains("returns")
+  expect broken_rule(reopened_for_ann(:returned), "rita", return_anns_home) == ""
+  rule = broken_rule(reopened_for_ann(:returned), each("ann", "sam"), return_anns_home)
+  expect rule.contains("returns")
+  expect broken_rule(reopened_for_ann(each(:open, :accepted)), "rita", return_anns_home) == rule
+}
+
+test "a note quotes an entry of its own adult, from the latest submission" {
+  var before = reopened_for_ann(:returned)
+  rule = broken_rule(before, "rita", db => write_note(edit db, home_of("bo")))
+  expect rule.contains("its own adult")
+  expect broken_rule(before, "rita", db => write_note(edit db, home_of("ann"), owner: "bo")) == rule
+  expect broken_rule(before, "rita", db => write_note(edit db, home_of("ann"), round: 2)) == rule
+  force_submit(edit before, all_year, round: 2)
+  set_stage(edit before, :returned)
+  expect broken_rule(before, "rita", return_anns_home) == rule
 }
 
 test "a draft is erased only along with its adult" {
@@ -279,4 +311,9 @@ test "a draft is erased only along with its adult" {
   write_history(edit before, "ann", "ann")
   rule = broken_rule(before, each("rita", "bo"), db => db.histories.remove(("flat", "ann")))
   expect rule.contains("their entries")
+}
+
+test "removing an adult erases their draft" {
+  rule = rule_against_edit(:open, "rita", saved => saved.adults.truncate(1))
+  expect rule.contains("erases their draft")
 }

@@ -9,6 +9,11 @@ pub data Statement { adult: Adult, history: History }
 pub data Submission { at: Moment, period: Span, statements: List<Statement> }
 
 pub fn Submission.history_of(self, adult_id: Str) -> History? {
+  claim match result {
+    some(found) => @statements.any(it => it.adult.id == adult_id and it.history == found)
+    none => @statements.all(it => it.adult.id != adult_id)
+  }
+
   @statements.first_where(statement => statement.adult.id == adult_id)?.history
 }
 
