@@ -97,14 +97,13 @@ pub fn open_questions(entered: [Entry], period: Span) -> List<Question> {
 pub fn in_use(entered: [Entry], period: Span) -> List<Entry> {
   claim every month in period.first..=period.last { is_alike_in(month, result, entered) }
 
-  // No home is hidden from the agent, and nothing is made up.
-  claim every entry in entered {
-    if entry.content is :home(_) { result.has(entry) }
-  }
+  // No home is hidden from the agent, and she gets no explanation that isn't needed.
+  claim every entry in entered { result.has(entry) == is_needed(entry, entered, period) }
 
   claim every entry in result { entered.has(entry) }
 
   needed = period.months().filter_map(month => coverage.explanation_of(entered, month))
+  prove every month in period.first..=period.last { period.months()[month - period.first] == month }
   kept = entered.filter(entry => entry.content is :home(_) or needed.has(entry.id))
   prove every month in period.first..=period.last { is_alike_in(month, kept, entered) } by {
     narrower_filter_decides(
@@ -118,6 +117,12 @@ pub fn in_use(entered: [Entry], period: Span) -> List<Entry> {
   }
 
   kept
+}
+
+pub spec fn is_needed(entry: Entry, entered: [Entry], period: Span) -> Bool {
+  entry.content is :home(_) or any month in period.first..=period.last {
+    coverage.explanation_of(entered, month) == entry.id
+  }
 }
 
 // The month has the same homes in both, and is as well accounted for.

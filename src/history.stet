@@ -1,6 +1,7 @@
 // One adult's draft of their part of an application, and the changes that they can make to it.
 import calls
 import ../share/corrections { Reply }
+import ../share/coverage
 import ../share/entries { Content, Entry, EntryId, Explanation, Home }
 import ../share/months { Span }
 import ../share/timeline
@@ -9,12 +10,32 @@ const max_homes = 100
 
 pub data History { entries: List<Entry> = [], replies: List<Reply> = [], next_id: EntryId = 1 }
 
+// Explanations and notes name entries by id, so no two may share one.
+pub fn History.is_numbered(self) -> Bool {
+  claim result == (every j, entry in @entries {
+    entry.id < @next_id and every i in 0..j { @entries[i].id < entry.id }
+  })
+
+  for j, entry in @entries {
+    if entry.id >= @next_id or (j > 0 and @entries[j - 1].id >= entry.id) { return false }
+  }
+
+  true
+}
+
 pub fn History.entry(self, id: EntryId) -> Entry {
   @entries.first_where(entry => entry.id == id)
     else fail calls.invalid("That entry has been removed.")
 }
 
 pub fn History.add_home(edit self, home: Home) {
+  claim succeeds == ((old @entries).count(entry => entry.content is :home(_)) < 100)
+  claim if succeeds {
+    @entries == old @entries + [Entry { id: old @next_id, content: :home(home) }]
+  }
+
+  claim if (old self).is_numbered() { @is_numbered() }
+
   if @entries.count(entry => entry.content is :home(_)) >= max_homes {
     fail calls.invalid("You can enter up to {max_homes} homes.")
   }
@@ -23,6 +44,17 @@ pub fn History.add_home(edit self, home: Home) {
 }
 
 pub fn History.explain(edit self, explanation: Explanation, period: Span) {
+  // Any question that's asked can be answered, and that settles each of its months.
+  claim succeeds == timeline.open_questions(old @entries, period).has(explanation.question)
+  claim if succeeds {
+    every month in period.first..=period.last {
+      coverage.is_accounted_for(@entries, month)
+        == (explanation.question.span.has(month) or coverage.is_accounted_for(old @entries, month))
+    }
+  }
+
+  claim if (old self).is_numbered() { @is_numbered() }
+
   if not timeline.open_questions(@entries, period).has(explanation.question) {
     fail calls.invalid(
       "Your timeline has changed, and no longer asks that. Take another look at it."
@@ -41,12 +73,21 @@ fn History.add(edit self, take content: Content) {
 }
 
 pub fn History.change(edit self, id: EntryId, content: Content) {
+  claim @entries
+    == (old @entries).map(entry => if entry.id == id { Entry { id, content } } else { entry })
+  claim if (old self).is_numbered() { @is_numbered() }
+
   for edit entry in @entries {
     if entry.id == id { entry.content = content }
   }
 }
 
-pub fn History.remove(edit self, id: EntryId) { @entries.retain(entry => entry.id != id) }
+pub fn History.remove(edit self, id: EntryId) {
+  claim @entries == (old @entries).filter(entry => entry.id != id)
+  claim if (old self).is_numbered() { @is_numbered() }
+
+  @entries.retain(entry => entry.id != id)
+}
 
 pub fn History.set_reply(edit self, take reply: Reply) {
   @replies.retain(other => other.entry_id != reply.entry_id)
