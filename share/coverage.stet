@@ -79,8 +79,11 @@ pub fn tally(entered: [Entry], period: Span) -> Tally {
 
   // Nobody is credited with more months than there are, and no month goes missing.
   claim result.housed <= period.size() and result.settled + result.unexplained == period.size()
+  claim (result.unexplained > 0)
+    == any month in period.first..=period.last { not is_accounted_for(entered, month) }
 
   required = period.months()
+  prove every month in period.first..=period.last { required[month - period.first] == month }
   settled = required.count(month => standing(entered, month).is_settled)
   Tally {
     housed: required.count(month => standing(entered, month).has_home),

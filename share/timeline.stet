@@ -99,21 +99,13 @@ pub fn in_use(entered: [Entry], period: Span) -> List<Entry> {
 
   // No home is hidden from the agent, and she gets no explanation that isn't needed.
   claim every entry in entered { result.has(entry) == is_needed(entry, entered, period) }
-
   claim every entry in result { entered.has(entry) }
 
   needed = period.months().filter_map(month => coverage.explanation_of(entered, month))
   prove every month in period.first..=period.last { period.months()[month - period.first] == month }
   kept = entered.filter(entry => entry.content is :home(_) or needed.has(entry.id))
   prove every month in period.first..=period.last { is_alike_in(month, kept, entered) } by {
-    narrower_filter_decides(
-      entered,
-      entry => entry.content is :home(_) or needed.has(entry.id),
-      entry => entry.houses(month),
-    )
-    prove identical(coverage.homes_in(kept, month), coverage.homes_in(entered, month))
-    prove period.months()[month - period.first] == month
-    prove if coverage.explanation_of(entered, month) is some(id) { needed.has(id) }
+    stays_alike(month, entered, entry => entry.content is :home(_) or needed.has(entry.id))
   }
 
   kept
@@ -131,20 +123,29 @@ pub spec fn is_alike_in(month: Month, these: [Entry], those: [Entry]) -> Bool {
     and coverage.is_accounted_for(these, month) == coverage.is_accounted_for(those, month)
 }
 
-proof fn narrower_filter_decides(
-  entered: [Entry],
-  wide: fn(Entry) -> Bool,
-  narrow: fn(Entry) -> Bool,
-) {
+proof fn stays_alike(month: Month, entered: [Entry], is_kept: fn(Entry) -> Bool) {
   require every entry in entered {
-    if narrow(entry) { wide(entry) }
+    if entry.houses(month) or coverage.explanation_of(entered, month) == entry.id { is_kept(entry) }
   }
 
-  claim identical(entered.filter(wide).filter(narrow), entered.filter(narrow))
+  claim is_alike_in(month, entered.filter(is_kept), entered)
 
-  if entered.size > 0 {
-    narrower_filter_decides(entered[..entered.size - 1], wide, narrow)
-  }
+  keeps_homes(month, entered, is_kept)
+  prove identical(
+    coverage.homes_in(entered.filter(is_kept), month),
+    coverage.homes_in(entered, month),
+  )
+}
+
+proof fn keeps_homes(month: Month, entered: [Entry], is_kept: fn(Entry) -> Bool) {
+  require every entry in entered { is_kept(entry) or not entry.houses(month) }
+
+  claim identical(
+    entered.filter(is_kept).filter(entry => entry.houses(month)),
+    entered.filter(entry => entry.houses(month)),
+  )
+
+  if entered.size > 0 { keeps_homes(month, entered[..entered.size - 1], is_kept) }
 }
 
 // The required months that a home covers, if there are any.

@@ -55,6 +55,10 @@ pub fn own_history(db: State, user: User, id: Str) -> History {
 }
 
 pub fn history_to_change(db: State, user: User, id: Str) -> History {
+  claim succeeds == (db.applications.row(id)?.is_open_to(user.id) == true)
+  claim if succeeds { identical(result, db.draft(id, user.id)) }
+  claim if succeeds and db.is_valid() { result.is_numbered() }
+
   saved = application_for(db, user, id, :household)
   saved.check_with_household()
   if not saved.is_open_to(user.id) {
@@ -65,6 +69,12 @@ pub fn history_to_change(db: State, user: User, id: Str) -> History {
 }
 
 pub fn save_history(edit db: State, user: User, id: Str, take changed: History) {
+  claim if (old db).is_valid()
+      and db.applications.row(id)?.is_open_to(user.id) == true
+      and changed.is_numbered() {
+    db.is_valid()
+  }
+
   db.histories.put((id, user.id), Private(user.id, changed))
 }
 

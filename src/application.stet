@@ -46,11 +46,29 @@ pub data Application {
 // The months that each adult has to account for.
 pub fn Application.period(self) -> Span {
   claim result.last == @opened_in and result.last - result.first + 1 == @terms.years * 12
+  claim identical(result, @required())
 
   Span { first: @opened_in - @terms.years * 12 + 1, last: @opened_in }
 }
 
+// The period, for claims about all the rows. Unlike `period`, it can't overflow for any of them.
+pub spec fn Application.required(self) -> Span {
+  Span { first: max(@opened_in - @terms.years * 12 + 1, Int.min_value()), last: @opened_in }
+}
+
 pub fn Application.has_adult(self, id: Str) -> Bool { @adults.any(adult => adult.id == id) }
+
+pub fn Application.has_distinct_adults(self) -> Bool {
+  claim result == every j in 0..@adults.size {
+    every i in 0..j { @adults[i].id != @adults[j].id }
+  }
+
+  for j, adult in @adults {
+    if @adults[..j].any(earlier => earlier.id == adult.id) { return false }
+  }
+
+  true
+}
 
 // An agent who has been demoted loses her applications.
 pub fn Application.is_managed_by(self, user_id: Str, rank: Int) -> Bool {

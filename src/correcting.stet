@@ -18,6 +18,8 @@ export mutation return_entry(
   seen: Seen<Entry>,
   note: Remark,
 ) {
+  claim if succeeds and (old db).is_valid() { db.is_valid() }
+
   var saved = access.application_for(db, user, id, :agent)
   saved.check_not_closed()
   if saved.stage is :open {

@@ -1,6 +1,6 @@
 // One adult's draft of their part of an application, and the changes that they can make to it.
 import calls
-import ../share/corrections { Reply }
+import ../share/corrections { Correction, Reply, Revision, revision_of }
 import ../share/coverage
 import ../share/entries { Content, Entry, EntryId, Explanation, Home }
 import ../share/months { Span }
@@ -90,6 +90,8 @@ pub fn History.remove(edit self, id: EntryId) {
 }
 
 pub fn History.set_reply(edit self, take reply: Reply) {
+  claim if (old self).is_numbered() { @is_numbered() }
+
   @replies.retain(other => other.entry_id != reply.entry_id)
   @replies.push(reply)
 }
@@ -99,4 +101,41 @@ pub fn History.in_use(self, period: Span) -> History {
   claim result.entries == timeline.in_use(@entries, period) and result.replies == @replies
 
   History { ..self, entries: timeline.in_use(@entries, period) }
+}
+
+// The entry that was returned has been changed, removed or replied to. An explanation that's no
+// longer needed counts as removed.
+pub spec fn History.answers(self, note: Correction, period: Span) -> Bool {
+  not @entries.has(note.entry)
+    or not timeline.is_needed(note.entry, @entries, period)
+    or @replies.any(reply => reply.round == note.round and reply.entry_id == note.entry.id)
+}
+
+pub spec fn History.is_ready(self, notes: [Correction], period: Span) -> Bool {
+  opaque
+
+  every month in period.first..=period.last { coverage.is_accounted_for(@entries, month) }
+    and every note in notes { @answers(note, period) }
+}
+
+pub proof fn fewer_months_stay_ready(
+  draft: History,
+  notes: [Correction],
+  period: Span,
+  fewer: Span,
+) {
+  require period.first <= fewer.first and fewer.last <= period.last
+
+  claim if draft.is_ready(notes, period) { draft.is_ready(notes, fewer) }
+}
+
+// What has become of each entry that the agent returned.
+pub fn History.revisions(self, notes: [Correction], period: Span) -> List<Revision> {
+  claim result.size == notes.size
+  claim if @is_numbered() {
+    every i, note in notes { result[i].needs_answer() != @answers(note, period) }
+  }
+
+  shown = timeline.in_use(@entries, period)
+  notes.map(note => revision_of(note, shown, @replies))
 }

@@ -22,6 +22,8 @@ export mutation change_terms(
   id: Text,
   change: Edit<Terms>,
 ) -> Terms {
+  claim if succeeds and (old db).is_valid() { db.is_valid() }
+
   var saved = application_to_change(db, user, id)
   terms = change.over(saved.terms)
   if terms.years > saved.terms.years {
@@ -60,6 +62,8 @@ export mutation remove_adult(
   id: Text,
   seen: Seen<Contact>,
 ) {
+  claim if succeeds and (old db).is_valid() { db.is_valid() }
+
   var saved = application_to_change(db, user, id)
   adult = saved.adult_with(seen.value.email)
   seen.check_unchanged(Contact(adult))
@@ -68,6 +72,7 @@ export mutation remove_adult(
     fail calls.invalid("An application needs an adult. Add another first, or withdraw it.")
   }
 
+  spec leavers_key = (id, adult.id)
   db.histories.remove((id, adult.id))
   if saved.stage is :returned { db.corrections.remove((id, saved.round, adult.id)) }
   if not adult.has_finished and saved.has_everyone_finished() {
@@ -75,6 +80,13 @@ export mutation remove_adult(
   }
 
   db.applications.put(id, saved)
+  prove if (old db).is_valid() { db.ids_are_distinct() }
+  prove if (old db).is_valid() { db.notes_follow_submissions() }
+  prove every key: (Text, Text) {
+    key == leavers_key or db.is_ready(key.0, key.1) == (old db).is_ready(key.0, key.1)
+  }
+
+  prove if (old db).is_valid() { db.finished_are_ready() }
 }
 
 // This also renews their invitation, if they haven't used it.

@@ -1,7 +1,7 @@
 // An adult's own part of an application. Each export's `id` is the application's.
 import calls { Edit, Seen }
 import server/backend { Now, User }
-import ../share/corrections { Revision, revision_of }
+import ../share/corrections { Revision }
 import ../share/entries { Entry, EntryId, Explanation, Home, Question, Remark }
 import ../share/months
 import ./access
@@ -37,9 +37,8 @@ export query get(user: User, db: State, id: Text) -> Part {
 
 // The entries that the agent has returned since the last submission.
 pub fn returned_entries(db: State, user: User, saved: Application) -> List<Revision> {
-  own = access.own_history(db, user, saved.id).in_use(saved.period())
   returned = access.corrections_for(db, user, saved.id, saved.round, user.id)
-  returned.map(correction => revision_of(correction, own.entries, own.replies))
+  access.own_history(db, user, saved.id).revisions(returned, saved.period())
 }
 
 export mutation add_home(user: User, now: Now, edit db: State, id: Text, home: Home) {

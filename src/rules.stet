@@ -1,6 +1,11 @@
 // The tests that `State.rules` makes of every change. They read only the rows that it touched.
+part invariants
+
 import server/private_rows { Private }
-import ../share/months
+import ../share/corrections { Correction }
+import ../share/coverage
+import ../share/months { Span }
+import ../share/timeline
 import ./application { Adult, Application, Stage }
 import ./history { History }
 import ./state { State }

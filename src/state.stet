@@ -1,5 +1,7 @@
 // What the server saves, and the rules that it follows. Rows are held in memory, and each change is
 // synced to a log on disk before the reply is sent.
+part validity
+
 import server/members
 import server/private_rows { Private }
 import server/saved_state
@@ -36,15 +38,6 @@ pub type State {
 }
 
 pub State is store.Tables
-
-// What the private rows hold, for claims to speak of. No code that runs can call these.
-pub spec fn State.draft(self, id: Text, adult_id: Text) -> History {
-  @histories.row((id, adult_id))?.read(private_rows.read_as(adult_id)) else History {}
-}
-
-pub spec fn State.submitted(self, id: Text, round: Int) -> Submission? {
-  try @submissions.row((id, round))?.read(private_rows.read_as(id))
-}
 
 pub const database = saved_state.Database<State>.new()
 
@@ -166,5 +159,17 @@ pub State is saved_state.Stored {
       rules.notes_quote_their_adult(before, after),
     )
     proved require kept_quotes
+
+    if not tx.skips_proof {
+      proved require if before.is_valid() { after.is_valid() }
+    }
+  }
+
+  // Every change is proved to keep the rows valid. This checks those that another release saved,
+  // at a start, which is when `before` is empty.
+  fn invariants(before: State, after: State, edit checks: saved_state.Checks) {
+    passes = before.applications.size() > 0 or rules.has_valid_rows(after)
+    checks.guard_rule("the rows are valid, and whoever has finished is ready to submit", passes)
+    proved require if before.is_valid() and checks.have_passed() and passes { after.is_valid() }
   }
 }

@@ -317,3 +317,30 @@ test "removing an adult erases their draft" {
   rule = rule_against_edit(:open, "rita", saved => saved.adults.truncate(1))
   expect rule.contains("erases their draft")
 }
+
+// ## What a start checks of the stored rows
+
+test "whoever has finished has explained every month" {
+  stage = each(Stage.open, Stage.returned)
+  var db = state_at(stage)
+  expect rules.has_valid_rows(db)
+  db.histories.put(("flat", "bo"), Private("bo", home_since("bo", "2025-02")))
+  expect rules.has_valid_rows(db) == (stage is :open)
+}
+
+fn is_answer(make_edit: fn(edit History)) -> Bool {
+  var db = first_round_at(:returned), draft = home_since("ann", "2025-01")
+  return_anns_home(edit db)
+  make_edit(edit draft)
+  db.histories.put(("flat", "ann"), Private("ann", draft))
+  rules.has_valid_rows(db)
+}
+
+test "whoever has finished has answered every note" {
+  expect not is_answer(_ => {})
+  expect is_answer(draft => draft.change(1, lived(1, "2024-01").content))
+  expect is_answer(draft => { draft.entries = [lived(2, "2025-01")] })
+  expect is_answer(draft => draft.set_reply(Reply { round: 1, entry_id: 1, text: "None." }))
+  expect not is_answer(draft => draft.set_reply(Reply { round: 0, entry_id: 1, text: "None." }))
+  expect not is_answer(draft => draft.set_reply(Reply { round: 1, entry_id: 2, text: "None." }))
+}

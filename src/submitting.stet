@@ -8,6 +8,8 @@ import ./notices
 import ./state { State }
 
 export mutation finish(user: User, edit db: State, edit tx: Tx, id: Text) {
+  claim if succeeds and (old db).is_valid() { db.is_valid() }
+
   var saved = access.application_for(db, user, id, :household)
   saved.check_with_household()
   if not saved.is_open_to(user.id) { return }
@@ -22,12 +24,16 @@ export mutation finish(user: User, edit db: State, edit tx: Tx, id: Text) {
     fail calls.invalid("The agent returned “{open.title()}”. Change it, remove it or reply first.")
   }
 
+  prove own.is_numbered() or not db.is_valid()
+  prove if db.is_valid() { db.is_ready(id, user.id) }
   saved.set_finished(user.id, true)
   if saved.has_everyone_finished() { notices.tell_household(edit tx, saved, :ready) }
   db.applications.put(id, saved)
 }
 
 export mutation reopen(user: User, edit db: State, id: Text) {
+  claim if succeeds and (old db).is_valid() { db.is_valid() }
+
   var saved = access.application_for(db, user, id, :household)
   saved.check_with_household()
   saved.set_finished(user.id, false)
@@ -35,6 +41,8 @@ export mutation reopen(user: User, edit db: State, id: Text) {
 }
 
 export mutation submit(user: User, edit db: State, edit tx: Tx, id: Text) {
+  claim if succeeds and (old db).is_valid() { db.is_valid() }
+
   var saved = access.application_for(db, user, id, :household)
   saved.check_with_household()
 
