@@ -84,6 +84,11 @@ pub fn save_history(edit db: State, user: User, id: Str, take changed: History) 
 // adult who is submitting can't look inside.
 pub fn seal_submission(db: State, saved: Application, now: Moment) -> Private<Submission> {
   claim if succeeds { result.owner == saved.id }
+  claim if every adult in saved.adults {
+    db.draft(saved.id, adult.id).is_complete(saved.required())
+  } {
+    succeeds
+  }
 
   period = saved.period()
   statements = saved.adults.map(adult => {

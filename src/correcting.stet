@@ -18,6 +18,14 @@ export mutation return_entry(
   seen: Seen<Entry>,
   note: Remark,
 ) {
+  // The note is saved for that adult, so they'll have to answer it.
+  claim if succeeds {
+    db.applications.row(id) is some(sent_back) and sent_back.adults.any(it => {
+      it.email == email and db.notes(id, sent_back.round, it.id)
+        .has(Correction { round: sent_back.round, entry: seen.value, note })
+    })
+  }
+
   claim if succeeds and (old db).is_valid() { db.is_valid() }
 
   var saved = access.application_for(db, user, id, :agent)

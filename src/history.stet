@@ -111,11 +111,16 @@ pub spec fn History.answers(self, note: Correction, period: Span) -> Bool {
     or @replies.any(reply => reply.round == note.round and reply.entry_id == note.entry.id)
 }
 
-pub spec fn History.is_ready(self, notes: [Correction], period: Span) -> Bool {
+pub spec fn History.is_complete(self, period: Span) -> Bool {
   opaque
 
   every month in period.first..=period.last { coverage.is_accounted_for(@entries, month) }
-    and every note in notes { @answers(note, period) }
+}
+
+pub spec fn History.is_ready(self, notes: [Correction], period: Span) -> Bool {
+  opaque
+
+  @is_complete(period) and every note in notes { @answers(note, period) }
 }
 
 pub proof fn fewer_months_stay_ready(

@@ -4,6 +4,7 @@ import server/backend { Now, User }
 import ../share/corrections { Revision }
 import ../share/entries { Entry, EntryId, Explanation, Home, Question, Remark }
 import ../share/months
+import ../share/timeline
 import ./access
 import ./application { Application }
 import ./applications { Overview }
@@ -42,6 +43,11 @@ pub fn returned_entries(db: State, user: User, saved: Application) -> List<Revis
 }
 
 export mutation add_home(user: User, now: Now, edit db: State, id: Text, home: Home) {
+  spec was = (old db).draft(id, user.id)
+  claim if succeeds {
+    db.draft(id, user.id).entries == was.entries + [Entry { id: was.next_id, content: :home(home) }]
+  }
+
   var own = access.history_to_change(db, user, id)
   check_not_in_future(home, now)
   own.add_home(home)
@@ -56,6 +62,10 @@ export mutation change_home(
   entry_id: EntryId,
   change: Edit<Home>,
 ) -> Home {
+  claim if succeeds {
+    db.draft(id, user.id).entries.has(Entry { id: entry_id, content: :home(result) })
+  }
+
   var own = access.history_to_change(db, user, id)
   :home(saved) = own.entry(entry_id).content else fail calls.invalid("That entry isn't a home.")
   home = change.over(saved)
@@ -66,6 +76,15 @@ export mutation change_home(
 }
 
 export mutation explain(user: User, edit db: State, id: Text, question: Question, text: Remark) {
+  claim succeeds
+    == ((old db).applications.row(id) is some(saved)
+      and saved.is_open_to(user.id)
+      and timeline.open_questions((old db).draft(id, user.id).entries, saved.required())
+        .has(question))
+  claim if succeeds {
+    db.draft(id, user.id).entries.last()?.content == :explanation(Explanation { question, text })
+  }
+
   var own = access.history_to_change(db, user, id)
   own.explain(
     Explanation { question, text },

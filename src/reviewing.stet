@@ -107,6 +107,13 @@ fn revisions_in(db: State, user: User, saved: Application, statement: Statement)
 }
 
 export mutation accept(user: User, edit db: State, edit tx: Tx, seen: Seen<Version>) {
+  // She accepts the round that she read, and never a later one.
+  claim if succeeds {
+    db.applications.row(seen.value.id) is some(decided)
+      and decided.stage is :accepted
+      and decided.round == seen.value.round
+  }
+
   id = seen.value.id
   var saved = access.application_for(db, user, id, :agent)
   saved.check_not_closed()

@@ -8,6 +8,12 @@ import ./notices
 import ./state { State }
 
 export mutation finish(user: User, edit db: State, edit tx: Tx, id: Text) {
+  // Nothing but an unexplained month or an unanswered note stops them.
+  claim if (old db).is_valid() and (old db).applications.row(id)?.is_open_to(user.id) == true {
+    succeeds == (old db).is_ready(id, user.id)
+  }
+
+  claim if succeeds { db.applications.row(id)?.is_open_to(user.id) == false }
   claim if succeeds and (old db).is_valid() { db.is_valid() }
 
   var saved = access.application_for(db, user, id, :household)
@@ -41,6 +47,16 @@ export mutation reopen(user: User, edit db: State, id: Text) {
 }
 
 export mutation submit(user: User, edit db: State, edit tx: Tx, id: Text) {
+  // Once all have finished, nothing that a housemate entered can get it refused.
+  claim if (old db).is_valid() {
+    succeeds
+      == ((old db).applications.row(id) is some(asked)
+        and asked.has_adult(user.id)
+        and asked.stage.is_with_household()
+        and asked.has_everyone_finished())
+  }
+
+  claim if succeeds { db.applications.row(id)?.stage == :submitted }
   claim if succeeds and (old db).is_valid() { db.is_valid() }
 
   var saved = access.application_for(db, user, id, :household)
