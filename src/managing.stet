@@ -1,6 +1,7 @@
 // An agent changes an application's terms or its adults, while it's with the household.
 import calls { Edit, Seen }
 import server/backend { After, Staff, Tx, User }
+import server/private_rows
 import ./access
 import ./account_mail
 import ./application { Adult, Application, Terms }
@@ -45,6 +46,8 @@ data Addition { id: Text, invitee: Invitee }
 
 Addition is backend.Change {
   fn save(self, staff: Staff, edit db: State, edit tx: Tx) {
+    claim never uses private_rows.read_as
+
     // The rules are about `tx.user_id`, and a proof doesn't know that a Staff is that user.
     user = User.of_staff(staff)
     if user.id != tx.user_id { panic("a change is made for its caller") }
@@ -91,6 +94,8 @@ export mutation remove_adult(
 
 // This also renews their invitation, if they haven't used it.
 export mutation remind(staff: Staff, edit db: State, edit tx: Tx, id: Text, email: Text) {
+  claim never uses private_rows.read_as
+
   saved = application_to_change(db, User.of_staff(staff), id)
   adult = saved.adult_with(email)
   _ = invitations.account_for(staff, edit tx, adult.email)

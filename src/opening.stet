@@ -1,6 +1,7 @@
 // An agent opens an application for a household.
 import calls
 import server/backend { After, Staff, Tx }
+import server/private_rows
 import ../share/months
 import ./account_mail
 import ./application { Application, Terms }
@@ -21,6 +22,8 @@ data Opening { terms: Terms, adults: List<Invitee> } where not adults.is_empty()
 
 Opening is backend.Change {
   fn save(self, staff: Staff, edit db: State, edit tx: Tx) -> Text {
+    claim never uses private_rows.read_as
+
     id = tx.new_id()
     var opened = Application {
       id,

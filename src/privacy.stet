@@ -1,5 +1,7 @@
 // Proofs that what someone is sent doesn't depend on what's hidden from them. Each makes one call
 // in two worlds that differ only in such things. Nothing calls this code.
+part mutation_privacy
+
 import server/backend { User }
 import ./applications { Side }
 import ./my_part
