@@ -3,6 +3,7 @@
 part mutation_privacy
 
 import server/backend { User }
+import ./access
 import ./applications { Side }
 import ./my_part
 import ./reviewing
@@ -63,4 +64,24 @@ pub fn list_hides_the_rest(this: State, that: State, user: User, side: Side) -> 
   here = outcome(() => applications.list(user, this, side))
   there = outcome(() => applications.list(user, that, side))
   proof_only(identical(here, there))
+}
+
+// Every call about one application begins by asking for it here.
+pub fn strangers_cant_tell_it_exists(
+  edit db: State,
+  user: User,
+  id: Text,
+  side: Side,
+) -> ProofOnly<Bool> fails nothing {
+  claim result
+
+  saved = db.applications.get(id) else return proof_only(true)
+  if saved.agent_id == user.id or saved.adults.any(adult => adult.id == user.id) {
+    return proof_only(true)
+  }
+
+  with_it = outcome(() => access.application_for(db, user, id, side))
+  db.applications.remove(id)
+  without_it = outcome(() => access.application_for(db, user, id, side))
+  proof_only(identical(with_it, without_it))
 }

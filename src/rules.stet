@@ -180,6 +180,15 @@ table may_move(from: Stage, to: Stage, is_agent: Bool, is_adult: Bool) -> Bool {
   _                                | _                      | _     | _     => false
 }
 
+// Housemates see this time, so it mustn't show when someone last worked on their draft.
+pub fn dates_only_the_stage(before: State, after: State, now: Moment) -> Bool {
+  after.applications.all_changes(before.applications, (_, earlier, later) => {
+    (some(previous), some(saved)) = (earlier, later) else return true
+    saved.stage_since == previous.stage_since
+      or (saved.stage != previous.stage and saved.stage_since == now)
+  })
+}
+
 pub fn only_the_agent_returns(before: State, after: State, user_id: Str) -> Bool {
   after.corrections.all_changes(before.corrections, (key, _, _) => {
     saved = after.applications.get(key.0) else return false

@@ -148,6 +148,12 @@ pub State is saved_state.Stored {
     )
     proved require kept_stages
 
+    kept_time = tx.keeps_rule(
+      "an application's time changes only with its stage",
+      rules.dates_only_the_stage(before, after, tx.now),
+    )
+    proved require kept_time
+
     kept_returns = tx.keeps_rule(
       "only its agent returns an application's entries",
       rules.only_the_agent_returns(before, after, tx.user_id),

@@ -19,12 +19,13 @@ fn flat() -> Application {
   }
 }
 
+fn new_years_eve() -> Moment { time.parse("2025-12-31T23:59:59Z") else panic("not a time") }
+
 // Returns the name of the rule that stops `user_id` from making this edit, or "" if none does.
 // Rita and Sam are agents.
 fn broken_rule(before: State, user_id: Str, make_edit: fn(edit State)) -> Text {
   role = if user_id is "rita" | "sam" { Role.agent.rank() } else { Role.applicant.rank() }
-  now = time.parse("2025-12-31T23:59:59Z") else panic("not a time")
-  var after = copy before, tx = saved_state.fake_tx(user_id, now, role)
+  var after = copy before, tx = saved_state.fake_tx(user_id, new_years_eve(), role)
   make_edit(edit after)
   saved_state.run_rules(before, after, edit tx)
   if tx.broken_rule is some(rule) { "{rule.text()}" } else { "" }
@@ -263,6 +264,14 @@ test "the household submits, its agent decides, and a closed application stays c
     "submitted to withdrawn",
     "returned to withdrawn",
   ]
+}
+
+test "an application's time changes only with its stage" {
+  rule = rule_against_edit(:open, "ann", saved => { saved.stage_since = new_years_eve() })
+  expect rule.contains("only with its stage")
+  expect rule_against_edit(:open, "rita", saved => saved.move_to(:withdrawn, new_years_eve())) == ""
+  expect rule_against_edit(:open, "rita", saved => saved.move_to(:withdrawn, new_years_eve() - 1h))
+    == rule
 }
 
 // They have submitted once.
