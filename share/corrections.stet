@@ -29,8 +29,25 @@ pub fn revision_of(correction: Correction, entered: [Entry], replies: [Reply]) -
 
 // The entries that were returned, and then any others that were added, changed or removed.
 pub fn all_revisions(returned: [Revision], before: [Entry], after: [Entry]) -> List<Revision> {
+  claim result.size >= returned.size and result[..returned.size] == returned
+
+  // Nothing changes behind the agent's back.
+  claim every id: EntryId {
+    find(before, id) == find(after, id) or result.any(it => it.id == id)
+  }
+
+  claim every other in result[returned.size..] { other.is_change_between(before, after) }
+
   var found: List<Revision> = returned
-  for entry in before + after {
+  both = before + after
+  for done, entry in both {
+    invariant found.size >= returned.size and found[..returned.size] == returned
+    invariant every seen in both[..done] {
+      find(before, seen.id) == find(after, seen.id) or found.any(it => it.id == seen.id)
+    }
+
+    invariant every other in found[returned.size..] { other.is_change_between(before, after) }
+
     id = entry.id
     revision = Revision {
       id,
@@ -46,4 +63,15 @@ pub fn all_revisions(returned: [Revision], before: [Entry], after: [Entry]) -> L
   found
 }
 
-fn find(entered: [Entry], id: EntryId) -> Entry? { entered.first_where(entry => entry.id == id) }
+spec fn Revision.is_change_between(self, before: [Entry], after: [Entry]) -> Bool {
+  @before != @after and @before == find(before, @id) and @after == find(after, @id)
+}
+
+fn find(entered: [Entry], id: EntryId) -> Entry? {
+  claim match result {
+    some(found) => found.id == id and entered.has(found)
+    none => entered.all(entry => entry.id != id)
+  }
+
+  entered.first_where(entry => entry.id == id)
+}
