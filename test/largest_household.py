@@ -1,0 +1,131 @@
+#!/usr/bin/env python3
+"""Takes the largest household through a return to its acceptance, on the built server.
+
+The rules read every draft at a submission, so this shows that they still fit in a request.
+"""
+import json
+import os
+import re
+import subprocess
+import time
+import urllib.error
+import urllib.request
+import uuid
+
+URL = os.environ["URL"].rstrip("/")
+PASSWORD = "a-long-test-password"
+ADULTS, HOMES, YEARS = 12, 100, 10
+MONTHS = "january february march april may june july august september october november december".split()
+slowest = {}
+
+
+class Person:
+    def __init__(self, email=None):
+        self.email, self.cookie = email, ""
+        if email:
+            self.call("account/sign_in", email=email, password=PASSWORD)
+
+    def call(self, export, **arguments):
+        headers = {
+            "Content-Type": "application/json",
+            "Cookie": self.cookie,
+            "Idempotency-Key": str(uuid.uuid4()),
+        }
+        request = urllib.request.Request(f"{URL}/_calls/{export}", json.dumps(arguments).encode(), headers)
+        began = time.monotonic()
+        try:
+            with urllib.request.urlopen(request, timeout=60) as reply:
+                body = reply.read()
+                self.cookie = reply.headers.get("Set-Cookie", self.cookie).split(";")[0]
+        except urllib.error.HTTPError as refusal:
+            raise SystemExit(f"{export}: {refusal.code} {refusal.read().decode()}")
+        slowest[export] = max(slowest.get(export, 0), time.monotonic() - began)
+        return json.loads(body) if body else None
+
+
+def eventually(what, find):
+    for _ in range(600):
+        if found := find():
+            return found
+        time.sleep(0.1)
+    raise SystemExit(f"gave up waiting for {what}")
+
+
+def is_serving():
+    try:
+        return urllib.request.urlopen(f"{URL}/healthz", timeout=5).status == 200
+    except OSError:
+        return False
+
+
+def invitation_codes():
+    with open("log") as log:
+        codes = set(re.findall(r"/reset#([\w.-]+)", log.read()))
+    return len(codes) == ADULTS and codes
+
+
+def home(street, first, last):
+    def entered(month):
+        return month and {"name": MONTHS[month % 12], "year": month // 12}
+
+    return {
+        "street": street.ljust(200, "s"),
+        "city": "c" * 200,
+        "landlord": "l" * 200,
+        "tenure": "rented",
+        "moved_in": entered(first),
+        "moved_out": entered(last),
+    }
+
+
+# One home lasts throughout, and each of the others overlaps it for a month.
+def fill_in(adult, id):
+    first = adult.call("my_part/get", id=id)["overview"]["period"]["first"]
+    adult.call("my_part/add_home", id=id, home=home(adult.email, first, None))
+    for month in range(first, first + HOMES - 1):
+        adult.call("my_part/add_home", id=id, home=home(adult.email, month, month))
+    for home_id, month in enumerate(range(first, first + HOMES - 1), start=2):
+        question = {"span": {"first": month, "last": month}, "home_ids": [1, home_id]}
+        adult.call("my_part/explain", id=id, question=question, text="e" * 1000)
+    adult.call("submitting/finish", id=id)
+
+
+def play():
+    eventually("the server", is_serving)
+    agent = Person("admin@example.com")
+    invitees = [{"name": f"Adult {i}", "email": f"adult{i}@example.com"} for i in range(ADULTS)]
+    id = agent.call("opening/open", terms={"property": "The manor", "years": YEARS}, adults=invitees)
+    for code in eventually("the invitations", invitation_codes):
+        Person().call("reset/set_password", code=code, password=PASSWORD)
+    adults = [Person(invitee["email"]) for invitee in invitees]
+    for adult in adults:
+        fill_in(adult, id)
+    adults[0].call("submitting/submit", id=id)
+
+    parts = agent.call("reviewing/get", id=id)["submitted"]["parts"]
+    assert [len(part["entries"]) for part in parts] == [2 * HOMES - 1] * ADULTS
+    for adult, part in zip(adults, parts):
+        assert part["entries"] == adult.call("my_part/get", id=id)["entries"]
+
+    last, entry = adults[-1], parts[-1]["entries"][-1]
+    agent.call("correcting/return_entry", id=id, email=last.email, seen=entry, note="Why both?")
+    last.call("correcting/reply", id=id, entry_id=entry["id"], text="For work.")
+    last.call("submitting/finish", id=id)
+    last.call("submitting/submit", id=id)
+    review = agent.call("reviewing/get", id=id)
+    replies = [it["reply"] for part in review["submitted"]["parts"] for it in part["revisions"]]
+    assert replies == ["For work."]
+    agent.call("reviewing/accept", seen=review["version"])
+    assert last.call("my_part/get", id=id)["overview"]["stage"] == "accepted"
+
+
+settings = {"ADMIN_EMAIL": "admin@example.com", "ADMIN_PASSWORD": PASSWORD, "SMTP": "log"}
+with open("log", "w") as log:
+    server = subprocess.Popen([os.environ["PROGRAM"]], env=os.environ | settings, stdout=log, stderr=log)
+try:
+    play()
+finally:
+    server.terminate()
+    server.wait()
+for export, seconds in slowest.items():
+    print(f"{export}: at most {seconds * 1000:.0f} ms")
