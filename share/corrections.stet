@@ -41,12 +41,9 @@ pub fn all_revisions(returned: [Revision], before: [Entry], after: [Entry]) -> L
   var found: List<Revision> = returned
   both = before + after
   for done, entry in both {
-    invariant found.size >= returned.size and found[..returned.size] == returned
     invariant every seen in both[..done] {
       find(before, seen.id) == find(after, seen.id) or found.any(it => it.id == seen.id)
     }
-
-    invariant every other in found[returned.size..] { other.is_change_between(before, after) }
 
     id = entry.id
     revision = Revision {

@@ -123,6 +123,7 @@ pub spec fn History.is_ready(self, notes: [Correction], period: Span) -> Bool {
   @is_complete(period) and every note in notes { @answers(note, period) }
 }
 
+// This is why asking for fewer years needn't reopen anyone's part.
 pub proof fn fewer_months_stay_ready(
   draft: History,
   notes: [Correction],

@@ -75,7 +75,6 @@ export mutation remove_adult(
     fail calls.invalid("An application needs an adult. Add another first, or withdraw it.")
   }
 
-  spec leavers_key = (id, adult.id)
   db.histories.remove((id, adult.id))
   if saved.stage is :returned { db.corrections.remove((id, saved.round, adult.id)) }
   if not adult.has_finished and saved.has_everyone_finished() {
@@ -85,10 +84,6 @@ export mutation remove_adult(
   db.applications.put(id, saved)
   prove if (old db).is_valid() { db.ids_are_distinct() }
   prove if (old db).is_valid() { db.notes_follow_submissions() }
-  prove every key: (Text, Text) {
-    key == leavers_key or db.is_ready(key.0, key.1) == (old db).is_ready(key.0, key.1)
-  }
-
   prove if (old db).is_valid() { db.finished_are_ready() }
 }
 

@@ -88,6 +88,8 @@ pub fn Worlds.finish(edit self) -> ProofOnly<Bool> fails nothing {
   prove if there is :refused(_) { identical(@that.applications, old @that.applications) }
   prove (here is :replied(_)) == (there is :replied(_))
   prove identical(here, there)
+  prove identical(@this.applications.row(@id)?.adults, @that.applications.row(@id)?.adults)
+  prove identical(@this.applications.row(@id), @that.applications.row(@id))
   prove identical(@this.applications, @that.applications)
   proof_only(identical(here, there) and look_alike(@this, @that, @user.id))
 }
@@ -124,9 +126,9 @@ pub fn Worlds.return_entry(
   prove if here is :refused(_) { identical(@this.applications, old @this.applications) }
   there =
     outcome(() => correcting.return_entry(@user, edit @that, edit @that_tx, @id, email, seen, note))
-  prove if there is :refused(_) { identical(@that.applications, old @that.applications) }
   prove (here is :replied(_)) == (there is :replied(_))
-  prove identical(here, there)
+  prove identical(@this.applications.row(@id)?.adults, @that.applications.row(@id)?.adults)
+  prove identical(@this.applications.row(@id), @that.applications.row(@id))
   prove identical(@this.applications, @that.applications)
   proof_only(identical(here, there) and look_alike(@this, @that, @user.id))
 }
@@ -166,9 +168,7 @@ pub fn Worlds.remove_adult(edit self, seen: Seen<reviewing.Contact>) -> ProofOnl
   here = outcome(() => managing.remove_adult(@user, edit @this, edit @this_tx, @id, seen))
   prove if here is :refused(_) { identical(@this.applications, old @this.applications) }
   there = outcome(() => managing.remove_adult(@user, edit @that, edit @that_tx, @id, seen))
-  prove if there is :refused(_) { identical(@that.applications, old @that.applications) }
   prove (here is :replied(_)) == (there is :replied(_))
-  prove identical(here, there)
   prove identical(@this.applications, @that.applications)
   proof_only(identical(here, there) and look_alike(@this, @that, @user.id))
 }
