@@ -113,6 +113,14 @@ pub fn everyone_has_finished(before: State, after: State) -> Bool {
   )
 }
 
+// Notes are about one round, so finishing in the change that begins the next would skip them.
+pub fn finishing_comes_first(before: State, after: State) -> Bool {
+  after.applications.all_changes(before.applications, (_, earlier, later) => {
+    (some(previous), some(saved)) = (earlier, later) else return true
+    not is_submitting(previous, saved) or previous.adults.all(adult => adult.has_finished)
+  })
+}
+
 pub fn finishes_only_for_self(before: State, after: State, user_id: Str) -> Bool {
   after.applications.all_changes(before.applications, (_, earlier, later) => {
     saved = later else return true

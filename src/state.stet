@@ -120,6 +120,7 @@ pub State is saved_state.Stored {
     kept_finishing = tx.keeps_rule(
       "nothing is submitted until each adult has said that they've finished",
       rules.everyone_has_finished(before, after)
+        and rules.finishing_comes_first(before, after)
         and rules.finishes_only_for_self(before, after, tx.user_id),
     )
     proved require kept_finishing

@@ -164,6 +164,8 @@ fn mark_finished(edit db: State, adult_id: Str) {
 test "nothing is submitted until each adult has said that they've finished" {
   rule = broken_rule(state_at(:open), "ann", db => force_submit(edit db, all_year))
   expect rule.contains("they've finished")
+  only_ann_is_left = reopened_for_ann(:returned)
+  expect broken_rule(only_ann_is_left, "ann", db => move(edit db, :submitted)) == rule
   expect broken_rule(state_at(:open), "bo", db => mark_finished(edit db, "bo")) == ""
   expect broken_rule(state_at(:open), each("ann", "rita"), db => mark_finished(edit db, "bo"))
     == rule
