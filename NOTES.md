@@ -12,6 +12,9 @@
   withdraw an application, which closes it with no verdict.
 - **Who takes over from an agent who leaves?** Nobody can. An admin who could hand an application on
   could use that to read it, even a housemate's. She should decide or withdraw hers before she goes.
+- **Does a returned entry need an answer if the agent no longer asks for it?** No. If she asks for
+  fewer years, a returned explanation of the dropped months counts as removed. Removing an adult drops
+  the notes that were waiting for them, even if she then adds them again.
 - **How long are applications kept?** For good. The brief gives no time after which to erase them.
 
 ## Rules that must always hold
@@ -28,9 +31,14 @@ What happens to an application:
 2. It can't be submitted until every adult has said that they've finished.
 3. Overlapping homes never count a month twice.
 4. Nobody but me changes my entries, and I can't while I've finished or the application is closed.
-5. What was submitted is never changed. Corrections go in a new submission.
+5. A submission is a copy of what each adult had entered, and is never changed. Corrections go in a
+   new one.
 6. Only its agent accepts an application or returns an entry, and only one that was submitted.
 7. An application that's accepted or withdrawn stays as it is.
+8. An application keeps its agent and the month in which it was opened, and always has an adult. Only
+   its agent changes its terms or its adults, and no adult reopens a housemate's part.
+9. Whoever has finished has no month unexplained and no returned entry unanswered.
+10. An entry is returned only to the adult who submitted it.
 
 ## Other rules that a user would notice
 - Nobody signs up. An admin invites agents, and an adult is invited when an agent adds them.

@@ -11,23 +11,43 @@ Sign in as that admin, who is also an agent, and open an application. Each adult
 NOTES.md has the rules and the open questions. Start reading at share/coverage.stet, which decides what's accounted for, and then src/state.stet and src/access.stet. The page is in site/.
 
 ## What's proved
-For every mutation, and also checked on every write (src/state.stet):
-- Nothing is submitted or accepted unless every required month of every adult has exactly one home or an explanation. Which months one entry covers, and which month an application was opened in, are only tested.
-- Nothing is submitted until every adult has finished, and nobody can finish for someone else.
-- Only an adult changes their draft, and only while their part is open. The agent can erase it by removing them.
-- A saved submission never changes.
-- Only an agent opens an application. Only the household submits it, only its agent accepts, returns or withdraws it, and then only from the right stage. One that's accepted or withdrawn never changes.
+The proofs are about calls that return. They trust Stet's store, and its sign-in to say who is calling.
 
-And for single functions:
-- The totals of months count each month once, however many homes it has (`coverage.tally`).
-- The query behind an applicant's screen gives the same reply whatever is in anyone else's draft (src/privacy.stet).
-- The function that reads a submission gives it to nobody but its agent, and the one that reads notes to nobody but her and their adult. The compiler checks that only five functions can look inside those rows or a draft (src/main.stet).
+**Saved data.** These hold for every mutation, even a new one, and are also checked on every write (src/state.stet):
+- Nothing is submitted or accepted unless every required month of every adult has exactly one home or an explanation.
+- An application keeps its agent and the month in which it was opened, and always has an adult. Only its agent changes the terms or the adults, and only while it's with the household.
+- Nothing is submitted until every adult has finished. Nobody finishes for someone else, and no adult reopens a housemate's part.
+- Only an adult changes their draft, and only while their part is open. It's erased when the agent removes them, and only then.
+- A submission is saved only as one of the household submits. It's a fresh copy of each adult's draft, less the explanations that are no longer needed, and it never changes.
+- Only an agent opens an application. Only its agent accepts, returns or withdraws it, and then only from the right stage. One that's accepted or withdrawn never changes.
+- An entry that's returned to an adult is one of their own, from the latest submission.
+
+**Finishing.** Whoever has finished has explained every month, and has changed, removed or replied to each entry that was returned to them. So none reaches the next submission unanswered. Every mutation is proved to keep that true (src/validity.stet). It isn't checked on every write, but a new release checks the saved rows, and won't start on any that break it.
+
+**Months** (share/):
+- A home covers the months from moving in to moving out, both included. An explanation covers just its own months, and only for the homes that it names.
+- The totals count each month once, however many homes it has.
+- An adult is asked about just the months that stop them finishing, each of them once. An answer settles its months and no others.
+- Leaving out the explanations that aren't needed keeps every home, and leaves each required month as well accounted for as it was.
+
+**Fair requests work.** While their part is open, an adult can answer any question that the server has for them, and can finish once nothing is left. Any adult can submit once all have finished. A home that's added or changed, and an answer, go into the draft. An adult is sent the entries that would be submitted for them, and the agent those of the latest submission, for each adult who is still applying. She can accept only the round that she read.
+
+**Privacy.** Hidden from someone are everyone else's drafts, and, unless they're its agent, an application's submissions and the notes to its other adults. So the agent never reads a draft.
+- No reply or refusal depends on those, or on whether they exist. That's proved for the three queries about applications (src/privacy.stet) and for 14 mutations (src/mutation_privacy.stet). A new export needs a proof of its own.
+- For the other three, which open an application, add an adult and send a reminder, the compiler checks that they never look inside a private row. It also checks that only five functions anywhere can (src/main.stet).
+- The lookup that calls begin with refuses a stranger just as if there were no such application.
+- These proofs leave out timing, panics, mail and the exports for accounts. They count the application's own row as known, with its email addresses, and they can't stop an agent from typing a housemate's address into a note.
+
+## What's only checked at run time
+- That only an agent sets someone else's name.
 
 ## What's only tested
-- That the other routes give away nothing about a housemate. src/privacy.tests plays scenes twice with different secrets, and compares the replies. It prints the few calls that it can't make up arguments for.
-- That a complete application *can* be submitted, and that the submission has what the adults entered.
-- That a returned entry has to be answered, and what the agent is shown of the changes.
-- Cutting the timeline into gaps and overlaps, the mail, the accounts, and all that the page shows.
+- What the privacy proofs leave out, apart from timing. src/access.tests has strangers try each export, and src/privacy.tests plays scenes twice with different secrets. Both print the few calls that they can't make up arguments for.
+- That the other fair requests are accepted and do what was asked, the limit of 12 adults, and that no move is in the future.
+- Which notes and changes each side is shown. Comparing two lists of entries is proved to miss no change, but picking the two is only tested.
+- That the page asks the same questions as the server, and all that it shows.
+- The mail and the accounts.
+- That the largest household goes through on the built server (test/largest_household.py, which needs Python 3.9).
 
 ## Stet's parts
 The page uses the look, data_table, diff_view, icons, avatar, dialog, toasts, menus, tooltips and relative_time. It leaves out tabs, so that the agent reads and prints every adult on one page. There's no part for charts, so the timeline is a CSS grid.
