@@ -30,7 +30,7 @@ The proofs are about calls that return. They trust Stet's store, and its sign-in
 - An adult is asked about just the months that stop them finishing, each of them once. An answer settles its months and no others.
 - Leaving out the explanations that aren't needed keeps every home, and leaves each required month as well accounted for as it was.
 
-**Fair requests work.** While their part is open, an adult can answer any question that the server has for them, and can finish once nothing is left. Any adult can submit once all have finished. A home that's added or changed, and an answer, go into the draft. An adult is sent the entries that would be submitted for them, and the agent those of the latest submission, for each adult who is still applying. She can accept only the round that she read.
+**Fair requests work.** While their part is open, an adult can answer any question that the server has for them, and can finish once nothing is left. Any adult can submit once all have finished. A new home or answer goes into the draft as it was sent. An adult is sent the entries that would be submitted for them, and the agent those of the latest submission, for each adult who is still applying. She can accept only the round that she read.
 
 **Privacy.** Hidden from someone are everyone else's drafts, and, unless they're its agent, an application's submissions and the notes to its other adults. So the agent never reads a draft.
 - No reply or refusal depends on those, or on whether they exist. That's proved for the three queries about applications (src/privacy.stet) and for 14 mutations (src/mutation_privacy.stet). A new export needs a proof of its own.
