@@ -62,6 +62,20 @@ test "an adult who is added after a return has to finish before the agent sees t
   })
 }
 
+test "an adult who is removed and added again can't be sent an entry of their erased draft"
+    with scenarios {
+  play(() => {
+    Household { id, rita, ann, .. } = submitted_household()
+    about_elm_st = returning(rita, id)
+    rita.send(about_elm_st)
+    rita.send(removing(rita, id, 0))
+    rita.send(Server.managing.add_adult(id, invitee("Ann")))
+    finish_at(ann, id, "Fir St")
+    expect rita.send(about_elm_st) fails e and e.message == "Ann hasn't submitted anything yet."
+    expect parts_for(rita, id).map(part => part.name) == ["Bo"]
+  })
+}
+
 test "only its agent changes an application, and not once it's submitted" with scenarios {
   play(() => {
     Household { id, rita, ann, .. } = submitted_household()
