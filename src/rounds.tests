@@ -1,0 +1,113 @@
+// Takes an application through rounds of corrections, by steps that are drawn at random. Each home
+// has a street of its own that's never edited, so the checks can tell homes apart without their
+// ids.
+import calls { Edit, Seen }
+import server/scenarios { TestClient }
+import ../share/entries { Home, home_at, Landlord, Remark, Street }
+import ./correcting
+import ./main { play }
+import ./managing { removing }
+import ./my_part { entries_of }
+import ./opening { Household, invitee }
+import ./reviewing { parts_for, submitted_household }
+import ./submitting { stage_for }
+
+table Who | label: Str {
+  ann     | "Ann"
+  bo      | "Bo"
+}
+
+type Step = return_home(Who) | correct_home(Who) | replace_home(Who) | rejoin(Who) | resubmit
+type Steps = List<Step> where 6 <= it.size <= 12
+
+type Rounds { id: Text, rita: TestClient, adults: List<TestClient>, step_count: Int = 0 }
+
+fn Rounds.new() -> Rounds {
+  Household { id, rita, ann, bo } = submitted_household()
+  Rounds { id, rita, adults: [ann, bo] }
+}
+
+fn Rounds.take_step(edit self, step: Step) {
+  @step_count += 1
+  if stage_for(@adults[0], @id) is :submitted and step is not :return_home(_) { @return_home(:ann) }
+  match step {
+    :return_home(who) => @return_home(who)
+    :correct_home(who) => @correct_home(@adults[Int(who)])
+    :replace_home(who) => @replace_home(@adults[Int(who)])
+    :rejoin(who) => @rejoin(who)
+    :resubmit => @resubmit()
+  }
+}
+
+// She does this only if her screen offers it.
+fn Rounds.return_home(self, who: Who) {
+  part = parts_for(@rita, @id).first_where(it => it.name == who.label) else return
+  if not part.returned.is_empty() { return }
+  note = Remark.of("Note {@step_count}") else panic("that's short enough")
+  @rita.send(Server.correcting.return_entry(@id, part.email, Seen.of(part.entries[0]), note))
+}
+
+fn Rounds.correct_home(self, adult: TestClient) {
+  adult.send(Server.submitting.reopen(@id))
+  entry = copy entries_of(adult, @id)[0]
+  :home(home) = entry.content else panic("they enter only homes")
+  landlord = Landlord.of("Landlord {@step_count}") else panic("that's short enough")
+  _ = adult.send(Server.my_part.change_home(@id, entry.id, Edit.of(home, Home {
+    ..home,
+    landlord,
+  })))
+}
+
+fn Rounds.replace_home(self, adult: TestClient) {
+  adult.send(Server.submitting.reopen(@id))
+  adult.send(Server.my_part.remove(@id, Seen.of(entries_of(adult, @id)[0])))
+  @add_home(adult)
+}
+
+fn Rounds.add_home(self, adult: TestClient) {
+  street = Street.of("{@step_count} New St") else panic("that's short enough")
+  adult.send(Server.my_part.add_home(@id, home_at(street, "2024-01")))
+}
+
+fn Rounds.rejoin(self, who: Who) {
+  contacts = @rita.send(Server.reviewing.get(@id)).contacts
+  position = contacts.find_where(it => it.name == who.label) else panic("both are applying")
+  @rita.send(removing(@rita, @id, position))
+  @rita.send(Server.managing.add_adult(@id, invitee(who.label)))
+  @add_home(@adults[Int(who)])
+}
+
+fn Rounds.resubmit(self) {
+  for adult in @adults {
+    for open in adult.send(Server.my_part.get(@id)).returned.filter(it => it.needs_answer()) {
+      adult.send(Server.correcting.reply(@id, open.id, "It's right."))
+    }
+
+    adult.send(Server.submitting.finish(@id))
+  }
+
+  @adults[0].send(Server.submitting.submit(@id))
+}
+
+// On either side's screen, a note or a change is about one home.
+fn Rounds.check_revisions(self) {
+  shown = parts_for(@rita, @id).flat_map(part => copy part.revisions)
+    + @adults.flat_map(adult => adult.send(Server.my_part.get(@id)).returned)
+  for revision in shown {
+    if (revision.before, revision.after) is (some(before), some(after)) {
+      expect before.title() == after.title()
+    }
+  }
+}
+
+test "each side is shown the right notes and changes, round after round" (steps: Steps)
+    with scenarios {
+  set_time_limit(5m)
+  play(() => {
+    var rounds = Rounds()
+    for step in steps + [Step.resubmit] {
+      rounds.take_step(step)
+      rounds.check_revisions()
+    }
+  })
+}
