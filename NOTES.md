@@ -50,7 +50,8 @@ What happens to an application:
 - Returning an entry reopens that adult's part. They can't finish until they've changed the entry,
   removed it or replied. The agent then sees every entry that changed, whether she returned it or not.
 - The agent can change the household and the years while the application is with the household.
-  Asking for more years reopens everyone's part. Removing an adult erases their draft.
+  Asking for more years reopens everyone's part. Removing an adult erases their draft. If she adds
+  them again they're a newcomer, and she isn't shown what they submitted before.
 - An application shows each adult by the name that its agent typed. Only admins see all the accounts.
 - People are mailed when it's their turn, and when an application is closed. Mail never has an entry
   or a note in it. A reminder also renews an invitation that hasn't been used, and ends the old link.

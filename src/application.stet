@@ -28,7 +28,19 @@ pub fn Stage.is_handed_in(self) -> Bool { self is :submitted | :accepted }
 pub fn Stage.is_closed(self) -> Bool { self is :accepted | :withdrawn }
 
 // `id` is their account's. The name is the one that the agent typed.
-pub data Adult { id: Text, name: UserName, email: Text, has_finished: Bool = false }
+pub data Adult {
+  id: Text,
+  name: UserName,
+  email: Text,
+  has_finished: Bool = false,
+  added_in: Int = 0,  // the application's round at the time
+}
+
+// Someone who is removed and added again is a newcomer. Their new draft reuses the old one's ids,
+// so what they submitted before says nothing about it.
+pub fn Adult.continues(self, earlier: Adult) -> Bool {
+  @id == earlier.id and @added_in == earlier.added_in
+}
 
 pub data Application {
   id: Text,
@@ -57,6 +69,10 @@ pub spec fn Application.required(self) -> Span {
 }
 
 pub fn Application.has_adult(self, id: Str) -> Bool { @adults.any(adult => adult.id == id) }
+
+pub fn Application.still_has(self, earlier: Adult) -> Bool {
+  @adults.any(adult => adult.continues(earlier))
+}
 
 pub fn Application.has_distinct_adults(self) -> Bool {
   claim result == every j in 0..@adults.size {

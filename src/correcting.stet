@@ -36,7 +36,7 @@ export mutation return_entry(
 
   adult = saved.adult_with(email)
   latest = access.submission_for(db, user, id, saved.round)
-  entry = latest?.history_of(adult.id)?.entry(seen.value.id)
+  entry = latest?.history_of(adult)?.entry(seen.value.id)
     else fail calls.invalid("{adult.name} hasn't submitted anything yet.")
   seen.check_unchanged(entry)
 

@@ -72,7 +72,9 @@ export query get(user: User, db: State, id: Text) -> Review {
 }
 
 spec fn shows(shown: Submitted, latest: Submission, saved: Application) -> Bool {
-  wanted = latest.statements.filter(statement => saved.has_adult(statement.adult.id))
+  wanted = latest.statements.filter(
+    it => saved.adults.any(adult => adult.id == it.adult.id and adult.added_in == it.adult.added_in)
+  )
   shown.period == latest.period
     and shown.parts.size == wanted.size
     and every i, part in shown.parts {
@@ -84,7 +86,7 @@ spec fn shows(shown: Submitted, latest: Submission, saved: Application) -> Bool 
 
 fn latest_submitted(db: State, user: User, saved: Application) -> Submitted? {
   latest = try access.submission_for(db, user, saved.id, saved.round)
-  still_applying = latest.statements.filter(statement => saved.has_adult(statement.adult.id))
+  still_applying = latest.statements.filter(statement => saved.still_has(statement.adult))
   parts = still_applying.map(statement => SubmittedPart {
     email: statement.adult.email,
     name: statement.adult.name,
@@ -100,7 +102,7 @@ fn latest_submitted(db: State, user: User, saved: Application) -> Submitted? {
 fn revisions_in(db: State, user: User, saved: Application, statement: Statement) -> List<Revision> {
   Statement { adult, history: latest } = statement
   round = saved.round - 1
-  earlier = access.submission_for(db, user, saved.id, round)?.history_of(adult.id) else return []
+  earlier = access.submission_for(db, user, saved.id, round)?.history_of(adult) else return []
   returned = access.corrections_for(db, user, saved.id, round, adult.id)
   answered = returned.map(correction => revision_of(correction, latest.entries, latest.replies))
   all_revisions(answered, earlier.entries, latest.entries)

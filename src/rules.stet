@@ -210,11 +210,15 @@ pub fn notes_quote_their_adult(before: State, after: State) -> Bool {
     (id, round, adult_id) = key
     if later is none { return true }
     notes = inside(later, adult_id) else return false
-    own = inside(after.submissions.get((id, round)), id)?.history_of(adult_id) else return false
+    saved = after.applications.get(id) else return false
+    submitted = inside(after.submissions.get((id, round)), id) else return false
     old_notes = inside(earlier, adult_id) else []
-    after.applications.get(id)?.round == round
-      and notes.all(
-        note => old_notes.has(note) or (note.round == round and own.entries.has(note.entry))
-      )
+    saved.round == round and saved.adults.any(adult => {
+      adult.id == adult_id
+        and submitted.history_of(adult) is some(own)
+        and notes.all(
+          note => old_notes.has(note) or (note.round == round and own.entries.has(note.entry))
+        )
+    })
   })
 }

@@ -317,6 +317,12 @@ test "a note quotes an entry of its own adult, from the latest submission" {
   expect broken_rule(before, "rita", return_anns_home) == rule
 }
 
+test "a note doesn't quote what its adult submitted before they were last added" {
+  var before = reopened_for_ann(:returned)
+  _ = before.applications.update("flat", saved => { saved.adults[0].added_in = 1 })
+  expect broken_rule(before, "rita", return_anns_home).contains("its own adult")
+}
+
 test "a draft is erased only along with its adult" {
   var before = state_at(:open)
   write_history(edit before, "ann", "ann")

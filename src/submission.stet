@@ -8,13 +8,15 @@ import ./history { History }
 pub data Statement { adult: Adult, history: History }
 pub data Submission { at: Moment, period: Span, statements: List<Statement> }
 
-pub fn Submission.history_of(self, adult_id: Str) -> History? {
+pub fn Submission.history_of(self, adult: Adult) -> History? {
   claim match result {
-    some(found) => @statements.any(it => it.adult.id == adult_id and it.history == found)
-    none => @statements.all(it => it.adult.id != adult_id)
+    some(found) => @statements.any(
+      it => it.adult.id == adult.id and it.adult.added_in == adult.added_in and it.history == found
+    )
+    none => @statements.all(it => it.adult.id != adult.id or it.adult.added_in != adult.added_in)
   }
 
-  @statements.first_where(statement => statement.adult.id == adult_id)?.history
+  @statements.first_where(statement => adult.continues(statement.adult))?.history
 }
 
 // Whether it leaves no month of `period` unexplained for any of `adults`.
