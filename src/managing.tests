@@ -59,6 +59,7 @@ test "an adult who is added after a return has to finish before the agent sees t
     expect parts_for(rita, id).map(part => part.name) == ["Bo"]
     bo.send(Server.submitting.submit(id))
     expect parts_for(rita, id).map(part => part.name) == ["Bo", "Cy"]
+    expect parts_for(rita, id)[1].revisions.map(it => it.title()) == ["Fir St"]
   })
 }
 
