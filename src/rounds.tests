@@ -9,7 +9,7 @@ import ./main { play }
 import ./managing { removing }
 import ./my_part { entries_of }
 import ./opening { Household, invitee }
-import ./reviewing { parts_for, submitted_household }
+import ./reviewing { parts_for, submitted_household, SubmittedPart }
 import ./submitting { stage_for }
 
 table Who | label: Str {
@@ -86,7 +86,19 @@ fn Rounds.resubmit(self) {
     adult.send(Server.submitting.finish(@id))
   }
 
+  read_before = parts_for(@rita, @id)
   @adults[0].send(Server.submitting.submit(@id))
+  for part in parts_for(@rita, @id) {
+    check_changes(read_before.first_where(it => it.email == part.email), part)
+  }
+}
+
+// What she had read, and the list of changes, tell her all that's there now.
+fn check_changes(earlier: SubmittedPart?, part: SubmittedPart) {
+  untouched =
+    (earlier?.entries else []).filter(entry => part.revisions.all(it => it.before != entry))
+  expect untouched + part.revisions.filter_map(it => it.after) == part.entries
+  expect part.revisions.filter_map(it => it.note) == (earlier?.returned else []).map(it => it.text)
 }
 
 // On either side's screen, a note or a change is about one home.
