@@ -102,10 +102,11 @@ fn latest_submitted(db: State, user: User, saved: Application) -> Submitted? {
 fn revisions_in(db: State, user: User, saved: Application, statement: Statement) -> List<Revision> {
   Statement { adult, history: latest } = statement
   round = saved.round - 1
-  earlier = access.submission_for(db, user, saved.id, round)?.history_of(adult) else return []
+  previous = access.submission_for(db, user, saved.id, round) else return []
+  earlier = previous.history_of(adult)?.entries else []  // A newcomer had none.
   returned = access.corrections_for(db, user, saved.id, round, adult.id)
   answered = returned.map(correction => revision_of(correction, latest.entries, latest.replies))
-  all_revisions(answered, earlier.entries, latest.entries)
+  all_revisions(answered, earlier, latest.entries)
 }
 
 export mutation accept(user: User, edit db: State, edit tx: Tx, seen: Seen<Version>) {
