@@ -1,9 +1,11 @@
 // Scenes of an adult filling in their part, through the page.
 import test_tabs { BrowserTab, css }
 import server/scenarios { becomes_true, wait }
+import ./correcting { resubmit, returning }
 import ./main { play }
 import ./my_part { entries_of }
 import ./opening { Household, new_household }
+import ./reviewing { submitted_household }
 import ./submitting { finish_at, finished_household, stage_for }
 
 with scenarios, test_tabs
@@ -213,5 +215,31 @@ test "an entry says so if it counts for less than its dates suggest" {
       "This now applies only to Apr 2025 and Jan 2027 – Mar 2027.",
       "This is outside the months that are needed.",
     ]
+  })
+}
+
+test "a reply that was typed for one note isn't saved as the answer to a later one" {
+  set_time_limit(2m)
+  play(() => {
+    Household { id, rita, ann, .. } = submitted_household()
+    rita.send(returning(rita, id, "Is this the right street?"))
+    laptop = ann.open_tab("/apply/{id}")
+    laptop.click("Reply about Elm St")
+    laptop.type("Your reply", "Yes.")
+    laptop.hide()
+
+    ann.send(Server.correcting.reply(id, 1, "Yes."))
+    resubmit(ann, id)
+    rita.send(returning(rita, id, "Were you evicted?"))
+    laptop.show()
+    wait(10s)
+    laptop.click("Save")
+    expect ann.send(Server.my_part.get(id)).returned[0].reply is none
+    expect laptop.value("Your reply") == "Yes."
+    expect laptop.has_text(css("dialog"), "Were you evicted?")
+
+    laptop.type("Your reply", "No.")
+    laptop.click("Save")
+    expect laptop.texts(css(".quote")) == ["rita: Were you evicted?", "You: No."]
   })
 }
