@@ -2,7 +2,7 @@
 // has a street of its own that's never edited, so the checks can tell homes apart without their
 // ids.
 import calls { Edit, Seen }
-import server/scenarios { TestClient }
+import server/scenarios { Call, TestClient }
 import ../share/entries { Home, home_at, Landlord, Remark, Street }
 import ./correcting
 import ./main { play }
@@ -17,10 +17,23 @@ table Who | label: Str {
   bo      | "Bo"
 }
 
-type Step = return_home(Who) | correct_home(Who) | replace_home(Who) | rejoin(Who) | resubmit
+type Step =
+  | return_home(Who)
+  | correct_home(Who)
+  | replace_home(Who)
+  | rejoin(Who)
+  | resubmit
+  | resend_old_replies
+
 type Steps = List<Step> where 6 <= it.size <= 12
 
-type Rounds { id: Text, rita: TestClient, adults: List<TestClient>, step_count: Int = 0 }
+type Rounds {
+  id: Text,
+  rita: TestClient,
+  adults: List<TestClient>,
+  step_count: Int = 0,
+  old_replies: List<Call> = [],
+}
 
 fn Rounds.new() -> Rounds {
   Household { id, rita, ann, bo } = submitted_household()
@@ -36,6 +49,7 @@ fn Rounds.take_step(edit self, step: Step) {
     :replace_home(who) => @replace_home(@adults[Int(who)])
     :rejoin(who) => @rejoin(who)
     :resubmit => @resubmit()
+    :resend_old_replies => for reply in @old_replies { expect reply.send().status() < 500 }
   }
 }
 
@@ -77,10 +91,13 @@ fn Rounds.rejoin(self, who: Who) {
   @add_home(@adults[Int(who)])
 }
 
-fn Rounds.resubmit(self) {
+fn Rounds.resubmit(edit self) {
   for adult in @adults {
     for open in adult.send(Server.my_part.get(@id)).returned.filter(it => it.needs_answer()) {
-      adult.send(Server.correcting.reply(@id, open.id, "It's right."))
+      text = Remark.of("Re: {open.note else ""}") else panic("that's short enough")
+      reply = Server.correcting.reply(@id, open.id, text)
+      adult.send(reply)
+      @old_replies.push(adult.new_call(reply))
     }
 
     adult.send(Server.submitting.finish(@id))
@@ -101,11 +118,12 @@ fn check_changes(earlier: SubmittedPart?, part: SubmittedPart) {
   expect part.revisions.filter_map(it => it.note) == (earlier?.returned else []).map(it => it.text)
 }
 
-// On either side's screen, a note or a change is about one home.
+// On either side's screen, a note or a change is about one home, and a reply is to its own note.
 fn Rounds.check_revisions(self) {
   shown = parts_for(@rita, @id).flat_map(part => copy part.revisions)
     + @adults.flat_map(adult => adult.send(Server.my_part.get(@id)).returned)
   for revision in shown {
+    expect revision.reply is none or revision.reply == "Re: {revision.note else ""}"
     if (revision.before, revision.after) is (some(before), some(after)) {
       expect before.title() == after.title()
     }
