@@ -50,6 +50,7 @@ What happens to an application:
 - Returning an entry reopens that adult's part. They can't finish until they've changed the entry,
   removed it or replied. The agent then sees every entry that changed, whether she returned it or not.
   All of a newcomer's entries are listed as added.
+- A reply is refused once if its note, its entry or an earlier reply has changed since it was shown.
 - The agent can change the household and the years while the application is with the household.
   Asking for more years reopens everyone's part. Removing an adult erases their draft. If she adds
   them again they're a newcomer, and she isn't shown what they submitted before.

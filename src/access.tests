@@ -4,7 +4,7 @@ import server/scenarios { TestClient, anonymous }
 import server/two_worlds
 import ../share/entries { home_at, Remark, Street }
 import ./account { joined, signed_in }
-import ./correcting { resubmit, returning }
+import ./correcting { replying, resubmit, returning }
 import ./main { play }
 import ./managing { removing }
 import ./my_part { entries_of, questions_for }
@@ -91,7 +91,7 @@ fn see_one_through(agent: TestClient, adult: TestClient, name: Str) {
   finish_at(adult, id, Street.of("{name} Road") else panic("that's short enough"))
   adult.send(Server.submitting.submit(id))
   agent.send(returning(agent, id, text))
-  adult.send(Server.correcting.reply(id, 1, text))
+  adult.send(replying(adult, id, text))
   resubmit(adult, id)
   agent.send(Server.reviewing.accept(seen_by(agent, id)))
 }

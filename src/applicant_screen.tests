@@ -1,7 +1,7 @@
 // Scenes of an adult filling in their part, through the page.
 import test_tabs { BrowserTab, css }
 import server/scenarios { becomes_true, wait }
-import ./correcting { resubmit, returning }
+import ./correcting { replying, resubmit, returning }
 import ./main { play }
 import ./my_part { entries_of }
 import ./opening { Household, new_household }
@@ -228,7 +228,7 @@ test "a reply that was typed for one note isn't saved as the answer to a later o
     laptop.type("Your reply", "Yes.")
     laptop.hide()
 
-    ann.send(Server.correcting.reply(id, 1, "Yes."))
+    ann.send(replying(ann, id, "Yes."))
     resubmit(ann, id)
     rita.send(returning(rita, id, "Were you evicted?"))
     laptop.show()

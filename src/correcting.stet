@@ -2,7 +2,7 @@
 import calls { Seen }
 import server/backend { Tx, User }
 import server/private_rows { Private }
-import ../share/corrections { Correction, Reply }
+import ../share/corrections { Correction, Reply, Revision, revision_of }
 import ../share/entries { Entry, EntryId, Remark }
 import ./access
 import ./notices
@@ -56,13 +56,21 @@ export mutation return_entry(
 }
 
 // A reply is part of the adult's draft, so the agent gets it with the next submission.
-export mutation reply(user: User, edit db: State, id: Text, entry_id: EntryId, text: Remark) {
-  var own = access.history_to_change(db, user, id)
-  round = access.application_for(db, user, id, :household).round
-  if access.corrections_for(db, user, id, round, user.id).all(it => it.entry.id != entry_id) {
-    fail calls.invalid("The agent hasn't asked about that entry.")
+export mutation reply(user: User, edit db: State, id: Text, seen: Seen<Revision>, text: Remark) {
+  // It's saved as the answer to the very words that they had read.
+  claim if succeeds {
+    db.draft(id, user.id).replies.last() is some(answer)
+      and answer.text == text
+      and db.notes(id, answer.round, user.id)
+        .any(it => it.entry.id == answer.entry_id and seen.value.note == Text(it.note))
   }
 
-  own.set_reply(Reply { round, entry_id, text })
+  var own = access.history_to_change(db, user, id)
+  saved = access.application_for(db, user, id, :household)
+  note = access.corrections_for(db, user, id, saved.round, user.id)
+      .first_where(it => it.entry.id == seen.value.id)
+    else fail calls.invalid("The agent hasn't asked about that entry.")
+  seen.check_unchanged(revision_of(note, own.in_use(saved.period()).entries, own.replies))
+  own.set_reply(Reply { round: saved.round, entry_id: note.entry.id, text })
   access.save_history(edit db, user, id, own)
 }

@@ -14,6 +14,11 @@ pub fn returning(agent: TestClient, id: Str, note: Remark = "Which number?") -> 
   Server.correcting.return_entry(id, part.email, Seen.of(part.entries[0]), note)
 }
 
+// The call that replies to the adult's first note.
+pub fn replying(adult: TestClient, id: Str, text: Remark) -> ExportCall<()> {
+  Server.correcting.reply(id, Seen.of(adult.send(Server.my_part.get(id)).returned[0]), text)
+}
+
 pub fn resubmit(adult: TestClient, id: Str) {
   adult.send(Server.submitting.finish(id))
   adult.send(Server.submitting.submit(id))
@@ -51,9 +56,10 @@ test "a reply answers the note that it was written for, and not a later one" wit
   play(() => {
     Household { id, rita, ann, .. } = submitted_household()
     rita.send(returning(rita, id))
-    expect ann.send(Server.correcting.reply(id, 2, "Hello")) fails e
+    other_entry = Revision { ..ann.send(Server.my_part.get(id)).returned[0], id: 2 }
+    expect ann.send(Server.correcting.reply(id, Seen.of(other_entry), "Hello")) fails e
       and e.message.contains("hasn't asked")
-    ann.send(Server.correcting.reply(id, 1, "It has none."))
+    ann.send(replying(ann, id, "It has none."))
     resubmit(ann, id)
     expect parts_for(rita, id)[0].revisions[0].reply == "It has none."
     rita.send(returning(rita, id, "Are you sure?"))

@@ -34,7 +34,13 @@ pub fn add_adult(
   }
 
   if not db.names.has(member.id) { db.names.put(member.id, invitee.name) }
-  saved.adults.push(Adult { id: member.id, name: invitee.name, email: "{invitee.email}", added_in: saved.round })
+  saved.adults.push(Adult {
+    id: member.id,
+    name: invitee.name,
+    email: "{invitee.email}",
+    added_in: saved.round,
+  })
+
   notices.tell(edit tx, saved, member.id, :added)
 }
 

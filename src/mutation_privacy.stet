@@ -5,6 +5,7 @@ part of privacy
 
 import calls { Edit, Seen }
 import server/backend { Tx }
+import ../share/corrections { Revision }
 import ../share/entries { Entry, EntryId, Home, Question, Remark }
 import ./application { Terms }
 import ./correcting
@@ -69,12 +70,13 @@ pub fn Worlds.remove(edit self, seen: Seen<Entry>) -> ProofOnly<Bool> fails noth
   proof_only(identical(here, there) and look_alike(@this, @that, @user.id))
 }
 
-pub fn Worlds.reply(edit self, entry_id: EntryId, text: Remark) -> ProofOnly<Bool> fails nothing {
+pub fn Worlds.reply(edit self, seen: Seen<Revision>, text: Remark) -> ProofOnly<Bool>
+    fails nothing {
   proved require @are_alike()
   claim result
 
-  here = outcome(() => correcting.reply(@user, edit @this, @id, entry_id, text))
-  there = outcome(() => correcting.reply(@user, edit @that, @id, entry_id, text))
+  here = outcome(() => correcting.reply(@user, edit @this, @id, seen, text))
+  there = outcome(() => correcting.reply(@user, edit @that, @id, seen, text))
   proof_only(identical(here, there) and look_alike(@this, @that, @user.id))
 }
 

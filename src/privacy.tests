@@ -5,7 +5,7 @@ import server/scenarios { TestClient }
 import server/two_worlds
 import ../share/entries { home_at }
 import ./account { signed_in }
-import ./correcting { returning }
+import ./correcting { replying, returning }
 import ./main { play }
 import ./my_part { entries_of, questions_for }
 import ./opening { Household, new_household }
@@ -66,6 +66,6 @@ test "a housemate can't tell what the agent's note says" with scenarios {
 
     bos_entry = Seen.of(entries_of(bo, id)[0])
     rita.send(Server.correcting.return_entry(id, "bo@example.com", bos_entry, "Which floor?"))
-    bo.send(Server.correcting.reply(id, 1, "The first."))
+    bo.send(replying(bo, id, "The first."))
   })
 }

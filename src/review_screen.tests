@@ -2,7 +2,7 @@
 import test_tabs { css }
 import server/scenarios { becomes_true }
 import ../share/entries { home_at }
-import ./correcting { resubmit, returning }
+import ./correcting { replying, resubmit, returning }
 import ./main { play }
 import ./my_part { questions_for }
 import ./opening { Household, new_household }
@@ -111,7 +111,7 @@ test "Accept is refused once if the application was submitted again while she wa
     tab = rita.open_tab("/review/{id}")
     tab.hide()
     rita.send(returning(rita, id))
-    ann.send(Server.correcting.reply(id, 1, "It has none."))
+    ann.send(replying(ann, id, "It has none."))
     resubmit(ann, id)
     tab.show()
     for _ in 0..2 {

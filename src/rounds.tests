@@ -95,7 +95,7 @@ fn Rounds.resubmit(edit self) {
   for adult in @adults {
     for open in adult.send(Server.my_part.get(@id)).returned.filter(it => it.needs_answer()) {
       text = Remark.of("Re: {open.note else ""}") else panic("that's short enough")
-      reply = Server.correcting.reply(@id, open.id, text)
+      reply = Server.correcting.reply(@id, Seen.of(open), text)
       adult.send(reply)
       @old_replies.push(adult.new_call(reply))
     }

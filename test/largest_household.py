@@ -109,7 +109,8 @@ def play():
 
     last, entry = adults[-1], parts[-1]["entries"][-1]
     agent.call("correcting/return_entry", id=id, email=last.email, seen=entry, note="Why both?")
-    last.call("correcting/reply", id=id, entry_id=entry["id"], text="For work.")
+    returned = last.call("my_part/get", id=id)["returned"]
+    last.call("correcting/reply", id=id, seen=returned[0], text="For work.")
     last.call("submitting/finish", id=id)
     last.call("submitting/submit", id=id)
     review = agent.call("reviewing/get", id=id)

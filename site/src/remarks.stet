@@ -9,7 +9,15 @@ pub view Quote(author: Str, text: Text?) {
   }
 }
 
-pub view RemarkDialog(title: Str, hint: Str, label: Str, accept: Str, on.save: Remark, on.close) {
+pub view RemarkDialog(
+  title: Str,
+  hint: Str,
+  label: Str,
+  accept: Str,
+  children: view(),
+  on.save: Remark,
+  on.close,
+) {
   fn save(remark: Remark) {
     await on.save(remark)
     await on.close()
@@ -18,6 +26,7 @@ pub view RemarkDialog(title: Str, hint: Str, label: Str, accept: Str, on.save: R
   <AlertDialog aria-label={title} on.close={on.close()}>
     <form data-never-store="" on.submit={await save(form)}>
       <hgroup><h2>{title}</h2><p>{hint}</p></hgroup>
+      children()
       <div>
         <label>{label} <textarea name="remark" required autofocus></textarea></label>
       </div>

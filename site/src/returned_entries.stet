@@ -1,4 +1,5 @@
 // Shows an adult the entries that the agent has returned, and how to answer each.
+import calls
 import icons { Icon }
 import ../../share/corrections { Revision }
 import ../../src/correcting
@@ -15,6 +16,7 @@ pub view ReturnedEntries(part: Part) {
 
 view ReturnedEntry(part: Part, revision: Revision) {
   live id = part.overview.id
+  live decision = calls.deciding_on(revision)
   var is_editing = false
   var is_replying = false
 
@@ -58,9 +60,11 @@ view ReturnedEntry(part: Part, revision: Revision) {
           hint="{part.overview.agent} gets this when the application is submitted again."
           label="Your reply"
           accept="Save"
-          on.save={await Server.correcting.reply(@id, revision.id, value)}
+          on.save={await Server.correcting.reply(@id, @decision.seen, value)}
           on.close={@is_replying = false}
-        />
+        >
+          <Quote author={part.overview.agent} text={revision.note}/>
+        </RemarkDialog>
       }
     </div>
   </li>
