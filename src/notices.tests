@@ -5,7 +5,7 @@ import ./main { play }
 import ./managing { asking_for, removing }
 import ./opening { Household, invitee, new_household, terms_for }
 import ./reviewing { seen_by, submitted_household }
-import ./submitting { finish_at }
+import ./submitting { finish_at, finished_household }
 import ./reset
 
 // Returns who is mailed because of `step`. Each mail has to have `words`, and no entry or note.
@@ -61,5 +61,23 @@ test "a reminder renews an invitation that has expired" with scenarios {
     since = checkpoint()
     admin.send(Server.managing.remind(id, "ann@example.com"))
     anonymous().send(Server.reset.set_password(mailed_code("ann", since), "a-password"))
+  })
+}
+
+test "an adult who keeps reopening and finishing doesn't flood a housemate's mailbox"
+    with scenarios {
+  play(() => {
+    Household { id, ann, .. } = finished_household()
+    mailed = mailed_by(
+      "you can submit",
+      () => for _ in 0..20 {
+        ann.send(Server.submitting.reopen(id))
+        ann.send(Server.submitting.finish(id))
+        wait(5s)
+      },
+    )
+
+    // Each of them has had one already.
+    expect mailed == ["ann", "ann", "bo", "bo"]
   })
 }
