@@ -1,4 +1,4 @@
-import server/scenarios { Checkpoint, anonymous, checkpoint, wait }
+import server/scenarios { Checkpoint, anonymous, checkpoint, set_peer, stored_rows, wait }
 import ./account { mailed_code, signed_in }
 import ./correcting { returning }
 import ./main { play }
@@ -79,5 +79,46 @@ test "an adult who keeps reopening and finishing doesn't flood a housemate's mai
 
     // Each of them has had one already.
     expect mailed == ["ann", "ann", "bo", "bo"]
+  })
+}
+
+type Press = finish | reopen | submit
+type Presses = List<(Bool, Press)> where 2 <= it.size <= 6
+
+// Ann presses if its Bool is true, and otherwise Bo does. Some are refused.
+fn press_all(household: Household, presses: Presses) {
+  for (is_ann, press) in presses {
+    adult = if is_ann { household.ann } else { household.bo }
+    reply = adult.post_call(match press {
+      :finish => Server.submitting.finish(household.id)
+      :reopen => Server.submitting.reopen(household.id)
+      :submit => Server.submitting.submit(household.id)
+    })
+
+    expect reply.status() is 200 | 400
+  }
+}
+
+test "whatever the adults keep pressing, only a few mails are queued or sent" (
+  presses: Presses,
+  is_relay_down: Bool,
+) with scenarios {
+  set_time_limit(5m)
+  play(() => {
+    household = finished_household()
+    mailed = mailed_by("", () => {
+      if is_relay_down { set_peer("smtp", :down, optional: true) }
+      for _ in 0..6 {
+        press_all(household, presses)
+        wait(5s)
+      }
+
+      // That's one for each adult, and one for the agent.
+      expect stored_rows().count(row => row.value.contains("recipient_id")) <= 3
+      set_peer("smtp", :ok)
+      wait(15m)
+    })
+
+    expect mailed.all(name => mailed.count(it => it == name) <= 3)
   })
 }
