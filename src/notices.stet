@@ -6,6 +6,7 @@ import smtp
 import server/backend { Tx }
 import server/jobs
 import server/mail
+import server/rate
 import ./application { Application }
 import ./mail_settings { Mailer }
 import ./state { database }
@@ -31,8 +32,11 @@ Notices is jobs.Queue {
   Value = Notice
 }
 
+// If the same mail is still waiting, this takes its place.
 pub fn tell(edit tx: Tx, saved: Application, recipient_id: Str, occasion: Occasion) {
-  Notices {}.add(edit tx, saved.id, Notice { occasion, application_id: saved.id, recipient_id })
+  owner = "{saved.id} {recipient_id} {occasion.name}"
+  Notices {}.remove_for(edit tx, owner)
+  Notices {}.add(edit tx, owner, Notice { occasion, application_id: saved.id, recipient_id })
 }
 
 pub fn tell_household(edit tx: Tx, saved: Application, occasion: Occasion) {
@@ -63,6 +67,28 @@ fn send(mailer: Mailer, site_url: Href, notice: Notice) {
     text: body(notice.occasion, saved.terms.property, link),
   }
 
+  // An applicant can cause this one at will, by reopening and finishing. The rest need the agent.
+  if notice.occasion is :ready {
+    deliver_sparingly(mailer, message, "{saved.id} {saved.round} {recipient.id}")
+  } else {
+    deliver(mailer, message)
+  }
+}
+
+const repeats = rate.Rate { name: "repeated mail", n: 1, per: 1h, burst: 3 }
+
+// Drops the mail if too many with this key have just been sent. A try that fails doesn't count.
+fn deliver_sparingly(mailer: Mailer, take message: smtp.Mail, key: Str) {
+  receipt = rate.try_charge(repeats, key, 1) else return
+  deliver(mailer, message) catch failure {
+    rate.refund(repeats, take receipt)
+    fail failure
+  }
+
+  rate.commit(take receipt)
+}
+
+fn deliver(mailer: Mailer, take message: smtp.Mail) {
   with mail.Transport = mailer.relay { jobs.require_sent(mail.try_send("", message)) }
 }
 

@@ -82,6 +82,23 @@ test "an adult who keeps reopening and finishing doesn't flood a housemate's mai
   })
 }
 
+test "tries that fail during an outage don't use up the mail that says they can submit"
+    with scenarios {
+  play(() => {
+    Household { id, ann, bo, .. } = new_household()
+    mailed = mailed_by("you can submit", () => {
+      set_peer("smtp", :down)
+      finish_at(ann, id, "Elm St")
+      finish_at(bo, id, "Oak St")
+      wait(10m)
+      set_peer("smtp", :ok)
+      wait(15m)
+    })
+
+    expect mailed == ["ann", "bo"]
+  })
+}
+
 type Press = finish | reopen | submit
 type Presses = List<(Bool, Press)> where 2 <= it.size <= 6
 
