@@ -139,3 +139,20 @@ test "whatever the adults keep pressing, only a few mails are queued or sent" (
     expect mailed.all(name => mailed.count(it => it == name) <= 3)
   })
 }
+
+test "after an outage, nobody is asked to correct an application that has been withdrawn"
+    with scenarios {
+  play(() => {
+    Household { id, rita, .. } = submitted_household()
+    mailed = mailed_by("withdrawn", () => {
+      set_peer("smtp", :down)
+      rita.send(returning(rita, id))
+      wait(5m)
+      rita.send(Server.reviewing.withdraw(seen_by(rita, id)))
+      set_peer("smtp", :ok)
+      wait(15m)
+    })
+
+    expect mailed == ["ann", "bo"]
+  })
+}
