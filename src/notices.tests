@@ -3,8 +3,9 @@ import ./account { mailed_code, signed_in }
 import ./correcting { returning }
 import ./main { play }
 import ./managing { asking_for, removing }
+import ./my_part
 import ./opening { Household, invitee, new_household, terms_for }
-import ./reviewing { seen_by, submitted_household }
+import ./reviewing { parts_for, seen_by, submitted_household }
 import ./submitting { finish_at, finished_household }
 import ./reset
 
@@ -154,5 +155,46 @@ test "after an outage, nobody is asked to correct an application that has been w
     })
 
     expect mailed == ["ann", "bo"]
+  })
+}
+
+type Event = presses(Presses) | more_years | reminder | return_entry | acceptance | withdrawal
+type Events = List<Event> where 2 <= it.size <= 6
+
+// Some of these are refused too.
+fn cause(household: Household, event: Event) {
+  Household { id, rita, .. } = household
+  _ = match event {
+    :presses(presses) => return press_all(household, presses)
+    :more_years => rita.post_call(asking_for(id, 3))
+    :reminder => rita.post_call(Server.managing.remind(id, "ann@example.com"))
+    :return_entry if parts_for(rita, id).is_empty() => return
+    :return_entry => rita.post_call(returning(rita, id))
+    :acceptance => rita.post_call(Server.reviewing.accept(seen_by(rita, id)))
+    :withdrawal => rita.post_call(Server.reviewing.withdraw(seen_by(rita, id)))
+  }
+}
+
+test "a mail that was delayed agrees with the screen that it links to" (events: Events)
+    with scenarios {
+  set_time_limit(5m)
+  play(() => {
+    household = finished_household()
+    wait(1m)
+    since = checkpoint()
+    set_peer("smtp", :down, optional: true)
+    for event in events { cause(household, event) }
+    set_peer("smtp", :ok)
+    wait(15m)
+
+    anns = household.ann.send(Server.my_part.get(household.id))
+    stage = anns.overview.stage
+    for sent in since.outgoing_calls("MAIL ann@example.com") {
+      expect stage != :submitted and sent.contains("was {stage.name}") == stage.is_closed()
+      if sent.contains("Your agent") { expect anns.may_change }
+      if sent.contains("you can submit") { expect anns.overview.adults.all(it => it.has_finished) }
+    }
+
+    expect since.outgoing_calls("MAIL rita@example.com").is_empty() == (stage != :submitted)
   })
 }
