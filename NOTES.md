@@ -57,5 +57,6 @@ What happens to an application:
 - An application shows each adult by the name that its agent typed. Only admins see all the accounts.
 - People are mailed when it's their turn, and when an application is closed. Mail never has an entry
   or a note in it. A reminder also renews an invitation that hasn't been used, and ends the old link.
+- A mail that has had to wait is dropped if what it asks for is no longer needed.
 - In one round, an adult is mailed that everyone has finished at most three times, and then once an
   hour. A restart begins that count again.

@@ -22,6 +22,17 @@ pub table Occasion | subject: Str {
   withdrawn        | "Your rental application was withdrawn"
 }
 
+// A mail may wait days for the relay, and by then the application can have moved on.
+fn Occasion.still_holds(self, saved: Application, recipient_id: Str) -> Bool {
+  match self {
+    :added | :more_years | :returned => saved.is_open_to(recipient_id)
+    :reminder => saved.stage.is_with_household()
+    :ready => saved.stage.is_with_household() and saved.has_everyone_finished()
+    :submitted => saved.stage is :submitted
+    :accepted | :withdrawn => true
+  }
+}
+
 data Notice { occasion: Occasion, application_id: Text, recipient_id: Text }
 Notice is Json { is_saved = true }
 
@@ -52,6 +63,7 @@ pub fn send_queued() {
 fn send(mailer: Mailer, site_url: Href, notice: Notice) {
   saved = database.state().applications.get(notice.application_id) else return
   recipient = database.members().get(notice.recipient_id) else return
+  if not notice.occasion.still_holds(saved, recipient.id) { return }
   is_adult = saved.has_adult(recipient.id)
   if recipient.disabled or not (is_adult or saved.is_managed_by(recipient.id, recipient.role)) {
     return

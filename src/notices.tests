@@ -158,14 +158,26 @@ test "after an outage, nobody is asked to correct an application that has been w
   })
 }
 
-type Event = presses(Presses) | more_years | reminder | return_entry | acceptance | withdrawal
+type Event =
+  | reopening
+  | finishing_again
+  | submission
+  | more_years
+  | reminder
+  | return_entry
+  | acceptance
+  | withdrawal
+
 type Events = List<Event> where 2 <= it.size <= 6
 
 // Some of these are refused too.
 fn cause(household: Household, event: Event) {
   Household { id, rita, .. } = household
   _ = match event {
-    :presses(presses) => return press_all(household, presses)
+    :reopening => return press_all(household, [(true, :reopen), (false, :reopen)])
+    :finishing_again =>
+      return press_all(household, [(true, :reopen), (true, :finish), (false, :finish)])
+    :submission => household.ann.post_call(Server.submitting.submit(id))
     :more_years => rita.post_call(asking_for(id, 3))
     :reminder => rita.post_call(Server.managing.remind(id, "ann@example.com"))
     :return_entry if parts_for(rita, id).is_empty() => return
