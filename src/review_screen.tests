@@ -63,6 +63,7 @@ test "the agent withdraws an application, and its adults can no longer add to it
     office.click("Withdraw")
     expect becomes_true(15s, () => anns.is_visible("This application is closed"))
     expect not anns.is_visible("Add a home")
+    expect anns.count(css("main button")) == 0
   })
 }
 
