@@ -1,11 +1,14 @@
 // Scenes of an adult filling in their part, through the page.
+import calls { Edit }
 import test_tabs { BrowserTab, css }
 import server/scenarios { becomes_true, wait }
+import ../share/entries { home_at }
+import ./application { Stage }
 import ./correcting { replying, resubmit, returning }
 import ./main { play }
 import ./my_part { entries_of }
 import ./opening { Household, new_household }
-import ./reviewing { submitted_household }
+import ./reviewing { seen_by, submitted_household }
 import ./submitting { finish_at, finished_household, stage_for }
 
 with scenarios, test_tabs
@@ -241,5 +244,25 @@ test "a reply that was typed for one note isn't saved as the answer to a later o
     laptop.type("Your reply", "No.")
     laptop.click("Save")
     expect laptop.texts(css(".quote")) == ["rita: Were you evicted?", "You: No."]
+  })
+}
+
+test "an application that's no longer with the household has nothing to press" {
+  set_time_limit(2m)
+  play(() => {
+    Household { id, rita, ann, .. } = submitted_household()
+    stage = each(Stage.submitted, Stage.accepted, Stage.withdrawn)
+    if stage is :accepted { rita.send(Server.reviewing.accept(seen_by(rita, id))) }
+    if stage is :withdrawn {
+      // This is the only way to be left with a note, a gap and an overlap.
+      rita.send(returning(rita, id))
+      shortened = Edit.of(home_at("Elm St", "2024-01"), home_at("Elm St", "2026-01"))
+      _ = ann.send(Server.my_part.change_home(id, 1, shortened))
+      ann.send(Server.my_part.add_home(id, home_at("Fir St", "2026-06")))
+      rita.send(Server.reviewing.withdraw(seen_by(rita, id)))
+    }
+
+    tab = ann.open_tab("/apply/{id}")
+    expect listed(tab).has("Elm St") and tab.count(css("main button")) == 0
   })
 }
