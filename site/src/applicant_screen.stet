@@ -90,7 +90,7 @@ view Coverage(part: Part) {
         </span>
       }
     </div>
-    <Timeline entered={part.entries} period={@period}/>
+    <Timeline entered={part.entries} period={@period} links_to_questions={part.may_change}/>
     <Legend standings={coverage.Standing.all}/>
   </div>
 }

@@ -6,8 +6,9 @@ import ../../share/timeline { Stretch }
 import ../../src/reviewing { SubmittedPart }
 import ./entry_card { latest_first }
 
-// One adult's homes, above a strip that shows what those add up to.
-pub view Timeline(entered: List<Entry>, period: Span) {
+// One adult's homes, above a strip that shows what those add up to. `links_to_questions` is for a
+// screen that lists the open ones.
+pub view Timeline(entered: List<Entry>, period: Span, links_to_questions: Bool = false) {
   live stretches = timeline.stretches(entered, period)
 
   <div class="chart" role="group" aria-label="Timeline">
@@ -26,7 +27,7 @@ pub view Timeline(entered: List<Entry>, period: Span) {
         />
       </Lane>
     }
-    <Strip label="Every month" stretches={@stretches} period={period}/>
+    <Strip label="Every month" stretches={@stretches} period={period} links_to_questions={links_to_questions}/>
   </div>
 }
 
@@ -76,7 +77,7 @@ view Backdrop(stretches: List<Stretch>, period: Span) {
   for year in period.by_year() key year.first { <Block class="year" span={year} period={period}/> }
 }
 
-view Strip(label: Str, stretches: List<Stretch>, period: Span) {
+view Strip(label: Str, stretches: List<Stretch>, period: Span, links_to_questions: Bool = false) {
   <Lane label={label} period={period}>
     for stretch in stretches key stretch.span.first {
       standing = stretch.situation.standing
@@ -87,9 +88,9 @@ view Strip(label: Str, stretches: List<Stretch>, period: Span) {
         period={period}
         data-tip={description}
       >
-        if standing.is_settled {
+        if standing.is_settled or not links_to_questions {
           <span class="sr-only">{description}</span>
-          if standing != :home { <span class="sign" aria-hidden="true">"✓"</span> }
+          if standing != :home { <span class="sign" aria-hidden="true">if standing.is_settled { "✓" } else { "?" }</span> }
         } else {
           // This leads to the question's card in questions.stet.
           <button
