@@ -20,7 +20,7 @@ The proofs are about calls that return. They trust Stet's store, and its sign-in
 - Only an adult changes their draft, and only while their part is open. It's erased when the agent removes them, and only then.
 - A submission is saved only as one of the household submits. It's a fresh copy of each adult's draft, less the explanations that are no longer needed, and it never changes.
 - Only an agent opens an application. Only its agent accepts, returns or withdraws it, and then only from the right stage. One that's accepted or withdrawn never changes.
-- An entry that's returned to an adult is one of their own, from the latest submission.
+- An entry that's returned to an adult is one of their own, from the latest submission. Its note is never changed or dropped while they're on the application.
 
 **Finishing.** Whoever has finished has explained every month, and has changed, removed or replied to each entry that was returned to them. So none reaches the next submission unanswered. Every mutation is proved to keep that true (src/validity.stet). It isn't checked on every write, but a new release checks the saved rows, and won't start on any that break it.
 

@@ -222,3 +222,13 @@ pub fn notes_quote_their_adult(before: State, after: State) -> Bool {
     })
   })
 }
+
+// Otherwise an adult could finish by losing a note, and not by answering it.
+pub fn notes_stay(before: State, after: State) -> Bool {
+  after.corrections.all_changes(before.corrections, (key, earlier, later) => {
+    (id, _, adult_id) = key
+    if after.applications.get(id)?.has_adult(adult_id) == false { return true }
+    notes = inside(later, adult_id) else []
+    (inside(earlier, adult_id) else []).all(note => notes.has(note))
+  })
+}

@@ -167,6 +167,10 @@ pub State is saved_state.Stored {
     )
     proved require kept_quotes
 
+    kept_notes =
+      tx.keeps_rule("a note stays for as long as its adult does", rules.notes_stay(before, after))
+    proved require kept_notes
+
     if not tx.skips_proof {
       proved require if before.is_valid() { after.is_valid() }
     }

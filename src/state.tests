@@ -323,6 +323,22 @@ test "a note doesn't quote what its adult submitted before they were last added"
   expect broken_rule(before, "rita", return_anns_home).contains("its own adult")
 }
 
+test "a note stays for as long as its adult does" {
+  var before = reopened_for_ann(:returned)
+  return_anns_home(edit before)
+  rule = broken_rule(before, "rita", db => db.corrections.remove(("flat", 1, "ann")))
+  expect rule.contains("a note stays")
+  expect rule == broken_rule(before, "rita", db => {
+    db.corrections.put(("flat", 1, "ann"), Private("ann", List<Correction>()))
+  })
+
+  expect "" == broken_rule(before, "rita", db => {
+    db.corrections.remove(("flat", 1, "ann"))
+    db.histories.remove(("flat", "ann"))
+    _ = db.applications.update("flat", saved => saved.adults.retain(adult => adult.id != "ann"))
+  })
+}
+
 test "a draft is erased only along with its adult" {
   var before = state_at(:open)
   write_history(edit before, "ann", "ann")
