@@ -7,8 +7,9 @@ import ../share/entries { home_at }
 import ./account { signed_in }
 import ./correcting { replying, returning }
 import ./main { play }
+import ./managing
 import ./my_part { entries_of, questions_for }
-import ./opening { Household, new_household }
+import ./opening { Household, invitee, Invitee, new_household }
 import ./reviewing { submitted_household }
 import ./submitting { finish_at }
 
@@ -67,5 +68,22 @@ test "a housemate can't tell what the agent's note says" with scenarios {
     bos_entry = Seen.of(entries_of(bo, id)[0])
     rita.send(Server.correcting.return_entry(id, "bo@example.com", bos_entry, "Which floor?"))
     bo.send(replying(bo, id, "The first."))
+  })
+}
+
+// The proofs count an application's own row as known, and the addresses are in that.
+test "an adult can't tell what a housemate's email address is" with scenarios {
+  set_time_limit(5m)
+  two_worlds.run(play, worlds => {
+    Household { id, rita, bo, .. } = new_household()
+    elsewhere = Invitee { ..invitee("Cy"), email: invitee("cz").email }
+    _ = worlds.secretly_either(
+      owner: rita,
+      outsiders: [copy bo],
+      () => rita.post_call(Server.managing.add_adult(id, invitee("Cy"))),
+      () => rita.post_call(Server.managing.add_adult(id, elsewhere)),
+    )
+
+    use_own_part(bo, id)
   })
 }
