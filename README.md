@@ -33,7 +33,7 @@ The proofs are about calls that return. They trust Stet's store, and its sign-in
 **Fair requests work.** While their part is open, an adult can answer any question that the server has for them, and can finish once nothing is left. Any adult can submit once all have finished. A new home or answer goes into the draft as it was sent. An adult is sent the entries that would be submitted for them, and the agent those of the latest submission, for each adult who is still applying. She can accept only the round that she read.
 
 **Privacy.** Hidden from someone are everyone else's drafts, and, unless they're its agent, an application's submissions and the notes to its other adults. So the agent never reads a draft.
-- No reply or refusal depends on those, or on whether they exist. That's proved for the three queries about applications (src/privacy.stet) and for 14 mutations (src/mutation_privacy.stet). A new export needs a proof of its own.
+- No reply or refusal depends on those, or on whether they exist. That's proved for the three queries about applications (src/privacy.stet) and for 14 mutations (src/mutation_privacy.stet). A new export needs a proof of its own, and test/privacy_proofs.py fails if no proof calls it.
 - For the other three, which open an application, add an adult and send a reminder, the compiler checks that they never look inside a private row. It also checks that only five functions anywhere can (src/main.stet).
 - The lookup that calls begin with refuses a stranger just as if there were no such application.
 - These proofs leave out timing, panics, mail and the exports for accounts. They count the application's own row as known, with its email addresses, and they can't stop an agent from typing a housemate's address into a note.
