@@ -12,9 +12,18 @@
   withdraw an application, which closes it with no verdict.
 - **Who takes over from an agent who leaves?** Nobody can. An admin who could hand an application on
   could use that to read it, even a housemate's. She should decide or withdraw hers before she goes.
+  If she doesn't, the household isn't told, can still submit, and never gets an answer.
 - **Does a returned entry need an answer if the agent no longer asks for it?** No. If she asks for
   fewer years, a returned explanation of the dropped months counts as removed. Removing an adult drops
   the notes that were waiting for them, even if she then adds them again.
+- **Is an adult asked again if a gap that they had explained and then filled comes back?** Not if the
+  old explanation is still there, which it is until they next explain something. It comes back too,
+  even in a later round, so that a mistyped date loses nothing. Finishing could erase it instead.
+- **Does the household have to agree if the agent changes the property or the adults?** No. Whoever has
+  finished stays finished and isn't told, and a Submit that's pressed on an older screen goes through.
+  Such a change could reopen everyone's part instead.
+- **May a housemate know whose entry was returned?** They can tell, since only that adult goes back to
+  "Not finished". Hiding that would mean having everyone finish again.
 - **How long are applications kept?** For good. The brief gives no time after which to erase them.
 
 ## Rules that must always hold
@@ -23,7 +32,8 @@ Who may see and do what:
   those. Of a housemate they see the name and whether they've finished, and never what they entered.
 - An **agent** opens applications, and sees only her own. She reads what was submitted, and accepts it
   or returns entries. She's never an adult on an application of her own.
-- An **admin** is an agent who also manages accounts. That doesn't show them anyone's entries.
+- An **admin** is an agent who also manages accounts. That doesn't show them anyone's entries, though
+  withdrawing an invitation is refused if that person is on an application.
 - Anyone else can't tell that an application exists.
 
 What happens to an application:
@@ -38,14 +48,16 @@ What happens to an application:
 8. An application keeps its agent and the month in which it was opened, and always has an adult. Only
    its agent changes its terms or its adults, and no adult reopens a housemate's part.
 9. Whoever has finished has no month unexplained and no returned entry unanswered.
-10. An entry is returned only to the adult who submitted it.
+10. An entry is returned only to the adult who submitted it, and its note stays as long as they do.
+11. A reply is saved only as the answer to the note that its adult had read.
 
 ## Other rules that a user would notice
 - Nobody signs up. An admin invites agents, and an adult is invited when an agent adds them.
 - An application asks for 1 to 10 years, from 1 to 12 adults. An adult may enter up to 100 homes.
 - A home covers the month of moving in and the month of moving out. Neither may be in the future.
 - An explanation is about certain months and certain homes. If a gap grows, or a different set of
-  homes overlaps, the adult is asked again. One that's no longer needed isn't shown or submitted.
+  homes overlaps, the adult is asked about what it doesn't cover. One that's no longer needed isn't
+  shown or submitted. Any text that isn't blank will do, and it's for the agent to judge.
 - An adult who has finished can reopen their part until the household submits. Any adult may submit.
 - Returning an entry reopens that adult's part. They can't finish until they've changed the entry,
   removed it or replied. The agent then sees every entry that changed, whether she returned it or not.
@@ -57,6 +69,7 @@ What happens to an application:
 - An application shows each adult by the name that its agent typed. Only admins see all the accounts.
 - People are mailed when it's their turn, and when an application is closed. Mail never has an entry
   or a note in it. A reminder also renews an invitation that hasn't been used, and ends the old link.
+  But only an admin renews the invitation of an agent or an admin, under People.
 - A mail that has had to wait is dropped if what it asks for is no longer needed.
 - In one round, an adult is mailed that everyone has finished at most three times, and then once an
   hour. A restart begins that count again.

@@ -22,7 +22,7 @@ The proofs are about calls that return. They trust Stet's store, and its sign-in
 - Only an agent opens an application. Only its agent accepts, returns or withdraws it, and then only from the right stage. One that's accepted or withdrawn never changes.
 - An entry that's returned to an adult is one of their own, from the latest submission. Its note is never changed or dropped while they're on the application.
 
-**Finishing.** Whoever has finished has explained every month, and has changed, removed or replied to each entry that was returned to them. So none reaches the next submission unanswered. Every mutation is proved to keep that true (src/validity.stet). It isn't checked on every write, but a new release checks the saved rows, and won't start on any that break it.
+**Finishing.** Whoever has finished has explained every month, and has changed, removed or replied to each entry that was returned to them. An explanation that's no longer needed counts as removed, and any edit counts as a change. Every mutation is proved to keep that true (src/validity.stet). It isn't checked on every write, but a new release checks the saved rows, and won't start on any that break it.
 
 **Months** (share/):
 - A home covers the months from moving in to moving out, both included. An explanation covers just its own months, and only for the homes that it names.
@@ -30,7 +30,7 @@ The proofs are about calls that return. They trust Stet's store, and its sign-in
 - An adult is asked about just the months that stop them finishing, each of them once. An answer settles its months and no others.
 - Leaving out the explanations that aren't needed keeps every home, and leaves each required month as well accounted for as it was.
 
-**Fair requests work.** While their part is open, an adult can answer any question that the server has for them, and can finish once nothing is left. Any adult can submit once all have finished. A new home or answer goes into the draft as it was sent. An adult is sent the entries that would be submitted for them, and the agent those of the latest submission, for each adult who is still applying. She can accept only the round that she read.
+**Fair requests work.** While their part is open, an adult can answer any question that the server has for them, and can finish once nothing is left. Any adult can submit once all have finished. A new home or answer goes into the draft as it was sent. An adult is sent the entries that would be submitted for them, and the agent those of the latest submission, for each adult who is still applying and isn't marked as a newcomer. She can accept only the round that she read, and a reply is saved only under a note with the words that its adult read.
 
 **Privacy.** Hidden from someone are everyone else's drafts, and, unless they're its agent, an application's submissions and the notes to its other adults. So the agent never reads a draft.
 - No reply or refusal depends on those, or on whether they exist. That's proved for the three queries about applications (src/privacy.stet) and for 14 mutations (src/mutation_privacy.stet). A new export needs a proof of its own, and test/privacy_proofs.py fails if no proof calls it.
@@ -42,9 +42,9 @@ The proofs are about calls that return. They trust Stet's store, and its sign-in
 - That only an agent sets someone else's name.
 
 ## What's only tested
-- What the privacy proofs leave out, apart from timing. src/access.tests has strangers try each export, and src/privacy.tests plays scenes twice with different secrets. Both print the few calls that they can't make up arguments for.
+- What the privacy proofs leave out, apart from timing. src/access.tests has strangers try each export, and src/privacy.tests plays scenes twice with different secrets. That includes a housemate's email address. Both print the few calls that they can't make up arguments for.
 - That the other fair requests are accepted and do what was asked, the limit of 12 adults, and that no move is in the future.
-- Which notes and changes each side is shown. Comparing two lists of entries is proved to miss no change, but picking the two is only tested.
+- Which notes and changes each side is shown. Comparing two lists of entries is proved to miss no change, but picking the two is only tested, and so is marking an adult who is added again as a newcomer (src/rounds.tests).
 - That the page asks the same questions as the server, and all that it shows.
 - The mail and the accounts.
 - That the largest household goes through on the built server (test/largest_household.py, which needs Python 3.9).
@@ -58,6 +58,6 @@ Stet's pages are experimental.
 For a hosting service, run `stet release --verify --target x86_64-linux-gnu` and then `stet deploy docker`, which adds a Dockerfile and out/backup. Ship everything in out/, and give it these settings. `stet doc DEPLOY BACKUPS` has the rest.
 - HOST=0.0.0.0 serves other machines, and PORT is 8080 by default. HOSTS lists the names that people call it by, separated by commas, such as notes.example.com or a router's nas.lan or nas.fritz.box. The server refuses any other, apart from an address or a local name such as localhost.
 - STET_BEHIND_PROXY=https says that a proxy in front of it handles TLS. With no proxy, as on a local network, set it to `none`. Passwords and cookies then travel unencrypted.
-- DATA is the folder that it saves in, which has to be on a disk that lasts. After the first start, set DATA_THERE=1, so that it won't start empty if that disk is missing. Back it up with `out/backup --from FOLDER --to NEW_FOLDER`, and never with cp.
+- DATA is the folder that it saves in, which has to be on a disk that lasts. After the first start, set DATA_THERE=1, so that it won't start empty if that disk is missing. Back it up with `out/backup --from FOLDER --to NEW_FOLDER`, and never with cp. Do that before an upgrade too, since an earlier release may refuse what a later one has saved.
 - ADMIN_EMAIL and ADMIN_PASSWORD add an admin. Use an address that's yours, since its mail can reset the password. If no admin can sign in, a new address adds another.
 - SMTP is the mail relay's HOST:PORT, and SMTP_LOGIN is user:password@HOST if it needs a login. MAIL_FROM is the sender's address, and SITE_URL is where a mail's links lead.
