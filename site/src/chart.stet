@@ -27,7 +27,12 @@ pub view Timeline(entered: List<Entry>, period: Span, links_to_questions: Bool =
         />
       </Lane>
     }
-    <Strip label="Every month" stretches={@stretches} period={period} links_to_questions={links_to_questions}/>
+    <Strip
+      label="Every month"
+      stretches={@stretches}
+      period={period}
+      links_to_questions={links_to_questions}
+    />
   </div>
 }
 
@@ -90,7 +95,11 @@ view Strip(label: Str, stretches: List<Stretch>, period: Span, links_to_question
       >
         if standing.is_settled or not links_to_questions {
           <span class="sr-only">{description}</span>
-          if standing != :home { <span class="sign" aria-hidden="true">if standing.is_settled { "✓" } else { "?" }</span> }
+          if standing != :home {
+            <span class="sign" aria-hidden="true">
+              if standing.is_settled { "✓" } else { "?" }
+            </span>
+          }
         } else {
           // This leads to the question's card in questions.stet.
           <button
