@@ -1,37 +1,14 @@
 # Notes
 
 ## Open questions about the spec
-- **Is the month of a move an overlap?** The brief says to ask about every overlap, so it is. One
-  press answers it: "That's the month I moved".
-- **Does an unexplained overlap stop a submission, as a gap does?** Yes. A month is *unexplained* if
-  it has no home or several, and the adult hasn't said why.
-- **Which months are required?** Twelve for each year, ending with the month (in UTC) in which the
-  application was opened. They don't move on with the calendar, so waiting never opens a new gap.
-- **May the agent read a draft?** No. She reads only what the household has submitted.
-- **May an agent turn a household down?** The brief has only accepting and returning. She can also
-  withdraw an application, which closes it with no verdict.
-- **Who takes over from an agent who leaves?** Nobody can. An admin who could hand an application on
-  could use that to read it, even a housemate's. She should decide or withdraw hers before she goes.
-  If she doesn't, the household isn't told, can still submit, and never gets an answer.
-- **Does a returned entry need an answer if the agent no longer asks for it?** No. If she asks for
-  fewer years, a returned explanation of the dropped months counts as removed. Removing an adult drops
-  the notes that were waiting for them, even if she then adds them again.
-- **Is an adult asked again if a gap that they had explained and then filled comes back?** Not if the
-  old explanation is still there, which it is until they next explain something. It comes back too,
-  even in a later round, so that a mistyped date loses nothing. Finishing could erase it instead.
-- **Does the household have to agree if the agent changes the property or the adults?** No. Whoever has
-  finished stays finished and isn't told, and a Submit that's pressed on an older screen goes through.
-  Such a change could reopen everyone's part instead.
-- **May a housemate know whose entry was returned?** They can tell, since only that adult goes back to
-  "Not finished". Hiding that would mean having everyone finish again.
-- **How long are applications kept?** For good. The brief gives no time after which to erase them.
+There are none.
 
 ## Rules that must always hold
 Who may see and do what:
 - An **applicant** sees the applications that they're on, their own entries, and the agent's notes on
   those. Of a housemate they see the name and whether they've finished, and never what they entered.
-- An **agent** opens applications, and sees only her own. She reads what was submitted, and accepts it
-  or returns entries. She's never an adult on an application of her own.
+- An **agent** opens applications, and sees only her own. She reads what was submitted, and never a
+  draft, and accepts it or returns entries. She's never an adult on an application of her own.
 - An **admin** is an agent who also manages accounts. That doesn't show them anyone's entries, though
   withdrawing an invitation is refused if that person is on an application.
 - Anyone else can't tell that an application exists.
@@ -54,7 +31,11 @@ What happens to an application:
 ## Other rules that a user would notice
 - Nobody signs up. An admin invites agents, and an adult is invited when an agent adds them.
 - An application asks for 1 to 10 years, from 1 to 12 adults. An adult may enter up to 100 homes.
+- Twelve months are required for each year, ending with the month (in UTC) in which the application
+  was opened. They don't move on with the calendar, so waiting never opens a new gap.
 - A home covers the month of moving in and the month of moving out. Neither may be in the future.
+- A month is *unexplained* if it has no home or several, and the adult hasn't said why. So the month
+  of a move is an overlap, and one press answers it: "That's the month I moved".
 - An explanation is about certain months and certain homes. If a gap grows, or a different set of
   homes overlaps, the adult is asked about what it doesn't cover. One that's no longer needed isn't
   shown or submitted. Any text that isn't blank will do, and it's for the agent to judge.
@@ -62,10 +43,18 @@ What happens to an application:
 - Returning an entry reopens that adult's part. They can't finish until they've changed the entry,
   removed it or replied. The agent then sees every entry that changed, whether she returned it or not.
   All of a newcomer's entries are listed as added.
+- Only that adult goes back to "Not finished", so housemates can tell whose entry was returned.
+- A returned entry needs no answer once the agent stops asking for it. If she asks for fewer years, a
+  returned explanation of the dropped months counts as removed. Removing an adult drops the notes that
+  were waiting for them, even if she then adds them again.
 - A reply is refused once if its note, its entry or an earlier reply has changed since it was shown.
 - The agent can change the household and the years while the application is with the household.
   Asking for more years reopens everyone's part. Removing an adult erases their draft. If she adds
   them again they're a newcomer, and she isn't shown what they submitted before.
+- An agent can't turn a household down. She can withdraw an application, which closes it with no verdict.
+- Nobody takes over from an agent who leaves, since an admin who could hand an application on could use
+  that to read it.
+- Applications are kept for good.
 - An application shows each adult by the name that its agent typed. Only admins see all the accounts.
 - People are mailed when it's their turn, and when an application is closed. Mail never has an entry
   or a note in it. A reminder also renews an invitation that hasn't been used, and ends the old link.
