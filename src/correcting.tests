@@ -6,7 +6,7 @@ import ./main { play }
 import ./my_part { entries_of }
 import ./opening { Household }
 import ./reviewing { parts_for, seen_by, submitted_household }
-import ./submitting { finish_at, finished_household, stage_for }
+import ./submitting { finish_at, finished_household, finishing, stage_for }
 
 // The call that returns the first adult's first entry.
 pub fn returning(agent: TestClient, id: Str, note: Remark = "Which number?") -> ExportCall<()> {
@@ -20,7 +20,7 @@ pub fn replying(adult: TestClient, id: Str, text: Remark) -> ExportCall<()> {
 }
 
 pub fn resubmit(adult: TestClient, id: Str) {
-  adult.send(Server.submitting.finish(id))
+  adult.send(finishing(adult, id))
   adult.send(Server.submitting.submit(id))
 }
 
@@ -33,7 +33,7 @@ test "a returned entry reopens only its adult's part, until they correct it" wit
     bos = bo.send(Server.my_part.get(id))
     expect bos.overview.adults.map(it => it.has_finished) == [false, true]
       and bos.returned.is_empty()
-    expect ann.send(Server.submitting.finish(id)) fails e and e.message.contains("“Elm St”")
+    expect ann.send(finishing(ann, id)) fails e and e.message.contains("“Elm St”")
     expect rita.send(Server.reviewing.accept(seen_by(rita, id))) fails e
       and e.message.contains("with the household")
 
@@ -63,7 +63,7 @@ test "a reply answers the note that it was written for, and not a later one" wit
     resubmit(ann, id)
     expect parts_for(rita, id)[0].revisions[0].reply == "It has none."
     rita.send(returning(rita, id, "Are you sure?"))
-    expect ann.send(Server.submitting.finish(id)) fails e and e.message.contains("“Elm St”")
+    expect ann.send(finishing(ann, id)) fails e and e.message.contains("“Elm St”")
   })
 }
 
@@ -75,7 +75,7 @@ test "a correction can't leave a gap, and the agent is shown everything that cha
     bo.send(Server.submitting.reopen(id))
     for adult in [copy ann, bo] {
       adult.send(Server.my_part.remove(id, Seen.of(entries_of(adult, id)[0])))
-      expect adult.send(Server.submitting.finish(id)) fails e and e.message.contains("24 months")
+      expect adult.send(finishing(adult, id)) fails e and e.message.contains("24 months")
       finish_at(adult, id, "Fir St")
     }
 

@@ -6,7 +6,7 @@ import ./managing { asking_for, removing }
 import ./my_part
 import ./opening { Household, invitee, new_household, terms_for }
 import ./reviewing { parts_for, seen_by, submitted_household }
-import ./submitting { finish_at, finished_household }
+import ./submitting { finish_at, finished_household, finishing }
 import ./reset
 
 // Returns who is mailed because of `step`. Each mail has to have `words`, and no entry or note.
@@ -33,7 +33,7 @@ test "each step is mailed to those whose turn it is" with scenarios {
     expect mailed_by("needs more", () => _ = rita.send(asking_for(id, 3))) == ["ann", "bo"]
     expect mailed_by("", () => finish_at(ann, id, "Elm St")).is_empty()
     expect mailed_by("/apply/{id}", () => finish_at(bo, id, "Oak St")) == ["ann", "bo"]
-    expect mailed_by("", () => bo.send(Server.submitting.finish(id))).is_empty()
+    expect mailed_by("", () => bo.send(finishing(bo, id))).is_empty()
     expect mailed_by("/review/{id}", () => bo.send(Server.submitting.submit(id))) == ["rita"]
     expect mailed_by("correction", () => rita.send(returning(rita, id))) == ["ann"]
     expect mailed_by("you can submit", () => rita.send(removing(rita, id, 0))) == ["bo"]
@@ -73,7 +73,7 @@ test "an adult who keeps reopening and finishing doesn't flood a housemate's mai
       "you can submit",
       () => for _ in 0..20 {
         ann.send(Server.submitting.reopen(id))
-        ann.send(Server.submitting.finish(id))
+        ann.send(finishing(ann, id))
         wait(5s)
       },
     )
@@ -108,7 +108,7 @@ fn press_all(household: Household, presses: Presses) {
   for (is_ann, press) in presses {
     adult = if is_ann { household.ann } else { household.bo }
     reply = adult.post_call(match press {
-      :finish => Server.submitting.finish(household.id)
+      :finish => finishing(adult, household.id)
       :reopen => Server.submitting.reopen(household.id)
       :submit => Server.submitting.submit(household.id)
     })

@@ -11,7 +11,7 @@ import ./managing
 import ./my_part { entries_of, questions_for }
 import ./opening { Household, invitee, Invitee, new_household }
 import ./reviewing { submitted_household }
-import ./submitting { finish_at }
+import ./submitting { finish_at, finishing }
 
 // The test can't make up working arguments for these calls, so an outsider sends them in the scene.
 fn use_own_part(adult: TestClient, id: Str) {
@@ -48,7 +48,7 @@ test "the adult who submits can't tell what a housemate entered" with scenarios 
       () => ann.post_call(Server.my_part.explain(id, questions_for(ann, id)[0], "In a shelter")),
     )
 
-    ann.send(Server.submitting.finish(id))
+    ann.send(finishing(ann, id))
     use_own_part(bo, id)
     bo.send(Server.submitting.submit(id))
   })

@@ -7,7 +7,7 @@ import ./main { play }
 import ./my_part { questions_for }
 import ./opening { Household, new_household }
 import ./reviewing { submitted_household }
-import ./submitting { finish_at, stage_for }
+import ./submitting { finish_at, finishing, stage_for }
 
 with scenarios, test_tabs
 
@@ -19,7 +19,7 @@ fn submit_untidy_history(household: Household) {
   ann.send(Server.my_part.add_home(id, home_at("Ash St", "2025-11", "2026-06")))
   ann.send(Server.my_part.explain(id, questions_for(ann, id)[0], "I had two leases."))
   ann.send(Server.my_part.explain(id, questions_for(ann, id)[0], "I was in Peru."))
-  ann.send(Server.submitting.finish(id))
+  ann.send(finishing(ann, id))
   finish_at(bo, id, "Oak St")
   bo.send(Server.submitting.submit(id))
 }

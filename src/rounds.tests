@@ -10,7 +10,7 @@ import ./managing { removing }
 import ./my_part { entries_of }
 import ./opening { Household, invitee }
 import ./reviewing { parts_for, submitted_household, SubmittedPart }
-import ./submitting { stage_for }
+import ./submitting { finishing, stage_for }
 
 table Who | label: Str {
   ann     | "Ann"
@@ -100,7 +100,7 @@ fn Rounds.resubmit(edit self) {
       @old_replies.push(adult.new_call(reply))
     }
 
-    adult.send(Server.submitting.finish(@id))
+    adult.send(finishing(adult, @id))
   }
 
   read_before = parts_for(@rita, @id)

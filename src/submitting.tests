@@ -1,3 +1,4 @@
+import calls { ExportCall }
 import tasks
 import server/scenarios { TestClient }
 import ../share/entries { home_at, Street }
@@ -7,10 +8,13 @@ import ./my_part { questions_for }
 import ./opening { Household, new_household }
 import ./people { invited }
 
+// The call that "I've finished" makes, from the adult's screen as it is now.
+pub fn finishing(_adult: TestClient, id: Str) -> ExportCall<()> { Server.submitting.finish(id) }
+
 // Enters one home that covers every month, and finishes.
 pub fn finish_at(adult: TestClient, id: Str, street: Street) {
   adult.send(Server.my_part.add_home(id, home_at(street, "2024-01")))
-  adult.send(Server.submitting.finish(id))
+  adult.send(finishing(adult, id))
 }
 
 pub fn finished_household() -> Household {
@@ -30,12 +34,12 @@ test "an adult can't finish with a gap or an overlap unexplained" with scenarios
     ann.send(Server.my_part.add_home(id, home_at("Elm St", "2025-06", "2026-01")))
     ann.send(Server.my_part.add_home(id, home_at("Oak St", "2026-01")))
     for left in ["3 months", "1 month"] {
-      expect ann.send(Server.submitting.finish(id)) fails e
+      expect ann.send(finishing(ann, id)) fails e
         and e.message == "You still have {left} to explain."
       ann.send(Server.my_part.explain(id, questions_for(ann, id)[0], "There's a reason."))
     }
 
-    ann.send(Server.submitting.finish(id))
+    ann.send(finishing(ann, id))
   })
 }
 
@@ -60,7 +64,7 @@ test "a finished part has to be reopened to change it, and a submitted one can't
     expect ann.send(adding) fails e and e.message.contains("Reopen it")
     ann.send(Server.submitting.reopen(id))
     ann.send(adding)
-    ann.send(Server.submitting.finish(id))
+    ann.send(finishing(ann, id))
     ann.send(Server.submitting.submit(id))
     for call in [adding, Server.submitting.reopen(id), Server.submitting.submit(id)] {
       expect ann.send(call) fails e and e.message.contains("has been submitted")
