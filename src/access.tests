@@ -56,7 +56,7 @@ fn set_up_users(name: Str) -> Customer {
   ((agent, _), signed_out, admin) =
     (invited(name, :agent), joined("old-{name}"), signed_in("admin"))
   expect signed_out.post("/_calls/sign_out", "").status() == 204
-  (id, adults) = open_for(agent, ["adult-{name}", "left-{name}"], property: "Flat {name}")
+  (id, adults) = open_for(agent, ["adult-{name}", "left-{name}"], terms: terms_for("Flat {name}"))
   fill_in(adults[0], id, name)
   agent.send(Server.managing.add_adult(id, invitee("extra-{name}")))
   agent.send(removing(agent, id, 2))

@@ -27,6 +27,12 @@ fn mailed_by(words: Str, step: fn()) -> List<Text> {
   recipients
 }
 
+// The first line of each mail that they've been sent, which in a notice is its subject.
+pub fn subjects_for(name: Str, since: Checkpoint) -> List<Text> {
+  wait(1m)
+  since.outgoing_calls("MAIL {name}@example.com").map(sent => Text(sent.body.lines()[0]))
+}
+
 test "each step is mailed to those whose turn it is" with scenarios {
   play(() => {
     Household { id, rita, ann, bo } = new_household()

@@ -1,7 +1,7 @@
 // Other scenes begin with `new_household`. They start in March 2027, so its two years run from
 // April 2025.
 import email { Email }
-import server/scenarios { TestClient, anonymous, checkpoint, kill, start, wait }
+import server/scenarios { TestClient, anonymous, checkpoint, kill, move_clock, start, wait }
 import ./account { mailed_code, signed_in }
 import ./application { Property, UserName }
 import ./applications
@@ -26,10 +26,10 @@ pub fn terms_for(property: Str = "Flat 4") -> Terms {
 pub fn open_for(
   agent: TestClient,
   names: [Text],
-  property: Str = "Flat 4",
+  terms: Terms = terms_for(),
 ) -> (Text, List<TestClient>) {
   since = checkpoint()
-  id = agent.send(Server.opening.open(terms_for(property), names.map(name => invitee(name))))
+  id = agent.send(Server.opening.open(terms, names.map(name => invitee(name))))
   var adults = List<TestClient>()
   for name in names {
     anonymous().send(Server.reset.set_password(mailed_code(name, since), "a-password"))
@@ -44,6 +44,17 @@ pub fn new_household() -> Household {
   (rita, _) = invited("rita", :agent)
   (id, adults) = open_for(rita, ["Ann", "Bo"])
   Household { id, rita, ann: adults[0], bo: adults[1] }
+}
+
+pub const elm_street = Terms { property: "4 Elm St", years: 1 }
+
+// Rita opens this one in January 2027, so its year runs from February 2026. Returns its id, and a
+// client for her and for each adult.
+pub fn open_elm_street(names: [Text]) -> (Text, TestClient, List<TestClient>) {
+  move_clock(24h * -52)
+  (rita, _) = invited("rita", :agent)
+  (id, adults) = open_for(rita, names, terms: elm_street)
+  (id, rita, adults)
 }
 
 test "an application is listed for its agent and its adults, and for nobody else" with scenarios {

@@ -1,0 +1,100 @@
+// What an adult agrees to by finishing, and what happens when the agent changes it.
+import calls { Edit }
+import test_tabs { BrowserTab, css }
+import server/scenarios { TestClient, checkpoint, wait }
+import ../share/entries { home_at }
+import ./application { Terms }
+import ./main { play }
+import ./managing { removing }
+import ./my_part { entries_of }
+import ./notices { subjects_for }
+import ./opening { elm_street, invitee, open_elm_street }
+import ./reviewing
+import ./submitting { finish_at, finishing }
+
+with scenarios, test_tabs
+
+const dock_road = Terms { property: "90 Dock Rd", years: 1 }
+const it_has_changed = "Your rental application has changed, so you need to finish again."
+
+fn who_has_finished(agent: TestClient, id: Str) -> List<Text> {
+  agent.send(Server.reviewing.get(id)).contacts.filter(it => it.has_finished).map(it => it.name)
+}
+
+test "changing the property has everyone finish again" {
+  play(() => {
+    (id, rita, [ann, bo]) = open_elm_street(["Ann", "Bo"]) else panic("there are two")
+    finish_at(ann, id, "1 Oak")
+    finish_at(bo, id, "2 Ash")
+    wait(1m)
+    since = checkpoint()
+    _ = rita.send(Server.managing.change_terms(id, Edit.of(elm_street, dock_road)))
+    expect who_has_finished(rita, id).is_empty()
+    expect (entries_of(ann, id) + entries_of(bo, id)).map(it => it.title()) == ["1 Oak", "2 Ash"]
+    for name in ["ann", "bo"] { expect subjects_for(name, since) == [it_has_changed] }
+
+    expect ann.send(Server.submitting.submit(id)) fails e and e.message.starts_with("Ann hasn't")
+    ann.send(finishing(ann, id))
+    expect ann.send(Server.submitting.submit(id)) fails e and e.message.starts_with("Bo hasn't")
+    bo.send(finishing(bo, id))
+    ann.send(Server.submitting.submit(id))
+  })
+}
+
+test "removing an adult, or adding one, has the rest finish again" {
+  play(() => {
+    (id, rita, [ann, _]) = open_elm_street(["Ann", "Bo"]) else panic("there are two")
+    finish_at(ann, id, "1 Oak")
+    wait(1m)
+    since = checkpoint()
+    rita.send(removing(rita, id, 1))
+    expect who_has_finished(rita, id).is_empty()
+    expect subjects_for("ann", since) == [it_has_changed]
+
+    ann.send(finishing(ann, id))
+    rita.send(Server.managing.add_adult(id, invitee("Cy")))
+    expect who_has_finished(rita, id).is_empty()
+  })
+}
+
+fn statuses(tab: BrowserTab) -> List<Text> { tab.texts(css("[aria-label=Household] .status")) }
+
+test "finishing is refused once from a screen that showed other adults" {
+  set_time_limit(2m)
+  play(() => {
+    (id, rita, adults) = open_elm_street(["Ann", "Bo", "Cy"])
+    for adult in adults {
+      adult.send(Server.my_part.add_home(id, home_at("1 Oak", "2024-01")))
+    }
+
+    anns = adults[0].open_tab("/apply/{id}")
+    expect anns.is_visible("rita asks for 1 year of addresses: Feb 2026 – Jan 2027")
+    anns.set_network(:lost_reply(100), only: "/_calls/live")  // Her screen stops following changes.
+    rita.send(removing(rita, id, 2))
+    expect statuses(anns).size == 3
+    anns.click("I've finished")
+    expect who_has_finished(rita, id).is_empty()
+    expect anns.screen().contains("The property or the adults have changed")
+    expect statuses(anns).size == 2 and not anns.screen().contains("Cy")
+
+    adults[1].send(finishing(adults[1], id))
+    expect statuses(anns) == ["Not finished", "Not finished"]
+    anns.click("I've finished")
+    expect who_has_finished(rita, id) == ["Ann", "Bo"]
+  })
+}
+
+test "asking for fewer years, or saving with no change, reopens nobody" {
+  play(() => {
+    (id, rita, adults) = open_elm_street(["Ann", "Bo"])
+    two_years = Terms { ..elm_street, years: 2 }
+    _ = rita.send(Server.managing.change_terms(id, Edit.of(elm_street, two_years)))
+    for adult in adults { finish_at(adult, id, "1 Oak") }
+    for shown in [two_years, elm_street] {
+      _ = rita.send(Server.managing.change_terms(id, Edit.of(shown, elm_street)))
+      expect who_has_finished(rita, id) == ["Ann", "Bo"]
+    }
+
+    adults[0].send(Server.submitting.submit(id))
+  })
+}
