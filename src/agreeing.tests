@@ -8,7 +8,7 @@ import ./main { play }
 import ./managing { removing }
 import ./my_part { entries_of }
 import ./notices { subjects_for }
-import ./opening { elm_street, invitee, open_elm_street }
+import ./opening { elm_street, invitee, Invitee, open_elm_street }
 import ./reviewing
 import ./submitting { finish_at, finishing }
 
@@ -96,5 +96,73 @@ test "asking for fewer years, or saving with no change, reopens nobody" {
     }
 
     adults[0].send(Server.submitting.submit(id))
+  })
+}
+
+// `needs_agreement` is whether it changes the property or the adults.
+table Event        | needs_agreement: Bool {
+  other_property   | true
+  add_or_remove_cy | true
+  other_di         | true
+  more_years       | false
+  fewer_years      | false
+  same_terms       | false
+  bo_finishes      | false
+  bo_reopens       | false
+}
+
+type Events = List<Event> where 1 <= it.size <= 3
+
+fn cause(event: Event, id: Str, rita: TestClient, bo: TestClient) {
+  review = rita.send(Server.reviewing.get(id))
+  var terms = copy review.overview.terms
+  match event {
+    :other_property => terms.property = if terms.property == "4 Elm St" {
+      "4 Elm st"
+    } else {
+      "4 Elm St"
+    }
+    :more_years => terms.years = 3
+    :fewer_years => terms.years = 1
+    :same_terms => {}
+    :add_or_remove_cy => return match review.contacts.find_where(it => it.name == "Cy") {
+      some(position) => rita.send(removing(rita, id, position))
+      none => rita.send(Server.managing.add_adult(id, invitee("Cy")))
+    }
+    :other_di => {
+      // A housemate's screen reads just the same afterward.
+      position = review.contacts.find_where(it => it.name == "Di") else panic("there's always one")
+      namesake = invitee("x{review.contacts[position].email.cut('@').0}")
+      rita.send(removing(rita, id, position))
+      return rita.send(Server.managing.add_adult(id, Invitee { ..namesake, name: "Di" }))
+    }
+    :bo_finishes => return bo.send(finishing(bo, id))
+    :bo_reopens => return bo.send(Server.submitting.reopen(id))
+  }
+
+  _ = rita.send(Server.managing.change_terms(id, Edit.of(review.overview.terms, terms)))
+}
+
+test "finishing is refused just if the property or the adults have changed since the screen" (
+  events: Events,
+) {
+  set_time_limit(5m)
+  play(() => {
+    (id, rita, [ann, bo, _]) = open_elm_street(["Ann", "Bo", "Di"]) else panic("there are three")
+    for adult in [copy ann, copy bo] {
+      adult.send(Server.my_part.add_home(id, home_at("1 Oak", "2024-01")))
+    }
+
+    from_old_screen = finishing(ann, id)
+    for event in events { cause(event, id, rita, bo) }
+    if events.any(event => event.needs_agreement) {
+      expect ann.send(from_old_screen) fails e and e.code == "changed_elsewhere"
+      expect not who_has_finished(rita, id).has("Ann")
+      ann.send(finishing(ann, id))
+    } else {
+      ann.send(from_old_screen)
+    }
+
+    expect who_has_finished(rita, id).has("Ann")
   })
 }

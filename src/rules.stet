@@ -121,6 +121,16 @@ pub fn finishing_comes_first(before: State, after: State) -> Bool {
   })
 }
 
+// Finishing is agreeing to apply for this property, with these people.
+pub fn a_change_reopens_everyone(before: State, after: State) -> Bool {
+  after.applications.all_changes(before.applications, (_, earlier, later) => {
+    (some(previous), some(saved)) = (earlier, later) else return true
+    is_the_same = saved.terms.property == previous.terms.property
+      and are_same_people(saved.adults, previous.adults)
+    is_the_same or saved.adults.all(adult => not adult.has_finished)
+  })
+}
+
 pub fn finishes_only_for_self(before: State, after: State, user_id: Str) -> Bool {
   after.applications.all_changes(before.applications, (_, earlier, later) => {
     saved = later else return true

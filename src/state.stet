@@ -125,6 +125,12 @@ pub State is saved_state.Stored {
     )
     proved require kept_finishing
 
+    kept_agreement = tx.keeps_rule(
+      "changing the property or the adults reopens everyone's part",
+      rules.a_change_reopens_everyone(before, after),
+    )
+    proved require kept_agreement
+
     kept_submissions = tx.keeps_rule(
       "what was submitted is never changed",
       submissions.all_old_rows(before.submissions, _ => false),

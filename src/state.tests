@@ -74,12 +74,13 @@ test "an application keeps its id, its agent and the month in which it was opene
   expect broken_rule(State {}, "rita", db => db.applications.put("flat", backdated)) == rule
 }
 
-type Management = change_years | drop_bo | add_cy | take_bos_mail
+type Management = change_years | change_property | drop_bo | add_cy | take_bos_mail
 
 fn manage(edit db: State, management: Management) {
   if management is :drop_bo { db.histories.remove(("flat", "bo")) }
   _ = db.applications.update("flat", saved => match management {
     :change_years => saved.terms.years = 2
+    :change_property => saved.terms.property = "The house"
     :drop_bo => saved.adults.retain(adult => adult.id != "bo")
     :add_cy => saved.adults.push(Adult { id: "cy", name: "Cy", email: "cy@example.com" })
     :take_bos_mail => saved.adults[1].email = "mal@example.com"
@@ -97,6 +98,18 @@ test "only its agent changes the terms or the adults, while it's with the househ
       set_stage(edit db, :accepted)
     })
   }
+}
+
+test "changing the property or the adults reopens everyone's part" {
+  management = each(Management.change_property, Management.drop_bo, Management.add_cy)
+  rule = broken_rule(state_at(:returned), "rita", db => manage(edit db, management))
+  expect rule.contains("reopens everyone's part")
+  expect "" == broken_rule(state_at(:returned), "rita", db => {
+    manage(edit db, management)
+    for id in ["ann", "bo"] {
+      _ = db.applications.update("flat", saved => saved.set_finished(id, false))
+    }
+  })
 }
 
 test "an application has an adult" {
@@ -335,7 +348,10 @@ test "a note stays for as long as its adult does" {
   expect "" == broken_rule(before, "rita", db => {
     db.corrections.remove(("flat", 1, "ann"))
     db.histories.remove(("flat", "ann"))
-    _ = db.applications.update("flat", saved => saved.adults.retain(adult => adult.id != "ann"))
+    _ = db.applications.update("flat", saved => {
+      saved.adults.retain(adult => adult.id != "ann")
+      saved.set_finished("bo", false)
+    })
   })
 }
 
