@@ -27,6 +27,7 @@ What happens to an application:
 9. Whoever has finished has no month unexplained and no returned entry unanswered.
 10. An entry is returned only to the adult who submitted it, and its note stays as long as they do.
 11. A reply is saved only as the answer to the note that its adult had read.
+12. Nothing is submitted unless every adult has finished since the property or the adults last changed.
 
 ## Other rules that a user would notice
 - Nobody signs up. An admin invites agents, and an adult is invited when an agent adds them.
@@ -51,6 +52,9 @@ What happens to an application:
 - The agent can change the household and the years while the application is with the household.
   Asking for more years reopens everyone's part. Removing an adult erases their draft. If she adds
   them again they're a newcomer, and she isn't shown what they submitted before.
+- Any change to the property's text, and adding or removing an adult, reopens everyone's part too, as
+  her dialogs say. Entries, notes and replies stay. Each remaining adult who had finished gets one mail,
+  even if she asks for more years as well. Asking for fewer, or saving with no change, reopens nobody.
 - An agent can't turn a household down. She can withdraw an application, which closes it with no verdict.
 - Nobody takes over from an agent who leaves, since an admin who could hand an application on could use
   that to read it.

@@ -4,12 +4,13 @@ import test_tabs { BrowserTab, css }
 import server/scenarios { TestClient, checkpoint, wait }
 import ../share/entries { home_at }
 import ./application { Terms }
+import ./correcting { replying, resubmit, returning }
 import ./main { play }
 import ./managing { removing }
 import ./my_part { entries_of }
 import ./notices { subjects_for }
-import ./opening { elm_street, invitee, Invitee, open_elm_street }
-import ./reviewing
+import ./opening { elm_street, Household, invitee, Invitee, open_elm_street }
+import ./reviewing { parts_for, submitted_household }
 import ./submitting { finish_at, finishing }
 
 with scenarios, test_tabs
@@ -54,6 +55,59 @@ test "removing an adult, or adding one, has the rest finish again" {
     ann.send(finishing(ann, id))
     rita.send(Server.managing.add_adult(id, invitee("Cy")))
     expect who_has_finished(rita, id).is_empty()
+  })
+}
+
+test "another property and more years together make one mail for each adult" {
+  play(() => {
+    (id, rita, adults) = open_elm_street(["Ann", "Bo"])
+    finish_at(adults[0], id, "1 Oak")
+    wait(1m)
+    since = checkpoint()
+    _ = rita.send(Server.managing.change_terms(id, Edit.of(elm_street, Terms {
+      ..dock_road,
+      years: 2,
+    })))
+
+    expect subjects_for("ann", since) == [it_has_changed]
+    expect subjects_for("bo", since) == ["Your agent needs more of your address history."]
+  })
+}
+
+test "a change keeps each adult's notes and replies" {
+  play(() => {
+    Household { id, rita, ann, .. } = submitted_household()
+    rita.send(returning(rita, id))
+    ann.send(replying(ann, id, "It has none."))
+    ann.send(finishing(ann, id))
+    rita.send(removing(rita, id, 1))
+    expect who_has_finished(rita, id).is_empty()
+    resubmit(ann, id)
+    expect parts_for(rita, id)[0].revisions.map(it => "{it.note else ""} {it.reply else ""}")
+      == ["Which number? It has none."]
+  })
+}
+
+test "the agent is warned before each change, and can make one after another" {
+  set_time_limit(2m)
+  play(() => {
+    (id, rita, adults) = open_elm_street(["Ann", "Bo", "Cy"])
+    for adult in adults { finish_at(adult, id, "1 Oak") }
+    tab = rita.open_tab("/review/{id}")
+    for button in ["Edit", "Add an adult"] {
+      tab.click(button)
+      expect tab.has_text(css("dialog"), "everyone will have to finish again.")
+      tab.click("Cancel")
+    }
+
+    for name in ["Cy", "Bo"] {
+      tab.click("Options for {name}")
+      tab.click("Remove from application")
+      expect tab.has_text(css("dialog"), "Everyone else will have to finish again.")
+      tab.click("Remove")
+    }
+
+    expect tab.is_visible("Still to finish: Ann.")
   })
 }
 

@@ -122,6 +122,10 @@ pub fn Application.set_finished(edit self, adult_id: Str, has_finished: Bool) {
     @adults.map(adult => if adult.id == adult_id { Adult { ..adult, has_finished } } else { adult })
 }
 
+pub fn Application.reopen_everyone(edit self) {
+  @adults = @adults.map(adult => Adult { ..adult, has_finished: false })
+}
+
 pub fn Application.move_to(edit self, stage: Stage, now: Moment) {
   @stage = stage
   @stage_since = now

@@ -4,7 +4,7 @@ import server/backend { After, Staff, Tx, User }
 import server/private_rows
 import ./access
 import ./account_mail
-import ./application { Adult, Application, Terms }
+import ./application { Application, Terms }
 import ./invitations { Invitee }
 import ./notices
 import ./reviewing { Contact }
@@ -14,6 +14,15 @@ fn application_to_change(db: State, user: User, id: Str) -> Application {
   saved = access.application_for(db, user, id, :agent)
   saved.check_with_household()
   saved
+}
+
+// For when the property or the adults have changed, since nobody has agreed to that yet.
+fn ask_to_finish_again(edit tx: Tx, edit saved: Application) {
+  for adult in saved.adults {
+    if adult.has_finished { notices.tell(edit tx, saved, adult.id, :changed) }
+  }
+
+  saved.reopen_everyone()
 }
 
 export mutation change_terms(
@@ -27,11 +36,17 @@ export mutation change_terms(
 
   var saved = application_to_change(db, user, id)
   terms = change.over(saved.terms)
-  if terms.years > saved.terms.years {
-    saved.adults = saved.adults.map(adult => Adult { ..adult, has_finished: false })
-    notices.tell_household(edit tx, saved, :more_years)
+  is_elsewhere = terms.property != saved.terms.property
+  is_longer = terms.years > saved.terms.years
+  for adult in saved.adults {
+    // Whoever is about to hear of the new property gets only that mail.
+    if is_longer and not (is_elsewhere and adult.has_finished) {
+      notices.tell(edit tx, saved, adult.id, :more_years)
+    }
   }
 
+  if is_elsewhere { ask_to_finish_again(edit tx, edit saved) }
+  if is_longer { saved.reopen_everyone() }
   saved.terms = terms
   db.applications.put(id, saved)
   terms
@@ -54,6 +69,7 @@ Addition is backend.Change {
 
     var saved = application_to_change(db, user, @id)
     invitations.add_adult(staff, edit db, edit tx, edit saved, @invitee)
+    ask_to_finish_again(edit tx, edit saved)
     db.applications.put(@id, saved)
   }
 }
@@ -77,10 +93,7 @@ export mutation remove_adult(
 
   db.histories.remove((id, adult.id))
   if saved.stage is :returned { db.corrections.remove((id, saved.round, adult.id)) }
-  if not adult.has_finished and saved.has_everyone_finished() {
-    notices.tell_household(edit tx, saved, :ready)
-  }
-
+  ask_to_finish_again(edit tx, edit saved)
   db.applications.put(id, saved)
   prove if (old db).is_valid() { db.ids_are_distinct() }
   prove if (old db).is_valid() { db.notes_follow_submissions() }

@@ -7,7 +7,7 @@ import ./my_part { entries_of, questions_for }
 import ./opening { Household, invitee, terms_for }
 import ./people { invited }
 import ./reviewing { parts_for, submitted_household }
-import ./submitting { finish_at, finished_household }
+import ./submitting { finish_at, finished_household, finishing }
 
 pub fn asking_for(id: Str, years: Years) -> ExportCall<Terms> {
   Server.managing.change_terms(id, Edit.of(terms_for(), Terms { ..terms_for(), years }))
@@ -54,6 +54,7 @@ test "an adult who is added after a return has to finish before the agent sees t
     rita.send(returning(rita, id))
     rita.send(removing(rita, id, 0))
     rita.send(Server.managing.add_adult(id, invitee("Cy")))
+    bo.send(finishing(bo, id))
     expect bo.send(Server.submitting.submit(id)) fails e and e.message == "Cy hasn't finished yet."
     finish_at(cy, id, "Fir St")
     expect parts_for(rita, id).map(part => part.name) == ["Bo"]

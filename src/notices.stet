@@ -15,6 +15,7 @@ pub table Occasion | subject: Str {
   added            | "Please add your address history"
   reminder         | "Your rental application is waiting for you"
   more_years       | "Your agent needs more of your address history"
+  changed          | "Your rental application has changed, so you need to finish again"
   ready            | "Everyone has finished, so you can submit your application"
   submitted        | "An application is ready for your review"
   returned         | "Your agent has asked for a correction"
@@ -25,7 +26,7 @@ pub table Occasion | subject: Str {
 // A mail may wait days for the relay, and by then the application can have moved on.
 fn Occasion.still_holds(self, saved: Application, recipient_id: Str) -> Bool {
   match self {
-    :added | :more_years | :returned => saved.is_open_to(recipient_id)
+    :added | :more_years | :changed | :returned => saved.is_open_to(recipient_id)
     :reminder => saved.stage.is_with_household()
     :ready => saved.stage.is_with_household() and saved.has_everyone_finished()
     :submitted => saved.stage is :submitted

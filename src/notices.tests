@@ -42,7 +42,7 @@ test "each step is mailed to those whose turn it is" with scenarios {
     expect mailed_by("", () => bo.send(finishing(bo, id))).is_empty()
     expect mailed_by("/review/{id}", () => bo.send(Server.submitting.submit(id))) == ["rita"]
     expect mailed_by("correction", () => rita.send(returning(rita, id))) == ["ann"]
-    expect mailed_by("you can submit", () => rita.send(removing(rita, id, 0))) == ["bo"]
+    expect mailed_by("has changed", () => rita.send(removing(rita, id, 0))) == ["bo"]
     expect mailed_by("withdrawn", () => rita.send(Server.reviewing.withdraw(seen_by(rita, id))))
       == ["bo"]
   })
@@ -169,6 +169,7 @@ type Event =
   | finishing_again
   | submission
   | more_years
+  | newcomer
   | reminder
   | return_entry
   | acceptance
@@ -185,6 +186,7 @@ fn cause(household: Household, event: Event) {
       return press_all(household, [(true, :reopen), (true, :finish), (false, :finish)])
     :submission => household.ann.post_call(Server.submitting.submit(id))
     :more_years => rita.post_call(asking_for(id, 3))
+    :newcomer => rita.post_call(Server.managing.add_adult(id, invitee("Cy")))
     :reminder => rita.post_call(Server.managing.remind(id, "ann@example.com"))
     :return_entry if parts_for(rita, id).is_empty() => return
     :return_entry => rita.post_call(returning(rita, id))
@@ -209,7 +211,7 @@ test "a mail that was delayed agrees with the screen that it links to" (events: 
     stage = anns.overview.stage
     for sent in since.outgoing_calls("MAIL ann@example.com") {
       expect stage != :submitted and sent.contains("was {stage.name}") == stage.is_closed()
-      if sent.contains("Your agent") { expect anns.may_change }
+      if sent.contains("Your agent") or sent.contains("finish again") { expect anns.may_change }
       if sent.contains("you can submit") { expect anns.overview.adults.all(it => it.has_finished) }
     }
 

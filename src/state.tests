@@ -106,9 +106,7 @@ test "changing the property or the adults reopens everyone's part" {
   expect rule.contains("reopens everyone's part")
   expect "" == broken_rule(state_at(:returned), "rita", db => {
     manage(edit db, management)
-    for id in ["ann", "bo"] {
-      _ = db.applications.update("flat", saved => saved.set_finished(id, false))
-    }
+    _ = db.applications.update("flat", saved => saved.reopen_everyone())
   })
 }
 

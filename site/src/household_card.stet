@@ -15,7 +15,11 @@ pub view HouseholdCard(review: Review) {
   <div class="card stack">
     <h2>"Household"</h2>
     <ul class="list" aria-label="Household" tabindex="-1">
-      for adult in review.contacts { <ContactRow review={review} adult={adult}/> }
+      // Removing one adult reopens the rest. Their rows start over, or they'd take that for someone
+      // else's change, and stop her next removal.
+      for adult in review.contacts {
+        <ContactRow key={review.contacts.size} review={review} adult={adult}/>
+      }
     </ul>
     if review.may_change {
       <button on.click={@is_adding = true}><Icon name={icons.user_plus}/>"Add an adult"</button>
@@ -39,7 +43,7 @@ view ContactRow(review: Review, adult: Contact) {
   action remove() {
     skip if running
 
-    detail = "They'll lose this application, and their draft will be erased."
+    detail = "They'll lose this application, and their draft will be erased. Everyone else will have to finish again."
     if await dialog.confirm(
       "Remove {adult.name}?",
       detail: detail,
@@ -77,6 +81,7 @@ view NewAdultDialog(id: Text, on.close) {
       <h2>"Who else is applying?"</h2>
       <Field label="Their name" name="name" required autofocus autocomplete="off"/>
       <Field label="Their email" name="email" type="email" required autocomplete="off"/>
+      <p class="muted">"Once they're added, everyone will have to finish again."</p>
       <DialogButtons accept="Invite" on.cancel={on.close()}/>
     </form>
   </AlertDialog>

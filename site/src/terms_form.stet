@@ -23,7 +23,9 @@ pub view TermsEditor(overview: Overview, on.close) {
       <label>
         "Address history needed" <select value={edit @draft.years}><YearOptions/></select>
       </label>
-      <p class="muted">"If you ask for more years, everyone has to finish again."</p>
+      <p class="muted">
+        "If you change the property or ask for more years, everyone will have to finish again."
+      </p>
       <DialogButtons accept="Save" on.cancel={on.close()}/>
     </form>
   </AlertDialog>
