@@ -55,6 +55,9 @@ What happens to an application:
 - Any change to the property's text, and adding or removing an adult, reopens everyone's part too, as
   her dialogs say. Entries, notes and replies stay. Each remaining adult who had finished gets one mail,
   even if she asks for more years as well. Asking for fewer, or saving with no change, reopens nobody.
+- "I've finished" is refused once if the property or the adults have changed since the screen showed
+  them, even if they've been changed back, and the screen then shows what's there now. Neither the years
+  nor a housemate's finishing or reopening causes that.
 - An agent can't turn a household down. She can withdraw an application, which closes it with no verdict.
 - Nobody takes over from an agent who leaves, since an admin who could hand an application on could use
   that to read it.

@@ -1,7 +1,8 @@
 // What an adult agrees to by finishing, and what happens when the agent changes it.
 import calls { Edit }
+import tasks
 import test_tabs { BrowserTab, css }
-import server/scenarios { TestClient, checkpoint, wait }
+import server/scenarios { TestClient, becomes_true, checkpoint, wait }
 import ../share/entries { home_at }
 import ./application { Terms }
 import ./correcting { replying, resubmit, returning }
@@ -123,7 +124,8 @@ test "finishing is refused once from a screen that showed other adults" {
 
     anns = adults[0].open_tab("/apply/{id}")
     expect anns.is_visible("rita asks for 1 year of addresses: Feb 2026 – Jan 2027")
-    anns.set_network(:lost_reply(100), only: "/_calls/live")  // Her screen stops following changes.
+
+    // No time passes from here on, so her screen doesn't hear of changes by itself.
     rita.send(removing(rita, id, 2))
     expect statuses(anns).size == 3
     anns.click("I've finished")
@@ -135,6 +137,49 @@ test "finishing is refused once from a screen that showed other adults" {
     expect statuses(anns) == ["Not finished", "Not finished"]
     anns.click("I've finished")
     expect who_has_finished(rita, id) == ["Ann", "Bo"]
+  })
+}
+
+test "a screen that changes as they watch stops a press once, unless that brought the button" {
+  set_time_limit(2m)
+  play(() => {
+    (id, rita, [ann, bo]) = open_elm_street(["Ann", "Bo"]) else panic("there are two")
+    ann.send(Server.my_part.add_home(id, home_at("1 Oak", "2024-01")))
+    finish_at(bo, id, "2 Ash")
+    tabs = [ann.open_tab("/apply/{id}"), bo.open_tab("/apply/{id}")]
+    _ = rita.send(Server.managing.change_terms(id, Edit.of(elm_street, dock_road)))
+    expect becomes_true(15s, () => tabs.all(tab => tab.is_visible("90 Dock Rd")))
+    for tab in tabs {
+      wait(1s)
+      tab.click("I've finished")
+    }
+
+    expect who_has_finished(rita, id) == ["Bo"]
+    wait(5s)
+    expect statuses(tabs[0]) == ["Not finished", "Finished"]
+    tabs[0].click("I've finished")
+    expect who_has_finished(rita, id) == ["Ann", "Bo"]
+  })
+}
+
+test "if an adult finishes and submits while the property changes, it isn't for the new one" {
+  play(() => {
+    simulate(only: [], () => {
+      (id, rita, [ann]) = open_elm_street(["Ann"]) else panic("there's one")
+      ann.send(Server.my_part.add_home(id, home_at("1 Oak", "2024-01")))
+      for_elm_street = finishing(ann, id)
+      worked = tasks.map_index(
+        3,
+        i => 200 == match i {
+          0 => ann.post_call(for_elm_street).status()
+          1 => ann.post_call(Server.submitting.submit(id)).status()
+          else => rita.post_call(Server.managing.change_terms(id, Edit.of(elm_street, dock_road)))
+            .status()
+        },
+      )
+
+      expect worked[1] != worked[2] and who_has_finished(rita, id).is_empty() == worked[2]
+    })
   })
 }
 

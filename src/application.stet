@@ -50,7 +50,8 @@ pub data Application {
   adults: List<Adult>,
   stage: Stage = :open,
   stage_since: Moment,
-  round: Int = 0,  // how many times it has been submitted
+  round: Int = 0,    // how many times it has been submitted
+  edition: Int = 0,  // how many times its property or its adults have changed
 }
   // An agent reads everyone's entries, so she can't also be their housemate.
   where adults.all(adult => adult.id != agent_id)

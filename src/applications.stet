@@ -22,6 +22,7 @@ pub data Overview {
   adults: List<Progress>,
   stage: Stage,
   stage_since: Moment,
+  edition: Int,
 }
 
 pub fn overview(db: State, user: User, saved: Application) -> Overview {
@@ -37,6 +38,7 @@ pub fn overview(db: State, user: User, saved: Application) -> Overview {
     }),
     stage: saved.stage,
     stage_since: saved.stage_since,
+    edition: saved.edition,
   }
 }
 

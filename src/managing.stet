@@ -23,6 +23,7 @@ fn ask_to_finish_again(edit tx: Tx, edit saved: Application) {
   }
 
   saved.reopen_everyone()
+  saved.edition += 1
 }
 
 export mutation change_terms(

@@ -80,13 +80,13 @@ pub fn Worlds.reply(edit self, seen: Seen<Revision>, text: Remark) -> ProofOnly<
   proof_only(identical(here, there) and look_alike(@this, @that, @user.id))
 }
 
-pub fn Worlds.finish(edit self) -> ProofOnly<Bool> fails nothing {
+pub fn Worlds.finish(edit self, seen: Seen<Int>) -> ProofOnly<Bool> fails nothing {
   proved require @are_alike()
   claim result
 
-  here = outcome(() => submitting.finish(@user, edit @this, edit @this_tx, @id))
+  here = outcome(() => submitting.finish(@user, edit @this, edit @this_tx, @id, seen))
   prove if here is :refused(_) { identical(@this.applications, old @this.applications) }
-  there = outcome(() => submitting.finish(@user, edit @that, edit @that_tx, @id))
+  there = outcome(() => submitting.finish(@user, edit @that, edit @that_tx, @id, seen))
   prove if there is :refused(_) { identical(@that.applications, old @that.applications) }
   prove (here is :replied(_)) == (there is :replied(_))
   prove identical(here, there)

@@ -122,12 +122,27 @@ pub fn finishing_comes_first(before: State, after: State) -> Bool {
 }
 
 // Finishing is agreeing to apply for this property, with these people.
+fn needs_agreement(previous: Application, saved: Application) -> Bool {
+  saved.terms.property != previous.terms.property
+    or not are_same_people(saved.adults, previous.adults)
+}
+
 pub fn a_change_reopens_everyone(before: State, after: State) -> Bool {
   after.applications.all_changes(before.applications, (_, earlier, later) => {
     (some(previous), some(saved)) = (earlier, later) else return true
-    is_the_same = saved.terms.property == previous.terms.property
-      and are_same_people(saved.adults, previous.adults)
-    is_the_same or saved.adults.all(adult => not adult.has_finished)
+    not needs_agreement(previous, saved) or saved.adults.all(adult => not adult.has_finished)
+  })
+}
+
+// So a screen that has the current edition shows the current property and adults.
+pub fn a_change_is_a_new_edition(before: State, after: State) -> Bool {
+  after.applications.all_changes(before.applications, (_, earlier, later) => {
+    (some(previous), some(saved)) = (earlier, later) else return true
+    if needs_agreement(previous, saved) {
+      saved.edition > previous.edition
+    } else {
+      saved.edition == previous.edition
+    }
   })
 }
 

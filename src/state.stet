@@ -131,6 +131,12 @@ pub State is saved_state.Stored {
     )
     proved require kept_agreement
 
+    kept_editions = tx.keeps_rule(
+      "changing the property or the adults begins a new edition, and nothing else does",
+      rules.a_change_is_a_new_edition(before, after),
+    )
+    proved require kept_editions
+
     kept_submissions = tx.keeps_rule(
       "what was submitted is never changed",
       submissions.all_old_rows(before.submissions, _ => false),

@@ -85,6 +85,12 @@ fn manage(edit db: State, management: Management) {
     :add_cy => saved.adults.push(Adult { id: "cy", name: "Cy", email: "cy@example.com" })
     :take_bos_mail => saved.adults[1].email = "mal@example.com"
   })
+
+  if management != :change_years { set_edition(edit db, 1) }
+}
+
+fn set_edition(edit db: State, edition: Int) {
+  _ = db.applications.update("flat", saved => { saved.edition = edition })
 }
 
 test "only its agent changes the terms or the adults, while it's with the household" {
@@ -107,6 +113,16 @@ test "changing the property or the adults reopens everyone's part" {
   expect "" == broken_rule(state_at(:returned), "rita", db => {
     manage(edit db, management)
     _ = db.applications.update("flat", saved => saved.reopen_everyone())
+  })
+}
+
+test "changing the property or the adults begins a new edition, and nothing else does" {
+  management = each(Management.change_property, Management.drop_bo, Management.add_cy)
+  rule = broken_rule(state_at(:open), each("ann", "rita"), db => set_edition(edit db, 1))
+  expect rule.contains("a new edition")
+  expect rule == broken_rule(state_at(:open), "rita", db => {
+    manage(edit db, management)
+    set_edition(edit db, 0)
   })
 }
 
@@ -349,6 +365,7 @@ test "a note stays for as long as its adult does" {
     _ = db.applications.update("flat", saved => {
       saved.adults.retain(adult => adult.id != "ann")
       saved.set_finished("bo", false)
+      saved.edition += 1
     })
   })
 }

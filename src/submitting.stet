@@ -1,5 +1,5 @@
 // Each adult finishes their part, and then any of them submits for the household.
-import calls
+import calls { Seen }
 import server/backend { Tx, User }
 import ../share/coverage
 import ./access
@@ -7,10 +7,15 @@ import ./my_part
 import ./notices
 import ./state { State }
 
-export mutation finish(user: User, edit db: State, edit tx: Tx, id: Text) {
-  // Nothing but an unexplained month or an unanswered note stops them.
+// `seen` is the edition on their screen. The names wouldn't do, since two people may share one.
+export mutation finish(user: User, edit db: State, edit tx: Tx, id: Text, seen: Seen<Int>) {
+  // They agree only to the property and the adults that they were shown.
+  spec is_current = (old db).applications.row(id)?.edition == seen.value
+  claim if succeeds { is_current }
+
+  // Apart from that, nothing but an unexplained month or an unanswered note stops them.
   claim if (old db).is_valid() and (old db).applications.row(id)?.is_open_to(user.id) == true {
-    succeeds == (old db).is_ready(id, user.id)
+    succeeds == (is_current and (old db).is_ready(id, user.id))
   }
 
   claim if succeeds { db.applications.row(id)?.is_open_to(user.id) == false }
@@ -18,6 +23,10 @@ export mutation finish(user: User, edit db: State, edit tx: Tx, id: Text) {
 
   var saved = access.application_for(db, user, id, :household)
   saved.check_with_household()
+  seen.check_unchanged(
+    saved.edition,
+    message: "The property or the adults have changed. Check them, and then finish again.",
+  )
   if not saved.is_open_to(user.id) { return }
 
   own = access.own_history(db, user, id)

@@ -1,4 +1,4 @@
-import calls { ExportCall }
+import calls { ExportCall, Seen }
 import tasks
 import server/scenarios { TestClient }
 import ../share/entries { home_at, Street }
@@ -9,7 +9,9 @@ import ./opening { Household, new_household }
 import ./people { invited }
 
 // The call that "I've finished" makes, from the adult's screen as it is now.
-pub fn finishing(_adult: TestClient, id: Str) -> ExportCall<()> { Server.submitting.finish(id) }
+pub fn finishing(adult: TestClient, id: Str) -> ExportCall<()> {
+  Server.submitting.finish(id, Seen.of(adult.send(Server.my_part.get(id)).overview.edition))
+}
 
 // Enters one home that covers every month, and finishes.
 pub fn finish_at(adult: TestClient, id: Str, street: Street) {

@@ -87,7 +87,7 @@ def fill_in(adult, id):
     for home_id, month in enumerate(range(first, first + HOMES - 1), start=2):
         question = {"span": {"first": month, "last": month}, "home_ids": [1, home_id]}
         adult.call("my_part/explain", id=id, question=question, text="e" * 1000)
-    adult.call("submitting/finish", id=id)
+    adult.call("submitting/finish", id=id, seen=0)
 
 
 def play():
@@ -111,7 +111,7 @@ def play():
     agent.call("correcting/return_entry", id=id, email=last.email, seen=entry, note="Why both?")
     returned = last.call("my_part/get", id=id)["returned"]
     last.call("correcting/reply", id=id, seen=returned[0], text="For work.")
-    last.call("submitting/finish", id=id)
+    last.call("submitting/finish", id=id, seen=0)
     last.call("submitting/submit", id=id)
     review = agent.call("reviewing/get", id=id)
     replies = [it["reply"] for part in review["submitted"]["parts"] for it in part["revisions"]]

@@ -1,5 +1,6 @@
 // Tells an adult what happens next, and who in the household has finished.
 import avatar { Avatar }
+import calls
 import locale
 import widgets/dialog
 import ../../share/coverage
@@ -37,6 +38,7 @@ pub view NextStep(part: Part) {
 view Finishing(part: Part) {
   live has_notes = part.returned.any(revision => revision.needs_answer())
   live is_ready = not @has_notes and coverage.is_complete(part.entries, part.overview.period)
+  live decision = calls.deciding_on(part.overview.edition)
 
   <h2>"Finish your part"</h2>
   <p>
@@ -51,7 +53,7 @@ view Finishing(part: Part) {
   <button
     class.primary={@is_ready}
     disabled={not @is_ready}
-    on.click={await Server.submitting.finish(part.overview.id)}
+    on.click={await Server.submitting.finish(part.overview.id, @decision.seen)}
   >
     "I've finished"
   </button>
