@@ -1,6 +1,7 @@
 // The tests that `State.rules` makes of every change. They read only the rows that it touched.
 part invariants
 
+import server/members { Members }
 import server/private_rows { Private }
 import ../share/corrections { Correction }
 import ../share/coverage
@@ -8,6 +9,7 @@ import ../share/months { Span }
 import ../share/timeline
 import ./application { Adult, Application, Stage }
 import ./history { History }
+import ./roles { Role }
 import ./state { State }
 import ./submission { Statement, Submission }
 
@@ -81,6 +83,15 @@ pub fn each_submission_is_a_round(before: State, after: State) -> Bool {
 
 fn is_submitting(previous: Application, saved: Application) -> Bool {
   previous.stage.is_with_household() and saved.stage is :submitted
+}
+
+pub fn its_agent_can_read_it(before: State, after: State, accounts: Members) -> Bool {
+  after.applications.all_changes(before.applications, (_, earlier, later) => {
+    (some(previous), some(saved)) = (earlier, later) else return true
+    if not is_submitting(previous, saved) { return true }
+    agent = accounts.get(saved.agent_id) else return false
+    not agent.disabled and agent.role >= Role.agent.rank()
+  })
 }
 
 pub fn submits_just_the_drafts(before: State, after: State, user_id: Str) -> Bool {

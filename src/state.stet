@@ -137,6 +137,12 @@ pub State is saved_state.Stored {
     )
     proved require kept_editions
 
+    kept_reader = tx.keeps_rule(
+      "nothing is submitted while its agent can't read it",
+      rules.its_agent_can_read_it(before, after, tx.members),
+    )
+    proved require kept_reader
+
     kept_submissions = tx.keeps_rule(
       "what was submitted is never changed",
       submissions.all_old_rows(before.submissions, _ => false),

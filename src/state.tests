@@ -21,13 +21,43 @@ fn flat() -> Application {
 
 fn new_years_eve() -> Moment { time.parse("2025-12-31T23:59:59Z") else panic("not a time") }
 
+type Account = working | disabled | demoted
+
+// Returns its id.
+fn add_ritas_account(edit tx: saved_state.Tx, account: Account) -> Text {
+  rita = members.add_account(edit tx, "rita", members.no_password(), database).to_member()
+  role = if account is :demoted { Role.applicant } else { Role.agent }
+  members.set_role(edit tx, rita.id, role.rank(), members.allowed_by_app(), database)
+  if account is :disabled {
+    members.disable(edit tx, rita.id, members.allowed_by_app(), database)
+  }
+
+  rita.id
+}
+
+// A test can't choose an account's id, so this puts hers in place of "rita".
+fn with_ritas_id(take db: State, id: Str) -> State {
+  for key in db.applications.all().keys() {
+    _ = db.applications.update(key, saved => if saved.agent_id == "rita" { saved.agent_id = id })
+  }
+
+  db
+}
+
 // Returns the name of the rule that stops `user_id` from making this edit, or "" if none does.
 // Rita and Sam are agents.
-fn broken_rule(before: State, user_id: Str, make_edit: fn(edit State)) -> Text {
+fn broken_rule(
+  before: State,
+  user_id: Str,
+  make_edit: fn(edit State),
+  ritas_account: Account = :working,
+) -> Text {
   role = if user_id is "rita" | "sam" { Role.agent.rank() } else { Role.applicant.rank() }
   var after = copy before, tx = saved_state.fake_tx(user_id, new_years_eve(), role)
   make_edit(edit after)
-  saved_state.run_rules(before, after, edit tx)
+  rita = add_ritas_account(edit tx, ritas_account)
+  if user_id == "rita" { saved_state.act_as(edit tx, rita) }
+  saved_state.run_rules(with_ritas_id(copy before, rita), with_ritas_id(after, rita), edit tx)
   if tx.broken_rule is some(rule) { "{rule.text()}" } else { "" }
 }
 
@@ -196,6 +226,18 @@ test "nothing is submitted until each adult has said that they've finished" {
   expect broken_rule(state_at(:open), "bo", db => mark_finished(edit db, "bo")) == ""
   expect broken_rule(state_at(:open), each("ann", "rita"), db => mark_finished(edit db, "bo"))
     == rule
+}
+
+test "nothing is submitted while its agent can't read it" {
+  (ready, account) = (state_at(:returned), each(Account.disabled, Account.demoted))
+  rule = broken_rule(ready, "ann", db => force_submit(edit db, all_year), ritas_account: account)
+  expect rule.contains("its agent can't read it")
+  expect broken_rule(
+    state_at(:open),
+    "bo",
+    db => mark_finished(edit db, "bo"),
+    ritas_account: account,
+  ) == ""
 }
 
 test "what was submitted is never changed" {
