@@ -28,6 +28,7 @@ What happens to an application:
 10. An entry is returned only to the adult who submitted it, and its note stays as long as they do.
 11. A reply is saved only as the answer to the note that its adult had read.
 12. Nothing is submitted unless every adult has finished since the property or the adults last changed.
+13. Nothing is submitted while its agent can't read it.
 
 ## Other rules that a user would notice
 - Nobody signs up. An admin invites agents, and an adult is invited when an agent adds them.
@@ -61,6 +62,10 @@ What happens to an application:
 - An agent can't turn a household down. She can withdraw an application, which closes it with no verdict.
 - Nobody takes over from an agent who leaves, since an admin who could hand an application on could use
   that to read it.
+- While its agent is disabled or is no longer an agent, an application that isn't closed tells its
+  adults that she isn't available and to contact the agency, on their list and on its screen. It promises
+  no answer, and Submit is refused. They can still enter, finish and reopen, and if she's restored it
+  carries on where it was. No mail is sent about this, and meanwhile nobody is mailed that they can submit.
 - Applications are kept for good.
 - An application shows each adult by the name that its agent typed. Only admins see all the accounts.
 - People are mailed when it's their turn, and when an application is closed. Mail never has an entry

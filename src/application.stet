@@ -1,5 +1,6 @@
 // An application as it's saved. Everyone on it may know all that's here, so it has no entries.
 import calls
+import server/members { Members }
 import ../share/months { Month, Span }
 import ./roles { Role }
 
@@ -90,6 +91,12 @@ pub fn Application.has_distinct_adults(self) -> Bool {
 // An agent who has been demoted loses her applications.
 pub fn Application.is_managed_by(self, user_id: Str, rank: Int) -> Bool {
   @agent_id == user_id and rank >= Role.agent.rank()
+}
+
+// Whether its agent can still sign in and read it.
+pub fn Application.is_attended(self, accounts: Members) -> Bool {
+  agent = accounts.get(@agent_id) else return false
+  not agent.disabled and @is_managed_by(@agent_id, agent.role)
 }
 
 pub fn Application.has_everyone_finished(self) -> Bool { @adults.all(adult => adult.has_finished) }

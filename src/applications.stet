@@ -1,10 +1,11 @@
 // What everyone on an application may know about it: its terms, its stage, and who has finished.
 import server/backend { User }
+import server/members { Members }
 import ../share/months { Span }
 import ./access
 import ./account
 import ./application { Application }
-import ./state { State }
+import ./state { database, State }
 
 pub type Side = access.Side
 pub type Stage = application.Stage
@@ -44,4 +45,16 @@ pub fn overview(db: State, user: User, saved: Application) -> Overview {
 
 export query list(user: User, db: State, side: Side) -> List<Overview> {
   access.applications_of(db, user, side).map(saved => overview(db, user, saved))
+}
+
+// The ids of the user's own applications that nobody can answer. That depends on the accounts,
+// which a query that takes `db` can't read, so it isn't part of an Overview.
+export query unattended(user: User) -> List<Text> {
+  find_unattended(user, database.state(), database.members())
+}
+
+pub fn find_unattended(user: User, db: State, accounts: Members) -> List<Text> {
+  access.applications_of(db, user, :household)
+    .filter(saved => not saved.stage.is_closed() and not saved.is_attended(accounts))
+    .map(saved => saved.id)
 }

@@ -107,6 +107,7 @@ pub fn Worlds.reopen(edit self) -> ProofOnly<Bool> fails nothing {
 
 pub fn Worlds.submit(edit self) -> ProofOnly<Bool> fails nothing {
   proved require @are_alike() and @this.is_valid() and @that.is_valid()
+  proved require identical(@this_tx.members, @that_tx.members)
   claim result
 
   here = outcome(() => submitting.submit(@user, edit @this, edit @this_tx, @id))

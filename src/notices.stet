@@ -6,6 +6,7 @@ import smtp
 import server/backend { Tx }
 import server/jobs
 import server/mail
+import server/members { Members }
 import server/rate
 import ./application { Application }
 import ./mail_settings { Mailer }
@@ -24,11 +25,13 @@ pub table Occasion | subject: Str {
 }
 
 // A mail may wait days for the relay, and by then the application can have moved on.
-fn Occasion.still_holds(self, saved: Application, recipient_id: Str) -> Bool {
+fn Occasion.still_holds(self, saved: Application, recipient_id: Str, accounts: Members) -> Bool {
   match self {
     :added | :more_years | :changed | :returned => saved.is_open_to(recipient_id)
     :reminder => saved.stage.is_with_household()
-    :ready => saved.stage.is_with_household() and saved.has_everyone_finished()
+    :ready => saved.stage.is_with_household()
+      and saved.has_everyone_finished()
+      and saved.is_attended(accounts)
     :submitted => saved.stage is :submitted
     :accepted | :withdrawn => true
   }
@@ -64,7 +67,7 @@ pub fn send_queued() {
 fn send(mailer: Mailer, site_url: Href, notice: Notice) {
   saved = database.state().applications.get(notice.application_id) else return
   recipient = database.members().get(notice.recipient_id) else return
-  if not notice.occasion.still_holds(saved, recipient.id) { return }
+  if not notice.occasion.still_holds(saved, recipient.id, database.members()) { return }
   is_adult = saved.has_adult(recipient.id)
   if recipient.disabled or not (is_adult or saved.is_managed_by(recipient.id, recipient.role)) {
     return

@@ -3,6 +3,7 @@
 part mutation_privacy
 
 import server/backend { User }
+import server/members { Members }
 import ./access
 import ./applications { Side }
 import ./my_part
@@ -63,6 +64,20 @@ pub fn list_hides_the_rest(this: State, that: State, user: User, side: Side) -> 
 
   here = outcome(() => applications.list(user, this, side))
   there = outcome(() => applications.list(user, that, side))
+  proof_only(identical(here, there))
+}
+
+pub fn unattended_hides_the_rest(
+  this: State,
+  that: State,
+  user: User,
+  accounts: Members,
+) -> ProofOnly<Bool> fails nothing {
+  proved require look_alike(this, that, user.id)
+  claim result
+
+  here = applications.find_unattended(user, this, accounts)
+  there = applications.find_unattended(user, that, accounts)
   proof_only(identical(here, there))
 }
 

@@ -62,6 +62,7 @@ export mutation submit(user: User, edit db: State, edit tx: Tx, id: Text) {
       == ((old db).applications.row(id) is some(asked)
         and asked.has_adult(user.id)
         and asked.stage.is_with_household()
+        and asked.is_attended(old tx.members)
         and asked.has_everyone_finished())
   }
 
@@ -70,6 +71,11 @@ export mutation submit(user: User, edit db: State, edit tx: Tx, id: Text) {
 
   var saved = access.application_for(db, user, id, :household)
   saved.check_with_household()
+  if not saved.is_attended(tx.members) {
+    fail calls.invalid(
+      "Your agent isn't available, so this can't be submitted. Please contact the agency."
+    )
+  }
 
   // This comes before any entries are looked at, so that trying to submit tells nobody about them.
   if saved.adults.first_where(adult => not adult.has_finished) is some(adult) {

@@ -2,6 +2,7 @@
 import icons { Icon }
 import ../../share/coverage
 import ../../share/entries { Question }
+import ../../src/applications
 import ../../src/my_part { Part }
 import ./chart { Legend, Timeline }
 import ./explanation_form { NewExplanationDialog }
@@ -15,6 +16,7 @@ import ./stages { StageBadge }
 
 view ApplicantScreen(id: Text) at "/apply/{id}" in Shell {
   live part = await Server.my_part.get(id)
+  live unattended = await Server.applications.unattended()
   live overview = @part.overview
   live has_current_home = @part.entries.any(entry => entry.houses(@overview.period.last))
   var new_home: Suggestion? = none
@@ -58,7 +60,7 @@ view ApplicantScreen(id: Text) at "/apply/{id}" in Shell {
       <OwnEntries part={@part}/>
     </div>
     <aside class="stack">
-      <NextStep part={@part}/>
+      <NextStep part={@part} is_attended={not @unattended.has(id)}/>
       <Housemates overview={@overview}/>
     </aside>
   </div>

@@ -4,12 +4,13 @@ import ../../src/account
 import ../../src/applications { Overview }
 import ./desk { Desk }
 import ./layout { Shell }
-import ./stages { StageBadge }
+import ./stages { AgentUnavailable, StageBadge }
 
 view HomeScreen() at "/" in Shell {
   live is_agent = await Server.account.is_staff()
   live managed = await Server.applications.list(:agent)
   live own = await Server.applications.list(:household)
+  live unattended = await Server.applications.unattended()
 
   <title>"Applications"</title>
   if @is_agent { <Desk managed={@managed}/> }
@@ -18,14 +19,16 @@ view HomeScreen() at "/" in Shell {
     if @own.is_empty() {
       <p class="empty">"When an agent adds you to an application, it will be here."</p>
     }
-    for overview in @own { <OwnApplication overview={overview}/> }
+    for overview in @own {
+      <OwnApplication overview={overview} is_attended={not @unattended.has(overview.id)}/>
+    }
   }
 }
 
-view OwnApplication(overview: Overview) {
+view OwnApplication(overview: Overview, is_attended: Bool) {
   live finished = overview.adults.count(adult => adult.has_finished)
   live is_my_turn = overview.stage is :open | :returned
-    and (@finished == overview.adults.size
+    and ((is_attended and @finished == overview.adults.size)
       or overview.adults.any(it => it.is_me and not it.has_finished))
 
   <article class="card row">
@@ -44,5 +47,6 @@ view OwnApplication(overview: Overview) {
     >
       "Open"
     </a>
+    if not is_attended { <AgentUnavailable agent={overview.agent}/> }
   </article>
 }

@@ -7,18 +7,21 @@ import ../../share/coverage
 import ../../src/applications { Overview }
 import ../../src/my_part { Part }
 import ../../src/submitting
+import ./stages { AgentUnavailable }
 
-pub view NextStep(part: Part) {
+pub view NextStep(part: Part, is_attended: Bool) {
   live overview = part.overview
   live day = locale.moment_date(@overview.stage_since)
 
   <div class="card stack" tabindex="-1" aria-live="polite">
+    if not is_attended { <AgentUnavailable agent={@overview.agent}/> }
     match @overview.stage {
       :open | :returned => if part.may_change {
         <Finishing part={part}/>
       } else {
-        <Submitting overview={@overview}/>
+        <Submitting overview={@overview} is_attended={is_attended}/>
       }
+      :submitted if not is_attended => <p>"Your household submitted it on {@day}."</p>
       :submitted => {
         <h2>"It's with {@overview.agent}"</h2>
         <p>"Your household submitted it on {@day}. We'll email you when there's an answer."</p>
@@ -59,7 +62,7 @@ view Finishing(part: Part) {
   </button>
 }
 
-view Submitting(overview: Overview) {
+view Submitting(overview: Overview, is_attended: Bool) {
   live unfinished = overview.adults.filter(adult => not adult.has_finished).map(adult => adult.name)
 
   fn submit() {
@@ -71,8 +74,13 @@ view Submitting(overview: Overview) {
 
   if @unfinished.is_empty() {
     <h2>"Everyone has finished"</h2>
-    <p>"It hasn't been sent yet. Any of you can submit it to {overview.agent}."</p>
-    <button class="primary" on.click={await submit()}>"Submit application"</button>
+    <p>
+      "It hasn't been sent yet."
+      if is_attended { " Any of you can submit it to {overview.agent}." }
+    </p>
+    <button class.primary={is_attended} disabled={not is_attended} on.click={await submit()}>
+      "Submit application"
+    </button>
   } else {
     <h2>"Your part is finished"</h2>
     <p>"The application is waiting for {locale.list(@unfinished)}."</p>

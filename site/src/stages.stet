@@ -21,3 +21,10 @@ table tone(stage: Stage) -> Literal {
 pub view StageBadge(stage: Stage, side: Side) {
   <span class="badge {tone(stage)}">{stage_label(stage, side)}</span>
 }
+
+// It doesn't say whether she was disabled or demoted, which is the agency's business.
+pub view AgentUnavailable(agent: Str) {
+  <p class="alert warning">
+    "{agent} isn't available, so nobody can answer this application. Please contact the agency."
+  </p>
+}
