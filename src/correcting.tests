@@ -3,8 +3,8 @@ import tasks
 import server/scenarios { TestClient }
 import ../share/entries { home_at }
 import ./main { play }
-import ./my_part { entries_of }
-import ./opening { Household }
+import ./my_part { entries_of, questions_for }
+import ./opening { Household, open_elm_street }
 import ./reviewing { parts_for, seen_by, submitted_household }
 import ./submitting { finish_at, finished_household, finishing, stage_for }
 
@@ -84,6 +84,35 @@ test "a correction can't leave a gap, and the agent is shown everything that cha
       .flat_map(part => part.revisions.map(it => "{it.title()} {it.note else "-"}"))
     expect changes == ["Elm St Which number?", "Fir St -", "Oak St -", "Fir St -"]
   })
+}
+
+test "an explanation that was returned and replaced doesn't come back in a later round"
+    with scenarios {
+  play(() => {
+    (id, rita, [ann]) = open_elm_street(["Ann"]) else panic("there's one")
+    ann.send(Server.my_part.add_home(id, home_at("1 Oak", "2026-05")))
+    ann.send(Server.my_part.explain(id, questions_for(ann, id)[0], "Travelling"))
+    resubmit(ann, id)
+    rita.send(Server.correcting.return_entry(id, "ann@example.com", newest(ann, id), "Where?"))
+
+    adding_ash = Server.my_part.add_home(id, home_at("2 Ash", "2026-02", "2026-04"))
+    ann.send(adding_ash)
+    ann.send(Server.my_part.remove(id, newest(ann, id)))
+    expect newest(ann, id).value.content is :explanation(back) and back.text == "Travelling"
+
+    ann.send(adding_ash)
+    resubmit(ann, id)
+    rita.send(Server.correcting.return_entry(id, "ann@example.com", newest(ann, id), "Really?"))
+    ann.send(Server.my_part.remove(id, newest(ann, id)))
+    expect questions_for(ann, id).map(it => it.title()) == ["Gap, Feb 2026 – Apr 2026"]
+    expect ann.send(finishing(ann, id)) fails e and e.message.contains("3 months to explain")
+    ann.send(Server.my_part.explain(id, questions_for(ann, id)[0], "In hostels"))
+    ann.send(finishing(ann, id))
+  })
+}
+
+fn newest(adult: TestClient, id: Str) -> Seen<Entry> {
+  Seen.of(entries_of(adult, id).last() else panic("they have an entry"))
 }
 
 test "only the agent returns an entry, and she can't use that to guess at a draft" with scenarios {
