@@ -166,6 +166,18 @@ pub fn finishes_only_for_self(before: State, after: State, user_id: Str) -> Bool
   })
 }
 
+// An entry that's out of sight when they finish could otherwise come back in a later round.
+pub fn finishing_leaves_nothing_hidden(before: State, after: State) -> Bool {
+  after.applications.all_changes(before.applications, (id, earlier, later) => {
+    saved = later else return true
+    saved.adults.all(adult => {
+      if not adult.has_finished or earlier?.adults.has(adult) == true { return true }
+      entered = draft_of(after, id, adult.id).entries
+      timeline.in_use(entered, saved.period()) == entered
+    })
+  })
+}
+
 pub fn reopens_only_own_part(before: State, after: State, user_id: Str) -> Bool {
   after.applications.all_changes(before.applications, (_, earlier, later) => {
     (some(previous), some(saved)) = (earlier, later) else return true

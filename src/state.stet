@@ -125,6 +125,12 @@ pub State is saved_state.Stored {
     )
     proved require kept_finishing
 
+    kept_sight = tx.keeps_rule(
+      "finishing erases the explanations that are no longer needed",
+      rules.finishing_leaves_nothing_hidden(before, after),
+    )
+    proved require kept_sight
+
     kept_agreement = tx.keeps_rule(
       "changing the property or the adults reopens everyone's part",
       rules.a_change_reopens_everyone(before, after),

@@ -3,7 +3,7 @@
 
 import time
 import ../share/corrections { Reply }
-import ../share/entries { Entry, lived }
+import ../share/entries { Entry, explained, lived }
 import ./application { Adult, Stage, Terms }
 import ./submission { Statement }
 
@@ -226,6 +226,15 @@ test "nothing is submitted until each adult has said that they've finished" {
   expect broken_rule(state_at(:open), "bo", db => mark_finished(edit db, "bo")) == ""
   expect broken_rule(state_at(:open), each("ann", "rita"), db => mark_finished(edit db, "bo"))
     == rule
+}
+
+test "finishing erases the explanations that are no longer needed" {
+  (moved_in, is_needed) = each(("2025-01", false), ("2025-02", true), ("2025-04", true))
+  var before = state_at(:open), draft = home_since("ann", moved_in)
+  draft.entries.push(explained(2, "2025-01", "2025-03"))
+  before.histories.put(("flat", "ann"), Private("ann", draft))
+  rule = broken_rule(before, "ann", db => mark_finished(edit db, "ann"))
+  expect if is_needed { rule == "" } else { rule.contains("no longer needed") }
 }
 
 test "nothing is submitted while its agent can't read it" {
