@@ -41,6 +41,9 @@ What happens to an application:
 - An explanation is about certain months and certain homes. If a gap grows, or a different set of
   homes overlaps, the adult is asked about what it doesn't cover. One that's no longer needed isn't
   shown or submitted. Any text that isn't blank will do, and it's for the agent to judge.
+- An explanation that's no longer needed comes back if a mistyped date is put right, until its adult
+  finishes or explains something else. That erases it, so they're asked again if the gap returns. One
+  that's still needed for any of its months is kept whole.
 - An adult who has finished can reopen their part until the household submits. Any adult may submit.
 - Returning an entry reopens that adult's part. They can't finish until they've changed the entry,
   removed it or replied. The agent then sees every entry that changed, whether she returned it or not.

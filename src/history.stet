@@ -61,8 +61,8 @@ pub fn History.explain(edit self, explanation: Explanation, period: Span) {
     )
   }
 
-  // An explanation that's out of use is kept until now, so that it comes back if a mistyped date is
-  // put right. Dropping those here leaves at most one for each month.
+  // An explanation that's out of use is kept until now, or until they finish, so that it comes back
+  // if a mistyped date is put right. Dropping those here leaves at most one for each month.
   @entries = timeline.in_use(@entries, period)
   @add(:explanation(explanation))
 }

@@ -41,6 +41,7 @@ export mutation finish(user: User, edit db: State, edit tx: Tx, id: Text, seen: 
 
   prove own.is_numbered() or not db.is_valid()
   prove if db.is_valid() { db.is_ready(id, user.id) }
+  access.save_history(edit db, user, id, own.in_use(saved.period()))
   saved.set_finished(user.id, true)
   if saved.has_everyone_finished() { notices.tell_household(edit tx, saved, :ready) }
   db.applications.put(id, saved)
