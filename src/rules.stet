@@ -5,6 +5,7 @@ import server/members { Members }
 import server/private_rows { Private }
 import ../share/corrections { Correction }
 import ../share/coverage
+import ../share/entries { Entry }
 import ../share/months { Span }
 import ../share/timeline
 import ./application { Adult, Application, Stage }
@@ -12,6 +13,7 @@ import ./history { History }
 import ./roles { Role }
 import ./state { State }
 import ./submission { Statement, Submission }
+import ./wording { has_words }
 
 // Nothing that this reads may leave the file, so every public function here returns a Bool.
 fn inside<T: Copy + Owned>(stored: Private<T>?, owner: Str) -> T? {
@@ -201,6 +203,32 @@ pub fn changes_only_own_entries(before: State, after: State, user_id: Str) -> Bo
       and stored?.owner == adult_id
       and before.applications.get(id)?.is_open_to(adult_id) == true
   })
+}
+
+pub fn new_text_has_words(before: State, after: State) -> Bool {
+  in_drafts = after.histories.all_changes(before.histories, (key, earlier, later) => {
+    draft = inside(later, key.1) else return true
+    previous = inside(earlier, key.1) else History {}
+    draft.entries.all(entry => is_worded_or_old(entry, previous.entries))
+      and draft.replies.all(reply => has_words(reply.text) or previous.replies.has(reply))
+  })
+
+  in_drafts and after.corrections.all_changes(before.corrections, (key, earlier, later) => {
+    old_notes = inside(earlier, key.2) else []
+    (inside(later, key.2) else []).all(it => has_words(it.note) or old_notes.has(it))
+  })
+}
+
+fn is_worded_or_old(entry: Entry, earlier: [Entry]) -> Bool {
+  match entry.content {
+    :explanation(explanation) => has_words(explanation.text) or earlier.has(entry)
+    :home(home) => (has_words(home.street) and has_words(home.city)) or earlier.any(it => {
+      it.id == entry.id
+        and it.content is :home(was)
+        and (has_words(home.street) or home.street == was.street)
+        and (has_words(home.city) or home.city == was.city)
+    })
+  }
 }
 
 pub fn erases_a_leavers_draft(before: State, after: State) -> Bool {

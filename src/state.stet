@@ -195,6 +195,12 @@ pub State is saved_state.Stored {
       tx.keeps_rule("a note stays for as long as its adult does", rules.notes_stay(before, after))
     proved require kept_notes
 
+    kept_words = tx.keeps_rule(
+      "a new or changed explanation, street, city, note or reply has a letter or a digit",
+      rules.new_text_has_words(before, after),
+    )
+    proved require kept_words
+
     if not tx.skips_proof {
       proved require if before.is_valid() { after.is_valid() }
     }

@@ -3,7 +3,7 @@
 
 import time
 import ../share/corrections { Reply }
-import ../share/entries { Entry, explained, lived }
+import ../share/entries { Entry, explained, Explanation, home_at, lived, Question }
 import ./application { Adult, Stage, Terms }
 import ./submission { Statement }
 
@@ -364,8 +364,14 @@ fn first_round_at(stage: Stage) -> State {
 
 fn home_of(adult_id: Str) -> Entry { home_since(adult_id, "2025-01").entries[0] }
 
-fn write_note(edit db: State, entry: Entry, owner: Str = "ann", round: Int = 1) {
-  notes: List<Correction> = [Correction { round, entry, note: "Which number?" }]
+fn write_note(
+  edit db: State,
+  entry: Entry,
+  owner: Str = "ann",
+  round: Int = 1,
+  note: Str = "Which number?",
+) {
+  notes: List<Correction> = [Correction { round, entry, note }]
   db.corrections.put(("flat", round, "ann"), Private(owner, notes))
 }
 
@@ -419,6 +425,45 @@ test "a note stays for as long as its adult does" {
       saved.edition += 1
     })
   })
+}
+
+type Place = street | city | explanation | reply
+
+fn write_in(edit db: State, place: Place, text: Str, moved_in: Str = "2025-01") {
+  var home = home_at("Elm St", moved_in), draft = History { next_id: 3 }
+  question = Question { span: flat().period(), home_ids: [] }
+  match place {
+    :street => home.street = text
+    :city => home.city = text
+    :explanation =>
+      draft.entries.push(Entry { id: 1, content: :explanation(Explanation { question, text }) })
+    :reply => draft.set_reply(Reply { round: 1, entry_id: 1, text })
+  }
+
+  draft.entries.push(Entry { id: 2, content: :home(home) })
+  db.histories.put(("flat", "ann"), Private("ann", draft))
+}
+
+test "new text in a draft has a letter or a digit, and old text may stay without" {
+  place = each(Place.street, Place.city, Place.explanation, Place.reply)
+  var before = reopened_for_ann(:returned)
+  expect broken_rule(before, "ann", db => write_in(edit db, place, "7")) == ""
+  rule = broken_rule(before, "ann", db => write_in(edit db, place, "..."))
+  expect rule.contains("a letter or a digit")
+
+  write_in(edit before, place, "...")
+  expect broken_rule(before, "ann", db => write_in(edit db, place, "...", moved_in: "2024-01"))
+    == ""
+  expect broken_rule(before, "ann", db => write_in(edit db, place, "?")) == rule
+}
+
+test "a new note has a letter or a digit" {
+  rule = broken_rule(
+    reopened_for_ann(:returned),
+    "rita",
+    db => write_note(edit db, home_of("ann"), note: "?"),
+  )
+  expect rule.contains("a letter or a digit")
 }
 
 test "a draft is erased only along with its adult" {

@@ -5,6 +5,19 @@ import ./main { play }
 import ./my_part { entries_of, questions_for }
 import ./opening { open_elm_street }
 
+expect has_words(each("a", "7", "٧", "旅", "한", "𐐀", "...я", "\u{3164}a"))
+
+expect not has_words(
+  each("", " ", "\u{a0}", "\u{301}", "?!", "🏠", "\u{115f}\u{1160}\u{3164}\u{ffa0}")
+)
+
+test "no character that Unicode says is invisible counts as words" {
+  for code in 0..0x10000 {
+    c = Char.of(code) else continue
+    if unicode.is_default_ignorable(c) { expect not has_words("{c}") }
+  }
+}
+
 test "an explanation or a street needs a letter or a digit, and is then saved as typed"
     with scenarios {
   play(() => {

@@ -1,0 +1,15 @@
+// What counts as having written something. This isn't a `where` on Street, City and Remark, since
+// text that was saved without it still has to open.
+import unicode
+
+// Whether it has a letter or a digit, of any script.
+pub fn has_words(text: Str) -> Bool {
+  for c in text.chars {
+    if (unicode.is_letter(c) or unicode.is_digit(c)) and not is_hangul_filler(c) { return true }
+  }
+
+  false
+}
+
+// Unicode calls these letters, but they show nothing.
+fn is_hangul_filler(c: Char) -> Bool { c is '\u{115f}' | '\u{1160}' | '\u{3164}' | '\u{ffa0}' }
