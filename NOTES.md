@@ -40,7 +40,10 @@ What happens to an application:
   of a move is an overlap, and one press answers it: "That's the month I moved".
 - An explanation is about certain months and certain homes. If a gap grows, or a different set of
   homes overlaps, the adult is asked about what it doesn't cover. One that's no longer needed isn't
-  shown or submitted. Any text that isn't blank will do, and it's for the agent to judge.
+  shown or submitted.
+- A new or changed explanation, street, city, note or reply needs at least one letter or digit, of any
+  script (Unicode's L or Nd, but not a Hangul filler). Otherwise it's refused at its field. Text that's
+  already saved still opens and counts, and the rest of its entry can be changed without it.
 - An explanation that's no longer needed comes back if a mistyped date is put right, until its adult
   finishes or explains something else. That erases it, so they're asked again if the gap returns. One
   that's still needed for any of its months is kept whole.

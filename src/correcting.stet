@@ -7,6 +7,7 @@ import ../share/entries { Entry, EntryId, Remark }
 import ./access
 import ./notices
 import ./state { State }
+import ./wording { check_words }
 
 // The first of these sends the application back. The agent can go on returning entries after that.
 export mutation return_entry(
@@ -45,6 +46,7 @@ export mutation return_entry(
     fail calls.invalid("You've already returned that entry.")
   }
 
+  check_words(note, "remark")
   returned.push(Correction { round: saved.round, entry, note })
   db.corrections.put((id, saved.round, adult.id), Private(adult.id, returned))
   if saved.stage != :returned { saved.move_to(:returned, tx.now) }
@@ -71,6 +73,7 @@ export mutation reply(user: User, edit db: State, id: Text, seen: Seen<Revision>
       .first_where(it => it.entry.id == seen.value.id)
     else fail calls.invalid("The agent hasn't asked about that entry.")
   seen.check_unchanged(revision_of(note, own.in_use(saved.period()).entries, own.replies))
+  check_words(text, "remark")
   own.set_reply(Reply { round: saved.round, entry_id: note.entry.id, text })
   access.save_history(edit db, user, id, own)
 }

@@ -9,6 +9,7 @@ import ./access
 import ./application { Application }
 import ./applications { Overview }
 import ./state { State }
+import ./wording { check_words }
 
 pub data Part {
   overview: Overview,
@@ -49,6 +50,8 @@ export mutation add_home(user: User, now: Now, edit db: State, id: Text, home: H
   }
 
   var own = access.history_to_change(db, user, id)
+  check_words(home.street, "street")
+  check_words(home.city, "city")
   check_not_in_future(home, now)
   own.add_home(home)
   access.save_history(edit db, user, id, own)
@@ -69,6 +72,8 @@ export mutation change_home(
   var own = access.history_to_change(db, user, id)
   :home(saved) = own.entry(entry_id).content else fail calls.invalid("That entry isn't a home.")
   home = change.over(saved)
+  if home.street != saved.street { check_words(home.street, "street") }
+  if home.city != saved.city { check_words(home.city, "city") }
   check_not_in_future(home, now)
   own.change(entry_id, :home(home))
   access.save_history(edit db, user, id, own)
@@ -86,6 +91,7 @@ export mutation explain(user: User, edit db: State, id: Text, question: Question
   }
 
   var own = access.history_to_change(db, user, id)
+  check_words(text, "remark")
   own.explain(
     Explanation { question, text },
     access.application_for(db, user, id, :household).period(),
@@ -104,6 +110,7 @@ export mutation change_explanation(
   :explanation(saved) =
     own.entry(entry_id).content else fail calls.invalid("That entry isn't an explanation.")
   text = change.over(saved.text)
+  if text != saved.text { check_words(text, "remark") }
   own.change(entry_id, :explanation(Explanation { ..saved, text }))
   access.save_history(edit db, user, id, own)
   text

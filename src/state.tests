@@ -79,7 +79,7 @@ fn home_since(adult_id: Str, moved_in: Str) -> History {
 }
 
 // Both adults have had one home all year. In any stage but the first, they have finished.
-fn state_at(stage: Stage) -> State {
+pub fn state_at(stage: Stage) -> State {
   var db = State {}
   adults = flat().adults.map(adult => Adult { ..adult, has_finished: stage != :open })
   db.applications.put("flat", Application { ..flat(), adults, stage })

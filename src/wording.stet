@@ -1,6 +1,14 @@
 // What counts as having written something. This isn't a `where` on Street, City and Remark, since
 // text that was saved without it still has to open.
+import calls
 import unicode
+
+// The refusal is shown at the form's `field`, as it is for blank text.
+pub fn check_words(text: Str, field: Str) {
+  if not has_words(text) {
+    fail calls.invalid("This needs at least one letter or digit.", field: field)
+  }
+}
 
 // Whether it has a letter or a digit, of any script.
 pub fn has_words(text: Str) -> Bool {

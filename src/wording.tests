@@ -1,9 +1,19 @@
 // Text that people enter has to have a letter or a digit in it.
+import calls { Edit, Seen }
+import test_tabs { BrowserTab, css }
+import server/backend
+import server/private_rows { Private }
+import server/saved_state
 import server/scenarios
-import ../share/entries { home_at }
+import ../share/entries { Entry, Explanation, Home, home_at, Question }
+import ../share/months { span_of }
+import ./history { History }
 import ./main { play }
 import ./my_part { entries_of, questions_for }
-import ./opening { open_elm_street }
+import ./opening { Household, new_household, open_elm_street }
+import ./reviewing { submitted_household }
+import ./state { state_at }
+import ./submitting
 
 expect has_words(each("a", "7", "٧", "旅", "한", "𐐀", "...я", "\u{3164}a"))
 
@@ -36,4 +46,75 @@ test "an explanation or a street needs a letter or a digit, and is then saved as
       and answer.text == typed
       and home.street == typed
   })
+}
+
+// The refusal is shown at the field, and keeps what was typed. Then this puts it right, and saves.
+fn is_refused_at(tab: BrowserTab, field: Str, button: Str = "Save") -> Bool {
+  tab.type(field, "...")
+  tab.click(button)
+  is_refused = tab.texts(css(".field-error")) == ["This needs at least one letter or digit."]
+    and tab.is_focused(field)
+    and tab.value(field) == "..."
+  tab.type(field, "7")
+  tab.click(button)
+  is_refused
+}
+
+test "an adult's dialogs show the refusal at its field" with scenarios, test_tabs {
+  set_time_limit(2m)
+  play(() => {
+    Household { id, ann, .. } = new_household()
+    ann.send(Server.my_part.add_home(id, home_at("Elm St", "2025-05")))
+    expect ann.send(Server.my_part.add_home(id, Home {
+      ..home_at("Oak St", "2025-05"),
+      city: "-",
+    })) fails e and e.field == "city"
+
+    tab = ann.open_tab("/apply/{id}")
+    for (button, field) in [
+      ("Edit Elm St", "City, state or country"),
+      ("Edit Elm St", "Street address"),
+      ("Explain Apr 2025", "Your explanation"),
+      ("Edit Gap, Apr 2025", "Your explanation"),
+    ] {
+      tab.click(button)
+      expect is_refused_at(tab, field)
+    }
+  })
+}
+
+test "a note and a reply are refused in the same way" with scenarios, test_tabs {
+  set_time_limit(2m)
+  play(() => {
+    Household { id, rita, ann, .. } = submitted_household()
+    office = rita.open_tab("/review/{id}")
+    office.click("Return Elm St to Ann")
+    expect is_refused_at(office, "What needs correcting?", button: "Return entry")
+    anns = ann.open_tab("/apply/{id}")
+    anns.click("Reply about Elm St")
+    expect is_refused_at(anns, "Your reply")
+    expect anns.texts(css(".quote")) == ["rita: 7", "You: 7"]
+  })
+}
+
+test "text that was saved without one still counts, and the rest of its entry can be changed" {
+  home = Home { ..home_at("\u{ad}", "2025-04"), city: "-" }
+  question = Question { span: span_of("2025-01", "2025-03"), home_ids: [] }
+  entered: List<Entry> = [
+    Entry { id: 1, content: :home(home) },
+    Entry { id: 2, content: :explanation(Explanation { question, text: "..." }) },
+  ]
+
+  var db = state_at(:open), tx = saved_state.fake_tx("ann", Moment.epoch() + 24h * 365 * 57)
+  db.histories.put(("flat", "ann"), Private("ann", History { entries: entered, next_id: 3 }))
+  ann = backend.fake_user("ann")
+  expect my_part.get(ann, db, "flat").entries == entered
+  _ = my_part.change_home(ann, tx.now, edit db, "flat", 1, Edit.of(home, Home {
+    ..home,
+    tenure: :owned,
+  }))
+
+  _ = my_part.change_explanation(ann, edit db, "flat", 2, Edit.of("...", "..."))
+  submitting.finish(ann, edit db, edit tx, "flat", Seen.of(0))
+  expect not my_part.get(ann, db, "flat").may_change
 }

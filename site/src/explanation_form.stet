@@ -75,7 +75,8 @@ pub view ExplanationEditor(id: Text, entry_id: EntryId, explanation: Explanation
 }
 
 view ExplanationField(edit text: Draft<Remark>) {
-  <div>
+  // A field that's the whole draft has no name, so the server's refusal goes by this one.
+  <fieldset name="remark">
     <label>"Your explanation" <textarea value={edit @text} required autofocus></textarea></label>
-  </div>
+  </fieldset>
 }
