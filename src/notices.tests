@@ -4,7 +4,8 @@ import ./correcting { returning }
 import ./main { play }
 import ./managing { asking_for, removing }
 import ./my_part
-import ./opening { Household, invitee, new_household, terms_for }
+import ./opening { Household, invitee, new_household, open_elm_street, terms_for }
+import ./people
 import ./reviewing { parts_for, seen_by, submitted_household }
 import ./submitting { finish_at, finished_household, finishing }
 import ./reset
@@ -68,6 +69,30 @@ test "a reminder renews an invitation that has expired" with scenarios {
     since = checkpoint()
     admin.send(Server.managing.remind(id, "ann@example.com"))
     anonymous().send(Server.reset.set_password(mailed_code("ann", since), "a-password"))
+  })
+}
+
+const promise = "a second email"
+const other_advice = "use the invitation that you have, or ask an admin for another"
+
+test "an agent who hasn't chosen a password is pointed to her invitation" with scenarios {
+  play(() => {
+    (id, rita, _) = open_elm_street(["Ann"])
+    signed_in("admin").send(Server.people.invite("Uma", "uma@example.com", :agent))
+    wait(1m)
+    since = checkpoint()
+    for name in ["uma", "di"] {
+      rita.send(Server.managing.add_adult(id, invitee(name)))
+      wait(1m)
+      rita.send(Server.managing.remind(id, "{name}@example.com"))
+      wait(1m)
+    }
+
+    umas = since.outgoing_calls("MAIL uma@example.com")
+    expect umas.size == 2 and umas.all(it => it.contains(other_advice) and not it.contains(promise))
+    dis = since.outgoing_calls("MAIL di@example.com")
+    expect dis.count(it => it.contains(promise)) == 2
+      and dis.count(it => it.contains("/reset#")) == 2
   })
 }
 
