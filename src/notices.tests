@@ -5,8 +5,9 @@ import ./main { play }
 import ./managing { asking_for, removing }
 import ./my_part
 import ./opening { Household, invitee, new_household, open_elm_street, terms_for }
-import ./people
+import ./people { id_of }
 import ./reviewing { parts_for, seen_by, submitted_household }
+import ./roles { Role }
 import ./submitting { finish_at, finished_household, finishing }
 import ./reset
 
@@ -93,6 +94,33 @@ test "an agent who hasn't chosen a password is pointed to her invitation" with s
     dis = since.outgoing_calls("MAIL di@example.com")
     expect dis.count(it => it.contains(promise)) == 2
       and dis.count(it => it.contains("/reset#")) == 2
+  })
+}
+
+test "whatever their role is or becomes, a link is promised just if it comes" with scenarios {
+  set_time_limit(2m)
+  play(() => {
+    admin = signed_in("admin")
+    admin.send(Server.people.invite("Uma", "uma@example.com", Role.all[each(0..3)]))
+    id = admin.send(Server.opening.open(terms_for(), [invitee("uma")]))
+    wait(1m)
+
+    since = checkpoint()
+    set_peer("smtp", :down)
+    if each(true, false) {
+      admin.send(Server.managing.remind(id, "uma@example.com"))
+    } else {
+      _ = admin.send(Server.opening.open(terms_for("Flat 9"), [invitee("uma")]))
+    }
+
+    wait(5s)
+    admin.send(Server.people.set_role(id_of(admin, "uma"), each(Role.applicant, Role.agent)))
+    set_peer("smtp", :ok)
+    wait(15m)
+    sent = since.outgoing_calls("MAIL uma@example.com")
+    links = sent.count(it => it.contains("/reset#"))
+    expect sent.count(it => it.contains(promise)) == links
+    expect sent.count(it => it.contains(other_advice)) == 1 - links
   })
 }
 
