@@ -76,7 +76,8 @@ What happens to an application:
 - An application shows each adult by the name that its agent typed. Only admins see all the accounts.
 - People are mailed when it's their turn, and when an application is closed. Mail never has an entry
   or a note in it. A reminder also renews an invitation that hasn't been used, and ends the old link.
-  But only an admin renews the invitation of an agent or an admin, under People.
+  But only an admin renews the invitation of an agent or an admin, under People. So their mail tells
+  them to use the invitation that they have or ask an admin for another, and promises no second email.
 - A mail that has had to wait is dropped if what it asks for is no longer needed.
 - In one round, an adult is mailed that everyone has finished at most three times, and then once an
   hour. A restart begins that count again.

@@ -22,7 +22,7 @@ pub fn add_adult(
     fail calls.invalid("An application can have up to {max_adults} adults.")
   }
 
-  member = account_for(staff, edit tx, "{invitee.email}")
+  (member, link_follows) = account_for(staff, edit tx, "{invitee.email}")
   if member.id == saved.agent_id {
     fail calls.invalid("You can't be on your own application. Ask a colleague to open it.")
   }
@@ -41,18 +41,19 @@ pub fn add_adult(
     added_in: saved.round,
   })
 
-  notices.tell(edit tx, saved, member.id, :added)
+  notices.tell(edit tx, saved, member.id, :added, link_follows: link_follows)
 }
 
-// An applicant who hasn't chosen a password yet is mailed a new link for that.
-pub fn account_for(staff: Staff, edit tx: Tx, address: Str) -> Member {
+// An applicant who hasn't chosen a password yet is mailed a new link for that. This returns their
+// account, and whether they were.
+pub fn account_for(staff: Staff, edit tx: Tx, address: Str) -> (Member, Bool) {
   if tx.members.by_name(address) is some(member) {
     if member.disabled {
       fail calls.invalid("An admin has disabled the account of {address}.")
     }
 
-    if not member.invited or member.role != Role.applicant.rank() { return member }
+    if not member.invited or member.role != Role.applicant.rank() { return (member, false) }
   }
 
-  password_reset.invite(edit tx, address, members.as_staff(staff), database)
+  (password_reset.invite(edit tx, address, members.as_staff(staff), database), true)
 }

@@ -107,6 +107,6 @@ export mutation remind(staff: Staff, edit db: State, edit tx: Tx, id: Text, emai
 
   saved = application_to_change(db, User.of_staff(staff), id)
   adult = saved.adult_with(email)
-  _ = invitations.account_for(staff, edit tx, adult.email)
-  notices.tell(edit tx, saved, adult.id, :reminder)
+  (_, link_follows) = invitations.account_for(staff, edit tx, adult.email)
+  notices.tell(edit tx, saved, adult.id, :reminder, link_follows: link_follows)
 }

@@ -6,7 +6,7 @@ import smtp
 import server/backend { Tx }
 import server/jobs
 import server/mail
-import server/members { Members }
+import server/members { Member, Members }
 import server/rate
 import ./application { Application }
 import ./mail_settings { Mailer }
@@ -37,7 +37,13 @@ fn Occasion.still_holds(self, saved: Application, recipient_id: Str, accounts: M
   }
 }
 
-data Notice { occasion: Occasion, application_id: Text, recipient_id: Text }
+data Notice {
+  occasion: Occasion,
+  application_id: Text,
+  recipient_id: Text,
+  link_follows: Bool = false,  // whether a link to choose a password was queued along with it
+}
+
 Notice is Json { is_saved = true }
 
 data Notices {}
@@ -48,10 +54,21 @@ Notices is jobs.Queue {
 }
 
 // If the same mail is still waiting, this takes its place.
-pub fn tell(edit tx: Tx, saved: Application, recipient_id: Str, occasion: Occasion) {
+pub fn tell(
+  edit tx: Tx,
+  saved: Application,
+  recipient_id: Str,
+  occasion: Occasion,
+  link_follows: Bool = false,
+) {
   owner = "{saved.id} {recipient_id} {occasion.name}"
   Notices {}.remove_for(edit tx, owner)
-  Notices {}.add(edit tx, owner, Notice { occasion, application_id: saved.id, recipient_id })
+  Notices {}.add(edit tx, owner, Notice {
+    occasion,
+    application_id: saved.id,
+    recipient_id,
+    link_follows,
+  })
 }
 
 pub fn tell_household(edit tx: Tx, saved: Application, occasion: Occasion) {
@@ -80,7 +97,7 @@ fn send(mailer: Mailer, site_url: Href, notice: Notice) {
     sender: smtp.Mailbox { name: "Without Gaps", address: mailer.sender },
     to: [smtp.Mailbox { name: "", address }],
     subject: notice.occasion.subject,
-    text: body(notice.occasion, saved.terms.property, link),
+    text: body(notice, recipient, saved.terms.property, link),
   }
 
   // An applicant can cause this one at will, by reopening and finishing. The rest need the agent.
@@ -108,9 +125,14 @@ fn deliver(mailer: Mailer, take message: smtp.Mail) {
   with mail.Transport = mailer.relay { jobs.require_sent(mail.try_send("", message)) }
 }
 
-fn body(occasion: Occasion, property: Str, link: Href) -> Text {
-  var text = "{occasion.subject}.\n\nThe application for {property} is here:\n{link}\n"
-  if occasion is :added | :reminder {
+fn body(notice: Notice, recipient: Member, property: Str, link: Href) -> Text {
+  var text = "{notice.occasion.subject}.\n\nThe application for {property} is here:\n{link}\n"
+  if notice.occasion is not :added | :reminder { return text }
+  if recipient.invited and not notice.link_follows {
+    text.add(
+      "\nTo choose a password, use the invitation that you have, or ask an admin for another.\n"
+    )
+  } else {
     text.add("\nIf you don't have a password yet, a second email lets you choose one.\n")
   }
 
