@@ -101,10 +101,16 @@ pub fn in_use(entered: [Entry], period: Span) -> List<Entry> {
   claim every entry in entered { result.has(entry) == is_needed(entry, entered, period) }
   claim every entry in result { entered.has(entry) }
 
+  // Leaving some out doesn't put another out of use.
+  claim every entry in result { is_needed(entry, result, period) }
+
   needed = period.months().filter_map(month => coverage.explanation_of(entered, month))
   prove every month in period.first..=period.last { period.months()[month - period.first] == month }
   kept = entered.filter(entry => entry.content is :home(_) or needed.has(entry.id))
-  prove every month in period.first..=period.last { is_alike_in(month, kept, entered) } by {
+  prove every month in period.first..=period.last {
+    is_alike_in(month, kept, entered)
+      and coverage.explanation_of(kept, month) == coverage.explanation_of(entered, month)
+  } by {
     stays_alike(month, entered, entry => entry.content is :home(_) or needed.has(entry.id))
   }
 
@@ -129,6 +135,8 @@ proof fn stays_alike(month: Month, entered: [Entry], is_kept: fn(Entry) -> Bool)
   }
 
   claim is_alike_in(month, entered.filter(is_kept), entered)
+  claim coverage.explanation_of(entered.filter(is_kept), month)
+    == coverage.explanation_of(entered, month)
 
   keeps_homes(month, entered, is_kept)
   prove identical(

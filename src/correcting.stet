@@ -35,18 +35,19 @@ export mutation return_entry(
     fail calls.invalid("The household hasn't submitted anything yet.")
   }
 
+  check_words(note, "remark")
   adult = saved.adult_with(email)
   latest = access.submission_for(db, user, id, saved.round)
   entry = latest?.history_of(adult)?.entry(seen.value.id)
     else fail calls.invalid("{adult.name} hasn't submitted anything yet.")
   seen.check_unchanged(entry)
 
+  prove db.submitted(id, saved.round)?.history_of(adult)?.entries.has(entry) == true
   var returned = access.corrections_for(db, user, id, saved.round, adult.id)
   if returned.any(earlier => earlier.entry.id == entry.id) {
     fail calls.invalid("You've already returned that entry.")
   }
 
-  check_words(note, "remark")
   returned.push(Correction { round: saved.round, entry, note })
   db.corrections.put((id, saved.round, adult.id), Private(adult.id, returned))
   if saved.stage != :returned { saved.move_to(:returned, tx.now) }
@@ -54,6 +55,11 @@ export mutation return_entry(
   // Several entries that are returned together make one mail.
   if adult.has_finished or returned.size == 1 { notices.tell(edit tx, saved, adult.id, :returned) }
   saved.set_finished(adult.id, false)
+  prove saved.adults.any(it => {
+    it.id == adult.id
+      and db.submitted(id, saved.round)?.history_of(it)?.entries.has(seen.value) == true
+  })
+
   db.applications.put(id, saved)
 }
 

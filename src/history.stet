@@ -53,6 +53,11 @@ pub fn History.explain(edit self, explanation: Explanation, period: Span) {
     }
   }
 
+  claim every entry in @entries {
+    (old @entries).has(entry) or entry.content == :explanation(explanation)
+  }
+
+  claim identical(@replies, old @replies)
   claim if (old self).is_numbered() { @is_numbered() }
 
   if not timeline.open_questions(@entries, period).has(explanation.question) {
@@ -99,6 +104,7 @@ pub fn History.set_reply(edit self, take reply: Reply) {
 // This is what the adult is shown, and so what's submitted.
 pub fn History.in_use(self, period: Span) -> History {
   claim result.entries == timeline.in_use(@entries, period) and result.replies == @replies
+  claim if @is_numbered() { result.is_numbered() }
 
   History { ..self, entries: timeline.in_use(@entries, period) }
 }
@@ -133,6 +139,11 @@ pub proof fn fewer_months_stay_ready(
   require period.first <= fewer.first and fewer.last <= period.last
 
   claim if draft.is_ready(notes, period) { draft.is_ready(notes, fewer) }
+}
+
+// This is why finishing can erase the explanations that aren't needed.
+pub proof fn in_use_stays_ready(draft: History, notes: [Correction], period: Span) {
+  claim if draft.is_ready(notes, period) { draft.in_use(period).is_ready(notes, period) }
 }
 
 // What has become of each entry that the agent returned.

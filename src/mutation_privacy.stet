@@ -111,7 +111,12 @@ pub fn Worlds.submit(edit self) -> ProofOnly<Bool> fails nothing {
   claim result
 
   here = outcome(() => submitting.submit(@user, edit @this, edit @this_tx, @id))
+  prove if here is :refused(_) { identical(@this.applications, old @this.applications) }
   there = outcome(() => submitting.submit(@user, edit @that, edit @that_tx, @id))
+  prove if there is :refused(_) { identical(@that.applications, old @that.applications) }
+  prove (here is :replied(_)) == (there is :replied(_))
+  prove identical(here, there)
+  prove identical(@this.applications, @that.applications)
   proof_only(identical(here, there) and look_alike(@this, @that, @user.id))
 }
 

@@ -8,6 +8,7 @@ import ../share/timeline
 import ./access
 import ./application { Application }
 import ./applications { Overview }
+import ./rules
 import ./state { State }
 import ./wording { check_words }
 
@@ -84,6 +85,7 @@ export mutation explain(user: User, edit db: State, id: Text, question: Question
   claim succeeds
     == ((old db).applications.row(id) is some(saved)
       and saved.is_open_to(user.id)
+      and wording.has_words(text)
       and timeline.open_questions((old db).draft(id, user.id).entries, saved.required())
         .has(question))
   claim if succeeds {
@@ -96,6 +98,7 @@ export mutation explain(user: User, edit db: State, id: Text, question: Question
     Explanation { question, text },
     access.application_for(db, user, id, :household).period(),
   )
+  prove rules.adds_only_words(db.draft(id, user.id), own)
   access.save_history(edit db, user, id, own)
 }
 

@@ -175,7 +175,8 @@ pub fn finishing_leaves_nothing_hidden(before: State, after: State) -> Bool {
     saved.adults.all(adult => {
       if not adult.has_finished or earlier?.adults.has(adult) == true { return true }
       entered = draft_of(after, id, adult.id).entries
-      timeline.in_use(entered, saved.period()) == entered
+      shown = timeline.in_use(entered, saved.period())
+      entered.all(entry => shown.has(entry))
     })
   })
 }
@@ -208,9 +209,7 @@ pub fn changes_only_own_entries(before: State, after: State, user_id: Str) -> Bo
 pub fn new_text_has_words(before: State, after: State) -> Bool {
   in_drafts = after.histories.all_changes(before.histories, (key, earlier, later) => {
     draft = inside(later, key.1) else return true
-    previous = inside(earlier, key.1) else History {}
-    draft.entries.all(entry => is_worded_or_old(entry, previous.entries))
-      and draft.replies.all(reply => has_words(reply.text) or previous.replies.has(reply))
+    adds_only_words(inside(earlier, key.1) else History {}, draft)
   })
 
   in_drafts and after.corrections.all_changes(before.corrections, (key, earlier, later) => {
@@ -219,9 +218,15 @@ pub fn new_text_has_words(before: State, after: State) -> Bool {
   })
 }
 
-fn is_worded_or_old(entry: Entry, earlier: [Entry]) -> Bool {
+pub fn adds_only_words(previous: History, draft: History) -> Bool {
+  draft.entries.all(entry => previous.entries.has(entry) or is_worded(entry, previous.entries))
+    and draft.replies.all(reply => has_words(reply.text) or previous.replies.has(reply))
+}
+
+// A home that's edited may keep the street or the city that it had.
+fn is_worded(entry: Entry, earlier: [Entry]) -> Bool {
   match entry.content {
-    :explanation(explanation) => has_words(explanation.text) or earlier.has(entry)
+    :explanation(explanation) => has_words(explanation.text)
     :home(home) => (has_words(home.street) and has_words(home.city)) or earlier.any(it => {
       it.id == entry.id
         and it.content is :home(was)

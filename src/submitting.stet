@@ -3,6 +3,7 @@ import calls { Seen }
 import server/backend { Tx, User }
 import ../share/coverage
 import ./access
+import ./history
 import ./my_part
 import ./notices
 import ./state { State }
@@ -16,6 +17,11 @@ export mutation finish(user: User, edit db: State, edit tx: Tx, id: Text, seen: 
   // Apart from that, nothing but an unexplained month or an unanswered note stops them.
   claim if (old db).is_valid() and (old db).applications.row(id)?.is_open_to(user.id) == true {
     succeeds == (is_current and (old db).is_ready(id, user.id))
+  }
+
+  // It erases nothing that they were shown.
+  claim if succeeds and (old db).applications.row(id) is some(asked) and asked.is_open_to(user.id) {
+    db.draft(id, user.id) == (old db).draft(id, user.id).in_use(asked.required())
   }
 
   claim if succeeds { db.applications.row(id)?.is_open_to(user.id) == false }
@@ -41,7 +47,10 @@ export mutation finish(user: User, edit db: State, edit tx: Tx, id: Text, seen: 
 
   prove own.is_numbered() or not db.is_valid()
   prove if db.is_valid() { db.is_ready(id, user.id) }
+  proof history.in_use_stays_ready(own, db.notes(id, saved.round, user.id), saved.required())
   access.save_history(edit db, user, id, own.in_use(saved.period()))
+  prove if (old db).is_valid() { db.is_valid() and db.is_ready(id, user.id) }
+
   saved.set_finished(user.id, true)
   if saved.has_everyone_finished() { notices.tell_household(edit tx, saved, :ready) }
   db.applications.put(id, saved)
