@@ -46,7 +46,7 @@ What happens to an application:
   already saved still opens and counts, and the rest of its entry can be changed without it.
 - An explanation that's no longer needed comes back if a mistyped date is put right, until its adult
   finishes or explains something else. That erases it, so they're asked again if the gap returns. One
-  that's still needed for any of its months is kept whole.
+  that's still needed for any of its months is kept whole, and covers the rest again if they reopen.
 - An adult who has finished can reopen their part until the household submits. Any adult may submit.
 - Returning an entry reopens that adult's part. They can't finish until they've changed the entry,
   removed it or replied. The agent then sees every entry that changed, whether she returned it or not.
