@@ -1,7 +1,12 @@
 # Notes
 
 ## Open questions about the spec
-There are none.
+1. Should a landlord's address that only *reaches* an adult be refused too? Addresses are compared
+   whole, ignoring case. So bo+flat@example.com, or a second mailbox of Bo's, can be asked, and nothing
+   shows that whoever answers is really the landlord. The agent sees the address.
+2. What should a home show if it changes while it's Waiting? Its link ended unused, but nobody has been
+   asked about the home as it now is. For now it's Not asked, and not No answer.
+3. Should an answer by phone count as "backed by a landlord"? For now it does, like any other.
 
 ## Rules that must always hold
 Who may see and do what:
@@ -11,6 +16,9 @@ Who may see and do what:
   draft, and accepts it or returns entries. She's never an adult on an application of her own.
 - An **admin** is an agent who also manages accounts. That doesn't show them anyone's entries, though
   withdrawing an invitation is refused if that person is on an application.
+- A **landlord** has no account. His link shows the agent's name, the adult's name, and one home's
+  street and city, and nothing about dates, other homes, housemates or drafts.
+- Only an application's agent can learn what a landlord was asked or has answered.
 - Anyone else can't tell that an application exists.
 
 What happens to an application:
@@ -29,6 +37,10 @@ What happens to an application:
 11. A reply is saved only as the answer to the note that its adult had read.
 12. Nothing is submitted unless every adult has finished since the property or the adults last changed.
 13. Nothing is submitted while its agent can't read it.
+14. No landlord is asked, and no answer is saved, without that adult's permission for that home in the
+    latest submission.
+15. No month is backed twice, and answers never change what's accounted for.
+16. A landlord's own answer never changes, and one that has been set aside never counts again.
 
 ## Other rules that a user would notice
 - Nobody signs up. An admin invites agents, and an adult is invited when an agent adds them.
@@ -81,3 +93,34 @@ What happens to an application:
 - A mail that has had to wait is dropped if what it asks for is no longer needed.
 - In one round, an adult is mailed that everyone has finished at most three times, and then once an
   hour. A restart begins that count again.
+
+Checking with landlords:
+- Only a rented home has a landlord's email and the box "My agent may contact this landlord". Ticking
+  needs the email or the contact line. Choosing another kind of home clears the email and the box.
+- An adult is shown which rented homes lack permission, and may still finish. Homes that were saved
+  before there was a box have none.
+- While the application is submitted or returned, its agent can ask about a home that has permission and
+  an email, three times for each home in a round. She can't if it's answered, or if the email is that of
+  an adult who is on the application now.
+- The landlord's mail names only the agent. If it's still waiting to go, it's held while she's
+  unavailable, and dropped once its link has ended. If it has to be sent twice, the later link works.
+- A link ends 14 days after she asked, or once the home is answered for or asked about again, the
+  application closes, its adult is removed, or its email joins the household, even if that's undone.
+  It's suspended while she's unavailable, and its 14 days run on. Either way it looks like a made-up one.
+- An answer is "Never my tenant", or else the months of moving in and out, whether rent was on time and
+  whether he'd rent to them again. Its dates follow a home's rules, and its optional comment a note's.
+  The agent is mailed that a landlord has answered, and not what he said.
+- In the same stages she can record an answer "By phone" for any home that has permission. She can
+  correct that, which dates it afresh, but can't remove it or record over a landlord's own.
+- Asking or recording is refused once if the home has changed since her screen showed it.
+- Each rented home shows No permission, Not asked, Waiting, No answer (its link ended unused), Confirmed,
+  Differs or Denied. It's Confirmed if both dates are within one month of the adult's. "Still there"
+  matches only a home with no month of moving out, and such a home matches nothing else.
+- A required month is backed if a home and its own answer both cover it, even if that answer differs.
+- She may accept regardless. Her dialog counts the rented homes that aren't Confirmed, including those
+  that have no permission or are outside the required months.
+- Links and answers follow their home into later rounds, where its dates are compared afresh. A
+  submission that removes the home, or changes its street, city, kind, contact line, email or permission,
+  ends its link and sets its answer aside for good. She still sees that, with the home as it was last
+  submitted before the change.
+- Removing an adult hides their answers, including those set aside, even if they're added again.
