@@ -1,4 +1,5 @@
 // What an adult enters: their homes, and explanations of the gaps and overlaps between them.
+import email { Email }
 import ./months { CalendarMonth, Month, Span }
 
 pub type Street = Text
@@ -28,9 +29,15 @@ pub data Home {
   moved_out: CalendarMonth?,
   tenure: Tenure = :rented,
   landlord: Landlord = "",
+  landlord_email: Email? = none,
+  may_contact: Bool = false,  // whether the agent may contact the landlord
 }
   where moved_in.month() <= (moved_out else moved_in).month(),
-    "You can't move out before you move in."
+    "You can't move out before you move in.",
+    not may_contact or landlord_email is not none or not landlord.is_blank(),
+    "To let your agent contact this landlord, give their email or another way to reach them.",
+    tenure is :rented or (landlord_email is none and not may_contact),
+    "Only a rented home has a landlord to contact."
 
 // Something to explain: a gap if it has no homes, or else an overlap of those homes.
 pub data Question { span: Span, home_ids: List<EntryId> }
@@ -43,6 +50,10 @@ pub data Explanation { question: Question, text: Remark }
 pub type EntryId = Int
 pub type Content = home(Home) | explanation(Explanation)
 pub data Entry { key id: EntryId, content: Content }
+
+pub fn Entry.rented_home(self) -> Home? {
+  if @content is :home(home) and home.tenure is :rented { home } else { none }
+}
 
 // Whether this is a home that they lived in for any part of the month.
 pub fn Entry.houses(self, month: Month) -> Bool {

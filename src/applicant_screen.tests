@@ -2,7 +2,7 @@
 import calls { Edit }
 import test_tabs { BrowserTab, css }
 import server/scenarios { becomes_true, wait }
-import ../share/entries { home_at }
+import ../share/entries { Home, home_at }
 import ./application { Stage }
 import ./correcting { replying, resubmit, returning }
 import ./main { play }
@@ -77,6 +77,58 @@ test "a mistake in the dates is explained, and what was typed stays" {
     }
 
     expect tab.value("Street address") == "Oak St" and entries_of(ann, id).is_empty()
+  })
+}
+
+const permission = "My agent may contact this landlord"
+
+fn lacking(streets: Str) -> Text {
+  "You haven't given permission to contact the landlord of {streets}. You can finish without it."
+}
+
+test "permission starts unticked, needs a way to reach the landlord, and isn't needed to finish" {
+  set_time_limit(2m)
+  play(() => {
+    Household { id, ann, .. } = new_household()
+    tab = ann.open_tab("/apply/{id}")
+    add_home(tab, "Elm St", "March 2019", "June 2025")
+    type_home(tab, "Oak St", "July 2025")
+    expect not tab.is_checked(permission)
+    expect tab.has_text(css("dialog"), "unticking takes effect once it's submitted")
+    tab.click("Save")
+    expect tab.is_visible(lacking("Elm St and Oak St")) and tab.is_enabled("I've finished")
+
+    tab.click("Edit Oak St")
+    tab.click(permission)
+    tab.click("Save")
+    expect tab.has_text(css("dialog"), "give their email or another way to reach them")
+    (field, typed, shown) = each(
+      ("Landlord's email (optional)", "Lee@Example.com", "Rented · lee@example.com"),
+      ("Landlord or contact (optional)", "Lee, 555 0100", "Rented · Lee, 555 0100"),
+    )
+    tab.type(field, typed)
+    tab.click("Save")
+    expect tab.is_visible(shown) and tab.is_visible("The agent may contact this landlord.")
+    expect tab.is_visible(lacking("Elm St"))
+    tab.click("I've finished")
+    expect tab.is_visible("Your part is finished")
+  })
+}
+
+test "a home that isn't rented has no landlord's email, and needs no permission" {
+  set_time_limit(2m)
+  play(() => {
+    Household { id, ann, .. } = new_household()
+    tab = ann.open_tab("/apply/{id}")
+    type_home(tab, "Oak St", "July 2025")
+    tab.type("Landlord's email (optional)", each("lee@example.com", "lee@"))
+    tab.click(permission)
+    tab.type("Kind of home", "Owned")
+    expect not tab.is_visible(permission)
+    tab.click("Save")
+    owned = Home { ..home_at("Oak St", "2025-07"), city: "Salem", tenure: :owned }
+    expect entries_of(ann, id).map(it => it.content) == [:home(owned)]
+    expect not tab.screen().contains("permission")
   })
 }
 

@@ -22,6 +22,8 @@ pub fn dates_of(home: Home) -> Text {
   "{month_label(home.moved_in.month())} – {until}"
 }
 
+pub const permission_given = "The agent may contact this landlord."
+
 pub fn streets_of(entered: [Entry], home_ids: [Int]) -> List<Text> {
   entered.filter(entry => home_ids.has(entry.id)).map(entry => entry.title())
 }
@@ -74,7 +76,9 @@ view Details(content: Content, others: List<Entry>) {
       <p class="muted">
         {home.tenure.label}
         if not home.landlord.is_blank() { " · {home.landlord}" }
+        if home.landlord_email is some(address) { " · {address}" }
       </p>
+      if home.may_contact { <p class="muted">{permission_given}</p> }
     }
     :explanation(explanation) => {
       <p class="remark">{explanation.text}</p>

@@ -68,6 +68,12 @@ pub view HomeEditor(id: Text, entry_id: EntryId, home: Home, on.close) {
 }
 
 view HomeFields(edit home: Draft<Home>) {
+  fn follow_kind() {
+    if @home.tenure.value() == :rented { return }
+    @home.landlord_email.set(none)
+    @home.may_contact.set(false)
+  }
+
   <Field label="Street address" value={edit @home.street} required autofocus autocomplete="off"/>
   <Field label="City, state or country" value={edit @home.city} required autocomplete="off"/>
   <MonthFields label="moved in" month={edit @home.moved_in.name} year={edit @home.moved_in.year}/>
@@ -88,7 +94,7 @@ view HomeFields(edit home: Draft<Home>) {
   }
   <label>
     "Kind of home"
-    <select value={edit @home.tenure}>
+    <select value={edit @home.tenure} on.change={follow_kind()}>
       for tenure in Tenure.all { <option value={tenure.name}>{tenure.label}</option> }
     </select>
   </label>
@@ -98,6 +104,23 @@ view HomeFields(edit home: Draft<Home>) {
     placeholder="A name, and a phone or email"
     autocomplete="off"
   />
+  if @home.tenure.value() == :rented {
+    <Field
+      label="Landlord's email (optional)"
+      value={edit @home.landlord_email}
+      type="email"
+      autocomplete="off"
+    />
+    <div>
+      <label>
+        <input type="checkbox" checked={edit @home.may_contact}/>
+        "My agent may contact this landlord"
+      </label>
+      <small class="muted">
+        "Your agent goes by what was last submitted, so unticking takes effect once it's submitted."
+      </small>
+    </div>
+  }
 }
 
 // Firefox and Safari have no picker for <input type="month">, so this is two fields.

@@ -42,6 +42,9 @@ view Finishing(part: Part) {
   live has_notes = part.returned.any(revision => revision.needs_answer())
   live is_ready = not @has_notes and coverage.is_complete(part.entries, part.overview.period)
   live decision = calls.deciding_on(part.overview.edition)
+  live without_permission = part.entries
+    .filter(entry => entry.rented_home()?.may_contact == false)
+    .map(entry => entry.title())
 
   <h2>"Finish your part"</h2>
   <p>
@@ -53,6 +56,11 @@ view Finishing(part: Part) {
       "You can finish once every month has one home or an explanation. Each entry is saved as you go."
     }
   </p>
+  if not @without_permission.is_empty() {
+    <p class="muted">
+      "You haven't given permission to contact the landlord of {locale.list(@without_permission)}. You can finish without it."
+    </p>
+  }
   <button
     class.primary={@is_ready}
     disabled={not @is_ready}

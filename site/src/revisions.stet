@@ -4,7 +4,7 @@ import extra/diff_view
 import extra/prose_diff { Paragraph }
 import ../../share/entries { Entry }
 import ../../src/reviewing { SubmittedPart }
-import ./entry_card { dates_of }
+import ./entry_card { dates_of, permission_given }
 import ./remarks { Quote }
 import ./returned_entries { outcome }
 
@@ -44,6 +44,8 @@ fn as_prose(entry: Entry?) -> List<Paragraph> {
       "{home.street}, {home.city}",
       "{home.tenure.label}, {dates_of(home)}",
       home.landlord,
+      home.landlord_email.map(address => "{address}") else "",
+      if home.may_contact { permission_given } else { "" },
     ]
     :explanation(explanation) => [explanation.text]
   }
