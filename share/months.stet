@@ -28,6 +28,11 @@ pub fn month_at(moment: Moment) -> Month {
   Int(date.year) * 12 + Int(date.month) - 1
 }
 
+// A month has begun once it has begun anywhere, and clocks are up to this far ahead of UTC.
+const earliest_time_zone = 14h
+
+pub fn latest_begun(now: Moment) -> Month { month_at(now + earliest_time_zone) }
+
 pub fn year_of(month: Month) -> Int { month.floor_div(12) }
 pub fn name_of(month: Month) -> MonthName { MonthName.all[month.floor_mod(12)] }
 pub fn month_label(month: Month) -> Text { "{name_of(month).short} {year_of(month)}" }

@@ -6,6 +6,7 @@ import server/private_rows { Private }
 import ../share/corrections { Correction }
 import ./application { Application }
 import ./history { History }
+import ./reference { Reference }
 import ./state { State }
 import ./submission { Statement, Submission }
 
@@ -118,6 +119,14 @@ pub fn submission_for(db: State, user: User, id: Str, round: Int) -> Submission?
   try sealed.read(private_rows.read_as(id))
 }
 
+// All of them, in order. `saved` is from `application_for`, for its agent.
+pub fn submissions_for(db: State, user: User, saved: Application) -> List<Submission> {
+  List.filled_by(
+    saved.round,
+    i => submission_for(db, user, saved.id, i + 1) else panic("each round has a submission"),
+  )
+}
+
 // ## The agent's notes
 
 // Returns none of them unless `user` is that adult or the application's agent.
@@ -134,4 +143,15 @@ pub fn corrections_for(
   if user.id != adult_id and side_of(user, saved) != :agent { return [] }
   stored = db.corrections.get((id, round, adult_id)) else return []
   stored.read(private_rows.read_as(adult_id)) else panic("notes belong to the adult in their key")
+}
+
+// ## What landlords were asked and have answered
+
+// Returns none of them unless `user` is the application's agent.
+pub fn references_for(db: State, user: User, id: Str, adult_id: Str) -> List<Reference> {
+  claim result.is_empty() or db.applications.row(id)?.agent_id == user.id
+
+  saved = db.applications.get(id) else return []
+  if side_of(user, saved) != :agent { return [] }
+  db.references.get((id, adult_id))?.read(private_rows.read_as(id)) else []
 }

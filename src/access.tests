@@ -2,6 +2,7 @@ import calls { Edit, Seen }
 import server/access_test { Customer }
 import server/scenarios { TestClient, anonymous }
 import server/two_worlds
+import ../share/answers { Answer, tenant }
 import ../share/entries { home_at, Remark, Street }
 import ./account { joined, signed_in }
 import ./correcting { replying, resubmit, returning }
@@ -10,9 +11,9 @@ import ./managing { removing }
 import ./my_part { entries_of, questions_for }
 import ./opening { invitee, open_for, terms_for }
 import ./people { id_of, invited }
+import ./references { let_by }
 import ./reviewing { seen_by }
 import ./roles { Role }
-import ./submitting { finish_at }
 
 // This fails if a user can see or change what's another's, or use what's only for staff. It finds
 // each export by itself, so keep it when you replace the example. If the app is meant to share
@@ -88,8 +89,13 @@ fn fill_in(adult: TestClient, id: Str, name: Str) {
 fn see_one_through(agent: TestClient, adult: TestClient, name: Str) {
   text = Remark.of("About {name}") else panic("that's short enough")
   id = agent.send(Server.opening.open(terms_for("House {name}"), [invitee("adult-{name}")]))
-  finish_at(adult, id, Street.of("{name} Road") else panic("that's short enough"))
-  adult.send(Server.submitting.submit(id))
+  street = Street.of("{name} Road") else panic("that's short enough")
+  home = let_by("owner-{name}@example.com", home_at(street, "2024-01"))
+  adult.send(Server.my_part.add_home(id, home))
+  resubmit(adult, id)
+  (address, seen) = ("adult-{name}@example.com", Seen.of(entries_of(adult, id)[0]))
+  answer = Answer { ..tenant("2024-01"), comment: text }
+  _ = agent.send(Server.references.record(id, address, seen, Edit<Answer?>.of(none, answer)))
   agent.send(returning(agent, id, text))
   adult.send(replying(adult, id, text))
   resubmit(adult, id)

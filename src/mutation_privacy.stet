@@ -5,6 +5,7 @@ part of privacy
 
 import calls { Edit, Seen }
 import server/backend { Tx }
+import ../share/answers { Answer }
 import ../share/corrections { Revision }
 import ../share/entries { Entry, EntryId, Home, Question, Remark }
 import ./application { Terms }
@@ -178,5 +179,20 @@ pub fn Worlds.remove_adult(edit self, seen: Seen<reviewing.Contact>) -> ProofOnl
   there = outcome(() => managing.remove_adult(@user, edit @that, edit @that_tx, @id, seen))
   prove (here is :replied(_)) == (there is :replied(_))
   prove identical(@this.applications, @that.applications)
+  proof_only(identical(here, there) and look_alike(@this, @that, @user.id))
+}
+
+pub fn Worlds.record(
+  edit self,
+  email: Text,
+  seen: Seen<Entry>,
+  change: Edit<Answer?>,
+) -> ProofOnly<Bool> fails nothing {
+  proved require @are_alike()
+  claim result
+
+  here = outcome(() => references.record(@user, @this_tx.now, edit @this, @id, email, seen, change))
+  there =
+    outcome(() => references.record(@user, @that_tx.now, edit @that, @id, email, seen, change))
   proof_only(identical(here, there) and look_alike(@this, @that, @user.id))
 }

@@ -126,11 +126,8 @@ export mutation remove(user: User, edit db: State, id: Text, seen: Seen<Entry>) 
   access.save_history(edit db, user, id, own)
 }
 
-// A month has begun once it has begun anywhere, and clocks are up to this far ahead of UTC.
-const earliest_time_zone = 14h
-
 fn check_not_in_future(home: Home, now: Moment) {
-  this_month = months.month_at(now + earliest_time_zone)
+  this_month = months.latest_begun(now)
   if home.moved_in.month() > this_month {
     fail calls.invalid("The month that you moved in is in the future.")
   }

@@ -7,6 +7,7 @@ import server/members { Members }
 import ./access
 import ./applications { Side }
 import ./my_part
+import ./references
 import ./reviewing
 import ./state { State }
 
@@ -35,6 +36,11 @@ spec fn look_alike(this: State, that: State, user_id: Text) -> Bool {
         identical(this.corrections.row(key), that.corrections.row(key))
       }
     }
+    and every key: (Text, Text) {
+      if this.applications.row(key.0)?.agent_id == user_id {
+        identical(this.references.row(key), that.references.row(key))
+      }
+    }
 }
 
 pub fn own_part_hides_the_rest(this: State, that: State, user: User, id: Text) -> ProofOnly<Bool>
@@ -54,6 +60,16 @@ pub fn review_hides_the_rest(this: State, that: State, user: User, id: Text) -> 
 
   here = outcome(() => reviewing.get(user, this, id))
   there = outcome(() => reviewing.get(user, that, id))
+  proof_only(identical(here, there))
+}
+
+pub fn findings_hide_the_rest(this: State, that: State, user: User, id: Text) -> ProofOnly<Bool>
+    fails nothing {
+  proved require look_alike(this, that, user.id)
+  claim result
+
+  here = outcome(() => references.list(user, this, id))
+  there = outcome(() => references.list(user, that, id))
   proof_only(identical(here, there))
 }
 

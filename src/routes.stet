@@ -10,6 +10,7 @@ import ./my_part
 import ./notices
 import ./opening
 import ./people
+import ./references
 import ./reset
 import ./reviewing
 import ./state { database }
@@ -31,6 +32,7 @@ pub fn add(edit router: backend.Router) {
   my_part.add_routes(edit router)
   opening.add_routes(edit router)
   people.add_routes(edit router)
+  references.add_routes(edit router)
   reset.add_routes(edit router)
   reviewing.add_routes(edit router)
   submitting.add_routes(edit router)

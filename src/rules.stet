@@ -1,5 +1,6 @@
 // The tests that `State.rules` makes of every change. They read only the rows that it touched.
 part invariants
+part reference_rules
 
 import server/members { Members }
 import server/private_rows { Private }

@@ -9,6 +9,7 @@ import server/store
 import ../share/corrections { Correction }
 import ./application { Application, UserName }
 import ./history { History }
+import ./reference { Reference }
 import ./roles { Role }
 import ./rules
 import ./submission { Submission }
@@ -35,6 +36,9 @@ pub type State {
 
   // By application, round and adult. Each is private to its adult, and the agent reads it too.
   pub corrections: store.Table<(Text, Int, Text), Private<List<Correction>>> = store.Table(),
+
+  // By application and adult. Each is private to its application, and only the agent reads it.
+  pub references: store.Table<(Text, Text), Private<List<Reference>>> = store.Table(),
 }
 
 pub State is store.Tables
@@ -61,7 +65,7 @@ pub State is saved_state.Stored {
   // nothing is saved. To add a rule, copy one of these, and test it in state.tests.
   fn rules(before: State, after: State, edit tx: saved_state.Tx) {
     // A new table won't compile until it's listed here. Give it a rule, or write `name: _`.
-    State { names, applications, histories: _, submissions, corrections: _ } = after
+    State { names, applications, histories: _, submissions, corrections: _, references: _ } = after
 
     only_own_name = names.all_changes(before.names, (member_id, _, _) => member_id == tx.user_id)
     tx.guard_rule(
@@ -200,6 +204,24 @@ pub State is saved_state.Stored {
       rules.new_text_has_words(before, after),
     )
     proved require kept_words
+
+    kept_permission = tx.keeps_rule(
+      "no landlord is asked, and no answer is saved, without submitted permission for that home",
+      rules.references_have_permission(before, after),
+    )
+    proved require kept_permission
+
+    kept_records = tx.keeps_rule(
+      "only its agent records an answer",
+      rules.only_the_agent_records(before, after, tx.user_id),
+    )
+    proved require kept_records
+
+    kept_answers = tx.keeps_rule(
+      "a landlord's own answer never changes",
+      rules.landlords_answers_stay(before, after),
+    )
+    proved require kept_answers
 
     if not tx.skips_proof {
       proved require if before.is_valid() { after.is_valid() }

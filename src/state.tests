@@ -2,9 +2,12 @@
 // would notice if a rule were weakened or removed. The same works for a rule that you add.
 
 import time
+import ../share/answers { Answer, never_my_tenant, tenant }
 import ../share/corrections { Reply }
 import ../share/entries { Entry, explained, Explanation, home_at, lived, Question }
 import ./application { Adult, Stage, Terms }
+import ./reference { Response }
+import ./references { let_by }
 import ./submission { Statement }
 
 // Rita has asked Ann and Bo for one year, which is 2025.
@@ -476,6 +479,65 @@ test "a draft is erased only along with its adult" {
 test "removing an adult erases their draft" {
   rule = rule_against_edit(:open, "rita", saved => saved.adults.truncate(1))
   expect rule.contains("erases their draft")
+}
+
+// ## Landlords
+
+// Both adults have submitted a home with the id 1. Only Ann's has permission.
+fn with_permission(stage: Stage = :submitted) -> State {
+  var db = first_round_at(stage)
+  saved = db.applications.get("flat") else panic("it's there")
+  statements = saved.adults.map(adult => {
+    home = let_by("lee@example.com", home_at("Elm St", "2025-01"), may_contact: adult.id == "ann")
+    Statement { adult, history: History { entries: [Entry { id: 1, content: :home(home) }] } }
+  })
+
+  submitted = Submission { at: Moment.epoch(), period: saved.period(), statements }
+  db.submissions.put(("flat", 1), Private("flat", submitted))
+  db
+}
+
+fn answered(is_by_phone: Bool, answer: Answer = never_my_tenant()) -> Reference {
+  response = Response { answer, at: new_years_eve(), is_by_phone }
+  Reference { entry_id: 1, since: 1, response }
+}
+
+fn write_references(edit db: State, references: List<Reference>, adult_id: Str = "ann") {
+  db.references.put(("flat", adult_id), Private("flat", references))
+}
+
+fn record_by_phone(edit db: State) { write_references(edit db, [answered(true)]) }
+
+test "no answer is saved without submitted permission for that home" {
+  expect broken_rule(with_permission(each(:submitted, :returned)), "rita", record_by_phone) == ""
+  rule = broken_rule(with_permission(each(:accepted, :withdrawn)), "rita", record_by_phone)
+  expect rule.contains("permission")
+  var before = with_permission()
+  for (adult_id, entry_id) in [("bo", 1), ("mal", 1), ("ann", 2)] {
+    other = Reference { ..answered(true), entry_id }
+    expect rule
+      == broken_rule(before, "rita", db => write_references(edit db, [other], adult_id: adult_id))
+  }
+
+  _ = before.applications.update("flat", saved => { saved.adults[0].added_in = 1 })
+  expect broken_rule(before, "rita", record_by_phone) == rule
+}
+
+test "only its agent records an answer" {
+  expect broken_rule(with_permission(), each("ann", "sam"), record_by_phone).contains("its agent")
+}
+
+test "a landlord's own answer never changes, and her own record may" {
+  var before = with_permission()
+  corrected = answered(true, answer: tenant("2025-01"))
+  record_by_phone(edit before)
+  expect broken_rule(before, "rita", db => write_references(edit db, [corrected])) == ""
+
+  write_references(edit before, [answered(false)])
+  rule = broken_rule(before, "rita", db => write_references(edit db, [corrected]))
+  expect rule.contains("never changes")
+  expect broken_rule(before, "rita", db => write_references(edit db, [])) == rule
+  expect broken_rule(before, "rita", db => db.references.remove(("flat", "ann"))) == rule
 }
 
 // ## What a start checks of the stored rows

@@ -1,6 +1,7 @@
 // A copy of what the adults had entered when the household submitted. The agent reads these, and
 // never anyone's draft.
 import ../share/coverage
+import ../share/entries { Entry, EntryId, Home }
 import ../share/months { Span }
 import ./application { Adult }
 import ./history { History }
@@ -17,6 +18,17 @@ pub fn Submission.history_of(self, adult: Adult) -> History? {
   }
 
   @statements.first_where(statement => adult.continues(statement.adult))?.history
+}
+
+// Returns none unless that entry of theirs is a rented home.
+pub fn Submission.home_of(self, adult: Adult, entry_id: EntryId) -> Home? {
+  claim if result is some(home) {
+    home.tenure is :rented
+      and @history_of(adult)?.entries.has(Entry { id: entry_id, content: :home(home) }) == true
+  }
+
+  statement = try @statements.first_where(it => adult.continues(it.adult))
+  (try statement.history.entries.first_where(entry => entry.id == entry_id)).rented_home()
 }
 
 // Whether it leaves no month of `period` unexplained for any of `adults`.

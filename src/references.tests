@@ -1,0 +1,185 @@
+// Scenes about landlords begin with `renters` or `submitted_renters`. Rita opens their application
+// in January 2027, so February 2025 to January 2027 are required.
+import calls { ExportCall }
+import email { Email }
+import server/scenarios { TestClient, move_clock }
+import ../share/answers { never_my_tenant, tenant }
+import ../share/entries { home_at }
+import ./account { signed_in }
+import ./correcting { returning }
+import ./main { play }
+import ./my_part { entries_of, questions_for }
+import ./opening { Household, open_for, terms_for }
+import ./people { invited }
+import ./reviewing { parts_for, seen_by }
+import ./submitting { finishing }
+
+pub fn let_by(address: Str, home: Home, may_contact: Bool = true) -> Home {
+  landlord_email = Email.read(address) else panic("not an address")
+  Home { ..home, landlord_email, may_contact }
+}
+
+pub fn oak() -> Home {
+  let_by("lee@example.com", home_at("1 Oak", "2023-03", "2026-06"))
+}
+
+pub fn ash() -> Home { let_by("max@example.com", home_at("2 Ash", "2026-05")) }
+
+pub fn fir() -> Home {
+  let_by("pat@example.com", home_at("3 Fir", "2020-01"), may_contact: false)
+}
+
+pub fn enter_anns_homes(ann: TestClient, id: Str) {
+  for home in [oak(), ash()] { ann.send(Server.my_part.add_home(id, home)) }
+  ann.send(Server.my_part.explain(id, questions_for(ann, id)[0], "I had two leases."))
+}
+
+// They have entered their homes, and haven't finished.
+pub fn renters() -> Household {
+  move_clock(24h * -52)
+  (rita, _) = invited("rita", :agent)
+  (id, [ann, bo]) = open_for(rita, ["Ann", "Bo"], terms: terms_for("4 Elm St")) else panic("two")
+  enter_anns_homes(ann, id)
+  bo.send(Server.my_part.add_home(id, fir()))
+  Household { id, rita, ann, bo }
+}
+
+pub fn submitted_renters() -> Household {
+  household = renters()
+  submit(household)
+  household
+}
+
+// They explain whatever is left, finish and submit.
+pub fn submit(household: Household) {
+  Household { id, ann, bo, .. } = household
+  for adult in [copy ann, bo] {
+    for question in questions_for(adult, id) {
+      adult.send(Server.my_part.explain(id, question, "I was away."))
+    }
+
+    adult.send(finishing(adult, id))
+  }
+
+  ann.send(Server.submitting.submit(id))
+}
+
+// Ann changes one of her homes in her draft.
+pub fn change(household: Household, was: Home, home: Home) {
+  Household { id, ann, .. } = household
+  entry = entries_of(ann, id).first_where(it => it.content == :home(was)) else panic("not hers")
+  _ = ann.send(Server.my_part.change_home(id, entry.id, Edit.of(was, home)))
+}
+
+// Rita returns Ann's first home, Ann changes it, and they submit again.
+pub fn correct(household: Household, was: Home, home: Home) {
+  household.rita.send(returning(household.rita, household.id))
+  change(household, was, home)
+  submit(household)
+}
+
+// Its adult's address, and the entry as Rita's screen shows it.
+pub fn shown(household: Household, street: Str) -> (Text, Seen<Entry>) {
+  for part in parts_for(household.rita, household.id) {
+    entry = part.entries.first_where(it => it.title() == street) else continue
+    return (part.email, Seen.of(entry))
+  }
+
+  panic("it wasn't submitted")
+}
+
+pub fn recording(
+  household: Household,
+  street: Str,
+  answer: Answer,
+  was: Answer? = none,
+) -> ExportCall<Answer?> {
+  (adult, seen) = shown(household, street)
+  Server.references.record(household.id, adult, seen, Edit<Answer?>.of(was, answer))
+}
+
+pub fn findings(household: Household) -> List<Findings> {
+  household.rita.send(Server.references.list(household.id))
+}
+
+// Each rented home's, in the order in which they were entered.
+pub fn statuses(household: Household) -> List<Status> {
+  findings(household).flat_map(adult => adult.checks.map(it => it.status))
+}
+
+test "the agent records an answer by phone, and corrects it" with scenarios {
+  play(() => {
+    household = submitted_renters()
+    rita = household.rita
+    expect statuses(household) == [:not_asked, :not_asked, :no_permission]
+    (first, second) = (tenant("2023-01", "2026-06"), tenant("2023-02", "2026-06"))
+    _ = rita.send(recording(household, "1 Oak", first))
+    expect statuses(household) == [:differs, :not_asked, :no_permission]
+    expect findings(household).map(it => it.backed) == [17, 0]
+    expect findings(household)[0].checks[0].response?.is_by_phone == true
+
+    expect rita.send(recording(household, "1 Oak", never_my_tenant())) fails e
+      and e.code == "changed_elsewhere"
+    _ = rita.send(recording(household, "1 Oak", second, was: first))
+    expect statuses(household) == [:confirmed, :not_asked, :no_permission]
+    (adult, seen) = shown(household, "1 Oak")
+    erasing = Server.references.record(household.id, adult, seen, Edit<Answer?>.of(second, none))
+    expect rita.send(erasing) fails e and e.kind is :invalid
+  })
+}
+
+test "her record follows the rules for a home's dates and for a note" with scenarios {
+  play(() => {
+    household = submitted_renters()
+    (answer, reason) = each(
+      (tenant("2027-02"), "moved in is in the future"),
+      (tenant("2023-03", "2027-02"), "moved out is in the future"),
+      (Answer { ..never_my_tenant(), comment: "..." }, "letter or digit"),
+    )
+    expect household.rita.send(recording(household, "1 Oak", answer)) fails e
+      and e.message.contains(reason)
+    _ = household.rita.send(recording(household, "1 Oak", tenant("2027-01", "2027-01")))
+  })
+}
+
+test "only its agent records, for a submitted home with permission, until it's closed"
+    with scenarios {
+  play(() => {
+    household = renters()
+    Household { id, rita, ann, bo } = household
+    drafted = Seen.of(entries_of(ann, id)[0])
+    change = Edit<Answer?>.of(none, never_my_tenant())
+    on_oak = Server.references.record(id, "ann@example.com", drafted, change)
+    expect rita.send(on_oak) fails e and e.message.contains("hasn't submitted")
+    expect findings(household).is_empty()
+
+    submit(household)
+    expect rita.send(recording(household, "3 Fir", never_my_tenant())) fails e
+      and e.message.contains("hasn't given permission")
+    overlap = "Overlap, May 2026 – Jun 2026"
+    expect rita.send(recording(household, overlap, never_my_tenant())) fails e
+      and e.message.contains("rented homes")
+    others: [(TestClient, calls.CallErrorKind)] = [
+      (ann, :forbidden),
+      (bo, :forbidden),
+      (invited("sam", :agent).0, :not_found),
+      (signed_in("admin"), :not_found),
+    ]
+    for (other, kind) in others {
+      expect other.send(on_oak) fails e and e.kind == kind
+      expect other.send(Server.references.list(id)) fails e and e.kind == kind
+    }
+
+    rita.send(Server.reviewing.accept(seen_by(rita, id)))
+    expect rita.send(on_oak) fails e and e.message.contains("has been accepted")
+  })
+}
+
+test "a screen that shows a home as it was can't record for it" with scenarios {
+  play(() => {
+    household = submitted_renters()
+    late = recording(household, "1 Oak", never_my_tenant())
+    correct(household, oak(), let_by("kim@example.com", oak()))
+    expect household.rita.send(late) fails e and e.code == "changed_elsewhere"
+  })
+}
