@@ -1,5 +1,7 @@
 // Who may see and do what. Queries and mutations get their rows from these functions, and don't
 // test the user themselves.
+part link_access
+
 import calls
 import server/backend { User }
 import server/private_rows { Private }

@@ -72,6 +72,10 @@ pub spec fn Application.required(self) -> Span {
 
 pub fn Application.has_adult(self, id: Str) -> Bool { @adults.any(adult => adult.id == id) }
 
+pub fn Application.has_address(self, email: Str) -> Bool {
+  @adults.any(adult => adult.email == email)
+}
+
 pub fn Application.still_has(self, earlier: Adult) -> Bool {
   @adults.any(adult => adult.continues(earlier))
 }

@@ -27,6 +27,7 @@ claim never uses private_rows.read_as except [
   access.references_for,
   access.seal_submission,
   access.submission_for,
+  access.unsealed,
   rules.inside,
 ]
 

@@ -72,6 +72,9 @@ Addition is backend.Change {
     invitations.add_adult(staff, edit db, edit tx, edit saved, @invitee)
     ask_to_finish_again(edit tx, edit saved)
     db.applications.put(@id, saved)
+
+    // If they were asked as a landlord, their links end.
+    _ = db.links.remove_range(:under((@id, "{@invitee.email}")))
   }
 }
 

@@ -182,6 +182,15 @@ pub fn Worlds.remove_adult(edit self, seen: Seen<reviewing.Contact>) -> ProofOnl
   proof_only(identical(here, there) and look_alike(@this, @that, @user.id))
 }
 
+pub fn Worlds.ask(edit self, email: Text, seen: Seen<Entry>) -> ProofOnly<Bool> fails nothing {
+  proved require @are_alike()
+  claim result
+
+  here = outcome(() => references.ask(@user, edit @this, edit @this_tx, @id, email, seen))
+  there = outcome(() => references.ask(@user, edit @that, edit @that_tx, @id, email, seen))
+  proof_only(identical(here, there) and look_alike(@this, @that, @user.id))
+}
+
 pub fn Worlds.record(
   edit self,
   email: Text,

@@ -121,7 +121,7 @@ fn deliver_sparingly(mailer: Mailer, take message: smtp.Mail, key: Str) {
   rate.commit(take receipt)
 }
 
-fn deliver(mailer: Mailer, take message: smtp.Mail) {
+pub fn deliver(mailer: Mailer, take message: smtp.Mail) {
   with mail.Transport = mailer.relay { jobs.require_sent(mail.try_send("", message)) }
 }
 

@@ -2,11 +2,13 @@
 // in two worlds that differ only in such things. Nothing calls this code.
 part mutation_privacy
 
-import server/backend { User }
+import server/backend { Now, User }
 import server/members { Members }
 import ./access
 import ./applications { Side }
+import ./landlord
 import ./my_part
+import ./reference { LinkKey }
 import ./references
 import ./reviewing
 import ./state { State }
@@ -41,6 +43,11 @@ spec fn look_alike(this: State, that: State, user_id: Text) -> Bool {
         identical(this.references.row(key), that.references.row(key))
       }
     }
+    and every key: LinkKey {
+      if this.applications.row(key.0)?.agent_id == user_id {
+        identical(this.links.row(key), that.links.row(key))
+      }
+    }
 }
 
 pub fn own_part_hides_the_rest(this: State, that: State, user: User, id: Text) -> ProofOnly<Bool>
@@ -63,13 +70,13 @@ pub fn review_hides_the_rest(this: State, that: State, user: User, id: Text) -> 
   proof_only(identical(here, there))
 }
 
-pub fn findings_hide_the_rest(this: State, that: State, user: User, id: Text) -> ProofOnly<Bool>
+pub fn findings_hide_the_rest(this: State, that: State, user: User, now: Now, id: Text) -> ProofOnly<Bool>
     fails nothing {
   proved require look_alike(this, that, user.id)
   claim result
 
-  here = outcome(() => references.list(user, this, id))
-  there = outcome(() => references.list(user, that, id))
+  here = outcome(() => references.list(user, now, this, id))
+  there = outcome(() => references.list(user, now, that, id))
   proof_only(identical(here, there))
 }
 
@@ -94,6 +101,24 @@ pub fn unattended_hides_the_rest(
 
   here = applications.find_unattended(user, this, accounts)
   there = applications.find_unattended(user, that, accounts)
+  proof_only(identical(here, there))
+}
+
+// A landlord knows only his code. All the drafts and notes may differ.
+pub fn link_hides_the_rest(
+  this: State,
+  that: State,
+  accounts: Members,
+  now: Moment,
+  code: Text,
+) -> ProofOnly<Bool> fails nothing {
+  proved require identical(this.names, that.names) and identical(this.applications, that.applications)
+  proved require identical(this.links, that.links) and identical(this.submissions, that.submissions)
+  proved require identical(this.references, that.references)
+  claim result
+
+  here = outcome(() => landlord.find_inquiry(this, accounts, now, code))
+  there = outcome(() => landlord.find_inquiry(that, accounts, now, code))
   proof_only(identical(here, there))
 }
 

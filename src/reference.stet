@@ -3,15 +3,44 @@ import calls
 import ../share/answers { Answer }
 import ../share/entries { EntryId, Home }
 import ../share/months
-import ./application { Adult }
+import ./application { Adult, Application }
 import ./submission { Submission }
 import ./wording { check_words }
+
+pub const max_requests = 3  // for one home, in one round
+const link_lifetime = 24h * 14
+
+// `number` counts the home's requests in that round, from 1.
+pub data Request { round: Int, number: Int, at: Moment }
 
 pub data Response { answer: Answer, at: Moment, is_by_phone: Bool }
 
 // It's about the home that had this id in the round `since`. Nothing is written when that home
 // changes. The submissions are never changed, so they tell whether it's still the same one.
-pub data Reference { entry_id: EntryId, since: Int, response: Response? = none }
+pub data Reference {
+  entry_id: EntryId,
+  since: Int,
+  request: Request? = none,  // the latest
+  response: Response? = none,
+}
+
+pub fn Reference.times_asked_in(self, round: Int) -> Int {
+  if @request is some(request) and request.round == round { request.number } else { 0 }
+}
+
+// The application, the landlord's address, the adult and the home.
+pub type LinkKey = (Text, Text, Text, EntryId)
+
+// It has no code until its mail is sent.
+pub data Link { request: Request, code_hash: Text? = none }
+
+// For a reference that's current, this says whether `link` is its own and hasn't ended.
+pub fn Reference.is_waiting(self, link: Link, saved: Application, now: Moment) -> Bool {
+  @request == link.request
+    and @response is none
+    and now - link.request.at < link_lifetime
+    and saved.stage is :submitted | :returned
+}
 
 // Only the dates may differ.
 pub fn is_same_home(home: Home, later: Home?) -> Bool {

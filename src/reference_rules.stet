@@ -2,16 +2,16 @@
 part of rules
 
 import ../share/entries { EntryId, Home }
-import ./reference { Reference }
+import ./reference { Reference, Request }
 
-// The home as it is in the latest submission, if its adult is still applying and has given
-// permission, and the application isn't closed.
-fn permitted_home(db: State, id: Str, adult_id: Str, entry_id: EntryId) -> Home? {
-  saved = try db.applications.get(id)
-  latest = try inside(db.submissions.get((id, saved.round)), id)
-  adult = try saved.adults.first_where(it => it.id == adult_id)
-  home = try latest.home_of(adult, entry_id)
-  if home.may_contact and saved.stage is :submitted | :returned { home } else { none }
+// Whether the application is submitted or returned, and its latest submission has such a home for
+// that adult, who is still applying.
+fn has_submitted(db: State, id: Str, adult_id: Str, entry_id: EntryId, fits: fn(Home) -> Bool) -> Bool {
+  saved = db.applications.get(id) else return false
+  latest = inside(db.submissions.get((id, saved.round)), id) else return false
+  saved.stage is :submitted | :returned and saved.adults.any(
+    adult => adult.id == adult_id and latest.home_of(adult, entry_id) is some(home) and fits(home)
+  )
 }
 
 // Tests each reference that's new or changed, along with what it was. A new one was blank.
@@ -35,15 +35,51 @@ pub fn references_have_permission(before: State, after: State) -> Bool {
   all_changed_references(
     before,
     after,
-    (key, _, saved) => permitted_home(before, key.0, key.1, saved.entry_id) is not none,
+    (key, _, saved) => has_submitted(before, key.0, key.1, saved.entry_id, it => it.may_contact),
   )
+}
+
+pub fn links_have_permission(before: State, after: State) -> Bool {
+  after.links.all_changes(before.links, (key, _, link) => {
+    (id, address, adult_id, entry_id) = key
+    link is none or has_submitted(before, id, adult_id, entry_id, home => {
+      home.may_contact and home.landlord_email is some(given) and "{given}" == address
+    })
+  })
+}
+
+// Otherwise a housemate could read where an adult lived, or an adult could vouch for themselves.
+pub fn no_link_is_to_an_adult(before: State, after: State) -> Bool {
+  new_links_are_fine = after.links.all_changes(before.links, (key, earlier, later) => {
+    if earlier is not none or later is none { return true }
+    after.applications.get(key.0)?.has_address(key.1) == false
+  })
+
+  new_links_are_fine and after.applications.all_changes(before.applications, (id, earlier, later) => {
+    (some(previous), some(saved)) = (earlier, later) else return true
+    saved.adults.all(
+      adult => previous.has_address(adult.email) or after.links.count_under((id, adult.email)) == 0
+    )
+  })
+}
+
+pub fn only_the_agent_asks(before: State, after: State, user_id: Str, now: Moment) -> Bool {
+  all_changed_references(before, after, (key, was, changed) => {
+    if changed.request == was.request { return true }
+    saved = before.applications.get(key.0) else return false
+    number = was.times_asked_in(saved.round)
+    saved.agent_id == user_id
+      and was.response is none
+      and number < 3
+      and changed.request == Request { round: saved.round, number: number + 1, at: now }
+  })
 }
 
 pub fn only_the_agent_records(before: State, after: State, user_id: Str) -> Bool {
   all_changed_references(
     before,
     after,
-    (key, _, _) => before.applications.get(key.0)?.agent_id == user_id,
+    (key, was, changed) => changed.response == was.response or before.applications.get(key.0)?.agent_id == user_id,
   )
 }
 

@@ -1,16 +1,15 @@
 // An agent checks each rented home with its landlord. Each export's `id` is the application's, and
 // its `email` is an adult's.
 import calls { Edit, Seen }
-import server/backend { Now, User }
+import server/backend { Now, Tx, User }
 import server/private_rows { Private }
 import ../share/answers { Answer, Answered, backed_months, Status }
 import ../share/entries { Entry, EntryId, Home }
-import ../share/months { Span }
 import ./access
 import ./application { Adult, Application }
-import ./reference { check_answer, find_current, Reference }
+import ./landlord_mail
+import ./reference { check_answer, find_current, Link, max_requests, Reference, Request }
 import ./state { State }
-import ./submission { Statement, Submission }
 
 pub type Response = reference.Response
 
@@ -19,7 +18,9 @@ pub data Check {
   key entry_id: EntryId,
   home: Home,
   status: Status,
+  asked_at: Moment?,
   response: Response?,
+  requests_left: Int?,  // in this round, or none if she couldn't ask anyway
   may_record: Bool,
 }
 
@@ -28,54 +29,67 @@ pub data SetAside { home: Home, response: Response }
 // One adult's part. `backed` is a number of months.
 pub data Findings { key email: Text, checks: List<Check>, backed: Int, set_aside: List<SetAside> }
 
-export query list(user: User, db: State, id: Text) -> List<Findings> {
+export query list(user: User, now: Now, db: State, id: Text) -> List<Findings> {
   saved = access.application_for(db, user, id, :agent)
   rounds = access.submissions_for(db, user, saved)
   latest = rounds.last() else return []
-  latest.statements
-    .filter(statement => saved.still_has(statement.adult))
-    .map(statement => findings_on(db, user, saved, rounds, statement, latest.period))
-}
+  still_applying = latest.statements.filter(statement => saved.still_has(statement.adult))
+  still_applying.map(statement => {
+    adult = statement.adult
+    references = access.references_for(db, user, id, adult.id)
+    checks = statement.history.entries.filter_map(entry => {
+      home = try entry.rented_home()
+      current = find_current(references, adult, entry.id, rounds).map(at => references[at])
+        else Reference { entry_id: entry.id, since: saved.round }
+      link = if home.address_to_ask() is some(address) {
+        db.links.get((id, address, adult.id, entry.id))
+      } else {
+        none
+      }
 
-fn findings_on(
-  db: State,
-  user: User,
-  saved: Application,
-  rounds: [Submission],
-  statement: Statement,
-  period: Span,
-) -> Findings {
-  adult = statement.adult
-  references = access.references_for(db, user, saved.id, adult.id)
-  checks = statement.history.entries.filter_map(entry => {
-    home = try entry.rented_home()
-    response = find_current(references, adult, entry.id, rounds).map(at => references[at])?.response
-    Check {
-      entry_id: entry.id,
-      home,
-      status: status_of(home, response),
-      response,
-      may_record: home.may_contact
-        and not saved.stage.is_closed()
-        and response?.is_by_phone != false,
+      Check(home, current, link, saved, now)
+    })
+
+    Findings {
+      email: adult.email,
+      checks,
+      backed: backed_months(checks.filter_map(it => it.answered()), latest.period),
+      set_aside: references.filter_map(it => SetAside {
+        response: try it.response,
+        home: try it.former_home(adult, rounds),
+      }),
     }
   })
+}
 
-  answered = checks.filter_map(it => Answered { home: it.home, answer: (try it.response).answer })
-  Findings {
-    email: adult.email,
-    checks,
-    backed: backed_months(answered, period),
-    set_aside: references.filter_map(it => SetAside {
-      response: try it.response,
-      home: try it.former_home(adult, rounds),
-    }),
+fn Check.new(
+  home: Home,
+  current: Reference,
+  link: Link?,
+  saved: Application,
+  now: Moment,
+) -> Check {
+  may_contact = home.may_contact and not saved.stage.is_closed()
+  may_ask = may_contact and home.landlord_email is not none and current.response is none
+  is_waiting = link is some(latest) and current.is_waiting(latest, saved, now)
+  Check {
+    entry_id: current.entry_id,
+    home,
+    status: status_of(home, current, is_waiting),
+    asked_at: current.request?.at,
+    response: current.response,
+    requests_left: if may_ask { max_requests - current.times_asked_in(saved.round) } else { none },
+    may_record: may_contact and current.response?.is_by_phone != false,
   }
 }
 
-fn status_of(home: Home, response: Response?) -> Status {
+fn Check.answered(self) -> Answered? { Answered { home: @home, answer: (try @response).answer } }
+
+fn status_of(home: Home, current: Reference, is_waiting: Bool) -> Status {
   if not home.may_contact { return :no_permission }
-  if response is some(given) { answers.compare(home, given.answer) } else { :not_asked }
+  if current.response is some(response) { return answers.compare(home, response.answer) }
+  if current.request is none { return :not_asked }
+  if is_waiting { :waiting } else { :no_answer }
 }
 
 // A home whose landlord she may contact. `references` is all of its adult's, and has its own at
@@ -115,6 +129,39 @@ fn Permitted.save(self, edit db: State, changed: Reference) {
   var references = @references
   references[@position] = changed
   db.references.put((@saved.id, @adult.id), Private(@saved.id, references))
+}
+
+// Mails the landlord a link, which takes the place of any earlier one.
+export mutation ask(
+  user: User,
+  edit db: State,
+  edit tx: Tx,
+  id: Text,
+  email: Text,
+  seen: Seen<Entry>,
+) {
+  permitted = permitted_home(db, user, id, email, seen)
+  (saved, current) = (permitted.saved, permitted.references[permitted.position])
+  address = permitted.home.address_to_ask()
+    else fail calls.invalid("{permitted.adult.name} hasn't given that landlord's email.")
+  if current.response is not none {
+    fail calls.invalid("That home has already been answered for.")
+  }
+
+  if saved.has_address(address) {
+    fail calls.invalid("{address} belongs to an adult on this application, so it can't be asked.")
+  }
+
+  times = current.times_asked_in(saved.round)
+  if times >= max_requests {
+    fail calls.invalid("You've asked about that home {max_requests} times since it was submitted.")
+  }
+
+  request = Request { round: saved.round, number: times + 1, at: tx.now }
+  key = (id, address, permitted.adult.id, current.entry_id)
+  permitted.save(edit db, Reference { ..current, request })
+  db.links.put(key, Link { request })
+  landlord_mail.queue(edit tx, key, request)
 }
 
 // Records what she was told by phone, or corrects that. The change begins from none if it's new.

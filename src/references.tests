@@ -88,6 +88,11 @@ pub fn shown(household: Household, street: Str) -> (Text, Seen<Entry>) {
   panic("it wasn't submitted")
 }
 
+pub fn asking(household: Household, street: Str) -> ExportCall<()> {
+  (adult, seen) = shown(household, street)
+  Server.references.ask(household.id, adult, seen)
+}
+
 pub fn recording(
   household: Household,
   street: Str,
@@ -142,7 +147,7 @@ test "her record follows the rules for a home's dates and for a note" with scena
   })
 }
 
-test "only its agent records, for a submitted home with permission, until it's closed"
+test "only its agent asks or records, for a submitted home with permission, until it's closed"
     with scenarios {
   play(() => {
     household = renters()
@@ -150,11 +155,15 @@ test "only its agent records, for a submitted home with permission, until it's c
     drafted = Seen.of(entries_of(ann, id)[0])
     change = Edit<Answer?>.of(none, never_my_tenant())
     on_oak = Server.references.record(id, "ann@example.com", drafted, change)
+    about_oak = Server.references.ask(id, "ann@example.com", drafted)
     expect rita.send(on_oak) fails e and e.message.contains("hasn't submitted")
+    expect rita.send(about_oak) fails e and e.message.contains("hasn't submitted")
     expect findings(household).is_empty()
 
     submit(household)
     expect rita.send(recording(household, "3 Fir", never_my_tenant())) fails e
+      and e.message.contains("hasn't given permission")
+    expect rita.send(asking(household, "3 Fir")) fails e
       and e.message.contains("hasn't given permission")
     overlap = "Overlap, May 2026 – Jun 2026"
     expect rita.send(recording(household, overlap, never_my_tenant())) fails e
@@ -167,19 +176,23 @@ test "only its agent records, for a submitted home with permission, until it's c
     ]
     for (other, kind) in others {
       expect other.send(on_oak) fails e and e.kind == kind
+      expect other.send(about_oak) fails e and e.kind == kind
       expect other.send(Server.references.list(id)) fails e and e.kind == kind
     }
 
     rita.send(Server.reviewing.accept(seen_by(rita, id)))
     expect rita.send(on_oak) fails e and e.message.contains("has been accepted")
+    expect rita.send(about_oak) fails e and e.message.contains("has been accepted")
   })
 }
 
-test "a screen that shows a home as it was can't record for it" with scenarios {
+test "a screen that shows a home as it was can't ask about it or record for it" with scenarios {
   play(() => {
     household = submitted_renters()
-    late = recording(household, "1 Oak", never_my_tenant())
+    (late, late_request) =
+      (recording(household, "1 Oak", never_my_tenant()), asking(household, "1 Oak"))
     correct(household, oak(), let_by("kim@example.com", oak()))
     expect household.rita.send(late) fails e and e.code == "changed_elsewhere"
+    expect household.rita.send(late_request) fails e and e.code == "changed_elsewhere"
   })
 }

@@ -5,6 +5,8 @@ import ./account
 import ./account_mail
 import ./applications
 import ./correcting
+import ./landlord
+import ./landlord_mail
 import ./managing
 import ./my_part
 import ./notices
@@ -28,6 +30,7 @@ pub fn add(edit router: backend.Router) {
   account.add_routes(edit router)
   applications.add_routes(edit router)
   correcting.add_routes(edit router)
+  landlord.add_routes(edit router)
   managing.add_routes(edit router)
   my_part.add_routes(edit router)
   opening.add_routes(edit router)
@@ -39,6 +42,7 @@ pub fn add(edit router: backend.Router) {
   backend.add_sign_out(edit router, database)
   router.background(() => account_mail.send_codes(database))
   router.background(() => account_mail.send_links(database))
+  router.background(() => landlord_mail.send_queued())
   router.background(() => notices.send_queued())
 }
 

@@ -9,7 +9,7 @@ import server/store
 import ../share/corrections { Correction }
 import ./application { Application, UserName }
 import ./history { History }
-import ./reference { Reference }
+import ./reference { Link, LinkKey, Reference }
 import ./roles { Role }
 import ./rules
 import ./submission { Submission }
@@ -20,6 +20,14 @@ pub ApplicationIndexes is store.Indexes<Text, Application> {
   fn add_keys(edit self, _id: Text, saved: Application) {
     @person.add(saved.agent_id)
     for adult in saved.adults { @person.add(adult.id) }
+  }
+}
+
+pub data LinkIndexes { code_hash: store.Index<Text> }
+
+pub LinkIndexes is store.Indexes<LinkKey, Link> {
+  fn add_keys(edit self, _key: LinkKey, link: Link) {
+    if link.code_hash is some(hash) { @code_hash.add_unique(hash) }
   }
 }
 
@@ -39,6 +47,9 @@ pub type State {
 
   // By application and adult. Each is private to its application, and only the agent reads it.
   pub references: store.Table<(Text, Text), Private<List<Reference>>> = store.Table(),
+
+  // The latest for each home. One that has ended may still be here, so ask `access.open_link`.
+  pub links: store.Table<LinkKey, Link, store.InMemory, LinkIndexes> = store.Table(),
 }
 
 pub State is store.Tables
@@ -65,7 +76,15 @@ pub State is saved_state.Stored {
   // nothing is saved. To add a rule, copy one of these, and test it in state.tests.
   fn rules(before: State, after: State, edit tx: saved_state.Tx) {
     // A new table won't compile until it's listed here. Give it a rule, or write `name: _`.
-    State { names, applications, histories: _, submissions, corrections: _, references: _ } = after
+    State {
+      names,
+      applications,
+      histories: _,
+      submissions,
+      corrections: _,
+      references: _,
+      links: _,
+    } = after
 
     only_own_name = names.all_changes(before.names, (member_id, _, _) => member_id == tx.user_id)
     tx.guard_rule(
@@ -207,9 +226,22 @@ pub State is saved_state.Stored {
 
     kept_permission = tx.keeps_rule(
       "no landlord is asked, and no answer is saved, without submitted permission for that home",
-      rules.references_have_permission(before, after),
+      rules.references_have_permission(before, after)
+        and rules.links_have_permission(before, after),
     )
     proved require kept_permission
+
+    kept_outsiders = tx.keeps_rule(
+      "an application has no link to the address of one of its adults",
+      rules.no_link_is_to_an_adult(before, after),
+    )
+    proved require kept_outsiders
+
+    kept_requests = tx.keeps_rule(
+      "only its agent asks, about a home that isn't answered, and at most three times in a round",
+      rules.only_the_agent_asks(before, after, tx.user_id, tx.now),
+    )
+    proved require kept_requests
 
     kept_records = tx.keeps_rule(
       "only its agent records an answer",

@@ -6,7 +6,7 @@ import ../share/answers { Answer, never_my_tenant, tenant }
 import ../share/corrections { Reply }
 import ../share/entries { Entry, explained, Explanation, home_at, lived, Question }
 import ./application { Adult, Stage, Terms }
-import ./reference { Response }
+import ./reference { Request, Response }
 import ./references { let_by }
 import ./submission { Statement }
 
@@ -521,6 +521,61 @@ test "no answer is saved without submitted permission for that home" {
 
   _ = before.applications.update("flat", saved => { saved.adults[0].added_in = 1 })
   expect broken_rule(before, "rita", record_by_phone) == rule
+}
+
+fn request(number: Int) -> Request { Request { round: 1, number, at: new_years_eve() } }
+
+fn write_request(
+  edit db: State,
+  number: Int,
+  take was: Reference = Reference { entry_id: 1, since: 1 },
+) {
+  write_references(edit db, [Reference { ..was, request: request(number) }])
+}
+
+fn write_link(edit db: State, address: Str = "lee@example.com", adult_id: Str = "ann") {
+  db.links.put(("flat", address, adult_id, 1), Link { request: request(1) })
+}
+
+test "a link is only for a home with permission, and for the address that it gives" {
+  expect broken_rule(with_permission(), "rita", db => write_link(edit db)) == ""
+  rule = broken_rule(with_permission(), "rita", db => write_link(edit db, adult_id: "bo"))
+  expect rule.contains("permission")
+  expect rule
+    == broken_rule(with_permission(), "rita", db => write_link(edit db, address: "kim@example.com"))
+  expect broken_rule(with_permission(:accepted), "rita", db => write_link(edit db)) == rule
+}
+
+fn add_lee(edit db: State) {
+  _ = db.applications.update("flat", saved => {
+    saved.adults.push(Adult { id: "lee", name: "Lee", email: "lee@example.com", added_in: 1 })
+    saved.reopen_everyone()
+    saved.edition += 1
+  })
+}
+
+test "an application has no link to the address of one of its adults" {
+  var joined = with_permission(:returned), asked = with_permission(:returned)
+  expect broken_rule(joined, "rita", add_lee) == ""
+  add_lee(edit joined)
+  write_link(edit asked)
+  rule = broken_rule(joined, "rita", db => write_link(edit db))
+  expect rule.contains("one of its adults")
+  expect broken_rule(asked, "rita", add_lee) == rule
+}
+
+test "only its agent asks, about a home that isn't answered, and at most three times in a round" {
+  var before = with_permission()
+  rule = broken_rule(before, each("ann", "sam"), db => write_request(edit db, 1))
+  expect rule.contains("three times")
+  for number in 1..=3 {
+    expect broken_rule(before, "rita", db => write_request(edit db, number)) == ""
+    write_request(edit before, number)
+  }
+
+  expect broken_rule(before, "rita", db => write_request(edit db, each(1, 4))) == rule
+  record_by_phone(edit before)
+  expect broken_rule(before, "rita", db => write_request(edit db, 1, was: answered(true))) == rule
 }
 
 test "only its agent records an answer" {

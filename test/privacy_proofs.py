@@ -16,7 +16,10 @@ UNPROVED = set(
 )
 
 # A proof can't call a query that opens the store itself, so it calls the function that does the rest.
-STAND_INS = {"applications.unattended": "applications.find_unattended"}
+STAND_INS = {
+    "applications.unattended": "applications.find_unattended",
+    "landlord.inquiry": "landlord.find_inquiry",
+}
 
 exports = {
     f"{file.stem}.{name}"

@@ -1,0 +1,175 @@
+import server/scenarios {
+  Checkpoint, anonymous, becomes_true, checkpoint, set_peer, stored_rows, wait,
+}
+import ../share/answers { never_my_tenant }
+import ../share/entries { Home }
+import ./account { signed_in }
+import ./correcting { returning }
+import ./main { play }
+import ./managing { removing }
+import ./opening { Household, invitee }
+import ./people { id_of }
+import ./references {
+  ash, asking, change, correct, findings, let_by, oak, recording, renters, statuses, submit,
+  submitted_renters,
+}
+import ./reviewing { seen_by }
+
+with scenarios
+
+// The codes of the links that this landlord has been mailed.
+pub fn codes_for(landlord: Str, since: Checkpoint) -> List<Text> {
+  since.outgoing_calls("MAIL {landlord}@example.com")
+    .flat_map(sent => sent.body.lines().filter_map(line => Text(try line.cut_text("/landlord#").1)))
+}
+
+// Rita asks about a home, and this returns the code that its landlord gets.
+pub fn ask(household: Household, street: Str, landlord: Str) -> Text {
+  since = checkpoint()
+  household.rita.send(asking(household, street))
+  expect becomes_true(20s, () => not codes_for(landlord, since).is_empty())
+  copy codes_for(landlord, since)[0]
+}
+
+fn reply_to(code: Str) -> Text {
+  reply = anonymous().post_call(Server.landlord.inquiry(code))
+  "{reply.status()} {reply.body}"
+}
+
+// A link that doesn't open has to look just like a made-up one.
+pub fn opens(code: Str) -> Bool {
+  if reply_to(code).starts_with("200") { return true }
+  expect reply_to(code) == reply_to("made-up")
+  false
+}
+
+test "the landlord's mail names only the agent, and his link only one home" {
+  play(() => {
+    (household, since) = (submitted_renters(), checkpoint())
+    code = ask(household, "1 Oak", "lee")
+    expect statuses(household) == [:waiting, :not_asked, :no_permission]
+    [sent] = since.outgoing_calls("MAIL lee@example.com") else panic("he gets one")
+    expect sent.contains("rita")
+    for secret in ["Ann", "Bo", "1 Oak", "Springfield", "4 Elm St", household.id] {
+      expect not sent.contains(secret)
+    }
+
+    expect reply_to(code)
+      == `200 {"agent":"rita","adult":"Ann","street":"1 Oak","city":"Springfield"}`
+    expect not opens("") and not opens(access.hash_of(code))
+    expect stored_rows().all(row => not row.value.contains(code))
+  })
+}
+
+test "she asks three times in a round, and only the last link works, for 14 days" {
+  play(() => {
+    household = submitted_renters()
+    codes = List.filled_by(3, _ => ask(household, "1 Oak", "lee"))
+    expect household.rita.send(asking(household, "1 Oak")) fails e and e.message.contains("3 times")
+    expect codes.map(code => opens(code)) == [false, false, true]
+    expect findings(household)[0].checks.map(it => it.requests_left) == [0, 3]
+
+    wait(24h * 13)
+    expect opens(codes[2]) and opens(ask(household, "2 Ash", "max"))
+    wait(24h - 1m)
+    expect opens(codes[2]) and statuses(household) == [:waiting, :waiting, :no_permission]
+    wait(1m)
+    expect not opens(codes[2]) and statuses(household) == [:no_answer, :waiting, :no_permission]
+    expect household.rita.send(asking(household, "1 Oak")) fails e and e.message.contains("3 times")
+
+    correct(household, oak(), Home { ..oak(), moved_in: ash().moved_in })
+    expect statuses(household) == [:no_answer, :waiting, :no_permission]
+    expect opens(ask(household, "1 Oak", "lee")) and not opens(codes[2])
+  })
+}
+
+test "a home with only a contact line can be recorded for, but not asked about" {
+  play(() => {
+    household = renters()
+    change(household, oak(), Home { ..oak(), landlord: "Lee, 555 0100", landlord_email: none })
+    submit(household)
+    expect household.rita.send(asking(household, "1 Oak")) fails e and e.message.contains("email")
+    _ = household.rita.send(recording(household, "1 Oak", never_my_tenant()))
+  })
+}
+
+test "her record ends the link, and an answered home can't be asked about" {
+  play(() => {
+    household = submitted_renters()
+    code = ask(household, "1 Oak", "lee")
+    _ = household.rita.send(recording(household, "1 Oak", never_my_tenant()))
+    expect not opens(code)
+    expect household.rita.send(asking(household, "1 Oak")) fails e
+      and e.message.contains("answered")
+  })
+}
+
+test "an adult's address can't be asked, and a link ends for good if its address joins" {
+  play(() => {
+    household = renters()
+    Household { id, rita, .. } = household
+    change(household, ash(), let_by(each("BO@example.com", "ann@example.com"), ash()))
+    submit(household)
+    wait(1m)
+    since = checkpoint()
+    expect rita.send(asking(household, "2 Ash")) fails e
+      and e.message.contains("belongs to an adult")
+    wait(1m)
+    expect since.outgoing_calls("MAIL").is_empty()
+
+    code = ask(household, "1 Oak", "lee")
+    expect since.outgoing_calls("MAIL").size == 1
+    rita.send(returning(rita, id))
+    rita.send(Server.managing.add_adult(id, invitee("Cy")))
+    expect opens(code)
+    rita.send(Server.managing.add_adult(id, invitee("LEE")))
+    expect not opens(code) and statuses(household)[0] is :no_answer
+    rita.send(removing(rita, id, 3))
+    expect not opens(code) and opens(ask(household, "1 Oak", "lee"))
+  })
+}
+
+test "a link is suspended while the agent is unavailable, and ends when she closes it" {
+  play(() => {
+    household = submitted_renters()
+    (code, admin) = (ask(household, "1 Oak", "lee"), signed_in("admin"))
+    ritas_id = id_of(admin, "rita")
+    admin.send(Server.people.set_role(ritas_id, :applicant))
+    expect not opens(code)
+    admin.send(Server.people.set_role(ritas_id, :agent))
+    expect opens(code)
+
+    seen = seen_by(household.rita, household.id)
+    closings = [Server.reviewing.accept(seen), Server.reviewing.withdraw(seen)]
+    household.rita.send(closings[each(0, 1)])
+    expect not opens(code) and statuses(household)[0] is :no_answer
+  })
+}
+
+test "a mail that has had to wait is dropped once its link has ended" {
+  play(() => {
+    (household, since) = (submitted_renters(), checkpoint())
+    set_peer("smtp", :down)
+    for street in ["1 Oak", "2 Ash", "2 Ash"] { household.rita.send(asking(household, street)) }
+    correct(household, oak(), Home { ..oak(), may_contact: false })
+    set_peer("smtp", :ok)
+    wait(1h)
+    expect codes_for("lee", since).is_empty()
+    expect codes_for("max", since).map(code => opens(code)) == [true]
+  })
+}
+
+test "a mail that has had to wait is held while the agent is unavailable" {
+  play(() => {
+    (household, admin, since) = (submitted_renters(), signed_in("admin"), checkpoint())
+    set_peer("smtp", :down)
+    household.rita.send(asking(household, "1 Oak"))
+    admin.send(Server.people.set_disabled(id_of(admin, "rita"), true))
+    set_peer("smtp", :ok)
+    wait(24h * 5)
+    expect codes_for("lee", since).is_empty()
+    admin.send(Server.people.set_disabled(id_of(admin, "rita"), false))
+    wait(15m)
+    expect codes_for("lee", since).map(code => opens(code)) == [true]
+  })
+}

@@ -1,0 +1,80 @@
+// The mail that brings a landlord his link. It names only the agent, since an adult may have
+// mistyped the address.
+import codec
+import error
+import json { Json }
+import smtp
+import server/backend { Tx }
+import server/jobs
+import server/rules
+import ./access
+import ./account
+import ./mail_settings { Mailer }
+import ./notices
+import ./reference { LinkKey, Request }
+import ./state { database, State }
+
+data Letter { key: LinkKey, round: Int, number: Int }
+
+Letter is Json { is_saved = true }
+
+data Letters {}
+
+Letters is jobs.Queue {
+  name = "letters"
+  Value = Letter
+}
+
+pub fn queue(edit tx: Tx, key: LinkKey, request: Request) {
+  Letters {}.add(edit tx, key.0, Letter { key, round: request.round, number: request.number })
+}
+
+// Runs until the server stops. `account_mail.send_links` logs what's wrong with the settings.
+pub fn send_queued() {
+  (mailer, site_url) = (mail_settings.mailer(), mail_settings.site_url()) catch _ { return }
+  Letters {}.run_calls(database, :one_peer, job => send(mailer, site_url, job.value))
+}
+
+// The code is made here so that only its hash is ever saved. Each try has a new one.
+fn send(mailer: Mailer, site_url: Href, letter: Letter) {
+  address = smtp.Address.parse_international(letter.key.1)
+    else fail jobs.give_up(error.other("bad address"))
+  code = codec.hex(Random.bytes(32))
+  hash = access.hash_of(code)
+  match database.change(rules.no_caller(), (db, tx) => set_code(edit db, tx, letter, hash)) {
+    :ended => {}
+    :suspended => fail jobs.again_in(10m)
+    :open(agent) => notices.deliver(mailer, smtp.Mail {
+      sender: smtp.Mailbox { name: "Without Gaps", address: mailer.sender },
+      to: [smtp.Mailbox { name: "", address }],
+      subject: "Please confirm a tenancy",
+      text: body(agent, "{site_url}/landlord#{code}"),
+    })
+  }
+}
+
+type LinkState = ended | suspended | open(agent: Text)
+
+// A mail may wait days for the relay, and by then its link can have ended.
+fn set_code(edit db: State, tx: Tx, letter: Letter, hash: Str) -> LinkState {
+  var link = db.links.get(letter.key) else return :ended
+  if (link.request.round, link.request.number) != (letter.round, letter.number) { return :ended }
+  saved = access.open_link(db, letter.key, tx.now)?.saved else return :ended
+  if not saved.is_attended(tx.members) { return :suspended }
+
+  link.code_hash = Text(hash)
+  db.links.put(letter.key, link)
+  :open(account.name_of(db, saved.agent_id))
+}
+
+fn body(agent: Str, link: Href) -> Text {
+  """
+    {agent}, a rental agent, asks you to confirm a tenancy.
+
+    An applicant gave this address as their landlord's. This link says who and where:
+    {link}
+
+    You need no account. The link works for up to 14 days, or until you answer. If you didn't expect this email, ignore it.
+
+    """
+}
