@@ -1,11 +1,12 @@
 import calls { Edit, Seen }
 import server/access_test { Customer }
-import server/scenarios { TestClient, anonymous }
+import server/scenarios { TestClient, anonymous, checkpoint, wait }
 import server/two_worlds
 import ../share/answers { Answer, tenant }
 import ../share/entries { home_at, Remark, Street }
 import ./account { joined, signed_in }
 import ./correcting { replying, resubmit, returning }
+import ./landlord { answer_by_link, codes_for }
 import ./main { play }
 import ./managing { removing }
 import ./my_part { entries_of, questions_for }
@@ -14,6 +15,7 @@ import ./people { id_of, invited }
 import ./references { let_by }
 import ./reviewing { seen_by }
 import ./roles { Role }
+import ./submitting { finish_at }
 
 // This fails if a user can see or change what's another's, or use what's only for staff. It finds
 // each export by itself, so keep it when you replace the example. If the app is meant to share
@@ -23,6 +25,7 @@ test "each route keeps users apart" with scenarios {
   access_test.run(play, set_up_users, [
     :shared("/_calls/account/join"),
     :shared("/_calls/reset/*"),
+    :shared_input("/_calls/landlord/*", "code"),  // A link works for whoever has it.
 
     // Two agents may add the same person. The second renews an invitation that's still waiting.
     :shared_table("kit_people"),
@@ -48,7 +51,7 @@ test "only an admin can tell what a member's email address is" with scenarios {
 // This lists what an applicant may use, so that a route that's added later is refused too.
 const not_for_applicants = """
   /_calls/* except /_calls/account/* /_calls/reset/* /_calls/session /_calls/sign_out
-  /_calls/applications/* /_calls/my_part/* /_calls/submitting/* /_calls/correcting/reply
+  /_calls/landlord/* /_calls/applications/* /_calls/my_part/* /_calls/submitting/* /_calls/correcting/reply
   """
 
 // This is called for each of two agents, on one server. If the test can't make an export work, it
@@ -62,6 +65,7 @@ fn set_up_users(name: Str) -> Customer {
   agent.send(Server.managing.add_adult(id, invitee("extra-{name}")))
   agent.send(removing(agent, id, 2))
   see_one_through(agent, adults[0], name)
+  check_with_landlords(agent, adults[0], name)
   leaver_id = id_of(admin, "left-{name}")
   Customer {
     people: [agent, copy adults[0]],
@@ -89,15 +93,34 @@ fn fill_in(adult: TestClient, id: Str, name: Str) {
 fn see_one_through(agent: TestClient, adult: TestClient, name: Str) {
   text = Remark.of("About {name}") else panic("that's short enough")
   id = agent.send(Server.opening.open(terms_for("House {name}"), [invitee("adult-{name}")]))
-  street = Street.of("{name} Road") else panic("that's short enough")
-  home = let_by("owner-{name}@example.com", home_at(street, "2024-01"))
-  adult.send(Server.my_part.add_home(id, home))
-  resubmit(adult, id)
-  (address, seen) = ("adult-{name}@example.com", Seen.of(entries_of(adult, id)[0]))
-  answer = Answer { ..tenant("2024-01"), comment: text }
-  _ = agent.send(Server.references.record(id, address, seen, Edit<Answer?>.of(none, answer)))
+  finish_at(adult, id, Street.of("{name} Road") else panic("that's short enough"))
+  adult.send(Server.submitting.submit(id))
   agent.send(returning(agent, id, text))
   adult.send(replying(adult, id, text))
   resubmit(adult, id)
   agent.send(Server.reviewing.accept(seen_by(agent, id)))
+}
+
+// Leaves a third application submitted. One home is answered for by its landlord, one by phone, and
+// one is waiting.
+fn check_with_landlords(agent: TestClient, adult: TestClient, name: Str) {
+  id = agent.send(Server.opening.open(terms_for("Loft {name}"), [invitee("adult-{name}")]))
+  street = Street.of("{name} Lane") else panic("that's short enough")
+  for (first, last) in [
+    ("2024-01", none), ("2020-01", some("2020-12")), ("2021-01", some("2021-12")),
+  ] {
+    home = let_by("owner-{name}@example.com", home_at(street, first, last))
+    adult.send(Server.my_part.add_home(id, home))
+  }
+
+  resubmit(adult, id)
+  (address, homes) = ("adult-{name}@example.com", entries_of(adult, id).map(it => Seen.of(it)))
+  comment = Remark.of("Knew {name}") else panic("that's short enough")
+  (answer, since) = (Answer { ..tenant("2024-01"), comment }, checkpoint())
+  _ = agent.send(Server.references.record(id, address, homes[0], Edit<Answer?>.of(none, answer)))
+  for home in homes[1..] { agent.send(Server.references.ask(id, address, home)) }
+  wait(1s)
+  codes = codes_for("owner-{name}", since)
+  answer_by_link(codes[0], answer)
+  _ = anonymous().send(Server.landlord.inquiry(codes[1]))
 }

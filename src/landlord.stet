@@ -1,8 +1,11 @@
 // What a landlord can do with the link that he was mailed.
-import server/backend { Now }
+import server/backend { Now, Tx }
 import server/members { Members }
+import ../share/answers { Answer }
 import ./access
 import ./account
+import ./notices
+import ./reference { check_answer, Response }
 import ./state { database, State }
 
 // This is all that he learns. It has no dates, so that he gives his own.
@@ -21,4 +24,12 @@ pub fn find_inquiry(db: State, accounts: Members, now: Moment, code: Str) -> Inq
     street: link.street,
     city: link.city,
   }
+}
+
+// This ends the link.
+export mutation respond(edit db: State, edit tx: Tx, code: Text, answer: Answer) by anyone {
+  link = access.link_for(db, tx.members, tx.now, code)
+  check_answer(answer, tx.now)
+  access.save_response(edit db, link, Response { answer, at: tx.now, is_by_phone: false })
+  notices.tell(edit tx, link.saved, link.saved.agent_id, :answered)
 }

@@ -1,12 +1,14 @@
+import tasks
 import server/scenarios {
-  Checkpoint, anonymous, becomes_true, checkpoint, set_peer, stored_rows, wait,
+  Checkpoint, anonymous, becomes_true, checkpoint, kill, start, set_peer, stored_rows, wait,
 }
-import ../share/answers { never_my_tenant }
+import ../share/answers { never_my_tenant, tenant }
 import ../share/entries { Home }
 import ./account { signed_in }
 import ./correcting { returning }
 import ./main { play }
 import ./managing { removing }
+import ./my_part
 import ./opening { Household, invitee }
 import ./people { id_of }
 import ./references {
@@ -14,6 +16,7 @@ import ./references {
   submitted_renters,
 }
 import ./reviewing { seen_by }
+import ./applications
 
 with scenarios
 
@@ -31,6 +34,10 @@ pub fn ask(household: Household, street: Str, landlord: Str) -> Text {
   copy codes_for(landlord, since)[0]
 }
 
+pub fn answer_by_link(code: Str, answer: Answer) {
+  anonymous().send(Server.landlord.respond(code, answer))
+}
+
 fn reply_to(code: Str) -> Text {
   reply = anonymous().post_call(Server.landlord.inquiry(code))
   "{reply.status()} {reply.body}"
@@ -40,6 +47,8 @@ fn reply_to(code: Str) -> Text {
 pub fn opens(code: Str) -> Bool {
   if reply_to(code).starts_with("200") { return true }
   expect reply_to(code) == reply_to("made-up")
+  refusal = anonymous().post_call(Server.landlord.respond(code, tenant("2099-01")))
+  expect "{refusal.status()} {refusal.body}" == reply_to("made-up")
   false
 }
 
@@ -58,6 +67,100 @@ test "the landlord's mail names only the agent, and his link only one home" {
       == `200 {"agent":"rita","adult":"Ann","street":"1 Oak","city":"Springfield"}`
     expect not opens("") and not opens(access.hash_of(code))
     expect stored_rows().all(row => not row.value.contains(code))
+  })
+}
+
+// All that the two adults can be sent about it.
+fn sent_to_adults(household: Household) -> List<Text> {
+  [copy household.ann, copy household.bo].flat_map(adult => [
+    adult.post_call(Server.my_part.get(household.id)).body,
+    adult.post_call(Server.applications.list(:household)).body,
+    adult.post_call(Server.applications.unattended()).body,
+    adult.post_call(Server.references.list(household.id)).body,
+  ])
+}
+
+test "two landlords confirm two homes, and only the agent hears of it" {
+  play(() => {
+    household = submitted_renters()
+    wait(1m)
+    (at_first, since) = (sent_to_adults(household), checkpoint())
+    code = ask(household, "1 Oak", "lee")
+    expect answer_by_link(code, tenant("2023-04", "2027-06")) fails e
+      and e.message.contains("future")
+    expect answer_by_link(code, Answer { ..never_my_tenant(), comment: "?" }) fails e
+      and e.message.contains("letter or digit")
+    expect opens(code)
+
+    answer_by_link(code, Answer { ..tenant("2023-04", "2026-06"), comment: "Quiet and tidy." })
+    expect statuses(household) == [:confirmed, :not_asked, :no_permission] and not opens(code)
+    expect findings(household).map(it => it.backed) == [17, 0]
+    wait(1m)
+    [sent] = since.outgoing_calls("MAIL rita@example.com") else panic("she gets one")
+    expect sent.contains("A landlord has answered") and sent.contains("/review/{household.id}")
+    for secret in ["Quiet", "Confirmed", "1 Oak", "2023", "lee"] {
+      expect not sent.body.contains(secret)
+    }
+
+    answer_by_link(ask(household, "2 Ash", "max"), tenant("2026-05"))
+    expect statuses(household) == [:confirmed, :confirmed, :no_permission]
+    expect findings(household).map(it => it.backed) == [24, 0]
+    wait(1m)
+    expect sent_to_adults(household) == at_first
+    for name in ["ann", "bo"] {
+      expect since.outgoing_calls("MAIL {name}@example.com").is_empty()
+    }
+  })
+}
+
+test "a landlord's answer outlasts a crash, and she can neither record over it nor ask again" {
+  play(() => {
+    household = submitted_renters()
+    (rita, said) = (household.rita, tenant("2026-05"))
+    answer_by_link(ask(household, "2 Ash", "max"), said)
+    kill()
+    start([])
+    overwriting = recording(household, "2 Ash", never_my_tenant(), was: each(none, some(said)))
+    expect rita.send(overwriting) fails e and e.message.contains("can't be changed")
+    expect rita.send(asking(household, "2 Ash")) fails e and e.message.contains("answered")
+    check = copy findings(household)[0].checks[1]
+    expect check.response?.answer == said and not check.may_record and check.requests_left is none
+  })
+}
+
+test "if a link is used twice while she records, exactly one answer is saved" {
+  play(() => {
+    simulate(only: [], () => {
+      household = submitted_renters()
+      code = ask(household, "1 Oak", "lee")
+      said = [tenant("2023-03"), tenant("2020-01"), never_my_tenant()]
+      by_phone = recording(household, "1 Oak", said[2])
+      replies = tasks.map_index(3, i => match i {
+        2 => household.rita.post_call(by_phone).status()
+        else => anonymous().post_call(Server.landlord.respond(code, said[i])).status()
+      })
+
+      expect replies.count(status => status == 200) == 1
+      expect findings(household)[0].checks[0].response?.answer
+        == replies.find(200).map(i => said[i])
+    })
+  })
+}
+
+test "a request counts once and its link comes, even if the server crashes or the relay fails" {
+  play(() => {
+    (household, since) = (submitted_renters(), checkpoint())
+    (same_call, request) =
+      (household.rita.with_header("idempotency-key", "k1"), asking(household, "1 Oak"))
+    simulate(() => {
+      _ = same_call.post_call(request)
+      wait(5s)
+    })
+
+    same_call.send(request)
+    wait(1h)
+    expect findings(household)[0].checks[0].requests_left == 2
+    expect opens(codes_for("lee", since).last() else "")
   })
 }
 
@@ -131,13 +234,19 @@ test "an adult's address can't be asked, and a link ends for good if its address
 
 test "a link is suspended while the agent is unavailable, and ends when she closes it" {
   play(() => {
-    household = submitted_renters()
+    var household = submitted_renters()
     (code, admin) = (ask(household, "1 Oak", "lee"), signed_in("admin"))
     ritas_id = id_of(admin, "rita")
     admin.send(Server.people.set_role(ritas_id, :applicant))
     expect not opens(code)
     admin.send(Server.people.set_role(ritas_id, :agent))
     expect opens(code)
+    admin.send(Server.people.set_disabled(ritas_id, true))
+    expect not opens(code)
+    expect answer_by_link(code, never_my_tenant()) fails e and e.kind is :not_found
+    admin.send(Server.people.set_disabled(ritas_id, false))
+    expect opens(code)
+    household.rita = signed_in("rita")
 
     seen = seen_by(household.rita, household.id)
     closings = [Server.reviewing.accept(seen), Server.reviewing.withdraw(seen)]

@@ -52,3 +52,11 @@ pub fn link_for(db: State, accounts: Members, now: Moment, code: Str) -> OpenLin
 }
 
 fn no_such_link() -> calls.CallError { calls.not_found("This link doesn't work.") }
+
+// `link` has to have been opened in this change.
+pub fn save_response(edit db: State, link: OpenLink, take response: Response) {
+  key = (link.saved.id, link.adult.id)
+  var references = unsealed(db.references.get(key), key.0) else panic("a link has a reference")
+  references[link.position].response = response
+  db.references.put(key, Private(key.0, references))
+}

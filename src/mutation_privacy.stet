@@ -191,6 +191,17 @@ pub fn Worlds.ask(edit self, email: Text, seen: Seen<Entry>) -> ProofOnly<Bool> 
   proof_only(identical(here, there) and look_alike(@this, @that, @user.id))
 }
 
+// As for `link_hides_the_rest`, `user` doesn't come into it.
+pub fn Worlds.respond(edit self, code: Text, answer: Answer) -> ProofOnly<Bool> fails nothing {
+  proved require differ_only_in_drafts(@this, @that) and @this_tx.now == @that_tx.now
+  proved require identical(@this_tx.members, @that_tx.members)
+  claim result
+
+  here = outcome(() => landlord.respond(edit @this, edit @this_tx, code, answer))
+  there = outcome(() => landlord.respond(edit @that, edit @that_tx, code, answer))
+  proof_only(identical(here, there))
+}
+
 pub fn Worlds.record(
   edit self,
   email: Text,

@@ -19,6 +19,7 @@ pub table Occasion | subject: Str {
   changed          | "Your rental application has changed, so you need to finish again"
   ready            | "Everyone has finished, so you can submit your application"
   submitted        | "An application is ready for your review"
+  answered         | "A landlord has answered"
   returned         | "Your agent has asked for a correction"
   accepted         | "Your rental application was accepted"
   withdrawn        | "Your rental application was withdrawn"
@@ -33,7 +34,7 @@ fn Occasion.still_holds(self, saved: Application, recipient_id: Str, accounts: M
       and saved.has_everyone_finished()
       and saved.is_attended(accounts)
     :submitted => saved.stage is :submitted
-    :accepted | :withdrawn => true
+    :answered | :accepted | :withdrawn => true
   }
 }
 

@@ -70,8 +70,13 @@ pub fn review_hides_the_rest(this: State, that: State, user: User, id: Text) -> 
   proof_only(identical(here, there))
 }
 
-pub fn findings_hide_the_rest(this: State, that: State, user: User, now: Now, id: Text) -> ProofOnly<Bool>
-    fails nothing {
+pub fn findings_hide_the_rest(
+  this: State,
+  that: State,
+  user: User,
+  now: Now,
+  id: Text,
+) -> ProofOnly<Bool> fails nothing {
   proved require look_alike(this, that, user.id)
   claim result
 
@@ -104,7 +109,16 @@ pub fn unattended_hides_the_rest(
   proof_only(identical(here, there))
 }
 
-// A landlord knows only his code. All the drafts and notes may differ.
+// All the drafts and notes may differ.
+spec fn differ_only_in_drafts(this: State, that: State) -> Bool {
+  identical(this.names, that.names)
+    and identical(this.applications, that.applications)
+    and identical(this.submissions, that.submissions)
+    and identical(this.references, that.references)
+    and identical(this.links, that.links)
+}
+
+// A landlord knows only his code.
 pub fn link_hides_the_rest(
   this: State,
   that: State,
@@ -112,9 +126,7 @@ pub fn link_hides_the_rest(
   now: Moment,
   code: Text,
 ) -> ProofOnly<Bool> fails nothing {
-  proved require identical(this.names, that.names) and identical(this.applications, that.applications)
-  proved require identical(this.links, that.links) and identical(this.submissions, that.submissions)
-  proved require identical(this.references, that.references)
+  proved require differ_only_in_drafts(this, that)
   claim result
 
   here = outcome(() => landlord.find_inquiry(this, accounts, now, code))

@@ -1,15 +1,18 @@
 // Each of these plays a scene twice, changing only a secret, and fails if any route then sends an
 // outsider something different.
 import calls { Edit, Seen }
-import server/scenarios { TestClient }
+import server/scenarios { TestClient, anonymous }
 import server/two_worlds
+import ../share/answers { never_my_tenant, tenant }
 import ../share/entries { home_at }
 import ./account { signed_in }
 import ./correcting { replying, returning }
+import ./landlord { ask }
 import ./main { play }
 import ./managing
 import ./my_part { entries_of, questions_for }
 import ./opening { Household, invitee, Invitee, new_household }
+import ./references { asking, recording, submitted_renters }
 import ./reviewing { submitted_household }
 import ./submitting { finish_at, finishing }
 
@@ -85,5 +88,38 @@ test "an adult can't tell what a housemate's email address is" with scenarios {
     )
 
     use_own_part(bo, id)
+  })
+}
+
+test "only the agent can tell that a landlord was asked, or that she has recorded an answer"
+    with scenarios {
+  set_time_limit(5m)
+  is_by_phone = each(false, true)
+  two_worlds.run(play, worlds => {
+    household = submitted_renters()
+    Household { rita, ann, bo, .. } = household
+    (request, record) =
+      (asking(household, "1 Oak"), recording(household, "1 Oak", never_my_tenant()))
+    _ = worlds.secretly(owner: rita, outsiders: [ann, bo, signed_in("admin"), anonymous()], () => {
+      if is_by_phone { rita.post_call(record) } else { rita.post_call(request) }
+    })
+  })
+}
+
+test "only the agent can tell what a landlord answered" with scenarios {
+  set_time_limit(5m)
+  two_worlds.run(play, worlds => {
+    household = submitted_renters()
+    (lees, maxs) = (ask(household, "1 Oak", "lee"), ask(household, "2 Ash", "max"))
+    max = anonymous()
+    _ = worlds.secretly_either(
+      owner: household.rita,
+      outsiders: [copy household.ann, copy household.bo, copy max],
+      () => anonymous().post_call(Server.landlord.respond(lees, never_my_tenant())),
+      () => anonymous().post_call(Server.landlord.respond(lees, tenant("2023-03", "2026-06"))),
+    )
+
+    _ = max.send(Server.landlord.inquiry(maxs))
+    max.send(Server.landlord.respond(maxs, tenant("2026-05")))
   })
 }

@@ -76,11 +76,27 @@ pub fn only_the_agent_asks(before: State, after: State, user_id: Str, now: Momen
 }
 
 pub fn only_the_agent_records(before: State, after: State, user_id: Str) -> Bool {
-  all_changed_references(
-    before,
-    after,
-    (key, was, changed) => changed.response == was.response or before.applications.get(key.0)?.agent_id == user_id,
-  )
+  all_changed_references(before, after, (key, was, changed) => {
+    changed.response == was.response
+      or changed.response?.is_by_phone == false
+      or before.applications.get(key.0)?.agent_id == user_id
+  })
+}
+
+// A rule can't see the code, so this is what else it takes.
+pub fn landlords_answer_when_asked(
+  before: State,
+  after: State,
+  accounts: Members,
+  now: Moment,
+) -> Bool {
+  all_changed_references(before, after, (key, was, changed) => {
+    if changed.response == was.response or changed.response?.is_by_phone != false { return true }
+    request = was.request else return false
+    was.response is none
+      and now - request.at < 24h * 14
+      and before.applications.get(key.0)?.is_attended(accounts) == true
+  })
 }
 
 // Each keeps its place too, since a home's reference is the first that's current.

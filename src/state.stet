@@ -249,6 +249,12 @@ pub State is saved_state.Stored {
     )
     proved require kept_records
 
+    kept_invitations = tx.keeps_rule(
+      "a landlord answers only within 14 days of being asked, while the agent is available",
+      rules.landlords_answer_when_asked(before, after, tx.members, tx.now),
+    )
+    proved require kept_invitations
+
     kept_answers = tx.keeps_rule(
       "a landlord's own answer never changes",
       rules.landlords_answers_stay(before, after),

@@ -582,6 +582,23 @@ test "only its agent records an answer" {
   expect broken_rule(with_permission(), each("ann", "sam"), record_by_phone).contains("its agent")
 }
 
+test "a landlord answers only within 14 days of being asked, while the agent is available" {
+  var before = with_permission()
+  rule = broken_rule(before, each("", "rita"), db => write_references(edit db, [answered(false)]))
+  expect rule.contains("14 days")
+
+  (waited, account, is_allowed) = each(
+    (24h * 14 - 1s, Account.working, true),
+    (24h * 14, Account.working, false),
+    (1h, Account.disabled, false),
+  )
+  asked = Request { ..request(1), at: new_years_eve() - waited }
+  write_references(edit before, [Reference { entry_id: 1, since: 1, request: asked }])
+  reply = Reference { ..answered(false), request: asked }
+  expect broken_rule(before, "", db => write_references(edit db, [reply]), ritas_account: account)
+    == if is_allowed { "" } else { rule }
+}
+
 test "a landlord's own answer never changes, and her own record may" {
   var before = with_permission()
   corrected = answered(true, answer: tenant("2025-01"))
