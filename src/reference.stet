@@ -44,10 +44,11 @@ pub fn Reference.is_waiting(self, link: Link, saved: Application, now: Moment) -
 
 // Only the dates may differ.
 pub fn is_same_home(home: Home, later: Home?) -> Bool {
-  claim result == (later is some(it)
-    and (it.street, it.city, it.tenure) == (home.street, home.city, home.tenure)
-    and (it.landlord, it.landlord_email) == (home.landlord, home.landlord_email)
-    and it.may_contact == home.may_contact)
+  claim result
+    == (later is some(it)
+      and (it.street, it.city, it.tenure) == (home.street, home.city, home.tenure)
+      and (it.landlord, it.landlord_email) == (home.landlord, home.landlord_email)
+      and it.may_contact == home.may_contact)
 
   that = later else return false
   (home.street, home.city, home.tenure, home.landlord, home.landlord_email, home.may_contact)

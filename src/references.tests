@@ -6,7 +6,7 @@ import server/scenarios { TestClient, move_clock }
 import ../share/answers { never_my_tenant, tenant }
 import ../share/entries { home_at }
 import ./account { signed_in }
-import ./correcting { returning }
+import ./correcting
 import ./main { play }
 import ./my_part { entries_of, questions_for }
 import ./opening { Household, open_for, terms_for }
@@ -71,9 +71,10 @@ pub fn change(household: Household, was: Home, home: Home) {
   _ = ann.send(Server.my_part.change_home(id, entry.id, Edit.of(was, home)))
 }
 
-// Rita returns Ann's first home, Ann changes it, and they submit again.
+// Rita returns one of Ann's homes, Ann changes it, and they submit again.
 pub fn correct(household: Household, was: Home, home: Home) {
-  household.rita.send(returning(household.rita, household.id))
+  (adult, seen) = shown(household, was.street)
+  household.rita.send(Server.correcting.return_entry(household.id, adult, seen, "Is this right?"))
   change(household, was, home)
   submit(household)
 }
