@@ -23,7 +23,7 @@ fn type_home(tab: BrowserTab, street: Str, moved_in: Str, moved_out: Str? = none
   if moved_out is some(month) { type_month(tab, "moved out", month) }
 }
 
-fn type_month(tab: BrowserTab, label: Str, month: Str) {
+pub fn type_month(tab: BrowserTab, label: Str, month: Str) {
   (name, year) = month.cut(' ')
   tab.type("Month {label}", name)
   tab.type("Year {label}", year else "")

@@ -5,6 +5,7 @@ import site
 import ./account_screen
 import ./applicant_screen
 import ./home_screen
+import ./landlord_screen
 import ./layout { Layout }
 import ./opening_screen
 import ./people_screen

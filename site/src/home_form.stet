@@ -124,7 +124,7 @@ view HomeFields(edit home: Draft<Home>) {
 }
 
 // Firefox and Safari have no picker for <input type="month">, so this is two fields.
-view MonthFields(label: Str, edit month: Draft<MonthName>, edit year: Draft<months.Year>) {
+pub view MonthFields(label: Str, edit month: Draft<MonthName>, edit year: Draft<months.Year>) {
   <div class="pair">
     <div>
       <label>
