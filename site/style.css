@@ -22,6 +22,7 @@ main { overflow-wrap: break-word }
 .with-aside > aside small { overflow-wrap: anywhere; white-space: normal }
 main .empty { border: 1px dashed var(--border); border-radius: var(--radius); max-width: none }
 .row > .alert { flex-basis: 100%; margin: 0 }
+.totals { text-align: end }
 .stats { margin-block-end: 2rem }
 
 @media screen and (width < 58rem) {

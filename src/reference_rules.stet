@@ -6,12 +6,19 @@ import ./reference { Reference, Request }
 
 // Whether the application is submitted or returned, and its latest submission has such a home for
 // that adult, who is still applying.
-fn has_submitted(db: State, id: Str, adult_id: Str, entry_id: EntryId, fits: fn(Home) -> Bool) -> Bool {
+fn has_submitted(
+  db: State,
+  id: Str,
+  adult_id: Str,
+  entry_id: EntryId,
+  fits: fn(Home) -> Bool,
+) -> Bool {
   saved = db.applications.get(id) else return false
   latest = inside(db.submissions.get((id, saved.round)), id) else return false
-  saved.stage is :submitted | :returned and saved.adults.any(
-    adult => adult.id == adult_id and latest.home_of(adult, entry_id) is some(home) and fits(home)
-  )
+  saved.stage is :submitted | :returned
+    and saved.adults.any(
+      adult => adult.id == adult_id and latest.home_of(adult, entry_id) is some(home) and fits(home)
+    )
 }
 
 // Tests each reference that's new or changed, along with what it was. A new one was blank.
@@ -55,12 +62,14 @@ pub fn no_link_is_to_an_adult(before: State, after: State) -> Bool {
     after.applications.get(key.0)?.has_address(key.1) == false
   })
 
-  new_links_are_fine and after.applications.all_changes(before.applications, (id, earlier, later) => {
-    (some(previous), some(saved)) = (earlier, later) else return true
-    saved.adults.all(
-      adult => previous.has_address(adult.email) or after.links.count_under((id, adult.email)) == 0
-    )
-  })
+  new_links_are_fine
+    and after.applications.all_changes(before.applications, (id, earlier, later) => {
+      (some(previous), some(saved)) = (earlier, later) else return true
+      saved.adults.all(
+        adult => previous.has_address(adult.email)
+          or after.links.count_under((id, adult.email)) == 0
+      )
+    })
 }
 
 pub fn only_the_agent_asks(before: State, after: State, user_id: Str, now: Moment) -> Bool {

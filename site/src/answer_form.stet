@@ -1,48 +1,50 @@
 // The fields of a landlord's answer, whether he types it or the agent does.
 import editing { Draft }
-import ../../share/answers { Answer, OnTime, RentAgain }
+import ../../share/answers { OnTime, RentAgain, Tenancy }
+import ../../share/entries { Remark }
 import ./home_form { MonthFields }
 
 // A new form starts with all of its questions showing.
-pub fn show_every_question(edit answer: Draft<Answer>) {
-  answer.tenancy.switch(true)
-  answer.tenancy.moved_out.switch(true)
+pub fn show_every_question(edit tenancy: Draft<Tenancy?>) {
+  tenancy.switch(true)
+  tenancy.moved_out.switch(true)
 }
 
-pub view AnswerFields(edit answer: Draft<Answer>) {
+pub view AnswerFields(edit tenancy: Draft<Tenancy?>, edit comment: Draft<Remark?>) {
+  fn set_never(is_never: Bool) {
+    @tenancy.switch(not is_never)
+    if not is_never and @tenancy.moved_in.value() is none { show_every_question(edit @tenancy) }
+  }
+
   <label>
-    <input
-      type="checkbox"
-      checked={not @answer.tenancy.is_on()}
-      on.change={@answer.tenancy.switch(not checked)}
-    />
+    <input type="checkbox" checked={not @tenancy.is_on()} on.change={set_never(checked)}/>
     "Never my tenant"
   </label>
-  if @answer.tenancy.is_on() {
+  if @tenancy.is_on() {
     <MonthFields
       label="moved in"
-      month={edit @answer.tenancy.moved_in.name}
-      year={edit @answer.tenancy.moved_in.year}
+      month={edit @tenancy.moved_in.name}
+      year={edit @tenancy.moved_in.year}
     />
     <label>
       <input
         type="checkbox"
-        checked={not @answer.tenancy.moved_out.is_on()}
-        on.change={@answer.tenancy.moved_out.switch(not checked)}
+        checked={not @tenancy.moved_out.is_on()}
+        on.change={@tenancy.moved_out.switch(not checked)}
       />
       "Still there"
     </label>
-    if @answer.tenancy.moved_out.is_on() {
+    if @tenancy.moved_out.is_on() {
       <MonthFields
         label="moved out"
-        month={edit @answer.tenancy.moved_out.name}
-        year={edit @answer.tenancy.moved_out.year}
+        month={edit @tenancy.moved_out.name}
+        year={edit @tenancy.moved_out.year}
       />
     }
     <div>
       <label>
         "Was the rent on time?"
-        <select value={edit @answer.tenancy.on_time} required>
+        <select value={edit @tenancy.on_time} required>
           <option value="">"Choose…"</option>
           for choice in OnTime.all { <option value={choice.name}>{choice.label}</option> }
         </select>
@@ -51,12 +53,12 @@ pub view AnswerFields(edit answer: Draft<Answer>) {
     <div>
       <label>
         "Would you rent to them again?"
-        <select value={edit @answer.tenancy.rent_again} required>
+        <select value={edit @tenancy.rent_again} required>
           <option value="">"Choose…"</option>
           for choice in RentAgain.all { <option value={choice.name}>{choice.label}</option> }
         </select>
       </label>
     </div>
   }
-  <div><label>"Comment (optional)" <textarea value={edit @answer.comment}></textarea></label></div>
+  <div><label>"Comment (optional)" <textarea value={edit @comment}></textarea></label></div>
 }

@@ -9,13 +9,15 @@ import ../../share/months { Span }
 import ../../share/timeline { Stretch }
 import ../../src/applications { Overview }
 import ../../src/correcting
+import ../../src/references { Check, Findings }
 import ../../src/reviewing { Submitted, SubmittedPart }
 import ./chart { HouseholdTimeline, Legend, Timeline }
 import ./entry_card { EntryCard, latest_first }
+import ./landlord_checks { AnswersSetAside, LandlordCheck }
 import ./remarks { Quote, RemarkDialog }
 import ./revisions { Revisions }
 
-pub view Combined(overview: Overview, submitted: Submitted) {
+pub view Combined(overview: Overview, submitted: Submitted, findings: List<Findings>) {
   <div class="stack" style.gap="2rem">
     <div class="card stack">
       <div class="row">
@@ -29,12 +31,17 @@ pub view Combined(overview: Overview, submitted: Submitted) {
       <Revisions parts={submitted.parts}/>
     }
     for part in submitted.parts {
-      <AdultPart overview={overview} part={part} period={submitted.period}/>
+      <AdultPart
+        overview={overview}
+        part={part}
+        period={submitted.period}
+        findings={findings.first_where(it => it.email == part.email)}
+      />
     }
   </div>
 }
 
-view AdultPart(overview: Overview, part: SubmittedPart, period: Span) {
+view AdultPart(overview: Overview, part: SubmittedPart, period: Span, findings: read Findings?) {
   live tally = coverage.tally(part.entries, period)
   live stretches = timeline.stretches(part.entries, period)
   live away = period.size() - @tally.housed
@@ -43,17 +50,29 @@ view AdultPart(overview: Overview, part: SubmittedPart, period: Span) {
     <div class="row">
       <Avatar name={part.name}/>
       <h2>{part.name}</h2>
-      <span class="end muted tally">
-        "{@tally.housed} of {period.size()} months at an address"
-        if @away > 0 { ", {@away} explained without one" }
-      </span>
+      <div class="end muted totals">
+        <div class="tally">
+          "{@tally.housed} of {period.size()} months at an address"
+          if @away > 0 { ", {@away} explained without one" }
+        </div>
+        if findings is some(found) {
+          <div class="backed">"{found.backed} of {period.size()} months backed by a landlord"</div>
+        }
+      </div>
     </div>
     <div class="card"><Timeline entered={part.entries} period={period}/></div>
     <ul class="entries">
       for entry in latest_first(part.entries) {
-        <SubmittedEntry overview={overview} part={part} stretches={@stretches} entry={entry}/>
+        <SubmittedEntry
+          overview={overview}
+          part={part}
+          stretches={@stretches}
+          entry={entry}
+          check={findings?.checks.first_where(it => it.entry_id == entry.id)}
+        />
       }
     </ul>
+    if findings is some(found) { <AnswersSetAside set_aside={found.set_aside}/> }
   </article>
 }
 
@@ -62,6 +81,7 @@ view SubmittedEntry(
   part: SubmittedPart,
   stretches: List<Stretch>,
   entry: Entry,
+  check: Check?,
 ) {
   live note = part.returned.first_where(it => it.entry_id == entry.id)?.text
   live decision = calls.deciding_on(entry)
@@ -82,6 +102,9 @@ view SubmittedEntry(
       }
     }
     <Quote author="You" text={@note}/>
+    if check is some(found) {
+      <LandlordCheck id={overview.id} part={part} entry={entry} check={found}/>
+    }
     if @is_returning {
       <RemarkDialog
         title="Return “{entry.title()}”"

@@ -2,15 +2,30 @@
 import calls
 import locale
 import widgets/dialog
+import ../../src/references { Findings }
 import ../../src/reviewing { Review }
 
-pub view Decision(review: Review) {
+fn unconfirmed_homes(findings: [Findings]) -> Text {
+  count = findings.sum(adult => adult.checks.count(check => check.status != :confirmed))
+  if count > 0 {
+    return "{count.with_noun("rented home isn't", "rented homes aren't")} confirmed. "
+  }
+
+  if findings.all(adult => adult.checks.is_empty()) {
+    ""
+  } else {
+    "Every rented home is confirmed. "
+  }
+}
+
+pub view Decision(review: Review, findings: List<Findings>) {
   live stage = review.overview.stage
   live day = locale.moment_date(review.overview.stage_since)
   live decision = calls.deciding_on(review.version)
 
   fn accept() {
-    detail = "The household will be told, and it can't be changed afterward."
+    detail =
+      "{unconfirmed_homes(findings)}The household will be told, and it can't be changed afterward."
     if await dialog.confirm("Accept this application?", detail: detail, accept: "Accept") {
       await Server.reviewing.accept(@decision.seen)
     }

@@ -2,7 +2,7 @@
 import icons { Icon }
 import locale
 import ../../share/entries { Content, Entry, Home }
-import ../../share/months { Month, month_label }
+import ../../share/months { CalendarMonth, Month, month_label }
 import ../../share/timeline { Stretch }
 
 // The latest comes first, as on a paper form.
@@ -17,9 +17,10 @@ fn start_of(entry: Entry) -> Month {
   }
 }
 
-pub fn dates_of(home: Home) -> Text {
-  until = home.moved_out.map(last => month_label(last.month())) else "present"
-  "{month_label(home.moved_in.month())} – {until}"
+pub fn dates_of(home: Home) -> Text { dates_between(home.moved_in, home.moved_out, "present") }
+
+pub fn dates_between(first: CalendarMonth, last: CalendarMonth?, no_end: Str) -> Text {
+  "{month_label(first.month())} – {last.map(it => month_label(it.month())) else no_end}"
 }
 
 pub const permission_given = "The agent may contact this landlord."
@@ -71,15 +72,7 @@ pub view EntryCard(
 
 view Details(content: Content, others: List<Entry>) {
   match content {
-    :home(home) => {
-      <p>"{home.city} · {dates_of(home)}"</p>
-      <p class="muted">
-        {home.tenure.label}
-        if not home.landlord.is_blank() { " · {home.landlord}" }
-        if home.landlord_email is some(address) { " · {address}" }
-      </p>
-      if home.may_contact { <p class="muted">{permission_given}</p> }
-    }
+    :home(home) => <HomeDetails home={home}/>
     :explanation(explanation) => {
       <p class="remark">{explanation.text}</p>
       if not explanation.question.is_gap() {
@@ -87,4 +80,14 @@ view Details(content: Content, others: List<Entry>) {
       }
     }
   }
+}
+
+pub view HomeDetails(home: Home) {
+  <p>"{home.city} · {dates_of(home)}"</p>
+  <p class="muted">
+    {home.tenure.label}
+    if not home.landlord.is_blank() { " · {home.landlord}" }
+    if home.landlord_email is some(address) { " · {address}" }
+  </p>
+  if home.may_contact { <p class="muted">{permission_given}</p> }
 }

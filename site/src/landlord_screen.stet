@@ -19,7 +19,9 @@ view LandlordScreen() at "/landlord" in Lobby {
   } else if @inquiry.failure is some(failure) {
     <h1>{failure.message}</h1>
     if failure.kind is :not_found {
-      <p>"If you still want to answer, use the latest email that you were sent, or contact the agent."</p>
+      <p>
+        "If you still want to answer, use the latest email that you were sent, or contact the agent."
+      </p>
     }
   } else if @inquiry is some(asked) {
     <AnswerForm key={@code} code={@code} inquiry={asked} on.sent={@answered_code = value}/>
@@ -27,11 +29,12 @@ view LandlordScreen() at "/landlord" in Lobby {
 }
 
 view AnswerForm(code: Text, inquiry: Inquiry, on.sent: Text) {
-  var draft = Draft<Answer>.blank().preset((edit new) => show_every_question(edit new))
+  var draft = Draft<Answer>.blank().preset((edit new) => show_every_question(edit new.tenancy))
 
   <h1>"Was {inquiry.adult} your tenant?"</h1>
   <p>
-    "{inquiry.agent}, a rental agent, asks about " <strong>"{inquiry.street}, {inquiry.city}"</strong> "."
+    "{inquiry.agent}, a rental agent, asks about "
+    <strong>"{inquiry.street}, {inquiry.city}"</strong> "."
   </p>
   <form
     class="card"
@@ -43,8 +46,10 @@ view AnswerForm(code: Text, inquiry: Inquiry, on.sent: Text) {
       await on.sent(code)
     }
   >
-    <AnswerFields answer={edit @draft}/>
-    <p class="muted">"Only {inquiry.agent} is shown your answer. You can't change it once it's sent."</p>
+    <AnswerFields tenancy={edit @draft.tenancy} comment={edit @draft.comment}/>
+    <p class="muted">
+      "Only {inquiry.agent} is shown your answer. You can't change it once it's sent."
+    </p>
     <button class="primary">"Send answer"</button>
   </form>
 }

@@ -1,5 +1,6 @@
 // Where an agent follows one application, and reads it once it's submitted.
 import icons { Icon }
+import ../../src/references
 import ../../src/reviewing
 import ./combined { Combined }
 import ./decision { Decision }
@@ -10,6 +11,7 @@ import ./terms_form { TermsEditor }
 
 view ReviewScreen(id: Text) at "/review/{id}" in Shell {
   live review = await Server.reviewing.get(id)
+  live findings = await Server.references.list(id)
   live overview = @review.overview
   var is_editing = false
 
@@ -35,7 +37,7 @@ view ReviewScreen(id: Text) at "/review/{id}" in Shell {
   </header>
   <div class="with-aside aside-first">
     if @review.submitted is some(submitted) {
-      <Combined overview={@overview} submitted={submitted}/>
+      <Combined overview={@overview} submitted={submitted} findings={@findings}/>
     } else {
       <div class="empty">
         <Icon name={icons.lock}/>
@@ -44,7 +46,7 @@ view ReviewScreen(id: Text) at "/review/{id}" in Shell {
       </div>
     }
     <aside class="stack">
-      <Decision review={@review}/>
+      <Decision review={@review} findings={@findings}/>
       <HouseholdCard review={@review}/>
     </aside>
   </div>
