@@ -7,7 +7,7 @@
 .track > div { grid-row: 1; container-type: inline-size }
 
 .year { border-inline-start: 1px solid var(--border); color: var(--muted-foreground); font-size: .8em }
-.year span { display: block; padding: .125rem .25rem; white-space: nowrap }
+.year span { display: block; width: fit-content; padding: .125rem .25rem; white-space: nowrap }
 .initials { display: flex; font-size: .85em }
 .initials small { flex: 1; container-type: inline-size; font-size: inherit; text-align: center }
 .initials abbr { text-decoration: none }
@@ -31,6 +31,21 @@
 
 /* A block that's too narrow for its text goes without. */
 @container (width < 1.8rem) { .year span { visibility: hidden; padding-inline: 0; width: 0; overflow: hidden } }
+
+/* But the last year keeps its label, which reaches back over the year before. It's lifted by a line
+   if the two years together are too narrow for both labels. */
+.year:has(.last) { display: grid; grid-template-columns: minmax(0, 1fr); align-content: start }
+@container (width < 1.8rem) {
+  .year span.last {
+    --both-years: calc((100cqw + 1px) * (12 + var(--months)) / var(--months));
+    visibility: visible;
+    justify-self: end;
+    width: auto;
+    background: var(--card);
+    translate: 0 clamp(-100%, (var(--both-years) - 4rem) * 1000, 0px);
+  }
+}
+
 @container (width < .8rem) { .sign, .initials abbr { display: none } }
 
 @media screen and (width < 40rem) {

@@ -62,7 +62,7 @@ view Axis(period: Span) {
   <Lane label="" period={period}>
     for year in period.by_year() key year.first {
       <Block class="year" span={year} period={period} aria-hidden="true">
-        <span>{months.year_of(year.first)}</span>
+        <span class.last={year.last == period.last} style.--months={year.size()}>{months.year_of(year.first)}</span>
         <div class="initials">
           for month in year.months() {
             name = months.name_of(month).label
