@@ -1,12 +1,13 @@
 // How the timelines are laid out. These run in Chromium.
 import test_tabs { BrowserTab, css }
 import server/scenarios { move_clock }
-import ../share/entries { home_at }
+import ../share/entries { Home, home_at }
 import ./application { Terms }
 import ./main { play }
 import ./my_part
 import ./opening { open_for }
 import ./people { invited }
+import ./references { ash, change, renters, submit }
 
 with scenarios, test_tabs
 
@@ -25,5 +26,35 @@ test "a timeline shows its last year's label, inside itself and clear of the oth
       expect label.width > 20.0 and label.x + label.width <= chart.x + chart.width + 0.5
       expect tab.bounding_boxes(css(".year span")).count(it => it.overlaps(label)) == 1
     }
+  })
+}
+
+// The names that lie whole within their block. Any other has to be wholly out of its sight.
+fn names_in_sight(tab: BrowserTab) -> List<Text> {
+  blocks = tab.bounding_boxes(css(".stretch:has(.streets)"))
+  names = tab.texts(css(".streets"))
+  var in_sight = List<Text>()
+  for i, name in tab.bounding_boxes(css(".streets")) {
+    if name.y >= blocks[i].y + blocks[i].height - 0.5 { continue }
+    expect name.x >= blocks[i].x and name.x + name.width <= blocks[i].x + blocks[i].width
+    in_sight.push(names[i])
+  }
+
+  in_sight
+}
+
+test "At a glance names the home in each block, where it fits" {
+  set_time_limit(2m)
+  play(() => {
+    household = renters()
+    change(household, ash(), Home { ..ash(), street: "2 Ash Tree Gardens" })
+    submit(household)
+    tab = household.rita.open_tab("/review/{household.id}")
+    tab.resize(1280, 800)
+    expect names_in_sight(tab) == ["1 Oak", "2 Ash Tree Gardens", "3 Fir"]
+    tab.resize(390, 800)
+    expect names_in_sight(tab) == ["1 Oak", "3 Fir"]
+    expect tab.attribute(css("[aria-label='Household timeline'] .is-explained_overlap"), "data-tip")
+      == "Overlap, explained: May 2026 – Jun 2026, at 1 Oak and 2 Ash Tree Gardens"
   })
 }

@@ -25,6 +25,12 @@
 .stretch button { position: absolute; inset: 0; display: grid; place-content: center; width: 100%; min-width: 0; min-height: 0; cursor: pointer }
 .stretch + .stretch { margin-inline-start: 1px }
 
+/* A name that doesn't fit wraps onto a second line, which is out of sight. */
+.caption { position: absolute; inset: 0; display: flex; flex-wrap: wrap; justify-content: center; overflow: hidden; line-height: 2.25rem }
+.caption::before { content: ""; height: 100% }
+.streets { padding-inline: .25rem; font-size: .85em; white-space: nowrap }
+.is-home .streets { color: var(--card) }
+
 .legend { display: flex; flex-wrap: wrap; gap: .25rem 1rem; padding: 0; color: var(--muted-foreground); font-size: .85em }
 .legend li { display: flex; align-items: center; gap: .375rem; margin: 0 }
 .swatch { width: .875rem; height: .875rem; border-radius: 3px }

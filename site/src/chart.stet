@@ -1,10 +1,11 @@
 // Draws timelines. Each lane is a grid with one column for each required month.
+import locale
 import ../../share/coverage { Standing }
 import ../../share/entries { Entry }
 import ../../share/months { Span }
 import ../../share/timeline { Stretch }
 import ../../src/reviewing { SubmittedPart }
-import ./entry_card { latest_first }
+import ./entry_card { latest_first, streets_of }
 
 // One adult's homes, above a strip that shows what those add up to. `links_to_questions` is for a
 // screen that lists the open ones.
@@ -45,6 +46,7 @@ pub view HouseholdTimeline(parts: List<SubmittedPart>, period: Span) {
         label={part.name}
         stretches={timeline.stretches(part.entries, period)}
         period={period}
+        homes_to_name={part.entries}
       />
     }
   </div>
@@ -62,7 +64,9 @@ view Axis(period: Span) {
   <Lane label="" period={period}>
     for year in period.by_year() key year.first {
       <Block class="year" span={year} period={period} aria-hidden="true">
-        <span class.last={year.last == period.last} style.--months={year.size()}>{months.year_of(year.first)}</span>
+        <span class.last={year.last == period.last} style.--months={year.size()}>
+          {months.year_of(year.first)}
+        </span>
         <div class="initials">
           for month in year.months() {
             name = months.name_of(month).label
@@ -82,11 +86,19 @@ view Backdrop(stretches: List<Stretch>, period: Span) {
   for year in period.by_year() key year.first { <Block class="year" span={year} period={period}/> }
 }
 
-view Strip(label: Str, stretches: List<Stretch>, period: Span, links_to_questions: Bool = false) {
+view Strip(
+  label: Str,
+  stretches: List<Stretch>,
+  period: Span,
+  links_to_questions: Bool = false,
+  homes_to_name: List<Entry> = [],
+) {
   <Lane label={label} period={period}>
     for stretch in stretches key stretch.span.first {
       standing = stretch.situation.standing
-      description = "{standing.label}: {stretch.span.label()}"
+      streets = locale.list(streets_of(homes_to_name, stretch.situation.home_ids))
+      place = if streets.is_empty() { "" } else { ", at {streets}" }
+      description = "{standing.label}: {stretch.span.label()}{place}"
       <Block
         class="stretch is-{standing.name}"
         span={stretch.span}
@@ -95,11 +107,14 @@ view Strip(label: Str, stretches: List<Stretch>, period: Span, links_to_question
       >
         if standing.is_settled or not links_to_questions {
           <span class="sr-only">{description}</span>
-          if standing != :home {
-            <span class="sign" aria-hidden="true">
-              if standing.is_settled { "✓" } else { "?" }
-            </span>
-          }
+          <span class="caption" aria-hidden="true">
+            if standing != :home {
+              <span class="sign">
+                if standing.is_settled { "✓" } else { "?" }
+              </span>
+            }
+            if not streets.is_empty() { <span class="streets">{streets}</span> }
+          </span>
         } else {
           // This leads to the question's card in questions.stet.
           <button
