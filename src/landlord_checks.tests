@@ -112,7 +112,6 @@ test "an answer that's set aside is shown with its home as it was" {
       "1 Oak, as it was",
       "Springfield · Mar 2023 – Jun 2026",
       "Rented · lee@example.com",
-      "The agent may contact this landlord.",
       "Set aside · This home was changed or removed, so the answer doesn't count.",
       "The landlord says: Never my tenant",
       "Answered on Jan 8, 2027",

@@ -72,7 +72,10 @@ pub view EntryCard(
 
 view Details(content: Content, others: List<Entry>) {
   match content {
-    :home(home) => <HomeDetails home={home}/>
+    :home(home) => {
+      <HomeDetails home={home}/>
+      if home.may_contact { <p class="muted">{permission_given}</p> }
+    }
     :explanation(explanation) => {
       <p class="remark">{explanation.text}</p>
       if not explanation.question.is_gap() {
@@ -89,5 +92,4 @@ pub view HomeDetails(home: Home) {
     if not home.landlord.is_blank() { " · {home.landlord}" }
     if home.landlord_email is some(address) { " · {address}" }
   </p>
-  if home.may_contact { <p class="muted">{permission_given}</p> }
 }
