@@ -39,11 +39,6 @@ pub data Home {
     tenure is :rented or (landlord_email is none and not may_contact),
     "Only a rented home has a landlord to contact."
 
-// The landlord's email, if the agent may write to it.
-pub fn Home.address_to_ask(self) -> Text? {
-  if @may_contact { "{try @landlord_email}" } else { none }
-}
-
 // Something to explain: a gap if it has no homes, or else an overlap of those homes.
 pub data Question { span: Span, home_ids: List<EntryId> }
 

@@ -8,7 +8,7 @@ import server/private_rows { Private }
 import ../share/corrections { Correction }
 import ./application { Application }
 import ./history { History }
-import ./reference { Reference }
+import ./reference { Reference, ReferenceKey }
 import ./state { State }
 import ./submission { Statement, Submission }
 
@@ -149,11 +149,11 @@ pub fn corrections_for(
 
 // ## What landlords were asked and have answered
 
-// Returns none of them unless `user` is the application's agent.
-pub fn references_for(db: State, user: User, id: Str, adult_id: Str) -> List<Reference> {
-  claim result.is_empty() or db.applications.row(id)?.agent_id == user.id
+// It's blank if nothing has been asked or recorded, or if `user` isn't the application's agent.
+pub fn reference_for(db: State, user: User, key: ReferenceKey) -> Reference {
+  claim result == Reference {} or db.applications.row(key.0)?.agent_id == user.id
 
-  saved = db.applications.get(id) else return []
-  if side_of(user, saved) != :agent { return [] }
-  db.references.get((id, adult_id))?.read(private_rows.read_as(id)) else []
+  saved = db.applications.get(key.0) else return Reference {}
+  if side_of(user, saved) != :agent { return Reference {} }
+  db.references.get(key)?.read(private_rows.read_as(key.0)) else Reference {}
 }

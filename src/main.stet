@@ -24,7 +24,7 @@ import ./state { database }
 claim never uses private_rows.read_as except [
   access.own,
   access.corrections_for,
-  access.references_for,
+  access.reference_for,
   access.seal_submission,
   access.submission_for,
   access.unsealed,

@@ -8,7 +8,7 @@ import ./access
 import ./applications { Side }
 import ./landlord
 import ./my_part
-import ./reference { LinkKey }
+import ./reference { LinkKey, ReferenceKey }
 import ./references
 import ./reviewing
 import ./state { State }
@@ -38,7 +38,7 @@ spec fn look_alike(this: State, that: State, user_id: Text) -> Bool {
         identical(this.corrections.row(key), that.corrections.row(key))
       }
     }
-    and every key: (Text, Text) {
+    and every key: ReferenceKey {
       if this.applications.row(key.0)?.agent_id == user_id {
         identical(this.references.row(key), that.references.row(key))
       }

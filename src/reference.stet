@@ -15,14 +15,12 @@ pub data Request { round: Int, number: Int, at: Moment }
 
 pub data Response { answer: Answer, at: Moment, is_by_phone: Bool }
 
-// It's about the home that had this id in the round `since`. Nothing is written when that home
-// changes. The submissions are never changed, so they tell whether it's still the same one.
-pub data Reference {
-  entry_id: EntryId,
-  since: Int,
-  request: Request? = none,  // the latest
-  response: Response? = none,
-}
+// `request` is the latest.
+pub data Reference { request: Request? = none, response: Response? = none }
+
+// The application, the adult, the home, and the round since which that has been the same home. So
+// nothing is written when a submission changes it: it just has a new key, with no reference yet.
+pub type ReferenceKey = (Text, Text, EntryId, Int)
 
 pub fn Reference.times_asked_in(self, round: Int) -> Int {
   if @request is some(request) and request.round == round { request.number } else { 0 }
@@ -55,34 +53,53 @@ pub fn is_same_home(home: Home, later: Home?) -> Bool {
     == (that.street, that.city, that.tenure, that.landlord, that.landlord_email, that.may_contact)
 }
 
-// In these, `rounds` is all of the application's submissions, in order. This is none if its adult
-// has been removed and added again.
-fn Reference.first_home(self, adult: Adult, rounds: [Submission]) -> Home? {
-  try rounds.get(@since - 1)?.home_of(adult, @entry_id)
+// A rented home as it was last submitted. It's current if that was in the latest round.
+pub data SubmittedHome { adult: Adult, entry_id: EntryId, since: Int, home: Home, is_current: Bool }
+
+pub fn SubmittedHome.key(self, id: Str) -> ReferenceKey { (id, @adult.id, @entry_id, @since) }
+
+// Returns none unless the agent may write to its landlord.
+pub fn SubmittedHome.link_key(self, id: Str) -> LinkKey? {
+  if not @home.may_contact { return none }
+  (id, "{try @home.landlord_email}", @adult.id, @entry_id)
 }
 
-// Whether every submission since it began has had its home.
-pub fn Reference.is_current(self, adult: Adult, rounds: [Submission]) -> Bool {
-  home = @first_home(adult, rounds) else return false
-  rounds[@since - 1..].all(round => is_same_home(home, round.home_of(adult, @entry_id)))
+// The first of the unbroken run of rounds that have this home, up to the last. Here and below,
+// `rounds` is an application's submissions from the first on.
+fn unchanged_since(home: Home, adult: Adult, entry_id: EntryId, rounds: [Submission]) -> Int {
+  claim 1 <= result <= rounds.size + 1
+  claim every i in result - 1..rounds.size {
+    is_same_home(home, rounds[i].home_of(adult, entry_id))
+  }
+
+  claim result == 1 or not is_same_home(home, rounds[result - 2].home_of(adult, entry_id))
+
+  differing =
+    rounds.find_last_where(round => not is_same_home(home, round.home_of(adult, entry_id)))
+  if differing is some(i) { i + 2 } else { 1 }
 }
 
-// Its home as it was last submitted, if a submission has since changed or removed that.
-pub fn Reference.former_home(self, adult: Adult, rounds: [Submission]) -> Home? {
-  home = try @first_home(adult, rounds)
-  later = rounds[@since..].map(round => round.home_of(adult, @entry_id))
-  changed = try later.find_where(it => not is_same_home(home, it))
-  if changed == 0 { home } else { later[changed - 1] }
+pub fn current_home(adult: Adult, entry_id: EntryId, rounds: [Submission]) -> SubmittedHome? {
+  home = try rounds.last()?.home_of(adult, entry_id)
+  since = unchanged_since(home, adult, entry_id, rounds)
+  SubmittedHome { adult, entry_id, since, home, is_current: true }
 }
 
-// Returns its position among the adult's references.
-pub fn find_current(
-  references: [Reference],
-  adult: Adult,
-  entry_id: EntryId,
-  rounds: [Submission],
-) -> Int? {
-  references.find_where(it => it.entry_id == entry_id and it.is_current(adult, rounds))
+// Their current homes, after those that a submission has changed or removed. There are none from
+// before they were last added.
+pub fn all_homes(adult: Adult, rounds: [Submission]) -> List<SubmittedHome> {
+  var found = List<SubmittedHome>()
+  for i, round in rounds {
+    for entry in round.history_of(adult)?.entries else [] {
+      home = entry.rented_home() else continue
+      is_current = i == rounds.size - 1
+      if not is_current and is_same_home(home, rounds[i + 1].home_of(adult, entry.id)) { continue }
+      since = unchanged_since(home, adult, entry.id, rounds[..i + 1])
+      found.push(SubmittedHome { adult, entry_id: entry.id, since, home, is_current })
+    }
+  }
+
+  found
 }
 
 // Its dates follow a home's rules, and its comment a note's.

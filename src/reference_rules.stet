@@ -2,7 +2,7 @@
 part of rules
 
 import ../share/entries { EntryId, Home }
-import ./reference { Reference, Request }
+import ./reference { Reference, ReferenceKey, Request }
 
 // Whether the application is submitted or returned, and its latest submission has such a home for
 // that adult, who is still applying.
@@ -21,28 +21,21 @@ fn has_submitted(
     )
 }
 
-// Tests each reference that's new or changed, along with what it was. A new one was blank.
+// Tests each reference that has changed, along with what it was. One that isn't there is blank.
 fn all_changed_references(
   before: State,
   after: State,
-  holds: fn((Text, Text), Reference, Reference) -> Bool,
+  holds: fn(ReferenceKey, Reference, Reference) -> Bool,
 ) -> Bool {
   after.references.all_changes(before.references, (key, earlier, later) => {
-    (previous, saved) = (inside(earlier, key.0) else [], inside(later, key.0) else [])
-    for i, changed in saved {
-      was = previous.get(i) else Reference { entry_id: changed.entry_id, since: changed.since }
-      if previous.get(i) != changed and not holds(key, was, changed) { return false }
-    }
-
-    true
+    holds(key, inside(earlier, key.0) else Reference {}, inside(later, key.0) else Reference {})
   })
 }
 
 pub fn references_have_permission(before: State, after: State) -> Bool {
-  all_changed_references(
-    before,
-    after,
-    (key, _, saved) => has_submitted(before, key.0, key.1, saved.entry_id, it => it.may_contact),
+  after.references.all_changes(
+    before.references,
+    (key, _, _) => has_submitted(before, key.0, key.1, key.2, home => home.may_contact),
   )
 }
 
@@ -108,16 +101,10 @@ pub fn landlords_answer_when_asked(
   })
 }
 
-// Each keeps its place too, since a home's reference is the first that's current.
 pub fn landlords_answers_stay(before: State, after: State) -> Bool {
-  after.references.all_changes(before.references, (key, earlier, later) => {
-    (previous, saved) = (inside(earlier, key.0) else [], inside(later, key.0) else [])
-    for i, was in previous {
-      kept = saved.get(i) else return false
-      if (kept.entry_id, kept.since) != (was.entry_id, was.since) { return false }
-      if was.response?.is_by_phone == false and kept != was { return false }
-    }
-
-    true
-  })
+  all_changed_references(
+    before,
+    after,
+    (_, was, changed) => was.response?.is_by_phone != false or changed.response == was.response,
+  )
 }

@@ -5,10 +5,13 @@ import server/backend { Now, Tx, User }
 import server/private_rows { Private }
 import ../share/answers { Answer, Answered, backed_months, Status }
 import ../share/entries { Entry, EntryId, Home }
+import ../share/months { Span }
 import ./access
 import ./application { Adult, Application }
 import ./landlord_mail
-import ./reference { check_answer, find_current, Link, max_requests, Reference, Request }
+import ./reference {
+  all_homes, check_answer, current_home, Link, max_requests, Reference, Request, SubmittedHome,
+}
 import ./state { State }
 
 pub type Response = reference.Response
@@ -29,51 +32,52 @@ pub data SetAside { home: Home, response: Response }
 // One adult's part. `backed` is a number of months.
 pub data Findings { key email: Text, checks: List<Check>, backed: Int, set_aside: List<SetAside> }
 
+// A home, with all that's saved about it.
+data Filed { submitted: SubmittedHome, reference: Reference, link: Link? }
+
 export query list(user: User, now: Now, db: State, id: Text) -> List<Findings> {
   saved = access.application_for(db, user, id, :agent)
   rounds = access.submissions_for(db, user, saved)
   latest = rounds.last() else return []
-  still_applying = latest.statements.filter(statement => saved.still_has(statement.adult))
-  still_applying.map(statement => {
-    adult = statement.adult
-    references = access.references_for(db, user, id, adult.id)
-    checks = statement.history.entries.filter_map(entry => {
-      home = try entry.rented_home()
-      current = find_current(references, adult, entry.id, rounds).map(at => references[at])
-        else Reference { entry_id: entry.id, since: saved.round }
-      link = if home.address_to_ask() is some(address) {
-        db.links.get((id, address, adult.id, entry.id))
-      } else {
-        none
-      }
-
-      Check(home, current, link, saved, now)
-    })
-
-    Findings {
-      email: adult.email,
-      checks,
-      backed: backed_months(checks.filter_map(it => it.answered()), latest.period),
-      set_aside: references.filter_map(it => SetAside {
-        response: try it.response,
-        home: try it.former_home(adult, rounds),
-      }),
-    }
-  })
+  adults = latest.statements.map(it => it.adult).filter(adult => saved.still_has(adult))
+  filed = adults.flat_map(adult => all_homes(adult, rounds)).map(it => Filed(db, user, id, it))
+  adults.map(adult => Findings(adult, filed, saved, latest.period, now))
 }
 
-fn Check.new(
-  home: Home,
-  current: Reference,
-  link: Link?,
+fn Filed.new(db: State, user: User, id: Str, submitted: SubmittedHome) -> Filed {
+  Filed {
+    submitted,
+    reference: access.reference_for(db, user, submitted.key(id)),
+    link: if submitted.link_key(id) is some(key) { db.links.get(key) } else { none },
+  }
+}
+
+fn Findings.new(
+  adult: Adult,
+  filed: [Filed],
   saved: Application,
+  period: Span,
   now: Moment,
-) -> Check {
+) -> Findings {
+  own = filed.filter(it => it.submitted.adult.id == adult.id)
+  checks = own.filter(it => it.submitted.is_current).map(it => Check(it, saved, now))
+  Findings {
+    email: adult.email,
+    checks,
+    backed: backed_months(checks.filter_map(it => it.answered()), period),
+    set_aside: own
+      .filter(it => not it.submitted.is_current)
+      .filter_map(it => SetAside { home: it.submitted.home, response: try it.reference.response }),
+  }
+}
+
+fn Check.new(filed: Filed, saved: Application, now: Moment) -> Check {
+  (home, current) = (filed.submitted.home, filed.reference)
   may_contact = home.may_contact and not saved.stage.is_closed()
   may_ask = may_contact and home.landlord_email is not none and current.response is none
-  is_waiting = link is some(latest) and current.is_waiting(latest, saved, now)
+  is_waiting = filed.link is some(link) and current.is_waiting(link, saved, now)
   Check {
-    entry_id: current.entry_id,
+    entry_id: filed.submitted.entry_id,
     home,
     status: status_of(home, current, is_waiting),
     asked_at: current.request?.at,
@@ -92,43 +96,28 @@ fn status_of(home: Home, current: Reference, is_waiting: Bool) -> Status {
   if is_waiting { :waiting } else { :no_answer }
 }
 
-// A home whose landlord she may contact. `references` is all of its adult's, and has its own at
-// `position`.
-data Permitted {
+// Fails unless it's a home whose landlord she may contact now.
+fn permitted_home(
+  db: State,
+  user: User,
   saved: Application,
-  adult: Adult,
-  home: Home,
-  references: List<Reference>,
-  position: Int,
-} where 0 <= position < references.size
-
-fn permitted_home(db: State, user: User, id: Str, email: Str, seen: Seen<Entry>) -> Permitted {
-  saved = access.application_for(db, user, id, :agent)
+  email: Str,
+  seen: Seen<Entry>,
+) -> SubmittedHome {
   saved.check_not_closed()
   if saved.stage is :open {
     fail calls.invalid("The household hasn't submitted anything yet.")
   }
 
   adult = saved.adult_with(email)
-  rounds = access.submissions_for(db, user, saved)
-  entry_id = seen.value.id
-  home = rounds.last()?.home_of(adult, entry_id)
+  found = current_home(adult, seen.value.id, access.submissions_for(db, user, saved))
     else fail calls.invalid("That isn't one of the rented homes that {adult.name} has submitted.")
-  seen.check_unchanged(Entry { id: entry_id, content: :home(home) })
-  if not home.may_contact {
+  seen.check_unchanged(Entry { id: found.entry_id, content: :home(found.home) })
+  if not found.home.may_contact {
     fail calls.invalid("{adult.name} hasn't given permission to contact that landlord.")
   }
 
-  var references = access.references_for(db, user, id, adult.id)
-  position = find_current(references, adult, entry_id, rounds) else references.size
-  if position == references.size { references.push(Reference { entry_id, since: saved.round }) }
-  Permitted { saved, adult, home, references, position }
-}
-
-fn Permitted.save(self, edit db: State, changed: Reference) {
-  var references = @references
-  references[@position] = changed
-  db.references.put((@saved.id, @adult.id), Private(@saved.id, references))
+  found
 }
 
 // Mails the landlord a link, which takes the place of any earlier one.
@@ -140,16 +129,17 @@ export mutation ask(
   email: Text,
   seen: Seen<Entry>,
 ) {
-  permitted = permitted_home(db, user, id, email, seen)
-  (saved, current) = (permitted.saved, permitted.references[permitted.position])
-  address = permitted.home.address_to_ask()
+  saved = access.application_for(db, user, id, :agent)
+  permitted = permitted_home(db, user, saved, email, seen)
+  current = access.reference_for(db, user, permitted.key(id))
+  key = permitted.link_key(id)
     else fail calls.invalid("{permitted.adult.name} hasn't given that landlord's email.")
   if current.response is not none {
     fail calls.invalid("That home has already been answered for.")
   }
 
-  if saved.has_address(address) {
-    fail calls.invalid("{address} belongs to an adult on this application, so it can't be asked.")
+  if saved.has_address(key.1) {
+    fail calls.invalid("{key.1} belongs to an adult on this application, so it can't be asked.")
   }
 
   times = current.times_asked_in(saved.round)
@@ -158,8 +148,7 @@ export mutation ask(
   }
 
   request = Request { round: saved.round, number: times + 1, at: tx.now }
-  key = (id, address, permitted.adult.id, current.entry_id)
-  permitted.save(edit db, Reference { ..current, request })
+  db.references.put(permitted.key(id), Private(id, Reference { ..current, request }))
   db.links.put(key, Link { request })
   landlord_mail.queue(edit tx, key, request)
 }
@@ -174,8 +163,9 @@ export mutation record(
   seen: Seen<Entry>,
   change: Edit<Answer?>,
 ) -> Answer? {
-  permitted = permitted_home(db, user, id, email, seen)
-  current = permitted.references[permitted.position]
+  saved = access.application_for(db, user, id, :agent)
+  key = permitted_home(db, user, saved, email, seen).key(id)
+  current = access.reference_for(db, user, key)
   if current.response?.is_by_phone == false {
     fail calls.invalid("The landlord has answered, and that answer can't be changed.")
   }
@@ -185,6 +175,6 @@ export mutation record(
   if answer == earlier { return answer }
   check_answer(answer, now)
   response = Response { answer, at: now, is_by_phone: true }
-  permitted.save(edit db, Reference { ..current, response })
+  db.references.put(key, Private(id, Reference { ..current, response }))
   answer
 }

@@ -9,7 +9,7 @@ import server/store
 import ../share/corrections { Correction }
 import ./application { Application, UserName }
 import ./history { History }
-import ./reference { Link, LinkKey, Reference }
+import ./reference { Link, LinkKey, Reference, ReferenceKey }
 import ./roles { Role }
 import ./rules
 import ./submission { Submission }
@@ -45,8 +45,8 @@ pub type State {
   // By application, round and adult. Each is private to its adult, and the agent reads it too.
   pub corrections: store.Table<(Text, Int, Text), Private<List<Correction>>> = store.Table(),
 
-  // By application and adult. Each is private to its application, and only the agent reads it.
-  pub references: store.Table<(Text, Text), Private<List<Reference>>> = store.Table(),
+  // Each is private to its application, and only the agent reads it.
+  pub references: store.Table<ReferenceKey, Private<Reference>> = store.Table(),
 
   // The latest for each home. One that has ended may still be here, so ask `access.open_link`.
   pub links: store.Table<LinkKey, Link, store.InMemory, LinkIndexes> = store.Table(),

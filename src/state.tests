@@ -499,14 +499,14 @@ fn with_permission(stage: Stage = :submitted) -> State {
 
 fn answered(is_by_phone: Bool, answer: Answer = never_my_tenant()) -> Reference {
   response = Response { answer, at: new_years_eve(), is_by_phone }
-  Reference { entry_id: 1, since: 1, response }
+  Reference { response }
 }
 
-fn write_references(edit db: State, references: List<Reference>, adult_id: Str = "ann") {
-  db.references.put(("flat", adult_id), Private("flat", references))
+fn write_reference(edit db: State, saved: Reference, adult_id: Str = "ann", entry_id: Int = 1) {
+  db.references.put(("flat", adult_id, entry_id, 1), Private("flat", saved))
 }
 
-fn record_by_phone(edit db: State) { write_references(edit db, [answered(true)]) }
+fn record_by_phone(edit db: State) { write_reference(edit db, answered(true)) }
 
 test "no answer is saved without submitted permission for that home" {
   expect broken_rule(with_permission(each(:submitted, :returned)), "rita", record_by_phone) == ""
@@ -514,9 +514,9 @@ test "no answer is saved without submitted permission for that home" {
   expect rule.contains("permission")
   var before = with_permission()
   for (adult_id, entry_id) in [("bo", 1), ("mal", 1), ("ann", 2)] {
-    other = Reference { ..answered(true), entry_id }
-    expect rule
-      == broken_rule(before, "rita", db => write_references(edit db, [other], adult_id: adult_id))
+    expect rule == broken_rule(before, "rita", db => {
+      write_reference(edit db, answered(true), adult_id: adult_id, entry_id: entry_id)
+    })
   }
 
   _ = before.applications.update("flat", saved => { saved.adults[0].added_in = 1 })
@@ -525,12 +525,8 @@ test "no answer is saved without submitted permission for that home" {
 
 fn request(number: Int) -> Request { Request { round: 1, number, at: new_years_eve() } }
 
-fn write_request(
-  edit db: State,
-  number: Int,
-  take was: Reference = Reference { entry_id: 1, since: 1 },
-) {
-  write_references(edit db, [Reference { ..was, request: request(number) }])
+fn write_request(edit db: State, number: Int, take was: Reference = Reference {}) {
+  write_reference(edit db, Reference { ..was, request: request(number) })
 }
 
 fn write_link(edit db: State, address: Str = "lee@example.com", adult_id: Str = "ann") {
@@ -584,7 +580,7 @@ test "only its agent records an answer" {
 
 test "a landlord answers only within 14 days of being asked, while the agent is available" {
   var before = with_permission()
-  rule = broken_rule(before, each("", "rita"), db => write_references(edit db, [answered(false)]))
+  rule = broken_rule(before, each("", "rita"), db => write_reference(edit db, answered(false)))
   expect rule.contains("14 days")
 
   (waited, account, is_allowed) = each(
@@ -593,9 +589,9 @@ test "a landlord answers only within 14 days of being asked, while the agent is 
     (1h, Account.disabled, false),
   )
   asked = Request { ..request(1), at: new_years_eve() - waited }
-  write_references(edit before, [Reference { entry_id: 1, since: 1, request: asked }])
+  write_reference(edit before, Reference { request: asked })
   reply = Reference { ..answered(false), request: asked }
-  expect broken_rule(before, "", db => write_references(edit db, [reply]), ritas_account: account)
+  expect broken_rule(before, "", db => write_reference(edit db, reply), ritas_account: account)
     == if is_allowed { "" } else { rule }
 }
 
@@ -603,13 +599,13 @@ test "a landlord's own answer never changes, and her own record may" {
   var before = with_permission()
   corrected = answered(true, answer: tenant("2025-01"))
   record_by_phone(edit before)
-  expect broken_rule(before, "rita", db => write_references(edit db, [corrected])) == ""
+  expect broken_rule(before, "rita", db => write_reference(edit db, corrected)) == ""
 
-  write_references(edit before, [answered(false)])
-  rule = broken_rule(before, "rita", db => write_references(edit db, [corrected]))
+  write_reference(edit before, answered(false))
+  rule = broken_rule(before, "rita", db => write_reference(edit db, corrected))
   expect rule.contains("never changes")
-  expect broken_rule(before, "rita", db => write_references(edit db, [])) == rule
-  expect broken_rule(before, "rita", db => db.references.remove(("flat", "ann"))) == rule
+  expect broken_rule(before, "rita", db => write_reference(edit db, Reference {})) == rule
+  expect broken_rule(before, "rita", db => db.references.remove(("flat", "ann", 1, 1))) == rule
 }
 
 // ## What a start checks of the stored rows
