@@ -1,7 +1,8 @@
 #!/usr/bin/env python3
 """Takes the largest household through a return to its acceptance, on the built server.
 
-The rules read every draft at a submission, so this shows that they still fit in a request.
+The rules read every draft at a submission, so this shows that they still fit in a request. Each call
+about a landlord reads every submission, and all 1,200 landlords are asked.
 """
 import json
 import os
@@ -64,6 +65,12 @@ def invitation_codes():
     return len(codes) == ADULTS and codes
 
 
+def landlord_codes():
+    with open("log") as log:
+        codes = set(re.findall(r"/landlord#(\w+)", log.read()))
+    return len(codes) == ADULTS * HOMES and sorted(codes)
+
+
 def home(street, first, last):
     def entered(month):
         return month and {"name": MONTHS[month % 12], "year": month // 12}
@@ -72,6 +79,8 @@ def home(street, first, last):
         "street": street.ljust(200, "s"),
         "city": "c" * 200,
         "landlord": "l" * 200,
+        "landlord_email": f"owner{first}-{last}@{'d' * 60}.example.com",
+        "may_contact": True,
         "tenure": "rented",
         "moved_in": entered(first),
         "moved_out": entered(last),
@@ -88,6 +97,25 @@ def fill_in(adult, id):
         question = {"span": {"first": month, "last": month}, "home_ids": [1, home_id]}
         adult.call("my_part/explain", id=id, question=question, text="e" * 1000)
     adult.call("submitting/finish", id=id, seen=0)
+
+
+# Half of the landlords answer by their links. She records the rest, but for one that's left waiting.
+def check_with_landlords(agent, id, parts):
+    homes = {(part["email"], entry["id"]): entry for part in parts for entry in part["entries"][:HOMES]}
+    for (email, _), entry in homes.items():
+        agent.call("references/ask", id=id, email=email, seen=entry)
+    tenancy = {"moved_in": {"name": "may", "year": 1990}, "moved_out": None, "on_time": "always", "rent_again": "yes"}
+    answer = {"tenancy": tenancy, "comment": "c" * 1000}
+    for code in eventually("the landlords' links", landlord_codes)[::2]:
+        assert len(Person().call("landlord/inquiry", code=code)["street"]) == 200
+        Person().call("landlord/respond", code=code, answer=answer)
+    for email, check in [it for it in checks(agent, id) if it[1]["status"] == "waiting"][:-1]:
+        change = {"was": None, "now": answer}
+        agent.call("references/record", id=id, email=email, seen=homes[email, check["entry_id"]], change=change)
+
+
+def checks(agent, id):
+    return [(it["email"], check) for it in agent.call("references/list", id=id) for check in it["checks"]]
 
 
 def play():
@@ -107,6 +135,7 @@ def play():
     for adult, part in zip(adults, parts):
         assert part["entries"] == adult.call("my_part/get", id=id)["entries"]
 
+    check_with_landlords(agent, id, parts)
     last, entry = adults[-1], parts[-1]["entries"][-1]
     agent.call("correcting/return_entry", id=id, email=last.email, seen=entry, note="Why both?")
     returned = last.call("my_part/get", id=id)["returned"]
@@ -116,6 +145,9 @@ def play():
     review = agent.call("reviewing/get", id=id)
     replies = [it["reply"] for part in review["submitted"]["parts"] for it in part["revisions"]]
     assert replies == ["For work."]
+    statuses = [check["status"] for _, check in checks(agent, id)]
+    assert (statuses.count("differs"), statuses.count("waiting")) == (ADULTS * HOMES - 1, 1)
+    assert agent.call("references/list", id=id)[0]["backed"] == 12 * YEARS
     agent.call("reviewing/accept", seen=review["version"])
     assert last.call("my_part/get", id=id)["overview"]["stage"] == "accepted"
 
