@@ -5,7 +5,7 @@ import ../share/answers { Answer }
 import ./access
 import ./account
 import ./notices
-import ./reference { check_answer, Response }
+import ./reference { check_answer, LinkKey, Response }
 import ./state { database, State }
 
 // This is all that he learns. It has no dates, so that he gives his own.
@@ -17,6 +17,13 @@ export query inquiry(now: Now, code: Text) -> Inquiry by anyone {
 }
 
 pub fn find_inquiry(db: State, accounts: Members, now: Moment, code: Str) -> Inquiry {
+  claim if succeeds {
+    any key: LinkKey {
+      db.links.row(key)?.code_hash == access.hash_of(code)
+        and is_about(result, key, db, accounts, now)
+    }
+  }
+
   link = access.link_for(db, accounts, now, code)
   Inquiry {
     agent: account.name_of(db, link.saved.agent_id),
@@ -24,6 +31,26 @@ pub fn find_inquiry(db: State, accounts: Members, now: Moment, code: Str) -> Inq
     street: link.street,
     city: link.city,
   }
+}
+
+// The inquiry names just the link's own adult and home. That home's latest submission gives
+// permission and the link's address, and the link is neither too old nor suspended.
+spec fn is_about(shown: Inquiry, key: LinkKey, db: State, accounts: Members, now: Moment) -> Bool {
+  (id, address, adult_id, entry_id) = key
+  db.applications.row(id) is some(saved)
+    and saved.stage is :submitted | :returned
+    and saved.is_attended(accounts)
+    and db.links.row(key) is some(link)
+    and now - link.request.at < 24h * 14
+    and shown.agent == account.name_of(db, saved.agent_id)
+    and any adult in saved.adults {
+      adult.id == adult_id
+        and db.submitted(id, saved.round)?.home_of(adult, entry_id) is some(home)
+        and home.may_contact
+        and home.landlord_email is some(given)
+        and "{given}" == address
+        and (shown.adult, shown.street, shown.city) == (adult.name, home.street, home.city)
+    }
 }
 
 // This ends the link.

@@ -186,8 +186,12 @@ pub fn Worlds.ask(edit self, email: Text, seen: Seen<Entry>) -> ProofOnly<Bool> 
   proved require @are_alike()
   claim result
 
+  _ = same_submissions(@this, @that, @user, @id)
   here = outcome(() => references.ask(@user, edit @this, edit @this_tx, @id, email, seen))
+  prove if here is :refused(_) { identical(@this, old @this) }
   there = outcome(() => references.ask(@user, edit @that, edit @that_tx, @id, email, seen))
+  prove (here is :replied(_)) == (there is :replied(_))
+  prove identical(here, there)
   proof_only(identical(here, there) and look_alike(@this, @that, @user.id))
 }
 
@@ -211,6 +215,7 @@ pub fn Worlds.record(
   proved require @are_alike()
   claim result
 
+  _ = same_submissions(@this, @that, @user, @id)
   here = outcome(() => references.record(@user, @this_tx.now, edit @this, @id, email, seen, change))
   there =
     outcome(() => references.record(@user, @that_tx.now, edit @that, @id, email, seen, change))

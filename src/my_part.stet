@@ -77,6 +77,7 @@ export mutation change_home(
   if home.city != saved.city { check_words(home.city, "city") }
   check_not_in_future(home, now)
   own.change(entry_id, :home(home))
+  prove rules.adds_only_words(db.draft(id, user.id), own)
   access.save_history(edit db, user, id, own)
   home
 }

@@ -8,8 +8,8 @@ import ./access
 import ./applications { Side }
 import ./landlord
 import ./my_part
-import ./reference { LinkKey, ReferenceKey }
-import ./references
+import ./reference { LinkKey, ReferenceKey, SubmittedHome }
+import ./references { Filed }
 import ./reviewing
 import ./state { State }
 
@@ -70,6 +70,19 @@ pub fn review_hides_the_rest(this: State, that: State, user: User, id: Text) -> 
   proof_only(identical(here, there))
 }
 
+// A step in the proofs of the calls about landlords.
+fn same_submissions(this: State, that: State, user: User, id: Text) -> ProofOnly<Bool> {
+  proved require look_alike(this, that, user.id)
+  claim result
+
+  saved = access.application_for(this, user, id, :agent) catch _ { return proof_only(true) }
+  here = access.submissions_for(this, user, saved)
+  there = access.submissions_for(that, user, saved)
+  prove every i in 0..here.size { identical(here[i], there[i]) }
+  prove identical(here, there)
+  proof_only(identical(here, there))
+}
+
 pub fn findings_hide_the_rest(
   this: State,
   that: State,
@@ -79,6 +92,13 @@ pub fn findings_hide_the_rest(
 ) -> ProofOnly<Bool> fails nothing {
   proved require look_alike(this, that, user.id)
   claim result
+
+  _ = same_submissions(this, that, user, id)
+  prove if this.applications.row(id)?.agent_id == user.id {
+    every home: SubmittedHome {
+      identical(Filed(this, user, id, home), Filed(that, user, id, home))
+    }
+  }
 
   here = outcome(() => references.list(user, now, this, id))
   there = outcome(() => references.list(user, now, that, id))

@@ -85,6 +85,19 @@ pub fn current_home(adult: Adult, entry_id: EntryId, rounds: [Submission]) -> Su
   SubmittedHome { adult, entry_id, since, home, is_current: true }
 }
 
+// If a home's key is one from the first `count` rounds, it was its key then too, and the home has
+// been the same ever since. So a reference that has lost its home never gets it back.
+pub proof fn set_aside_for_good(adult: Adult, entry_id: EntryId, rounds: [Submission], count: Int) {
+  require 1 <= count <= rounds.size
+
+  claim if current_home(adult, entry_id, rounds) is some(found) and found.since <= count {
+    current_home(adult, entry_id, rounds[..count])?.since == found.since
+      and every i in count - 1..rounds.size {
+        is_same_home(found.home, rounds[i].home_of(adult, entry_id))
+      }
+  }
+}
+
 // Their current homes, after those that a submission has changed or removed. There are none from
 // before they were last added.
 pub fn all_homes(adult: Adult, rounds: [Submission]) -> List<SubmittedHome> {

@@ -33,7 +33,7 @@ pub data SetAside { home: Home, response: Response }
 pub data Findings { key email: Text, checks: List<Check>, backed: Int, set_aside: List<SetAside> }
 
 // A home, with all that's saved about it.
-data Filed { submitted: SubmittedHome, reference: Reference, link: Link? }
+pub type Filed { submitted: SubmittedHome, reference: Reference, link: Link? }
 
 export query list(user: User, now: Now, db: State, id: Text) -> List<Findings> {
   saved = access.application_for(db, user, id, :agent)
@@ -44,7 +44,7 @@ export query list(user: User, now: Now, db: State, id: Text) -> List<Findings> {
   adults.map(adult => Findings(adult, filed, saved, latest.period, now))
 }
 
-fn Filed.new(db: State, user: User, id: Str, submitted: SubmittedHome) -> Filed {
+pub fn Filed.new(db: State, user: User, id: Str, submitted: SubmittedHome) -> Filed {
   Filed {
     submitted,
     reference: access.reference_for(db, user, submitted.key(id)),
