@@ -92,3 +92,10 @@ test "he's told if his link ends while he's answering" {
     expect tab.has_text(css("main"), dead_link) and statuses(household)[0] is :no_answer
   })
 }
+
+// The built server draws this before the script comes, even for a link that works.
+test "with no code, the screen doesn't say that the link is dead" {
+  play(() => {
+    expect open_tab("/landlord").texts(css("h1")) == ["Confirm a tenancy"]
+  })
+}

@@ -13,7 +13,11 @@ view LandlordScreen() at "/landlord" in Lobby {
   var answered_code: Text? = none
 
   <title>"Confirm a tenancy"</title>
-  if @answered_code == @code {
+  if @code.is_empty() {
+    // This is also what the server draws, since it isn't sent the code.
+    <h1>"Confirm a tenancy"</h1>
+    <p>"If no form appears here, open the whole link in your email."</p>
+  } else if @answered_code == @code {
     <h1>"Thank you"</h1>
     <p role="status">"Your answer has been sent to the agent. There's nothing more to do."</p>
   } else if @inquiry.failure is some(failure) {
