@@ -187,6 +187,18 @@ test "only its agent asks or records, for a submitted home with permission, unti
   })
 }
 
+test "a home with neither of the new fields has no permission, and keeps its contact line"
+    with scenarios {
+  play(() => {
+    household = renters()
+    older = Home { ..home_at("1 Oak", "2023-03", "2026-06"), landlord: "Lee, lee@example.com" }
+    change(household, oak(), older)
+    submit(household)
+    check = copy findings(household)[0].checks[0]
+    expect check.status is :no_permission and check.home.landlord == "Lee, lee@example.com"
+  })
+}
+
 test "a screen that shows a home as it was can't ask about it or record for it" with scenarios {
   play(() => {
     household = submitted_renters()
