@@ -104,6 +104,7 @@ Checking with landlords:
   an adult who is on the application now.
 - The landlord's mail names only the agent. If it's still waiting to go, it's held while she's
   unavailable, and dropped once its link has ended. If it has to be sent twice, the later link works.
+  She isn't told if it can't be delivered: the home is Waiting until the link ends.
 - A link ends 14 days after she asked, or once the home is answered for or asked about again, the
   application closes, its adult is removed, or its email joins the household, even if that's undone.
   It's suspended while she's unavailable, and its 14 days run on. Either way it looks like a made-up one.
