@@ -1,12 +1,7 @@
 # Notes
 
 ## Open questions about the spec
-1. Should a landlord's address that only *reaches* an adult be refused too? Addresses are compared
-   whole, ignoring case. So bo+flat@example.com, or a second mailbox of Bo's, can be asked, and nothing
-   shows that whoever answers is really the landlord. The agent sees the address.
-2. What should a home show if it changes while it's Waiting? Its link ended unused, but nobody has been
-   asked about the home as it now is. For now it's Not asked, and not No answer.
-3. Should an answer by phone count as "backed by a landlord"? For now it does, like any other.
+None.
 
 ## Rules that must always hold
 Who may see and do what:
@@ -41,6 +36,8 @@ What happens to an application:
     latest submission.
 15. No month is backed twice, and answers never change what's accounted for.
 16. A landlord's own answer never changes, and one that has been set aside never counts again.
+17. Searching homes only adds to what the agent's search finds, and no application is listed twice.
+18. Searching changes nothing and mails nobody.
 
 ## Other rules that a user would notice
 - Nobody signs up. An admin invites agents, and an adult is invited when an agent adds them.
@@ -97,11 +94,14 @@ What happens to an application:
 Checking with landlords:
 - Only a rented home has a landlord's email and the box "My agent may contact this landlord". Ticking
   needs the email or the contact line. Choosing another kind of home clears the email and the box.
+- A rented home's contact line suggests a name and a phone, since an email that's typed there can't be
+  asked. Any other home's suggests a name, and a phone or email.
 - An adult is shown which rented homes lack permission, and may still finish. Homes that were saved
   before there was a box have none.
 - While the application is submitted or returned, its agent can ask about a home that has permission and
   an email, three times for each home in a round. She can't if it's answered, or if the email is that of
-  an adult who is on the application now.
+  an adult who is on the application now. Only that exact address is refused, ignoring case, so
+  bo+flat@example.com can be asked though Bo is bo@example.com.
 - The landlord's mail names only the agent. If it's still waiting to go, it's held while she's
   unavailable, and dropped once its link has ended. If it has to be sent twice, the later link works.
   She isn't told if it can't be delivered: the home is Waiting until the link ends.
@@ -117,7 +117,9 @@ Checking with landlords:
 - Each rented home shows No permission, Not asked, Waiting, No answer (its link ended unused), Confirmed,
   Differs or Denied. It's Confirmed if both dates are within one month of the adult's. "Still there"
   matches only a home with no month of moving out, and such a home matches nothing else.
-- A required month is backed if a home and its own answer both cover it, even if that answer differs.
+- A home that changes while it's Waiting, so that its link ends, is Not asked.
+- A required month is backed if a home and its own answer both cover it, even if that answer differs or
+  was by phone.
 - She may accept regardless. Her dialog counts the rented homes that aren't Confirmed, including those
   that have no permission or are outside the required months.
 - Links and answers follow their home into later rounds, where its dates are compared afresh. A
@@ -125,3 +127,15 @@ Checking with landlords:
   ends its link and sets its answer aside for good. She still sees that, with the home as it was last
   submitted before the change.
 - Removing an adult hides their answers, including those set aside, even if they're added again.
+
+Searching the agent's list:
+- Besides what its row says, an application is found by a home that has every word in its street, city,
+  contact line, landlord's email or adult's name. Words match in any order, as parts of words, and
+  ignoring case and accents. They don't add up across two homes, or across a home and the row.
+- Homes of any kind and dates are searched, with or without permission, and in closed applications too.
+  Explanations, notes and landlords' comments aren't.
+- Only the homes that she can read are searched: those in the latest submission, of adults who haven't
+  been removed since. So a returned home is found by its old wording until the household submits again.
+- A row that's found only by its homes lists them under the household, as "Ann: 1 Oak Lane". They're in
+  the household's order, then latest move in first, then as entered. After three it says "and 2 more".
+- The Status filter, sorting and pages work on what's found. The four counts at the top ignore the search.
