@@ -115,6 +115,20 @@ test "permission starts unticked, needs a way to reach the landlord, and isn't n
   })
 }
 
+test "a rented home's contact line doesn't suggest an email, which couldn't be asked" {
+  set_time_limit(2m)
+  play(() => {
+    Household { id, ann, .. } = new_household()
+    (tab, contact) = (ann.open_tab("/apply/{id}"), "Landlord or contact (optional)")
+    type_home(tab, "Oak St", "July 2025")
+    expect tab.attribute(contact, "placeholder") == "A name and a phone"
+    tab.type("Kind of home", "Owned")
+    expect tab.attribute(contact, "placeholder") == "A name, and a phone or email"
+    tab.type("Kind of home", "Rented")
+    expect tab.attribute(contact, "placeholder") == "A name and a phone"
+  })
+}
+
 test "a home that isn't rented has no landlord's email, and needs no permission" {
   set_time_limit(2m)
   play(() => {

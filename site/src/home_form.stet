@@ -68,8 +68,10 @@ pub view HomeEditor(id: Text, entry_id: EntryId, home: Home, on.close) {
 }
 
 view HomeFields(edit home: Draft<Home>) {
+  live is_rented = @home.tenure.value() == :rented
+
   fn follow_kind() {
-    if @home.tenure.value() == :rented { return }
+    if @is_rented { return }
     @home.landlord_email.set(none)
     @home.may_contact.set(false)
   }
@@ -101,10 +103,10 @@ view HomeFields(edit home: Draft<Home>) {
   <Field
     label="Landlord or contact (optional)"
     value={edit @home.landlord}
-    placeholder="A name, and a phone or email"
+    placeholder={if @is_rented { "A name and a phone" } else { "A name, and a phone or email" }}
     autocomplete="off"
   />
-  if @home.tenure.value() == :rented {
+  if @is_rented {
     <Field
       label="Landlord's email (optional)"
       value={edit @home.landlord_email}
