@@ -51,6 +51,10 @@ pub type EntryId = Int
 pub type Content = home(Home) | explanation(Explanation)
 pub data Entry { key id: EntryId, content: Content }
 
+pub fn Entry.home(self) -> Home? {
+  if @content is :home(home) { home } else { none }
+}
+
 pub fn Entry.rented_home(self) -> Home? {
   if @content is :home(home) and home.tenure is :rented { home } else { none }
 }

@@ -16,6 +16,7 @@ import ./references { let_by }
 import ./reviewing { seen_by }
 import ./roles { Role }
 import ./submitting { finish_at }
+import ./search
 
 // This fails if a user can see or change what's another's, or use what's only for staff. It finds
 // each export by itself, so keep it when you replace the example. If the app is meant to share
@@ -66,6 +67,7 @@ fn set_up_users(name: Str) -> Customer {
   agent.send(removing(agent, id, 2))
   see_one_through(agent, adults[0], name)
   check_with_landlords(agent, adults[0], name)
+  expect agent.send(Server.search.homes("{name} Lane")).size == 1
   leaver_id = id_of(admin, "left-{name}")
   Customer {
     people: [agent, copy adults[0]],

@@ -2,7 +2,7 @@
 // in two worlds that differ only in such things. Nothing calls this code.
 part mutation_privacy
 
-import server/backend { Now, User }
+import server/backend { Now, Staff, User }
 import server/members { Members }
 import ./access
 import ./applications { Side }
@@ -11,6 +11,7 @@ import ./my_part
 import ./reference { LinkKey, ReferenceKey, SubmittedHome }
 import ./references { Filed }
 import ./reviewing
+import ./search
 import ./state { State }
 
 // A refusal could give something away too, so it's compared like a reply.
@@ -112,6 +113,16 @@ pub fn list_hides_the_rest(this: State, that: State, user: User, side: Side) -> 
 
   here = outcome(() => applications.list(user, this, side))
   there = outcome(() => applications.list(user, that, side))
+  proof_only(identical(here, there))
+}
+
+pub fn search_hides_the_rest(this: State, that: State, staff: Staff, typed: Text) -> ProofOnly<Bool>
+    fails nothing {
+  proved require look_alike(this, that, User.of_staff(staff).id)
+  claim result
+
+  here = outcome(() => search.homes(staff, this, typed))
+  there = outcome(() => search.homes(staff, that, typed))
   proof_only(identical(here, there))
 }
 

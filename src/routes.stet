@@ -15,6 +15,7 @@ import ./people
 import ./references
 import ./reset
 import ./reviewing
+import ./search
 import ./state { database }
 import ./submitting
 
@@ -38,6 +39,7 @@ pub fn add(edit router: backend.Router) {
   references.add_routes(edit router)
   reset.add_routes(edit router)
   reviewing.add_routes(edit router)
+  search.add_routes(edit router)
   submitting.add_routes(edit router)
   backend.add_sign_out(edit router, database)
   router.background(() => account_mail.send_codes(database))

@@ -1,0 +1,187 @@
+import calls { Edit, Seen }
+import server/scenarios { TestClient, anonymous, checkpoint, move_clock, wait }
+import ../share/answers { Answer, tenant }
+import ../share/entries { City, Entry, home_at, Street }
+import ./account { signed_in }
+import ./application { Adult }
+import ./correcting { resubmit, returning }
+import ./history { History }
+import ./main { play }
+import ./managing { removing }
+import ./my_part { questions_for }
+import ./opening { Household, invitee, open_for, terms_for }
+import ./people { id_of, invited }
+import ./references { change, let_by, recording, submit }
+import ./reviewing { seen_by }
+
+pub fn home_in(city: City, street: Street, first: Str, last: Str? = none) -> Home {
+  Home { ..home_at(street, first, last), city }
+}
+
+pub fn oak_lane() -> Home {
+  home = home_in("Salem", "1 Oak Lane", "2023-03", "2026-06")
+  let_by("lee@example.com", Home { ..home, landlord: "Lee Núñez, 555 0100" })
+}
+
+// Opens an application for one adult, who enters these homes and submits. Returns its id.
+pub fn submitted_alone(agent: TestClient, property: Str, name: Text, homes: [Home]) -> Text {
+  (id, [adult]) = open_for(agent, [name], terms: terms_for(property)) else panic("one")
+  for home in homes { adult.send(Server.my_part.add_home(id, home)) }
+  resubmit(adult, id)
+  id
+}
+
+// Rita has two submitted applications. Returns the household of 4 Elm St, and 9 Dock Rd's id.
+pub fn elm_and_dock() -> (Household, Text) {
+  move_clock(24h * -52)
+  (rita, _) = invited("rita", :agent)
+  (id, [ann, bo]) = open_for(rita, ["Ann", "Bo"], terms: terms_for("4 Elm St")) else panic("two")
+  for home in [oak_lane(), home_in("Bend", "2 Ash Court", "2026-05")] {
+    ann.send(Server.my_part.add_home(id, home))
+  }
+
+  ann.send(Server.my_part.explain(id, questions_for(ann, id)[0], "Two leases"))
+  fir_way = Home { ..home_in("Salem", "3 Fir Way", "2020-01"), tenure: :owned }
+  bo.send(Server.my_part.add_home(id, fir_way))
+  elm = Household { id, rita, ann, bo }
+  submit(elm)
+  wait(1m)
+  oak_hill =
+    let_by("lee@example.com", home_in("Eugene", "7 Oak Hill", "2021-04"), may_contact: false)
+  dock_id = submitted_alone(elm.rita, "9 Dock Rd", "Cy", [oak_hill])
+  (elm, dock_id)
+}
+
+// The homes that are listed, with the newest application's first.
+fn found_by(agent: TestClient, search: Str) -> List<Text> {
+  found = agent.send(Server.search.homes(search))
+  found.flat_map(it => it.listed.map(home => "{home.adult}: {home.street}"))
+}
+
+test "a home is found by its street, city, contact line, email and adult, and by nothing else"
+    with scenarios {
+  play(() => {
+    (elm, _) = elm_and_dock()
+    rita = elm.rita
+    _ = rita.send(recording(elm, "1 Oak Lane", Answer { ..tenant("2023-03"), comment: "Noisy" }))
+    rita.send(returning(rita, elm.id, "Which floor?"))
+    for search in ["LANE 1", "alem ann", "nunez", "ÑÚ", "0100 555", "ann\u{a0}example.com"] {
+      expect found_by(rita, search) == ["Ann: 1 Oak Lane"]
+    }
+
+    expect found_by(rita, "LEE@example.com") == ["Cy: 7 Oak Hill", "Ann: 1 Oak Lane"]
+    expect found_by(rita, "ann") == ["Ann: 2 Ash Court", "Ann: 1 Oak Lane"]
+    for search in ["", " ", "leases", "floor", "noisy", "rented", "2023", "ann@example.com"] {
+      expect found_by(rita, search).is_empty()
+    }
+
+    // Words don't add up across homes, or with the property, or run from one field into the next.
+    for search in ["bo oak", "oak bend", "oak elm", "lanesalem"] {
+      expect found_by(rita, search).is_empty()
+    }
+  })
+}
+
+test "a draft isn't searched, whether or not there's an earlier submission" with scenarios {
+  play(() => {
+    (elm, _) = elm_and_dock()
+    rita = elm.rita
+    (id, [di]) = open_for(rita, ["Di"]) else panic("one")
+    di.send(Server.my_part.add_home(id, home_at("5 Bay", "2023-01")))
+    expect found_by(rita, "bay").is_empty()
+    rita.send(Server.reviewing.withdraw(seen_by(rita, id)))
+    expect found_by(rita, "bay").is_empty()
+
+    rita.send(returning(rita, elm.id))
+    change(elm, oak_lane(), Home { ..oak_lane(), street: "1 Oak Row" })
+    expect found_by(rita, "oak row").is_empty()
+    expect found_by(rita, "oak lane") == ["Ann: 1 Oak Lane"]
+    rita.send(Server.reviewing.withdraw(seen_by(rita, elm.id)))
+    expect found_by(rita, "oak row").is_empty()
+    expect found_by(rita, "oak lane") == ["Ann: 1 Oak Lane"]
+  })
+}
+
+test "a removed adult's homes aren't searched, even if they're added again" with scenarios {
+  play(() => {
+    Household { id, rita, .. } = elm_and_dock().0
+    rita.send(returning(rita, id))
+    expect found_by(rita, "salem") == ["Ann: 1 Oak Lane", "Bo: 3 Fir Way"]
+    rita.send(removing(rita, id, 1))
+    expect found_by(rita, "salem") == ["Ann: 1 Oak Lane"]
+    rita.send(Server.managing.add_adult(id, invitee("Bo")))
+    expect found_by(rita, "salem") == ["Ann: 1 Oak Lane"]
+  })
+}
+
+test "nobody but its agent finds an application by its homes" with scenarios {
+  play(() => {
+    Household { rita, bo, .. } = elm_and_dock().0
+    admin = signed_in("admin")
+    expect bo.send(Server.search.homes("oak")) fails e and e.kind is :forbidden
+    expect anonymous().send(Server.search.homes("oak")) fails e and e.kind is :signed_out
+    admin.send(Server.people.set_role(id_of(admin, "bo"), :agent))
+    for other in [signed_in("bo"), invited("sam", :agent).0, copy admin] {
+      expect found_by(other, "salem").is_empty()
+    }
+
+    admin.send(Server.people.set_role(id_of(admin, "rita"), :applicant))
+    expect rita.send(Server.search.homes("oak")) fails e and e.kind is :forbidden
+  })
+}
+
+// ## Against a plain model
+
+type Word = oak | bay | ann
+type Year = Int where 2020 <= it <= 2022
+data Lived { street: Word, city: Word, year: Year }
+
+test "the first three matches are listed in order, and the rest are counted" (
+  anns: List<Lived>,
+  bos: List<Lived>,
+  first: Word,
+  second: Word,
+) {
+  var statements = List<Statement>(), expected = List<FoundHome>()
+  for (name, homes) in [("Bo", bos), ("Ann", anns)] {
+    var entered = List<Entry>()
+    for id, lived in homes {
+      street = Street.of("{id} {lived.street.name}") else panic("that's short enough")
+      city = City.of(lived.city.name.upper_ascii()) else panic("that's short enough")
+      entered.push(Entry { id, content: :home(home_in(city, street, "{lived.year}-01")) })
+    }
+
+    adult = Adult { id: name, name: invitee(name).name, email: name }
+    statements.push(Statement { adult, history: History { entries: entered } })
+    for year in [2022, 2021, 2020] {
+      for id, lived in homes {
+        is_match = [first, second].all(word => {
+          word == lived.street or word == lived.city or (word is :ann and name == "Ann")
+        })
+
+        if is_match and lived.year == year {
+          expected.push(FoundHome { adult: name, street: "{id} {lived.street.name}" })
+        }
+      }
+    }
+  }
+
+  (now, adults) = (Clock.now(), statements.map(statement => statement.adult))
+  saved = Application {
+    id: "a",
+    agent_id: "rita",
+    terms: terms_for(),
+    opened_in: 24_324,
+    adults,
+    stage_since: now,
+  }
+
+  latest = Submission { at: now, period: saved.period(), statements }
+  found = found_in(saved, latest, [first.name, second.name]) else {
+    expect expected.is_empty()
+    return
+  }
+
+  expect not expected.is_empty() and found.listed == expected[..min(expected.size, 3)]
+  expect found.listed.size + found.more == expected.size
+}
