@@ -139,3 +139,5 @@ Searching the agent's list:
 - A row that's found only by its homes lists them under the household, as "Ann: 1 Oak Lane". They're in
   the household's order, then latest move in first, then as entered. After three it says "and 2 more".
 - The Status filter, sorting and pages work on what's found. The four counts at the top ignore the search.
+- The homes are searched by the server. Until it answers, the list is dimmed and keeps the homes that
+  were last found. If it can't be reached, the rows are still searched, and she's told that homes weren't.

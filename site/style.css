@@ -25,6 +25,9 @@ main .empty { border: 1px dashed var(--border); border-radius: var(--radius); ma
 .totals { text-align: end }
 .stats { margin-block-end: 2rem }
 
+/* A table doesn't say "No results" while it's still waiting for some. */
+.data-table > [aria-busy=true] ~ .table-message { visibility: hidden }
+
 @media screen and (width < 58rem) {
   .aside-first > aside { order: -1 }
 }
