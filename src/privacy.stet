@@ -2,7 +2,7 @@
 // in two worlds that differ only in such things. Nothing calls this code.
 part mutation_privacy
 
-import server/backend { Now, Staff, User }
+import server/backend { Now, User }
 import server/members { Members }
 import ./access
 import ./applications { Side }
@@ -116,13 +116,13 @@ pub fn list_hides_the_rest(this: State, that: State, user: User, side: Side) -> 
   proof_only(identical(here, there))
 }
 
-pub fn search_hides_the_rest(this: State, that: State, staff: Staff, typed: Text) -> ProofOnly<Bool>
+pub fn search_hides_the_rest(this: State, that: State, user: User, typed: Text) -> ProofOnly<Bool>
     fails nothing {
-  proved require look_alike(this, that, User.of_staff(staff).id)
+  proved require look_alike(this, that, user.id)
   claim result
 
-  here = outcome(() => search.homes(staff, this, typed))
-  there = outcome(() => search.homes(staff, that, typed))
+  here = outcome(() => search.homes(user, this, typed))
+  there = outcome(() => search.homes(user, that, typed))
   proof_only(identical(here, there))
 }
 

@@ -1,10 +1,11 @@
 // An agent finds her applications by their adults' homes. The page searches the rest of her list.
 import text_search
 import extra/data_table { Query }
-import server/backend { Staff, User }
+import server/backend { User }
 import ../share/entries { Home }
 import ./access
 import ./application { Application }
+import ./roles
 import ./state { State }
 import ./submission { Statement, Submission }
 
@@ -15,8 +16,10 @@ pub data FoundHome { adult: Text, street: Text }
 // An application with a home that matches. `more` counts those that aren't listed.
 pub data Found { key id: Text, listed: List<FoundHome>, more: Int }
 
-export query homes(staff: Staff, db: State, search: Text) -> List<Found> {
-  (user, words) = (User.of_staff(staff), Query { search }.search_words())
+// This doesn't take `Staff`, since an open page would then ask again every 2 seconds.
+export query homes(user: User, db: State, search: Text) -> List<Found> {
+  roles.check_at_least(user.role, :agent)
+  words = Query { search }.search_words()
   if words.is_empty() { return [] }
   access.applications_of(db, user, :agent).filter_map(saved => {
     found_in(saved, try access.submission_for(db, user, saved.id, saved.round), words)
