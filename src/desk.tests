@@ -1,9 +1,12 @@
 // Searching the agent's list.
 import test_tabs { BrowserTab, css }
-import server/scenarios { TestClient, wait }
-import ../share/entries { Street }
+import server/scenarios { StoredRow, TestClient, checkpoint, stored_rows, wait }
+import ../share/entries { Home, Street }
 import ./main { play }
-import ./search { elm_and_dock, home_in, submitted_alone }
+import ./opening { invitee, terms_for }
+import ./references { correct }
+import ./reviewing { seen_by }
+import ./search { elm_and_dock, home_in, oak_lane, submitted_alone }
 
 with scenarios, test_tabs
 
@@ -128,5 +131,82 @@ test "without the server, the rows are still searched, and she's told that the h
     wait(1m)
     expect shown(tab) == ["4 Elm St", "Ann: 1 Oak Lane", "Bo: 3 Fir Way"]
     expect not tab.is_visible(warning)
+  })
+}
+
+test "a closed application is found, and the Status filter works on what's found" {
+  play(() => {
+    (elm, dock_id) = elm_and_dock()
+    elm.rita.send(Server.reviewing.accept(seen_by(elm.rita, dock_id)))
+    tab = elm.rita.open_tab("/")
+    expect found_by(tab, "oak") == dock_by_oak + elm_by_oak
+    tab.click("Filter by Status")
+    tab.click(css("label", text: "Accepted 1"))
+    tab.press("escape")
+    expect shown(tab) == dock_by_oak
+    expect tab.texts(css(".stats dd")) == ["1", "0", "0", "1"]
+    expect found_by(tab, "salem").is_empty() and found_by(tab, "eugene") == dock_by_oak
+    expect tab.texts(css(".stats dd")) == ["1", "0", "0", "1"]
+    tab.click("Reset")
+    expect shown(tab) == ["9 Dock Rd", "4 Elm St"]
+  })
+}
+
+test "once a correction has gone through, only the new wording finds the home" {
+  play(() => {
+    elm = elm_and_dock().0
+    tab = elm.rita.open_tab("/")
+    expect found_by(tab, "oak lane") == elm_by_oak
+    correct(elm, oak_lane(), Home { ..oak_lane(), street: "1 Oak Row" })
+    wait(3s)
+    expect shown(tab).is_empty()
+    expect found_by(tab, "oak row") == ["4 Elm St", "Ann: 1 Oak Row"]
+    expect found_by(tab, "oak lane").is_empty()
+  })
+}
+
+test "rows that are found in either way are sorted and paged together" {
+  play(() => {
+    rita = elm_and_dock().0.rita
+    for property in List.filled_by(9, i => "5{i} Oak Ct") + ["6 Pine Ct"] {
+      _ = rita.send(Server.opening.open(terms_for(property), [invitee("Di")]))
+    }
+
+    tab = rita.open_tab("/")
+    tab.type("Rows per page", "10")
+    tab.type("Search", "oak")
+    tab.click("Household")
+    expect shown(tab)[..4] == elm_by_oak + dock_by_oak and tab.is_visible("1–10 of 11")
+    tab.click("Household")
+    expect shown(tab)[9..] == dock_by_oak
+    tab.click("Next page")
+    expect shown(tab) == elm_by_oak
+    expect found_by(tab, "eugene") == dock_by_oak
+  })
+}
+
+test "homes are searched even if the household's column is hidden" {
+  play(() => {
+    tab = elm_and_dock().0.rita.open_tab("/")
+    tab.click("Columns")
+    tab.click(css("label", text: "Household"))
+    tab.press("escape")
+    expect found_by(tab, "1 oak") == ["4 Elm St"]
+  })
+}
+
+// Any open page keeps its session alive, so sessions are left out.
+fn saved_rows() -> List<StoredRow> {
+  stored_rows().filter(row => not row.table.starts_with("kit_member_sessions"))
+}
+
+test "searching changes nothing and mails nobody" {
+  play(() => {
+    tab = elm_and_dock().0.rita.open_tab("/")
+    wait(1m)
+    (since, saved) = (checkpoint(), saved_rows())
+    expect found_by(tab, "lee@example.com") == dock_by_oak + elm_by_oak
+    wait(1m)
+    expect saved_rows() == saved and since.outgoing_calls("MAIL").is_empty()
   })
 }
