@@ -2,7 +2,8 @@
 """Takes the largest household through a return to its acceptance, on the built server.
 
 The rules read every draft at a submission, so this shows that they still fit in a request. Each call
-about a landlord reads every submission, and all 1,200 landlords are asked.
+about a landlord reads every submission, and all 1,200 landlords are asked. A search reads all
+1,200 homes.
 """
 import json
 import os
@@ -118,6 +119,16 @@ def checks(agent, id):
     return [(it["email"], check) for it in agent.call("references/list", id=id) for check in it["checks"]]
 
 
+# The long search has 200 words, and every home has them all.
+def search_homes(agent, id):
+    for search in ["owner", " ".join("l" * size for size in range(1, 201))]:
+        [found] = agent.call("search/homes", search=search)
+        assert (found["id"], found["more"]) == (id, ADULTS * HOMES - 3)
+        assert [home["adult"] for home in found["listed"]] == ["Adult 0"] * 3
+    assert agent.call("search/homes", search="adult11@ owner")[0]["more"] == HOMES - 3
+    assert agent.call("search/homes", search="eee") == []
+
+
 def play():
     eventually("the server", is_serving)
     agent = Person("admin@example.com")
@@ -150,6 +161,7 @@ def play():
     assert agent.call("references/list", id=id)[0]["backed"] == 12 * YEARS
     agent.call("reviewing/accept", seen=review["version"])
     assert last.call("my_part/get", id=id)["overview"]["stage"] == "accepted"
+    search_homes(agent, id)
 
 
 settings = {"ADMIN_EMAIL": "admin@example.com", "ADMIN_PASSWORD": PASSWORD, "SMTP": "log"}
