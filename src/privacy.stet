@@ -2,6 +2,7 @@
 // in two worlds that differ only in such things. Nothing calls this code.
 part mutation_privacy
 
+import extra/data_table { Query }
 import server/backend { Now, User }
 import server/members { Members }
 import ./access
@@ -120,6 +121,18 @@ pub fn search_hides_the_rest(this: State, that: State, user: User, typed: Text) 
     fails nothing {
   proved require look_alike(this, that, user.id)
   claim result
+
+  (managed, words) =
+    (access.applications_of(this, user, :agent), Query { search: typed }.search_words())
+  prove identical(managed, access.applications_of(that, user, :agent))
+  prove every saved in managed {
+    identical(search.find(this, user, saved, words), search.find(that, user, saved, words))
+  }
+
+  prove identical(
+    managed.filter_map(saved => search.find(this, user, saved, words)),
+    managed.filter_map(saved => search.find(that, user, saved, words)),
+  )
 
   here = outcome(() => search.homes(user, this, typed))
   there = outcome(() => search.homes(user, that, typed))
