@@ -1,6 +1,6 @@
 # Without Gaps
 
-A household's rental application. An agent opens it and says how many years of addresses she needs. Each adult enters their homes in any order, sees them on a timeline, and is asked about every gap and overlap. Once all have finished, the household submits, and the agent accepts it or returns single entries with a note. Housemates see who has finished, and never what they entered. With an adult's permission, the agent can check a rented home with its landlord, by a mailed link or by phone. Nothing shows that whoever answers is really the landlord: the adult gives the email or the phone number, and only an adult's own exact address is refused.
+A household's rental application. An agent opens it and says how many years of addresses she needs. Each adult enters their homes in any order, sees them on a timeline, and is asked about every gap and overlap. Once all have finished, the household submits, and the agent accepts it or returns single entries with a note. Housemates see who has finished, and never what they entered. With an adult's permission, the agent can check a rented home with its landlord, by a mailed link or by phone. Nothing shows that whoever answers is really the landlord: the adult gives the email or the phone number, and only an adult's own exact address is refused. When a landlord rings back, her list's search finds the application by the home's street, city, contact line or landlord's email.
 
     ADMIN_EMAIL=you@example.com ADMIN_PASSWORD=… stet run --watch    # http://127.0.0.1:8081
     stet prove --thorough
@@ -8,7 +8,7 @@ A household's rental application. An agent opens it and says how many years of a
 
 Sign in as that admin, who is also an agent, and open an application. Each adult is mailed a link to choose a password, and `stet run` prints the mail. A built server needs the mail settings below, or SMTP=log to print it. Invite other agents under People. Admins can demote or disable each other. `--watch` and the tests need Node 22.15 or later, and some tests need Chromium.
 
-NOTES.md has the rules and the open questions. Start reading at share/coverage.stet, which decides what's accounted for, and then src/state.stet and src/access.stet. For landlords, start at src/reference.stet. The page is in site/.
+NOTES.md has the rules and the open questions. Start reading at share/coverage.stet, which decides what's accounted for, and then src/state.stet and src/access.stet. For landlords, start at src/reference.stet, and for searching at src/search.stet. The page is in site/.
 
 ## What's proved
 The proofs are about calls that return. They trust Stet's store, and its sign-in to say who is calling.
@@ -44,10 +44,12 @@ These are proved of the functions that do the work (share/answers.stet, src/refe
 - An adult is asked about just the months that stop them finishing, each of them once. An answer settles its months and no others.
 - Leaving out the explanations that aren't needed keeps every home, and leaves each required month as well accounted for as it was.
 
+**Searching** (src/search.stet). The server names only the agent's own applications. Given a submission, it finds one just if an adult who is still on it has a home with every word in its street, city, contact line or landlord's email, or in their name. It lists one to three homes, and only such homes. Going through all of her applications, picking each one's latest submission, the homes' order and the count of the rest are only tested. Splitting the words, and ignoring case and accents, are left to Stet's libraries.
+
 **Fair requests work.** While their part is open, an adult can answer any question that the server has for them, in any text that has a letter or a digit. They can finish once nothing is left, just if the property and the adults haven't changed since the edition that their page names, and that erases nothing that they're shown. Any adult can submit once all have finished, if the agent can read it. A new home or answer goes into the draft as it was sent. An adult is sent the entries that would be submitted for them, and the agent those of the latest submission, for each adult who is still applying and isn't marked as a newcomer. She can accept only the round that she read, and a reply is saved only under a note with the words that its adult read.
 
 **Privacy.** Hidden from someone are everyone else's drafts, and, unless they're its agent, an application's submissions, the notes to its other adults, and all that its landlords were asked or have answered. So the agent never reads a draft.
-- No reply or refusal depends on those, or on whether they exist. That's proved for the five queries about applications (src/privacy.stet) and for 16 mutations (src/mutation_privacy.stet). One of the queries, `unattended`, opens the store itself, so its proof is of the function that it hands the store to. A new export needs a proof of its own, and test/privacy_proofs.py fails if no proof calls it.
+- No reply or refusal depends on those, or on whether they exist. That's proved for the six queries about applications (src/privacy.stet) and for 16 mutations (src/mutation_privacy.stet). One of the queries, `unattended`, opens the store itself, so its proof is of the function that it hands the store to. A new export needs a proof of its own, and test/privacy_proofs.py fails if no proof calls it.
 - Whoever has a link's code is taken for its landlord. What he's sent, as he opens his link or answers, doesn't depend on any draft or note. His query opens the store itself too. That whether it opens doesn't depend on other homes or housemates is only tested, except that an adult with his address ends it.
 - For the other three mutations, which open an application, add an adult and send a reminder, the compiler checks that they never look inside a private row. It also checks that only seven functions anywhere can (src/main.stet). Links aren't private rows, so that leaves them out. Adding an adult removes some, and the other two don't touch them.
 - The lookup that calls begin with refuses a stranger just as if there were no such application.
@@ -61,11 +63,12 @@ These are proved of the functions that do the work (share/answers.stet, src/refe
 - That the other fair requests are accepted and do what was asked, the limit of 12 adults, and that no move is in the future.
 - Which notes and changes each side is shown. Comparing two lists of entries is proved to miss no change, but picking the two is only tested, and so is marking an adult who is added again as a newcomer (src/rounds.tests).
 - That the page asks the same questions as the server, and all that it shows. That includes the notice that an agent isn't available, and that the page finishes with the edition that it shows.
+- That a search still finds what a row itself says, lists no application twice, and lists homes only on a row that nothing else found. So is that it changes nothing and mails nobody (src/desk.tests).
 - That asking for fewer years, or saving with no change, reopens nobody.
 - That a fair request, answer or record is accepted, and that an answer's dates and comment follow the rules. So is which status and which answer each home is shown with, what's listed as set aside or hidden, and that asking again ends the earlier link (src/references.tests, src/reference.tests and src/landlord.tests).
 - That a link which has ended or is suspended looks like a made-up one, and that only its code's hash is saved.
 - The mail and the accounts. That includes that a landlord's mail goes only to a link that's still open, and names only the agent.
-- That the largest household goes through on the built server, with all of its landlords (test/largest_household.py, which needs Python 3.9).
+- That the largest household goes through on the built server, with all of its landlords and a search of its homes (test/largest_household.py, which needs Python 3.9).
 
 ## Stet's parts
 The page uses the look, data_table, diff_view, icons, avatar, dialog, toasts, menus, tooltips and relative_time. It leaves out tabs, so that the agent reads and prints every adult on one page. There's no part for charts, so the timeline is a CSS grid.
