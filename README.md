@@ -33,36 +33,45 @@ The proofs are about calls that return. They trust Stet's store, and its sign-in
 
 These are proved of the functions that do the work (share/answers.stet, src/reference.stet and src/landlord.stet):
 - An answer is Denied, Confirmed or Differs just as NOTES.md says. A backed month counts once, and only if a home and the answer that's paired with it both cover it.
-- A home is filed under the first of the unbroken run of submissions in which only its dates have changed. Once that run has ended, it's never filed there again, which is what sets an answer aside for good.
-- A link opens only by its code, within 14 days, while the agent is available and the latest submission gives permission and that address. It shows just the agent's name, the adult's name, and that home's street and city. That answering takes the code too is only tested.
+- Once a submission removes a home or changes more than its dates, it counts as a different home, even if it's changed back. That's what sets its answer aside for good. That each home is then shown with the right answer is only tested.
+- A link opens only by its code, within 14 days, while the agent is available and the latest submission gives permission and that address. It shows just the agent's name, the adult's name, and that home's street and city. That answering takes the code too is only tested, and so is that a link ends once its home is answered for, is asked about again or counts as a different home.
 
-**Finishing.** Whoever has finished has explained every month, and has changed, removed or replied to each entry that was returned to them. An explanation that's no longer needed counts as removed, and any edit counts as a change. Every mutation is proved to keep that true (src/validity.stet). It isn't checked on every write, but a new release checks the saved rows, and won't start on any that break it.
+**Finishing.** Whoever has finished has explained every month, and has changed, removed or replied to each entry that was returned to them. An explanation that's no longer needed counts as removed, and any edit since the submission counts as a change, even one from before the note was written. Every mutation is proved to keep that true (src/validity.stet). It isn't checked on every write, but a new release checks the saved rows, and won't start on any that break it.
 
 **Months** (share/):
 - A home covers the months from moving in to moving out, both included. An explanation covers just its own months, and only for the homes that it names.
 - The totals count each month once, however many homes it has.
-- An adult is asked about just the months that stop them finishing, each of them once. An answer settles its months and no others.
+- An adult is asked about just the months that stop them finishing, each of them once. An explanation settles its months and no others.
 - Leaving out the explanations that aren't needed keeps every home, and leaves each required month as well accounted for as it was.
 
-**Searching** (src/search.stet). The server names only the agent's own applications. Given a submission, it finds one just if an adult who is still on it has a home with every word in its street, city, contact line or landlord's email, or in their name. It lists one to three homes, and only such homes. Going through all of her applications, picking each one's latest submission, the homes' order and the count of the rest are only tested. Splitting the words, and ignoring case and accents, are left to Stet's libraries.
+**Searching** (src/search.stet):
+- A search of homes finds only the agent's own applications.
+- A submission matches just if an adult who is still on it has one home with every word in its street, city, contact line or landlord's email, or in that adult's name. One to three homes are listed, and each of them matches.
+- It's only tested that all of her applications are searched, each by its latest submission. So are the homes' order and the count in "and 2 more". Splitting the words, and ignoring case and accents, are left to Stet's libraries.
 
-**Fair requests work.** While their part is open, an adult can answer any question that the server has for them, in any text that has a letter or a digit. They can finish once nothing is left, just if the property and the adults haven't changed since the edition that their page names, and that erases nothing that they're shown. Any adult can submit once all have finished, if the agent can read it. A new home or answer goes into the draft as it was sent. An adult is sent the entries that would be submitted for them, and the agent those of the latest submission, for each adult who is still applying and isn't marked as a newcomer. She can accept only the round that she read, and a reply is saved only under a note with the words that its adult read.
+**Fair requests work.**
+- While their part is open, an adult can explain any gap or overlap that's left, in any text that has a letter or a digit. A new home or explanation is saved as it was sent.
+- They can finish once nothing is left to explain or answer, unless the property or the adults have changed since their page showed them. Finishing erases nothing that they're shown.
+- Any adult can submit once all have finished, if the agent is available.
+- An adult is sent the entries that would be submitted for them. The agent is sent those of the latest submission, less any adult who has been removed since. That this holds if she adds them again is only tested.
+- She can accept only the submission that she read, and a reply is saved only under a note with the words that its adult read.
 
-**Privacy.** Hidden from someone are everyone else's drafts, and, unless they're its agent, an application's submissions, the notes to its other adults, and all that its landlords were asked or have answered. So the agent never reads a draft.
-- No reply or refusal depends on those, or on whether they exist. That's proved for the six queries about applications (src/privacy.stet) and for 16 mutations (src/mutation_privacy.stet). One of the queries, `unattended`, opens the store itself, so its proof is of the function that it hands the store to. A new export needs a proof of its own, and test/privacy_proofs.py fails if no proof calls it.
-- Whoever has a link's code is taken for its landlord. What he's sent, as he opens his link or answers, doesn't depend on any draft or note. His query opens the store itself too. That whether it opens doesn't depend on other homes or housemates is only tested, except that an adult with his address ends it.
-- For the other three mutations, which open an application, add an adult and send a reminder, the compiler checks that they never look inside a private row. It also checks that only seven functions anywhere can (src/main.stet). Links aren't private rows, so that leaves them out. Adding an adult removes some, and the other two don't touch them.
-- The lookup that calls begin with refuses a stranger just as if there were no such application.
-- These proofs leave out timing, panics, mail and the exports for accounts. They count the application's own row as known, with its email addresses, and the accounts too, and they can't stop an agent from typing a housemate's address into a note.
+**Privacy.** Nobody else can read an adult's draft, not even the agent. Only an application's agent can read its submissions, and what its landlords were asked or have answered. A note is read only by her and the adult that it's for.
+- No reply or refusal depends on anything of that kind that its caller can't read, or on whether it exists. That's proved for the six queries about applications (src/privacy.stet) and for 16 mutations (src/mutation_privacy.stet). A new export needs a proof of its own, and test/privacy_proofs.py fails if no proof calls it.
+- Whoever has a link's code is taken for its landlord. What he's sent, as he opens his link or answers, doesn't depend on any draft or note. It's only tested that other homes and housemates don't affect whether his link opens, unless an adult has his address.
+- For the other three mutations, which open an application, add an adult and send a reminder, the compiler checks that they never look inside a private row. It also checks that only seven functions anywhere can (src/main.stet). That check leaves out landlords' links, which adding an adult can remove, and the other two don't touch.
+- A stranger who asks for an application's screen is refused. The lookup that such calls share answers just as if there were no such application.
+- Apart from that, the proofs don't cover who learns an application's property, its stage, its adults' names and emails, or who has finished. So it's only tested that your list has just your own applications, and that housemates aren't sent each other's email.
+- The proofs also leave out timing, panics, mail and the accounts, and they can't stop an agent from typing a housemate's address into a note. Two queries, `unattended` and the landlord's, open the store themselves, so their proofs are of the functions that they hand it to.
 
 ## What's only checked at run time
 - That only an agent sets someone else's name.
 
 ## What's only tested
-- What the privacy proofs leave out, apart from timing. src/access.tests has strangers try each export, and src/privacy.tests plays scenes twice with different secrets. That includes a housemate's email address. Both print the few calls that they can't make up arguments for.
+- What the privacy proofs leave out, apart from timing. src/access.tests has strangers try each export, and src/privacy.tests plays scenes twice with different secrets. Both print the few calls that they can't make up arguments for.
 - That the other fair requests are accepted and do what was asked, the limit of 12 adults, and that no move is in the future.
 - Which notes and changes each side is shown. Comparing two lists of entries is proved to miss no change, but picking the two is only tested, and so is marking an adult who is added again as a newcomer (src/rounds.tests).
-- That the page asks the same questions as the server, and all that it shows. That includes the notice that an agent isn't available, and that the page finishes with the edition that it shows.
+- That the page asks the same questions as the server, and all that it shows. That includes the notice that an agent isn't available, and that "I've finished" is for the property and the adults that are on the screen.
 - That a search still finds what a row itself says, lists no application twice, and lists homes only on a row that nothing else found. So is that it changes nothing and mails nobody (src/desk.tests).
 - That asking for fewer years, or saving with no change, reopens nobody.
 - That a fair request, answer or record is accepted, and that an answer's dates and comment follow the rules. So is which status and which answer each home is shown with, what's listed as set aside or hidden, and that asking again ends the earlier link (src/references.tests, src/reference.tests and src/landlord.tests).
