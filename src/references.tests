@@ -1,5 +1,5 @@
-// Scenes about landlords begin with `renters` or `submitted_renters`. Rita opens their application
-// in January 2027, so February 2025 to January 2027 are required.
+// Scenes about landlords begin with `renters`, `submitted_renters` or `submitted_with_owner`. Rita
+// opens their application in January 2027, so February 2025 to January 2027 are required.
 import calls { ExportCall }
 import email { Email }
 import server/scenarios { TestClient, move_clock }
@@ -46,6 +46,25 @@ pub fn renters() -> Household {
 
 pub fn submitted_renters() -> Household {
   household = renters()
+  submit(household)
+  household
+}
+
+pub fn lane() -> Home {
+  Home { ..oak(), street: "1300 Oak Lane", city: "Salem", landlord: "Lee, 555 0100" }
+}
+
+pub fn ash_in_bend() -> Home { Home { ..ash(), city: "Bend" } }
+
+// Ann's are the only rented homes here, since Bo owns his.
+pub fn submitted_with_owner() -> Household {
+  move_clock(24h * -52)
+  (rita, _) = invited("rita", :agent)
+  (id, [ann, bo]) = open_for(rita, ["Ann", "Bo"], terms: terms_for("4 Elm St")) else panic("two")
+  for home in [lane(), ash_in_bend()] { ann.send(Server.my_part.add_home(id, home)) }
+  owned = Home { ..home_at("3 Fir", "2020-01"), city: "Reno", tenure: :owned }
+  bo.send(Server.my_part.add_home(id, owned))
+  household = Household { id, rita, ann, bo }
   submit(household)
   household
 }
