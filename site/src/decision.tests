@@ -1,0 +1,53 @@
+import ../../share/answers { never_my_tenant, Status, tenant }
+import ../../share/entries { home_at }
+import ../../src/references { Check, Response, SetAside }
+
+// All that her screen shows of one adult's landlords.
+data Shown { statuses: List<Status>, set_aside: List<Said> }
+data Said { is_denial: Bool, is_by_phone: Bool }
+
+fn findings_for(shown: Shown) -> Findings {
+  home = home_at("1 Oak", "2023-03")
+  checks = shown.statuses.map(status => Check {
+    entry_id: 1,
+    home,
+    status,
+    asked_at: none,
+    response: none,
+    requests_left: none,
+    may_record: false,
+  })
+
+  set_aside = shown.set_aside.map(said => {
+    answer = if said.is_denial { never_my_tenant() } else { tenant("2023-03") }
+    SetAside {
+      home,
+      response: Response { answer, at: Moment.epoch(), is_by_phone: said.is_by_phone },
+    }
+  })
+
+  Findings { email: "", checks, backed: 0, set_aside }
+}
+
+test "the dialog counts all that's amiss on her screen, and only then says that all is well" (
+  adults: List<Shown>,
+  are_all_confirmed: Bool,
+) {
+  var screen = adults
+  for edit adult in screen {
+    if are_all_confirmed { adult.statuses.fill(:confirmed) }
+  }
+
+  told = unconfirmed_homes(screen.map(findings_for))
+  (statuses, set_aside) = (screen.flat_map(it => it.statuses), screen.flat_map(it => it.set_aside))
+  (unconfirmed, denials) =
+    (statuses.count(it => it != :confirmed), set_aside.count(it => it.is_denial))
+  expect told.contains("Every rented home is confirmed")
+    == (not statuses.is_empty() and unconfirmed == 0 and denials == 0)
+  expect told.contains("set aside") == (set_aside.size > 0)
+  expect told.contains("Never my tenant") == (denials > 0)
+
+  // One answer that's a denial needs no second number.
+  counts = [unconfirmed, set_aside.size, if set_aside.size == 1 { 0 } else { denials }]
+  expect told.words().list().filter_map(word => word.to_int()) == counts.filter(it => it > 0)
+}
