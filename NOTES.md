@@ -121,7 +121,9 @@ Checking with landlords:
 - A required month is backed if a home and its own answer both cover it, even if that answer differs or
   was by phone.
 - She may accept regardless. Her dialog counts the rented homes that aren't Confirmed, including those
-  that have no permission or are outside the required months.
+  that have no permission or are outside the required months. It also counts the answers on her screen
+  that are set aside, by phone or not, and those of them that were "Never my tenant". If there's such a
+  denial, it never says "Every rented home is confirmed".
 - Links and answers follow their home into later rounds, where its dates are compared afresh. A
   submission that removes the home, or changes its street, city, kind, contact line, email or permission,
   ends its link and sets its answer aside for good. She still sees that, with the home as it was last

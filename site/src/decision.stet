@@ -5,17 +5,24 @@ import widgets/dialog
 import ../../src/references { Findings }
 import ../../src/reviewing { Review }
 
-fn unconfirmed_homes(findings: [Findings]) -> Text {
-  count = findings.sum(adult => adult.checks.count(check => check.status != :confirmed))
-  if count > 0 {
-    return "{count.with_noun("rented home isn't", "rented homes aren't")} confirmed. "
+// What landlords have said, for her to read before she accepts. Each sentence ends with a space.
+fn landlords_summary(findings: [Findings]) -> Text {
+  unconfirmed = findings.sum(adult => adult.checks.count(check => check.status != :confirmed))
+  set_aside = findings.sum(adult => adult.set_aside.size)
+  denials = findings.sum(adult => adult.set_aside.count(it => it.response.answer.tenancy is none))
+
+  var summary = ""
+  if unconfirmed > 0 {
+    summary.add("{unconfirmed.with_noun("rented home isn't", "rented homes aren't")} confirmed. ")
+  } else if denials == 0 and findings.any(adult => not adult.checks.is_empty()) {
+    summary.add("Every rented home is confirmed. ")
   }
 
-  if findings.all(adult => adult.checks.is_empty()) {
-    ""
-  } else {
-    "Every rented home is confirmed. "
-  }
+  if set_aside == 0 { return summary }
+  summary.add("{set_aside.with_noun("answer was", "answers were")} set aside")
+  if denials == 0 { return "{summary}. " }
+  which = if set_aside == 1 { "it was" } else { denials.with_noun("of them was", "of them were") }
+  "{summary}, and {which} “Never my tenant”. "
 }
 
 pub view Decision(review: Review, findings: List<Findings>) {
@@ -25,7 +32,7 @@ pub view Decision(review: Review, findings: List<Findings>) {
 
   fn accept() {
     detail =
-      "{unconfirmed_homes(findings)}The household will be told, and it can't be changed afterward."
+      "{landlords_summary(findings)}The household will be told, and it can't be changed afterward."
     if await dialog.confirm("Accept this application?", detail: detail, accept: "Accept") {
       await Server.reviewing.accept(@decision.seen)
     }

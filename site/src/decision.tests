@@ -38,7 +38,7 @@ test "the dialog counts all that's amiss on her screen, and only then says that 
     if are_all_confirmed { adult.statuses.fill(:confirmed) }
   }
 
-  told = unconfirmed_homes(screen.map(findings_for))
+  told = landlords_summary(screen.map(findings_for))
   (statuses, set_aside) = (screen.flat_map(it => it.statuses), screen.flat_map(it => it.set_aside))
   (unconfirmed, denials) =
     (statuses.count(it => it != :confirmed), set_aside.count(it => it.is_denial))
@@ -50,4 +50,15 @@ test "the dialog counts all that's amiss on her screen, and only then says that 
   // One answer that's a denial needs no second number.
   counts = [unconfirmed, set_aside.size, if set_aside.size == 1 { 0 } else { denials }]
   expect told.words().list().filter_map(word => word.to_int()) == counts.filter(it => it > 0)
+}
+
+test "denials are counted among all the adults' answers that were set aside" {
+  (denial, other) =
+    (Said { is_denial: true, is_by_phone: true }, Said { is_denial: false, is_by_phone: false })
+  anns = findings_for(Shown { statuses: [:confirmed], set_aside: [other, denial] })
+  bos = findings_for(Shown { statuses: [], set_aside: [denial] })
+  expect landlords_summary([copy anns])
+    == "2 answers were set aside, and 1 of them was “Never my tenant”. "
+  expect landlords_summary([anns, bos])
+    == "3 answers were set aside, and 2 of them were “Never my tenant”. "
 }
