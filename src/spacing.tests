@@ -1,17 +1,25 @@
 // Spaces that are added to an entry, or removed from it, are no change.
 import calls { Edit, Seen }
 import test_tabs { css }
+import server/private_rows { Private }
 import server/scenarios
 import ../share/answers { never_my_tenant }
-import ../share/entries { Home }
+import ../share/corrections { all_revisions, Correction }
+import ../share/entries { Entry, explained, Explanation, Home, Street }
+import ./access
+import ./application { Adult, Application }
 import ./correcting
+import ./history { History }
 import ./landlord { answer_by_link, ask, opens }
 import ./main { play }
 import ./my_part
-import ./opening { Household }
+import ./opening { Household, terms_for }
+import ./reference { all_homes }
 import ./references {
   ash_in_bend, change, correct, findings, lane, shown, statuses, submit, submitted_with_owner,
 }
+import ./state { State }
+import ./submission { Submission }
 import ./submitting { finishing }
 
 test "spaces answer no note, end no link and set no answer aside, but a change of case does"
@@ -54,4 +62,97 @@ test "spaces answer no note, end no link and set no answer aside, but a change o
     expect findings(household)[0].set_aside.map(it => (it.home, it.response.answer))
       == [(spaced, never_my_tenant())]
   })
+}
+
+// ## Any wording, with any spaces
+
+table Space   | text: Str {
+  plain       | " "
+  tab         | "\t"
+  no_break    | "\u{a0}"
+  ideographic | "\u{3000}"
+}
+
+table Wording  | words: List<Text> {
+  usual        | ["12", "Oak"]
+  capitals     | ["12", "OAK"]
+  run_together | ["12Oak"]
+  split        | ["1", "2", "Oak"]
+  two_lines    | ["12\nOak"]
+}
+
+type Spaces = List<Space> where it.size <= 3
+data Typed { wording: Wording, before: Spaces, between: Spaces, after: Spaces }
+
+fn Typed.text(self) -> Street {
+  [before, between, after] = [@before, @between, @after].map(run => run.map(it => it.text).join(""))
+    else panic("there are three")
+  Street.of(before + @wording.words.join(" {between}") + after) else panic("that's short enough")
+}
+
+type Place = street | city | contact_line | explanation
+
+// Ann's two homes, and the explanation of their overlap.
+fn history_of(first_home: Home) -> History {
+  homes: List<Entry> = [
+    Entry { id: 1, content: :home(first_home) },
+    Entry { id: 2, content: :home(ash_in_bend()) },
+  ]
+  History { entries: homes + [explained(3, "2026-05", "2026-06", home_ids: [1, 2])], next_id: 4 }
+}
+
+fn history_with(place: Place, text: Street) -> History {
+  var own = history_of(match place {
+    :street => Home { ..lane(), street: text }
+    :city => Home { ..lane(), city: text }
+    :contact_line => Home { ..lane(), landlord: text }
+    :explanation => lane()
+  })
+
+  if place is :explanation and own.entries[2].content is :explanation(was) {
+    own.change(3, :explanation(Explanation { ..was, text }))
+  }
+
+  own
+}
+
+fn elm() -> Application {
+  Application {
+    id: "elm",
+    agent_id: "rita",
+    terms: terms_for(),
+    opened_in: 2027 * 12,
+    adults: [Adult { id: "ann", name: "Ann", email: "ann@example.com" }],
+    stage_since: Moment.epoch(),
+  }
+}
+
+// As the server would save it.
+fn submission_of(own: History) -> Submission {
+  var db = State {}
+  db.histories.put(("elm", "ann"), Private("ann", own))
+  sealed = access.seal_submission(db, elm(), Moment.epoch())
+  sealed.read(private_rows.read_as("elm")) else panic("it belongs to its application")
+}
+
+test "an edit counts as a change just if it's of more than spaces" (
+  place: Place,
+  first: Typed,
+  edited: Typed,
+  keeps_wording: Bool,
+) {
+  second = Typed { ..edited, wording: if keeps_wording { first.wording } else { edited.wording } }
+  is_changed = first.wording != second.wording
+  (was, own) = (history_with(place, first.text()), history_with(place, second.text()))
+  entry = was.entry(if place is :explanation { 3 } else { 1 })
+
+  note = Correction { round: 1, entry, note: "Is this right?" }
+  expect own.revisions([note], elm().period())[0].needs_answer() != is_changed
+  expect all_revisions([], was.entries, own.entries).map(it => it.id)
+    == if is_changed { [entry.id] } else { [] }
+
+  // A home's link and its answer are kept under the round since which it's unchanged.
+  homes = all_homes(elm().adults[0], [submission_of(was), submission_of(own)])
+  expect homes.filter(it => it.entry_id == 1).map(it => it.since)
+    == if is_changed and place != :explanation { [1, 2] } else { [1] }
 }
