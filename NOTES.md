@@ -60,6 +60,12 @@ What happens to an application:
 - Returning an entry reopens that adult's part. They can't finish until they've changed the entry,
   removed it or replied. The agent then sees every entry that changed, whether she returned it or not.
   All of a newcomer's entries are listed as added.
+- Spaces at either end of a street, city, contact line or explanation, or doubled within it, are saved as
+  typed but are no change. They don't answer a note, end a link or set an answer aside, and the agent
+  isn't shown them as a change. Any kind of space counts, such as a tab or a no-break space, and so does
+  a line break at either end. Any other edit is a change, even of case or of a line break within the text.
+- What spaces did under an earlier release stands. An answer that they set aside stays so, and an adult
+  who had finished with only a space for an answer stays finished, unless their part is reopened.
 - Only that adult goes back to "Not finished", so housemates can tell whose entry was returned.
 - A returned entry needs no answer once the agent stops asking for it. If she asks for fewer years, a
   returned explanation of the dropped months counts as removed. Removing an adult drops the notes that

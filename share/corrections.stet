@@ -10,7 +10,16 @@ pub data Reply { round: Int, entry_id: EntryId, text: Remark }
 pub data Revision { key id: EntryId, before: Entry?, after: Entry?, note: Text?, reply: Text? }
 
 pub fn Revision.needs_answer(self) -> Bool {
-  @note is not none and @reply is none and @before == @after
+  @note is not none and @reply is none and is_unchanged(@before, @after)
+}
+
+pub fn Revision.is_only_a_reply(self) -> Bool {
+  @reply is not none and is_unchanged(@before, @after)
+}
+
+fn is_unchanged(before: Entry?, after: Entry?) -> Bool {
+  (some(earlier), some(later)) = (before, after) else return before == after
+  later.reads_as(earlier)
 }
 
 pub fn Revision.title(self) -> Text { @after?.title() else @before?.title() else "" }
@@ -31,9 +40,9 @@ pub fn revision_of(correction: Correction, entered: [Entry], replies: [Reply]) -
 pub fn all_revisions(returned: [Revision], before: [Entry], after: [Entry]) -> List<Revision> {
   claim result.size >= returned.size and result[..returned.size] == returned
 
-  // Nothing changes behind the agent's back.
+  // Nothing but spaces changes behind the agent's back.
   claim every id: EntryId {
-    find(before, id) == find(after, id) or result.any(it => it.id == id)
+    is_unchanged(find(before, id), find(after, id)) or result.any(it => it.id == id)
   }
 
   claim every other in result[returned.size..] { other.is_change_between(before, after) }
@@ -42,7 +51,7 @@ pub fn all_revisions(returned: [Revision], before: [Entry], after: [Entry]) -> L
   both = before + after
   for done, entry in both {
     invariant every seen in both[..done] {
-      find(before, seen.id) == find(after, seen.id) or found.any(it => it.id == seen.id)
+      is_unchanged(find(before, seen.id), find(after, seen.id)) or found.any(it => it.id == seen.id)
     }
 
     id = entry.id
@@ -54,14 +63,14 @@ pub fn all_revisions(returned: [Revision], before: [Entry], after: [Entry]) -> L
       reply: none,
     }
 
-    if revision.before != revision.after and found.all(it => it.id != id) { found.push(revision) }
+    if not is_unchanged(revision.before, revision.after) and found.all(it => it.id != id) { found.push(revision) }
   }
 
   found
 }
 
 spec fn Revision.is_change_between(self, before: [Entry], after: [Entry]) -> Bool {
-  @before != @after and @before == find(before, @id) and @after == find(after, @id)
+  not is_unchanged(@before, @after) and @before == find(before, @id) and @after == find(after, @id)
 }
 
 fn find(entered: [Entry], id: EntryId) -> Entry? {

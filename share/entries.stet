@@ -1,6 +1,7 @@
 // What an adult enters: their homes, and explanations of the gaps and overlaps between them.
 import email { Email }
 import ./months { CalendarMonth, Month, Span }
+import ./spacing { reads_the_same }
 
 pub type Street = Text
   where not it.is_blank() and it.char_count() <= 200, "Enter the street, in up to 200 characters."
@@ -39,6 +40,17 @@ pub data Home {
     tenure is :rented or (landlord_email is none and not may_contact),
     "Only a rented home has a landlord to contact."
 
+// Whether it's the same place with the same landlord. Only its dates and spaces may differ.
+pub fn Home.has_same_details(self, other: Home) -> Bool {
+  // A new field won't compile until it's listed here.
+  Home { street, city, moved_in: _, moved_out: _, tenure, landlord, landlord_email, may_contact } =
+    other
+  reads_the_same(@street, street)
+    and reads_the_same(@city, city)
+    and reads_the_same(@landlord, landlord)
+    and (@tenure, @landlord_email, @may_contact) == (tenure, landlord_email, may_contact)
+}
+
 // Something to explain: a gap if it has no homes, or else an overlap of those homes.
 pub data Question { span: Span, home_ids: List<EntryId> }
 
@@ -57,6 +69,17 @@ pub fn Entry.home(self) -> Home? {
 
 pub fn Entry.rented_home(self) -> Home? {
   if @content is :home(home) and home.tenure is :rented { home } else { none }
+}
+
+// Whether it's the same entry, with no change but of spaces.
+pub fn Entry.reads_as(self, other: Entry) -> Bool {
+  @id == other.id and match (@content, other.content) {
+    (:home(this), :home(that)) =>
+      this.has_same_details(that) and (this.moved_in, this.moved_out) == (that.moved_in, that.moved_out)
+    (:explanation(this), :explanation(that)) =>
+      this.question == that.question and reads_the_same(this.text, that.text)
+    else => false
+  }
 }
 
 // Whether this is a home that they lived in for any part of the month.

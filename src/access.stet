@@ -100,7 +100,7 @@ pub fn seal_submission(db: State, saved: Application, now: Moment) -> Private<Su
     Statement { adult, history: draft.in_use(period) }
   })
 
-  submitted = Submission { at: now, period, statements }
+  submitted = Submission { at: now, period, statements, ignores_spaces: true }
   if not submitted.accounts_for(saved.adults, period) {
     fail calls.invalid("Some months are still unexplained, so this can't be submitted.")
   }

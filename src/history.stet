@@ -112,6 +112,14 @@ pub fn History.in_use(self, period: Span) -> History {
 // The entry that was returned has been changed, removed or replied to. An explanation that's no
 // longer needed counts as removed.
 pub spec fn History.answers(self, note: Correction, period: Span) -> Bool {
+  not @entries.any(entry => entry.reads_as(note.entry))
+    or not timeline.is_needed(note.entry, @entries, period)
+    or @replies.any(reply => reply.round == note.round and reply.entry_id == note.entry.id)
+}
+
+// The same, except that spaces count as a change. They once did, and whoever finished then has
+// stayed finished, so this is what's true of all the saved rows.
+spec fn History.has_acted_on(self, note: Correction, period: Span) -> Bool {
   not @entries.has(note.entry)
     or not timeline.is_needed(note.entry, @entries, period)
     or @replies.any(reply => reply.round == note.round and reply.entry_id == note.entry.id)
@@ -126,7 +134,7 @@ pub spec fn History.is_complete(self, period: Span) -> Bool {
 pub spec fn History.is_ready(self, notes: [Correction], period: Span) -> Bool {
   opaque
 
-  @is_complete(period) and every note in notes { @answers(note, period) }
+  @is_complete(period) and every note in notes { @has_acted_on(note, period) }
 }
 
 // This is why asking for fewer years needn't reopen anyone's part.

@@ -3,6 +3,7 @@ import calls
 import ../share/answers { Answer }
 import ../share/entries { EntryId, Home }
 import ../share/months
+import ../share/spacing { reads_the_same }
 import ./application { Adult, Application }
 import ./submission { Submission }
 import ./wording { check_words }
@@ -40,17 +41,29 @@ pub fn Reference.is_waiting(self, link: Link, saved: Application, now: Moment) -
     and saved.stage is :submitted | :returned
 }
 
-// Only the dates may differ.
-pub fn is_same_home(home: Home, later: Home?) -> Bool {
+// Whether `later`, which is the next submission, has the home that this entry of theirs was.
+fn is_carried_over(earlier: Submission, later: Submission, adult: Adult, entry_id: EntryId) -> Bool {
+  // Only the dates and the spaces may differ, and before spaces were ignored, only the dates.
   claim result
-    == (later is some(it)
-      and (it.street, it.city, it.tenure) == (home.street, home.city, home.tenure)
-      and (it.landlord, it.landlord_email) == (home.landlord, home.landlord_email)
-      and it.may_contact == home.may_contact)
+    == (earlier.home_of(adult, entry_id) is some(was)
+      and later.home_of(adult, entry_id) is some(it)
+      and is_same_home(was, it)
+      and (later.ignores_spaces
+        or (it.street, it.city, it.landlord) == (was.street, was.city, was.landlord)))
 
-  that = later else return false
-  (home.street, home.city, home.tenure, home.landlord, home.landlord_email, home.may_contact)
-    == (that.street, that.city, that.tenure, that.landlord, that.landlord_email, that.may_contact)
+  was = earlier.home_of(adult, entry_id) else return false
+  home = later.home_of(adult, entry_id) else return false
+  is_as_typed = (home.street, home.city, home.landlord) == (was.street, was.city, was.landlord)
+  home.has_same_details(was) and (is_as_typed or later.ignores_spaces)
+}
+
+spec fn is_same_home(home: Home, later: Home?) -> Bool {
+  later is some(it)
+    and reads_the_same(it.street, home.street)
+    and reads_the_same(it.city, home.city)
+    and reads_the_same(it.landlord, home.landlord)
+    and (it.tenure, it.landlord_email) == (home.tenure, home.landlord_email)
+    and it.may_contact == home.may_contact
 }
 
 // A rented home as it was last submitted. It's current if that was in the latest round.
@@ -66,22 +79,22 @@ pub fn SubmittedHome.link_key(self, id: Str) -> LinkKey? {
 
 // The first of the unbroken run of rounds that have this home, up to the last. Here and below,
 // `rounds` is an application's submissions from the first on.
-fn unchanged_since(home: Home, adult: Adult, entry_id: EntryId, rounds: [Submission]) -> Int {
-  claim 1 <= result <= rounds.size + 1
-  claim every i in result - 1..rounds.size {
-    is_same_home(home, rounds[i].home_of(adult, entry_id))
+fn unchanged_since(adult: Adult, entry_id: EntryId, rounds: [Submission]) -> Int {
+  require not rounds.is_empty()
+  claim 1 <= result <= rounds.size
+  claim every i in result..rounds.size { is_carried_over(rounds[i - 1], rounds[i], adult, entry_id) }
+  claim result == 1 or not is_carried_over(rounds[result - 2], rounds[result - 1], adult, entry_id)
+
+  for i in reverse 1..rounds.size {
+    if not is_carried_over(rounds[i - 1], rounds[i], adult, entry_id) { return i + 1 }
   }
 
-  claim result == 1 or not is_same_home(home, rounds[result - 2].home_of(adult, entry_id))
-
-  differing =
-    rounds.find_last_where(round => not is_same_home(home, round.home_of(adult, entry_id)))
-  if differing is some(i) { i + 2 } else { 1 }
+  1
 }
 
 pub fn current_home(adult: Adult, entry_id: EntryId, rounds: [Submission]) -> SubmittedHome? {
   home = try rounds.last()?.home_of(adult, entry_id)
-  since = unchanged_since(home, adult, entry_id, rounds)
+  since = unchanged_since(adult, entry_id, rounds)
   SubmittedHome { adult, entry_id, since, home, is_current: true }
 }
 
@@ -106,8 +119,8 @@ pub fn all_homes(adult: Adult, rounds: [Submission]) -> List<SubmittedHome> {
     for entry in round.history_of(adult)?.entries else [] {
       home = entry.rented_home() else continue
       is_current = i == rounds.size - 1
-      if not is_current and is_same_home(home, rounds[i + 1].home_of(adult, entry.id)) { continue }
-      since = unchanged_since(home, adult, entry.id, rounds[..i + 1])
+      if not is_current and is_carried_over(round, rounds[i + 1], adult, entry.id) { continue }
+      since = unchanged_since(adult, entry.id, rounds[..i + 1])
       found.push(SubmittedHome { adult, entry_id: entry.id, since, home, is_current })
     }
   }

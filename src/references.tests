@@ -4,7 +4,8 @@ import calls { ExportCall }
 import email { Email }
 import server/scenarios { TestClient, move_clock }
 import ../share/answers { never_my_tenant, tenant }
-import ../share/entries { home_at }
+import ../share/entries { City, home_at }
+import ../share/months { entered_as }
 import ./account { signed_in }
 import ./correcting
 import ./main { play }
@@ -12,6 +13,8 @@ import ./my_part { entries_of, questions_for }
 import ./opening { Household, open_for, terms_for }
 import ./people { invited }
 import ./reviewing { parts_for, seen_by }
+import ./spacing { elm, history_of, submission_of }
+import ./submission { Submission }
 import ./submitting { finishing }
 
 pub fn let_by(address: Str, home: Home, may_contact: Bool = true) -> Home {
@@ -227,4 +230,29 @@ test "a screen that shows a home as it was can't ask about it or record for it" 
     expect household.rita.send(late) fails e and e.code == "changed_elsewhere"
     expect household.rita.send(late_request) fails e and e.code == "changed_elsewhere"
   })
+}
+
+// As an earlier release saved it.
+fn old_submission_in(city: City) -> Submission {
+  Submission { ..submission_of(history_of(Home { ..lane(), city })), ignores_spaces: false }
+}
+
+test "a space that had set an answer aside keeps it so, and the answer after it still counts" {
+  (denial, confirmation) = (never_my_tenant(), tenant("2023-03", "2026-06"))
+  answers_by_key =
+    Map.of([(1, denial), (2, confirmation)], ((since, answer)) => ((1, since), answer))
+  var rounds: List<Submission> = [old_submission_in("Salem"), old_submission_in("Salem ")]
+  (saved, now) = (elm(), Moment.epoch())
+  for _ in 0..3 {
+    filed = all_homes(saved.adults[0], rounds).map(submitted => {
+      answer = answers_by_key.get((submitted.entry_id, submitted.since))
+      response = answer.map(it => Response { answer: it, at: now, is_by_phone: false })
+      Filed { submitted, reference: Reference { response }, link: none }
+    })
+
+    anns = Findings(saved.adults[0], filed, saved, saved.period(), now)
+    expect anns.checks.map(it => it.status) == [:confirmed, :not_asked] and anns.backed == 17
+    expect anns.set_aside.map(it => (it.home, it.response.answer)) == [(lane(), denial)]
+    rounds.push(submission_of(history_of(Home { ..lane(), moved_in: entered_as("2023-04") })))
+  }
 }

@@ -4,7 +4,7 @@ part reference_rules
 
 import server/members { Members }
 import server/private_rows { Private }
-import ../share/corrections { Correction }
+import ../share/corrections { Correction, revision_of }
 import ../share/coverage
 import ../share/entries { Entry }
 import ../share/months { Span }
@@ -178,6 +178,19 @@ pub fn finishing_leaves_nothing_hidden(before: State, after: State) -> Bool {
       entered = draft_of(after, id, adult.id).entries
       shown = timeline.in_use(entered, saved.period())
       entered.all(entry => shown.has(entry))
+    })
+  })
+}
+
+// `State.is_valid` would let spaces do, for the sake of rows that were saved when they did.
+pub fn finishing_answers_every_note(before: State, after: State) -> Bool {
+  after.applications.all_changes(before.applications, (id, earlier, later) => {
+    (some(previous), some(saved)) = (earlier, later) else return true
+    saved.adults.all(adult => {
+      if not adult.has_finished or previous.adults.has(adult) { return true }
+      draft = draft_of(after, id, adult.id)
+      notes = inside(after.corrections.get((id, saved.round, adult.id)), adult.id) else []
+      notes.all(note => not revision_of(note, draft.entries, draft.replies).needs_answer())
     })
   })
 }

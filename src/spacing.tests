@@ -1,7 +1,9 @@
 // Spaces that are added to an entry, or removed from it, are no change.
 import calls { Edit, Seen }
 import test_tabs { css }
+import server/backend
 import server/private_rows { Private }
+import server/saved_state
 import server/scenarios
 import ../share/answers { never_my_tenant }
 import ../share/corrections { all_revisions, Correction }
@@ -18,7 +20,8 @@ import ./reference { all_homes }
 import ./references {
   ash_in_bend, change, correct, findings, lane, shown, statuses, submit, submitted_with_owner,
 }
-import ./state { State }
+import ./rules
+import ./state { finish_for_ann, State, with_anns_street }
 import ./submission { Submission }
 import ./submitting { finishing }
 
@@ -93,7 +96,7 @@ fn Typed.text(self) -> Street {
 type Place = street | city | contact_line | explanation
 
 // Ann's two homes, and the explanation of their overlap.
-fn history_of(first_home: Home) -> History {
+pub fn history_of(first_home: Home) -> History {
   homes: List<Entry> = [
     Entry { id: 1, content: :home(first_home) },
     Entry { id: 2, content: :home(ash_in_bend()) },
@@ -116,7 +119,7 @@ fn history_with(place: Place, text: Street) -> History {
   own
 }
 
-fn elm() -> Application {
+pub fn elm() -> Application {
   Application {
     id: "elm",
     agent_id: "rita",
@@ -128,7 +131,7 @@ fn elm() -> Application {
 }
 
 // As the server would save it.
-fn submission_of(own: History) -> Submission {
+pub fn submission_of(own: History) -> Submission {
   var db = State {}
   db.histories.put(("elm", "ann"), Private("ann", own))
   sealed = access.seal_submission(db, elm(), Moment.epoch())
@@ -155,4 +158,17 @@ test "an edit counts as a change just if it's of more than spaces" (
   homes = all_homes(elm().adults[0], [submission_of(was), submission_of(own)])
   expect homes.filter(it => it.entry_id == 1).map(it => it.since)
     == if is_changed and place != :explanation { [1, 2] } else { [1] }
+}
+
+// ## What was saved while spaces still counted
+
+test "whoever had finished with only a space for an answer stays finished, until they reopen" {
+  var db = with_anns_street("Home 1 "), tx = saved_state.fake_tx("ann", Moment.epoch())
+  finish_for_ann(edit db)
+  expect rules.has_valid_rows(db)
+
+  ann = backend.fake_user("ann")
+  submitting.reopen(ann, edit db, "flat")
+  expect submitting.finish(ann, edit db, edit tx, "flat", Seen.of(0)) fails calls.CallError(e)
+    and e.message.contains("or reply first")
 }

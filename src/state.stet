@@ -154,6 +154,12 @@ pub State is saved_state.Stored {
     )
     proved require kept_sight
 
+    kept_corrections = tx.keeps_rule(
+      "nobody finishes with a note unanswered, and spaces are no answer",
+      rules.finishing_answers_every_note(before, after),
+    )
+    proved require kept_corrections
+
     kept_agreement = tx.keeps_rule(
       "changing the property or the adults reopens everyone's part",
       rules.a_change_reopens_everyone(before, after),

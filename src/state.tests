@@ -4,7 +4,7 @@
 import time
 import ../share/answers { Answer, never_my_tenant, tenant }
 import ../share/corrections { Reply }
-import ../share/entries { Entry, explained, Explanation, home_at, lived, Question }
+import ../share/entries { Entry, explained, Explanation, home_at, lived, Question, Street }
 import ./application { Adult, Stage, Terms }
 import ./reference { Request, Response }
 import ./references { let_by }
@@ -391,6 +391,25 @@ test "only its agent returns an application's entries" {
   rule = broken_rule(reopened_for_ann(:returned), each("ann", "sam"), return_anns_home)
   expect rule.contains("returns")
   expect broken_rule(reopened_for_ann(each(:open, :accepted)), "rita", return_anns_home) == rule
+}
+
+// Ann's home has been returned, and she has changed only its street.
+pub fn with_anns_street(street: Street) -> State {
+  var db = reopened_for_ann(:returned), draft = home_since("ann", "2025-01")
+  return_anns_home(edit db)
+  draft.change(1, :home(home_at(street, "2025-01")))
+  db.histories.put(("flat", "ann"), Private("ann", draft))
+  db
+}
+
+pub fn finish_for_ann(edit db: State) {
+  _ = db.applications.update("flat", saved => saved.set_finished("ann", true))
+}
+
+test "nobody finishes with a note unanswered, and spaces are no answer" {
+  expect broken_rule(with_anns_street("HOME 1"), "ann", finish_for_ann) == ""
+  before = with_anns_street(each("Home 1", "Home 1 ", "Home  1"))
+  expect broken_rule(before, "ann", finish_for_ann).contains("note unanswered")
 }
 
 test "a note quotes an entry of its own adult, from the latest submission" {

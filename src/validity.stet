@@ -18,6 +18,12 @@ pub spec fn State.is_ready(self, id: Text, adult_id: Text) -> Bool {
     and @draft(id, adult_id).is_ready(@notes(id, saved.round, adult_id), saved.required())
 }
 
+pub spec fn State.answers_every_note(self, id: Text, adult_id: Text) -> Bool {
+  @applications.row(id) is some(saved) and every note in @notes(id, saved.round, adult_id) {
+    @draft(id, adult_id).answers(note, saved.required())
+  }
+}
+
 // The first of these is the point, and the other two are what keeps it true.
 pub spec fn State.is_valid(self) -> Bool {
   opaque

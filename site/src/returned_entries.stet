@@ -17,20 +17,21 @@ pub view ReturnedEntries(part: Part) {
 view ReturnedEntry(part: Part, revision: Revision) {
   live id = part.overview.id
   live decision = calls.deciding_on(revision)
+  live is_open = part.may_change and revision.needs_answer()
   var is_editing = false
   var is_replying = false
 
-  <li class="entry" class.returned={revision.needs_answer()} tabindex="-1">
+  <li class="entry" class.returned={@is_open} tabindex="-1">
     <span class="mark">
-      <Icon name={if revision.needs_answer() { icons.undo_2 } else { icons.check }}/>
+      <Icon name={if @is_open { icons.undo_2 } else { icons.check }}/>
     </span>
     <div class="words">
       <h3>{revision.title()}</h3>
       <Quote author={part.overview.agent} text={revision.note}/>
       <Quote author="You" text={revision.reply}/>
     </div>
-    <span class="badge {if revision.needs_answer() { "danger" } else { "success" }}">
-      {outcome(revision)}
+    <span class="badge {if @is_open { "danger" } else { "success" }}">
+      {if @is_open { "Needs an answer" } else { outcome(revision) }}
     </span>
     <div class="row more">
       if part.may_change {
@@ -70,9 +71,10 @@ view ReturnedEntry(part: Part, revision: Revision) {
   </li>
 }
 
+// What its adult did about an entry that needs no answer from them. Whoever finished while spaces
+// still counted may have answered with those alone.
 pub fn outcome(revision: Revision) -> Literal {
   if revision.before is none { return "Added" }
   if revision.after is none { return "Removed" }
-  if revision.before != revision.after { return "Changed" }
-  if revision.reply is none { "Needs an answer" } else { "Replied" }
+  if revision.is_only_a_reply() { "Replied" } else { "Changed" }
 }

@@ -22,7 +22,7 @@ pub view Revisions(parts: List<SubmittedPart>) {
               <Quote author={part.name} text={revision.reply}/>
             </div>
             <span class="badge">{outcome(revision)}</span>
-            if revision.before != revision.after {
+            if not revision.is_only_a_reply() {
               <div class="more">
                 <diff_view.Prose
                   before={as_prose(revision.before)}
