@@ -4,10 +4,13 @@ import server/scenarios { becomes_true, checkpoint, wait }
 import ../share/answers { Answer, never_my_tenant, tenant }
 import ../share/entries { Home }
 import ./applicant_screen { type_month }
-import ./landlord { answer_by_link, ask, codes_for }
+import ./landlord { answer_by_link, ask, codes_for, opens }
 import ./landlord_screen { type_tenancy }
 import ./main { play }
-import ./references { ash, change, correct, let_by, oak, renters, submit, submitted_renters }
+import ./references {
+  ash, change, correct, let_by, oak, recording, renters, submit, submitted_renters,
+  submitted_with_owner,
+}
 
 with scenarios, test_tabs
 
@@ -93,6 +96,37 @@ test "after three requests and no answer, she records one by phone and corrects 
     type_tenancy(tab, "March 2023", "June 2026")
     tab.click("Save")
     expect lines_for(tab, "1 Oak")[0] == "Confirmed"
+  })
+}
+
+test "she takes back a record that she put on the wrong home, and its link stays ended" {
+  set_time_limit(2m)
+  play(() => {
+    household = submitted_with_owner()
+    code = ask(household, "1300 Oak Lane", "lee")
+    for street in ["1300 Oak Lane", "2 Ash"] {
+      _ = household.rita.send(recording(household, street, tenant("2026-05")))
+    }
+
+    tab = household.rita.open_tab("/review/{household.id}")
+    tab.click("Remove my record about 2 Ash for Ann")
+    tab.click("Cancel")
+    expect lines_for(tab, "2 Ash")[0] == "Confirmed"
+    tab.click("Remove my record about 2 Ash for Ann")
+    tab.click("Remove record")
+    expect lines_for(tab, "2 Ash") == ["Not asked"]
+    expect lines_for(tab, "1300 Oak Lane")[0] == "Differs"
+    expect backed(tab)[0] == "2 of 24 months backed by a landlord"
+
+    tab.click("Remove my record about 1300 Oak Lane for Ann")
+    tab.click("Remove record")
+    expect lines_for(tab, "1300 Oak Lane") == ["No answer · Asked on Jan 8, 2027"]
+    expect buttons_for(tab, "1300 Oak Lane") == ["Ask again", "Record an answer"]
+    expect backed(tab)[0] == "0 of 24 months backed by a landlord" and not opens(code)
+
+    answer_by_link(ask(household, "1300 Oak Lane", "lee"), tenant("2023-03", "2026-06"))
+    expect becomes_true(15s, () => lines_for(tab, "1300 Oak Lane")[0] == "Confirmed")
+    expect buttons_for(tab, "1300 Oak Lane").is_empty()
   })
 }
 
