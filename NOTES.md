@@ -35,9 +35,11 @@ What happens to an application:
 14. No landlord is asked, and no answer is saved, without that adult's permission for that home in the
     latest submission.
 15. No month is backed twice, and answers never change what's accounted for.
-16. A landlord's own answer never changes, and one that has been set aside never counts again.
-17. Searching homes only adds to what the agent's search finds, and no application is listed twice.
-18. Searching changes nothing and mails nobody.
+16. A landlord's own answer is never changed or removed, and one that has been set aside never counts
+    again.
+17. A link that has ended never opens again.
+18. Searching homes only adds to what the agent's search finds, and no application is listed twice.
+19. Searching changes nothing and mails nobody.
 
 ## Other rules that a user would notice
 - Nobody signs up. An admin invites agents, and an adult is invited when an agent adds them.
@@ -118,8 +120,12 @@ Checking with landlords:
   whether he'd rent to them again. Its dates follow a home's rules, and its optional comment a note's.
   The agent is mailed that a landlord has answered, and not what he said.
 - In the same stages she can record an answer "By phone" for any home that has permission. She can
-  correct that, which dates it afresh, but can't remove it or record over a landlord's own.
-- Asking or recording is refused once if the home has changed since her screen showed it.
+  correct that, which dates it afresh, or remove it after confirming. She can't do either to a landlord's
+  own answer, or to one that's set aside.
+- A home whose record is removed backs no months, and shows what it did before, except that Waiting
+  becomes No answer. She can ask or record again, and the requests that she has used stay used.
+- Asking or recording is refused once if the home has changed since her screen showed it, even by a
+  space. Removing is refused once if the record has.
 - Each rented home shows No permission, Not asked, Waiting, No answer (its link ended unused), Confirmed,
   Differs or Denied. It's Confirmed if both dates are within one month of the adult's. "Still there"
   matches only a home with no month of moving out, and such a home matches nothing else.

@@ -63,7 +63,9 @@ pub fn all_revisions(returned: [Revision], before: [Entry], after: [Entry]) -> L
       reply: none,
     }
 
-    if not is_unchanged(revision.before, revision.after) and found.all(it => it.id != id) { found.push(revision) }
+    if not is_unchanged(revision.before, revision.after) and found.all(it => it.id != id) {
+      found.push(revision)
+    }
   }
 
   found

@@ -74,8 +74,8 @@ pub fn Entry.rented_home(self) -> Home? {
 // Whether it's the same entry, with no change but of spaces.
 pub fn Entry.reads_as(self, other: Entry) -> Bool {
   @id == other.id and match (@content, other.content) {
-    (:home(this), :home(that)) =>
-      this.has_same_details(that) and (this.moved_in, this.moved_out) == (that.moved_in, that.moved_out)
+    (:home(this), :home(that)) => this.has_same_details(that)
+      and (this.moved_in, this.moved_out) == (that.moved_in, that.moved_out)
     (:explanation(this), :explanation(that)) =>
       this.question == that.question and reads_the_same(this.text, that.text)
     else => false

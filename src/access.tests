@@ -12,7 +12,7 @@ import ./managing { removing }
 import ./my_part { entries_of, questions_for }
 import ./opening { invitee, open_for, terms_for }
 import ./people { id_of, invited }
-import ./references { let_by }
+import ./references { let_by, Recorded }
 import ./reviewing { seen_by }
 import ./roles { Role }
 import ./submitting { finish_at }
@@ -119,7 +119,15 @@ fn check_with_landlords(agent: TestClient, adult: TestClient, name: Str) {
   (address, homes) = ("adult-{name}@example.com", entries_of(adult, id).map(it => Seen.of(it)))
   comment = Remark.of("Knew {name}") else panic("that's short enough")
   (answer, since) = (Answer { ..tenant("2024-01"), comment }, checkpoint())
-  _ = agent.send(Server.references.record(id, address, homes[0], Edit<Answer?>.of(none, answer)))
+  recording = Server.references.record(id, address, homes[0], Edit<Answer?>.of(none, answer))
+  _ = agent.send(recording)
+  recorded = Recorded {
+    entry_id: 1,
+    response: agent.send(Server.references.list(id))[0].checks[0].response,
+  }
+
+  agent.send(Server.references.remove_record(id, address, Seen.of(recorded)))
+  _ = agent.send(recording)
   for home in homes[1..] { agent.send(Server.references.ask(id, address, home)) }
   wait(1s)
   codes = codes_for("owner-{name}", since)

@@ -1,6 +1,5 @@
 // Checks one home with its landlord, by steps that are drawn at random. After each, what the agent
 // is shown and which links open have to agree with a plain model.
-import test_tabs
 import server/scenarios { move_clock }
 import ../share/answers { Answer, never_my_tenant, Status, tenant }
 import ../share/entries { Home, Landlord }
@@ -10,7 +9,7 @@ import ./landlord { answer_by_link, ask, opens }
 import ./main { play }
 import ./opening { Household }
 import ./references {
-  asking, change, findings, lane, recording, shown, submit, submitted_with_owner,
+  asking, change, findings, lane, recording, removing_record, shown, submit, submitted_with_owner,
 }
 
 type Step = ask | record | remove_record | answer | wait_15_days | add_a_space | change_contact
@@ -61,11 +60,11 @@ fn Checking.take_step(edit self, step: Step) {
       @model.end_link()
     }
     :remove_record => if @model.is_recorded {
-      tab = @household.rita.open_tab("/review/{@household.id}")
-      tab.click("Remove my record about {street} for Ann")
-      tab.click("Remove record")
-      tab.close()
+      @household.rita.send(removing_record(@household, street))
       @model.is_recorded = false
+    } else {
+      expect @household.rita.send(removing_record(@household, street)) fails e
+        and e.kind is :invalid
     }
     :answer => if @model.open_code is some(code) {
       answer_by_link(code, never_my_tenant())
@@ -128,7 +127,7 @@ fn Checking.compare(self) {
 
 test "a home shows what its landlord has said, and a link that has ended never opens again" (
   steps: Steps,
-) with scenarios, test_tabs {
+) with scenarios {
   set_time_limit(5m)
   play(() => {
     var checking = Checking { household: submitted_with_owner() }

@@ -2,7 +2,7 @@ import tasks
 import server/scenarios {
   Checkpoint, anonymous, becomes_true, checkpoint, kill, start, set_peer, stored_rows, wait,
 }
-import ../share/answers { never_my_tenant, tenant }
+import ../share/answers { never_my_tenant, Status, tenant }
 import ../share/entries { Home }
 import ./account { signed_in }
 import ./correcting { returning }
@@ -12,8 +12,8 @@ import ./my_part
 import ./opening { Household, invitee }
 import ./people { id_of }
 import ./references {
-  ash, asking, change, correct, findings, let_by, oak, recording, renters, statuses, submit,
-  submitted_renters,
+  ash, asking, change, correct, findings, let_by, oak, recording, removing_record, renters,
+  statuses, submit, submitted_renters,
 }
 import ./reviewing { seen_by }
 import ./applications
@@ -113,7 +113,7 @@ test "two landlords confirm two homes, and only the agent hears of it" {
   })
 }
 
-test "a landlord's answer outlasts a crash, and she can neither record over it nor ask again" {
+test "a landlord's answer outlasts a crash, and she can't replace it, remove it or ask again" {
   play(() => {
     household = submitted_renters()
     (rita, said) = (household.rita, tenant("2026-05"))
@@ -122,6 +122,8 @@ test "a landlord's answer outlasts a crash, and she can neither record over it n
     start([])
     overwriting = recording(household, "2 Ash", never_my_tenant(), was: each(none, some(said)))
     expect rita.send(overwriting) fails e and e.message.contains("can't be changed")
+    expect rita.send(removing_record(household, "2 Ash")) fails e
+      and e.message.contains("can't be changed")
     expect rita.send(asking(household, "2 Ash")) fails e and e.message.contains("answered")
     check = copy findings(household)[0].checks[1]
     expect check.response?.answer == said and not check.may_record and check.requests_left is none
@@ -143,6 +145,27 @@ test "if a link is used twice while she records, exactly one answer is saved" {
       expect replies.count(status => status == 200) == 1
       expect findings(household)[0].checks[0].response?.answer
         == replies.find(200).map(i => said[i])
+    })
+  })
+}
+
+test "if she removes her record while she corrects it, exactly one of those happens" {
+  play(() => {
+    household = submitted_renters()
+    code = ask(household, "1 Oak", "lee")
+    _ = household.rita.send(recording(household, "1 Oak", tenant("2026-05")))
+    removal = removing_record(household, "1 Oak")
+    correction = recording(household, "1 Oak", never_my_tenant(), was: tenant("2026-05"))
+    simulate(only: [], () => {
+      worked = tasks.map_index(3, i => match i {
+        0 => household.rita.post_call(removal).status() == 200
+        1 => household.rita.post_call(correction).status() == 200
+        else =>
+          anonymous().post_call(Server.landlord.respond(code, tenant("2020-01"))).status() == 200
+      })
+
+      expect worked[0] != worked[1] and not worked[2]
+      expect statuses(household)[0] == if worked[0] { Status.no_answer } else { Status.denied }
     })
   })
 }

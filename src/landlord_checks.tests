@@ -130,6 +130,26 @@ test "she takes back a record that she put on the wrong home, and its link stays
   })
 }
 
+test "removing is refused once if the record changes under her dialog" {
+  set_time_limit(2m)
+  play(() => {
+    household = submitted_renters()
+    (first, second) = (tenant("2026-05"), never_my_tenant())
+    _ = household.rita.send(recording(household, "1 Oak", first))
+    tab = household.rita.open_tab("/review/{household.id}")
+    tab.click("Remove my record about 1 Oak for Ann")
+    _ = household.rita.send(recording(household, "1 Oak", second, was: first))
+    wait(each(0s, 15s))
+    tab.click("Remove record")
+    expect lines_for(tab, "1 Oak")[0] == "Denied"
+
+    wait(1s)
+    tab.click("Remove my record about 1 Oak for Ann")
+    tab.click("Remove record")
+    expect lines_for(tab, "1 Oak") == ["Not asked"]
+  })
+}
+
 test "an answer that's set aside is shown with its home as it was" {
   set_time_limit(2m)
   play(() => {

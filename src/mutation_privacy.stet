@@ -221,3 +221,17 @@ pub fn Worlds.record(
     outcome(() => references.record(@user, @that_tx.now, edit @that, @id, email, seen, change))
   proof_only(identical(here, there) and look_alike(@this, @that, @user.id))
 }
+
+pub fn Worlds.remove_record(
+  edit self,
+  email: Text,
+  seen: Seen<references.Recorded>,
+) -> ProofOnly<Bool> fails nothing {
+  proved require @are_alike()
+  claim result
+
+  _ = same_submissions(@this, @that, @user, @id)
+  here = outcome(() => references.remove_record(@user, edit @this, @id, email, seen))
+  there = outcome(() => references.remove_record(@user, edit @that, @id, email, seen))
+  proof_only(identical(here, there) and look_alike(@this, @that, @user.id))
+}

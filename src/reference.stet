@@ -16,8 +16,12 @@ pub data Request { round: Int, number: Int, at: Moment }
 
 pub data Response { answer: Answer, at: Moment, is_by_phone: Bool }
 
-// `request` is the latest.
-pub data Reference { request: Request? = none, response: Response? = none }
+// `request` is the latest, and the rest is what has happened since.
+pub data Reference {
+  request: Request? = none,
+  response: Response? = none,
+  is_record_removed: Bool = false,  // The link that it ended stays ended.
+}
 
 // The application, the adult, the home, and the round since which that has been the same home. So
 // nothing is written when a submission changes it: it just has a new key, with no reference yet.
@@ -37,12 +41,18 @@ pub data Link { request: Request, code_hash: Text? = none }
 pub fn Reference.is_waiting(self, link: Link, saved: Application, now: Moment) -> Bool {
   @request == link.request
     and @response is none
+    and not @is_record_removed
     and now - link.request.at < link_lifetime
     and saved.stage is :submitted | :returned
 }
 
 // Whether `later`, which is the next submission, has the home that this entry of theirs was.
-fn is_carried_over(earlier: Submission, later: Submission, adult: Adult, entry_id: EntryId) -> Bool {
+fn is_carried_over(
+  earlier: Submission,
+  later: Submission,
+  adult: Adult,
+  entry_id: EntryId,
+) -> Bool {
   // Only the dates and the spaces may differ, and before spaces were ignored, only the dates.
   claim result
     == (earlier.home_of(adult, entry_id) is some(was)
@@ -82,7 +92,10 @@ pub fn SubmittedHome.link_key(self, id: Str) -> LinkKey? {
 fn unchanged_since(adult: Adult, entry_id: EntryId, rounds: [Submission]) -> Int {
   require not rounds.is_empty()
   claim 1 <= result <= rounds.size
-  claim every i in result..rounds.size { is_carried_over(rounds[i - 1], rounds[i], adult, entry_id) }
+  claim every i in result..rounds.size {
+    is_carried_over(rounds[i - 1], rounds[i], adult, entry_id)
+  }
+
   claim result == 1 or not is_carried_over(rounds[result - 2], rounds[result - 1], adult, entry_id)
 
   for i in reverse 1..rounds.size {

@@ -95,9 +95,21 @@ pub fn landlords_answer_when_asked(
   all_changed_references(before, after, (key, was, changed) => {
     if changed.response == was.response or changed.response?.is_by_phone != false { return true }
     request = was.request else return false
-    was.response is none
+    not has_been_answered(was)
       and now - request.at < 24h * 14
       and before.applications.get(key.0)?.is_attended(accounts) == true
+  })
+}
+
+// Since its latest request, if it has one.
+fn has_been_answered(saved: Reference) -> Bool {
+  saved.response is not none or saved.is_record_removed
+}
+
+// Only a new request, which has a new link, can follow an answer.
+pub fn ended_links_stay_ended(before: State, after: State) -> Bool {
+  all_changed_references(before, after, (_, was, changed) => {
+    not has_been_answered(was) or has_been_answered(changed) or changed.request != was.request
   })
 }
 

@@ -27,6 +27,9 @@ pub data Check {
   may_record: Bool,
 }
 
+// What she's looking at as she removes her record.
+pub data Recorded { key entry_id: EntryId, response: Response? }
+
 pub data SetAside { home: Home, response: Response }
 
 // One adult's part. `backed` is a number of months.
@@ -96,6 +99,24 @@ fn status_of(home: Home, current: Reference, is_waiting: Bool) -> Status {
   if is_waiting { :waiting } else { :no_answer }
 }
 
+// Fails unless it's a rented home of the latest submission, and that's still to be decided.
+fn submitted_home(
+  db: State,
+  user: User,
+  saved: Application,
+  email: Str,
+  entry_id: EntryId,
+) -> SubmittedHome {
+  saved.check_not_closed()
+  if saved.stage is :open {
+    fail calls.invalid("The household hasn't submitted anything yet.")
+  }
+
+  adult = saved.adult_with(email)
+  current_home(adult, entry_id, access.submissions_for(db, user, saved))
+    else fail calls.invalid("That isn't one of the rented homes that {adult.name} has submitted.")
+}
+
 // Fails unless it's a home whose landlord she may contact now.
 fn permitted_home(
   db: State,
@@ -104,20 +125,22 @@ fn permitted_home(
   email: Str,
   seen: Seen<Entry>,
 ) -> SubmittedHome {
-  saved.check_not_closed()
-  if saved.stage is :open {
-    fail calls.invalid("The household hasn't submitted anything yet.")
-  }
-
-  adult = saved.adult_with(email)
-  found = current_home(adult, seen.value.id, access.submissions_for(db, user, saved))
-    else fail calls.invalid("That isn't one of the rented homes that {adult.name} has submitted.")
+  found = submitted_home(db, user, saved, email, seen.value.id)
   seen.check_unchanged(Entry { id: found.entry_id, content: :home(found.home) })
-  if not found.home.may_contact {
-    fail calls.invalid("{adult.name} hasn't given permission to contact that landlord.")
-  }
-
+  check_permission(found)
   found
+}
+
+fn check_permission(found: SubmittedHome) {
+  if not found.home.may_contact {
+    fail calls.invalid("{found.adult.name} hasn't given permission to contact that landlord.")
+  }
+}
+
+fn check_not_landlords_own(current: Reference) {
+  if current.response?.is_by_phone == false {
+    fail calls.invalid("The landlord has answered, and that answer can't be changed.")
+  }
 }
 
 // Mails the landlord a link, which takes the place of any earlier one.
@@ -148,7 +171,7 @@ export mutation ask(
   }
 
   request = Request { round: saved.round, number: times + 1, at: tx.now }
-  db.references.put(permitted.key(id), Private(id, Reference { ..current, request }))
+  db.references.put(permitted.key(id), Private(id, Reference { request }))
   db.links.put(key, Link { request })
   landlord_mail.queue(edit tx, key, request)
 }
@@ -166,10 +189,7 @@ export mutation record(
   saved = access.application_for(db, user, id, :agent)
   key = permitted_home(db, user, saved, email, seen).key(id)
   current = access.reference_for(db, user, key)
-  if current.response?.is_by_phone == false {
-    fail calls.invalid("The landlord has answered, and that answer can't be changed.")
-  }
-
+  check_not_landlords_own(current)
   earlier = current.response?.answer
   answer = change.over(earlier) else fail calls.invalid("Enter what the landlord said.")
   if answer == earlier { return answer }
@@ -177,4 +197,23 @@ export mutation record(
   response = Response { answer, at: now, is_by_phone: true }
   db.references.put(key, Private(id, Reference { ..current, response }))
   answer
+}
+
+// Takes back her record. The requests that she has used stay used.
+export mutation remove_record(
+  user: User,
+  edit db: State,
+  id: Text,
+  email: Text,
+  seen: Seen<Recorded>,
+) {
+  saved = access.application_for(db, user, id, :agent)
+  found = submitted_home(db, user, saved, email, seen.value.entry_id)
+  current = access.reference_for(db, user, found.key(id))
+  seen.check_unchanged(Recorded { entry_id: found.entry_id, response: current.response })
+  check_permission(found)
+  check_not_landlords_own(current)
+  if current.response is none { fail calls.invalid("Nothing is recorded for that home.") }
+  removed = Reference { ..current, response: none, is_record_removed: true }
+  db.references.put(found.key(id), Private(id, removed))
 }

@@ -126,6 +126,17 @@ pub fn recording(
   Server.references.record(household.id, adult, seen, Edit<Answer?>.of(was, answer))
 }
 
+// Removes the answer that her screen shows now.
+pub fn removing_record(household: Household, street: Str) -> ExportCall<()> {
+  for adult in findings(household) {
+    check = adult.checks.first_where(it => it.home.street == street) else continue
+    seen = Seen.of(Recorded { entry_id: check.entry_id, response: check.response })
+    return Server.references.remove_record(household.id, adult.email, seen)
+  }
+
+  panic("it isn't a rented home that was submitted")
+}
+
 pub fn findings(household: Household) -> List<Findings> {
   household.rita.send(Server.references.list(household.id))
 }
@@ -153,6 +164,49 @@ test "the agent records an answer by phone, and corrects it" with scenarios {
     (adult, seen) = shown(household, "1 Oak")
     erasing = Server.references.record(household.id, adult, seen, Edit<Answer?>.of(second, none))
     expect rita.send(erasing) fails e and e.kind is :invalid
+  })
+}
+
+test "only its agent removes her record, and not once she has accepted" with scenarios {
+  play(() => {
+    household = submitted_with_owner()
+    Household { id, rita, ann, .. } = household
+    _ = rita.send(recording(household, "1300 Oak Lane", tenant("2026-05")))
+    removal = removing_record(household, "1300 Oak Lane")
+    expect ann.send(removal) fails e and e.kind is :forbidden
+    for other in [invited("sam", :agent).0, signed_in("admin")] {
+      expect other.send(removal) fails e and e.kind is :not_found
+    }
+
+    rita.send(Server.reviewing.accept(seen_by(rita, id)))
+    expect rita.send(removal) fails e and e.message.contains("has been accepted")
+    expect statuses(household) == [:differs, :not_asked]
+  })
+}
+
+test "removing is refused if the record has changed since her screen showed it" with scenarios {
+  play(() => {
+    household = submitted_renters()
+    (rita, first, second) = (household.rita, tenant("2026-05"), never_my_tenant())
+    _ = rita.send(recording(household, "1 Oak", first))
+    late = removing_record(household, "1 Oak")
+    _ = rita.send(recording(household, "1 Oak", second, was: first))
+    expect rita.send(late) fails e and e.code == "changed_elsewhere"
+    rita.send(removing_record(household, "1 Oak"))
+    expect rita.send(late) fails e and e.code == "changed_elsewhere"
+    _ = rita.send(recording(household, "1 Oak", first))
+    expect rita.send(late) fails e and e.code == "changed_elsewhere"
+
+    // A record follows its home through new dates, but one that's set aside is out of her reach.
+    moved = Home { ..oak(), moved_in: entered_as("2023-04") }
+    still_there = removing_record(household, "1 Oak")
+    correct(household, oak(), moved)
+    rita.send(still_there)
+    _ = rita.send(recording(household, "1 Oak", second))
+    set_aside = removing_record(household, "1 Oak")
+    correct(household, moved, let_by("kim@example.com", moved))
+    expect rita.send(set_aside) fails e and e.code == "changed_elsewhere"
+    expect findings(household)[0].set_aside.map(it => it.response.answer) == [second]
   })
 }
 

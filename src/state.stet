@@ -250,7 +250,7 @@ pub State is saved_state.Stored {
     proved require kept_requests
 
     kept_records = tx.keeps_rule(
-      "only its agent records an answer",
+      "only its agent records an answer, or removes one",
       rules.only_the_agent_records(before, after, tx.user_id),
     )
     proved require kept_records
@@ -266,6 +266,12 @@ pub State is saved_state.Stored {
       rules.landlords_answers_stay(before, after),
     )
     proved require kept_answers
+
+    kept_endings = tx.keeps_rule(
+      "a link that an answer has ended stays ended, even if that's removed",
+      rules.ended_links_stay_ended(before, after),
+    )
+    proved require kept_endings
 
     if not tx.skips_proof {
       proved require if before.is_valid() { after.is_valid() }

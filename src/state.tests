@@ -627,6 +627,23 @@ test "a landlord's own answer never changes, and her own record may" {
   expect broken_rule(before, "rita", db => db.references.remove(("flat", "ann", 1, 1))) == rule
 }
 
+test "only its agent removes a record, and the link that it ended stays ended" {
+  var before = with_permission()
+  write_request(edit before, 1, was: answered(true))
+  removed = Reference { request: request(1), is_record_removed: true }
+  expect broken_rule(before, "rita", db => write_reference(edit db, removed)) == ""
+  expect broken_rule(before, each("ann", "sam"), db => write_reference(edit db, removed))
+    .contains("its agent")
+  rule = broken_rule(before, "rita", db => write_request(edit db, 1))
+  expect rule.contains("stays ended")
+
+  write_reference(edit before, removed)
+  expect broken_rule(before, "rita", db => write_request(edit db, 1)) == rule
+  expect broken_rule(before, "", db => write_request(edit db, 1, was: answered(false)))
+    .contains("being asked")
+  expect broken_rule(before, "rita", db => write_request(edit db, 2)) == ""
+}
+
 // ## What a start checks of the stored rows
 
 test "whoever has finished has explained every month" {

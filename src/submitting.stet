@@ -17,7 +17,9 @@ export mutation finish(user: User, edit db: State, edit tx: Tx, id: Text, seen: 
   // Apart from that, nothing but an unexplained month or an unanswered note stops them.
   claim if (old db).is_valid() and (old db).applications.row(id)?.is_open_to(user.id) == true {
     succeeds
-      == (is_current and (old db).is_ready(id, user.id) and (old db).answers_every_note(id, user.id))
+      == (is_current
+        and (old db).is_ready(id, user.id)
+        and (old db).answers_every_note(id, user.id))
   }
 
   // It erases nothing that they were shown.

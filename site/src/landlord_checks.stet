@@ -7,7 +7,7 @@ import widgets/dialog { AlertDialog }
 import widgets/toasts
 import ../../share/answers { Status }
 import ../../share/entries { Entry, Home }
-import ../../src/references { Check, Response, SetAside }
+import ../../src/references { Check, Recorded, Response, SetAside }
 import ../../src/reviewing { SubmittedPart }
 import ./answer_form { AnswerFields, show_every_question }
 import ./entry_card { dates_between, dates_of, HomeDetails }
@@ -24,11 +24,23 @@ table tone(status: Status) -> Literal {
 // `id` is the application's, and `entry` is the home.
 pub view LandlordCheck(id: Text, part: SubmittedPart, entry: Entry, check: Check) {
   live decision = calls.deciding_on(entry)
+  live removal = calls.deciding_on(Recorded { entry_id: entry.id, response: check.response })
   var is_recording = false
 
   fn ask() {
     await Server.references.ask(id, part.email, @decision.seen)
     toasts.show("A link is on its way to the landlord of {entry.title()}.", kind: :success)
+  }
+
+  fn remove_record() {
+    if await dialog.confirm(
+      "Remove your record for {entry.title()}?",
+      detail: "It will no longer back any months. You can then ask or record again.",
+      accept: "Remove record",
+      is_destructive: true,
+    ) {
+      await Server.references.remove_record(id, part.email, @removal.seen)
+    }
   }
 
   <div class="check" role="group" aria-label="Landlord of {entry.title()}" tabindex="-1">
@@ -66,6 +78,15 @@ pub view LandlordCheck(id: Text, part: SubmittedPart, entry: Entry, check: Check
           on.click={@is_recording = true}
         >
           <Icon name={icons.phone}/>{words}
+        </button>
+      }
+      if check.may_record and check.response is not none {
+        <button
+          class="ghost small"
+          aria-label="Remove my record about {entry.title()} for {part.name}"
+          on.click={await remove_record()}
+        >
+          "Remove my record"
         </button>
       }
       if check.requests_left == 0 {
