@@ -71,7 +71,7 @@ test "the landlord's mail names only the agent, and his link only one home" {
 }
 
 // All that the two adults can be sent about it.
-fn sent_to_adults(household: Household) -> List<Text> {
+pub fn sent_to_adults(household: Household) -> List<Text> {
   [copy household.ann, copy household.bo].flat_map(adult => [
     adult.post_call(Server.my_part.get(household.id)).body,
     adult.post_call(Server.applications.list(:household)).body,

@@ -1,0 +1,79 @@
+// What an agent is shown of a landlord's mail that doesn't go through.
+import test_tabs { css }
+import server/scenarios { checkpoint, kill, set_peer, start, wait }
+import ./landlord { ask, codes_for, opens, sent_to_adults }
+import ./main { play }
+import ./opening { Household }
+import ./references { asking, findings, statuses, submitted_with_owner }
+
+with scenarios, test_tabs
+
+fn labels(household: Household) -> List<Text> { statuses(household).map(it => Text(it.label)) }
+
+// Their mail has all gone, so the relay's troubles are only the landlords'.
+fn ready_to_ask() -> Household {
+  household = submitted_with_owner()
+  wait(1m)
+  household
+}
+
+test "a refused mail is Not delivered until she asks again, and one that's put off is Waiting" {
+  set_time_limit(2m)
+  play(() => {
+    household = ready_to_ask()
+    (at_first, since) = (sent_to_adults(household), checkpoint())
+    for (street, reply_code) in [("1300 Oak Lane", 550), ("2 Ash", 451)] {
+      set_peer("smtp", :status(reply_code))
+      household.rita.send(asking(household, street))
+      wait(5s)
+    }
+
+    wait(1h)
+    expect labels(household) == ["Not delivered", "Waiting"]
+    expect findings(household)[0].checks.map(it => it.requests_left) == [2, 2]
+    set_peer("smtp", :ok)
+    wait(15m)
+    expect codes_for("max", since).map(code => opens(code)) == [true]
+    expect since.outgoing_calls("MAIL").size == 1 and sent_to_adults(household) == at_first
+
+    kill()
+    start([])
+    wait(24h * 15)
+    expect labels(household) == ["Not delivered", "No answer"]
+    expect opens(ask(household, "1300 Oak Lane", "lee")) and labels(household)[0] == "Waiting"
+  })
+}
+
+test "her open screen and her printout say so" {
+  set_time_limit(2m)
+  play(() => {
+    household = ready_to_ask()
+    tab = household.rita.open_tab("/review/{household.id}")
+    set_peer("smtp", :status(550))
+    tab.click("Ask by email about 1300 Oak Lane for Ann")
+    wait(15s)
+    for is_printing in [true, false] {
+      tab.set_printing(is_printing)
+      expect tab.texts(css("[aria-label='Landlord of 1300 Oak Lane'] p"))
+        == ["Not delivered · Asked on Jan 8, 2027"]
+    }
+  })
+}
+
+test "a mail outlasts two days without a relay, and is Not delivered after four" {
+  set_time_limit(2m)
+  play(() => {
+    (household, since, days) = (ready_to_ask(), checkpoint(), each(2, 4))
+    set_peer("smtp", :down)
+    household.rita.send(asking(household, "1300 Oak Lane"))
+    for day in 1..=days {
+      wait(24h)
+      if day < 3 { expect labels(household)[0] == "Waiting" }
+    }
+
+    set_peer("smtp", :ok)
+    wait(1h)
+    expect labels(household)[0] == if days == 2 { "Waiting" } else { "Not delivered" }
+    expect codes_for("lee", since).map(code => opens(code)) == if days == 2 { [true] } else { [] }
+  })
+}
