@@ -1,6 +1,6 @@
 // What an agent is shown of a landlord's mail that doesn't go through.
 import test_tabs { css }
-import server/scenarios { checkpoint, kill, set_peer, start, wait }
+import server/scenarios { PeerResponse, checkpoint, kill, set_peer, start, wait }
 import ./landlord { ask, codes_for, opens, sent_to_adults }
 import ./main { play }
 import ./opening { Household }
@@ -75,5 +75,40 @@ test "a mail outlasts two days without a relay, and is Not delivered after four"
     wait(1h)
     expect labels(household)[0] == if days == 2 { "Waiting" } else { "Not delivered" }
     expect codes_for("lee", since).map(code => opens(code)) == if days == 2 { [true] } else { [] }
+  })
+}
+
+table Trouble | response: PeerResponse {
+  refusing    | :status(550)
+  blocking    | :status(554)
+  deferring   | :status(451)
+  down        | :down
+  hanging     | :stall
+  hanging_up  | :drop
+}
+
+test "whatever goes wrong with the relay, a home is Waiting only if its link is still to come" {
+  set_time_limit(5m)
+  (trouble, lasts, has_restart) =
+    (Trouble.all[each(0..6)], each(24h * 2, 24h * 4), each(false, true))
+  play(() => {
+    household = ready_to_ask()
+    set_peer("smtp", trouble.response)
+    household.rita.send(asking(household, "1300 Oak Lane"))
+    wait(24h, jumps: 20)
+    if has_restart {
+      kill()
+      start([])
+    }
+
+    wait(lasts - 24h, jumps: 20)
+    (shown, since) = (copy labels(household)[0], checkpoint())
+    set_peer("smtp", :ok)
+    wait(1h)
+    is_lost = trouble is :refusing or lasts > 24h * 3
+    expect codes_for("lee", since).map(code => opens(code)) == if is_lost { [] } else { [true] }
+    expect [shown, copy labels(household)[0]].all(
+      it => it == if is_lost { "Not delivered" } else { "Waiting" }
+    )
   })
 }
