@@ -13,7 +13,8 @@ Who may see and do what:
   withdrawing an invitation is refused if that person is on an application.
 - A **landlord** has no account. His link shows the agent's name, the adult's name, and one home's
   street and city, and nothing about dates, other homes, housemates or drafts.
-- Only an application's agent can learn what a landlord was asked or has answered.
+- Only an application's agent can learn what a landlord was asked, whether it was delivered, or what he
+  has answered.
 - Anyone else can't tell that an application exists.
 
 What happens to an application:
@@ -112,7 +113,11 @@ Checking with landlords:
   bo+flat@example.com can be asked though Bo is bo@example.com.
 - The landlord's mail names only the agent. If it's still waiting to go, it's held while she's
   unavailable, and dropped once its link has ended. If it has to be sent twice, the later link works.
-  She isn't told if it can't be delivered: the home is Waiting until the link ends.
+- If the mail for a home's latest request is refused for good, or given up after three days of failing,
+  the home is Not delivered. That lasts until she asks again, it's answered for, or it changes in a way
+  that would set an answer aside, and it comes back if she removes her record. The request still counts,
+  and nobody is mailed about it. A mail that's only delayed or held is Waiting, and one that's dropped
+  because its link has ended is No answer.
 - A link ends 14 days after she asked, or once the home is answered for or asked about again, the
   application closes, its adult is removed, or its email joins the household, even if that's undone.
   It's suspended while she's unavailable, and its 14 days run on. Either way it looks like a made-up one.
@@ -126,9 +131,9 @@ Checking with landlords:
   becomes No answer. She can ask or record again, and the requests that she has used stay used.
 - Asking or recording is refused once if the home has changed since her screen showed it, even by a
   space. Removing is refused once if the record has.
-- Each rented home shows No permission, Not asked, Waiting, No answer (its link ended unused), Confirmed,
-  Differs or Denied. It's Confirmed if both dates are within one month of the adult's. "Still there"
-  matches only a home with no month of moving out, and such a home matches nothing else.
+- Each rented home shows No permission, Not asked, Waiting, Not delivered, No answer (its link ended
+  unused), Confirmed, Differs or Denied. It's Confirmed if both dates are within one month of the adult's.
+  "Still there" matches only a home with no month of moving out, and such a home matches nothing else.
 - A home that changes while it's Waiting, so that its link ends, is Not asked.
 - A required month is backed if a home and its own answer both cover it, even if that answer differs or
   was by phone.

@@ -1,6 +1,6 @@
 # Without Gaps
 
-A household's rental application. An agent opens it and says how many years of addresses she needs. Each adult enters their homes in any order, sees them on a timeline, and is asked about every gap and overlap. Once all have finished, the household submits, and the agent accepts it or returns single entries with a note. Housemates see who has finished, and never what they entered. With an adult's permission, the agent can check a rented home with its landlord, by a mailed link or by phone. Nothing shows that whoever answers is really the landlord: the adult gives the email or the phone number, and only an adult's own exact address is refused. When a landlord rings back, her list's search finds the application by the home's street, city, contact line or landlord's email.
+A household's rental application. An agent opens it and says how many years of addresses she needs. Each adult enters their homes in any order, sees them on a timeline, and is asked about every gap and overlap. Once all have finished, the household submits, and the agent accepts it or returns single entries with a note. Housemates see who has finished, and never what they entered. With an adult's permission, the agent can check a rented home with its landlord, by a mailed link or by phone. Nothing shows that whoever answers is really the landlord: the adult gives the email or the phone number, and only an adult's own exact address is refused. If the relay refuses a landlord's mail, or it's given up, the home says "Not delivered". That has two limits: a bounce after the relay has taken the mail isn't seen, and mail is given up after three days of failing. When a landlord rings back, her list's search finds the application by the home's street, city, contact line or landlord's email.
 
     ADMIN_EMAIL=you@example.com ADMIN_PASSWORD=… stet run --watch    # http://127.0.0.1:8081
     stet prove --thorough

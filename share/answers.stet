@@ -31,6 +31,7 @@ pub table Status | label: Str {
   no_permission  | "No permission"
   not_asked      | "Not asked"
   waiting        | "Waiting"
+  not_delivered  | "Not delivered"
   no_answer      | "No answer"
   confirmed      | "Confirmed"
   differs        | "Differs"

@@ -1,6 +1,6 @@
 // Checks one home with its landlord, by steps that are drawn at random. After each, what the agent
 // is shown and which links open have to agree with a plain model.
-import server/scenarios { move_clock }
+import server/scenarios { move_clock, set_peer, wait }
 import ../share/answers { Answer, never_my_tenant, Status, tenant }
 import ../share/entries { Home, Landlord }
 import ./account { signed_in }
@@ -12,7 +12,16 @@ import ./references {
   asking, change, findings, lane, recording, removing_record, shown, submit, submitted_with_owner,
 }
 
-type Step = ask | record | remove_record | answer | wait_15_days | add_a_space | change_contact
+type Step =
+  | ask
+  | ask_in_vain
+  | record
+  | remove_record
+  | answer
+  | wait_15_days
+  | add_a_space
+  | change_contact
+
 type Steps = List<Step> where 6 <= it.size <= 12
 
 // `unanswered` is what the home shows if it has no answer, and `open_code` is its link's.
@@ -44,7 +53,7 @@ fn mistake() -> Answer { tenant("2026-05") }
 fn Checking.take_step(edit self, step: Step) {
   has_answer = @model.is_recorded or @model.is_answered
   match step {
-    :ask if has_answer or @model.requests_left == 0 =>
+    :ask | :ask_in_vain if has_answer or @model.requests_left == 0 =>
       expect @household.rita.send(asking(@household, street)) fails e and e.kind is :invalid
     :ask => {
       @codes.push(ask(@household, street, "lee"))
@@ -53,6 +62,13 @@ fn Checking.take_step(edit self, step: Step) {
         open_code: @codes.last(),
         requests_left: @model.requests_left - 1,
       }
+    }
+    :ask_in_vain => {
+      set_peer("smtp", :status(550))
+      @household.rita.send(asking(@household, street))
+      wait(5s)
+      set_peer("smtp", :ok, optional: true)
+      @model = Model { unanswered: :not_delivered, requests_left: @model.requests_left - 1 }
     }
     :record => if not has_answer {
       _ = @household.rita.send(recording(@household, street, mistake()))

@@ -1,7 +1,6 @@
 // The mail that brings a landlord his link. It names only the agent, since an adult may have
 // mistyped the address.
 import codec
-import error
 import json { Json }
 import smtp
 import server/backend { Tx }
@@ -32,24 +31,45 @@ pub fn queue(edit tx: Tx, key: LinkKey, request: Request) {
 // Runs until the server stops. `account_mail.send_links` logs what's wrong with the settings.
 pub fn send_queued() {
   (mailer, site_url) = (mail_settings.mailer(), mail_settings.site_url()) catch _ { return }
-  Letters {}.run_calls(database, :one_peer, job => send(mailer, site_url, job.value))
+  Letters {}.run(database, :one_peer, job => send(mailer, site_url, job), save)
 }
 
+type Delivery = sent | unwanted | lost
+
 // The code is made here so that only its hash is ever saved. Each try has a new one.
-fn send(mailer: Mailer, site_url: Href, letter: Letter) {
-  address = smtp.Address.parse_international(letter.key.1)
-    else fail jobs.give_up(error.other("bad address"))
+fn send(mailer: Mailer, site_url: Href, job: jobs.Job<Letter>) -> Delivery {
+  letter = job.value
+  address = smtp.Address.parse_international(letter.key.1) else return :lost
   code = codec.hex(Random.bytes(32))
   hash = access.hash_of(code)
-  match database.change(rules.no_caller(), (db, tx) => set_code(edit db, tx, letter, hash)) {
-    :ended => {}
+  agent = match database.change(
+    rules.no_caller(),
+    (db, tx) => set_code(edit db, tx, letter, hash),
+  ) {
+    :ended => return :unwanted
     :suspended => fail jobs.again_in(10m)
-    :open(agent) => notices.deliver(mailer, smtp.Mail {
-      sender: smtp.Mailbox { name: "Without Gaps", address: mailer.sender },
-      to: [smtp.Mailbox { name: "", address }],
-      subject: "Please confirm a tenancy",
-      text: body(agent, "{site_url}/landlord#{code}"),
-    })
+    :open(name) => name
+  }
+
+  verdict = notices.try_deliver(mailer, smtp.Mail {
+    sender: smtp.Mailbox { name: "Without Gaps", address: mailer.sender },
+    to: [smtp.Mailbox { name: "", address }],
+    subject: "Please confirm a tenancy",
+    text: body(agent, "{site_url}/landlord#{code}"),
+  })
+
+  jobs.require_sent(verdict) catch failure {
+    if verdict is not :give_up(_, _) and not job.is_last_try { fail failure }
+    Log.line("gave up on a landlord's mail: {failure}")
+    return :lost
+  }
+
+  :sent
+}
+
+fn save(edit db: State, edit _tx: Tx, letter: Letter, delivery: Delivery) {
+  if delivery is :lost {
+    access.mark_undelivered(edit db, letter.key, letter.round, letter.number)
   }
 }
 

@@ -1,10 +1,15 @@
 // What an agent is shown of a landlord's mail that doesn't go through.
 import test_tabs { css }
-import server/scenarios { PeerResponse, checkpoint, kill, set_peer, start, wait }
+import server/scenarios {
+  Behavior, PeerResponse, set_peer_behavior, checkpoint, kill, set_peer, start, wait,
+}
+import ./correcting { replying, returning }
 import ./landlord { ask, codes_for, opens, sent_to_adults }
 import ./main { play }
-import ./opening { Household }
-import ./references { asking, findings, statuses, submitted_with_owner }
+import ./managing { removing }
+import ./opening { Household, invitee }
+import ./references { asking, findings, statuses, submit, submitted_with_owner }
+import ./reviewing { seen_by }
 
 with scenarios, test_tabs
 
@@ -22,12 +27,9 @@ test "a refused mail is Not delivered until she asks again, and one that's put o
   play(() => {
     household = ready_to_ask()
     (at_first, since) = (sent_to_adults(household), checkpoint())
-    for (street, reply_code) in [("1300 Oak Lane", 550), ("2 Ash", 451)] {
-      set_peer("smtp", :status(reply_code))
-      household.rita.send(asking(household, street))
-      wait(5s)
-    }
-
+    set_peer_behavior("smtp", Behavior { response: :status(550), path: "lee@example.com" })
+    set_peer_behavior("smtp", Behavior { response: :status(451), path: "max@example.com" })
+    for street in ["1300 Oak Lane", "2 Ash"] { household.rita.send(asking(household, street)) }
     wait(1h)
     expect labels(household) == ["Not delivered", "Waiting"]
     expect findings(household)[0].checks.map(it => it.requests_left) == [2, 2]
@@ -110,5 +112,42 @@ test "whatever goes wrong with the relay, a home is Waiting only if its link is 
     expect [shown, copy labels(household)[0]].all(
       it => it == if is_lost { "Not delivered" } else { "Waiting" }
     )
+  })
+}
+
+test "it's still Not delivered once his address has joined the household, or she has accepted" {
+  play(() => {
+    household = ready_to_ask()
+    Household { id, rita, ann, .. } = household
+    set_peer("smtp", :status(550))
+    rita.send(asking(household, "1300 Oak Lane"))
+    wait(5s)
+    set_peer("smtp", :ok)
+    rita.send(returning(rita, id))
+    rita.send(Server.managing.add_adult(id, invitee("Lee")))
+    rita.send(removing(rita, id, 2))
+    ann.send(replying(ann, id, "It's right."))
+    submit(household)
+    rita.send(Server.reviewing.accept(seen_by(rita, id)))
+    expect statuses(household) == [:not_delivered, :not_asked]
+  })
+}
+
+test "a refusal is noticed even if the server crashes or its disk fails" {
+  set_time_limit(2m)
+  play(() => {
+    household = ready_to_ask()
+    set_peer("smtp", :status(550))
+    (same_call, request) =
+      (household.rita.with_header("idempotency-key", "k1"), asking(household, "1300 Oak Lane"))
+    simulate(() => {
+      _ = same_call.post_call(request)
+      wait(5s)
+    })
+
+    same_call.send(request)
+    wait(1h)
+    check = copy findings(household)[0].checks[0]
+    expect check.status is :not_delivered and check.requests_left == 2
   })
 }

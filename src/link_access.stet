@@ -5,7 +5,7 @@ import codec
 import sha256
 import server/members { Members }
 import ./application { Adult }
-import ./reference { current_home, LinkKey, Response }
+import ./reference { current_home, LinkKey, Response, SubmittedHome }
 
 // Nothing that this reads leaves the file, apart from what's in an OpenLink.
 fn unsealed<T: Copy + Owned>(stored: Private<T>?, id: Str) -> T? {
@@ -22,25 +22,31 @@ pub type OpenLink {
   reference: Reference,
 }
 
-// Returns none if it has ended. It may still be suspended.
-pub fn open_link(db: State, key: LinkKey, now: Moment) -> OpenLink? {
+// The home in the latest submission that a link with this key would be for, with its reference.
+fn asked_about(db: State, saved: Application, key: LinkKey) -> (SubmittedHome, Reference)? {
   (id, _, adult_id, entry_id) = key
-  link = try db.links.get(key)
-  saved = try db.applications.get(id)
   adult = try saved.adults.first_where(it => it.id == adult_id)
   rounds = List.filled_by(
     saved.round,
     i => unsealed(db.submissions.get((id, i + 1)), id) else panic("each round has a submission"),
   )
   found = try current_home(adult, entry_id, rounds)
-  reference = try unsealed(db.references.get(found.key(id)), id)
-  if found.link_key(id) != key or not reference.is_waiting(link, saved, now) { return none }
+  if found.link_key(id) != key { return none }
+  (found, try unsealed(db.references.get(found.key(id)), id))
+}
+
+// Returns none if it has ended. It may still be suspended.
+pub fn open_link(db: State, key: LinkKey, now: Moment) -> OpenLink? {
+  link = try db.links.get(key)
+  saved = try db.applications.get(key.0)
+  (found, reference) = try asked_about(db, saved, key)
+  if not reference.is_waiting(link, saved, now) { return none }
   OpenLink {
     saved,
-    adult,
+    adult: found.adult,
     street: found.home.street,
     city: found.home.city,
-    key: found.key(id),
+    key: found.key(key.0),
     reference,
   }
 }
@@ -60,4 +66,15 @@ fn no_such_link() -> calls.CallError { calls.not_found("This link doesn't work."
 // `link` has to have been opened in this change.
 pub fn save_response(edit db: State, link: OpenLink, take response: Response) {
   db.references.put(link.key, Private(link.key.0, Reference { ..link.reference, response }))
+}
+
+// Does nothing unless that's still its home's latest request, and the application is undecided.
+pub fn mark_undelivered(edit db: State, key: LinkKey, round: Int, number: Int) {
+  saved = db.applications.get(key.0) else return
+  if saved.stage is not :submitted | :returned { return }
+  (found, reference) = asked_about(db, saved, key) else return
+  request = reference.request else return
+  if (request.round, request.number) != (round, number) { return }
+  marked = Reference { ..reference, is_undelivered: true }
+  db.references.put(found.key(key.0), Private(key.0, marked))
 }

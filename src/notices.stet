@@ -122,8 +122,12 @@ fn deliver_sparingly(mailer: Mailer, take message: smtp.Mail, key: Str) {
   rate.commit(take receipt)
 }
 
-pub fn deliver(mailer: Mailer, take message: smtp.Mail) {
-  with mail.Transport = mailer.relay { jobs.require_sent(mail.try_send("", message)) }
+fn deliver(mailer: Mailer, take message: smtp.Mail) {
+  jobs.require_sent(try_deliver(mailer, message))
+}
+
+pub fn try_deliver(mailer: Mailer, take message: smtp.Mail) -> error.Verdict<Text> {
+  with mail.Transport = mailer.relay { mail.try_send("", message) }
 }
 
 fn body(notice: Notice, recipient: Member, property: Str, link: Href) -> Text {

@@ -20,6 +20,7 @@ pub data Response { answer: Answer, at: Moment, is_by_phone: Bool }
 pub data Reference {
   request: Request? = none,
   response: Response? = none,
+  is_undelivered: Bool = false,     // Its mail was refused or given up.
   is_record_removed: Bool = false,  // The link that it ended stays ended.
 }
 

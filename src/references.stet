@@ -96,6 +96,7 @@ fn status_of(home: Home, current: Reference, is_waiting: Bool) -> Status {
   if not home.may_contact { return :no_permission }
   if current.response is some(response) { return answers.compare(home, response.answer) }
   if current.request is none { return :not_asked }
+  if current.is_undelivered { return :not_delivered }
   if is_waiting { :waiting } else { :no_answer }
 }
 

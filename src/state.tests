@@ -5,6 +5,7 @@ import time
 import ../share/answers { Answer, never_my_tenant, tenant }
 import ../share/corrections { Reply }
 import ../share/entries { Entry, explained, Explanation, home_at, lived, Question, Street }
+import ./access
 import ./application { Adult, Stage, Terms }
 import ./reference { Request, Response }
 import ./references { let_by }
@@ -642,6 +643,19 @@ test "only its agent removes a record, and the link that it ended stays ended" {
   expect broken_rule(before, "", db => write_request(edit db, 1, was: answered(false)))
     .contains("being asked")
   expect broken_rule(before, "rita", db => write_request(edit db, 2)) == ""
+}
+
+// The relay may take minutes to refuse a mail, and a scene's can't.
+test "a late refusal counts only against its own request, while the application is undecided" {
+  (stage, latest) = (each(Stage.submitted, Stage.returned, Stage.accepted), each(1, 2))
+  var before = with_permission(stage)
+  write_request(edit before, latest)
+  key = ("flat", "lee@example.com", "ann", 1)
+  expect broken_rule(before, "", db => access.mark_undelivered(edit db, key, 1, 1)) == ""
+  access.mark_undelivered(edit before, key, 1, 1)
+  is_undelivered = latest == 1 and stage != :accepted
+  expect before.references.get(("flat", "ann", 1, 1))
+    == Private("flat", Reference { request: request(latest), is_undelivered })
 }
 
 // ## What a start checks of the stored rows

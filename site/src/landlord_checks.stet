@@ -14,11 +14,11 @@ import ./entry_card { dates_between, dates_of, HomeDetails }
 import ./layout { DialogButtons }
 
 table tone(status: Status) -> Literal {
-  :confirmed                   => "success"
-  :differs or :no_answer       => "warning"
-  :denied                      => "danger"
-  :waiting                     => "primary"
-  :no_permission or :not_asked => ""
+  :confirmed                               => "success"
+  :differs or :no_answer or :not_delivered => "warning"
+  :denied                                  => "danger"
+  :waiting                                 => "primary"
+  :no_permission or :not_asked             => ""
 }
 
 // `id` is the application's, and `entry` is the home.
