@@ -117,7 +117,8 @@ Checking with landlords:
   the home is Not delivered. That lasts until she asks again, it's answered for, or it changes in a way
   that would set an answer aside, and it comes back if she removes her record. The request still counts,
   and nobody is mailed about it. A mail that's only delayed or held is Waiting, and one that's dropped
-  because its link has ended is No answer.
+  because its link has ended is No answer. Mail that an earlier release gave up in its last 30 days is Not
+  delivered too, unless the application is closed.
 - A link ends 14 days after she asked, or once the home is answered for or asked about again, the
   application closes, its adult is removed, or its email joins the household, even if that's undone.
   It's suspended while she's unavailable, and its 14 days run on. Either way it looks like a made-up one.

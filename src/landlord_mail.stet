@@ -6,6 +6,7 @@ import smtp
 import server/backend { Tx }
 import server/jobs
 import server/rules
+import server/store
 import ./access
 import ./account
 import ./mail_settings { Mailer }
@@ -70,6 +71,18 @@ fn send(mailer: Mailer, site_url: Href, job: jobs.Job<Letter>) -> Delivery {
 fn save(edit db: State, edit _tx: Tx, letter: Letter, delivery: Delivery) {
   if delivery is :lost {
     access.mark_undelivered(edit db, letter.key, letter.round, letter.number)
+  }
+}
+
+// A letter that the queue itself gave up never reached `save`, as was so for all that an earlier
+// release gave up. The queue keeps those for 30 days.
+pub fn mark_given_up() {
+  failed =
+    store.read_state(database.jobs(), queued => queued.stuck(Letters {}, most: Int.max_value()))
+  for job in failed.filter(it => it.is_given_up) {
+    database.change(rules.no_caller(), (db, tx) => {
+      if Letters {}.cancel(edit tx, job) { save(edit db, edit tx, job.value, :lost) }
+    })
   }
 }
 

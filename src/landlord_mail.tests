@@ -1,11 +1,14 @@
 // What an agent is shown of a landlord's mail that doesn't go through.
+import error
+import tasks
 import test_tabs { css }
+import server/saved_state
 import server/scenarios {
-  Behavior, PeerResponse, set_peer_behavior, checkpoint, kill, set_peer, start, wait,
+  Behavior, PeerResponse, set_peer_behavior, checkpoint, kill, run_command, set_peer, start, wait,
 }
 import ./correcting { replying, returning }
 import ./landlord { ask, codes_for, opens, sent_to_adults }
-import ./main { play }
+import ./main { play, play_with }
 import ./managing { removing }
 import ./opening { Household, invitee }
 import ./references { asking, findings, statuses, submit, submitted_with_owner }
@@ -149,5 +152,37 @@ test "a refusal is noticed even if the server crashes or its disk fails" {
     wait(1h)
     check = copy findings(household)[0].checks[0]
     expect check.status is :not_delivered and check.requests_left == 2
+  })
+}
+
+// Gives up Lee's letter and saves nothing about it, as an earlier release did.
+fn give_up_on_lee(_program: Str) -> u8 {
+  {
+    with saved_state.Store = database.open(state.store_options) {
+      _ = tasks.within(1m, () => Letters {}.run_calls(database, :exact, job => {
+        refusal = error.other("no")
+        fail if job.value.key.1 == "lee@example.com" { jobs.give_up(refusal) } else { refusal }
+      }))
+    }
+  } catch _ {
+    return 1
+  }
+
+  0
+}
+
+test "a mail that an earlier release gave up is Not delivered, and one that it was still trying comes" {
+  play_with(give_up_on_lee, () => {
+    (household, since) = (ready_to_ask(), checkpoint())
+    set_peer("smtp", :down)
+    for street in ["1300 Oak Lane", "2 Ash"] { household.rita.send(asking(household, street)) }
+    wait(1s)
+    kill()
+    expect run_command("", program: "earlier").exit_code == 0
+    set_peer("smtp", :ok)
+    start([])
+    wait(15m)
+    expect labels(household) == ["Not delivered", "Waiting"]
+    expect codes_for("lee", since).is_empty() and codes_for("max", since).size == 1
   })
 }

@@ -45,6 +45,7 @@ pub fn add(edit router: backend.Router) {
   router.background(() => account_mail.send_codes(database))
   router.background(() => account_mail.send_links(database))
   router.background(() => landlord_mail.send_queued())
+  router.background(() => landlord_mail.mark_given_up())
   router.background(() => notices.send_queued())
 }
 
