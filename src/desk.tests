@@ -4,7 +4,7 @@ import server/scenarios { StoredRow, TestClient, checkpoint, stored_rows, wait }
 import ../share/entries { Home, Street }
 import ./main { play }
 import ./opening { invitee, terms_for }
-import ./references { correct }
+import ./references { correct, submitted_with_owner }
 import ./reviewing { seen_by }
 import ./search { elm_and_dock, home_in, oak_lane, submitted_alone }
 
@@ -40,6 +40,19 @@ test "a landlord's name, phone or email finds the application" {
     tab = elm_and_dock().0.rita.open_tab("/")
     for search in ["nunez", "0100 555"] { expect found_by(tab, search) == elm_by_oak }
     expect found_by(tab, "LEE@example.com") == dock_by_oak + elm_by_oak
+  })
+}
+
+test "a caller's number or a pasted address finds the home" {
+  play(() => {
+    tab = submitted_with_owner().rita.open_tab("/")
+    for search in ["555-0100", "5550100", "(555) 0100", "1,300", "1300 Oak Lane, Salem"] {
+      expect found_by(tab, search) == ["4 Elm St", "Ann: 1300 Oak Lane"]
+    }
+
+    for search in ["555-0101", "1300555", "Oak Lane, Bend", "???"] {
+      expect found_by(tab, search).is_empty()
+    }
   })
 }
 
