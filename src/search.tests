@@ -1,7 +1,7 @@
 import calls { Edit, Seen }
 import server/scenarios { TestClient, anonymous, checkpoint, move_clock, wait }
 import ../share/answers { Answer, tenant }
-import ../share/entries { City, Entry, home_at, Street }
+import ../share/entries { City, Entry, home_at, Landlord, Street }
 import ./account { signed_in }
 import ./application { Adult }
 import ./correcting { resubmit, returning }
@@ -13,6 +13,7 @@ import ./opening { Household, invitee, open_for, terms_for }
 import ./people { id_of, invited }
 import ./references { change, let_by, recording, submit }
 import ./reviewing { seen_by }
+import ./spacing { elm }
 
 pub fn home_in(city: City, street: Street, first: Str, last: Str? = none) -> Home {
   Home { ..home_at(street, first, last), city }
@@ -184,4 +185,77 @@ test "the first three matches are listed in order, and the rest are counted" (
 
   expect not expected.is_empty() and found.listed == expected[..min(expected.size, 3)]
   expect found.listed.size + found.more == expected.size
+}
+
+// ## However it's punctuated
+
+// Whether a search that's typed in this way finds Ann's one home.
+fn is_found(home: Home, search: Text) -> Bool {
+  saved = elm()
+  history = History { entries: [Entry { id: 1, content: :home(home) }] }
+  statements: List<Statement> = [Statement { adult: saved.adults[0], history }]
+  latest = Submission { at: Moment.epoch(), period: saved.period(), statements }
+  found_in(saved, latest, Query { search }.search_words()) is not none
+}
+
+type Kind = letter | digit | mark | space
+
+table Glyph | text: Str | kind: Kind {
+  letter    | "q"       | :letter
+  kanji     | "旅"      | :letter
+  one       | "1"       | :digit
+  two       | "2"       | :digit
+  comma     | ","       | :mark
+  dash      | "–"       | :mark
+  plus      | "+"       | :mark
+  space     | " "       | :space
+}
+
+type Written = List<Glyph> where it.size <= 8
+type Typed = List<Glyph> where 1 <= it.size <= 4
+
+fn text_of(glyphs: [Glyph]) -> Text { glyphs.map(it => it.text).join("") }
+
+// Tries every part of the field against every way of leaving marks off the word's ends.
+fn is_in_field(word: [Glyph], field: [Glyph]) -> Bool {
+  is_only_marks = word.all(it => it.kind is :mark)
+  is_number = not is_only_marks and word.all(it => it.kind != :letter)
+  for start in 0..field.size {
+    for end in start + 1..=field.size {
+      part = field[start..end]
+      if part == word { return true }
+      if is_number
+          and part.filter(it => it.kind is :digit | :letter)
+            == word.filter(it => it.kind is :digit) {
+        return true
+      }
+
+      for before in 0..=word.size - part.size {
+        (left, right) = (word[..before], word[before + part.size..])
+        is_trimmed =
+          word[before..before + part.size] == part and (left + right).all(it => it.kind is :mark)
+        if is_trimmed and not is_only_marks { return true }
+      }
+    }
+  }
+
+  false
+}
+
+test "a word matches as it's typed, without the marks at its ends, or by its digits in one field" (
+  street: Written,
+  contact_line: Written,
+  searches: List<Typed>,
+) {
+  home = Home {
+    ..home_at(Street.of("x{text_of(street)}") else panic("that's short enough"), "2023-03"),
+    landlord: Landlord.of(text_of(contact_line)) else panic("that's short enough"),
+  }
+
+  for typed in searches {
+    word = typed.filter(it => it.kind != :space)
+    if word.is_empty() { continue }
+    expect is_found(home, text_of(word))
+      == (is_in_field(word, street) or is_in_field(word, contact_line))
+  }
 }
