@@ -152,8 +152,10 @@ Searching the agent's list:
 - Besides what its row says, an application is found by a home that has every word in its street, city,
   contact line, landlord's email or adult's name. Words match in any order, as parts of words, and
   ignoring case and accents. They don't add up across two homes, or across a home and the row.
-- A number in a home is matched as it's written, so "1,200" doesn't find 1200 Oak Lane. It does find
-  a property that's named so, since the table also tries a number without its separators.
+- In a home or its adult's name, a word also matches without the punctuation at its ends. A word of only
+  digits and punctuation also matches by its digits, ignoring any spaces and punctuation between the
+  digits of one field. Symbols such as + and < count as punctuation. A word with no letter or digit
+  matches only as it's typed.
 - Homes of any kind and dates are searched, with or without permission, and in closed applications too.
   Explanations, notes and landlords' comments aren't.
 - Only the homes that she can read are searched: those in the latest submission, of adults who haven't

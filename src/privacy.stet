@@ -2,7 +2,6 @@
 // in two worlds that differ only in such things. Nothing calls this code.
 part mutation_privacy
 
-import extra/data_table { Query }
 import server/backend { Now, User }
 import server/members { Members }
 import ./access
@@ -122,8 +121,7 @@ pub fn search_hides_the_rest(this: State, that: State, user: User, typed: Text) 
   proved require look_alike(this, that, user.id)
   claim result
 
-  (managed, words) =
-    (access.applications_of(this, user, :agent), Query { search: typed }.search_words())
+  (managed, words) = (access.applications_of(this, user, :agent), search.words_in(typed))
   prove identical(managed, access.applications_of(that, user, :agent))
   prove every saved in managed {
     identical(search.find(this, user, saved, words), search.find(that, user, saved, words))

@@ -1,5 +1,6 @@
 // An agent finds her applications by their adults' homes. The page searches the rest of her list.
 import text_search
+import unicode
 import extra/data_table { Query }
 import server/backend { User }
 import ../share/entries { Home }
@@ -8,6 +9,7 @@ import ./application { Application }
 import ./roles
 import ./state { State }
 import ./submission { Statement, Submission }
+import ./wording
 
 const max_listed = 3
 
@@ -15,6 +17,30 @@ pub data FoundHome { adult: Text, street: Text }
 
 // An application with a home that matches. `more` counts those that aren't listed.
 pub data Found { key id: Text, listed: List<FoundHome>, more: Int }
+
+// A word of a search, folded, with the other forms by which it matches. `bare` is without the
+// punctuation at its ends, and only a word of digits and punctuation has `digits`.
+pub data Word { typed: Text, bare: Text? = none, digits: Text? = none }
+
+pub fn words_in(search: Text) -> List<Word> { Query { search }.search_words().map(it => Word(it)) }
+
+fn Word.new(typed: Text) -> Word {
+  if not wording.has_words(typed) { return Word { typed } }
+  (bare, joined) = (unicode.trim_where(typed, is_punctuation), run_together(typed))
+  Word {
+    typed,
+    bare: if bare != typed { Text(bare) } else { none },
+    digits: if unicode.trim_where(joined, unicode.is_digit).is_empty() { joined } else { none },
+  }
+}
+
+// Symbols count too, for the + of a caller's number and the < > around a pasted email.
+fn is_punctuation(c: Char) -> Bool { unicode.is_punctuation_or_symbol(c) }
+
+// Without any spaces or punctuation.
+fn run_together(text: Str) -> Text {
+  unicode.split_where(text, c => c.is_space() or is_punctuation(c)).join("")
+}
 
 // This doesn't take `Staff`, since an open page would then ask again every 2 seconds.
 export query homes(user: User, db: State, search: Text) -> List<Found> {
@@ -24,16 +50,16 @@ export query homes(user: User, db: State, search: Text) -> List<Found> {
   }
 
   roles.check_at_least(user.role, :agent)
-  words = Query { search }.search_words()
+  words = words_in(search)
   if words.is_empty() { return [] }
   access.applications_of(db, user, :agent).filter_map(saved => find(db, user, saved, words))
 }
 
-pub fn find(db: State, user: User, saved: Application, words: [Text]) -> Found? {
+pub fn find(db: State, user: User, saved: Application, words: [Word]) -> Found? {
   found_in(saved, try access.submission_for(db, user, saved.id, saved.round), words)
 }
 
-fn found_in(saved: Application, latest: Submission, words: [Text]) -> Found? {
+fn found_in(saved: Application, latest: Submission, words: [Word]) -> Found? {
   // It's found just if an adult who is still on it has a home that matches.
   claim (result is not none) == any statement in latest.statements {
     is_applying(statement, saved) and has_match(statement, words)
@@ -57,7 +83,7 @@ fn found_in(saved: Application, latest: Submission, words: [Text]) -> Found? {
 }
 
 // The latest move in comes first. The sort is stable, so ties stay as they were entered.
-fn matching_homes(statement: Statement, words: [Text]) -> List<FoundHome> {
+fn matching_homes(statement: Statement, words: [Word]) -> List<FoundHome> {
   claim result.is_empty() != has_match(statement, words)
   claim every line in result { is_match_in(statement, line, words) }
 
@@ -69,17 +95,21 @@ fn matching_homes(statement: Statement, words: [Text]) -> List<FoundHome> {
     .map(home => FoundHome { adult: name, street: home.street })
 }
 
-// `words` are already folded.
-fn has_words(name: Str, home: Home, words: [Text]) -> Bool {
+fn has_words(name: Str, home: Home, words: [Word]) -> Bool {
   claim result == matches(name, home, words)
 
   address = if home.landlord_email is some(given) { "{given}" } else { "" }
   texts: [Str] = [name, home.street, home.city, home.landlord, address]
   folded = texts.map(text => text_search.fold(text))
-  words.all(word => folded.any(text => text.contains(word)))
+  joined = if words.any(it => it.digits is not none) { folded.map(run_together) } else { [] }
+  words.all(word => {
+    folded.any(text => text.contains(word.typed))
+      or (word.bare is some(bare) and folded.any(text => text.contains(bare)))
+      or (word.digits is some(digits) and joined.any(text => text.contains(digits)))
+  })
 }
 
-spec fn has_match(statement: Statement, words: [Text]) -> Bool {
+spec fn has_match(statement: Statement, words: [Word]) -> Bool {
   opaque
 
   any entry in statement.history.entries {
@@ -87,7 +117,7 @@ spec fn has_match(statement: Statement, words: [Text]) -> Bool {
   }
 }
 
-spec fn is_match_in(statement: Statement, line: FoundHome, words: [Text]) -> Bool {
+spec fn is_match_in(statement: Statement, line: FoundHome, words: [Word]) -> Bool {
   opaque
 
   line.adult == statement.adult.name and any entry in statement.history.entries {
@@ -95,7 +125,7 @@ spec fn is_match_in(statement: Statement, line: FoundHome, words: [Text]) -> Boo
   }
 }
 
-spec fn matches(name: Str, home: Home, words: [Text]) -> Bool {
+spec fn matches(name: Str, home: Home, words: [Word]) -> Bool {
   opaque
 
   every word in words {
@@ -107,7 +137,12 @@ spec fn matches(name: Str, home: Home, words: [Text]) -> Bool {
   }
 }
 
-spec fn is_in(word: Str, text: Str) -> Bool { text_search.fold(text).contains(word) }
+spec fn is_in(word: Word, text: Str) -> Bool {
+  folded = text_search.fold(text)
+  folded.contains(word.typed)
+    or (word.bare is some(bare) and folded.contains(bare))
+    or (word.digits is some(digits) and run_together(folded).contains(digits))
+}
 
 spec fn is_applying(statement: Statement, saved: Application) -> Bool {
   any adult in saved.adults {

@@ -133,15 +133,15 @@ test "nobody but its agent finds an application by its homes" with scenarios {
 
 // ## Against a plain model
 
-type Word = oak | bay | ann
+type Name = oak | bay | ann
 type Year = Int where 2020 <= it <= 2022
-data Lived { street: Word, city: Word, year: Year }
+data Lived { street: Name, city: Name, year: Year }
 
 test "the first three matches are listed in order, and the rest are counted" (
   anns: List<Lived>,
   bos: List<Lived>,
-  first: Word,
-  second: Word,
+  first: Name,
+  second: Name,
 ) {
   var statements = List<Statement>(), expected = List<FoundHome>()
   for (name, homes) in [("Bo", bos), ("Ann", anns)] {
@@ -178,7 +178,7 @@ test "the first three matches are listed in order, and the rest are counted" (
   }
 
   latest = Submission { at: now, period: saved.period(), statements }
-  found = found_in(saved, latest, [first.name, second.name]) else {
+  found = found_in(saved, latest, words_in("{first.name} {second.name}")) else {
     expect expected.is_empty()
     return
   }
@@ -195,7 +195,7 @@ fn is_found(home: Home, search: Text) -> Bool {
   history = History { entries: [Entry { id: 1, content: :home(home) }] }
   statements: List<Statement> = [Statement { adult: saved.adults[0], history }]
   latest = Submission { at: Moment.epoch(), period: saved.period(), statements }
-  found_in(saved, latest, Query { search }.search_words()) is not none
+  found_in(saved, latest, words_in(search)) is not none
 }
 
 type Kind = letter | digit | mark | space
@@ -258,4 +258,14 @@ test "a word matches as it's typed, without the marks at its ends, or by its dig
     expect is_found(home, text_of(word))
       == (is_in_field(word, street) or is_in_field(word, contact_line))
   }
+}
+
+test "a number or an email is found as a phone or a mail program shows it" {
+  home = Home { ..oak_lane(), landlord: "Lee, +1 (503) 555\u{a0}0100 ext. 7" }
+  for search in ["+15035550100", "503.555.0100,", "<lee@example.com>", "Ann: 1 Oak Lane", "+"] {
+    expect is_found(home, search)
+  }
+
+  // A letter parts two numbers, and a word's own punctuation still counts.
+  for search in ["01007", "o-ak", "oaklane", "l555"] { expect not is_found(home, search) }
 }
