@@ -35,7 +35,7 @@ pub view LandlordCheck(id: Text, part: SubmittedPart, entry: Entry, check: Check
   fn remove_record() {
     if await dialog.confirm(
       "Remove your record for {entry.title()}?",
-      detail: "It will no longer back any months. You can then ask or record again.",
+      detail: "It will no longer back any months. If it ended a link, that stays ended.",
       accept: "Remove record",
       is_destructive: true,
     ) {
