@@ -1,7 +1,7 @@
 // Each of these plays a scene twice, changing only a secret, and fails if any route then sends an
 // outsider something different.
 import calls { Edit, Seen }
-import server/scenarios { TestClient, anonymous }
+import server/scenarios { Behavior, TestClient, anonymous, set_peer_behavior, wait }
 import server/two_worlds
 import ../share/answers { never_my_tenant, tenant }
 import ../share/entries { home_at }
@@ -103,6 +103,24 @@ test "only the agent can tell that a landlord was asked, or that she has recorde
     _ = worlds.secretly(owner: rita, outsiders: [ann, bo, signed_in("admin"), anonymous()], () => {
       if is_by_phone { rita.post_call(record) } else { rita.post_call(request) }
     })
+  })
+}
+
+test "only the agent can tell that a landlord's mail was refused" with scenarios {
+  set_time_limit(5m)
+  two_worlds.run(play, worlds => {
+    household = submitted_renters()
+    Household { rita, ann, bo, .. } = household
+    refusing = Behavior { response: :status(550), path: "lee@example.com" }
+    set_peer_behavior("smtp", refusing, optional: true)
+    _ = worlds.secretly_either(
+      owner: rita,
+      outsiders: [ann, bo],
+      () => rita.post_call(asking(household, "1 Oak")),
+      () => rita.post_call(asking(household, "2 Ash")),
+    )
+
+    wait(5s)
   })
 }
 

@@ -114,14 +114,23 @@ def check_with_landlords(agent, id, parts):
         change = {"was": None, "now": answer}
         agent.call("references/record", id=id, email=email, seen=homes[email, check["entry_id"]], change=change)
 
+    # She takes one record back, and makes it again.
+    email, check = next(it for it in checks(agent, id) if (it[1]["response"] or {}).get("is_by_phone"))
+    recorded = {"entry_id": check["entry_id"], "response": check["response"]}
+    agent.call("references/remove_record", id=id, email=email, seen=recorded)
+    assert [it["status"] for _, it in checks(agent, id)].count("no_answer") == 1
+    agent.call("references/record", id=id, email=email, seen=homes[email, check["entry_id"]], change=change)
+
 
 def checks(agent, id):
     return [(it["email"], check) for it in agent.call("references/list", id=id) for check in it["checks"]]
 
 
-# The long search has 200 words, and every home has them all.
+# The long searches have 200 words, and every home has them all. Each email has a month such as 24205.
 def search_homes(agent, id):
-    for search in ["owner", " ".join("l" * size for size in range(1, 201))]:
+    long_words = " ".join("l" * size for size in range(1, 201))
+    long_numbers = " ".join(f"2{'-' * size}4," for size in range(1, 201))
+    for search in ["owner", long_words, long_numbers]:
         [found] = agent.call("search/homes", search=search)
         assert (found["id"], found["more"]) == (id, ADULTS * HOMES - 3)
         assert [home["adult"] for home in found["listed"]] == ["Adult 0"] * 3
