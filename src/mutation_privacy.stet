@@ -135,7 +135,9 @@ pub fn Worlds.return_entry(
   prove if here is :refused(_) { identical(@this.applications, old @this.applications) }
   there =
     outcome(() => correcting.return_entry(@user, edit @that, edit @that_tx, @id, email, seen, note))
+  prove if there is :refused(_) { identical(@that.applications, old @that.applications) }
   prove (here is :replied(_)) == (there is :replied(_))
+  prove identical(here, there)
   prove identical(@this.applications.row(@id)?.adults, @that.applications.row(@id)?.adults)
   prove identical(@this.applications.row(@id), @that.applications.row(@id))
   prove identical(@this.applications, @that.applications)

@@ -123,6 +123,31 @@ pub proof fn set_aside_for_good(adult: Adult, entry_id: EntryId, rounds: [Submis
         is_same_home(found.home, rounds[i].home_of(adult, entry_id))
       }
   }
+
+  if current_home(adult, entry_id, rounds) is some(latest) and latest.since <= count {
+    same_throughout(latest.home, adult, entry_id, rounds, count - 1)
+  }
+}
+
+proof fn same_throughout(
+  home: Home,
+  adult: Adult,
+  entry_id: EntryId,
+  rounds: [Submission],
+  first: Int,
+) {
+  require 0 <= first < rounds.size and rounds[rounds.size - 1].home_of(adult, entry_id) == home
+  require every i in first + 1..rounds.size {
+    is_carried_over(rounds[i - 1], rounds[i], adult, entry_id)
+  }
+
+  claim every i in first..rounds.size { is_same_home(home, rounds[i].home_of(adult, entry_id)) }
+
+  if first + 1 < rounds.size {
+    same_throughout(home, adult, entry_id, rounds, first + 1)
+    prove is_carried_over(rounds[first], rounds[first + 1], adult, entry_id)
+    prove is_same_home(home, rounds[first + 1].home_of(adult, entry_id))
+  }
 }
 
 // Their current homes, after those that a submission has changed or removed. There are none from

@@ -98,15 +98,26 @@ fn matching_homes(statement: Statement, words: [Word]) -> List<FoundHome> {
 fn has_words(name: Str, home: Home, words: [Word]) -> Bool {
   claim result == matches(name, home, words)
 
-  address = if home.landlord_email is some(given) { "{given}" } else { "" }
-  texts: [Str] = [name, home.street, home.city, home.landlord, address]
-  folded = texts.map(text => text_search.fold(text))
-  joined = if words.any(it => it.digits is not none) { folded.map(run_together) } else { [] }
-  words.all(word => {
-    folded.any(text => text.contains(word.typed))
-      or (word.bare is some(bare) and folded.any(text => text.contains(bare)))
-      or (word.digits is some(digits) and joined.any(text => text.contains(digits)))
-  })
+  has_number = words.any(word => word.digits is not none)
+  texts: [Str] = [name, home.street, home.city, home.landlord]
+  fields = texts.map(text => Field(text, has_number))
+  address = home.landlord_email.map(given => Field("{given}", has_number))
+  words.all(word => fields.any(field => field.has(word)) or address?.has(word) == true)
+}
+
+// A text, folded. Only a search that has a number needs it run together too.
+type Field { folded: Text, joined: Text? }
+
+fn Field.new(text: Str, has_number: Bool) -> Field {
+  folded = text_search.fold(text)
+  joined = if has_number { run_together(folded) } else { none }
+  Field { folded, joined }
+}
+
+fn Field.has(self, word: Word) -> Bool {
+  @folded.contains(word.typed)
+    or (word.bare is some(bare) and @folded.contains(bare))
+    or (word.digits is some(digits) and @joined?.contains(digits) == true)
 }
 
 spec fn has_match(statement: Statement, words: [Word]) -> Bool {

@@ -49,6 +49,7 @@ export mutation finish(user: User, edit db: State, edit tx: Tx, id: Text, seen: 
   }
 
   prove own.is_numbered() or not db.is_valid()
+  prove if db.is_valid() { db.answers_every_note(id, user.id) }
   prove if db.is_valid() { db.is_ready(id, user.id) }
   proof history.in_use_stays_ready(own, db.notes(id, saved.round, user.id), saved.required())
   access.save_history(edit db, user, id, own.in_use(saved.period()))
