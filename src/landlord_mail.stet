@@ -40,7 +40,7 @@ type Delivery = sent | unwanted | lost
 // The code is made here so that only its hash is ever saved. Each try has a new one.
 fn send(mailer: Mailer, site_url: Href, job: jobs.Job<Letter>) -> Delivery {
   letter = job.value
-  address = smtp.Address.parse_international(letter.key.1) else return :lost
+  address = smtp.Address.parse_international(letter.key.1) else return give_up("bad address")
   code = codec.hex(Random.bytes(32))
   hash = access.hash_of(code)
   agent = match database.change(
@@ -61,11 +61,16 @@ fn send(mailer: Mailer, site_url: Href, job: jobs.Job<Letter>) -> Delivery {
 
   jobs.require_sent(verdict) catch failure {
     if verdict is not :give_up(_, _) and not job.is_last_try { fail failure }
-    Log.line("gave up on a landlord's mail: {failure}")
-    return :lost
+    return give_up("{failure}")
   }
 
   :sent
+}
+
+// Unlike `jobs.give_up`, this ends the job with an answer for `save`.
+fn give_up(reason: LogLine) -> Delivery {
+  Log.line("gave up on a landlord's mail: {reason}")
+  :lost
 }
 
 fn save(edit db: State, edit _tx: Tx, letter: Letter, delivery: Delivery) {
