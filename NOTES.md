@@ -1,7 +1,10 @@
 # Notes
 
 ## Open questions about the spec
-None.
+- Not delivered lasts until the agent records an answer, but a home whose record is removed shows what
+  it did before. For now it's Not delivered again, since No answer would say that he had been reached.
+- An adult may have finished before the upgrade with only a space for an answer to a note. For now they
+  stay finished and can submit. Should their part be reopened?
 
 ## Rules that must always hold
 Who may see and do what:
@@ -96,7 +99,8 @@ What happens to an application:
   or a note in it. A reminder also renews an invitation that hasn't been used, and ends the old link.
   But only an admin renews the invitation of an agent or an admin, under People. So their mail tells
   them to use the invitation that they have or ask an admin for another, and promises no second email.
-- A mail that has had to wait is dropped if what it asks for is no longer needed.
+- A mail that has had to wait is dropped if what it asks for is no longer needed, and is given up after
+  three days of failing.
 - In one round, an adult is mailed that everyone has finished at most three times, and then once an
   hour. A restart begins that count again.
 
@@ -143,9 +147,9 @@ Checking with landlords:
   that are set aside, by phone or not, and those of them that were "Never my tenant". If there's such a
   denial, it never says "Every rented home is confirmed".
 - Links and answers follow their home into later rounds, where its dates are compared afresh. A
-  submission that removes the home, or changes its street, city, kind, contact line, email or permission,
-  ends its link and sets its answer aside for good. She still sees that, with the home as it was last
-  submitted before the change.
+  submission that removes the home, or changes its street, city, kind, contact line, email or permission
+  by more than spaces, ends its link and sets its answer aside for good. She still sees that, with the
+  home as it was last submitted before the change.
 - Removing an adult hides their answers, including those set aside, even if they're added again.
 
 Searching the agent's list:

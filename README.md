@@ -27,16 +27,17 @@ The proofs are about calls that return. They trust Stet's store, and its sign-in
 
 **Landlords.** These too hold for every mutation and job, and are checked on every write (src/reference_rules.stet):
 - No request, link or answer is saved unless the application is submitted or returned, the adult is still on it, and their latest submission gives permission for that home. A link is only for the email that it gives.
-- Only the agent asks or records. She can't ask about a home that's answered, or more than three times in a round. Finding the home's earlier requests and its answer is only tested.
+- Only the agent asks, records or removes a record. She can't ask about a home that's answered, or more than three times in a round. Finding the home's earlier requests and its answer is only tested.
 - No link is made to an adult's address, and adding an adult removes the links to theirs.
 - A landlord's answer is saved only within 14 days of a request, while the agent is available. It's never changed or removed.
+- Once a home is answered for, even by a record that she then removes, no landlord's answer is saved for it until she asks again.
 
 These are proved of the functions that do the work (share/answers.stet, src/reference.stet and src/landlord.stet):
 - An answer is Denied, Confirmed or Differs just as NOTES.md says. A backed month counts once, and only if a home and the answer that's paired with it both cover it.
-- Once a submission removes a home or changes more than its dates, it counts as a different home, even if it's changed back. That's what sets its answer aside for good. That each home is then shown with the right answer is only tested.
-- A link opens only by its code, within 14 days, while the agent is available and the latest submission gives permission and that address. It shows just the agent's name, the adult's name, and that home's street and city. That answering takes the code too is only tested, and so is that a link ends once its home is answered for, is asked about again or counts as a different home.
+- Once a submission removes a home or changes more than its dates and its spaces, it counts as a different home, even if it's changed back. That's what sets its answer aside for good. In a submission that an earlier release saved, spaces do that too. It's only tested that a new submission isn't taken for one of those, which edits are just of spaces (src/spacing.tests), and that each home is then shown with the right answer.
+- A link opens only by its code, within 14 days, while the agent is available and the latest submission gives permission and that address. It shows just the agent's name, the adult's name, and that home's street and city. That answering takes the code too is only tested, and so is that a link ends, for good, once its home is answered for, is asked about again or counts as a different home.
 
-**Finishing.** Whoever has finished has explained every month, and has changed, removed or replied to each entry that was returned to them. An explanation that's no longer needed counts as removed, and any edit since the submission counts as a change, even one from before the note was written. Every mutation is proved to keep that true (src/validity.stet). It isn't checked on every write, but a new release checks the saved rows, and won't start on any that break it.
+**Finishing.** Whoever has finished has explained every month, and has changed, removed or replied to each entry that was returned to them. An explanation that's no longer needed counts as removed, and any edit since the submission counts as a change, even one from before the note was written. Every mutation is proved to keep that true (src/validity.stet). It isn't checked on every write, but a new release checks the saved rows, and won't start on any that break it. That rule takes a space for an edit, since earlier releases did. A second, which is proved for every mutation and checked on every write, says that nobody now finishes with only spaces for an answer. Telling which edits are just of spaces is only tested.
 
 **Months** (share/):
 - A home covers the months from moving in to moving out, both included. An explanation covers just its own months, and only for the homes that it names.
@@ -47,7 +48,7 @@ These are proved of the functions that do the work (share/answers.stet, src/refe
 **Searching** (src/search.stet):
 - A search of homes finds only the agent's own applications.
 - A submission matches just if an adult who is still on it has one home with every word in its street, city, contact line or landlord's email, or in that adult's name. One to three homes are listed, and each of them matches.
-- It's only tested that all of her applications are searched, each by its latest submission. So are the homes' order and the count in "and 2 more". Splitting the words, and ignoring case and accents, are left to Stet's libraries.
+- It's only tested that all of her applications are searched, each by its latest submission. So are the homes' order and the count in "and 2 more". A word is proved to match as it's typed, by its bare form or by its digits, but taking the punctuation out of a word or a field is only tested. Splitting the words, and ignoring case and accents, are left to Stet's libraries.
 
 **Fair requests work.**
 - While their part is open, an adult can explain any gap or overlap that's left, in any text that has a letter or a digit. A new home or explanation is saved as it was sent.
@@ -56,8 +57,8 @@ These are proved of the functions that do the work (share/answers.stet, src/refe
 - An adult is sent the entries that would be submitted for them. The agent is sent those of the latest submission, less any adult who has been removed since. That this holds if she adds them again is only tested.
 - She can accept only the submission that she read, and a reply is saved only under a note with the words that its adult read.
 
-**Privacy.** Nobody else can read an adult's draft, not even the agent. Only an application's agent can read its submissions, and what its landlords were asked or have answered. A note is read only by her and the adult that it's for.
-- No reply or refusal depends on anything of that kind that its caller can't read, or on whether it exists. That's proved for the six queries about applications (src/privacy.stet) and for 16 mutations (src/mutation_privacy.stet). A new export needs a proof of its own, and test/privacy_proofs.py fails if no proof calls it.
+**Privacy.** Nobody else can read an adult's draft, not even the agent. Only an application's agent can read its submissions, and what its landlords were asked or have answered, or that their mail wasn't delivered. A note is read only by her and the adult that it's for.
+- No reply or refusal depends on anything of that kind that its caller can't read, or on whether it exists. That's proved for the six queries about applications (src/privacy.stet) and for 17 mutations (src/mutation_privacy.stet). A new export needs a proof of its own, and test/privacy_proofs.py fails if no proof calls it.
 - Whoever has a link's code is taken for its landlord. What he's sent, as he opens his link or answers, doesn't depend on any draft or note. It's only tested that other homes and housemates don't affect whether his link opens, unless an adult has his address.
 - For the other three mutations, which open an application, add an adult and send a reminder, the compiler checks that they never look inside a private row. It also checks that only seven functions anywhere can (src/main.stet). That check leaves out landlords' links, which adding an adult can remove, and the other two don't touch.
 - A stranger who asks for an application's screen is refused. The lookup that such calls share answers just as if there were no such application.
@@ -70,11 +71,14 @@ These are proved of the functions that do the work (share/answers.stet, src/refe
 ## What's only tested
 - What the privacy proofs leave out, apart from timing. src/access.tests has strangers try each export, and src/privacy.tests plays scenes twice with different secrets. Both print the few calls that they can't make up arguments for.
 - That the other fair requests are accepted and do what was asked, the limit of 12 adults, and that no move is in the future.
-- Which notes and changes each side is shown. Comparing two lists of entries is proved to miss no change, but picking the two is only tested, and so is marking an adult who is added again as a newcomer (src/rounds.tests).
+- Which notes and changes each side is shown. Comparing two lists of entries is proved to miss no change but of spaces. Picking the two is only tested, and so is marking an adult who is added again as a newcomer (src/rounds.tests).
 - That the page asks the same questions as the server, and all that it shows. That includes the notice that an agent isn't available, and that "I've finished" is for the property and the adults that are on the screen.
 - That a search still finds what a row itself says, lists no application twice, and lists homes only on a row that nothing else found. So is that it changes nothing and mails nobody (src/desk.tests).
 - That asking for fewer years, or saving with no change, reopens nobody.
 - That a fair request, answer or record is accepted, and that an answer's dates and comment follow the rules. So is which status and which answer each home is shown with, what's listed as set aside or hidden, and that asking again ends the earlier link (src/references.tests, src/reference.tests and src/landlord.tests).
+- What the Accept dialog says of landlords (src/decision.tests and site/src/decision.tests).
+- That a removed record leaves its home as it was, and that removing is refused if the record has changed (src/checking.tests and src/references.tests).
+- That a home is Not delivered just if its latest mail was refused or given up (src/landlord_mail.tests).
 - That a link which has ended or is suspended looks like a made-up one, and that only its code's hash is saved.
 - The mail and the accounts. That includes that a landlord's mail goes only to a link that's still open, and names only the agent.
 - That the largest household goes through on the built server, with all of its landlords and a search of its homes (test/largest_household.py, which needs Python 3.9).
