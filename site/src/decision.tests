@@ -49,7 +49,13 @@ test "the dialog counts all that's amiss on her screen, and only then says that 
 
   // One answer that's a denial needs no second number.
   counts = [unconfirmed, set_aside.size, if set_aside.size == 1 { 0 } else { denials }]
-  expect told.words().list().filter_map(word => word.to_int()) == counts.filter(it => it > 0)
+  numbers = told.words().list().filter(word => word[0].is_digit()).map(word => Text(word))
+  expect numbers == counts.filter(it => it > 0).map(it => it.with_commas())
+}
+
+test "a count over 999 has its comma" {
+  unasked = findings_for(Shown { statuses: List.filled(1_000, Status.not_asked), set_aside: [] })
+  expect landlords_summary([unasked]) == "1,000 rented homes aren't confirmed. "
 }
 
 test "denials are counted among all the adults' answers that were set aside" {
