@@ -8,7 +8,12 @@ A household's rental application. An agent opens it and says how many years of a
 
 Sign in as that admin, who is also an agent, and open an application. Each adult is mailed a link to choose a password, and `stet run` prints the mail. A built server needs the mail settings below, or SMTP=log to print it. Invite other agents under People. Admins can demote or disable each other. `--watch` and the tests need Node 22.15 or later, and some tests need Chromium.
 
-NOTES.md has the rules and the open questions. Start reading at share/coverage.stet, which decides what's accounted for, and then src/state.stet and src/access.stet. For landlords, start at src/reference.stet, and for searching at src/search.stet. The page is in site/.
+NOTES.md has the rules. Start reading at share/coverage.stet, which decides what's accounted for, and then src/state.stet and src/access.stet. For landlords, start at src/reference.stet, and for searching at src/search.stet. The page is in site/.
+
+## Limits
+- Nobody signs up. An admin invites agents, and an adult is invited when an agent adds them.
+- An application asks for 1 to 10 years, from 1 to 12 adults. An adult may enter up to 100 homes.
+- An agent can ask about a home three times for each submission, and a landlord's link lasts 14 days.
 
 ## What's proved
 The proofs are about calls that return. They trust Stet's store, and its sign-in to say who is calling.
