@@ -4,7 +4,7 @@ import server/scenarios { TestClient, anonymous, checkpoint, wait }
 import server/two_worlds
 import ../share/answers { Answer, tenant }
 import ../share/entries { home_at, Remark, Street }
-import ./account { joined, signed_in }
+import ./account { signed_in }
 import ./correcting { replying, resubmit, returning }
 import ./landlord { answer_by_link, codes_for }
 import ./main { play }
@@ -19,8 +19,7 @@ import ./submitting { finish_at }
 import ./search
 
 // This fails if a user can see or change what's another's, or use what's only for staff. It finds
-// each export by itself, so keep it when you replace the example. If the app is meant to share
-// something, list that here.
+// each export by itself, and the list has what's meant to be shared.
 test "each route keeps users apart" with scenarios {
   set_time_limit(5m)
   access_test.run(play, set_up_users, [
@@ -59,7 +58,7 @@ const not_for_applicants = """
 // prints a line to add here, and a release waits for that.
 fn set_up_users(name: Str) -> Customer {
   ((agent, _), signed_out, admin) =
-    (invited(name, :agent), joined("old-{name}"), signed_in("admin"))
+    (invited(name, :agent), invited("old-{name}").0, signed_in("admin"))
   expect signed_out.post("/_calls/sign_out", "").status() == 204
   (id, adults) = open_for(agent, ["adult-{name}", "left-{name}"], terms: terms_for("Flat {name}"))
   fill_in(adults[0], id, name)

@@ -1,11 +1,11 @@
 // Scenes run the real main on a simulated network, disk and clock.
 import server/scenarios
-import ./account { joined }  // so that stet eval has it
+import ./people { invited }  // so that stet eval has it
 
 // Starts the server and runs a scene.
 pub fn play(scene: fn()) { play_with(scenarios.no_other_programs, scene) }
 
-// Put any settings that the server needs here, as in "LIMIT=5".
+// The same, for a scene that also runs another program on the server's data.
 pub fn play_with(other_programs: concurrent fn(Str) -> u8, scene: fn()) {
   settings: [Str] = [
     "ADMIN_EMAIL=admin@example.com",

@@ -4,7 +4,7 @@ import calls
 
 pub type Role = applicant | agent | admin
 
-// The gap is for roles that you add later, since a saved rank can't change its meaning.
+// A saved rank can't change its meaning, so these numbers have to stay.
 pub table Role.rank(self) -> Int {
   :applicant => 0
   :agent     => 1

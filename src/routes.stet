@@ -19,7 +19,6 @@ import ./search
 import ./state { database }
 import ./submitting
 
-// To keep one user from filling the server, add `calls_per_tenant` (`stet doc OVERLOAD`).
 pub fn config() -> http.Config {
   http.Config {
     logged_params: ["id"],  // The log shows each mutation's id, so it mustn't be a secret.
@@ -42,7 +41,6 @@ pub fn add(edit router: backend.Router) {
   search.add_routes(edit router)
   submitting.add_routes(edit router)
   backend.add_sign_out(edit router, database)
-  router.background(() => account_mail.send_codes(database))
   router.background(() => account_mail.send_links(database))
   router.background(() => landlord_mail.send_queued())
   router.background(() => landlord_mail.mark_given_up())

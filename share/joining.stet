@@ -1,2 +1,0 @@
-// Nobody creates their own account. An admin invites agents, and agents invite applicants.
-pub const anyone_may_join = false
