@@ -1,19 +1,4 @@
-import ./entries { home_at }
-import ./months { entered_as, span_of }
-
-// For other tests too. With no `last`, they're still there.
-pub fn tenant(first: Str, last: Str? = none) -> Answer {
-  Answer {
-    tenancy: Tenancy {
-      moved_in: entered_as(first),
-      moved_out: last.map(text => entered_as(text)),
-      on_time: :mostly,
-      rent_again: :yes,
-    },
-  }
-}
-
-pub fn never_my_tenant() -> Answer { Answer { tenancy: none } }
+import ./samples { home_at, never_my_tenant, span_of, tenant }
 
 fn past_home() -> Home { home_at("1 Oak", "2023-01", "2026-06") }
 fn current_home() -> Home { home_at("2 Ash", "2026-05") }

@@ -1,5 +1,4 @@
-import ./entries { explained, lived }
-import ./months { span_of }
+import ./samples { explained, lived, span_of }
 
 fn year() -> Span { span_of("2025-01", "2025-12") }
 

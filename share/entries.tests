@@ -1,23 +1,4 @@
-import ./months { entered_as, span_of }
-
-// For other tests too. With no `last`, they still live there.
-pub fn home_at(street: Street, first: Str, last: Str? = none) -> Home {
-  Home {
-    street,
-    city: "Springfield",
-    moved_in: entered_as(first),
-    moved_out: last.map(text => entered_as(text)),
-  }
-}
-
-pub fn lived(id: EntryId, first: Str, last: Str? = none) -> Entry {
-  Entry { id, content: :home(home_at("Home {id}", first, last)) }
-}
-
-pub fn explained(id: EntryId, first: Str, last: Str, home_ids: List<EntryId> = []) -> Entry {
-  question = Question { span: span_of(first, last), home_ids }
-  Entry { id, content: :explanation(Explanation { question, text: "There's a reason." }) }
-}
+import ./samples { explained, lived, span_of }
 
 fn months_housed(entry: Entry) -> List<Text> {
   year = span_of("2025-01", "2025-12").months()

@@ -1,3 +1,5 @@
+import ./samples { span_of }
+
 fn label_at(text: Str) -> Text {
   month_label(month_at(time.parse(text) else panic("not a time")))
 }
@@ -17,14 +19,4 @@ expect span_of("2025-12", "2027-02").by_year().map(part => part.size()) == [1, 1
 
 test "a month that's entered reads back the same" (entered: CalendarMonth) {
   expect calendar_month(entered.month()) == entered
-}
-
-// For other tests, which write a month as "2025-03".
-pub fn entered_as(text: Str) -> CalendarMonth {
-  parsed = time.YearMonth.parse(text) else panic("not a month")
-  CalendarMonth { name: MonthName.all[parsed.month - 1], year: Int(parsed.year) }
-}
-
-pub fn span_of(first: Str, last: Str) -> Span {
-  Span { first: entered_as(first).month(), last: entered_as(last).month() }
 }

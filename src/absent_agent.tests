@@ -1,15 +1,16 @@
 // What a household sees and can do while its agent is disabled, or is no longer an agent.
 import test_tabs { BrowserTab, css }
 import server/scenarios { anonymous, becomes_true, checkpoint, wait }
-import ./account { signed_in }
+import ./account
 import ./applications
+import ./helpers/accounts { id_of, signed_in, subjects_for }
+import ./helpers/steps { finish_at, finishing, invitee, seen_by, terms_for }
 import ./main { play }
-import ./notices { subjects_for }
-import ./opening { invitee, open_elm_street, terms_for }
-import ./people { id_of }
-import ./reviewing { seen_by }
+import ./opening { open_elm_street }
+import ./people
+import ./reviewing
 import ./roles { Role }
-import ./submitting { finish_at, finishing }
+import ./submitting
 
 with scenarios, test_tabs
 

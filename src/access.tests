@@ -2,21 +2,25 @@ import calls { Edit, Seen }
 import server/access_test { Customer }
 import server/scenarios { TestClient, anonymous, checkpoint, wait }
 import server/two_worlds
-import ../share/answers { Answer, tenant }
-import ../share/entries { home_at, Remark, Street }
-import ./account { signed_in }
-import ./correcting { replying, resubmit, returning }
+import ../share/answers { Answer }
+import ../share/entries { Remark, Street }
+import ../share/samples { home_at, tenant }
+import ./helpers/accounts { id_of, invited, signed_in }
+import ./helpers/steps {
+  entries_of, finish_at, invitee, open_for, questions_for, removing, replying, resubmit, returning,
+  seen_by, terms_for,
+}
 import ./landlord { answer_by_link, codes_for }
 import ./main { play }
-import ./managing { removing }
-import ./my_part { entries_of, questions_for }
-import ./opening { invitee, open_for, terms_for }
-import ./people { id_of, invited }
+import ./my_part
+import ./opening
+import ./people
 import ./references { let_by, Recorded }
-import ./reviewing { seen_by }
+import ./reviewing
 import ./roles { Role }
-import ./submitting { finish_at }
 import ./search
+import ./submitting
+import ./managing
 
 // This fails if a user can see or change what's another's, or use what's only for staff. It finds
 // each export by itself, and the list has what's meant to be shared.

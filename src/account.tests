@@ -1,33 +1,8 @@
-import test_tabs { BrowserTab, open_tab }
-import server/scenarios {
-  Checkpoint, OutgoingCall, TestClient, anonymous, as_user, becomes_true, checkpoint, last_as_reply,
-}
+import test_tabs { open_tab }
+import server/scenarios { anonymous }
+import ./helpers/accounts { invited, signed_in }
+import ./helpers/forms { sign_in_by_form }
 import ./main { play }
-import ./people { invited }
-
-// Returns the code in their newest link to choose a password.
-pub fn mailed_code(name: Str, since: Checkpoint) -> Text {
-  expect becomes_true(20s, () => not mail_with_codes(name, since).is_empty())
-  line = copy last_as_reply(mail_with_codes(name, since)).body.lines()[0]
-  Text(line.cut('#').1 else panic("that mail starts with its link"))
-}
-
-fn mail_with_codes(name: Str, since: Checkpoint) -> List<OutgoingCall> {
-  to_them = since.outgoing_calls("MAIL {name.lower_ascii()}@example.com")
-  to_them.filter(sent => sent.contains("/reset#"))
-}
-
-// The settings in `play` add an admin, who is `signed_in("admin")`.
-pub fn signed_in(name: Str) -> TestClient {
-  signing_in = Server.account.sign_in("{name}@example.com", "a-password")
-  as_user(name).with_login(anonymous().post_call(signing_in))
-}
-
-pub fn sign_in_by_form(tab: BrowserTab, name: Str, password: Str) {
-  tab.type("Email", "{name}@example.com")
-  tab.type("Password", password)
-  tab.click("Sign in")
-}
 
 test "signing in takes the right password, which its owner can change" with scenarios, test_tabs {
   play(() => {

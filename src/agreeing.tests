@@ -3,16 +3,18 @@ import calls { Edit }
 import tasks
 import test_tabs { BrowserTab, css }
 import server/scenarios { TestClient, becomes_true, checkpoint, wait }
-import ../share/entries { home_at }
+import ../share/samples { home_at }
 import ./application { Terms }
-import ./correcting { replying, resubmit, returning }
+import ./helpers/accounts { subjects_for }
+import ./helpers/steps {
+  entries_of, finish_at, finishing, invitee, parts_for, removing, replying, resubmit, returning,
+}
 import ./main { play }
-import ./managing { removing }
-import ./my_part { entries_of }
-import ./notices { subjects_for }
-import ./opening { elm_street, Household, invitee, Invitee, open_elm_street }
-import ./reviewing { parts_for, submitted_household }
-import ./submitting { finish_at, finishing }
+import ./managing
+import ./my_part
+import ./opening { elm_street, Household, Invitee, open_elm_street }
+import ./reviewing { submitted_household }
+import ./submitting
 
 with scenarios, test_tabs
 

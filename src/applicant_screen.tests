@@ -2,14 +2,16 @@
 import calls { Edit }
 import test_tabs { BrowserTab, css }
 import server/scenarios { becomes_true, wait }
-import ../share/entries { Home, home_at }
+import ../share/entries { Home }
+import ../share/samples { home_at }
 import ./application { Stage }
-import ./correcting { replying, resubmit, returning }
+import ./helpers/forms { type_month }
+import ./helpers/steps { entries_of, finish_at, replying, resubmit, returning, seen_by, stage_for }
 import ./main { play }
-import ./my_part { entries_of }
+import ./my_part
 import ./opening { Household, new_household }
-import ./reviewing { seen_by, submitted_household }
-import ./submitting { finish_at, finished_household, stage_for }
+import ./reviewing { submitted_household }
+import ./submitting { finished_household }
 
 with scenarios, test_tabs
 
@@ -21,12 +23,6 @@ fn type_home(tab: BrowserTab, street: Str, moved_in: Str, moved_out: Str? = none
   type_month(tab, "moved in", moved_in)
   if tab.is_checked("I still live here") != (moved_out is none) { tab.click("I still live here") }
   if moved_out is some(month) { type_month(tab, "moved out", month) }
-}
-
-pub fn type_month(tab: BrowserTab, label: Str, month: Str) {
-  (name, year) = month.cut(' ')
-  tab.type("Month {label}", name)
-  tab.type("Year {label}", year else "")
 }
 
 fn add_home(tab: BrowserTab, street: Str, moved_in: Str, moved_out: Str? = none) {

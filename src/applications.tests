@@ -1,10 +1,10 @@
 import test_tabs { css }
 import server/scenarios { wait }
+import ./helpers/accounts { invited }
+import ./helpers/steps { finish_at, invitee, terms_for }
 import ./main { play }
-import ./opening { Household, invitee, new_household, terms_for }
-import ./people { invited }
+import ./opening { Household, new_household }
 import ./reviewing { submitted_household }
-import ./submitting { finish_at }
 
 test "an agent opens an application from her empty list" with scenarios, test_tabs {
   play(() => {

@@ -1,12 +1,13 @@
 // How the timelines are laid out. These run in Chromium.
 import test_tabs { BrowserTab, css }
 import server/scenarios { move_clock }
-import ../share/entries { Home, home_at }
+import ../share/entries { Home }
+import ../share/samples { home_at }
 import ./application { Terms }
+import ./helpers/accounts { invited }
+import ./helpers/steps { open_for }
 import ./main { play }
 import ./my_part
-import ./opening { open_for }
-import ./people { invited }
 import ./references { ash, change, renters, submit }
 
 with scenarios, test_tabs

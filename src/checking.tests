@@ -1,10 +1,12 @@
 // Checks one home with its landlord, by steps that are drawn at random. After each, what the agent
 // is shown and which links open have to agree with a plain model.
 import server/scenarios { move_clock, set_peer, wait }
-import ../share/answers { Answer, never_my_tenant, Status, tenant }
+import ../share/answers { Answer, Status }
 import ../share/entries { Home, Landlord }
-import ./account { signed_in }
-import ./correcting { replying }
+import ../share/samples { never_my_tenant, tenant }
+import ./correcting
+import ./helpers/accounts { signed_in }
+import ./helpers/steps { replying }
 import ./landlord { answer_by_link, ask, opens }
 import ./main { play }
 import ./opening { Household }

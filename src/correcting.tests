@@ -1,28 +1,16 @@
-import calls { Edit, ExportCall }
+import calls { Edit }
 import tasks
 import server/scenarios { TestClient }
-import ../share/entries { home_at }
+import ../share/samples { home_at }
+import ./helpers/steps {
+  entries_of, finish_at, finishing, parts_for, questions_for, replying, resubmit, returning,
+  seen_by, stage_for,
+}
 import ./main { play }
-import ./my_part { entries_of, questions_for }
+import ./my_part
 import ./opening { Household, open_elm_street }
-import ./reviewing { parts_for, seen_by, submitted_household }
-import ./submitting { finish_at, finished_household, finishing, stage_for }
-
-// The call that returns the first adult's first entry.
-pub fn returning(agent: TestClient, id: Str, note: Remark = "Which number?") -> ExportCall<()> {
-  part = copy parts_for(agent, id)[0]
-  Server.correcting.return_entry(id, part.email, Seen.of(part.entries[0]), note)
-}
-
-// The call that replies to the adult's first note.
-pub fn replying(adult: TestClient, id: Str, text: Remark) -> ExportCall<()> {
-  Server.correcting.reply(id, Seen.of(adult.send(Server.my_part.get(id)).returned[0]), text)
-}
-
-pub fn resubmit(adult: TestClient, id: Str) {
-  adult.send(finishing(adult, id))
-  adult.send(Server.submitting.submit(id))
-}
+import ./reviewing { submitted_household }
+import ./submitting { finished_household }
 
 test "a returned entry reopens only its adult's part, until they correct it" with scenarios {
   play(() => {

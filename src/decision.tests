@@ -2,14 +2,14 @@
 import calls { Seen }
 import test_tabs { css }
 import server/scenarios
-import ../share/answers { never_my_tenant, tenant }
 import ../share/entries { Home }
-import ./correcting { returning }
+import ../share/samples { never_my_tenant, tenant }
+import ./helpers/steps { entries_of, invitee, removing, returning }
 import ./landlord { answer_by_link, ask }
 import ./main { play }
-import ./managing { removing }
-import ./my_part { entries_of }
-import ./opening { Household, invitee }
+import ./managing
+import ./my_part
+import ./opening { Household }
 import ./references { ash_in_bend, change, correct, lane, let_by, submit, submitted_with_owner }
 
 with scenarios, test_tabs

@@ -2,10 +2,11 @@
 import test_tabs { BrowserTab, css }
 import server/scenarios { StoredRow, TestClient, checkpoint, stored_rows, wait }
 import ../share/entries { Home, Street }
+import ./helpers/steps { invitee, seen_by, terms_for }
 import ./main { play }
-import ./opening { invitee, terms_for }
+import ./opening
 import ./references { correct, submitted_with_owner }
-import ./reviewing { seen_by }
+import ./reviewing
 import ./search { elm_and_dock, home_in, oak_lane, submitted_alone }
 
 with scenarios, test_tabs

@@ -1,5 +1,4 @@
-import ../share/entries { home_at }
-import ../share/months { span_of }
+import ../share/samples { home_at, span_of }
 
 test "someone with the most homes allowed can still explain them" {
   var own = History {}

@@ -1,22 +1,23 @@
 import tasks
 import server/scenarios {
-  Checkpoint, anonymous, becomes_true, checkpoint, kill, start, set_peer, stored_rows, wait,
+  Checkpoint, anonymous, becomes_true, checkpoint, kill, set_peer, start, stored_rows, wait,
 }
-import ../share/answers { never_my_tenant, Status, tenant }
+import ../share/answers { Status }
 import ../share/entries { Home }
-import ./account { signed_in }
-import ./correcting { returning }
+import ../share/samples { never_my_tenant, tenant }
+import ./applications
+import ./helpers/accounts { id_of, signed_in }
+import ./helpers/steps { invitee, removing, returning, seen_by }
 import ./main { play }
-import ./managing { removing }
+import ./managing
 import ./my_part
-import ./opening { Household, invitee }
-import ./people { id_of }
+import ./opening { Household }
+import ./people
 import ./references {
   ash, asking, change, correct, findings, let_by, oak, recording, removing_record, renters,
   statuses, submit, submitted_renters,
 }
-import ./reviewing { seen_by }
-import ./applications
+import ./reviewing
 
 with scenarios
 

@@ -1,11 +1,11 @@
 // Scenes of an agent checking homes with their landlords, through the page.
 import test_tabs { BrowserTab, css }
 import server/scenarios { becomes_true, checkpoint, wait }
-import ../share/answers { Answer, never_my_tenant, tenant }
+import ../share/answers { Answer }
 import ../share/entries { Home }
-import ./applicant_screen { type_month }
+import ../share/samples { never_my_tenant, tenant }
+import ./helpers/forms { type_month, type_tenancy }
 import ./landlord { answer_by_link, ask, codes_for, opens }
-import ./landlord_screen { type_tenancy }
 import ./main { play }
 import ./references {
   ash, change, correct, let_by, oak, recording, renters, submit, submitted_renters,

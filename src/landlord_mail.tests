@@ -4,15 +4,15 @@ import tasks
 import test_tabs { css }
 import server/saved_state
 import server/scenarios {
-  Behavior, PeerResponse, set_peer_behavior, checkpoint, kill, run_command, set_peer, start, wait,
+  Behavior, PeerResponse, checkpoint, kill, run_command, set_peer, set_peer_behavior, start, wait,
 }
-import ./correcting { replying, returning }
+import ./helpers/steps { invitee, removing, replying, returning, seen_by }
 import ./landlord { ask, codes_for, opens, sent_to_adults }
 import ./main { play, play_with }
-import ./managing { removing }
-import ./opening { Household, invitee }
+import ./managing
+import ./opening { Household }
 import ./references { asking, findings, statuses, submit, submitted_with_owner }
-import ./reviewing { seen_by }
+import ./reviewing
 
 with scenarios, test_tabs
 

@@ -1,27 +1,16 @@
 // Scenes of a landlord answering, through the page.
-import test_tabs { BrowserTab, css, open_tab }
+import test_tabs { css, open_tab }
 import server/scenarios { becomes_true }
-import ../share/answers { Answer, never_my_tenant, tenant }
-import ./applicant_screen { type_month }
+import ../share/answers { Answer }
+import ../share/samples { never_my_tenant, tenant }
+import ./helpers/forms { type_month, type_tenancy }
+import ./helpers/steps { seen_by }
 import ./landlord { ask }
 import ./main { play }
 import ./references { findings, statuses, submitted_renters }
-import ./reviewing { seen_by }
+import ./reviewing
 
 with scenarios, test_tabs
-
-// With no `moved_out`, they're still there.
-pub fn type_tenancy(tab: BrowserTab, moved_in: Str, moved_out: Str? = none) {
-  type_month(tab, "moved in", moved_in)
-  if moved_out is some(month) {
-    type_month(tab, "moved out", month)
-  } else {
-    tab.click("Still there")
-  }
-
-  tab.type("Was the rent on time?", "Mostly")
-  tab.type("Would you rent to them again?", "Yes")
-}
 
 const dead_link = "This link doesn't work."
 

@@ -1,22 +1,13 @@
-import calls { ExportCall }
 import server/scenarios { TestClient }
-import ./application { Years }
-import ./correcting { returning }
+import ./helpers/accounts { invited }
+import ./helpers/steps {
+  asking_for, entries_of, finish_at, finishing, invitee, parts_for, questions_for, removing,
+  returning,
+}
 import ./main { play }
-import ./my_part { entries_of, questions_for }
-import ./opening { Household, invitee, terms_for }
-import ./people { invited }
-import ./reviewing { parts_for, submitted_household }
-import ./submitting { finish_at, finished_household, finishing }
-
-pub fn asking_for(id: Str, years: Years) -> ExportCall<Terms> {
-  Server.managing.change_terms(id, Edit.of(terms_for(), Terms { ..terms_for(), years }))
-}
-
-pub fn removing(agent: TestClient, id: Str, position: Int) -> ExportCall<()> {
-  contacts = agent.send(Server.reviewing.get(id)).contacts
-  Server.managing.remove_adult(id, Seen.of(contacts[position]))
-}
+import ./opening { Household }
+import ./reviewing { submitted_household }
+import ./submitting { finished_household }
 
 test "asking for more years reopens everyone's part, and asks about the new months" with scenarios {
   play(() => {

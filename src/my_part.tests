@@ -1,19 +1,9 @@
-import server/scenarios { TestClient, anonymous, kill, start, wait }
-import ../share/entries { home_at }
-import ../share/timeline
-import ./account { signed_in }
+import server/scenarios { anonymous, kill, start, wait }
+import ../share/samples { home_at }
+import ./helpers/accounts { invited, signed_in }
+import ./helpers/steps { entries_of, questions_for }
 import ./main { play }
 import ./opening { Household, new_household }
-import ./people { invited }
-
-pub fn entries_of(adult: TestClient, id: Str) -> List<Entry> {
-  adult.send(Server.my_part.get(id)).entries
-}
-
-pub fn questions_for(adult: TestClient, id: Str) -> List<Question> {
-  part = adult.send(Server.my_part.get(id))
-  timeline.open_questions(part.entries, part.overview.period)
-}
 
 test "an adult's homes outlast a crash, and nobody else can open them" with scenarios {
   play(() => {

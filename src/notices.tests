@@ -1,15 +1,17 @@
-import server/scenarios { Checkpoint, anonymous, checkpoint, set_peer, stored_rows, wait }
-import ./account { mailed_code, signed_in }
-import ./correcting { returning }
+import server/scenarios { anonymous, checkpoint, set_peer, stored_rows, wait }
+import ./helpers/accounts { id_of, mailed_code, signed_in }
+import ./helpers/steps {
+  asking_for, finish_at, finishing, invitee, parts_for, removing, returning, seen_by, terms_for,
+}
 import ./main { play }
-import ./managing { asking_for, removing }
+import ./managing
 import ./my_part
-import ./opening { Household, invitee, new_household, open_elm_street, terms_for }
-import ./people { id_of }
-import ./reviewing { parts_for, seen_by, submitted_household }
-import ./roles { Role }
-import ./submitting { finish_at, finished_household, finishing }
+import ./opening { Household, new_household, open_elm_street }
+import ./people
 import ./reset
+import ./reviewing { submitted_household }
+import ./roles { Role }
+import ./submitting { finished_household }
 
 // Returns who is mailed because of `step`. Each mail has to have `words`, and no entry or note.
 fn mailed_by(words: Str, step: fn()) -> List<Text> {
@@ -27,12 +29,6 @@ fn mailed_by(words: Str, step: fn()) -> List<Text> {
   }
 
   recipients
-}
-
-// The first line of each mail that they've been sent, which in a notice is its subject.
-pub fn subjects_for(name: Str, since: Checkpoint) -> List<Text> {
-  wait(1m)
-  since.outgoing_calls("MAIL {name}@example.com").map(sent => Text(sent.body.lines()[0]))
 }
 
 test "each step is mailed to those whose turn it is" with scenarios {

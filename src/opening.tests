@@ -1,43 +1,12 @@
-// Other scenes begin with `new_household`. They start in March 2027, so its two years run from
-// April 2025.
-import email { Email }
-import server/scenarios { TestClient, anonymous, checkpoint, kill, move_clock, start, wait }
-import ./account { mailed_code, signed_in }
-import ./application { Property, UserName }
+import server/scenarios { TestClient, kill, move_clock, start, wait }
+import ./account
 import ./applications
+import ./helpers/accounts { invited, signed_in }
+import ./helpers/steps { invitee, open_for, terms_for }
 import ./main { play }
-import ./people { invited }
-import ./reset
+import ./people
 
 pub data Household { id: Text, rita: TestClient, ann: TestClient, bo: TestClient }
-
-pub fn invitee(name: Str) -> Invitee {
-  Invitee {
-    name: UserName.of(name) else panic("not a name"),
-    email: Email.read("{name}@example.com") else panic("not an address"),
-  }
-}
-
-pub fn terms_for(property: Str = "Flat 4") -> Terms {
-  Terms { property: Property.of(property) else panic("not a property"), years: 2 }
-}
-
-// Opens an application for adults who are new here. Returns its id, and a client for each of them.
-pub fn open_for(
-  agent: TestClient,
-  names: [Text],
-  terms: Terms = terms_for(),
-) -> (Text, List<TestClient>) {
-  since = checkpoint()
-  id = agent.send(Server.opening.open(terms, names.map(name => invitee(name))))
-  var adults = List<TestClient>()
-  for name in names {
-    anonymous().send(Server.reset.set_password(mailed_code(name, since), "a-password"))
-    adults.push(signed_in(name))
-  }
-
-  (id, adults)
-}
 
 // Rita is the agent, and Ann and Bo are the adults.
 pub fn new_household() -> Household {

@@ -3,18 +3,19 @@
 import calls { Edit, Seen }
 import server/scenarios { Behavior, TestClient, anonymous, set_peer_behavior, wait }
 import server/two_worlds
-import ../share/answers { never_my_tenant, tenant }
-import ../share/entries { home_at }
-import ./account { signed_in }
-import ./correcting { replying, returning }
+import ../share/samples { home_at, never_my_tenant, tenant }
+import ./correcting
+import ./helpers/accounts { signed_in }
+import ./helpers/steps {
+  entries_of, finish_at, finishing, invitee, questions_for, replying, returning,
+}
 import ./landlord { ask }
 import ./main { play }
 import ./managing
-import ./my_part { entries_of, questions_for }
-import ./opening { Household, invitee, Invitee, new_household }
+import ./opening { Household, Invitee, new_household }
 import ./references { asking, recording, submitted_renters }
 import ./reviewing { submitted_household }
-import ./submitting { finish_at, finishing }
+import ./submitting
 
 // The test can't make up working arguments for these calls, so an outsider sends them in the scene.
 fn use_own_part(adult: TestClient, id: Str) {

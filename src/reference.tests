@@ -1,14 +1,13 @@
 // What becomes of links and answers as the rounds go by.
 import calls { Seen }
 import server/scenarios
-import ../share/answers { never_my_tenant, tenant }
-import ../share/months { entered_as }
-import ./correcting { replying, returning }
+import ../share/samples { entered_as, never_my_tenant, tenant }
+import ./helpers/steps { entries_of, invitee, removing, replying, returning }
 import ./landlord { answer_by_link, ask, opens }
 import ./main { play }
-import ./managing { removing }
-import ./my_part { entries_of }
-import ./opening { Household, invitee }
+import ./managing
+import ./my_part
+import ./opening { Household }
 import ./references {
   ash, change, correct, enter_anns_homes, findings, let_by, oak, statuses, submit,
   submitted_renters,

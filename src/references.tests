@@ -3,19 +3,20 @@
 import calls { ExportCall }
 import email { Email }
 import server/scenarios { TestClient, move_clock }
-import ../share/answers { never_my_tenant, tenant }
-import ../share/entries { City, home_at }
-import ../share/months { entered_as }
-import ./account { signed_in }
+import ../share/entries { City }
+import ../share/samples { entered_as, home_at, never_my_tenant, tenant }
 import ./correcting
+import ./helpers/accounts { invited, signed_in }
+import ./helpers/steps {
+  entries_of, finishing, open_for, parts_for, questions_for, seen_by, terms_for,
+}
 import ./main { play }
-import ./my_part { entries_of, questions_for }
-import ./opening { Household, open_for, terms_for }
-import ./people { invited }
-import ./reviewing { parts_for, seen_by }
+import ./my_part
+import ./opening { Household }
+import ./reviewing
 import ./spacing { elm, history_of, submission_of }
 import ./submission { Submission }
-import ./submitting { finishing }
+import ./submitting
 
 pub fn let_by(address: Str, home: Home, may_contact: Bool = true) -> Home {
   landlord_email = Email.read(address) else panic("not an address")

@@ -1,13 +1,15 @@
 // Scenes of an agent reviewing an application, through the page.
 import test_tabs { css }
 import server/scenarios { becomes_true }
-import ../share/entries { home_at }
-import ./correcting { replying, resubmit, returning }
+import ../share/samples { home_at }
+import ./helpers/steps {
+  finish_at, finishing, questions_for, replying, resubmit, returning, stage_for,
+}
 import ./main { play }
-import ./my_part { questions_for }
+import ./my_part
 import ./opening { Household, new_household }
 import ./reviewing { submitted_household }
-import ./submitting { finish_at, finishing, stage_for }
+import ./submitting
 
 with scenarios, test_tabs
 

@@ -1,23 +1,18 @@
 import server/scenarios { TestClient }
-import ./account { signed_in }
+import ./helpers/accounts { id_of, invited, signed_in }
+import ./helpers/steps {
+  finish_at, invitee, parts_for, questions_for, seen_by, stage_for, terms_for,
+}
 import ./main { play }
-import ./my_part { questions_for }
-import ./opening { Household, invitee, new_household, terms_for }
-import ./people { id_of, invited }
-import ./submitting { finish_at, finished_household, stage_for }
+import ./my_part
+import ./opening { Household, new_household }
+import ./people
+import ./submitting { finished_household }
 
 pub fn submitted_household() -> Household {
   household = finished_household()
   household.ann.send(Server.submitting.submit(household.id))
   household
-}
-
-pub fn seen_by(agent: TestClient, id: Str) -> Seen<Version> {
-  Seen.of(agent.send(Server.reviewing.get(id)).version)
-}
-
-pub fn parts_for(agent: TestClient, id: Str) -> List<SubmittedPart> {
-  agent.send(Server.reviewing.get(id)).submitted?.parts else []
 }
 
 test "the agent can read and accept an application only once it's submitted" with scenarios {

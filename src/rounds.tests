@@ -3,14 +3,16 @@
 // ids.
 import calls { Edit, Seen }
 import server/scenarios { Call, TestClient }
-import ../share/entries { Home, home_at, Landlord, Remark, Street }
+import ../share/entries { Home, Landlord, Remark, Street }
+import ../share/samples { home_at }
 import ./correcting
+import ./helpers/steps { entries_of, finishing, invitee, parts_for, removing, stage_for }
 import ./main { play }
-import ./managing { removing }
-import ./my_part { entries_of }
-import ./opening { Household, invitee }
-import ./reviewing { parts_for, submitted_household, SubmittedPart }
-import ./submitting { finishing, stage_for }
+import ./managing
+import ./my_part
+import ./opening { Household }
+import ./reviewing { submitted_household, SubmittedPart }
+import ./submitting
 
 table Who | label: Str {
   ann     | "Ann"

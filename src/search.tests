@@ -1,18 +1,20 @@
-import calls { Edit, Seen }
-import server/scenarios { TestClient, anonymous, checkpoint, move_clock, wait }
-import ../share/answers { Answer, tenant }
-import ../share/entries { City, Entry, home_at, Landlord, Street }
-import ./account { signed_in }
+import server/scenarios { TestClient, anonymous, move_clock, wait }
+import ../share/answers { Answer }
+import ../share/entries { City, Entry, Landlord, Street }
+import ../share/samples { home_at, tenant }
 import ./application { Adult }
-import ./correcting { resubmit, returning }
+import ./helpers/accounts { id_of, invited, signed_in }
+import ./helpers/steps {
+  invitee, open_for, questions_for, removing, resubmit, returning, seen_by, terms_for,
+}
 import ./history { History }
 import ./main { play }
-import ./managing { removing }
-import ./my_part { questions_for }
-import ./opening { Household, invitee, open_for, terms_for }
-import ./people { id_of, invited }
+import ./managing
+import ./my_part
+import ./opening { Household }
+import ./people
 import ./references { change, let_by, recording, submit }
-import ./reviewing { seen_by }
+import ./reviewing
 import ./spacing { elm }
 
 pub fn home_in(city: City, street: Street, first: Str, last: Str? = none) -> Home {

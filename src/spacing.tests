@@ -5,17 +5,18 @@ import server/backend
 import server/private_rows { Private }
 import server/saved_state
 import server/scenarios
-import ../share/answers { never_my_tenant }
 import ../share/corrections { all_revisions, Correction }
-import ../share/entries { Entry, explained, Explanation, Home, Street }
+import ../share/entries { Entry, Explanation, Home, Street }
+import ../share/samples { explained, never_my_tenant }
 import ./access
 import ./application { Adult, Application }
 import ./correcting
+import ./helpers/steps { finishing, terms_for }
 import ./history { History }
 import ./landlord { answer_by_link, ask, opens }
 import ./main { play }
 import ./my_part
-import ./opening { Household, terms_for }
+import ./opening { Household }
 import ./reference { all_homes }
 import ./references {
   ash_in_bend, change, correct, findings, lane, shown, statuses, submit, submitted_with_owner,
@@ -23,7 +24,7 @@ import ./references {
 import ./rules
 import ./state { finish_for_ann, State, with_anns_street }
 import ./submission { Submission }
-import ./submitting { finishing }
+import ./submitting
 
 test "spaces answer no note, end no link and set no answer aside, but a change of case does"
     with scenarios, test_tabs {

@@ -2,9 +2,10 @@
 // would notice if a rule were weakened or removed.
 
 import time
-import ../share/answers { Answer, never_my_tenant, tenant }
+import ../share/answers { Answer }
 import ../share/corrections { Reply }
-import ../share/entries { Entry, explained, Explanation, home_at, lived, Question, Street }
+import ../share/entries { Entry, Explanation, Question, Street }
+import ../share/samples { explained, home_at, lived, never_my_tenant, tenant }
 import ./access
 import ./application { Adult, Stage, Terms }
 import ./reference { Request, Response }

@@ -1,33 +1,16 @@
-import calls { ExportCall, Seen }
 import tasks
-import server/scenarios { TestClient }
-import ../share/entries { home_at, Street }
-import ./application { Stage }
+import server/scenarios
+import ../share/samples { home_at }
+import ./helpers/accounts { invited }
+import ./helpers/steps { finish_at, finishing, questions_for, stage_for }
 import ./main { play }
-import ./my_part { questions_for }
 import ./opening { Household, new_household }
-import ./people { invited }
-
-// The call that "I've finished" makes, from the adult's screen as it is now.
-pub fn finishing(adult: TestClient, id: Str) -> ExportCall<()> {
-  Server.submitting.finish(id, Seen.of(adult.send(Server.my_part.get(id)).overview.edition))
-}
-
-// Enters one home that covers every month, and finishes.
-pub fn finish_at(adult: TestClient, id: Str, street: Street) {
-  adult.send(Server.my_part.add_home(id, home_at(street, "2024-01")))
-  adult.send(finishing(adult, id))
-}
 
 pub fn finished_household() -> Household {
   household = new_household()
   finish_at(household.ann, household.id, "Elm St")
   finish_at(household.bo, household.id, "Oak St")
   household
-}
-
-pub fn stage_for(adult: TestClient, id: Str) -> Stage {
-  adult.send(Server.my_part.get(id)).overview.stage
 }
 
 test "an adult can't finish with a gap or an overlap unexplained" with scenarios {

@@ -5,11 +5,12 @@ import server/backend
 import server/private_rows { Private }
 import server/saved_state
 import server/scenarios
-import ../share/entries { Entry, Explanation, Home, home_at, Question }
-import ../share/months { span_of }
+import ../share/entries { Entry, Explanation, Home, Question }
+import ../share/samples { home_at, span_of }
+import ./helpers/steps { entries_of, questions_for }
 import ./history { History }
 import ./main { play }
-import ./my_part { entries_of, questions_for }
+import ./my_part
 import ./opening { Household, new_household, open_elm_street }
 import ./reviewing { submitted_household }
 import ./state { state_at }

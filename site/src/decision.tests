@@ -1,5 +1,5 @@
-import ../../share/answers { never_my_tenant, Status, tenant }
-import ../../share/entries { home_at }
+import ../../share/answers { Status }
+import ../../share/samples { home_at, never_my_tenant, tenant }
 import ../../src/references { Check, Response, SetAside }
 
 // All that her screen shows of one adult's landlords.

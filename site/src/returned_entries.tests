@@ -1,4 +1,5 @@
-import ../../share/entries { Entry, home_at, Street }
+import ../../share/entries { Entry, Street }
+import ../../share/samples { home_at }
 
 fn returned_as(street: Street, reply: Text? = none) -> Revision {
   (before, after) = (home_at("1 Oak", "2023-03"), home_at(street, "2023-03"))
