@@ -4,9 +4,10 @@ import server/scenarios { anonymous, becomes_true, checkpoint, wait }
 import ./account
 import ./applications
 import ./helpers/accounts { id_of, signed_in, subjects_for }
+import ./helpers/households { open_elm_street }
 import ./helpers/steps { finish_at, finishing, invitee, seen_by, terms_for }
 import ./main { play }
-import ./opening { open_elm_street }
+import ./opening
 import ./people
 import ./reviewing
 import ./roles { Role }

@@ -6,21 +6,23 @@ import ../share/answers { Answer }
 import ../share/entries { Remark, Street }
 import ../share/samples { home_at, tenant }
 import ./helpers/accounts { id_of, invited, signed_in }
+import ./helpers/homes { let_by }
+import ./helpers/landlords { answer_by_link, codes_for }
 import ./helpers/steps {
   entries_of, finish_at, invitee, open_for, questions_for, removing, replying, resubmit, returning,
   seen_by, terms_for,
 }
-import ./landlord { answer_by_link, codes_for }
+import ./landlord
 import ./main { play }
+import ./managing
 import ./my_part
 import ./opening
 import ./people
-import ./references { let_by, Recorded }
+import ./references { Recorded }
 import ./reviewing
 import ./roles { Role }
 import ./search
 import ./submitting
-import ./managing
 
 // This fails if a user can see or change what's another's, or use what's only for staff. It finds
 // each export by itself, and the list has what's meant to be shared.

@@ -6,14 +6,15 @@ import server/scenarios { TestClient, becomes_true, checkpoint, wait }
 import ../share/samples { home_at }
 import ./application { Terms }
 import ./helpers/accounts { subjects_for }
+import ./helpers/households { elm_street, Household, open_elm_street, submitted_household }
 import ./helpers/steps {
   entries_of, finish_at, finishing, invitee, parts_for, removing, replying, resubmit, returning,
 }
 import ./main { play }
 import ./managing
 import ./my_part
-import ./opening { elm_street, Household, Invitee, open_elm_street }
-import ./reviewing { submitted_household }
+import ./opening { Invitee }
+import ./reviewing
 import ./submitting
 
 with scenarios, test_tabs

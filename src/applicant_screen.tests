@@ -6,12 +6,11 @@ import ../share/entries { Home }
 import ../share/samples { home_at }
 import ./application { Stage }
 import ./helpers/forms { type_month }
+import ./helpers/households { finished_household, Household, new_household, submitted_household }
 import ./helpers/steps { entries_of, finish_at, replying, resubmit, returning, seen_by, stage_for }
 import ./main { play }
 import ./my_part
-import ./opening { Household, new_household }
-import ./reviewing { submitted_household }
-import ./submitting { finished_household }
+import ./reviewing
 
 with scenarios, test_tabs
 

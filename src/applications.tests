@@ -1,10 +1,10 @@
 import test_tabs { css }
 import server/scenarios { wait }
 import ./helpers/accounts { invited }
+import ./helpers/households { Household, new_household, submitted_household }
 import ./helpers/steps { finish_at, invitee, terms_for }
 import ./main { play }
-import ./opening { Household, new_household }
-import ./reviewing { submitted_household }
+import ./opening
 
 test "an agent opens an application from her empty list" with scenarios, test_tabs {
   play(() => {

@@ -5,10 +5,11 @@ import ../share/entries { Home }
 import ../share/samples { home_at }
 import ./application { Terms }
 import ./helpers/accounts { invited }
+import ./helpers/homes { ash }
+import ./helpers/households { change, renters, submit }
 import ./helpers/steps { open_for }
 import ./main { play }
 import ./my_part
-import ./references { ash, change, renters, submit }
 
 with scenarios, test_tabs
 

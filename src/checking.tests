@@ -6,13 +6,13 @@ import ../share/entries { Home, Landlord }
 import ../share/samples { never_my_tenant, tenant }
 import ./correcting
 import ./helpers/accounts { signed_in }
-import ./helpers/steps { replying }
-import ./landlord { answer_by_link, ask, opens }
-import ./main { play }
-import ./opening { Household }
-import ./references {
-  asking, change, findings, lane, recording, removing_record, shown, submit, submitted_with_owner,
+import ./helpers/homes { lane }
+import ./helpers/households { change, Household, shown, submit, submitted_with_owner }
+import ./helpers/landlords {
+  answer_by_link, ask, asking, findings, opens, recording, removing_record,
 }
+import ./helpers/steps { replying }
+import ./main { play }
 
 type Step =
   | ask

@@ -2,15 +2,15 @@ import calls { Edit }
 import tasks
 import server/scenarios { TestClient }
 import ../share/samples { home_at }
+import ./helpers/households { finished_household, Household, open_elm_street, submitted_household }
 import ./helpers/steps {
   entries_of, finish_at, finishing, parts_for, questions_for, replying, resubmit, returning,
   seen_by, stage_for,
 }
 import ./main { play }
 import ./my_part
-import ./opening { Household, open_elm_street }
-import ./reviewing { submitted_household }
-import ./submitting { finished_household }
+import ./reviewing
+import ./submitting
 
 test "a returned entry reopens only its adult's part, until they correct it" with scenarios {
   play(() => {

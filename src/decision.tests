@@ -4,13 +4,13 @@ import test_tabs { css }
 import server/scenarios
 import ../share/entries { Home }
 import ../share/samples { never_my_tenant, tenant }
+import ./helpers/homes { ash_in_bend, lane, let_by }
+import ./helpers/households { change, correct, Household, submit, submitted_with_owner }
+import ./helpers/landlords { answer_by_link, ask }
 import ./helpers/steps { entries_of, invitee, removing, returning }
-import ./landlord { answer_by_link, ask }
 import ./main { play }
 import ./managing
 import ./my_part
-import ./opening { Household }
-import ./references { ash_in_bend, change, correct, lane, let_by, submit, submitted_with_owner }
 
 with scenarios, test_tabs
 

@@ -2,12 +2,12 @@
 import test_tabs { BrowserTab, css }
 import server/scenarios { StoredRow, TestClient, checkpoint, stored_rows, wait }
 import ../share/entries { Home, Street }
+import ./helpers/homes { home_in, oak_lane }
+import ./helpers/households { correct, elm_and_dock, submitted_alone, submitted_with_owner }
 import ./helpers/steps { invitee, seen_by, terms_for }
 import ./main { play }
 import ./opening
-import ./references { correct, submitted_with_owner }
 import ./reviewing
-import ./search { elm_and_dock, home_in, oak_lane, submitted_alone }
 
 with scenarios, test_tabs
 

@@ -1,57 +1,22 @@
 import tasks
-import server/scenarios {
-  Checkpoint, anonymous, becomes_true, checkpoint, kill, set_peer, start, stored_rows, wait,
-}
+import server/scenarios { anonymous, checkpoint, kill, set_peer, start, stored_rows, wait }
 import ../share/answers { Status }
 import ../share/entries { Home }
 import ../share/samples { never_my_tenant, tenant }
-import ./applications
 import ./helpers/accounts { id_of, signed_in }
+import ./helpers/homes { ash, let_by, oak }
+import ./helpers/households { change, correct, Household, renters, submit, submitted_renters }
+import ./helpers/landlords {
+  answer_by_link, ask, asking, codes_for, findings, opens, recording, removing_record, reply_to,
+  sent_to_adults, statuses,
+}
 import ./helpers/steps { invitee, removing, returning, seen_by }
 import ./main { play }
 import ./managing
-import ./my_part
-import ./opening { Household }
 import ./people
-import ./references {
-  ash, asking, change, correct, findings, let_by, oak, recording, removing_record, renters,
-  statuses, submit, submitted_renters,
-}
 import ./reviewing
 
 with scenarios
-
-// The codes of the links that this landlord has been mailed.
-pub fn codes_for(landlord: Str, since: Checkpoint) -> List<Text> {
-  since.outgoing_calls("MAIL {landlord}@example.com")
-    .flat_map(sent => sent.body.lines().filter_map(line => Text(try line.cut_text("/landlord#").1)))
-}
-
-// Rita asks about a home, and this returns the code that its landlord gets.
-pub fn ask(household: Household, street: Str, landlord: Str) -> Text {
-  since = checkpoint()
-  household.rita.send(asking(household, street))
-  expect becomes_true(20s, () => not codes_for(landlord, since).is_empty())
-  copy codes_for(landlord, since)[0]
-}
-
-pub fn answer_by_link(code: Str, answer: Answer) {
-  anonymous().send(Server.landlord.respond(code, answer))
-}
-
-fn reply_to(code: Str) -> Text {
-  reply = anonymous().post_call(Server.landlord.inquiry(code))
-  "{reply.status()} {reply.body}"
-}
-
-// A link that doesn't open has to look just like a made-up one.
-pub fn opens(code: Str) -> Bool {
-  if reply_to(code).starts_with("200") { return true }
-  expect reply_to(code) == reply_to("made-up")
-  refusal = anonymous().post_call(Server.landlord.respond(code, tenant("2099-01")))
-  expect "{refusal.status()} {refusal.body}" == reply_to("made-up")
-  false
-}
 
 test "the landlord's mail names only the agent, and his link only one home" {
   play(() => {
@@ -69,16 +34,6 @@ test "the landlord's mail names only the agent, and his link only one home" {
     expect not opens("") and not opens(access.hash_of(code))
     expect stored_rows().all(row => not row.value.contains(code))
   })
-}
-
-// All that the two adults can be sent about it.
-pub fn sent_to_adults(household: Household) -> List<Text> {
-  [copy household.ann, copy household.bo].flat_map(adult => [
-    adult.post_call(Server.my_part.get(household.id)).body,
-    adult.post_call(Server.applications.list(:household)).body,
-    adult.post_call(Server.applications.unattended()).body,
-    adult.post_call(Server.references.list(household.id)).body,
-  ])
 }
 
 test "two landlords confirm two homes, and only the agent hears of it" {

@@ -5,12 +5,12 @@ import ../share/answers { Answer }
 import ../share/entries { Home }
 import ../share/samples { never_my_tenant, tenant }
 import ./helpers/forms { type_month, type_tenancy }
-import ./landlord { answer_by_link, ask, codes_for, opens }
-import ./main { play }
-import ./references {
-  ash, change, correct, let_by, oak, recording, renters, submit, submitted_renters,
-  submitted_with_owner,
+import ./helpers/homes { ash, let_by, oak }
+import ./helpers/households {
+  change, correct, renters, submit, submitted_renters, submitted_with_owner,
 }
+import ./helpers/landlords { answer_by_link, ask, codes_for, opens, recording }
+import ./main { play }
 
 with scenarios, test_tabs
 

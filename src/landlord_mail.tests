@@ -6,12 +6,11 @@ import server/saved_state
 import server/scenarios {
   Behavior, PeerResponse, checkpoint, kill, run_command, set_peer, set_peer_behavior, start, wait,
 }
+import ./helpers/households { Household, submit, submitted_with_owner }
+import ./helpers/landlords { ask, asking, codes_for, findings, opens, sent_to_adults, statuses }
 import ./helpers/steps { invitee, removing, replying, returning, seen_by }
-import ./landlord { ask, codes_for, opens, sent_to_adults }
 import ./main { play, play_with }
 import ./managing
-import ./opening { Household }
-import ./references { asking, findings, statuses, submit, submitted_with_owner }
 import ./reviewing
 
 with scenarios, test_tabs

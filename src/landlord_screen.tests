@@ -4,10 +4,10 @@ import server/scenarios { becomes_true }
 import ../share/answers { Answer }
 import ../share/samples { never_my_tenant, tenant }
 import ./helpers/forms { type_month, type_tenancy }
+import ./helpers/households { submitted_renters }
+import ./helpers/landlords { ask, findings, statuses }
 import ./helpers/steps { seen_by }
-import ./landlord { ask }
 import ./main { play }
-import ./references { findings, statuses, submitted_renters }
 import ./reviewing
 
 with scenarios, test_tabs

@@ -1,13 +1,12 @@
 import server/scenarios { TestClient }
 import ./helpers/accounts { invited }
+import ./helpers/households { finished_household, Household, submitted_household }
 import ./helpers/steps {
   asking_for, entries_of, finish_at, finishing, invitee, parts_for, questions_for, removing,
   returning,
 }
 import ./main { play }
-import ./opening { Household }
-import ./reviewing { submitted_household }
-import ./submitting { finished_household }
+import ./submitting
 
 test "asking for more years reopens everyone's part, and asks about the new months" with scenarios {
   play(() => {

@@ -1,9 +1,9 @@
 import server/scenarios { anonymous, kill, start, wait }
 import ../share/samples { home_at }
 import ./helpers/accounts { invited, signed_in }
+import ./helpers/households { Household, new_household }
 import ./helpers/steps { entries_of, questions_for }
 import ./main { play }
-import ./opening { Household, new_household }
 
 test "an adult's homes outlast a crash, and nobody else can open them" with scenarios {
   play(() => {

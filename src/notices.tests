@@ -1,17 +1,20 @@
 import server/scenarios { anonymous, checkpoint, set_peer, stored_rows, wait }
 import ./helpers/accounts { id_of, mailed_code, signed_in }
+import ./helpers/households {
+  finished_household, Household, new_household, open_elm_street, submitted_household,
+}
 import ./helpers/steps {
   asking_for, finish_at, finishing, invitee, parts_for, removing, returning, seen_by, terms_for,
 }
 import ./main { play }
 import ./managing
 import ./my_part
-import ./opening { Household, new_household, open_elm_street }
+import ./opening
 import ./people
 import ./reset
-import ./reviewing { submitted_household }
+import ./reviewing
 import ./roles { Role }
-import ./submitting { finished_household }
+import ./submitting
 
 // Returns who is mailed because of `step`. Each mail has to have `words`, and no entry or note.
 fn mailed_by(words: Str, step: fn()) -> List<Text> {

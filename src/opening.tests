@@ -1,30 +1,11 @@
-import server/scenarios { TestClient, kill, move_clock, start, wait }
+import server/scenarios { kill, start, wait }
 import ./account
 import ./applications
 import ./helpers/accounts { invited, signed_in }
-import ./helpers/steps { invitee, open_for, terms_for }
+import ./helpers/households { Household, new_household }
+import ./helpers/steps { invitee, terms_for }
 import ./main { play }
 import ./people
-
-pub data Household { id: Text, rita: TestClient, ann: TestClient, bo: TestClient }
-
-// Rita is the agent, and Ann and Bo are the adults.
-pub fn new_household() -> Household {
-  (rita, _) = invited("rita", :agent)
-  (id, adults) = open_for(rita, ["Ann", "Bo"])
-  Household { id, rita, ann: adults[0], bo: adults[1] }
-}
-
-pub const elm_street = Terms { property: "4 Elm St", years: 1 }
-
-// Rita opens this one in January 2027, so its year runs from February 2026. Returns its id, and a
-// client for her and for each adult.
-pub fn open_elm_street(names: [Text]) -> (Text, TestClient, List<TestClient>) {
-  move_clock(24h * -52)
-  (rita, _) = invited("rita", :agent)
-  (id, adults) = open_for(rita, names, terms: elm_street)
-  (id, rita, adults)
-}
 
 test "an application is listed for its agent and its adults, and for nobody else" with scenarios {
   play(() => {

@@ -6,15 +6,14 @@ import server/two_worlds
 import ../share/samples { home_at, never_my_tenant, tenant }
 import ./correcting
 import ./helpers/accounts { signed_in }
+import ./helpers/households { Household, new_household, submitted_household, submitted_renters }
+import ./helpers/landlords { ask, asking, recording }
 import ./helpers/steps {
   entries_of, finish_at, finishing, invitee, questions_for, replying, returning,
 }
-import ./landlord { ask }
 import ./main { play }
 import ./managing
-import ./opening { Household, Invitee, new_household }
-import ./references { asking, recording, submitted_renters }
-import ./reviewing { submitted_household }
+import ./opening { Invitee }
 import ./submitting
 
 // The test can't make up working arguments for these calls, so an outsider sends them in the scene.

@@ -2,16 +2,15 @@
 import calls { Seen }
 import server/scenarios
 import ../share/samples { entered_as, never_my_tenant, tenant }
+import ./helpers/homes { ash, let_by, oak }
+import ./helpers/households {
+  change, correct, enter_anns_homes, Household, submit, submitted_renters,
+}
+import ./helpers/landlords { answer_by_link, ask, findings, opens, statuses }
 import ./helpers/steps { entries_of, invitee, removing, replying, returning }
-import ./landlord { answer_by_link, ask, opens }
 import ./main { play }
 import ./managing
 import ./my_part
-import ./opening { Household }
-import ./references {
-  ash, change, correct, enter_anns_homes, findings, let_by, oak, statuses, submit,
-  submitted_renters,
-}
 
 with scenarios
 

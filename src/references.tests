@@ -1,151 +1,17 @@
-// Scenes about landlords begin with `renters`, `submitted_renters` or `submitted_with_owner`. Rita
-// opens their application in January 2027, so February 2025 to January 2027 are required.
-import calls { ExportCall }
-import email { Email }
-import server/scenarios { TestClient, move_clock }
+import server/scenarios { TestClient }
 import ../share/entries { City }
 import ../share/samples { entered_as, home_at, never_my_tenant, tenant }
-import ./correcting
 import ./helpers/accounts { invited, signed_in }
-import ./helpers/steps {
-  entries_of, finishing, open_for, parts_for, questions_for, seen_by, terms_for,
+import ./helpers/homes { lane, let_by, oak }
+import ./helpers/households {
+  change, correct, Household, renters, shown, submit, submitted_renters, submitted_with_owner,
 }
+import ./helpers/landlords { asking, findings, recording, removing_record, statuses }
+import ./helpers/rows { elm, history_of, submission_of }
+import ./helpers/steps { entries_of, seen_by }
 import ./main { play }
-import ./my_part
-import ./opening { Household }
 import ./reviewing
-import ./spacing { elm, history_of, submission_of }
 import ./submission { Submission }
-import ./submitting
-
-pub fn let_by(address: Str, home: Home, may_contact: Bool = true) -> Home {
-  landlord_email = Email.read(address) else panic("not an address")
-  Home { ..home, landlord_email, may_contact }
-}
-
-pub fn oak() -> Home {
-  let_by("lee@example.com", home_at("1 Oak", "2023-03", "2026-06"))
-}
-
-pub fn ash() -> Home { let_by("max@example.com", home_at("2 Ash", "2026-05")) }
-
-pub fn fir() -> Home {
-  let_by("pat@example.com", home_at("3 Fir", "2020-01"), may_contact: false)
-}
-
-pub fn enter_anns_homes(ann: TestClient, id: Str) {
-  for home in [oak(), ash()] { ann.send(Server.my_part.add_home(id, home)) }
-  ann.send(Server.my_part.explain(id, questions_for(ann, id)[0], "I had two leases."))
-}
-
-// They have entered their homes, and haven't finished.
-pub fn renters() -> Household {
-  move_clock(24h * -52)
-  (rita, _) = invited("rita", :agent)
-  (id, [ann, bo]) = open_for(rita, ["Ann", "Bo"], terms: terms_for("4 Elm St")) else panic("two")
-  enter_anns_homes(ann, id)
-  bo.send(Server.my_part.add_home(id, fir()))
-  Household { id, rita, ann, bo }
-}
-
-pub fn submitted_renters() -> Household {
-  household = renters()
-  submit(household)
-  household
-}
-
-pub fn lane() -> Home {
-  Home { ..oak(), street: "1300 Oak Lane", city: "Salem", landlord: "Lee, 555 0100" }
-}
-
-pub fn ash_in_bend() -> Home { Home { ..ash(), city: "Bend" } }
-
-// Ann's are the only rented homes here, since Bo owns his.
-pub fn submitted_with_owner() -> Household {
-  move_clock(24h * -52)
-  (rita, _) = invited("rita", :agent)
-  (id, [ann, bo]) = open_for(rita, ["Ann", "Bo"], terms: terms_for("4 Elm St")) else panic("two")
-  for home in [lane(), ash_in_bend()] { ann.send(Server.my_part.add_home(id, home)) }
-  owned = Home { ..home_at("3 Fir", "2020-01"), city: "Reno", tenure: :owned }
-  bo.send(Server.my_part.add_home(id, owned))
-  household = Household { id, rita, ann, bo }
-  submit(household)
-  household
-}
-
-// They explain whatever is left, finish and submit.
-pub fn submit(household: Household) {
-  Household { id, ann, bo, .. } = household
-  for adult in [copy ann, bo] {
-    for question in questions_for(adult, id) {
-      adult.send(Server.my_part.explain(id, question, "I was away."))
-    }
-
-    adult.send(finishing(adult, id))
-  }
-
-  ann.send(Server.submitting.submit(id))
-}
-
-// Ann changes one of her homes in her draft.
-pub fn change(household: Household, was: Home, home: Home) {
-  Household { id, ann, .. } = household
-  entry = entries_of(ann, id).first_where(it => it.content == :home(was)) else panic("not hers")
-  _ = ann.send(Server.my_part.change_home(id, entry.id, Edit.of(was, home)))
-}
-
-// Rita returns one of Ann's homes, Ann changes it, and they submit again.
-pub fn correct(household: Household, was: Home, home: Home) {
-  (adult, seen) = shown(household, was.street)
-  household.rita.send(Server.correcting.return_entry(household.id, adult, seen, "Is this right?"))
-  change(household, was, home)
-  submit(household)
-}
-
-// Its adult's address, and the entry as Rita's screen shows it.
-pub fn shown(household: Household, street: Str) -> (Text, Seen<Entry>) {
-  for part in parts_for(household.rita, household.id) {
-    entry = part.entries.first_where(it => it.title() == street) else continue
-    return (part.email, Seen.of(entry))
-  }
-
-  panic("it wasn't submitted")
-}
-
-pub fn asking(household: Household, street: Str) -> ExportCall<()> {
-  (adult, seen) = shown(household, street)
-  Server.references.ask(household.id, adult, seen)
-}
-
-pub fn recording(
-  household: Household,
-  street: Str,
-  answer: Answer,
-  was: Answer? = none,
-) -> ExportCall<Answer?> {
-  (adult, seen) = shown(household, street)
-  Server.references.record(household.id, adult, seen, Edit<Answer?>.of(was, answer))
-}
-
-// Removes the answer that her screen shows now.
-pub fn removing_record(household: Household, street: Str) -> ExportCall<()> {
-  for adult in findings(household) {
-    check = adult.checks.first_where(it => it.home.street == street) else continue
-    seen = Seen.of(Recorded { entry_id: check.entry_id, response: check.response })
-    return Server.references.remove_record(household.id, adult.email, seen)
-  }
-
-  panic("it isn't a rented home that was submitted")
-}
-
-pub fn findings(household: Household) -> List<Findings> {
-  household.rita.send(Server.references.list(household.id))
-}
-
-// Each rented home's, in the order in which they were entered.
-pub fn statuses(household: Household) -> List<Status> {
-  findings(household).flat_map(adult => adult.checks.map(it => it.status))
-}
 
 test "the agent records an answer by phone, and corrects it" with scenarios {
   play(() => {

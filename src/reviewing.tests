@@ -1,19 +1,14 @@
 import server/scenarios { TestClient }
 import ./helpers/accounts { id_of, invited, signed_in }
+import ./helpers/households { finished_household, Household, new_household, submitted_household }
 import ./helpers/steps {
   finish_at, invitee, parts_for, questions_for, seen_by, stage_for, terms_for,
 }
 import ./main { play }
 import ./my_part
-import ./opening { Household, new_household }
+import ./opening
 import ./people
-import ./submitting { finished_household }
-
-pub fn submitted_household() -> Household {
-  household = finished_household()
-  household.ann.send(Server.submitting.submit(household.id))
-  household
-}
+import ./submitting
 
 test "the agent can read and accept an application only once it's submitted" with scenarios {
   play(() => {

@@ -6,12 +6,12 @@ import server/scenarios { Call, TestClient }
 import ../share/entries { Home, Landlord, Remark, Street }
 import ../share/samples { home_at }
 import ./correcting
+import ./helpers/households { Household, submitted_household }
 import ./helpers/steps { entries_of, finishing, invitee, parts_for, removing, stage_for }
 import ./main { play }
 import ./managing
 import ./my_part
-import ./opening { Household }
-import ./reviewing { submitted_household, SubmittedPart }
+import ./reviewing { SubmittedPart }
 import ./submitting
 
 table Who | label: Str {

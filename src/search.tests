@@ -1,59 +1,20 @@
-import server/scenarios { TestClient, anonymous, move_clock, wait }
+import server/scenarios { TestClient, anonymous }
 import ../share/answers { Answer }
 import ../share/entries { City, Entry, Landlord, Street }
 import ../share/samples { home_at, tenant }
 import ./application { Adult }
 import ./helpers/accounts { id_of, invited, signed_in }
-import ./helpers/steps {
-  invitee, open_for, questions_for, removing, resubmit, returning, seen_by, terms_for,
-}
+import ./helpers/homes { home_in, oak_lane }
+import ./helpers/households { change, elm_and_dock, Household }
+import ./helpers/landlords { recording }
+import ./helpers/rows { elm }
+import ./helpers/steps { invitee, open_for, removing, returning, seen_by, terms_for }
 import ./history { History }
 import ./main { play }
 import ./managing
 import ./my_part
-import ./opening { Household }
 import ./people
-import ./references { change, let_by, recording, submit }
 import ./reviewing
-import ./spacing { elm }
-
-pub fn home_in(city: City, street: Street, first: Str, last: Str? = none) -> Home {
-  Home { ..home_at(street, first, last), city }
-}
-
-pub fn oak_lane() -> Home {
-  home = home_in("Salem", "1 Oak Lane", "2023-03", "2026-06")
-  let_by("lee@example.com", Home { ..home, landlord: "Lee Núñez, 555 0100" })
-}
-
-// Opens an application for one adult, who enters these homes and submits. Returns its id.
-pub fn submitted_alone(agent: TestClient, property: Str, name: Text, homes: [Home]) -> Text {
-  (id, [adult]) = open_for(agent, [name], terms: terms_for(property)) else panic("one")
-  for home in homes { adult.send(Server.my_part.add_home(id, home)) }
-  resubmit(adult, id)
-  id
-}
-
-// Rita has two submitted applications. Returns the household of 4 Elm St, and 9 Dock Rd's id.
-pub fn elm_and_dock() -> (Household, Text) {
-  move_clock(24h * -52)
-  (rita, _) = invited("rita", :agent)
-  (id, [ann, bo]) = open_for(rita, ["Ann", "Bo"], terms: terms_for("4 Elm St")) else panic("two")
-  for home in [oak_lane(), home_in("Bend", "2 Ash Court", "2026-05")] {
-    ann.send(Server.my_part.add_home(id, home))
-  }
-
-  ann.send(Server.my_part.explain(id, questions_for(ann, id)[0], "Two leases"))
-  fir_way = Home { ..home_in("Salem", "3 Fir Way", "2020-01"), tenure: :owned }
-  bo.send(Server.my_part.add_home(id, fir_way))
-  elm = Household { id, rita, ann, bo }
-  submit(elm)
-  wait(1m)
-  oak_hill =
-    let_by("lee@example.com", home_in("Eugene", "7 Oak Hill", "2021-04"), may_contact: false)
-  dock_id = submitted_alone(elm.rita, "9 Dock Rd", "Cy", [oak_hill])
-  (elm, dock_id)
-}
 
 // The homes that are listed, with the newest application's first.
 fn found_by(agent: TestClient, search: Str) -> List<Text> {

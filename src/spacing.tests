@@ -2,28 +2,22 @@
 import calls { Edit, Seen }
 import test_tabs { css }
 import server/backend
-import server/private_rows { Private }
 import server/saved_state
 import server/scenarios
 import ../share/corrections { all_revisions, Correction }
-import ../share/entries { Entry, Explanation, Home, Street }
-import ../share/samples { explained, never_my_tenant }
-import ./access
-import ./application { Adult, Application }
+import ../share/entries { Explanation, Home, Street }
+import ../share/samples { never_my_tenant }
 import ./correcting
-import ./helpers/steps { finishing, terms_for }
+import ./helpers/homes { ash_in_bend, lane }
+import ./helpers/households { change, correct, Household, shown, submit, submitted_with_owner }
+import ./helpers/landlords { answer_by_link, ask, findings, opens, statuses }
+import ./helpers/rows { elm, history_of, mark_finished, submission_of, with_anns_street }
+import ./helpers/steps { finishing }
 import ./history { History }
-import ./landlord { answer_by_link, ask, opens }
 import ./main { play }
 import ./my_part
-import ./opening { Household }
 import ./reference { all_homes }
-import ./references {
-  ash_in_bend, change, correct, findings, lane, shown, statuses, submit, submitted_with_owner,
-}
 import ./rules
-import ./state { finish_for_ann, State, with_anns_street }
-import ./submission { Submission }
 import ./submitting
 
 test "spaces answer no note, end no link and set no answer aside, but a change of case does"
@@ -96,15 +90,6 @@ fn Typed.text(self) -> Street {
 
 type Place = street | city | contact_line | explanation
 
-// Ann's two homes, and the explanation of their overlap.
-pub fn history_of(first_home: Home) -> History {
-  homes: List<Entry> = [
-    Entry { id: 1, content: :home(first_home) },
-    Entry { id: 2, content: :home(ash_in_bend()) },
-  ]
-  History { entries: homes + [explained(3, "2026-05", "2026-06", home_ids: [1, 2])], next_id: 4 }
-}
-
 fn history_with(place: Place, text: Street) -> History {
   var own = history_of(match place {
     :street => Home { ..lane(), street: text }
@@ -118,25 +103,6 @@ fn history_with(place: Place, text: Street) -> History {
   }
 
   own
-}
-
-pub fn elm() -> Application {
-  Application {
-    id: "elm",
-    agent_id: "rita",
-    terms: terms_for(),
-    opened_in: 2027 * 12,
-    adults: [Adult { id: "ann", name: "Ann", email: "ann@example.com" }],
-    stage_since: Moment.epoch(),
-  }
-}
-
-// As the server would save it.
-pub fn submission_of(own: History) -> Submission {
-  var db = State {}
-  db.histories.put(("elm", "ann"), Private("ann", own))
-  sealed = access.seal_submission(db, elm(), Moment.epoch())
-  sealed.read(private_rows.read_as("elm")) else panic("it belongs to its application")
 }
 
 test "an edit counts as a change just if it's of more than spaces" (
@@ -165,7 +131,7 @@ test "an edit counts as a change just if it's of more than spaces" (
 
 test "whoever had finished with only a space for an answer stays finished, until they reopen" {
   var db = with_anns_street("Home 1 "), tx = saved_state.fake_tx("ann", Moment.epoch())
-  finish_for_ann(edit db)
+  mark_finished(edit db, "ann")
   expect rules.has_valid_rows(db)
 
   ann = backend.fake_user("ann")

@@ -4,25 +4,17 @@
 import time
 import ../share/answers { Answer }
 import ../share/corrections { Reply }
-import ../share/entries { Entry, Explanation, Question, Street }
+import ../share/entries { Entry, Explanation, Question }
 import ../share/samples { explained, home_at, lived, never_my_tenant, tenant }
 import ./access
-import ./application { Adult, Stage, Terms }
-import ./reference { Request, Response }
-import ./references { let_by }
-import ./submission { Statement }
-
-// Rita has asked Ann and Bo for one year, which is 2025.
-fn flat() -> Application {
-  Application {
-    id: "flat",
-    agent_id: "rita",
-    terms: Terms { property: "The flat", years: 1 },
-    opened_in: 2025 * 12 + 11,
-    adults: ["ann", "bo"].map(id => Adult { id, name: "Someone", email: "{id}@example.com" }),
-    stage_since: Moment.epoch(),
-  }
+import ./application { Adult, Stage }
+import ./helpers/homes { let_by }
+import ./helpers/rows {
+  all_year, first_round_at, flat, force_submit, home_of, home_since, mark_finished,
+  reopened_for_ann, return_anns_home, set_stage, state_at, with_anns_street, write_note,
 }
+import ./reference { Request, Response }
+import ./submission { Statement }
 
 fn new_years_eve() -> Moment { time.parse("2025-12-31T23:59:59Z") else panic("not a time") }
 
@@ -76,23 +68,6 @@ test "only an agent opens an application, in her own name" {
   (user_id, agent_id) = each(("sam", "rita"), ("mal", "mal"))
   forged = Application { ..flat(), agent_id }
   expect broken_rule(State {}, user_id, db => db.applications.put("flat", forged)).contains("opens")
-}
-
-// Ann's home has the id 1, and Bo's has 2.
-fn home_since(adult_id: Str, moved_in: Str) -> History {
-  History { entries: [lived(if adult_id == "ann" { 1 } else { 2 }, moved_in)], next_id: 3 }
-}
-
-// Both adults have had one home all year. In any stage but the first, they have finished.
-pub fn state_at(stage: Stage) -> State {
-  var db = State {}
-  adults = flat().adults.map(adult => Adult { ..adult, has_finished: stage != :open })
-  db.applications.put("flat", Application { ..flat(), adults, stage })
-  for adult in flat().adults {
-    db.histories.put(("flat", adult.id), Private(adult.id, home_since(adult.id, "2025-01")))
-  }
-
-  db
 }
 
 fn rule_against_edit(stage: Stage, user_id: Str, make_edit: fn(edit Application)) -> Text {
@@ -190,22 +165,6 @@ test "only an adult changes their entries, while their part is open" {
   expect broken_rule(finished, "ann", db => write_history(edit db, "ann", "ann")) == rule
 }
 
-// Submits with none of the mutation's checks. Each adult in turn has one home, from a month in
-// `moved_in`, and any other is left out.
-fn force_submit(edit db: State, moved_in: [Str], round: Int = 1) {
-  saved = db.applications.get("flat") else never
-  statements = List.filled_by(moved_in.size, i => Statement {
-    adult: saved.adults[i],
-    history: home_since(saved.adults[i].id, moved_in[i]),
-  })
-
-  submitted = Submission { at: Moment.epoch(), period: saved.period(), statements }
-  db.submissions.put(("flat", round), Private("flat", submitted))
-  db.applications.put("flat", Application { ..saved, stage: :submitted, round })
-}
-
-const all_year: [Str] = ["2025-01", "2025-01"]
-
 test "nothing is submitted with a month unexplained" {
   ready = state_at(:returned)
   expect broken_rule(ready, "ann", db => force_submit(edit db, all_year)) == ""
@@ -213,14 +172,6 @@ test "nothing is submitted with a month unexplained" {
   expect rule.contains("a month unexplained")
   expect broken_rule(ready, "ann", db => force_submit(edit db, ["2025-01"])) == rule
   expect broken_rule(ready, "ann", db => set_stage(edit db, :submitted)) == rule
-}
-
-fn set_stage(edit db: State, stage: Stage) {
-  _ = db.applications.update("flat", saved => { saved.stage = stage })
-}
-
-fn mark_finished(edit db: State, adult_id: Str) {
-  _ = db.applications.update("flat", saved => saved.set_finished(adult_id, true))
 }
 
 test "nothing is submitted until each adult has said that they've finished" {
@@ -359,35 +310,6 @@ test "an application's time changes only with its stage" {
     == rule
 }
 
-// They have submitted once.
-fn first_round_at(stage: Stage) -> State {
-  var db = state_at(:returned)
-  force_submit(edit db, all_year)
-  set_stage(edit db, stage)
-  db
-}
-
-fn home_of(adult_id: Str) -> Entry { home_since(adult_id, "2025-01").entries[0] }
-
-fn write_note(
-  edit db: State,
-  entry: Entry,
-  owner: Str = "ann",
-  round: Int = 1,
-  note: Str = "Which number?",
-) {
-  notes: List<Correction> = [Correction { round, entry, note }]
-  db.corrections.put(("flat", round, "ann"), Private(owner, notes))
-}
-
-fn reopened_for_ann(stage: Stage) -> State {
-  var db = first_round_at(stage)
-  _ = db.applications.update("flat", saved => saved.set_finished("ann", false))
-  db
-}
-
-fn return_anns_home(edit db: State) { write_note(edit db, home_of("ann")) }
-
 test "only its agent returns an application's entries" {
   expect broken_rule(reopened_for_ann(:returned), "rita", return_anns_home) == ""
   rule = broken_rule(reopened_for_ann(:returned), each("ann", "sam"), return_anns_home)
@@ -395,23 +317,10 @@ test "only its agent returns an application's entries" {
   expect broken_rule(reopened_for_ann(each(:open, :accepted)), "rita", return_anns_home) == rule
 }
 
-// Ann's home has been returned, and she has changed only its street.
-pub fn with_anns_street(street: Street) -> State {
-  var db = reopened_for_ann(:returned), draft = home_since("ann", "2025-01")
-  return_anns_home(edit db)
-  draft.change(1, :home(home_at(street, "2025-01")))
-  db.histories.put(("flat", "ann"), Private("ann", draft))
-  db
-}
-
-pub fn finish_for_ann(edit db: State) {
-  _ = db.applications.update("flat", saved => saved.set_finished("ann", true))
-}
-
 test "nobody finishes with a note unanswered, and spaces are no answer" {
-  expect broken_rule(with_anns_street("HOME 1"), "ann", finish_for_ann) == ""
+  expect broken_rule(with_anns_street("HOME 1"), "ann", db => mark_finished(edit db, "ann")) == ""
   before = with_anns_street(each("Home 1", "Home 1 ", "Home  1"))
-  expect broken_rule(before, "ann", finish_for_ann).contains("note unanswered")
+  expect broken_rule(before, "ann", db => mark_finished(edit db, "ann")).contains("note unanswered")
 }
 
 test "a note quotes an entry of its own adult, from the latest submission" {

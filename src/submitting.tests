@@ -2,16 +2,9 @@ import tasks
 import server/scenarios
 import ../share/samples { home_at }
 import ./helpers/accounts { invited }
+import ./helpers/households { finished_household, Household, new_household }
 import ./helpers/steps { finish_at, finishing, questions_for, stage_for }
 import ./main { play }
-import ./opening { Household, new_household }
-
-pub fn finished_household() -> Household {
-  household = new_household()
-  finish_at(household.ann, household.id, "Elm St")
-  finish_at(household.bo, household.id, "Oak St")
-  household
-}
 
 test "an adult can't finish with a gap or an overlap unexplained" with scenarios {
   play(() => {

@@ -7,13 +7,12 @@ import server/saved_state
 import server/scenarios
 import ../share/entries { Entry, Explanation, Home, Question }
 import ../share/samples { home_at, span_of }
+import ./helpers/households { Household, new_household, open_elm_street, submitted_household }
+import ./helpers/rows { state_at }
 import ./helpers/steps { entries_of, questions_for }
 import ./history { History }
 import ./main { play }
 import ./my_part
-import ./opening { Household, new_household, open_elm_street }
-import ./reviewing { submitted_household }
-import ./state { state_at }
 import ./submitting
 
 expect has_words(each("a", "7", "٧", "旅", "한", "𐐀", "...я", "\u{3164}a"))
