@@ -1,12 +1,12 @@
 // How the timelines are laid out. These run in Chromium.
 import test_tabs { BrowserTab, css }
-import server/scenarios { move_clock }
+import server/scenarios
 import ../share/entries { Home }
 import ../share/samples { home_at }
 import ./application { Terms }
 import ./helpers/accounts { invited }
 import ./helpers/homes { ash }
-import ./helpers/households { change, renters, submit }
+import ./helpers/households { change, go_back_to_january, renters, submit }
 import ./helpers/steps { open_for }
 import ./main { play }
 import ./my_part
@@ -16,7 +16,7 @@ with scenarios, test_tabs
 test "a timeline shows its last year's label, inside itself and clear of the others" {
   set_time_limit(2m)
   play(() => {
-    move_clock(24h * -52)  // Its last year has only January.
+    go_back_to_january()  // Its last year has only January.
     (rita, years) = (invited("rita", :agent).0, each(2, 5, 10))
     (id, adults) = open_for(rita, ["Ann"], terms: Terms { property: "Flat 4", years })
     adults[0].send(Server.my_part.add_home(id, home_at("Elm St", "2020-01")))

@@ -3,11 +3,9 @@ import calls { Seen }
 import server/scenarios
 import ../share/samples { entered_as, never_my_tenant, tenant }
 import ./helpers/homes { ash, let_by, oak }
-import ./helpers/households {
-  change, correct, enter_anns_homes, Household, submit, submitted_renters,
-}
+import ./helpers/households { change, correct, Household, submit, submitted_renters }
 import ./helpers/landlords { answer_by_link, ask, findings, opens, statuses }
-import ./helpers/steps { entries_of, invitee, removing, replying, returning }
+import ./helpers/steps { enter_homes, entries_of, invitee, removing, replying, returning }
 import ./main { play }
 import ./managing
 import ./my_part
@@ -66,7 +64,7 @@ test "an adult who is removed and added again has no links and no answers" {
     rita.send(Server.managing.add_adult(id, invitee("Ann")))
     expect not opens(lees) and findings(household).map(it => it.email) == ["bo@example.com"]
 
-    enter_anns_homes(ann, id)
+    enter_homes(ann, id, [oak(), ash()])
     submit(household)
     expect not opens(lees) and statuses(household) == [:no_permission, :not_asked, :not_asked]
     expect findings(household).all(it => it.backed == 0 and it.set_aside.is_empty())

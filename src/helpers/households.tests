@@ -2,20 +2,23 @@
 import calls { Edit, Seen }
 import server/scenarios { TestClient, move_clock, wait }
 import ../../share/entries { Entry, Home }
-import ../../share/samples { home_at }
-import ../application { Terms }
+import ../application { Terms, Years }
 import ../correcting
 import ../my_part
 import ../submitting
 import ./accounts { invited }
 import ./homes { ash, ash_in_bend, fir, home_in, lane, let_by, oak, oak_lane }
 import ./steps {
-  entries_of, finish_at, finishing, open_for, parts_for, questions_for, resubmit, terms_for,
+  enter_homes, entries_of, finish_at, finishing, open_for, parts_for, questions_for, resubmit,
+  terms_for,
 }
 
 pub data Household { id: Text, rita: TestClient, ann: TestClient, bo: TestClient }
 
-// Rita is the agent, and Ann and Bo are the adults.
+// ## Flat 4
+
+// Rita is the agent, and Ann and Bo are the adults. A scene starts in March 2027, so their two
+// years run from April 2025.
 pub fn new_household() -> Household {
   (rita, _) = invited("rita", :agent)
   (id, adults) = open_for(rita, ["Ann", "Bo"])
@@ -35,31 +38,35 @@ pub fn submitted_household() -> Household {
   household
 }
 
+// ## 4 Elm St
+
+// A scene starts on March 1, 2027. That's 52 days after January 8, the day that these are set on.
+pub fn go_back_to_january() { move_clock(24h * -52) }
+
 pub const elm_street = Terms { property: "4 Elm St", years: 1 }
 
-// Rita opens this one in January 2027, so its year runs from February 2026. Returns its id, and a
-// client for her and for each adult.
-pub fn open_elm_street(names: [Text]) -> (Text, TestClient, List<TestClient>) {
-  move_clock(24h * -52)
+// Rita opens this one in January 2027, so one year runs from February 2026, and two from February
+// 2025. Returns its id, and a client for her and for each adult.
+pub fn open_elm_street(
+  names: [Text],
+  years: Years = elm_street.years,
+) -> (Text, TestClient, List<TestClient>) {
+  go_back_to_january()
   (rita, _) = invited("rita", :agent)
-  (id, adults) = open_for(rita, names, terms: elm_street)
+  (id, adults) = open_for(rita, names, terms: Terms { ..elm_street, years })
   (id, rita, adults)
 }
 
-pub fn enter_anns_homes(ann: TestClient, id: Str) {
-  for home in [oak(), ash()] { ann.send(Server.my_part.add_home(id, home)) }
-  ann.send(Server.my_part.explain(id, questions_for(ann, id)[0], "I had two leases."))
-}
-
-// They have entered their homes, and haven't finished.
-pub fn renters() -> Household {
-  move_clock(24h * -52)
-  (rita, _) = invited("rita", :agent)
-  (id, [ann, bo]) = open_for(rita, ["Ann", "Bo"], terms: terms_for("4 Elm St")) else panic("two")
-  enter_anns_homes(ann, id)
-  bo.send(Server.my_part.add_home(id, fir()))
+// They've been asked for two years and have entered these homes, but haven't finished.
+fn elm_household(anns: [Home], bos: [Home]) -> Household {
+  (id, rita, [ann, bo]) = open_elm_street(["Ann", "Bo"], years: 2) else panic("there are two")
+  enter_homes(ann, id, anns)
+  enter_homes(bo, id, bos)
   Household { id, rita, ann, bo }
 }
+
+// Ann's two homes have permission, and Bo's has none. They haven't finished.
+pub fn renters() -> Household { elm_household([oak(), ash()], [fir()]) }
 
 pub fn submitted_renters() -> Household {
   household = renters()
@@ -69,30 +76,18 @@ pub fn submitted_renters() -> Household {
 
 // Ann's are the only rented homes here, since Bo owns his.
 pub fn submitted_with_owner() -> Household {
-  move_clock(24h * -52)
-  (rita, _) = invited("rita", :agent)
-  (id, [ann, bo]) = open_for(rita, ["Ann", "Bo"], terms: terms_for("4 Elm St")) else panic("two")
-  for home in [lane(), ash_in_bend()] { ann.send(Server.my_part.add_home(id, home)) }
-  owned = Home { ..home_at("3 Fir", "2020-01"), city: "Reno", tenure: :owned }
-  bo.send(Server.my_part.add_home(id, owned))
-  household = Household { id, rita, ann, bo }
+  owned = Home { ..home_in("Reno", "3 Fir", "2020-01"), tenure: :owned }
+  household = elm_household([lane(), ash_in_bend()], [owned])
   submit(household)
   household
 }
 
 // Rita has two submitted applications. Returns the household of 4 Elm St, and 9 Dock Rd's id.
 pub fn elm_and_dock() -> (Household, Text) {
-  move_clock(24h * -52)
-  (rita, _) = invited("rita", :agent)
-  (id, [ann, bo]) = open_for(rita, ["Ann", "Bo"], terms: terms_for("4 Elm St")) else panic("two")
-  for home in [oak_lane(), home_in("Bend", "2 Ash Court", "2026-05")] {
-    ann.send(Server.my_part.add_home(id, home))
-  }
-
-  ann.send(Server.my_part.explain(id, questions_for(ann, id)[0], "Two leases"))
+  ash_court = home_in("Bend", "2 Ash Court", "2026-05")
   fir_way = Home { ..home_in("Salem", "3 Fir Way", "2020-01"), tenure: :owned }
-  bo.send(Server.my_part.add_home(id, fir_way))
-  elm = Household { id, rita, ann, bo }
+  elm = elm_household([oak_lane(), ash_court], [fir_way])
+  elm.ann.send(Server.my_part.explain(elm.id, questions_for(elm.ann, elm.id)[0], "Two leases"))
   submit(elm)
   wait(1m)
   oak_hill =
@@ -104,10 +99,12 @@ pub fn elm_and_dock() -> (Household, Text) {
 // Opens an application for one adult, who enters these homes and submits. Returns its id.
 pub fn submitted_alone(agent: TestClient, property: Str, name: Text, homes: [Home]) -> Text {
   (id, [adult]) = open_for(agent, [name], terms: terms_for(property)) else panic("one")
-  for home in homes { adult.send(Server.my_part.add_home(id, home)) }
+  enter_homes(adult, id, homes)
   resubmit(adult, id)
   id
 }
+
+// ## Steps
 
 // They explain whatever is left, finish and submit.
 pub fn submit(household: Household) {

@@ -4,7 +4,7 @@
 import calls { Edit, ExportCall, Seen }
 import email { Email }
 import server/scenarios { TestClient, anonymous, checkpoint }
-import ../../share/entries { Entry, Question, Remark, Street }
+import ../../share/entries { Entry, Home, Question, Remark, Street }
 import ../../share/samples { home_at }
 import ../../share/timeline
 import ../application { Property, Stage, Terms, UserName, Years }
@@ -53,6 +53,10 @@ pub fn asking_for(id: Str, years: Years) -> ExportCall<Terms> {
 pub fn removing(agent: TestClient, id: Str, position: Int) -> ExportCall<()> {
   contacts = agent.send(Server.reviewing.get(id)).contacts
   Server.managing.remove_adult(id, Seen.of(contacts[position]))
+}
+
+pub fn enter_homes(adult: TestClient, id: Str, homes: [Home]) {
+  for home in homes { adult.send(Server.my_part.add_home(id, home)) }
 }
 
 pub fn entries_of(adult: TestClient, id: Str) -> List<Entry> {
