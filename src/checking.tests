@@ -6,7 +6,7 @@ import ../share/entries { Home, Landlord }
 import ../share/samples { never_my_tenant, tenant }
 import ./correcting
 import ./helpers/accounts { signed_in }
-import ./helpers/homes { lane }
+import ./helpers/homes { oak }
 import ./helpers/households { change, Household, shown, submit, submitted_with_owner }
 import ./helpers/landlords {
   answer_by_link, ask, asking, findings, opens, recording, removing_record,
@@ -42,13 +42,13 @@ fn Model.end_link(edit self) {
 
 type Checking {
   household: Household,
-  home: Home = lane(),
+  home: Home = oak(),
   codes: List<Text> = [],
   set_aside: Int = 0,
   model: Model = Model {},
 }
 
-const street = "1300 Oak Lane"
+const street = "1 Oak"
 
 fn mistake() -> Answer { tenant("2026-05") }
 

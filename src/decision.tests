@@ -4,7 +4,7 @@ import test_tabs { css }
 import server/scenarios
 import ../share/entries { Home }
 import ../share/samples { never_my_tenant, tenant }
-import ./helpers/homes { ash_in_bend, lane, let_by }
+import ./helpers/homes { ash, let_by, oak }
 import ./helpers/households { change, correct, Household, submit, submitted_with_owner }
 import ./helpers/landlords { answer_by_link, ask }
 import ./helpers/steps { entries_of, invitee, removing, returning }
@@ -28,14 +28,14 @@ test "she's told of a denial that was set aside, and not that all is well" {
   play(() => {
     household = submitted_with_owner()
     Household { id, rita, ann, .. } = household
-    answer_by_link(ask(household, "1300 Oak Lane", "lee"), never_my_tenant())
+    answer_by_link(ask(household, "1 Oak", "lee"), never_my_tenant())
     answer_by_link(ask(household, "2 Ash", "max"), tenant("2026-05"))
     rita.send(returning(rita, id))
     if each(false, true) {
       ann.send(Server.my_part.remove(id, Seen.of(entries_of(ann, id)[0])))
     } else {
-      family = Home { ..lane(), tenure: :family, landlord_email: none, may_contact: false }
-      change(household, lane(), family)
+      family = Home { ..oak(), tenure: :family, landlord_email: none, may_contact: false }
+      change(household, oak(), family)
     }
 
     submit(household)
@@ -44,7 +44,7 @@ test "she's told of a denial that was set aside, and not that all is well" {
     rita.send(returning(rita, id))
     rita.send(removing(rita, id, 0))
     rita.send(Server.managing.add_adult(id, invitee("Ann")))
-    ann.send(Server.my_part.add_home(id, ash_in_bend()))
+    ann.send(Server.my_part.add_home(id, ash()))
     submit(household)
     expect told(household) == "1 rented home isn't confirmed."
   })
@@ -54,10 +54,10 @@ test "she's told of a confirmation that was set aside, and may still accept" {
   set_time_limit(2m)
   play(() => {
     household = submitted_with_owner()
-    answer_by_link(ask(household, "1300 Oak Lane", "lee"), tenant("2023-03", "2026-06"))
+    answer_by_link(ask(household, "1 Oak", "lee"), tenant("2023-03", "2026-06"))
     answer_by_link(ask(household, "2 Ash", "max"), tenant("2026-05"))
     expect told(household) == "Every rented home is confirmed."
-    correct(household, lane(), let_by("kim@example.com", lane()))
+    correct(household, oak(), let_by("kim@example.com", oak()))
     expect told(household) == "1 rented home isn't confirmed. 1 answer was set aside."
 
     tab = household.rita.open_tab("/review/{household.id}")

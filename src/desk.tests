@@ -2,7 +2,7 @@
 import test_tabs { BrowserTab, css }
 import server/scenarios { StoredRow, TestClient, checkpoint, stored_rows, wait }
 import ../share/entries { Home, Street }
-import ./helpers/homes { home_in, oak_lane }
+import ./helpers/homes { home_in, oak }
 import ./helpers/households { correct, elm_and_dock, submitted_alone, submitted_with_owner }
 import ./helpers/steps { invitee, seen_by, terms_for }
 import ./main { play }
@@ -19,7 +19,7 @@ fn found_by(tab: BrowserTab, search: Str) -> List<Text> {
   shown(tab)
 }
 
-const elm_by_oak: List<Text> = ["4 Elm St", "Ann: 1 Oak Lane"]
+const elm_by_oak: List<Text> = ["4 Elm St", "Ann: 1 Oak"]
 const dock_by_oak: List<Text> = ["9 Dock Rd", "Cy: 7 Oak Hill"]
 
 test "a street finds its application, whose row lists the home and still opens" {
@@ -46,7 +46,9 @@ test "a landlord's name, phone or email finds the application" {
 
 test "a caller's number or a pasted address finds the home" {
   play(() => {
-    tab = submitted_with_owner().rita.open_tab("/")
+    household = submitted_with_owner()
+    correct(household, oak(), Home { ..oak(), street: "1300 Oak Lane" })
+    tab = household.rita.open_tab("/")
     for search in ["555-0100", "5550100", "(555) 0100", "1,300", "1300 Oak Lane, Salem"] {
       expect found_by(tab, search) == ["4 Elm St", "Ann: 1300 Oak Lane"]
     }
@@ -70,7 +72,7 @@ test "every word has to be in one home or its adult's name" {
 test "an application is listed once, with its homes only if nothing else found it" {
   play(() => {
     tab = elm_and_dock().0.rita.open_tab("/")
-    expect found_by(tab, "salem") == ["4 Elm St", "Ann: 1 Oak Lane", "Bo: 3 Fir Way"]
+    expect found_by(tab, "salem") == ["4 Elm St", "Ann: 1 Oak", "Bo: 3 Fir Way"]
     for search in ["ann elm", "ann", "ann bo"] { expect found_by(tab, search) == ["4 Elm St"] }
 
     // "w" is in "3 Fir Way", but is in the status "To review" too. The year is in Since.
@@ -79,7 +81,7 @@ test "an application is listed once, with its homes only if nothing else found i
     }
 
     // Both letters are in "9 Dock Rd" itself, while 4 Elm St has them only in "Oak" and ".com".
-    expect found_by(tab, "k c") == ["9 Dock Rd", "4 Elm St", "Ann: 1 Oak Lane"]
+    expect found_by(tab, "k c") == ["9 Dock Rd", "4 Elm St", "Ann: 1 Oak"]
   })
 }
 
@@ -143,7 +145,7 @@ test "without the server, the rows are still searched, and she's told that the h
     tab.type("Search", "salem")
     tab.set_network(:ok)
     wait(1m)
-    expect shown(tab) == ["4 Elm St", "Ann: 1 Oak Lane", "Bo: 3 Fir Way"]
+    expect shown(tab) == ["4 Elm St", "Ann: 1 Oak", "Bo: 3 Fir Way"]
     expect not tab.is_visible(warning)
   })
 }
@@ -170,12 +172,12 @@ test "once a correction has gone through, only the new wording finds the home" {
   play(() => {
     elm = elm_and_dock().0
     tab = elm.rita.open_tab("/")
-    expect found_by(tab, "oak lane") == elm_by_oak
-    correct(elm, oak_lane(), Home { ..oak_lane(), street: "1 Oak Row" })
+    expect found_by(tab, "1 oak") == elm_by_oak
+    correct(elm, oak(), Home { ..oak(), street: "1 Yew" })
     wait(3s)
     expect shown(tab).is_empty()
-    expect found_by(tab, "oak row") == ["4 Elm St", "Ann: 1 Oak Row"]
-    expect found_by(tab, "oak lane").is_empty()
+    expect found_by(tab, "1 yew") == ["4 Elm St", "Ann: 1 Yew"]
+    expect found_by(tab, "1 oak").is_empty()
   })
 }
 

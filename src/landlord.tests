@@ -25,12 +25,11 @@ test "the landlord's mail names only the agent, and his link only one home" {
     expect statuses(household) == [:waiting, :not_asked, :no_permission]
     [sent] = since.outgoing_calls("MAIL lee@example.com") else panic("he gets one")
     expect sent.contains("rita")
-    for secret in ["Ann", "Bo", "1 Oak", "Springfield", "4 Elm St", household.id] {
+    for secret in ["Ann", "Bo", "1 Oak", "Salem", "4 Elm St", household.id] {
       expect not sent.contains(secret)
     }
 
-    expect reply_to(code)
-      == `200 {"agent":"rita","adult":"Ann","street":"1 Oak","city":"Springfield"}`
+    expect reply_to(code) == `200 {"agent":"rita","adult":"Ann","street":"1 Oak","city":"Salem"}`
     expect not opens("") and not opens(access.hash_of(code))
     expect stored_rows().all(row => not row.value.contains(code))
   })
@@ -168,7 +167,7 @@ test "she asks three times in a round, and only the last link works, for 14 days
 test "a home with only a contact line can be recorded for, but not asked about" {
   play(() => {
     household = renters()
-    change(household, oak(), Home { ..oak(), landlord: "Lee, 555 0100", landlord_email: none })
+    change(household, oak(), Home { ..oak(), landlord_email: none })
     submit(household)
     expect household.rita.send(asking(household, "1 Oak")) fails e and e.message.contains("email")
     _ = household.rita.send(recording(household, "1 Oak", never_my_tenant()))

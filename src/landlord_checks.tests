@@ -103,8 +103,8 @@ test "she takes back a record that she put on the wrong home, and its link stays
   set_time_limit(2m)
   play(() => {
     household = submitted_with_owner()
-    code = ask(household, "1300 Oak Lane", "lee")
-    for street in ["1300 Oak Lane", "2 Ash"] {
+    code = ask(household, "1 Oak", "lee")
+    for street in ["1 Oak", "2 Ash"] {
       _ = household.rita.send(recording(household, street, tenant("2026-05")))
     }
 
@@ -115,18 +115,18 @@ test "she takes back a record that she put on the wrong home, and its link stays
     tab.click("Remove my record about 2 Ash for Ann")
     tab.click("Remove record")
     expect lines_for(tab, "2 Ash") == ["Not asked"]
-    expect lines_for(tab, "1300 Oak Lane")[0] == "Differs"
+    expect lines_for(tab, "1 Oak")[0] == "Differs"
     expect backed(tab)[0] == "2 of 24 months backed by a landlord"
 
-    tab.click("Remove my record about 1300 Oak Lane for Ann")
+    tab.click("Remove my record about 1 Oak for Ann")
     tab.click("Remove record")
-    expect lines_for(tab, "1300 Oak Lane") == ["No answer · Asked on Jan 8, 2027"]
-    expect buttons_for(tab, "1300 Oak Lane") == ["Ask again", "Record an answer"]
+    expect lines_for(tab, "1 Oak") == ["No answer · Asked on Jan 8, 2027"]
+    expect buttons_for(tab, "1 Oak") == ["Ask again", "Record an answer"]
     expect backed(tab)[0] == "0 of 24 months backed by a landlord" and not opens(code)
 
-    answer_by_link(ask(household, "1300 Oak Lane", "lee"), tenant("2023-03", "2026-06"))
-    expect becomes_true(15s, () => lines_for(tab, "1300 Oak Lane")[0] == "Confirmed")
-    expect buttons_for(tab, "1300 Oak Lane").is_empty()
+    answer_by_link(ask(household, "1 Oak", "lee"), tenant("2023-03", "2026-06"))
+    expect becomes_true(15s, () => lines_for(tab, "1 Oak")[0] == "Confirmed")
+    expect buttons_for(tab, "1 Oak").is_empty()
   })
 }
 
@@ -164,8 +164,8 @@ test "an answer that's set aside is shown with its home as it was" {
     expect tab.has_text(css("[aria-label=Changes] ins"), "kim")
     expect tab.texts(css("[aria-label='Answers set aside'] :is(h3, p)")) == [
       "1 Oak, as it was",
-      "Springfield · Mar 2023 – Jun 2026",
-      "Rented · lee@example.com",
+      "Salem · Mar 2023 – Jun 2026",
+      "Rented · Lee Núñez, 555 0100 · lee@example.com",
       "Set aside · This home was changed or removed, so the answer doesn't count.",
       "The landlord says: Never my tenant",
       "Answered on Jan 8, 2027",

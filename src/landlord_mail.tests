@@ -31,7 +31,7 @@ test "a refused mail is Not delivered until she asks again, and one that's put o
     (at_first, since) = (sent_to_adults(household), checkpoint())
     set_peer_behavior("smtp", Behavior { response: :status(550), path: "lee@example.com" })
     set_peer_behavior("smtp", Behavior { response: :status(451), path: "max@example.com" })
-    for street in ["1300 Oak Lane", "2 Ash"] { household.rita.send(asking(household, street)) }
+    for street in ["1 Oak", "2 Ash"] { household.rita.send(asking(household, street)) }
     wait(1h)
     expect labels(household) == ["Not delivered", "Waiting"]
     expect findings(household)[0].checks.map(it => it.requests_left) == [2, 2]
@@ -44,7 +44,7 @@ test "a refused mail is Not delivered until she asks again, and one that's put o
     start([])
     wait(24h * 15)
     expect labels(household) == ["Not delivered", "No answer"]
-    expect opens(ask(household, "1300 Oak Lane", "lee")) and labels(household)[0] == "Waiting"
+    expect opens(ask(household, "1 Oak", "lee")) and labels(household)[0] == "Waiting"
   })
 }
 
@@ -54,11 +54,11 @@ test "her open screen and her printout say so" {
     household = ready_to_ask()
     tab = household.rita.open_tab("/review/{household.id}")
     set_peer("smtp", :status(550))
-    tab.click("Ask by email about 1300 Oak Lane for Ann")
+    tab.click("Ask by email about 1 Oak for Ann")
     wait(15s)
     for is_printing in [true, false] {
       tab.set_printing(is_printing)
-      expect tab.texts(css("[aria-label='Landlord of 1300 Oak Lane'] p"))
+      expect tab.texts(css("[aria-label='Landlord of 1 Oak'] p"))
         == ["Not delivered · Asked on Jan 8, 2027"]
     }
   })
@@ -69,7 +69,7 @@ test "a mail outlasts two days without a relay, and is Not delivered after four"
   play(() => {
     (household, since, days) = (ready_to_ask(), checkpoint(), each(2, 4))
     set_peer("smtp", :down)
-    household.rita.send(asking(household, "1300 Oak Lane"))
+    household.rita.send(asking(household, "1 Oak"))
     for day in 1..=days {
       wait(24h)
       if day < 3 { expect labels(household)[0] == "Waiting" }
@@ -98,7 +98,7 @@ test "whatever goes wrong with the relay, a home is Waiting only if its link is 
   play(() => {
     household = ready_to_ask()
     set_peer("smtp", trouble.response)
-    household.rita.send(asking(household, "1300 Oak Lane"))
+    household.rita.send(asking(household, "1 Oak"))
     wait(24h, jumps: 20)
     if has_restart {
       kill()
@@ -122,7 +122,7 @@ test "it's still Not delivered once his address has joined the household, or she
     household = ready_to_ask()
     Household { id, rita, ann, .. } = household
     set_peer("smtp", :status(550))
-    rita.send(asking(household, "1300 Oak Lane"))
+    rita.send(asking(household, "1 Oak"))
     wait(5s)
     set_peer("smtp", :ok)
     rita.send(returning(rita, id))
@@ -141,7 +141,7 @@ test "a refusal is noticed even if the server crashes or its disk fails" {
     household = ready_to_ask()
     set_peer("smtp", :status(550))
     (same_call, request) =
-      (household.rita.with_header("idempotency-key", "k1"), asking(household, "1300 Oak Lane"))
+      (household.rita.with_header("idempotency-key", "k1"), asking(household, "1 Oak"))
     simulate(() => {
       _ = same_call.post_call(request)
       wait(5s)
@@ -174,7 +174,7 @@ test "a mail that an earlier release gave up is Not delivered, and one that it w
   play_with(give_up_on_lee, () => {
     (household, since) = (ready_to_ask(), checkpoint())
     set_peer("smtp", :down)
-    for street in ["1300 Oak Lane", "2 Ash"] { household.rita.send(asking(household, street)) }
+    for street in ["1 Oak", "2 Ash"] { household.rita.send(asking(household, street)) }
     wait(1s)
     kill()
     expect run_command("", program: "earlier").exit_code == 0

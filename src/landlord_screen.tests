@@ -20,7 +20,7 @@ test "a landlord who is signed out sees one home and no dates, and answers once"
     household = submitted_renters()
     tab = open_tab("/landlord#{ask(household, "1 Oak", "lee")}")
     expect tab.is_visible("Was Ann your tenant?")
-    expect tab.is_visible("rita, a rental agent, asks about 1 Oak, Springfield.")
+    expect tab.is_visible("rita, a rental agent, asks about 1 Oak, Salem.")
     for secret in ["2023", "2026", "2 Ash", "Bo ", "3 Fir", "4 Elm St"] {
       expect not tab.screen().contains(secret)
     }

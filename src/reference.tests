@@ -80,7 +80,7 @@ fn differing_in(difference: Difference, home: Home) -> Home {
   match difference {
     :dates => Home { ..home, moved_in: entered_as("2023-04") }
     :street => Home { ..home, street: "1a Oak" }
-    :city => Home { ..home, city: "Salem" }
+    :city => Home { ..home, city: "Eugene" }
     :kind => Home { ..home, tenure: :owned, landlord_email: none, may_contact: false }
     :contact_line => Home { ..home, landlord: "Lee" }
     :email => let_by("kim@example.com", home)

@@ -2,7 +2,7 @@ import server/scenarios { TestClient }
 import ../share/entries { City }
 import ../share/samples { entered_as, home_at, never_my_tenant, tenant }
 import ./helpers/accounts { invited, signed_in }
-import ./helpers/homes { lane, let_by, oak }
+import ./helpers/homes { let_by, oak }
 import ./helpers/households {
   change, correct, Household, renters, shown, submit, submitted_renters, submitted_with_owner,
 }
@@ -38,8 +38,8 @@ test "only its agent removes her record, and not once she has accepted" with sce
   play(() => {
     household = submitted_with_owner()
     Household { id, rita, ann, .. } = household
-    _ = rita.send(recording(household, "1300 Oak Lane", tenant("2026-05")))
-    removal = removing_record(household, "1300 Oak Lane")
+    _ = rita.send(recording(household, "1 Oak", tenant("2026-05")))
+    removal = removing_record(household, "1 Oak")
     expect ann.send(removal) fails e and e.kind is :forbidden
     for other in [invited("sam", :agent).0, signed_in("admin")] {
       expect other.send(removal) fails e and e.kind is :not_found
@@ -155,7 +155,7 @@ test "a screen that shows a home as it was can't ask about it or record for it" 
 
 // As an earlier release saved it.
 fn old_submission_in(city: City) -> Submission {
-  Submission { ..submission_of(history_of(Home { ..lane(), city })), ignores_spaces: false }
+  Submission { ..submission_of(history_of(Home { ..oak(), city })), ignores_spaces: false }
 }
 
 test "a space that had set an answer aside keeps it so, and the answer after it still counts" {
@@ -173,7 +173,7 @@ test "a space that had set an answer aside keeps it so, and the answer after it 
 
     anns = Findings(saved.adults[0], filed, saved, saved.period(), now)
     expect anns.checks.map(it => it.status) == [:confirmed, :not_asked] and anns.backed == 17
-    expect anns.set_aside.map(it => (it.home, it.response.answer)) == [(lane(), denial)]
-    rounds.push(submission_of(history_of(Home { ..lane(), moved_in: entered_as("2023-04") })))
+    expect anns.set_aside.map(it => (it.home, it.response.answer)) == [(oak(), denial)]
+    rounds.push(submission_of(history_of(Home { ..oak(), moved_in: entered_as("2023-04") })))
   }
 }

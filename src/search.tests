@@ -4,7 +4,7 @@ import ../share/entries { City, Entry, Landlord, Street }
 import ../share/samples { home_at, tenant }
 import ./application { Adult }
 import ./helpers/accounts { id_of, invited, signed_in }
-import ./helpers/homes { home_in, oak_lane }
+import ./helpers/homes { home_in, oak }
 import ./helpers/households { change, elm_and_dock, Household }
 import ./helpers/landlords { recording }
 import ./helpers/rows { elm }
@@ -27,20 +27,20 @@ test "a home is found by its street, city, contact line, email and adult, and by
   play(() => {
     (elm, _) = elm_and_dock()
     rita = elm.rita
-    _ = rita.send(recording(elm, "1 Oak Lane", Answer { ..tenant("2023-03"), comment: "Noisy" }))
+    _ = rita.send(recording(elm, "1 Oak", Answer { ..tenant("2023-03"), comment: "Noisy" }))
     rita.send(returning(rita, elm.id, "Which floor?"))
-    for search in ["LANE 1", "alem ann", "nunez", "ÑÚ", "0100 555", "ann\u{a0}example.com"] {
-      expect found_by(rita, search) == ["Ann: 1 Oak Lane"]
+    for search in ["OAK 1", "alem ann", "nunez", "ÑÚ", "0100 555", "ann\u{a0}example.com"] {
+      expect found_by(rita, search) == ["Ann: 1 Oak"]
     }
 
-    expect found_by(rita, "LEE@example.com") == ["Cy: 7 Oak Hill", "Ann: 1 Oak Lane"]
-    expect found_by(rita, "ann") == ["Ann: 2 Ash Court", "Ann: 1 Oak Lane"]
+    expect found_by(rita, "LEE@example.com") == ["Cy: 7 Oak Hill", "Ann: 1 Oak"]
+    expect found_by(rita, "ann") == ["Ann: 2 Ash Court", "Ann: 1 Oak"]
     for search in ["", " ", "leases", "floor", "noisy", "rented", "2023", "ann@example.com"] {
       expect found_by(rita, search).is_empty()
     }
 
     // Words don't add up across homes, or with the property, or run from one field into the next.
-    for search in ["bo oak", "oak bend", "oak elm", "lanesalem"] {
+    for search in ["bo oak", "oak bend", "oak elm", "oaksalem"] {
       expect found_by(rita, search).is_empty()
     }
   })
@@ -57,12 +57,12 @@ test "a draft isn't searched, whether or not there's an earlier submission" with
     expect found_by(rita, "bay").is_empty()
 
     rita.send(returning(rita, elm.id))
-    change(elm, oak_lane(), Home { ..oak_lane(), street: "1 Oak Row" })
-    expect found_by(rita, "oak row").is_empty()
-    expect found_by(rita, "oak lane") == ["Ann: 1 Oak Lane"]
+    change(elm, oak(), Home { ..oak(), street: "1 Yew" })
+    expect found_by(rita, "1 yew").is_empty()
+    expect found_by(rita, "1 oak") == ["Ann: 1 Oak"]
     rita.send(Server.reviewing.withdraw(seen_by(rita, elm.id)))
-    expect found_by(rita, "oak row").is_empty()
-    expect found_by(rita, "oak lane") == ["Ann: 1 Oak Lane"]
+    expect found_by(rita, "1 yew").is_empty()
+    expect found_by(rita, "1 oak") == ["Ann: 1 Oak"]
   })
 }
 
@@ -70,11 +70,11 @@ test "a removed adult's homes aren't searched, even if they're added again" with
   play(() => {
     Household { id, rita, .. } = elm_and_dock().0
     rita.send(returning(rita, id))
-    expect found_by(rita, "salem") == ["Ann: 1 Oak Lane", "Bo: 3 Fir Way"]
+    expect found_by(rita, "salem") == ["Ann: 1 Oak", "Bo: 3 Fir Way"]
     rita.send(removing(rita, id, 1))
-    expect found_by(rita, "salem") == ["Ann: 1 Oak Lane"]
+    expect found_by(rita, "salem") == ["Ann: 1 Oak"]
     rita.send(Server.managing.add_adult(id, invitee("Bo")))
-    expect found_by(rita, "salem") == ["Ann: 1 Oak Lane"]
+    expect found_by(rita, "salem") == ["Ann: 1 Oak"]
   })
 }
 
@@ -224,7 +224,7 @@ test "a word matches as it's typed, without the marks at its ends, or by its dig
 }
 
 test "a number or an email is found as a phone or a mail program shows it" {
-  home = Home { ..oak_lane(), landlord: "Lee, +1 (503) 555\u{a0}0100 ext. 7" }
+  home = Home { ..oak(), street: "1 Oak Lane", landlord: "Lee, +1 (503) 555\u{a0}0100 ext. 7" }
   for search in ["+15035550100", "503.555.0100,", "<lee@example.com>", "Ann: 1 Oak Lane", "+"] {
     expect is_found(home, search)
   }

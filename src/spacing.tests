@@ -8,7 +8,7 @@ import ../share/corrections { all_revisions, Correction }
 import ../share/entries { Explanation, Home, Street }
 import ../share/samples { never_my_tenant }
 import ./correcting
-import ./helpers/homes { ash_in_bend, lane }
+import ./helpers/homes { ash, oak }
 import ./helpers/households { change, correct, Household, shown, submit, submitted_with_owner }
 import ./helpers/landlords { answer_by_link, ask, findings, opens, statuses }
 import ./helpers/rows { elm, history_of, mark_finished, submission_of, with_anns_street }
@@ -26,16 +26,16 @@ test "spaces answer no note, end no link and set no answer aside, but a change o
   play(() => {
     household = submitted_with_owner()
     Household { id, rita, ann, .. } = household
-    answer_by_link(ask(household, "1300 Oak Lane", "lee"), never_my_tenant())
+    answer_by_link(ask(household, "1 Oak", "lee"), never_my_tenant())
     maxs = ask(household, "2 Ash", "max")
-    for title in ["1300 Oak Lane", "Overlap, May 2026 – Jun 2026"] {
+    for title in ["1 Oak", "Overlap, May 2026 – Jun 2026"] {
       (adult, seen) = shown(household, title)
       rita.send(Server.correcting.return_entry(id, adult, seen, "Is this right?"))
     }
 
-    spaced = Home { ..lane(), street: "1300  Oak Lane", city: "Salem " }
-    change(household, lane(), spaced)
-    change(household, ash_in_bend(), Home { ..ash_in_bend(), city: " Bend" })
+    spaced = Home { ..oak(), street: "1  Oak", city: "Salem " }
+    change(household, oak(), spaced)
+    change(household, ash(), Home { ..ash(), city: " Bend" })
     _ = ann.send(Server.my_part.change_explanation(id, 3, Edit.of("I was away.", "I was away. ")))
     anns = ann.open_tab("/apply/{id}")
     expect anns.texts(css("[aria-label='Returned entries'] .badge"))
@@ -92,10 +92,10 @@ type Place = street | city | contact_line | explanation
 
 fn history_with(place: Place, text: Street) -> History {
   var own = history_of(match place {
-    :street => Home { ..lane(), street: text }
-    :city => Home { ..lane(), city: text }
-    :contact_line => Home { ..lane(), landlord: text }
-    :explanation => lane()
+    :street => Home { ..oak(), street: text }
+    :city => Home { ..oak(), city: text }
+    :contact_line => Home { ..oak(), landlord: text }
+    :explanation => oak()
   })
 
   if place is :explanation and own.entries[2].content is :explanation(was) {

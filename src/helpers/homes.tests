@@ -12,23 +12,17 @@ pub fn let_by(address: Str, home: Home, may_contact: Bool = true) -> Home {
   Home { ..home, landlord_email, may_contact }
 }
 
+// Ann's first home. It overlaps her second in May and June 2026.
 pub fn oak() -> Home {
-  let_by("lee@example.com", home_at("1 Oak", "2023-03", "2026-06"))
-}
-
-pub fn lane() -> Home {
-  Home { ..oak(), street: "1300 Oak Lane", city: "Salem", landlord: "Lee, 555 0100" }
-}
-
-pub fn oak_lane() -> Home {
-  home = home_in("Salem", "1 Oak Lane", "2023-03", "2026-06")
+  home = home_in("Salem", "1 Oak", "2023-03", "2026-06")
   let_by("lee@example.com", Home { ..home, landlord: "Lee Núñez, 555 0100" })
 }
 
-pub fn ash() -> Home { let_by("max@example.com", home_at("2 Ash", "2026-05")) }
+pub fn ash() -> Home {
+  let_by("max@example.com", home_in("Bend", "2 Ash", "2026-05"))
+}
 
-pub fn ash_in_bend() -> Home { Home { ..ash(), city: "Bend" } }
-
+// Bo's home.
 pub fn fir() -> Home {
   let_by("pat@example.com", home_at("3 Fir", "2020-01"), may_contact: false)
 }

@@ -7,7 +7,7 @@ import ../correcting
 import ../my_part
 import ../submitting
 import ./accounts { invited }
-import ./homes { ash, ash_in_bend, fir, home_in, lane, let_by, oak, oak_lane }
+import ./homes { ash, fir, home_in, let_by, oak }
 import ./steps {
   enter_homes, entries_of, finish_at, finishing, open_for, parts_for, questions_for, resubmit,
   terms_for,
@@ -77,7 +77,7 @@ pub fn submitted_renters() -> Household {
 // Ann's are the only rented homes here, since Bo owns his.
 pub fn submitted_with_owner() -> Household {
   owned = Home { ..home_in("Reno", "3 Fir", "2020-01"), tenure: :owned }
-  household = elm_household([lane(), ash_in_bend()], [owned])
+  household = elm_household([oak(), ash()], [owned])
   submit(household)
   household
 }
@@ -86,7 +86,7 @@ pub fn submitted_with_owner() -> Household {
 pub fn elm_and_dock() -> (Household, Text) {
   ash_court = home_in("Bend", "2 Ash Court", "2026-05")
   fir_way = Home { ..home_in("Salem", "3 Fir Way", "2020-01"), tenure: :owned }
-  elm = elm_household([oak_lane(), ash_court], [fir_way])
+  elm = elm_household([oak(), ash_court], [fir_way])
   elm.ann.send(Server.my_part.explain(elm.id, questions_for(elm.ann, elm.id)[0], "Two leases"))
   submit(elm)
   wait(1m)

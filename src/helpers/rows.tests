@@ -8,7 +8,7 @@ import ../application { Adult, Application, Stage, Terms }
 import ../history { History }
 import ../state { State }
 import ../submission { Statement, Submission }
-import ./homes { ash_in_bend }
+import ./homes { ash }
 import ./steps { terms_for }
 
 // Rita has asked Ann and Bo for one year, which is 2025.
@@ -117,7 +117,7 @@ pub fn elm() -> Application {
 pub fn history_of(first_home: Home) -> History {
   homes: List<Entry> = [
     Entry { id: 1, content: :home(first_home) },
-    Entry { id: 2, content: :home(ash_in_bend()) },
+    Entry { id: 2, content: :home(ash()) },
   ]
   History { entries: homes + [explained(3, "2026-05", "2026-06", home_ids: [1, 2])], next_id: 4 }
 }
