@@ -5,8 +5,10 @@ import server/scenarios { becomes_true, wait }
 import ../share/entries { Home }
 import ../share/samples { home_at }
 import ./application { Stage }
-import ./helpers/forms { type_month }
-import ./helpers/households { finished_household, Household, new_household, submitted_household }
+import ./helpers/forms { shown_months, type_month }
+import ./helpers/households {
+  finished_household, Household, lone_renter, new_household, submit, submitted_household,
+}
 import ./helpers/steps { entries_of, finish_at, replying, resubmit, returning, seen_by, stage_for }
 import ./main { play }
 import ./my_part
@@ -325,5 +327,20 @@ test "an application that's no longer with the household has nothing to press" {
 
     tab = ann.open_tab("/apply/{id}")
     expect listed(tab).has("Elm St") and tab.count(css("main button")) == 0
+  })
+}
+
+test "on a returned home, ticking I still live here hides a date, and unticking brings it back" {
+  set_time_limit(2m)
+  play(() => {
+    household = lone_renter()
+    submit(household)
+    household.rita.send(returning(household.rita, household.id))
+    tab = household.ann.open_tab("/apply/{household.id}")
+    tab.click("Correct 1 Oak")
+    tab.click("I still live here")
+    expect shown_months(tab) == ["march 2023"]
+    tab.click("I still live here")
+    expect shown_months(tab) == ["march 2023", "april 2026"]
   })
 }

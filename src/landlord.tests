@@ -6,10 +6,7 @@ import ../share/samples { never_my_tenant, tenant }
 import ./helpers/accounts { id_of, signed_in }
 import ./helpers/homes { ash, let_by, oak }
 import ./helpers/households { change, correct, Household, renters, submit, submitted_renters }
-import ./helpers/landlords {
-  answer_by_link, ask, asking, codes_for, findings, opens, recording, removing_record, reply_to,
-  sent_to_adults, statuses,
-}
+import ./helpers/landlords { answer_by_link, ask, asking, codes_for, findings, opens, recording, removing_record, reply_to, sent_to_adults, statuses }
 import ./helpers/steps { invitee, removing, returning, seen_by }
 import ./main { play }
 import ./managing

@@ -4,11 +4,21 @@ import tasks
 import test_tabs { css }
 import server/saved_state
 import server/scenarios {
-  Behavior, PeerResponse, checkpoint, kill, run_command, set_peer, set_peer_behavior, start, wait,
+  Behavior, Checkpoint, PeerResponse, checkpoint, kill, run_command, set_peer, set_peer_behavior,
+  start, wait,
 }
-import ./helpers/households { Household, submit, submitted_with_owner }
-import ./helpers/landlords { ask, asking, codes_for, findings, opens, sent_to_adults, statuses }
-import ./helpers/steps { invitee, removing, replying, returning, seen_by }
+import ../share/answers { Status }
+import ../share/entries { Home }
+import ../share/samples { entered_as, never_my_tenant }
+import ./helpers/accounts { subjects_for }
+import ./helpers/homes { let_by, oak_until }
+import ./helpers/households {
+  change, correct, Household, lone_renter, submit, submitted_with_owner,
+}
+import ./helpers/landlords {
+  ask, asking, codes_for, findings, opens, recording, removing_record, sent_to_adults, statuses,
+}
+import ./helpers/steps { finishing, invitee, removing, replying, returning, seen_by }
 import ./main { play, play_with }
 import ./managing
 import ./reviewing
@@ -132,6 +142,87 @@ test "it's still Not delivered once his address has joined the household, or she
     submit(household)
     rita.send(Server.reviewing.accept(seen_by(rita, id)))
     expect statuses(household) == [:not_delivered, :not_asked]
+  })
+}
+
+// How 1 Oak stands, and how often she may still ask about it.
+fn oak_check(household: Household) -> (Status, Int?) {
+  check = copy findings(household)[0].checks[0]
+  (check.status, check.requests_left)
+}
+
+test "Not delivered outlasts a record that's removed and new dates, but not a new email" {
+  set_time_limit(2m)
+  play(() => {
+    household = lone_renter()
+    submit(household)
+    rita = household.rita
+    set_peer_behavior("smtp", Behavior { response: :status(550), path: "lee@example.com" })
+    for _ in 0..3 {
+      rita.send(asking(household, "1 Oak"))
+      wait(5s)
+    }
+
+    expect rita.send(asking(household, "1 Oak")) fails e
+      and e.message == "You've asked about that home 3 times since it was submitted."
+    _ = rita.send(recording(household, "1 Oak", never_my_tenant()))
+    expect rita.send(asking(household, "1 Oak")) fails e
+      and e.message == "That home has already been answered for."
+    rita.send(removing_record(household, "1 Oak"))
+    expect oak_check(household) == (Status.not_delivered, some(0))
+
+    moved = Home { ..oak_until("2026-04"), moved_in: entered_as("2023-04") }
+    correct(household, oak_until("2026-04"), moved)
+    expect oak_check(household) == (Status.not_delivered, some(3))
+    correct(household, moved, let_by("kim@example.com", moved))
+    expect oak_check(household) == (Status.not_asked, some(3))
+  })
+}
+
+test "mail that was put off comes after a restart, and a space is still no answer" {
+  set_time_limit(2m)
+  play(() => {
+    household = lone_renter()
+    Household { id, rita, ann, .. } = household
+    submit(household)
+    wait(1m)
+    since = checkpoint()
+    set_peer("smtp", :status(451))
+    rita.send(asking(household, "2 Ash"))
+    rita.send(returning(rita, id))
+    change(household, oak_until("2026-04"), Home { ..oak_until("2026-04"), city: "Salem " })
+    wait(5s)
+    kill()
+    set_peer("smtp", :ok)
+    start([])
+    wait(15m)
+    check = copy findings(household)[0].checks[1]
+    expect check.status is :waiting and check.requests_left == 2
+    expect codes_for("max", since).map(code => opens(code)) == [true]
+    expect subjects_for("ann", since) == ["Your agent has asked for a correction."]
+    expect ann.send(finishing(ann, id)) fails e and e.message.contains("or reply first")
+  })
+}
+
+// The sender and the subject of each mail that they've been sent.
+fn envelopes_for(name: Str, since: Checkpoint) -> List<(Text, Text)> {
+  since.outgoing_calls("MAIL {name}@example.com")
+    .map(sent => (sent.header("From"), sent.header("Subject")))
+}
+
+test "a landlord's mail and a notice are from Without Gaps, and an invitation has no name" {
+  play(() => {
+    since = checkpoint()
+    household = lone_renter()
+    submit(household)
+    _ = ask(household, "2 Ash", "max")
+    household.rita.send(returning(household.rita, household.id))
+    wait(1m)
+    named = "Without Gaps <app@example.com>"
+    expect envelopes_for("max", since) == [(named, "Please confirm a tenancy")]
+    expect envelopes_for("ann", since).last() == (named, "Your agent has asked for a correction")
+    expect envelopes_for("ann", since)
+      .has(("app@example.com", "Choose your password for Without Gaps"))
   })
 }
 

@@ -3,8 +3,8 @@ import test_tabs { css, open_tab }
 import server/scenarios { becomes_true }
 import ../share/answers { Answer }
 import ../share/samples { never_my_tenant, tenant }
-import ./helpers/forms { type_month, type_tenancy }
-import ./helpers/households { submitted_renters }
+import ./helpers/forms { shown_months, type_month, type_tenancy }
+import ./helpers/households { lone_renter, submit, submitted_renters }
 import ./helpers/landlords { ask, findings, statuses }
 import ./helpers/steps { seen_by }
 import ./main { play }
@@ -67,6 +67,24 @@ test "one tab answers two links, and nothing is answered for him" {
     tab.click("Send answer")
     expect findings(household)[0].checks.map(it => it.response?.answer)
       == [never_my_tenant(), tenant("2026-05")]
+  })
+}
+
+test "ticking a box hides his dates, and unticking it brings back what he typed" {
+  set_time_limit(2m)
+  play(() => {
+    household = lone_renter()
+    submit(household)
+    tab = open_tab("/landlord#{ask(household, "1 Oak", "lee")}")
+    type_tenancy(tab, "March 2023", "June 2026")
+    tab.click("Still there")
+    expect shown_months(tab) == ["march 2023"]
+    tab.click("Still there")
+    expect shown_months(tab) == ["march 2023", "june 2026"]
+    tab.click("Never my tenant")
+    expect shown_months(tab).is_empty()
+    tab.click("Never my tenant")
+    expect shown_months(tab) == ["march 2023", "june 2026"]
   })
 }
 

@@ -2,7 +2,7 @@
 import calls { Seen }
 import server/scenarios
 import ../share/samples { entered_as, never_my_tenant, tenant }
-import ./helpers/homes { ash, let_by, oak }
+import ./helpers/homes { ash, let_by, oak, oak_until }
 import ./helpers/households { change, correct, Household, submit, submitted_renters }
 import ./helpers/landlords { answer_by_link, ask, findings, opens, statuses }
 import ./helpers/steps { enter_homes, entries_of, invitee, removing, replying, returning }
@@ -11,8 +11,6 @@ import ./managing
 import ./my_part
 
 with scenarios
-
-fn oak_until(month: Str) -> Home { Home { ..oak(), moved_out: entered_as(month) } }
 
 test "corrected dates are compared afresh, once they're submitted" {
   play(() => {

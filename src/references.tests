@@ -1,15 +1,18 @@
 import server/scenarios { TestClient }
 import ../share/entries { City }
 import ../share/samples { entered_as, home_at, never_my_tenant, tenant }
+import ./correcting
 import ./helpers/accounts { invited, signed_in }
 import ./helpers/homes { let_by, oak }
 import ./helpers/households {
-  change, correct, Household, renters, shown, submit, submitted_renters, submitted_with_owner,
+  change, correct, Household, lone_renter, renters, shown, submit, submitted_renters,
+  submitted_with_owner,
 }
 import ./helpers/landlords { asking, findings, recording, removing_record, statuses }
 import ./helpers/rows { elm, history_of, submission_of }
 import ./helpers/steps { entries_of, seen_by }
 import ./main { play }
+import ./my_part
 import ./reviewing
 import ./submission { Submission }
 
@@ -176,4 +179,61 @@ test "a space that had set an answer aside keeps it so, and the answer after it 
     expect anns.set_aside.map(it => (it.home, it.response.answer)) == [(oak(), denial)]
     rounds.push(submission_of(history_of(Home { ..oak(), moved_in: entered_as("2023-04") })))
   }
+}
+
+test "an adult and the agent are each told in their own words of a move in the future"
+    with scenarios {
+  play(() => {
+    household = lone_renter()
+    Household { id, rita, ann, .. } = household
+    (first, last, to_ann, to_rita) = each(
+      (
+        "2027-03",
+        "2027-04",
+        "The month that you moved in is in the future.",
+        "The month that they moved in is in the future.",
+      ),
+      (
+        "2026-08",
+        "2027-03",
+        "The month that you moved out is in the future. Say that you still live there.",
+        "The month that they moved out is in the future. Say that they're still there.",
+      ),
+    )
+    expect ann.send(Server.my_part.add_home(id, home_at("5 Bay", first, last))) fails e
+      and e.message == to_ann
+    submit(household)
+    expect rita.send(recording(household, "1 Oak", tenant(first, last))) fails e
+      and e.message == to_rita
+  })
+}
+
+// Rita tries to return 1 Oak, ask about it, record for it and remove a record.
+fn expect_each_refused(household: Household, reason: Str) {
+  Household { id, rita, ann, .. } = household
+  (address, seen) = ("ann@example.com", Seen.of(entries_of(ann, id)[0]))
+  denial = Edit<Answer?>.of(none, never_my_tenant())
+  recorded = Seen.of(Recorded { entry_id: seen.value.id, response: none })
+  expect rita.send(Server.references.record(id, address, seen, denial)) fails e
+    and e.message == reason
+  for call in [
+    Server.correcting.return_entry(id, address, seen, "Really?"),
+    Server.references.ask(id, address, seen),
+    Server.references.remove_record(id, address, recorded),
+  ] {
+    expect rita.send(call) fails e and e.message == reason
+  }
+}
+
+test "her calls about a home are refused before it's submitted, and once it's withdrawn"
+    with scenarios {
+  play(() => {
+    household = lone_renter()
+    expect_each_refused(household, "The household hasn't submitted anything yet.")
+    submit(household)
+    expect household.rita.send(removing_record(household, "1 Oak")) fails e
+      and e.message == "Nothing is recorded for that home."
+    household.rita.send(Server.reviewing.withdraw(seen_by(household.rita, household.id)))
+    expect_each_refused(household, "This application has been withdrawn, so it can't be changed.")
+  })
 }

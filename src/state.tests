@@ -9,10 +9,7 @@ import ../share/samples { explained, home_at, lived, never_my_tenant, tenant }
 import ./access
 import ./application { Adult, Stage }
 import ./helpers/homes { let_by }
-import ./helpers/rows {
-  all_year, first_round_at, flat, force_submit, home_of, home_since, mark_finished,
-  reopened_for_ann, return_anns_home, set_stage, state_at, with_anns_street, write_note,
-}
+import ./helpers/rows { all_year, first_round_at, flat, force_submit, home_of, home_since, mark_finished, reopened_for_ann, return_anns_home, set_stage, state_at, with_anns_street, write_note }
 import ./reference { Request, Response }
 import ./submission { Statement }
 

@@ -25,3 +25,8 @@ pub fn type_tenancy(tab: BrowserTab, moved_in: Str, moved_out: Str? = none) {
   tab.type("Was the rent on time?", "Mostly")
   tab.type("Would you rent to them again?", "Yes")
 }
+
+// What's in the fields for moving in and moving out, as far as they're shown.
+pub fn shown_months(tab: BrowserTab) -> List<Text> {
+  ["moved in", "moved out"].filter(label => tab.is_visible("Year {label}")).map(label => "{tab.value("Month {label}")} {tab.value("Year {label}")}")
+}

@@ -1,7 +1,7 @@
 // The homes that Ann and Bo enter.
 import email { Email }
 import ../../share/entries { City, Home, Street }
-import ../../share/samples { home_at }
+import ../../share/samples { entered_as, home_at }
 
 pub fn home_in(city: City, street: Street, first: Str, last: Str? = none) -> Home {
   Home { ..home_at(street, first, last), city }
@@ -17,6 +17,8 @@ pub fn oak() -> Home {
   home = home_in("Salem", "1 Oak", "2023-03", "2026-06")
   let_by("lee@example.com", Home { ..home, landlord: "Lee Núñez, 555 0100" })
 }
+
+pub fn oak_until(month: Str) -> Home { Home { ..oak(), moved_out: entered_as(month) } }
 
 pub fn ash() -> Home {
   let_by("max@example.com", home_in("Bend", "2 Ash", "2026-05"))
