@@ -8,7 +8,7 @@ A household's rental application. An agent opens it and says how many years of a
 
 Sign in as that admin, who is also an agent, and open an application. Each adult is mailed a link to choose a password, and `stet run` prints the mail. A built server needs the mail settings below, or SMTP=log to print it. Invite other agents under People. Admins can demote or disable each other. `--watch` and the tests need Node 22.15 or later, and some tests need Chromium.
 
-NOTES.md has the rules. Start reading at share/coverage.stet, which decides what's accounted for, and then src/state.stet and src/access.stet. For landlords, start at src/reference.stet, and for searching at src/search.stet. The page is in site/.
+NOTES.md has the rules. Start reading at share/coverage.stet, which decides what's accounted for, and then src/state.stet and src/access.stet. For landlords, start at src/landlord_rows.stet, and for searching at src/search.stet. The page is in site/.
 
 ## Limits
 - Nobody signs up. An admin invites agents, and an adult is invited when an agent adds them.
@@ -37,7 +37,7 @@ The proofs are about calls that return. They trust Stet's store, and its sign-in
 - A landlord's answer is saved only within 14 days of a request, while the agent is available. It's never changed or removed.
 - Once a home is answered for, even by a record that she then removes, no landlord's answer is saved for it until she asks again.
 
-These are proved of the functions that do the work (share/answers.stet, src/reference.stet and src/landlord.stet):
+These are proved of the functions that do the work (share/answers.stet, src/landlord_homes.stet and src/landlord.stet):
 - An answer is Denied, Confirmed or Differs just as NOTES.md says. A backed month counts once, and only if a home and the answer that's paired with it both cover it.
 - Once a submission removes a home or changes more than its dates and its spaces, it counts as a different home, even if it's changed back. That's what sets its answer aside for good. In a submission that an earlier release saved, spaces do that too. It's only tested that a new submission isn't taken for one of those, which edits are just of spaces (src/spacing.tests), and that each home is then shown with the right answer.
 - A link opens only by its code, within 14 days, while the agent is available and the latest submission gives permission and that address. It shows just the agent's name, the adult's name, and that home's street and city. That answering takes the code too is only tested, and so is that a link ends, for good, once its home is answered for, is asked about again or counts as a different home.
@@ -80,9 +80,9 @@ These are proved of the functions that do the work (share/answers.stet, src/refe
 - That the page asks the same questions as the server, and all that it shows. That includes the notice that an agent isn't available, and that "I've finished" is for the property and the adults that are on the screen.
 - That a search still finds what a row itself says, lists no application twice, and lists homes only on a row that nothing else found. So is that it changes nothing and mails nobody (src/desk.tests).
 - That asking for fewer years, or saving with no change, reopens nobody.
-- That a fair request, answer or record is accepted, and that an answer's dates and comment follow the rules. So is which status and which answer each home is shown with, what's listed as set aside or hidden, and that asking again ends the earlier link (src/references.tests, src/reference.tests and src/landlord.tests).
+- That a fair request, answer or record is accepted, and that an answer's dates and comment follow the rules. So is which status and which answer each home is shown with, what's listed as set aside or hidden, and that asking again ends the earlier link (src/references.tests, src/landlord_homes.tests and src/landlord.tests).
 - What the Accept dialog says of landlords (src/decision.tests and site/src/decision.tests).
-- That a removed record leaves its home as it was, and that removing is refused if the record has changed (src/checking.tests and src/references.tests).
+- That a removed record leaves its home as it was, and that removing is refused if the record has changed (src/references_model.tests and src/references.tests).
 - That a home is Not delivered just if its latest mail was refused or given up (src/landlord_mail.tests).
 - That a link which has ended or is suspended looks like a made-up one, and that only its code's hash is saved.
 - The mail and the accounts. That includes that a landlord's mail goes only to a link that's still open, and names only the agent.

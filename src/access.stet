@@ -1,6 +1,6 @@
 // Who may see and do what. Queries and mutations get their rows from these functions, and don't
 // test the user themselves.
-part link_access
+part landlord_access
 
 import calls
 import server/backend { User }
@@ -8,7 +8,7 @@ import server/private_rows { Private }
 import ../share/corrections { Correction }
 import ./application { Application }
 import ./history { History }
-import ./reference { Reference, ReferenceKey }
+import ./landlord_rows { Reference, ReferenceKey }
 import ./state { State }
 import ./submission { Statement, Submission }
 

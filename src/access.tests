@@ -8,7 +8,10 @@ import ../share/samples { home_at, tenant }
 import ./helpers/accounts { id_of, invited, signed_in }
 import ./helpers/homes { let_by }
 import ./helpers/landlords { answer_by_link, codes_for }
-import ./helpers/steps { entries_of, finish_at, invitee, open_for, questions_for, removing, replying, resubmit, returning, seen_by, terms_for }
+import ./helpers/steps {
+  entries_of, finish_at, invitee, open_for, questions_for, removing, replying, resubmit, returning,
+  seen_by, terms_for,
+}
 import ./landlord
 import ./main { play }
 import ./managing

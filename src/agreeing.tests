@@ -7,7 +7,9 @@ import ../share/samples { home_at }
 import ./application { Terms }
 import ./helpers/accounts { subjects_for }
 import ./helpers/households { elm_street, Household, open_elm_street, submitted_household }
-import ./helpers/steps { entries_of, finish_at, finishing, invitee, parts_for, removing, replying, resubmit, returning }
+import ./helpers/steps {
+  entries_of, finish_at, finishing, invitee, parts_for, removing, replying, resubmit, returning,
+}
 import ./main { play }
 import ./managing
 import ./my_part

@@ -3,7 +3,10 @@ import tasks
 import server/scenarios { TestClient }
 import ../share/samples { home_at }
 import ./helpers/households { finished_household, Household, open_elm_street, submitted_household }
-import ./helpers/steps { entries_of, finish_at, finishing, parts_for, questions_for, replying, resubmit, returning, seen_by, stage_for }
+import ./helpers/steps {
+  entries_of, finish_at, finishing, parts_for, questions_for, replying, resubmit, returning,
+  seen_by, stage_for,
+}
 import ./main { play }
 import ./my_part
 import ./reviewing

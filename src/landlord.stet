@@ -5,7 +5,7 @@ import ../share/answers { Answer }
 import ./access
 import ./account
 import ./notices
-import ./reference { check_answer, LinkKey, Response }
+import ./landlord_rows { check_answer, LinkKey, Response }
 import ./state { database, State }
 
 // This is all that he learns. It has no dates, so that he gives his own.

@@ -1,12 +1,14 @@
+// A landlord's link: what it opens, how he answers by it, and when it ends.
 import tasks
-import server/scenarios { anonymous, checkpoint, kill, set_peer, start, stored_rows, wait }
-import ../share/answers { Status }
+import server/scenarios { anonymous, checkpoint, stored_rows, wait }
 import ../share/entries { Home }
 import ../share/samples { never_my_tenant, tenant }
 import ./helpers/accounts { id_of, signed_in }
 import ./helpers/homes { ash, let_by, oak }
 import ./helpers/households { change, correct, Household, renters, submit, submitted_renters }
-import ./helpers/landlords { answer_by_link, ask, asking, codes_for, findings, opens, recording, removing_record, reply_to, sent_to_adults, statuses }
+import ./helpers/landlords {
+  answer_by_link, ask, asking, findings, opens, recording, reply_to, sent_to_adults, statuses,
+}
 import ./helpers/steps { invitee, removing, returning, seen_by }
 import ./main { play }
 import ./managing
@@ -65,23 +67,6 @@ test "two landlords confirm two homes, and only the agent hears of it" {
   })
 }
 
-test "a landlord's answer outlasts a crash, and she can't replace it, remove it or ask again" {
-  play(() => {
-    household = submitted_renters()
-    (rita, said) = (household.rita, tenant("2026-05"))
-    answer_by_link(ask(household, "2 Ash", "max"), said)
-    kill()
-    start([])
-    overwriting = recording(household, "2 Ash", never_my_tenant(), was: each(none, some(said)))
-    expect rita.send(overwriting) fails e and e.message.contains("can't be changed")
-    expect rita.send(removing_record(household, "2 Ash")) fails e
-      and e.message.contains("can't be changed")
-    expect rita.send(asking(household, "2 Ash")) fails e and e.message.contains("answered")
-    check = copy findings(household)[0].checks[1]
-    expect check.response?.answer == said and not check.may_record and check.requests_left is none
-  })
-}
-
 test "if a link is used twice while she records, exactly one answer is saved" {
   play(() => {
     simulate(only: [], () => {
@@ -98,44 +83,6 @@ test "if a link is used twice while she records, exactly one answer is saved" {
       expect findings(household)[0].checks[0].response?.answer
         == replies.find(200).map(i => said[i])
     })
-  })
-}
-
-test "if she removes her record while she corrects it, exactly one of those happens" {
-  play(() => {
-    household = submitted_renters()
-    code = ask(household, "1 Oak", "lee")
-    _ = household.rita.send(recording(household, "1 Oak", tenant("2026-05")))
-    removal = removing_record(household, "1 Oak")
-    correction = recording(household, "1 Oak", never_my_tenant(), was: tenant("2026-05"))
-    simulate(only: [], () => {
-      worked = tasks.map_index(3, i => match i {
-        0 => household.rita.post_call(removal).status() == 200
-        1 => household.rita.post_call(correction).status() == 200
-        else =>
-          anonymous().post_call(Server.landlord.respond(code, tenant("2020-01"))).status() == 200
-      })
-
-      expect worked[0] != worked[1] and not worked[2]
-      expect statuses(household)[0] == if worked[0] { Status.no_answer } else { Status.denied }
-    })
-  })
-}
-
-test "a request counts once and its link comes, even if the server crashes or the relay fails" {
-  play(() => {
-    (household, since) = (submitted_renters(), checkpoint())
-    (same_call, request) =
-      (household.rita.with_header("idempotency-key", "k1"), asking(household, "1 Oak"))
-    simulate(() => {
-      _ = same_call.post_call(request)
-      wait(5s)
-    })
-
-    same_call.send(request)
-    wait(1h)
-    expect findings(household)[0].checks[0].requests_left == 2
-    expect opens(codes_for("lee", since).last() else "")
   })
 }
 
@@ -158,16 +105,6 @@ test "she asks three times in a round, and only the last link works, for 14 days
     correct(household, oak(), Home { ..oak(), moved_in: ash().moved_in })
     expect statuses(household) == [:no_answer, :waiting, :no_permission]
     expect opens(ask(household, "1 Oak", "lee")) and not opens(codes[2])
-  })
-}
-
-test "a home with only a contact line can be recorded for, but not asked about" {
-  play(() => {
-    household = renters()
-    change(household, oak(), Home { ..oak(), landlord_email: none })
-    submit(household)
-    expect household.rita.send(asking(household, "1 Oak")) fails e and e.message.contains("email")
-    _ = household.rita.send(recording(household, "1 Oak", never_my_tenant()))
   })
 }
 
@@ -227,33 +164,5 @@ test "a link is suspended while the agent is unavailable, and ends when she clos
     closings = [Server.reviewing.accept(seen), Server.reviewing.withdraw(seen)]
     household.rita.send(closings[each(0, 1)])
     expect not opens(code) and statuses(household)[0] is :no_answer
-  })
-}
-
-test "a mail that has had to wait is dropped once its link has ended" {
-  play(() => {
-    (household, since) = (submitted_renters(), checkpoint())
-    set_peer("smtp", :down)
-    for street in ["1 Oak", "2 Ash", "2 Ash"] { household.rita.send(asking(household, street)) }
-    correct(household, oak(), Home { ..oak(), may_contact: false })
-    set_peer("smtp", :ok)
-    wait(1h)
-    expect codes_for("lee", since).is_empty()
-    expect codes_for("max", since).map(code => opens(code)) == [true]
-  })
-}
-
-test "a mail that has had to wait is held while the agent is unavailable" {
-  play(() => {
-    (household, admin, since) = (submitted_renters(), signed_in("admin"), checkpoint())
-    set_peer("smtp", :down)
-    household.rita.send(asking(household, "1 Oak"))
-    admin.send(Server.people.set_disabled(id_of(admin, "rita"), true))
-    set_peer("smtp", :ok)
-    wait(24h * 5)
-    expect codes_for("lee", since).is_empty()
-    admin.send(Server.people.set_disabled(id_of(admin, "rita"), false))
-    wait(15m)
-    expect codes_for("lee", since).map(code => opens(code)) == [true]
   })
 }

@@ -6,7 +6,9 @@ import ../share/entries { Home }
 import ../share/samples { never_my_tenant, tenant }
 import ./helpers/forms { type_month, type_tenancy }
 import ./helpers/homes { ash, let_by, oak }
-import ./helpers/households { change, correct, renters, submit, submitted_renters, submitted_with_owner }
+import ./helpers/households {
+  change, correct, renters, submit, submitted_renters, submitted_with_owner,
+}
 import ./helpers/landlords { answer_by_link, ask, codes_for, opens, recording }
 import ./main { play }
 

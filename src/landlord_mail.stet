@@ -11,7 +11,7 @@ import ./access
 import ./account
 import ./mail_settings { Mailer }
 import ./notices
-import ./reference { LinkKey, Request }
+import ./landlord_rows { LinkKey, Request }
 import ./state { database, State }
 
 data Letter { key: LinkKey, round: Int, number: Int }

@@ -1,4 +1,4 @@
-// What an agent is shown of a landlord's mail that doesn't go through.
+// A landlord's mail: how it's sent, and what the agent is shown if it doesn't go through.
 import error
 import tasks
 import test_tabs { css }
@@ -10,10 +10,10 @@ import server/scenarios {
 import ../share/answers { Status }
 import ../share/entries { Home }
 import ../share/samples { entered_as, never_my_tenant }
-import ./helpers/accounts { subjects_for }
-import ./helpers/homes { let_by, oak_until }
+import ./helpers/accounts { id_of, signed_in, subjects_for }
+import ./helpers/homes { let_by, oak, oak_until }
 import ./helpers/households {
-  change, correct, Household, lone_renter, submit, submitted_with_owner,
+  change, correct, Household, lone_renter, submit, submitted_renters, submitted_with_owner,
 }
 import ./helpers/landlords {
   ask, asking, codes_for, findings, opens, recording, removing_record, sent_to_adults, statuses,
@@ -21,6 +21,7 @@ import ./helpers/landlords {
 import ./helpers/steps { finishing, invitee, removing, replying, returning, seen_by }
 import ./main { play, play_with }
 import ./managing
+import ./people
 import ./reviewing
 
 with scenarios, test_tabs
@@ -274,5 +275,50 @@ test "a mail that an earlier release gave up is Not delivered, and one that it w
     wait(15m)
     expect labels(household) == ["Not delivered", "Waiting"]
     expect codes_for("lee", since).is_empty() and codes_for("max", since).size == 1
+  })
+}
+
+test "a request counts once and its link comes, even if the server crashes or the relay fails" {
+  play(() => {
+    (household, since) = (submitted_renters(), checkpoint())
+    (same_call, request) =
+      (household.rita.with_header("idempotency-key", "k1"), asking(household, "1 Oak"))
+    simulate(() => {
+      _ = same_call.post_call(request)
+      wait(5s)
+    })
+
+    same_call.send(request)
+    wait(1h)
+    expect findings(household)[0].checks[0].requests_left == 2
+    expect opens(codes_for("lee", since).last() else "")
+  })
+}
+
+test "a mail that has had to wait is dropped once its link has ended" {
+  play(() => {
+    (household, since) = (submitted_renters(), checkpoint())
+    set_peer("smtp", :down)
+    for street in ["1 Oak", "2 Ash", "2 Ash"] { household.rita.send(asking(household, street)) }
+    correct(household, oak(), Home { ..oak(), may_contact: false })
+    set_peer("smtp", :ok)
+    wait(1h)
+    expect codes_for("lee", since).is_empty()
+    expect codes_for("max", since).map(code => opens(code)) == [true]
+  })
+}
+
+test "a mail that has had to wait is held while the agent is unavailable" {
+  play(() => {
+    (household, admin, since) = (submitted_renters(), signed_in("admin"), checkpoint())
+    set_peer("smtp", :down)
+    household.rita.send(asking(household, "1 Oak"))
+    admin.send(Server.people.set_disabled(id_of(admin, "rita"), true))
+    set_peer("smtp", :ok)
+    wait(24h * 5)
+    expect codes_for("lee", since).is_empty()
+    admin.send(Server.people.set_disabled(id_of(admin, "rita"), false))
+    wait(15m)
+    expect codes_for("lee", since).map(code => opens(code)) == [true]
   })
 }

@@ -1,7 +1,10 @@
 import server/scenarios { TestClient }
 import ./helpers/accounts { invited }
 import ./helpers/households { finished_household, Household, submitted_household }
-import ./helpers/steps { asking_for, entries_of, finish_at, finishing, invitee, parts_for, questions_for, removing, returning }
+import ./helpers/steps {
+  asking_for, entries_of, finish_at, finishing, invitee, parts_for, questions_for, removing,
+  returning,
+}
 import ./main { play }
 import ./submitting
 

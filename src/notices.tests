@@ -1,7 +1,11 @@
 import server/scenarios { anonymous, checkpoint, set_peer, stored_rows, wait }
 import ./helpers/accounts { id_of, mailed_code, signed_in }
-import ./helpers/households { finished_household, Household, new_household, open_elm_street, submitted_household }
-import ./helpers/steps { asking_for, finish_at, finishing, invitee, parts_for, removing, returning, seen_by, terms_for }
+import ./helpers/households {
+  finished_household, Household, new_household, open_elm_street, submitted_household,
+}
+import ./helpers/steps {
+  asking_for, finish_at, finishing, invitee, parts_for, removing, returning, seen_by, terms_for,
+}
 import ./main { play }
 import ./managing
 import ./my_part

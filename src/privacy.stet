@@ -8,7 +8,8 @@ import ./access
 import ./applications { Side }
 import ./landlord
 import ./my_part
-import ./reference { LinkKey, ReferenceKey, SubmittedHome }
+import ./landlord_homes { SubmittedHome }
+import ./landlord_rows { LinkKey, ReferenceKey }
 import ./references { Filed }
 import ./reviewing
 import ./search

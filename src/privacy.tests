@@ -8,7 +8,9 @@ import ./correcting
 import ./helpers/accounts { signed_in }
 import ./helpers/households { Household, new_household, submitted_household, submitted_renters }
 import ./helpers/landlords { ask, asking, recording }
-import ./helpers/steps { entries_of, finish_at, finishing, invitee, questions_for, replying, returning }
+import ./helpers/steps {
+  entries_of, finish_at, finishing, invitee, questions_for, replying, returning,
+}
 import ./main { play }
 import ./managing
 import ./opening { Invitee }

@@ -2,7 +2,7 @@
 part of rules
 
 import ../share/entries { EntryId, Home }
-import ./reference { Reference, ReferenceKey, Request }
+import ./landlord_rows { Reference, ReferenceKey, Request }
 
 // Whether the application is submitted or returned, and its latest submission has such a home for
 // that adult, who is still applying.

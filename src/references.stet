@@ -8,13 +8,12 @@ import ../share/entries { Entry, EntryId, Home }
 import ../share/months { Span }
 import ./access
 import ./application { Adult, Application }
+import ./landlord_homes { all_homes, current_home, SubmittedHome }
 import ./landlord_mail
-import ./reference {
-  all_homes, check_answer, current_home, Link, max_requests, Reference, Request, SubmittedHome,
-}
+import ./landlord_rows { check_answer, Link, max_requests, Reference, Request }
 import ./state { State }
 
-pub type Response = reference.Response
+pub type Response = landlord_rows.Response
 
 // Where one rented home of the latest submission stands.
 pub data Check {

@@ -1,4 +1,6 @@
-import server/scenarios { TestClient }
+// The agent's calls about landlords: when each is refused, and what she's then shown.
+import tasks
+import server/scenarios { TestClient, anonymous, kill, start }
 import ../share/entries { City }
 import ../share/samples { entered_as, home_at, never_my_tenant, tenant }
 import ./correcting
@@ -8,15 +10,20 @@ import ./helpers/households {
   change, correct, Household, lone_renter, renters, shown, submit, submitted_renters,
   submitted_with_owner,
 }
-import ./helpers/landlords { asking, findings, recording, removing_record, statuses }
+import ./helpers/landlords {
+  answer_by_link, asking, findings, recording, removing_record, statuses,
+}
 import ./helpers/rows { elm, history_of, submission_of }
 import ./helpers/steps { entries_of, seen_by }
+import ./landlord
 import ./main { play }
 import ./my_part
 import ./reviewing
 import ./submission { Submission }
 
-test "the agent records an answer by phone, and corrects it" with scenarios {
+with scenarios
+
+test "the agent records an answer by phone, and corrects it" {
   play(() => {
     household = submitted_renters()
     rita = household.rita
@@ -37,7 +44,7 @@ test "the agent records an answer by phone, and corrects it" with scenarios {
   })
 }
 
-test "only its agent removes her record, and not once she has accepted" with scenarios {
+test "only its agent removes her record, and not once she has accepted" {
   play(() => {
     household = submitted_with_owner()
     Household { id, rita, ann, .. } = household
@@ -54,7 +61,7 @@ test "only its agent removes her record, and not once she has accepted" with sce
   })
 }
 
-test "removing is refused if the record has changed since her screen showed it" with scenarios {
+test "removing is refused if the record has changed since her screen showed it" {
   play(() => {
     household = submitted_renters()
     (rita, first, second) = (household.rita, tenant("2026-05"), never_my_tenant())
@@ -80,7 +87,7 @@ test "removing is refused if the record has changed since her screen showed it" 
   })
 }
 
-test "her record follows the rules for a home's dates and for a note" with scenarios {
+test "her record follows the rules for a home's dates and for a note" {
   play(() => {
     household = submitted_renters()
     (answer, reason) = each(
@@ -94,8 +101,7 @@ test "her record follows the rules for a home's dates and for a note" with scena
   })
 }
 
-test "only its agent asks or records, for a submitted home with permission, until it's closed"
-    with scenarios {
+test "only its agent asks or records, for a submitted home with permission, until it's closed" {
   play(() => {
     household = renters()
     Household { id, rita, ann, bo } = household
@@ -133,8 +139,7 @@ test "only its agent asks or records, for a submitted home with permission, unti
   })
 }
 
-test "a home with neither of the new fields has no permission, and keeps its contact line"
-    with scenarios {
+test "a home with neither of the new fields has no permission, and keeps its contact line" {
   play(() => {
     household = renters()
     older = Home { ..home_at("1 Oak", "2023-03", "2026-06"), landlord: "Lee, lee@example.com" }
@@ -145,7 +150,7 @@ test "a home with neither of the new fields has no permission, and keeps its con
   })
 }
 
-test "a screen that shows a home as it was can't ask about it or record for it" with scenarios {
+test "a screen that shows a home as it was can't ask about it or record for it" {
   play(() => {
     household = submitted_renters()
     (late, late_request) =
@@ -156,33 +161,7 @@ test "a screen that shows a home as it was can't ask about it or record for it" 
   })
 }
 
-// As an earlier release saved it.
-fn old_submission_in(city: City) -> Submission {
-  Submission { ..submission_of(history_of(Home { ..oak(), city })), ignores_spaces: false }
-}
-
-test "a space that had set an answer aside keeps it so, and the answer after it still counts" {
-  (denial, confirmation) = (never_my_tenant(), tenant("2023-03", "2026-06"))
-  answers_by_key =
-    Map.of([(1, denial), (2, confirmation)], ((since, answer)) => ((1, since), answer))
-  var rounds: List<Submission> = [old_submission_in("Salem"), old_submission_in("Salem ")]
-  (saved, now) = (elm(), Moment.epoch())
-  for _ in 0..3 {
-    filed = all_homes(saved.adults[0], rounds).map(submitted => {
-      answer = answers_by_key.get((submitted.entry_id, submitted.since))
-      response = answer.map(it => Response { answer: it, at: now, is_by_phone: false })
-      Filed { submitted, reference: Reference { response }, link: none }
-    })
-
-    anns = Findings(saved.adults[0], filed, saved, saved.period(), now)
-    expect anns.checks.map(it => it.status) == [:confirmed, :not_asked] and anns.backed == 17
-    expect anns.set_aside.map(it => (it.home, it.response.answer)) == [(oak(), denial)]
-    rounds.push(submission_of(history_of(Home { ..oak(), moved_in: entered_as("2023-04") })))
-  }
-}
-
-test "an adult and the agent are each told in their own words of a move in the future"
-    with scenarios {
+test "an adult and the agent are each told in their own words of a move in the future" {
   play(() => {
     household = lone_renter()
     Household { id, rita, ann, .. } = household
@@ -225,8 +204,7 @@ fn expect_each_refused(household: Household, reason: Str) {
   }
 }
 
-test "her calls about a home are refused before it's submitted, and once it's withdrawn"
-    with scenarios {
+test "her calls about a home are refused before it's submitted, and once it's withdrawn" {
   play(() => {
     household = lone_renter()
     expect_each_refused(household, "The household hasn't submitted anything yet.")
@@ -236,4 +214,77 @@ test "her calls about a home are refused before it's submitted, and once it's wi
     household.rita.send(Server.reviewing.withdraw(seen_by(household.rita, household.id)))
     expect_each_refused(household, "This application has been withdrawn, so it can't be changed.")
   })
+}
+
+test "a home with only a contact line can be recorded for, but not asked about" {
+  play(() => {
+    household = renters()
+    change(household, oak(), Home { ..oak(), landlord_email: none })
+    submit(household)
+    expect household.rita.send(asking(household, "1 Oak")) fails e and e.message.contains("email")
+    _ = household.rita.send(recording(household, "1 Oak", never_my_tenant()))
+  })
+}
+
+test "a landlord's answer outlasts a crash, and she can't replace it, remove it or ask again" {
+  play(() => {
+    household = submitted_renters()
+    (rita, said) = (household.rita, tenant("2026-05"))
+    answer_by_link(landlords.ask(household, "2 Ash", "max"), said)
+    kill()
+    start([])
+    overwriting = recording(household, "2 Ash", never_my_tenant(), was: each(none, some(said)))
+    expect rita.send(overwriting) fails e and e.message.contains("can't be changed")
+    expect rita.send(removing_record(household, "2 Ash")) fails e
+      and e.message.contains("can't be changed")
+    expect rita.send(asking(household, "2 Ash")) fails e and e.message.contains("answered")
+    check = copy findings(household)[0].checks[1]
+    expect check.response?.answer == said and not check.may_record and check.requests_left is none
+  })
+}
+
+test "if she removes her record while she corrects it, exactly one of those happens" {
+  play(() => {
+    household = submitted_renters()
+    code = landlords.ask(household, "1 Oak", "lee")
+    _ = household.rita.send(recording(household, "1 Oak", tenant("2026-05")))
+    removal = removing_record(household, "1 Oak")
+    correction = recording(household, "1 Oak", never_my_tenant(), was: tenant("2026-05"))
+    simulate(only: [], () => {
+      worked = tasks.map_index(3, i => match i {
+        0 => household.rita.post_call(removal).status() == 200
+        1 => household.rita.post_call(correction).status() == 200
+        else =>
+          anonymous().post_call(Server.landlord.respond(code, tenant("2020-01"))).status() == 200
+      })
+
+      expect worked[0] != worked[1] and not worked[2]
+      expect statuses(household)[0] == if worked[0] { Status.no_answer } else { Status.denied }
+    })
+  })
+}
+
+// As an earlier release saved it.
+fn old_submission_in(city: City) -> Submission {
+  Submission { ..submission_of(history_of(Home { ..oak(), city })), ignores_spaces: false }
+}
+
+test "a space that had set an answer aside keeps it so, and the answer after it still counts" {
+  (denial, confirmation) = (never_my_tenant(), tenant("2023-03", "2026-06"))
+  answers_by_key =
+    Map.of([(1, denial), (2, confirmation)], ((since, answer)) => ((1, since), answer))
+  var rounds: List<Submission> = [old_submission_in("Salem"), old_submission_in("Salem ")]
+  (saved, now) = (elm(), Moment.epoch())
+  for _ in 0..3 {
+    filed = all_homes(saved.adults[0], rounds).map(submitted => {
+      answer = answers_by_key.get((submitted.entry_id, submitted.since))
+      response = answer.map(it => Response { answer: it, at: now, is_by_phone: false })
+      Filed { submitted, reference: Reference { response }, link: none }
+    })
+
+    anns = Findings(saved.adults[0], filed, saved, saved.period(), now)
+    expect anns.checks.map(it => it.status) == [:confirmed, :not_asked] and anns.backed == 17
+    expect anns.set_aside.map(it => (it.home, it.response.answer)) == [(oak(), denial)]
+    rounds.push(submission_of(history_of(Home { ..oak(), moved_in: entered_as("2023-04") })))
+  }
 }

@@ -3,7 +3,9 @@ import test_tabs { css }
 import server/scenarios { becomes_true }
 import ../share/samples { home_at }
 import ./helpers/households { Household, new_household, submitted_household }
-import ./helpers/steps { finish_at, finishing, questions_for, replying, resubmit, returning, stage_for }
+import ./helpers/steps {
+  finish_at, finishing, questions_for, replying, resubmit, returning, stage_for,
+}
 import ./main { play }
 import ./my_part
 import ./submitting

@@ -1,7 +1,9 @@
 import server/scenarios { TestClient }
 import ./helpers/accounts { id_of, invited, signed_in }
 import ./helpers/households { finished_household, Household, new_household, submitted_household }
-import ./helpers/steps { finish_at, invitee, parts_for, questions_for, seen_by, stage_for, terms_for }
+import ./helpers/steps {
+  finish_at, invitee, parts_for, questions_for, seen_by, stage_for, terms_for,
+}
 import ./main { play }
 import ./my_part
 import ./opening

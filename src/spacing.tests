@@ -14,9 +14,9 @@ import ./helpers/landlords { answer_by_link, ask, findings, opens, statuses }
 import ./helpers/rows { elm, history_of, mark_finished, submission_of, with_anns_street }
 import ./helpers/steps { finishing }
 import ./history { History }
+import ./landlord_homes { all_homes }
 import ./main { play }
 import ./my_part
-import ./reference { all_homes }
 import ./rules
 import ./submitting
 

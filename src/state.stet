@@ -9,7 +9,7 @@ import server/store
 import ../share/corrections { Correction }
 import ./application { Application, UserName }
 import ./history { History }
-import ./reference { Link, LinkKey, Reference, ReferenceKey }
+import ./landlord_rows { Link, LinkKey, Reference, ReferenceKey }
 import ./roles { Role }
 import ./rules
 import ./submission { Submission }

@@ -10,7 +10,7 @@ import ./access
 import ./application { Adult, Stage }
 import ./helpers/homes { let_by }
 import ./helpers/rows { all_year, first_round_at, flat, force_submit, home_of, home_since, mark_finished, reopened_for_ann, return_anns_home, set_stage, state_at, with_anns_street, write_note }
-import ./reference { Request, Response }
+import ./landlord_rows { Request, Response }
 import ./submission { Statement }
 
 fn new_years_eve() -> Moment { time.parse("2025-12-31T23:59:59Z") else panic("not a time") }

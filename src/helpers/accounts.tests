@@ -1,5 +1,8 @@
 // Gives a scene its people, and reads their mail. Ann's address is ann@example.com, and so on.
-import server/scenarios { Checkpoint, OutgoingCall, TestClient, anonymous, as_user, becomes_true, checkpoint, last_as_reply, wait }
+import server/scenarios {
+  Checkpoint, OutgoingCall, TestClient, anonymous, as_user, becomes_true, checkpoint, last_as_reply,
+  wait,
+}
 import ../account
 import ../people
 import ../reset

@@ -28,5 +28,7 @@ pub fn type_tenancy(tab: BrowserTab, moved_in: Str, moved_out: Str? = none) {
 
 // What's in the fields for moving in and moving out, as far as they're shown.
 pub fn shown_months(tab: BrowserTab) -> List<Text> {
-  ["moved in", "moved out"].filter(label => tab.is_visible("Year {label}")).map(label => "{tab.value("Month {label}")} {tab.value("Year {label}")}")
+  ["moved in", "moved out"]
+    .filter(label => tab.is_visible("Year {label}"))
+    .map(label => "{tab.value("Month {label}")} {tab.value("Year {label}")}")
 }

@@ -8,7 +8,10 @@ import ../my_part
 import ../submitting
 import ./accounts { invited }
 import ./homes { ash, fir, home_in, let_by, oak, oak_until }
-import ./steps { enter_homes, entries_of, finish_at, finishing, open_for, parts_for, questions_for, resubmit, terms_for }
+import ./steps {
+  enter_homes, entries_of, finish_at, finishing, open_for, parts_for, questions_for, resubmit,
+  terms_for,
+}
 
 pub data Household { id: Text, rita: TestClient, ann: TestClient, bo: TestClient }
 
@@ -79,7 +82,8 @@ pub fn submitted_with_owner() -> Household {
   household
 }
 
-// Ann is the only adult here, so she stands in for Bo. She has entered both homes, and hasn't finished.
+// Ann is the only adult here, so she stands in for Bo. She has entered both homes, and hasn't
+// finished.
 pub fn lone_renter() -> Household {
   (id, rita, [ann]) = open_elm_street(["Ann"], years: 2) else panic("there's one")
   enter_homes(ann, id, [oak_until("2026-04"), Home { ..ash(), city: "Salem" }])

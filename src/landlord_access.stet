@@ -5,7 +5,8 @@ import codec
 import sha256
 import server/members { Members }
 import ./application { Adult }
-import ./reference { current_home, LinkKey, Response, SubmittedHome }
+import ./landlord_homes { current_home, SubmittedHome }
+import ./landlord_rows { LinkKey, Response }
 
 // Nothing that this reads leaves the file, apart from what's in an OpenLink.
 fn unsealed<T: Copy + Owned>(stored: Private<T>?, id: Str) -> T? {

@@ -1,51 +1,10 @@
-// What an agent has asked and been told about one rented home.
-import calls
-import ../share/answers { Answer }
+// Follows a rented home from one submission to the next. Its links and its answer count only for as
+// long as it stays the same home.
 import ../share/entries { EntryId, Home }
-import ../share/months
 import ../share/spacing { reads_the_same }
-import ./application { Adult, Application }
+import ./application { Adult }
+import ./landlord_rows { LinkKey, ReferenceKey }
 import ./submission { Submission }
-import ./wording { check_words }
-
-pub const max_requests = 3  // for one home, in one round
-const link_lifetime = 24h * 14
-
-// `number` counts the home's requests in that round, from 1.
-pub data Request { round: Int, number: Int, at: Moment }
-
-pub data Response { answer: Answer, at: Moment, is_by_phone: Bool }
-
-// `request` is the latest, and the rest is what has happened since.
-pub data Reference {
-  request: Request? = none,
-  response: Response? = none,
-  is_undelivered: Bool = false,     // Its mail was refused or given up.
-  is_record_removed: Bool = false,  // The link that it ended stays ended.
-}
-
-// The application, the adult, the home, and the round since which that has been the same home. So
-// nothing is written when a submission changes it: it just has a new key, with no reference yet.
-pub type ReferenceKey = (Text, Text, EntryId, Int)
-
-pub fn Reference.times_asked_in(self, round: Int) -> Int {
-  if @request is some(request) and request.round == round { request.number } else { 0 }
-}
-
-// The application, the landlord's address, the adult and the home.
-pub type LinkKey = (Text, Text, Text, EntryId)
-
-// It has no code until its mail is sent.
-pub data Link { request: Request, code_hash: Text? = none }
-
-// For a reference that's current, this says whether `link` is its own and hasn't ended.
-pub fn Reference.is_waiting(self, link: Link, saved: Application, now: Moment) -> Bool {
-  @request == link.request
-    and @response is none
-    and not @is_record_removed
-    and now - link.request.at < link_lifetime
-    and saved.stage is :submitted | :returned
-}
 
 // Whether `later`, which is the next submission, has the home that this entry of theirs was.
 fn is_carried_over(
@@ -165,20 +124,4 @@ pub fn all_homes(adult: Adult, rounds: [Submission]) -> List<SubmittedHome> {
   }
 
   found
-}
-
-// Its dates follow a home's rules, and its comment a note's.
-pub fn check_answer(answer: Answer, now: Moment) {
-  if answer.comment is some(comment) { check_words(comment, "comment") }
-  tenancy = answer.tenancy else return
-  this_month = months.latest_begun(now)
-  if tenancy.moved_in.month() > this_month {
-    fail calls.invalid("The month that they moved in is in the future.")
-  }
-
-  if tenancy.moved_out is some(moved_out) and moved_out.month() > this_month {
-    fail calls.invalid(
-      "The month that they moved out is in the future. Say that they're still there."
-    )
-  }
 }

@@ -8,7 +8,9 @@ import ./correcting
 import ./helpers/accounts { signed_in }
 import ./helpers/homes { oak }
 import ./helpers/households { change, Household, shown, submit, submitted_with_owner }
-import ./helpers/landlords { answer_by_link, ask, asking, findings, opens, recording, removing_record }
+import ./helpers/landlords {
+  answer_by_link, ask, asking, findings, opens, recording, removing_record,
+}
 import ./helpers/steps { replying }
 import ./main { play }
 
