@@ -151,9 +151,13 @@ pub fn corrections_for(
 
 // It's blank if nothing has been asked or recorded, or if `user` isn't the application's agent.
 pub fn reference_for(db: State, user: User, key: ReferenceKey) -> Reference {
-  claim result == Reference {} or db.applications.row(key.0)?.agent_id == user.id
+  claim result == Reference {} or db.applications.row(key.application_id)?.agent_id == user.id
 
-  saved = db.applications.get(key.0) else return Reference {}
+  saved = db.applications.get(key.application_id) else return Reference {}
   if side_of(user, saved) != :agent { return Reference {} }
-  db.references.get(key)?.read(private_rows.read_as(key.0)) else Reference {}
+  db.references.get(key.stored())?.read(private_rows.read_as(key.application_id)) else Reference {}
+}
+
+pub fn save_reference(edit db: State, key: ReferenceKey, take changed: Reference) {
+  db.references.put(key.stored(), Private(key.application_id, changed))
 }

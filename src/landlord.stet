@@ -5,7 +5,7 @@ import ../share/answers { Answer }
 import ./access
 import ./account
 import ./notices
-import ./landlord_rows { check_answer, LinkKey, Response }
+import ./landlord_rows { check_answer, LinkKey, Response, StoredLinkKey }
 import ./state { database, State }
 
 // This is all that he learns. It has no dates, so that he gives his own.
@@ -18,9 +18,9 @@ export query inquiry(now: Now, code: Text) -> Inquiry by anyone {
 
 pub fn find_inquiry(db: State, accounts: Members, now: Moment, code: Str) -> Inquiry {
   claim if succeeds {
-    any key: LinkKey {
+    any key: StoredLinkKey {
       db.links.row(key)?.code_hash == access.hash_of(code)
-        and is_about(result, key, db, accounts, now)
+        and is_about(result, LinkKey(key), db, accounts, now)
     }
   }
 
@@ -36,11 +36,11 @@ pub fn find_inquiry(db: State, accounts: Members, now: Moment, code: Str) -> Inq
 // The inquiry names just the link's own adult and home. That home's latest submission gives
 // permission and the link's address, and the link is neither too old nor suspended.
 spec fn is_about(shown: Inquiry, key: LinkKey, db: State, accounts: Members, now: Moment) -> Bool {
-  (id, address, adult_id, entry_id) = key
+  LinkKey { application_id: id, address, adult_id, entry_id } = key
   db.applications.row(id) is some(saved)
     and saved.stage is :submitted | :returned
     and saved.is_attended(accounts)
-    and db.links.row(key) is some(link)
+    and db.links.row(key.stored()) is some(link)
     and now - link.request.at < 24h * 14
     and shown.agent == account.name_of(db, saved.agent_id)
     and any adult in saved.adults {

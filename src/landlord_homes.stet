@@ -39,12 +39,15 @@ spec fn is_same_home(home: Home, later: Home?) -> Bool {
 // A rented home as it was last submitted. It's current if that was in the latest round.
 pub data SubmittedHome { adult: Adult, entry_id: EntryId, since: Int, home: Home, is_current: Bool }
 
-pub fn SubmittedHome.key(self, id: Str) -> ReferenceKey { (id, @adult.id, @entry_id, @since) }
+pub fn SubmittedHome.key(self, id: Str) -> ReferenceKey {
+  ReferenceKey { application_id: id, adult_id: @adult.id, entry_id: @entry_id, since: @since }
+}
 
 // Returns none unless the agent may write to its landlord.
 pub fn SubmittedHome.link_key(self, id: Str) -> LinkKey? {
   if not @home.may_contact { return none }
-  (id, "{try @home.landlord_email}", @adult.id, @entry_id)
+  address = "{try @home.landlord_email}"
+  LinkKey { application_id: id, address, adult_id: @adult.id, entry_id: @entry_id }
 }
 
 // The first of the unbroken run of rounds that have this home, up to the last. Here and below,

@@ -1,6 +1,7 @@
 // The mail that brings a landlord his link. It names only the agent, since an adult may have
 // mistyped the address.
 import codec
+import format { Flat }
 import json { Json }
 import smtp
 import server/backend { Tx }
@@ -11,10 +12,11 @@ import ./access
 import ./account
 import ./mail_settings { Mailer }
 import ./notices
-import ./landlord_rows { LinkKey, Request }
+import ./landlord_rows { LinkKey, Request, RequestId, StoredLinkKey }
 import ./state { database, State }
 
-data Letter { key: LinkKey, round: Int, number: Int }
+// Flat saves the request's fields beside the key, which is where queued letters have them.
+data Letter { key: StoredLinkKey, request: Flat<RequestId> }
 
 Letter is Json { is_saved = true }
 
@@ -26,7 +28,8 @@ Letters is jobs.Queue {
 }
 
 pub fn queue(edit tx: Tx, key: LinkKey, request: Request) {
-  Letters {}.add(edit tx, key.0, Letter { key, round: request.round, number: request.number })
+  letter = Letter { key: key.stored(), request: Flat(request.id()) }
+  Letters {}.add(edit tx, key.application_id, letter)
 }
 
 // Runs until the server stops. `account_mail.send_links` logs what's wrong with the settings.
@@ -39,13 +42,13 @@ type Delivery = sent | unwanted | lost
 
 // The code is made here so that only its hash is ever saved. Each try has a new one.
 fn send(mailer: Mailer, site_url: Href, job: jobs.Job<Letter>) -> Delivery {
-  letter = job.value
-  address = smtp.Address.parse_international(letter.key.1) else return give_up("bad address")
+  (key, request) = (LinkKey(job.value.key), job.value.request.value)
+  address = smtp.Address.parse_international(key.address) else return give_up("bad address")
   code = codec.hex(Random.bytes(32))
   hash = access.hash_of(code)
   agent = match database.change(
     rules.no_caller(),
-    (db, tx) => set_code(edit db, tx, letter, hash),
+    (db, tx) => set_code(edit db, tx, key, request, hash),
   ) {
     :ended => return :unwanted
     :suspended => fail jobs.again_in(10m)
@@ -75,7 +78,7 @@ fn give_up(reason: LogLine) -> Delivery {
 
 fn save(edit db: State, edit _tx: Tx, letter: Letter, delivery: Delivery) {
   if delivery is :lost {
-    access.mark_undelivered(edit db, letter.key, letter.round, letter.number)
+    access.mark_undelivered(edit db, LinkKey(letter.key), letter.request.value)
   }
 }
 
@@ -94,14 +97,14 @@ pub fn mark_given_up() {
 type LinkState = ended | suspended | open(agent: Text)
 
 // A mail may wait days for the relay, and by then its link can have ended.
-fn set_code(edit db: State, tx: Tx, letter: Letter, hash: Str) -> LinkState {
-  var link = db.links.get(letter.key) else return :ended
-  if (link.request.round, link.request.number) != (letter.round, letter.number) { return :ended }
-  saved = access.open_link(db, letter.key, tx.now)?.saved else return :ended
+fn set_code(edit db: State, tx: Tx, key: LinkKey, request: RequestId, hash: Str) -> LinkState {
+  var link = db.links.get(key.stored()) else return :ended
+  if link.request.id() != request { return :ended }
+  saved = access.open_link(db, key, tx.now)?.saved else return :ended
   if not saved.is_attended(tx.members) { return :suspended }
 
   link.code_hash = Text(hash)
-  db.links.put(letter.key, link)
+  db.links.put(key.stored(), link)
   :open(account.name_of(db, saved.agent_id))
 }
 

@@ -252,7 +252,11 @@ fn give_up_on_lee(_program: Str) -> u8 {
     with saved_state.Store = database.open(state.store_options) {
       _ = tasks.within(1m, () => Letters {}.run_calls(database, :exact, job => {
         refusal = error.other("no")
-        fail if job.value.key.1 == "lee@example.com" { jobs.give_up(refusal) } else { refusal }
+        fail if LinkKey(job.value.key).address == "lee@example.com" {
+          jobs.give_up(refusal)
+        } else {
+          refusal
+        }
       }))
     }
   } catch _ {
@@ -321,4 +325,13 @@ test "a mail that has had to wait is held while the agent is unavailable" {
     wait(15m)
     expect codes_for("lee", since).map(code => opens(code)) == [true]
   })
+}
+
+test "a letter is saved just as earlier releases queued it" {
+  queued = `{"key":["flat","lee@example.com","ann",7],"round":2,"number":3}`
+  letter = json.decode_saved<Letter>(queued)
+  expect LinkKey(letter.key)
+    == LinkKey { application_id: "flat", address: "lee@example.com", adult_id: "ann", entry_id: 7 }
+  expect letter.request.value == RequestId { round: 2, number: 3 }
+  expect json.encode(letter) == queued
 }

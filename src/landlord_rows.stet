@@ -5,6 +5,7 @@
 // - landlord.stet has his calls, and landlord_access.stet says what his link opens.
 // - reference_rules.stet has the store's rules about these rows.
 import calls
+import json { Json }
 import ../share/answers { Answer }
 import ../share/entries { EntryId }
 import ../share/months
@@ -17,6 +18,13 @@ const link_lifetime = 24h * 14
 // `number` counts the home's requests in that round, from 1.
 pub data Request { round: Int, number: Int, at: Moment }
 
+// This tells a request from the home's others.
+pub data RequestId { round: Int, number: Int }
+
+pub RequestId is Json
+
+pub fn Request.id(self) -> RequestId { RequestId { round: @round, number: @number } }
+
 pub data Response { answer: Answer, at: Moment, is_by_phone: Bool }
 
 // `request` is the latest, and the rest is what has happened since.
@@ -27,16 +35,9 @@ pub data Reference {
   is_record_removed: Bool = false,  // The link that it ended stays ended.
 }
 
-// The application, the adult, the home, and the round since which that has been the same home. So
-// nothing is written when a submission changes it: it just has a new key, with no reference yet.
-pub type ReferenceKey = (Text, Text, EntryId, Int)
-
 pub fn Reference.times_asked_in(self, round: Int) -> Int {
   if @request is some(request) and request.round == round { request.number } else { 0 }
 }
-
-// The application, the landlord's address, the adult and the home.
-pub type LinkKey = (Text, Text, Text, EntryId)
 
 // It has no code until its mail is sent.
 pub data Link { request: Request, code_hash: Text? = none }
@@ -65,3 +66,33 @@ pub fn check_answer(answer: Answer, now: Moment) {
     )
   }
 }
+
+// ## Keys
+
+// `since` is the round since which it has been the same home. So nothing is written when a
+// submission changes a home: it just has a new key, with no reference yet.
+pub data ReferenceKey { application_id: Text, adult_id: Text, entry_id: EntryId, since: Int }
+
+// `address` is the landlord's email.
+pub data LinkKey { application_id: Text, address: Text, adult_id: Text, entry_id: EntryId }
+
+// Keys are stored as tuples, since the store finds a range only by a tuple's first parts. The order
+// is in the saved data, so it has to stay.
+pub type StoredReferenceKey = (Text, Text, EntryId, Int)
+pub type StoredLinkKey = (Text, Text, Text, EntryId)
+
+pub fn ReferenceKey.new(stored: StoredReferenceKey) -> ReferenceKey {
+  (application_id, adult_id, entry_id, since) = stored
+  ReferenceKey { application_id, adult_id, entry_id, since }
+}
+
+pub fn ReferenceKey.stored(self) -> StoredReferenceKey {
+  (@application_id, @adult_id, @entry_id, @since)
+}
+
+pub fn LinkKey.new(stored: StoredLinkKey) -> LinkKey {
+  (application_id, address, adult_id, entry_id) = stored
+  LinkKey { application_id, address, adult_id, entry_id }
+}
+
+pub fn LinkKey.stored(self) -> StoredLinkKey { (@application_id, @address, @adult_id, @entry_id) }

@@ -9,7 +9,7 @@ import ./applications { Side }
 import ./landlord
 import ./my_part
 import ./landlord_homes { SubmittedHome }
-import ./landlord_rows { LinkKey, ReferenceKey }
+import ./landlord_rows { LinkKey, ReferenceKey, StoredLinkKey, StoredReferenceKey }
 import ./references { Filed }
 import ./reviewing
 import ./search
@@ -40,13 +40,13 @@ spec fn look_alike(this: State, that: State, user_id: Text) -> Bool {
         identical(this.corrections.row(key), that.corrections.row(key))
       }
     }
-    and every key: ReferenceKey {
-      if this.applications.row(key.0)?.agent_id == user_id {
+    and every key: StoredReferenceKey {
+      if this.applications.row(ReferenceKey(key).application_id)?.agent_id == user_id {
         identical(this.references.row(key), that.references.row(key))
       }
     }
-    and every key: LinkKey {
-      if this.applications.row(key.0)?.agent_id == user_id {
+    and every key: StoredLinkKey {
+      if this.applications.row(LinkKey(key).application_id)?.agent_id == user_id {
         identical(this.links.row(key), that.links.row(key))
       }
     }

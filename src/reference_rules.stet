@@ -2,7 +2,7 @@
 part of rules
 
 import ../share/entries { EntryId, Home }
-import ./landlord_rows { Reference, ReferenceKey, Request }
+import ./landlord_rows { LinkKey, Reference, ReferenceKey, Request }
 
 // Whether the application is submitted or returned, and its latest submission has such a home for
 // that adult, who is still applying.
@@ -27,21 +27,23 @@ fn all_changed_references(
   after: State,
   holds: fn(ReferenceKey, Reference, Reference) -> Bool,
 ) -> Bool {
-  after.references.all_changes(before.references, (key, earlier, later) => {
-    holds(key, inside(earlier, key.0) else Reference {}, inside(later, key.0) else Reference {})
+  after.references.all_changes(before.references, (stored, earlier, later) => {
+    key = ReferenceKey(stored)
+    id = key.application_id
+    holds(key, inside(earlier, id) else Reference {}, inside(later, id) else Reference {})
   })
 }
 
 pub fn references_have_permission(before: State, after: State) -> Bool {
-  after.references.all_changes(
-    before.references,
-    (key, _, _) => has_submitted(before, key.0, key.1, key.2, home => home.may_contact),
-  )
+  after.references.all_changes(before.references, (stored, _, _) => {
+    ReferenceKey { application_id: id, adult_id, entry_id, .. } = ReferenceKey(stored)
+    has_submitted(before, id, adult_id, entry_id, home => home.may_contact)
+  })
 }
 
 pub fn links_have_permission(before: State, after: State) -> Bool {
-  after.links.all_changes(before.links, (key, _, link) => {
-    (id, address, adult_id, entry_id) = key
+  after.links.all_changes(before.links, (stored, _, link) => {
+    LinkKey { application_id: id, address, adult_id, entry_id } = LinkKey(stored)
     link is none or has_submitted(before, id, adult_id, entry_id, home => {
       home.may_contact and home.landlord_email is some(given) and "{given}" == address
     })
@@ -50,9 +52,10 @@ pub fn links_have_permission(before: State, after: State) -> Bool {
 
 // Otherwise a housemate could read where an adult lived, or an adult could vouch for themselves.
 pub fn no_link_is_to_an_adult(before: State, after: State) -> Bool {
-  new_links_are_fine = after.links.all_changes(before.links, (key, earlier, later) => {
+  new_links_are_fine = after.links.all_changes(before.links, (stored, earlier, later) => {
     if earlier is not none or later is none { return true }
-    after.applications.get(key.0)?.has_address(key.1) == false
+    key = LinkKey(stored)
+    after.applications.get(key.application_id)?.has_address(key.address) == false
   })
 
   new_links_are_fine
@@ -68,7 +71,7 @@ pub fn no_link_is_to_an_adult(before: State, after: State) -> Bool {
 pub fn only_the_agent_asks(before: State, after: State, user_id: Str, now: Moment) -> Bool {
   all_changed_references(before, after, (key, was, changed) => {
     if changed.request == was.request { return true }
-    saved = before.applications.get(key.0) else return false
+    saved = before.applications.get(key.application_id) else return false
     number = was.times_asked_in(saved.round)
     saved.agent_id == user_id
       and was.response is none
@@ -81,7 +84,7 @@ pub fn only_the_agent_records(before: State, after: State, user_id: Str) -> Bool
   all_changed_references(before, after, (key, was, changed) => {
     changed.response == was.response
       or changed.response?.is_by_phone == false
-      or before.applications.get(key.0)?.agent_id == user_id
+      or before.applications.get(key.application_id)?.agent_id == user_id
   })
 }
 
@@ -97,7 +100,7 @@ pub fn landlords_answer_when_asked(
     request = was.request else return false
     not has_been_answered(was)
       and now - request.at < 24h * 14
-      and before.applications.get(key.0)?.is_attended(accounts) == true
+      and before.applications.get(key.application_id)?.is_attended(accounts) == true
   })
 }
 

@@ -2,7 +2,6 @@
 // its `email` is an adult's.
 import calls { Edit, Seen }
 import server/backend { Now, Tx, User }
-import server/private_rows { Private }
 import ../share/answers { Answer, Answered, backed_months, Status }
 import ../share/entries { Entry, EntryId, Home }
 import ../share/months { Span }
@@ -50,7 +49,7 @@ pub fn Filed.new(db: State, user: User, id: Str, submitted: SubmittedHome) -> Fi
   Filed {
     submitted,
     reference: access.reference_for(db, user, submitted.key(id)),
-    link: if submitted.link_key(id) is some(key) { db.links.get(key) } else { none },
+    link: if submitted.link_key(id) is some(key) { db.links.get(key.stored()) } else { none },
   }
 }
 
@@ -161,8 +160,10 @@ export mutation ask(
     fail calls.invalid("That home has already been answered for.")
   }
 
-  if saved.has_address(key.1) {
-    fail calls.invalid("{key.1} belongs to an adult on this application, so it can't be asked.")
+  if saved.has_address(key.address) {
+    fail calls.invalid(
+      "{key.address} belongs to an adult on this application, so it can't be asked."
+    )
   }
 
   times = current.times_asked_in(saved.round)
@@ -171,8 +172,8 @@ export mutation ask(
   }
 
   request = Request { round: saved.round, number: times + 1, at: tx.now }
-  db.references.put(permitted.key(id), Private(id, Reference { request }))
-  db.links.put(key, Link { request })
+  access.save_reference(edit db, permitted.key(id), Reference { request })
+  db.links.put(key.stored(), Link { request })
   landlord_mail.queue(edit tx, key, request)
 }
 
@@ -195,7 +196,7 @@ export mutation record(
   if answer == earlier { return answer }
   check_answer(answer, now)
   response = Response { answer, at: now, is_by_phone: true }
-  db.references.put(key, Private(id, Reference { ..current, response }))
+  access.save_reference(edit db, key, Reference { ..current, response })
   answer
 }
 
@@ -215,5 +216,5 @@ export mutation remove_record(
   check_not_landlords_own(current)
   if current.response is none { fail calls.invalid("Nothing is recorded for that home.") }
   removed = Reference { ..current, response: none, is_record_removed: true }
-  db.references.put(found.key(id), Private(id, removed))
+  access.save_reference(edit db, found.key(id), removed)
 }

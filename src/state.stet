@@ -9,7 +9,7 @@ import server/store
 import ../share/corrections { Correction }
 import ./application { Application, UserName }
 import ./history { History }
-import ./landlord_rows { Link, LinkKey, Reference, ReferenceKey }
+import ./landlord_rows { Link, Reference, StoredLinkKey, StoredReferenceKey }
 import ./roles { Role }
 import ./rules
 import ./submission { Submission }
@@ -25,8 +25,8 @@ pub ApplicationIndexes is store.Indexes<Text, Application> {
 
 pub data LinkIndexes { code_hash: store.Index<Text> }
 
-pub LinkIndexes is store.Indexes<LinkKey, Link> {
-  fn add_keys(edit self, _key: LinkKey, link: Link) {
+pub LinkIndexes is store.Indexes<StoredLinkKey, Link> {
+  fn add_keys(edit self, _key: StoredLinkKey, link: Link) {
     if link.code_hash is some(hash) { @code_hash.add_unique(hash) }
   }
 }
@@ -46,10 +46,10 @@ pub type State {
   pub corrections: store.Table<(Text, Int, Text), Private<List<Correction>>> = store.Table(),
 
   // Each is private to its application, and only the agent reads it.
-  pub references: store.Table<ReferenceKey, Private<Reference>> = store.Table(),
+  pub references: store.Table<StoredReferenceKey, Private<Reference>> = store.Table(),
 
   // The latest for each home. One that has ended may still be here, so ask `access.open_link`.
-  pub links: store.Table<LinkKey, Link, store.InMemory, LinkIndexes> = store.Table(),
+  pub links: store.Table<StoredLinkKey, Link, store.InMemory, LinkIndexes> = store.Table(),
 }
 
 pub State is store.Tables

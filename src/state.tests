@@ -9,8 +9,11 @@ import ../share/samples { explained, home_at, lived, never_my_tenant, tenant }
 import ./access
 import ./application { Adult, Stage }
 import ./helpers/homes { let_by }
-import ./helpers/rows { all_year, first_round_at, flat, force_submit, home_of, home_since, mark_finished, reopened_for_ann, return_anns_home, set_stage, state_at, with_anns_street, write_note }
-import ./landlord_rows { Request, Response }
+import ./helpers/rows {
+  all_year, first_round_at, flat, force_submit, home_of, home_since, mark_finished,
+  reopened_for_ann, return_anns_home, set_stage, state_at, with_anns_street, write_note,
+}
+import ./landlord_rows { LinkKey, Request, Response }
 import ./submission { Statement }
 
 fn new_years_eve() -> Moment { time.parse("2025-12-31T23:59:59Z") else panic("not a time") }
@@ -557,9 +560,9 @@ test "a late refusal counts only against its own request, while the application 
   (stage, latest) = (each(Stage.submitted, Stage.returned, Stage.accepted), each(1, 2))
   var before = with_permission(stage)
   write_request(edit before, latest)
-  key = ("flat", "lee@example.com", "ann", 1)
-  expect broken_rule(before, "", db => access.mark_undelivered(edit db, key, 1, 1)) == ""
-  access.mark_undelivered(edit before, key, 1, 1)
+  key = LinkKey { application_id: "flat", address: "lee@example.com", adult_id: "ann", entry_id: 1 }
+  expect broken_rule(before, "", db => access.mark_undelivered(edit db, key, request(1).id())) == ""
+  access.mark_undelivered(edit before, key, request(1).id())
   is_undelivered = latest == 1 and stage != :accepted
   expect before.references.get(("flat", "ann", 1, 1))
     == Private("flat", Reference { request: request(latest), is_undelivered })
