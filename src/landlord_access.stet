@@ -41,7 +41,7 @@ pub fn open_link(db: State, key: LinkKey, now: Moment) -> OpenLink? {
   link = try db.links.get(key.stored())
   saved = try db.applications.get(key.application_id)
   (found, reference) = try asked_about(db, saved, key)
-  if not reference.is_waiting(link, saved, now) { return none }
+  if not link.is_open(reference, saved, now) { return none }
   OpenLink {
     saved,
     adult: found.adult,
@@ -66,7 +66,7 @@ fn no_such_link() -> calls.CallError { calls.not_found("This link doesn't work."
 
 // `link` has to have been opened in this change.
 pub fn save_response(edit db: State, link: OpenLink, take response: Response) {
-  save_reference(edit db, link.key, Reference { ..link.reference, response })
+  save_reference(edit db, link.key, link.reference.with_response(response))
 }
 
 // Does nothing unless that's still its home's latest request, and the application is undecided.
@@ -75,8 +75,5 @@ pub fn mark_undelivered(edit db: State, key: LinkKey, request: RequestId) {
   if saved.stage is not :submitted | :returned { return }
   (found, reference) = asked_about(db, saved, key) else return
   if reference.request?.id() != request { return }
-  save_reference(edit db, found.key(key.application_id), Reference {
-    ..reference,
-    is_undelivered: true,
-  })
+  save_reference(edit db, found.key(key.application_id), reference.undelivered())
 }

@@ -25,31 +25,8 @@ pub RequestId is Json
 
 pub fn Request.id(self) -> RequestId { RequestId { round: @round, number: @number } }
 
+// `is_by_phone` is true of the agent's record, and false of the landlord's own answer.
 pub data Response { answer: Answer, at: Moment, is_by_phone: Bool }
-
-// `request` is the latest, and the rest is what has happened since.
-pub data Reference {
-  request: Request? = none,
-  response: Response? = none,
-  is_undelivered: Bool = false,     // Its mail was refused or given up.
-  is_record_removed: Bool = false,  // The link that it ended stays ended.
-}
-
-pub fn Reference.times_asked_in(self, round: Int) -> Int {
-  if @request is some(request) and request.round == round { request.number } else { 0 }
-}
-
-// It has no code until its mail is sent.
-pub data Link { request: Request, code_hash: Text? = none }
-
-// For a reference that's current, this says whether `link` is its own and hasn't ended.
-pub fn Reference.is_waiting(self, link: Link, saved: Application, now: Moment) -> Bool {
-  @request == link.request
-    and @response is none
-    and not @is_record_removed
-    and now - link.request.at < link_lifetime
-    and saved.stage is :submitted | :returned
-}
 
 // Its dates follow a home's rules, and its comment a note's.
 pub fn check_answer(answer: Answer, now: Moment) {
@@ -65,6 +42,78 @@ pub fn check_answer(answer: Answer, now: Moment) {
       "The month that they moved out is in the future. Say that they're still there."
     )
   }
+}
+
+// ## References
+
+// All that has happened about one home. `request` is the latest, and the rest is what has happened
+// since. The two flags are only how that's saved, so ask `standing`.
+pub data Reference {
+  request: Request? = none,
+  response: Response? = none,
+  is_undelivered: Bool = false,
+  is_record_removed: Bool = false,
+}
+
+// The states of a Reference.
+pub type Standing =
+  | not_asked                   // There's no request and no answer, even if a record was removed.
+  | asked                       // Its mail has gone, or is still to go.
+  | undelivered                 // Its mail was refused or given up.
+  | recorded(Answer)            // The agent was told this by phone.
+  | record_removed              // She took that back, and the link that it ended stays ended.
+  | undelivered_record_removed  // The same, where the mail wasn't delivered.
+  | answered(Answer)            // The landlord said this himself, which is final.
+
+pub fn Reference.standing(self) -> Standing {
+  if @response is some(Response { answer, is_by_phone, .. }) {
+    return if is_by_phone { :recorded(answer) } else { :answered(answer) }
+  }
+
+  if @request is none { return :not_asked }
+  match (@is_undelivered, @is_record_removed) {
+    (false, false) => :asked
+    (true, false) => :undelivered
+    (false, true) => :record_removed
+    (true, true) => :undelivered_record_removed
+  }
+}
+
+pub fn Standing.may_ask(self) -> Bool { self is not :recorded(_) | :answered(_) }
+pub fn Standing.may_record(self) -> Bool { self is not :answered(_) }
+
+// A mail that was given up may have arrived all the same, so its link is left open.
+fn Standing.keeps_link(self) -> Bool { self is :asked | :undelivered }
+
+// These four are the only changes to a Reference. A new request starts it afresh.
+pub fn Reference.asked(request: Request) -> Reference { Reference { request } }
+
+pub fn Reference.undelivered(self) -> Reference { Reference { ..self, is_undelivered: true } }
+
+pub fn Reference.with_response(self, take response: Response) -> Reference {
+  Reference { ..self, response }
+}
+
+pub fn Reference.without_record(self) -> Reference {
+  Reference { ..self, response: none, is_record_removed: true }
+}
+
+pub fn Reference.times_asked_in(self, round: Int) -> Int {
+  if @request is some(request) and request.round == round { request.number } else { 0 }
+}
+
+// ## Links
+
+// It has no code until its mail is sent.
+pub data Link { request: Request, code_hash: Text? = none }
+
+// `reference` is that of the link's home, as it's now submitted. An open link may still be
+// suspended.
+pub fn Link.is_open(self, reference: Reference, saved: Application, now: Moment) -> Bool {
+  reference.request == @request
+    and reference.standing().keeps_link()
+    and now - @request.at < link_lifetime
+    and saved.stage is :submitted | :returned
 }
 
 // ## Keys

@@ -83,7 +83,7 @@ pub fn only_the_agent_asks(before: State, after: State, user_id: Str, now: Momen
 pub fn only_the_agent_records(before: State, after: State, user_id: Str) -> Bool {
   all_changed_references(before, after, (key, was, changed) => {
     changed.response == was.response
-      or changed.response?.is_by_phone == false
+      or has_landlords_own_answer(changed)
       or before.applications.get(key.application_id)?.agent_id == user_id
   })
 }
@@ -96,12 +96,17 @@ pub fn landlords_answer_when_asked(
   now: Moment,
 ) -> Bool {
   all_changed_references(before, after, (key, was, changed) => {
-    if changed.response == was.response or changed.response?.is_by_phone != false { return true }
+    if changed.response == was.response or not has_landlords_own_answer(changed) { return true }
     request = was.request else return false
     not has_been_answered(was)
       and now - request.at < 24h * 14
       and before.applications.get(key.application_id)?.is_attended(accounts) == true
   })
+}
+
+// These two read the saved fields, and not `Reference.standing`, so that they check that too.
+fn has_landlords_own_answer(saved: Reference) -> Bool {
+  saved.response is some(response) and not response.is_by_phone
 }
 
 // Since its latest request, if it has one.
@@ -120,6 +125,6 @@ pub fn landlords_answers_stay(before: State, after: State) -> Bool {
   all_changed_references(
     before,
     after,
-    (_, was, changed) => was.response?.is_by_phone != false or changed.response == was.response,
+    (_, was, changed) => not has_landlords_own_answer(was) or changed.response == was.response,
   )
 }

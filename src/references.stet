@@ -9,7 +9,7 @@ import ./access
 import ./application { Adult, Application }
 import ./landlord_homes { all_homes, current_home, SubmittedHome }
 import ./landlord_mail
-import ./landlord_rows { check_answer, Link, max_requests, Reference, Request }
+import ./landlord_rows { check_answer, Link, max_requests, Reference, Request, Standing }
 import ./state { State }
 
 pub type Response = landlord_rows.Response
@@ -74,28 +74,32 @@ fn Findings.new(
 
 fn Check.new(filed: Filed, saved: Application, now: Moment) -> Check {
   (home, current) = (filed.submitted.home, filed.reference)
+  standing = current.standing()
   may_contact = home.may_contact and not saved.stage.is_closed()
-  may_ask = may_contact and home.landlord_email is not none and current.response is none
-  is_waiting = filed.link is some(link) and current.is_waiting(link, saved, now)
+  may_ask = may_contact and home.landlord_email is not none and standing.may_ask()
+  has_open_link = filed.link is some(link) and link.is_open(current, saved, now)
   Check {
     entry_id: filed.submitted.entry_id,
     home,
-    status: status_of(home, current, is_waiting),
+    status: status_of(home, standing, has_open_link),
     asked_at: current.request?.at,
     response: current.response,
     requests_left: if may_ask { max_requests - current.times_asked_in(saved.round) } else { none },
-    may_record: may_contact and current.response?.is_by_phone != false,
+    may_record: may_contact and standing.may_record(),
   }
 }
 
 fn Check.answered(self) -> Answered? { Answered { home: @home, answer: (try @response).answer } }
 
-fn status_of(home: Home, current: Reference, is_waiting: Bool) -> Status {
+fn status_of(home: Home, standing: Standing, has_open_link: Bool) -> Status {
   if not home.may_contact { return :no_permission }
-  if current.response is some(response) { return answers.compare(home, response.answer) }
-  if current.request is none { return :not_asked }
-  if current.is_undelivered { return :not_delivered }
-  if is_waiting { :waiting } else { :no_answer }
+  match standing {
+    :not_asked => :not_asked
+    :asked if has_open_link => :waiting
+    :asked | :record_removed => :no_answer
+    :undelivered | :undelivered_record_removed => :not_delivered
+    :recorded(answer) | :answered(answer) => answers.compare(home, answer)
+  }
 }
 
 // Fails unless it's a rented home of the latest submission, and that's still to be decided.
@@ -137,7 +141,7 @@ fn check_permission(found: SubmittedHome) {
 }
 
 fn check_not_landlords_own(current: Reference) {
-  if current.response?.is_by_phone == false {
+  if not current.standing().may_record() {
     fail calls.invalid("The landlord has answered, and that answer can't be changed.")
   }
 }
@@ -156,7 +160,7 @@ export mutation ask(
   current = access.reference_for(db, user, permitted.key(id))
   key = permitted.link_key(id)
     else fail calls.invalid("{permitted.adult.name} hasn't given that landlord's email.")
-  if current.response is not none {
+  if not current.standing().may_ask() {
     fail calls.invalid("That home has already been answered for.")
   }
 
@@ -172,7 +176,7 @@ export mutation ask(
   }
 
   request = Request { round: saved.round, number: times + 1, at: tx.now }
-  access.save_reference(edit db, permitted.key(id), Reference { request })
+  access.save_reference(edit db, permitted.key(id), Reference.asked(request))
   db.links.put(key.stored(), Link { request })
   landlord_mail.queue(edit tx, key, request)
 }
@@ -196,7 +200,7 @@ export mutation record(
   if answer == earlier { return answer }
   check_answer(answer, now)
   response = Response { answer, at: now, is_by_phone: true }
-  access.save_reference(edit db, key, Reference { ..current, response })
+  access.save_reference(edit db, key, current.with_response(response))
   answer
 }
 
@@ -215,6 +219,5 @@ export mutation remove_record(
   check_permission(found)
   check_not_landlords_own(current)
   if current.response is none { fail calls.invalid("Nothing is recorded for that home.") }
-  removed = Reference { ..current, response: none, is_record_removed: true }
-  access.save_reference(edit db, found.key(id), removed)
+  access.save_reference(edit db, found.key(id), current.without_record())
 }
