@@ -5,6 +5,7 @@ import ../share/coverage
 import ../share/entries { Content, Entry, EntryId, Explanation, Home }
 import ../share/months { Span }
 import ../share/timeline
+import ./old_data
 
 const max_homes = 100
 
@@ -109,18 +110,10 @@ pub fn History.in_use(self, period: Span) -> History {
   History { ..self, entries: timeline.in_use(@entries, period) }
 }
 
-// The entry that was returned has been changed, removed or replied to. An explanation that's no
-// longer needed counts as removed.
+// The entry that was returned has been changed by more than spaces, removed or replied to. An
+// explanation that's no longer needed counts as removed.
 pub spec fn History.answers(self, note: Correction, period: Span) -> Bool {
   not @entries.any(entry => entry.reads_as(note.entry))
-    or not timeline.is_needed(note.entry, @entries, period)
-    or @replies.any(reply => reply.round == note.round and reply.entry_id == note.entry.id)
-}
-
-// The same, except that spaces count as a change. They once did, and whoever finished then has
-// stayed finished, so this is what's true of all the saved rows.
-spec fn History.has_acted_on(self, note: Correction, period: Span) -> Bool {
-  not @entries.has(note.entry)
     or not timeline.is_needed(note.entry, @entries, period)
     or @replies.any(reply => reply.round == note.round and reply.entry_id == note.entry.id)
 }
@@ -131,14 +124,16 @@ pub spec fn History.is_complete(self, period: Span) -> Bool {
   every month in period.first..=period.last { coverage.is_accounted_for(@entries, month) }
 }
 
-pub spec fn History.is_ready(self, notes: [Correction], period: Span) -> Bool {
+// What's true of everyone who has finished, under any release. It takes more to finish today, as
+// `State.may_finish` says.
+pub spec fn History.may_stay_finished(self, notes: [Correction], period: Span) -> Bool {
   opaque
 
-  @is_complete(period) and every note in notes { @has_acted_on(note, period) }
+  @is_complete(period) and every note in notes { old_data.was_answered(note, self, period) }
 }
 
 // This is why asking for fewer years needn't reopen anyone's part.
-pub proof fn fewer_months_stay_ready(
+pub proof fn stays_finished_for_fewer_months(
   draft: History,
   notes: [Correction],
   period: Span,
@@ -146,12 +141,14 @@ pub proof fn fewer_months_stay_ready(
 ) {
   require period.first <= fewer.first and fewer.last <= period.last
 
-  claim if draft.is_ready(notes, period) { draft.is_ready(notes, fewer) }
+  claim if draft.may_stay_finished(notes, period) { draft.may_stay_finished(notes, fewer) }
 }
 
 // This is why finishing can erase the explanations that aren't needed.
-pub proof fn in_use_stays_ready(draft: History, notes: [Correction], period: Span) {
-  claim if draft.is_ready(notes, period) { draft.in_use(period).is_ready(notes, period) }
+pub proof fn stays_finished_when_in_use(draft: History, notes: [Correction], period: Span) {
+  claim if draft.may_stay_finished(notes, period) {
+    draft.in_use(period).may_stay_finished(notes, period)
+  }
 }
 
 // What has become of each entry that the agent returned.

@@ -1,10 +1,12 @@
 // Checks that stored rows are valid. This reads them all, so it's for a start and not for a change.
 part of rules
 
+import ./old_data
+
 pub fn has_valid_rows(db: State) -> Bool {
   claim result == db.is_valid()
 
-  ids_are_distinct(db) and notes_follow_submissions(db) and finished_are_ready(db)
+  ids_are_distinct(db) and notes_follow_submissions(db) and all_may_stay_finished(db)
 }
 
 fn ids_are_distinct(db: State) -> Bool {
@@ -22,30 +24,24 @@ fn notes_follow_submissions(db: State) -> Bool {
     .all(key => db.applications.get(key.0) is some(saved) and key.1 <= saved.round)
 }
 
-fn finished_are_ready(db: State) -> Bool {
-  claim result == db.finished_are_ready()
+fn all_may_stay_finished(db: State) -> Bool {
+  claim result == db.all_may_stay_finished()
 
   db.applications.all().to_list().all(((id, saved)) => {
-    saved.adults.all(adult => not adult.has_finished or is_ready(db, id, adult.id))
+    saved.adults.all(adult => not adult.has_finished or may_stay_finished(db, id, adult.id))
   })
 }
 
-fn is_ready(db: State, id: Text, adult_id: Text) -> Bool {
-  claim result == db.is_ready(id, adult_id)
+fn may_stay_finished(db: State, id: Text, adult_id: Text) -> Bool {
+  claim result == db.may_stay_finished(id, adult_id)
 
   saved = db.applications.get(id) else return false
   notes = inside(db.corrections.get((id, saved.round, adult_id)), adult_id) else []
-  leaves_nothing_open(draft_of(db, id, adult_id), notes, saved.period())
+  draft_may_stay_finished(draft_of(db, id, adult_id), notes, saved.period())
 }
 
-fn leaves_nothing_open(draft: History, notes: [Correction], period: Span) -> Bool {
-  claim result == draft.is_ready(notes, period)
+fn draft_may_stay_finished(draft: History, notes: [Correction], period: Span) -> Bool {
+  claim result == draft.may_stay_finished(notes, period)
 
-  if not coverage.is_complete(draft.entries, period) { return false }
-  if notes.is_empty() { return true }
-  in_use = timeline.in_use(draft.entries, period)
-  notes.all(
-    note => not in_use.has(note.entry)
-      or draft.replies.any(reply => reply.round == note.round and reply.entry_id == note.entry.id)
-  )
+  coverage.is_complete(draft.entries, period) and old_data.were_all_answered(notes, draft, period)
 }

@@ -4,6 +4,7 @@ import ../share/entries { EntryId, Home }
 import ../share/spacing { reads_the_same }
 import ./application { Adult }
 import ./landlord_rows { LinkKey, ReferenceKey }
+import ./old_data
 import ./submission { Submission }
 
 // Whether `later`, which is the next submission, has the home that this entry of theirs was.
@@ -13,18 +14,18 @@ fn is_carried_over(
   adult: Adult,
   entry_id: EntryId,
 ) -> Bool {
-  // Only the dates and the spaces may differ, and before spaces were ignored, only the dates.
+  // Only the dates and the spaces may differ.
   claim result
     == (earlier.home_of(adult, entry_id) is some(was)
       and later.home_of(adult, entry_id) is some(it)
       and is_same_home(was, it)
+      // Old data: in a submission from when spaces counted, only the dates may.
       and (later.ignores_spaces
         or (it.street, it.city, it.landlord) == (was.street, was.city, was.landlord)))
 
   was = earlier.home_of(adult, entry_id) else return false
   home = later.home_of(adult, entry_id) else return false
-  is_as_typed = (home.street, home.city, home.landlord) == (was.street, was.city, was.landlord)
-  home.has_same_details(was) and (is_as_typed or later.ignores_spaces)
+  home.has_same_details(was) and not old_data.spaces_set_it_apart(later, was, home)
 }
 
 spec fn is_same_home(home: Home, later: Home?) -> Bool {

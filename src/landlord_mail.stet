@@ -82,8 +82,7 @@ fn save(edit db: State, edit _tx: Tx, letter: Letter, delivery: Delivery) {
   }
 }
 
-// A letter that the queue itself gave up never reached `save`, as was so for all that an earlier
-// release gave up. The queue keeps those for 30 days.
+// Old data: an earlier release had the queue itself give up a letter, which never reaches `save`.
 pub fn mark_given_up() {
   failed =
     store.read_state(database.jobs(), queued => queued.stuck(Letters {}, most: Int.max_value()))

@@ -246,7 +246,7 @@ test "a refusal is noticed even if the server crashes or its disk fails" {
   })
 }
 
-// Gives up Lee's letter and saves nothing about it, as an earlier release did.
+// Old data: this gives up Lee's letter and saves nothing about it, as an earlier release did.
 fn give_up_on_lee(_program: Str) -> u8 {
   {
     with saved_state.Store = database.open(state.store_options) {

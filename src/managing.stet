@@ -101,7 +101,7 @@ export mutation remove_adult(
   db.applications.put(id, saved)
   prove if (old db).is_valid() { db.ids_are_distinct() }
   prove if (old db).is_valid() { db.notes_follow_submissions() }
-  prove if (old db).is_valid() { db.finished_are_ready() }
+  prove if (old db).is_valid() { db.all_may_stay_finished() }
 }
 
 // This also renews their invitation, if they haven't used it.

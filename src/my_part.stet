@@ -73,6 +73,8 @@ export mutation change_home(
   var own = access.history_to_change(db, user, id)
   :home(saved) = own.entry(entry_id).content else fail calls.invalid("That entry isn't a home.")
   home = change.over(saved)
+
+  // Old data: text that's left as it was may have no letter or digit.
   if home.street != saved.street { check_words(home.street, "street") }
   if home.city != saved.city { check_words(home.city, "city") }
   check_not_in_future(home, now)
@@ -114,6 +116,8 @@ export mutation change_explanation(
   :explanation(saved) =
     own.entry(entry_id).content else fail calls.invalid("That entry isn't an explanation.")
   text = change.over(saved.text)
+
+  // Old data: text that's left as it was may have no letter or digit.
   if text != saved.text { check_words(text, "remark") }
   own.change(entry_id, :explanation(Explanation { ..saved, text }))
   access.save_history(edit db, user, id, own)

@@ -264,7 +264,7 @@ test "if she removes her record while she corrects it, exactly one of those happ
   })
 }
 
-// As an earlier release saved it.
+// Old data: a submission from when spaces counted.
 fn old_submission_in(city: City) -> Submission {
   Submission { ..submission_of(history_of(Home { ..oak(), city })), ignores_spaces: false }
 }

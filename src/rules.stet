@@ -182,7 +182,7 @@ pub fn finishing_leaves_nothing_hidden(before: State, after: State) -> Bool {
   })
 }
 
-// `State.is_valid` would let spaces do, for the sake of rows that were saved when they did.
+// This is today's rule. `State.is_valid` asks less, as old_data.stet explains.
 pub fn finishing_answers_every_note(before: State, after: State) -> Bool {
   after.applications.all_changes(before.applications, (id, earlier, later) => {
     (some(previous), some(saved)) = (earlier, later) else return true
@@ -237,7 +237,7 @@ pub fn adds_only_words(previous: History, draft: History) -> Bool {
     and draft.replies.all(reply => has_words(reply.text) or previous.replies.has(reply))
 }
 
-// A home that's edited may keep the street or the city that it had.
+// Old data: a home that's edited may keep the street or the city that it had.
 fn is_worded(entry: Entry, earlier: [Entry]) -> Bool {
   match entry.content {
     :explanation(explanation) => has_words(explanation.text)

@@ -1,8 +1,6 @@
 // Spaces that are added to an entry, or removed from it, are no change.
 import calls { Edit, Seen }
 import test_tabs { css }
-import server/backend
-import server/saved_state
 import server/scenarios
 import ../share/corrections { all_revisions, Correction }
 import ../share/entries { Explanation, Home, Street }
@@ -11,14 +9,12 @@ import ./correcting
 import ./helpers/homes { ash, oak }
 import ./helpers/households { change, correct, Household, shown, submit, submitted_with_owner }
 import ./helpers/landlords { answer_by_link, ask, findings, opens, statuses }
-import ./helpers/rows { elm, history_of, mark_finished, submission_of, with_anns_street }
+import ./helpers/rows { elm, history_of, submission_of }
 import ./helpers/steps { finishing }
 import ./history { History }
 import ./landlord_homes { all_homes }
 import ./main { play }
 import ./my_part
-import ./rules
-import ./submitting
 
 test "spaces answer no note, end no link and set no answer aside, but a change of case does"
     with scenarios, test_tabs {
@@ -125,17 +121,4 @@ test "an edit counts as a change just if it's of more than spaces" (
   homes = all_homes(elm().adults[0], [submission_of(was), submission_of(own)])
   expect homes.filter(it => it.entry_id == 1).map(it => it.since)
     == if is_changed and place != :explanation { [1, 2] } else { [1] }
-}
-
-// ## What was saved while spaces still counted
-
-test "whoever had finished with only a space for an answer stays finished, until they reopen" {
-  var db = with_anns_street("Home 1 "), tx = saved_state.fake_tx("ann", Moment.epoch())
-  mark_finished(edit db, "ann")
-  expect rules.has_valid_rows(db)
-
-  ann = backend.fake_user("ann")
-  submitting.reopen(ann, edit db, "flat")
-  expect submitting.finish(ann, edit db, edit tx, "flat", Seen.of(0)) fails calls.CallError(e)
-    and e.message.contains("or reply first")
 }

@@ -8,13 +8,11 @@ import ./history { History }
 
 pub data Statement { adult: Adult, history: History }
 
-// `ignores_spaces` is false only for one that was saved while a space still changed a home. It goes
-// on being compared in that way, so that no answer is moved or brought back.
 pub data Submission {
   at: Moment,
   period: Span,
   statements: List<Statement>,
-  ignores_spaces: Bool = false,
+  ignores_spaces: Bool = false,  // Old data: it's true of every new submission.
 }
 
 pub fn Submission.history_of(self, adult: Adult) -> History? {

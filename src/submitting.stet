@@ -16,10 +16,7 @@ export mutation finish(user: User, edit db: State, edit tx: Tx, id: Text, seen: 
 
   // Apart from that, nothing but an unexplained month or an unanswered note stops them.
   claim if (old db).is_valid() and (old db).applications.row(id)?.is_open_to(user.id) == true {
-    succeeds
-      == (is_current
-        and (old db).is_ready(id, user.id)
-        and (old db).answers_every_note(id, user.id))
+    succeeds == (is_current and (old db).may_finish(id, user.id))
   }
 
   // It erases nothing that they were shown.
@@ -49,11 +46,15 @@ export mutation finish(user: User, edit db: State, edit tx: Tx, id: Text, seen: 
   }
 
   prove own.is_numbered() or not db.is_valid()
-  prove if db.is_valid() { db.answers_every_note(id, user.id) }
-  prove if db.is_valid() { db.is_ready(id, user.id) }
-  proof history.in_use_stays_ready(own, db.notes(id, saved.round, user.id), saved.required())
+  prove if db.is_valid() { db.may_finish(id, user.id) }
+  prove if db.is_valid() { db.may_stay_finished(id, user.id) }
+  proof history.stays_finished_when_in_use(
+    own,
+    db.notes(id, saved.round, user.id),
+    saved.required(),
+  )
   access.save_history(edit db, user, id, own.in_use(saved.period()))
-  prove if (old db).is_valid() { db.is_valid() and db.is_ready(id, user.id) }
+  prove if (old db).is_valid() { db.is_valid() and db.may_stay_finished(id, user.id) }
 
   saved.set_finished(user.id, true)
   if saved.has_everyone_finished() { notices.tell_household(edit tx, saved, :ready) }

@@ -13,30 +13,34 @@ pub spec fn State.notes(self, id: Text, round: Int, adult_id: Text) -> List<Corr
   @corrections.row((id, round, adult_id))?.read(private_rows.read_as(adult_id)) else []
 }
 
-pub spec fn State.is_ready(self, id: Text, adult_id: Text) -> Bool {
+// They have explained every month, and answered every note.
+pub spec fn State.may_finish(self, id: Text, adult_id: Text) -> Bool {
   @applications.row(id) is some(saved)
-    and @draft(id, adult_id).is_ready(@notes(id, saved.round, adult_id), saved.required())
+    and @draft(id, adult_id).is_complete(saved.required())
+    and every note in @notes(id, saved.round, adult_id) {
+      @draft(id, adult_id).answers(note, saved.required())
+    }
 }
 
-pub spec fn State.answers_every_note(self, id: Text, adult_id: Text) -> Bool {
-  @applications.row(id) is some(saved) and every note in @notes(id, saved.round, adult_id) {
-    @draft(id, adult_id).answers(note, saved.required())
-  }
+// Old data: this asks less, since it has to be true of those who finished on a space.
+pub spec fn State.may_stay_finished(self, id: Text, adult_id: Text) -> Bool {
+  @applications.row(id) is some(saved)
+    and @draft(id, adult_id).may_stay_finished(@notes(id, saved.round, adult_id), saved.required())
 }
 
 // The first of these is the point, and the other two are what keeps it true.
 pub spec fn State.is_valid(self) -> Bool {
   opaque
 
-  @finished_are_ready() and @ids_are_distinct() and @notes_follow_submissions()
+  @all_may_stay_finished() and @ids_are_distinct() and @notes_follow_submissions()
 }
 
 pub proof fn new_state_is_valid() { claim State {}.is_valid() }
 
-pub spec fn State.finished_are_ready(self) -> Bool {
+pub spec fn State.all_may_stay_finished(self) -> Bool {
   every id: Text {
     if @applications.row(id) is some(saved) {
-      every adult in saved.adults { not adult.has_finished or @is_ready(id, adult.id) }
+      every adult in saved.adults { not adult.has_finished or @may_stay_finished(id, adult.id) }
     }
   }
 }

@@ -1,5 +1,6 @@
-// What counts as having written something. This isn't a `where` on Street, City and Remark, since
-// text that was saved without it still has to open.
+// What counts as having written something.
+//
+// Old data: this isn't a `where` on Street, City and Remark, or text without it wouldn't open.
 import calls
 import unicode
 

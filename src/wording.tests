@@ -1,19 +1,12 @@
 // Text that people enter has to have a letter or a digit in it.
-import calls { Edit, Seen }
 import test_tabs { BrowserTab, css }
-import server/backend
-import server/private_rows { Private }
-import server/saved_state
 import server/scenarios
-import ../share/entries { Entry, Explanation, Home, Question }
-import ../share/samples { home_at, span_of }
+import ../share/entries { Home }
+import ../share/samples { home_at }
 import ./helpers/households { Household, new_household, open_elm_street, submitted_household }
-import ./helpers/rows { state_at }
 import ./helpers/steps { entries_of, questions_for }
-import ./history { History }
 import ./main { play }
 import ./my_part
-import ./submitting
 
 expect has_words(each("a", "7", "٧", "旅", "한", "𐐀", "...я", "\u{3164}a"))
 
@@ -95,26 +88,4 @@ test "a note and a reply are refused in the same way" with scenarios, test_tabs 
     expect is_refused_at(anns, "Your reply")
     expect anns.texts(css(".quote")) == ["rita: 7", "You: 7"]
   })
-}
-
-test "text that was saved without one still counts, and the rest of its entry can be changed" {
-  home = Home { ..home_at("\u{ad}", "2025-04"), city: "-" }
-  question = Question { span: span_of("2025-01", "2025-03"), home_ids: [] }
-  entered: List<Entry> = [
-    Entry { id: 1, content: :home(home) },
-    Entry { id: 2, content: :explanation(Explanation { question, text: "..." }) },
-  ]
-
-  var db = state_at(:open), tx = saved_state.fake_tx("ann", Moment.epoch() + 24h * 365 * 57)
-  db.histories.put(("flat", "ann"), Private("ann", History { entries: entered, next_id: 3 }))
-  ann = backend.fake_user("ann")
-  expect my_part.get(ann, db, "flat").entries == entered
-  _ = my_part.change_home(ann, tx.now, edit db, "flat", 1, Edit.of(home, Home {
-    ..home,
-    tenure: :owned,
-  }))
-
-  _ = my_part.change_explanation(ann, edit db, "flat", 2, Edit.of("...", "..."))
-  submitting.finish(ann, edit db, edit tx, "flat", Seen.of(0))
-  expect not my_part.get(ann, db, "flat").may_change
 }

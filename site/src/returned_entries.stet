@@ -71,10 +71,12 @@ view ReturnedEntry(part: Part, revision: Revision) {
   </li>
 }
 
-// What its adult did about an entry that needs no answer from them. Whoever finished while spaces
-// still counted may have answered with those alone.
+// What its adult did about an entry that needs no answer from them.
 pub fn outcome(revision: Revision) -> Literal {
   if revision.before is none { return "Added" }
   if revision.after is none { return "Removed" }
-  if revision.is_only_a_reply() { "Replied" } else { "Changed" }
+  if revision.is_only_a_reply() { return "Replied" }
+
+  // Old data: an entry that was answered with only a space ends here too (src/old_data.stet).
+  "Changed"
 }

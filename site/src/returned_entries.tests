@@ -15,5 +15,5 @@ fn returned_as(street: Street, reply: Text? = none) -> Revision {
 expect outcome(returned_as(each("1 Oak", "1 Oak "), reply: "The first.")) == "Replied"
 expect outcome(returned_as("1 OAK", reply: "The first.")) == "Changed"
 
-// Only an earlier release let an adult finish with this.
+// Old data: only an earlier release let an adult finish with this.
 expect outcome(returned_as("1 Oak ")) == "Changed"
