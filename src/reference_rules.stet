@@ -58,14 +58,11 @@ pub fn no_link_is_to_an_adult(before: State, after: State) -> Bool {
     after.applications.get(key.application_id)?.has_address(key.address) == false
   })
 
-  new_links_are_fine
-    and after.applications.all_changes(before.applications, (id, earlier, later) => {
-      (some(previous), some(saved)) = (earlier, later) else return true
-      saved.adults.all(
-        adult => previous.has_address(adult.email)
-          or after.links.count_under((id, adult.email)) == 0
-      )
-    })
+  new_links_are_fine and all_edited_applications(before, after, (id, previous, saved) => {
+    saved.adults.all(
+      adult => previous.has_address(adult.email) or after.links.count_under((id, adult.email)) == 0
+    )
+  })
 }
 
 pub fn only_the_agent_asks(before: State, after: State, user_id: Str, now: Moment) -> Bool {

@@ -25,6 +25,18 @@ fn draft_of(db: State, id: Str, adult_id: Str) -> History {
   inside(db.histories.get((id, adult_id)), adult_id) else History {}
 }
 
+// Tests each application that was there before and has changed: its id, what it was and what it is.
+fn all_edited_applications(
+  before: State,
+  after: State,
+  holds: fn(Text, Application, Application) -> Bool,
+) -> Bool {
+  after.applications.all_changes(before.applications, (id, earlier, later) => {
+    (some(previous), some(saved)) = (earlier, later) else return true
+    holds(id, previous, saved)
+  })
+}
+
 pub fn stays_as_opened(before: State, after: State, now: Moment) -> Bool {
   after.applications.all_changes(before.applications, (id, earlier, later) => {
     saved = later else return true
@@ -36,8 +48,7 @@ pub fn stays_as_opened(before: State, after: State, now: Moment) -> Bool {
 }
 
 pub fn only_the_agent_manages(before: State, after: State, user_id: Str) -> Bool {
-  after.applications.all_changes(before.applications, (_, earlier, later) => {
-    (some(previous), some(saved)) = (earlier, later) else return true
+  all_edited_applications(before, after, (_, previous, saved) => {
     if saved.terms == previous.terms and are_same_people(saved.adults, previous.adults) {
       return true
     }
@@ -89,8 +100,7 @@ fn is_submitting(previous: Application, saved: Application) -> Bool {
 }
 
 pub fn its_agent_can_read_it(before: State, after: State, accounts: Members) -> Bool {
-  after.applications.all_changes(before.applications, (_, earlier, later) => {
-    (some(previous), some(saved)) = (earlier, later) else return true
+  all_edited_applications(before, after, (_, previous, saved) => {
     if not is_submitting(previous, saved) { return true }
     agent = accounts.get(saved.agent_id) else return false
     not agent.disabled and agent.role >= Role.agent.rank()
@@ -129,8 +139,7 @@ pub fn everyone_has_finished(before: State, after: State) -> Bool {
 
 // Notes are about one round, so finishing in the change that begins the next would skip them.
 pub fn finishing_comes_first(before: State, after: State) -> Bool {
-  after.applications.all_changes(before.applications, (_, earlier, later) => {
-    (some(previous), some(saved)) = (earlier, later) else return true
+  all_edited_applications(before, after, (_, previous, saved) => {
     not is_submitting(previous, saved) or previous.adults.all(adult => adult.has_finished)
   })
 }
@@ -142,16 +151,14 @@ fn needs_agreement(previous: Application, saved: Application) -> Bool {
 }
 
 pub fn a_change_reopens_everyone(before: State, after: State) -> Bool {
-  after.applications.all_changes(before.applications, (_, earlier, later) => {
-    (some(previous), some(saved)) = (earlier, later) else return true
+  all_edited_applications(before, after, (_, previous, saved) => {
     not needs_agreement(previous, saved) or saved.adults.all(adult => not adult.has_finished)
   })
 }
 
 // So a screen that has the current edition shows the current property and adults.
 pub fn a_change_is_a_new_edition(before: State, after: State) -> Bool {
-  after.applications.all_changes(before.applications, (_, earlier, later) => {
-    (some(previous), some(saved)) = (earlier, later) else return true
+  all_edited_applications(before, after, (_, previous, saved) => {
     if needs_agreement(previous, saved) {
       saved.edition > previous.edition
     } else {
@@ -184,8 +191,7 @@ pub fn finishing_leaves_nothing_hidden(before: State, after: State) -> Bool {
 
 // This is today's rule. `State.is_valid` asks less, as old_data.stet explains.
 pub fn finishing_answers_every_note(before: State, after: State) -> Bool {
-  after.applications.all_changes(before.applications, (id, earlier, later) => {
-    (some(previous), some(saved)) = (earlier, later) else return true
+  all_edited_applications(before, after, (id, previous, saved) => {
     saved.adults.all(adult => {
       if not adult.has_finished or previous.adults.has(adult) { return true }
       draft = draft_of(after, id, adult.id)
@@ -196,8 +202,7 @@ pub fn finishing_answers_every_note(before: State, after: State) -> Bool {
 }
 
 pub fn reopens_only_own_part(before: State, after: State, user_id: Str) -> Bool {
-  after.applications.all_changes(before.applications, (_, earlier, later) => {
-    (some(previous), some(saved)) = (earlier, later) else return true
+  all_edited_applications(before, after, (_, previous, saved) => {
     previous.agent_id == user_id or previous.adults.all(adult => {
       not adult.has_finished or adult.id == user_id or saved.adults.has(adult)
     })
@@ -251,8 +256,7 @@ fn is_worded(entry: Entry, earlier: [Entry]) -> Bool {
 }
 
 pub fn erases_a_leavers_draft(before: State, after: State) -> Bool {
-  after.applications.all_changes(before.applications, (id, earlier, later) => {
-    (some(previous), some(saved)) = (earlier, later) else return true
+  all_edited_applications(before, after, (id, previous, saved) => {
     previous.adults.all(
       adult => saved.has_adult(adult.id) or not after.histories.has((id, adult.id))
     )
@@ -285,8 +289,7 @@ table may_move(from: Stage, to: Stage, is_agent: Bool, is_adult: Bool) -> Bool {
 
 // Housemates see this time, so it mustn't show when someone last worked on their draft.
 pub fn dates_only_the_stage(before: State, after: State, now: Moment) -> Bool {
-  after.applications.all_changes(before.applications, (_, earlier, later) => {
-    (some(previous), some(saved)) = (earlier, later) else return true
+  all_edited_applications(before, after, (_, previous, saved) => {
     saved.stage_since == previous.stage_since
       or (saved.stage != previous.stage and saved.stage_since == now)
   })
