@@ -30,7 +30,7 @@ The proofs are about calls that return. They trust Stet's store, and its sign-in
 - Only an agent opens an application. Only its agent accepts, returns or withdraws it, and then only from the right stage. One that's accepted or withdrawn never changes.
 - An entry that's returned to an adult is one of their own, from the latest submission. Its note is never changed or dropped while they're on the application.
 
-**Landlords.** These too hold for every mutation and job, and are checked on every write (src/reference_rules.stet):
+**Landlords.** These too hold for every mutation and job, and are checked on every write (src/rules/landlords.stet):
 - No request, link or answer is saved unless the application is submitted or returned, the adult is still on it, and their latest submission gives permission for that home. A link is only for the email that it gives.
 - Only the agent asks, records or removes a record. She can't ask about a home that's answered, or more than three times in a round. Finding the home's earlier requests and its answer is only tested.
 - No link is made to an adult's address, and adding an adult removes the links to theirs.

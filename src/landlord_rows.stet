@@ -3,7 +3,7 @@
 // - references.stet has the agent's calls, which ask, record and list.
 // - landlord_mail.stet sends the landlord his link.
 // - landlord.stet has his calls, and landlord_access.stet says what his link opens.
-// - reference_rules.stet has the store's rules about these rows.
+// - rules/landlords.stet has the store's rules about these rows.
 import calls
 import json { Json }
 import ../share/answers { Answer }

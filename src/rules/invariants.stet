@@ -1,7 +1,10 @@
 // Checks that stored rows are valid. This reads them all, so it's for a start and not for a change.
 part of rules
 
-import ./old_data
+import ../../share/corrections { Correction }
+import ../../share/coverage
+import ../../share/months { Span }
+import ../old_data
 
 pub fn has_valid_rows(db: State) -> Bool {
   claim result == db.is_valid()
