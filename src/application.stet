@@ -129,6 +129,14 @@ pub fn Application.check_with_household(self) {
   }
 }
 
+// Fails unless it has been submitted, even if it's been returned since, and is still to be decided.
+pub fn Application.check_under_review(self) {
+  @check_not_closed()
+  if @stage is :open {
+    fail calls.invalid("The household hasn't submitted anything yet.")
+  }
+}
+
 pub fn Application.set_finished(edit self, adult_id: Str, has_finished: Bool) {
   @adults =
     @adults.map(adult => if adult.id == adult_id { Adult { ..adult, has_finished } } else { adult })

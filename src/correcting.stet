@@ -30,11 +30,7 @@ export mutation return_entry(
   claim if succeeds and (old db).is_valid() { db.is_valid() }
 
   var saved = access.application_for(db, user, id, :agent)
-  saved.check_not_closed()
-  if saved.stage is :open {
-    fail calls.invalid("The household hasn't submitted anything yet.")
-  }
-
+  saved.check_under_review()
   check_words(note, "remark")
   adult = saved.adult_with(email)
   latest = access.submission_for(db, user, id, saved.round)

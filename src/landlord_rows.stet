@@ -4,12 +4,11 @@
 // - landlord_mail.stet sends the landlord his link.
 // - landlord.stet has his calls, and landlord_access.stet says what his link opens.
 // - rules/landlords.stet has the store's rules about these rows.
-import calls
 import json { Json }
 import ../share/answers { Answer }
 import ../share/entries { EntryId }
-import ../share/months
 import ./application { Application }
+import ./moves { check_not_in_future }
 import ./wording { check_words }
 
 pub const max_requests = 3  // for one home, in one round
@@ -32,16 +31,7 @@ pub data Response { answer: Answer, at: Moment, is_by_phone: Bool }
 pub fn check_answer(answer: Answer, now: Moment) {
   if answer.comment is some(comment) { check_words(comment, "comment") }
   tenancy = answer.tenancy else return
-  this_month = months.latest_begun(now)
-  if tenancy.moved_in.month() > this_month {
-    fail calls.invalid("The month that they moved in is in the future.")
-  }
-
-  if tenancy.moved_out is some(moved_out) and moved_out.month() > this_month {
-    fail calls.invalid(
-      "The month that they moved out is in the future. Say that they're still there."
-    )
-  }
+  check_not_in_future(:tenant, tenancy.moved_in, tenancy.moved_out, now)
 }
 
 // ## References

@@ -3,11 +3,11 @@ import calls { Edit, Seen }
 import server/backend { Now, User }
 import ../share/corrections { Revision }
 import ../share/entries { Entry, EntryId, Explanation, Home, Question, Remark }
-import ../share/months
 import ../share/timeline
 import ./access
 import ./application { Application }
 import ./applications { Overview }
+import ./moves { check_not_in_future }
 import ./rules
 import ./state { State }
 import ./wording { check_words }
@@ -53,7 +53,7 @@ export mutation add_home(user: User, now: Now, edit db: State, id: Text, home: H
   var own = access.history_to_change(db, user, id)
   check_words(home.street, "street")
   check_words(home.city, "city")
-  check_not_in_future(home, now)
+  check_not_in_future(:caller, home.moved_in, home.moved_out, now)
   own.add_home(home)
   access.save_history(edit db, user, id, own)
 }
@@ -77,7 +77,7 @@ export mutation change_home(
   // Old data: text that's left as it was may have no letter or digit.
   if home.street != saved.street { check_words(home.street, "street") }
   if home.city != saved.city { check_words(home.city, "city") }
-  check_not_in_future(home, now)
+  check_not_in_future(:caller, home.moved_in, home.moved_out, now)
   own.change(entry_id, :home(home))
   prove rules.adds_only_words(db.draft(id, user.id), own)
   access.save_history(edit db, user, id, own)
@@ -129,17 +129,4 @@ export mutation remove(user: User, edit db: State, id: Text, seen: Seen<Entry>) 
   seen.check_unchanged(own.entry(seen.value.id))
   own.remove(seen.value.id)
   access.save_history(edit db, user, id, own)
-}
-
-fn check_not_in_future(home: Home, now: Moment) {
-  this_month = months.latest_begun(now)
-  if home.moved_in.month() > this_month {
-    fail calls.invalid("The month that you moved in is in the future.")
-  }
-
-  if home.moved_out is some(moved_out) and moved_out.month() > this_month {
-    fail calls.invalid(
-      "The month that you moved out is in the future. Say that you still live there."
-    )
-  }
 }

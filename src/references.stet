@@ -110,11 +110,7 @@ fn submitted_home(
   email: Str,
   entry_id: EntryId,
 ) -> SubmittedHome {
-  saved.check_not_closed()
-  if saved.stage is :open {
-    fail calls.invalid("The household hasn't submitted anything yet.")
-  }
-
+  saved.check_under_review()
   adult = saved.adult_with(email)
   current_home(adult, entry_id, access.submissions_for(db, user, saved))
     else fail calls.invalid("That isn't one of the rented homes that {adult.name} has submitted.")
