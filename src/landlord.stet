@@ -4,8 +4,8 @@ import server/members { Members }
 import ../share/answers { Answer }
 import ./access
 import ./account
-import ./notices
 import ./landlord_rows { check_answer, LinkKey, Response, StoredLinkKey }
+import ./notices
 import ./state { database, State }
 
 // This is all that he learns. It has no dates, so that he gives his own.

@@ -10,9 +10,9 @@ import server/rules
 import server/store
 import ./access
 import ./account
-import ./mail_settings { Mailer }
-import ./notices
 import ./landlord_rows { LinkKey, Request, RequestId, StoredLinkKey }
+import ./mail_settings { Mailer }
+import ./outgoing_mail
 import ./state { database, State }
 
 // Flat saves the request's fields beside the key, which is where queued letters have them.
@@ -55,13 +55,9 @@ fn send(mailer: Mailer, site_url: Href, job: jobs.Job<Letter>) -> Delivery {
     :open(name) => name
   }
 
-  verdict = notices.try_deliver(mailer, smtp.Mail {
-    sender: smtp.Mailbox { name: "Without Gaps", address: mailer.sender },
-    to: [smtp.Mailbox { name: "", address }],
-    subject: "Please confirm a tenancy",
-    text: body(agent, "{site_url}/landlord#{code}"),
-  })
-
+  text = body(agent, "{site_url}/landlord#{code}")
+  message = outgoing_mail.message(mailer, address, "Please confirm a tenancy", text)
+  verdict = outgoing_mail.try_deliver(mailer, message)
   jobs.require_sent(verdict) catch failure {
     if verdict is not :give_up(_, _) and not job.is_last_try { fail failure }
     return give_up("{failure}")

@@ -5,11 +5,11 @@ import json { Json }
 import smtp
 import server/backend { Tx }
 import server/jobs
-import server/mail
 import server/members { Member, Members }
 import server/rate
 import ./application { Application }
 import ./mail_settings { Mailer }
+import ./outgoing_mail
 import ./state { database }
 
 pub table Occasion | subject: Str {
@@ -94,12 +94,8 @@ fn send(mailer: Mailer, site_url: Href, notice: Notice) {
   link: Href = if is_adult { "{site_url}/apply/{saved.id}" } else { "{site_url}/review/{saved.id}" }
   address = smtp.Address.parse_international(recipient.name)
     else fail jobs.give_up(error.other("bad address"))
-  message = smtp.Mail {
-    sender: smtp.Mailbox { name: "Without Gaps", address: mailer.sender },
-    to: [smtp.Mailbox { name: "", address }],
-    subject: notice.occasion.subject,
-    text: body(notice, recipient, saved.terms.property, link),
-  }
+  text = body(notice, recipient, saved.terms.property, link)
+  message = outgoing_mail.message(mailer, address, notice.occasion.subject, text)
 
   // An applicant can cause this one at will, by reopening and finishing. The rest need the agent.
   if notice.occasion is :ready {
@@ -123,11 +119,7 @@ fn deliver_sparingly(mailer: Mailer, take message: smtp.Mail, key: Str) {
 }
 
 fn deliver(mailer: Mailer, take message: smtp.Mail) {
-  jobs.require_sent(try_deliver(mailer, message))
-}
-
-pub fn try_deliver(mailer: Mailer, take message: smtp.Mail) -> error.Verdict<Text> {
-  with mail.Transport = mailer.relay { mail.try_send("", message) }
+  jobs.require_sent(outgoing_mail.try_deliver(mailer, message))
 }
 
 fn body(notice: Notice, recipient: Member, property: Str, link: Href) -> Text {
