@@ -2,7 +2,7 @@
 import editing { Draft }
 import ../../share/answers { OnTime, RentAgain, Tenancy }
 import ../../share/entries { Remark }
-import ./home_form { MonthFields }
+import ./move_fields { MoveFields }
 
 // A new form starts with all of its questions showing.
 pub fn show_every_question(edit tenancy: Draft<Tenancy?>) {
@@ -21,26 +21,11 @@ pub view AnswerFields(edit tenancy: Draft<Tenancy?>, edit comment: Draft<Remark?
     "Never my tenant"
   </label>
   if @tenancy.is_on() {
-    <MonthFields
-      label="moved in"
-      month={edit @tenancy.moved_in.name}
-      year={edit @tenancy.moved_in.year}
+    <MoveFields
+      moved_in={edit @tenancy.moved_in}
+      moved_out={edit @tenancy.moved_out}
+      staying="Still there"
     />
-    <label>
-      <input
-        type="checkbox"
-        checked={not @tenancy.moved_out.is_on()}
-        on.change={@tenancy.moved_out.switch(not checked)}
-      />
-      "Still there"
-    </label>
-    if @tenancy.moved_out.is_on() {
-      <MonthFields
-        label="moved out"
-        month={edit @tenancy.moved_out.name}
-        year={edit @tenancy.moved_out.year}
-      />
-    }
     <div>
       <label>
         "Was the rent on time?"

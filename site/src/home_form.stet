@@ -3,9 +3,10 @@
 import editing { Draft }
 import widgets/dialog { AlertDialog }
 import ../../share/entries { EntryId, Home, Tenure }
-import ../../share/months { calendar_month, CalendarMonth, MonthName, Span }
+import ../../share/months { calendar_month, CalendarMonth, Span }
 import ../../src/my_part
 import ./layout { DialogButtons, Field }
+import ./move_fields { MoveFields }
 
 // The dates that a new home's form starts with.
 pub data Suggestion {
@@ -78,22 +79,11 @@ view HomeFields(edit home: Draft<Home>) {
 
   <Field label="Street address" value={edit @home.street} required autofocus autocomplete="off"/>
   <Field label="City, state or country" value={edit @home.city} required autocomplete="off"/>
-  <MonthFields label="moved in" month={edit @home.moved_in.name} year={edit @home.moved_in.year}/>
-  <label>
-    <input
-      type="checkbox"
-      checked={not @home.moved_out.is_on()}
-      on.change={@home.moved_out.switch(not checked)}
-    />
-    "I still live here"
-  </label>
-  if @home.moved_out.is_on() {
-    <MonthFields
-      label="moved out"
-      month={edit @home.moved_out.name}
-      year={edit @home.moved_out.year}
-    />
-  }
+  <MoveFields
+    moved_in={edit @home.moved_in}
+    moved_out={edit @home.moved_out}
+    staying="I still live here"
+  />
   <label>
     "Kind of home"
     <select value={edit @home.tenure} on.change={follow_kind()}>
@@ -123,20 +113,4 @@ view HomeFields(edit home: Draft<Home>) {
       </small>
     </div>
   }
-}
-
-// Firefox and Safari have no picker for <input type="month">, so this is two fields.
-pub view MonthFields(label: Str, edit month: Draft<MonthName>, edit year: Draft<months.Year>) {
-  <div class="pair">
-    <div>
-      <label>
-        "Month {label}"
-        <select value={edit @month} required>
-          <option value="">"Choose…"</option>
-          for choice in MonthName.all { <option value={choice.name}>{choice.label}</option> }
-        </select>
-      </label>
-    </div>
-    <Field label="Year {label}" value={edit @year} inputmode="numeric" required autocomplete="off"/>
-  </div>
 }
